@@ -1,0 +1,41 @@
+# Notes
+
+## Open questions
+The brief leaves these open. Each says what the app does today.
+
+1. **Is an allowance for a scene, or for a person?** For a person. All of a performer's scenes share one allowance and one line of offers, so a second scene never doubles the criticism.
+2. **Does last week's number stand?** No. Each Monday it's none, until the performer chooses again.
+3. **Does "one per writer" limit writing, or showing?** Showing. A writer may have several notes waiting, and only their oldest appears. When that one goes, their next takes its place by the time it was received, so it can push a later writer's offer out of view.
+4. **Does an offer say who wrote it?** No, since it's "labeled only with its subject". The name is inside.
+5. **Who reads a note once it's open?** The performer, its writer and the facilitators. It never goes to the group.
+6. **What if a facilitator performs?** On their own scenes they're a performer like any other, so notes stay sealed from them, and only another facilitator can read or remove those. This is the one exception to "reads everything".
+
+## Rules that always hold
+A visitor sees nothing but the sign-in form. A member reads every scene and its thread, shares scenes, and writes to other performers. A facilitator also reads the notes, removes what's unkind, and invites people.
+
+- Nobody gets in without a facilitator's invitation.
+- Nobody writes in someone else's name.
+- Only its performer changes a scene, and only they say how many notes they can take.
+- What stayed with someone appears at once, to the whole workshop, and uses no allowance.
+- A sealed note can be read only by its writer and the facilitators.
+- Until they open it, a performer sees only a note's subject, and which scene it's about.
+- Offers appear one per writer, in the order received.
+- A performer never sees more offers than they have allowance left this week, and isn't told whether more are waiting.
+- Only the performer opens a note, and only while it's on offer.
+- Nobody opens more notes in a week than they said they could take.
+- Only its writer edits a note or takes it back. Once it's opened, nobody can, and it's never sealed again.
+- Only the performer starts a conversation about a note, after opening it. Its writer can answer once each time that the performer asks them to, so replies are no way round the allowance.
+- Only a facilitator removes a note. A removed note is never offered, opened or shown to the performer.
+
+## Other rules that someone would notice
+- A week runs from Monday to Sunday, in the workshop's time zone. That's UTC until a facilitator sets it.
+- An allowance is from 0 to 9, and can go up or down at any time. The group sees the number. Only the performer and the facilitators see how much of it has been used.
+- A subject is picked from a list, so that a label can't carry an opinion.
+- Nobody offers a note on their own scene.
+- A performer can set an offer aside, which uses no allowance and lets the next one in. Its writer isn't told. When it's brought back, it has its old place.
+- An edited note keeps its place, and goes back on the facilitators' list to read. A note doesn't wait for a facilitator before it's offered.
+- A facilitator can remove an opened note too, which hides its replies from both people. It still counts for that week.
+- The writer of a removed note sees the facilitator's reason, and can't edit or delete the note. A facilitator can put it back.
+- A comment in a thread can be deleted by its writer or a facilitator.
+- A closed scene takes no new comments or notes. Those that were already offered can still be opened. Scenes aren't deleted.
+- Someone whose account is switched off can't sign in, and what they wrote stays.
