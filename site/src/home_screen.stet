@@ -1,0 +1,38 @@
+// The first screen, which lists everyone's scenes.
+import icons { Icon }
+import ../../src/scenes { ShownScene }
+import ./layout { Layout }
+import ./parts { Byline, Empty }
+
+view HomeScreen(before: Text? = none) at "/" in Layout {
+  live page = await Server.scenes.list(before)
+
+  <title>"Scenes"</title>
+  <header>
+    <hgroup><h1>"Scenes"</h1><p>"What everyone is working on."</p></hgroup>
+    <a class="button primary" href="/share"><Icon name={icons.plus}/>"Share a scene"</a>
+    <button on.click={Server.sign_out("/")}>"Sign out"</button>
+  </header>
+  if @page.scenes.is_empty() {
+    <Empty title="The stage is empty">
+      "Share a scene that you've performed, and hear what stayed with people."
+    </Empty>
+  }
+  <div class="scene-cards">
+    for scene in @page.scenes { <SceneCard scene={scene}/> }
+  </div>
+  <div class="row">
+    if before is not none { <a href="/">"Newest scenes"</a> }
+    if @page.next is some(next) { <a href="/?before={next}" class="end">"Older scenes"</a> }
+  </div>
+}
+
+view SceneCard(scene: ShownScene) {
+  <article class="card scene-card" class.mine={scene.is_mine}>
+    <h2>{scene.details.title}</h2>
+    <p class="muted">{scene.details.about}</p>
+    <footer class="row">
+      <Byline name={scene.performer} at={scene.shared_at}/>
+    </footer>
+  </article>
+}

@@ -1,0 +1,42 @@
+// Where a performer opens a thread about their scene.
+import editing { Draft }
+import router
+import ../../src/scenes { SceneDetails }
+import ./layout { Field, Layout }
+
+view NewSceneScreen() at "/share" in Layout {
+  var draft = Draft<SceneDetails>.blank()
+
+  <title>"Share a scene"</title>
+  <form
+    class="card form-page"
+    edits={edit @draft}
+    key={1}
+    on.submit={
+      _ = await Server.scenes.share(form)
+      router.push("/")
+    }
+  >
+    <hgroup><h1>"Share a scene"</h1><p>"Only people in the workshop will see it."</p></hgroup>
+    <SceneFields details={edit @draft}/>
+    <footer>
+      <button class="primary">"Share it"</button>
+      <button type="button" class="ghost" on.click={router.push("/")}>"Cancel"</button>
+    </footer>
+  </form>
+}
+
+view SceneFields(edit details: Draft<SceneDetails>) {
+  <Field label="Name of your scene" value={edit @details.title} required autocomplete="off"/>
+  <div>
+    <label>
+      "What happens in it? (optional)" <textarea rows="4" value={edit @details.about}></textarea>
+    </label>
+  </div>
+  <Field
+    label="Anything you'd like to ask? (optional)"
+    value={edit @details.question}
+    placeholder="Did the ending make sense?"
+    autocomplete="off"
+  />
+}

@@ -1,0 +1,19 @@
+// Small views that several screens use.
+import avatar { Avatar }
+import widgets/relative_time { RelativeTime }
+
+// Who wrote something, and when.
+pub view Byline(name: Str, at: Moment) {
+  <div class="byline">
+    <Avatar name={name} aria-hidden="true"/>
+    <div>
+      <strong>{name}</strong>
+      <small class="muted"><RelativeTime at={at} is_past={true}/></small>
+    </div>
+  </div>
+}
+
+// What a list shows in place of its rows when it has none.
+pub view Empty(title: Str, children: view()) {
+  <div class="empty"><strong>{title}</strong><p>children()</p></div>
+}

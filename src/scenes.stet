@@ -1,0 +1,45 @@
+// The scenes that performers have shared. Everyone in the workshop can read them all.
+import server/backend { Tx, User }
+import ./account
+import ./state { Scene, State }
+
+pub type SceneDetails = state.SceneDetails
+
+pub data ShownScene {
+  key id: Text,
+  details: SceneDetails,
+  performer: Text,
+  shared_at: Moment,
+  is_closed: Bool,
+  is_mine: Bool,
+}
+
+// `next` is what to pass as `before` for the following page, if there is one.
+pub data ScenePage { scenes: List<ShownScene>, next: Text? }
+
+const page_size = 24
+
+fn shown(db: State, user: User, id: Str, scene: Scene) -> ShownScene {
+  ShownScene {
+    id,
+    details: scene.details,
+    performer: account.name_of(db, scene.performer_id),
+    shared_at: scene.shared_at,
+    is_closed: scene.is_closed,
+    is_mine: scene.performer_id == user.id,
+  }
+}
+
+// Gives the newest scenes first.
+export query list(user: User, db: State, before: Text?) -> ScenePage {
+  newest_first = db.scenes.all().reversed()
+  page = newest_first.page(before else "", page_size, (id, scene) => shown(db, user, id, scene))
+  ScenePage { scenes: page.items, next: page.next }
+}
+
+// Returns the new scene's id.
+export mutation share(user: User, edit db: State, edit tx: Tx, details: SceneDetails) -> Text {
+  id = tx.new_id()
+  db.scenes.insert(id, Scene { performer_id: user.id, details, shared_at: tx.now })
+  id
+}
