@@ -19,7 +19,7 @@ fn scene_by(performer_id: Str) -> Scene {
 
 // Returns whether the rules let `user_id` make this edit. Fay is the facilitator.
 fn allows(before: State, user_id: Str, make_edit: fn(edit State)) -> Bool {
-  role = if user_id == "fay" { Role.staff } else { Role.member }
+  role = if user_id == "fay" { Role.facilitator } else { Role.member }
   var after = copy before, tx = saved_state.fake_tx(user_id, now, role.rank())
   make_edit(edit after)
   saved_state.run_rules(before, after, edit tx)
