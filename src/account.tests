@@ -53,3 +53,15 @@ test "nobody gets in without an invitation" with scenarios {
     expect anonymous().send(Server.account.sign_in("mal@example.com", "a-password")) fails _
   })
 }
+
+test "signing out clears every tab" with scenarios, test_tabs {
+  play(() => {
+    (_, tab) = (joined("ann"), open_tab("/"))
+    sign_in_by_form(tab, "ann", "a-password")
+    other = open_tab("/")
+    other.click("Your menu")
+    expect not other.is_visible("People")
+    other.click("Sign out")
+    expect tab.is_visible("Sign in") and not tab.is_visible("Share a scene")
+  })
+}

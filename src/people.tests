@@ -23,6 +23,7 @@ fn id_of(staff: TestClient, name: Str) -> Text {
 test "a facilitator invites another, demotes them, and disables them" with scenarios, test_tabs {
   play(() => {
     (office, since) = (facilitator().open_tab("/account"), checkpoint())
+    office.click("Your menu")
     office.click("People")
     office.type("Their name", "ann")
     office.type("Their email", "ann@example.com")

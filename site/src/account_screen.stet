@@ -1,19 +1,14 @@
 // A user's own account.
 import ../../src/account
-import ./layout { Field, Layout }
+import ./layout { Shell }
+import ./parts { Field }
 
-view AccountScreen() at "/account" in Layout {
-  live me = await Server.account.me()
+view AccountScreen() at "/account" in Shell {
   var is_changed = false
 
-  <title>"Your account"</title>
-  <nav class="row">
-    <a href="/">"Back"</a>
-    if @me.is_facilitator { <a href="/people">"People"</a> }
-  </nav>
-  <h1>"Your account"</h1>
+  <title>"Your password"</title>
   <form
-    class="card"
+    class="card form-page"
     on.submit={
       @is_changed = false
       await Server.account.change_password(form)
@@ -21,6 +16,7 @@ view AccountScreen() at "/account" in Layout {
       @is_changed = true
     }
   >
+    <h1>"Your password"</h1>
     <Field
       label="Current password"
       name="old_password"

@@ -2,7 +2,7 @@
 // import that file here.
 import calls { CallError }
 import site
-import ./layout { Layout }
+import ./layout { Foyer }
 import ./account_screen
 import ./home_screen
 import ./new_scene_screen
@@ -10,12 +10,12 @@ import ./people_screen
 import ./reset_screens
 import ./sign_in { SignInForm }
 
-// The page's settings, which an ordinary app leaves as they are.
-const config = site.Config {}
+// People may share a computer, as in a hostel or a library, so unsent words leave with them.
+const config = site.Config { erase_unsent_at_sign_out: true }
 
 // This takes a screen's place if there's no such address, or if a query that the screen awaits is
 // refused.
-view ErrorPage(error: CallError) at else in Layout {
+view ErrorPage(error: CallError) at else in Foyer {
   // If a session has just ended, the layout is already offering a sign-in.
   if error.kind is :signed_out and not Server.session_ended {
     <SignInForm/>

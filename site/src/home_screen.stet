@@ -1,17 +1,16 @@
 // The first screen, which lists everyone's scenes.
 import icons { Icon }
 import ../../src/scenes { ShownScene }
-import ./layout { Layout }
+import ./layout { Shell }
 import ./parts { Byline, Empty }
 
-view HomeScreen(before: Text? = none) at "/" in Layout {
+view HomeScreen(before: Text? = none) at "/" in Shell {
   live page = await Server.scenes.list(before)
 
   <title>"Scenes"</title>
   <header>
     <hgroup><h1>"Scenes"</h1><p>"What everyone is working on."</p></hgroup>
     <a class="button primary" href="/share"><Icon name={icons.plus}/>"Share a scene"</a>
-    <button on.click={Server.sign_out("/")}>"Sign out"</button>
   </header>
   if @page.scenes.is_empty() {
     <Empty title="The stage is empty">

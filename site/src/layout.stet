@@ -1,4 +1,11 @@
-// What the screens share.
+// The frames that go around the screens.
+import avatar { Avatar }
+import icons { Icon }
+import router
+import widgets/dialog
+import widgets/menus
+import widgets/toasts
+import ../../src/account { Me }
 import ./sign_in { SignInAgain }
 
 // Goes around every screen.
@@ -6,15 +13,62 @@ pub view Layout(children: view()) {
   <title>"May I Give a Note"</title>
   if Server.session_ended { <SignInAgain/> }
 
-  // Put any header in here too. An invisible screen keeps its typing and its scroll position.
-  <div class.signed-out={Server.session_ended}>
-    <main class="flow narrow">children()</main>
-  </div>
+  // An invisible screen keeps its typing and its scroll position.
+  <div class.signed-out={Server.session_ended}>children()</div>
+  <dialog.ConfirmDialog/>
+  <toasts.ToastList/>
 
   // The last title wins, and the screen's may be private.
   if Server.session_ended { <title>"Sign in again"</title> }
 }
 
-// An input and its label. If what's typed is refused, Stet puts the reason after the label, inside
-// the div.
-pub view Field(label: Str, ...input) {<div><label>{label} <input .../></label></div>}
+// Goes around the screens for someone who hasn't signed in.
+pub view Foyer(children: view()) in Layout {
+  <div class="foyer">
+    <div class="curtain">
+      <Icon name={icons.drama}/>
+      <p class="billing">"May I Give a Note"</p>
+      <p>"Hear what stayed with people. Open the rest when you're ready."</p>
+    </div>
+    <main class="stack">children()</main>
+  </div>
+}
+
+// Goes around the screens that need an account.
+pub view Shell(children: view()) in Layout {
+  live me = await Server.account.me()
+
+  task live { await Server.follow_changes() }
+
+  <div class="shell">
+    <header>
+      <a class="brand" href="/"><Icon name={icons.drama}/>"May I Give a Note"</a>
+      <nav aria-label="Main">
+        <NavLink href="/" section="" icon={icons.theater}>"Scenes"</NavLink>
+      </nav>
+      <div class="row"><AccountMenu me={@me}/></div>
+    </header>
+    <main class="flow">children()</main>
+  </div>
+}
+
+view NavLink(section: Str, icon: icons.Drawing, children: view(), ...a) {
+  live is_current = (router.segments().first() else "") == section
+
+  <a aria-current={if @is_current { "page" }} ...>
+    <Icon name={icon}/>children()
+  </a>
+}
+
+view AccountMenu(me: Me) {
+  <menus.Menu class="ghost" aria-label="Your menu">
+    view label() {
+      <Avatar name={me.name}/>
+      <span class="wide-only own-name">{me.name}</span>
+      <Icon name={icons.chevron_down}/>
+    }
+    if me.is_facilitator { <menus.MenuLink href="/people">"People"</menus.MenuLink> }
+    <menus.MenuLink href="/account">"Your password"</menus.MenuLink>
+    <menus.MenuItem on.click={Server.sign_out("/")}>"Sign out"</menus.MenuItem>
+  </menus.Menu>
+}

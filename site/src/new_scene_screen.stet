@@ -2,9 +2,10 @@
 import editing { Draft }
 import router
 import ../../src/scenes { SceneDetails }
-import ./layout { Field, Layout }
+import ./layout { Shell }
+import ./parts { Field }
 
-view NewSceneScreen() at "/share" in Layout {
+view NewSceneScreen() at "/share" in Shell {
   var draft = Draft<SceneDetails>.blank()
 
   <title>"Share a scene"</title>

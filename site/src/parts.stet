@@ -17,3 +17,6 @@ pub view Byline(name: Str, at: Moment) {
 pub view Empty(title: Str, children: view()) {
   <div class="empty"><strong>{title}</strong><p>children()</p></div>
 }
+
+// An input and its label. If what's typed is refused, the reason goes after the label, in the div.
+pub view Field(label: Str, ...input) {<div><label>{label} <input .../></label></div>}
