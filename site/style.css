@@ -67,3 +67,11 @@ main.flow { max-width: 70rem }
 .scene-card.mine { box-shadow: inset 0 3px var(--primary) }
 .scene-card > footer { margin-top: auto; padding-top: 0.4rem }
 .scene-card > p { display: -webkit-box; -webkit-box-orient: vertical; -webkit-line-clamp: 3; overflow: hidden; overflow-wrap: anywhere }
+.scene-card:hover { border-color: var(--primary) }
+.scene-card h2 a { color: inherit; text-decoration: none }
+.scene-card h2 a::after { content: ""; position: absolute; inset: 0 }
+
+.words { max-width: 44rem; white-space: pre-wrap; overflow-wrap: anywhere }
+.question { padding-inline-start: 1rem; border-inline-start: 3px solid var(--gold) }
+.question small { color: var(--muted-foreground) }
+.question p { font: italic 1.2rem / 1.4 var(--font-heading) }

@@ -1,5 +1,7 @@
 // The scenes that performers have shared. Everyone in the workshop can read them all.
+import calls { Edit }
 import server/backend { Tx, User }
+import ./access
 import ./account
 import ./state { Scene, State }
 
@@ -37,9 +39,30 @@ export query list(user: User, db: State, before: Text?) -> ScenePage {
   ScenePage { scenes: page.items, next: page.next }
 }
 
+export query one(user: User, db: State, id: Text) -> ShownScene {
+  shown(db, user, id, access.scene(db, id))
+}
+
 // Returns the new scene's id.
 export mutation share(user: User, edit db: State, edit tx: Tx, details: SceneDetails) -> Text {
   id = tx.new_id()
   db.scenes.insert(id, Scene { performer_id: user.id, details, shared_at: tx.now })
   id
+}
+
+export mutation update(
+  user: User,
+  edit db: State,
+  id: Text,
+  change: Edit<SceneDetails>,
+) -> SceneDetails {
+  var scene = access.own_scene(db, user, id)
+  scene.details = change.over(scene.details)
+  db.scenes.put(id, scene)
+  scene.details
+}
+
+export mutation set_closed(user: User, edit db: State, id: Text, is_closed: Bool) {
+  scene = access.own_scene(db, user, id)
+  db.scenes.put(id, Scene { ..scene, is_closed })
 }

@@ -1,6 +1,6 @@
 import test_tabs { css }
 import server/scenarios { TestClient, anonymous }
-import ./account { joined }
+import ./account { facilitator, joined }
 import ./main { play }
 
 with scenarios
@@ -45,5 +45,35 @@ test "older scenes start where the first page ends" with test_tabs {
     expect tab.count(css(".scene-card")) == 24
     tab.click("Older scenes")
     expect tab.texts(css(".scene-card h2")) == ["Scene 2", "Scene 1"]
+  })
+}
+
+test "a performer edits a scene, closes its thread and reopens it" with test_tabs {
+  play(() => {
+    ann = joined("Ann")
+    tab = ann.open_tab("/scenes/{share_scene(ann, "The Visit")}")
+    tab.click("Change")
+    tab.click("Edit the scene")
+    tab.type("Anything you'd like to ask? (optional)", "Could you hear me?")
+    tab.click("Save")
+    expect tab.texts(css(".question p")) == ["Could you hear me?"]
+    tab.click("Change")
+    tab.click("Close the thread")
+    expect tab.is_visible("Closed")
+    tab.click("Change")
+    tab.click("Reopen the thread")
+    expect not tab.is_visible("Closed")
+  })
+}
+
+test "nobody else can change a scene, by the page or without it" with test_tabs {
+  play(() => {
+    id = share_scene(joined("Ann"), "The Visit")
+    change = Edit.of(SceneDetails { title: "The Visit" }, SceneDetails { title: "Mine" })
+    for other in [joined("Bo"), facilitator()] {
+      expect not other.open_tab("/scenes/{id}").is_visible("Change")
+      expect other.send(Server.scenes.update(id, change)) fails e and e.kind is :forbidden
+      expect other.send(Server.scenes.set_closed(id, true)) fails e and e.kind is :forbidden
+    }
   })
 }

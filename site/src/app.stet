@@ -2,12 +2,13 @@
 // import that file here.
 import calls { CallError }
 import site
-import ./layout { Foyer }
 import ./account_screen
 import ./home_screen
-import ./new_scene_screen
+import ./layout { Foyer }
 import ./people_screen
 import ./reset_screens
+import ./scene_forms
+import ./scene_screen
 import ./sign_in { SignInForm }
 
 // People may share a computer, as in a hostel or a library, so unsent words leave with them.

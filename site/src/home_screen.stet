@@ -28,10 +28,11 @@ view HomeScreen(before: Text? = none) at "/" in Shell {
 
 view SceneCard(scene: ShownScene) {
   <article class="card scene-card" class.mine={scene.is_mine}>
-    <h2>{scene.details.title}</h2>
+    <h2><a href="/scenes/{scene.id}">{scene.details.title}</a></h2>
     <p class="muted">{scene.details.about}</p>
     <footer class="row">
       <Byline name={scene.performer} at={scene.shared_at}/>
+      if scene.is_closed { <span class="badge">"Closed"</span> }
     </footer>
   </article>
 }

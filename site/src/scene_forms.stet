@@ -1,4 +1,4 @@
-// Where a performer opens a thread about their scene.
+// Where a performer opens a thread about their scene, and edits what they said about it.
 import editing { Draft }
 import router
 import ../../src/scenes { SceneDetails }
@@ -14,8 +14,8 @@ view NewSceneScreen() at "/share" in Shell {
     edits={edit @draft}
     key={1}
     on.submit={
-      _ = await Server.scenes.share(form)
-      router.push("/")
+      id = await Server.scenes.share(form)
+      router.push("/scenes/{id}")
     }
   >
     <hgroup><h1>"Share a scene"</h1><p>"Only people in the workshop will see it."</p></hgroup>
@@ -23,6 +23,29 @@ view NewSceneScreen() at "/share" in Shell {
     <footer>
       <button class="primary">"Share it"</button>
       <button type="button" class="ghost" on.click={router.push("/")}>"Cancel"</button>
+    </footer>
+  </form>
+}
+
+view EditSceneScreen(id: Text) at "/scenes/{id}/edit" in Shell {
+  live scene = await Server.scenes.one(id)
+  var draft = Draft.of(@scene.details)
+
+  <title>"Edit your scene"</title>
+  <form
+    class="card form-page"
+    edits={edit @draft}
+    key={id}
+    on.submit={
+      await Server.scenes.update(id, form)
+      router.push("/scenes/{id}")
+    }
+  >
+    <h1>"Edit your scene"</h1>
+    <SceneFields details={edit @draft}/>
+    <footer>
+      <button class="primary">"Save"</button>
+      <button type="button" class="ghost" on.click={router.push("/scenes/{id}")}>"Cancel"</button>
     </footer>
   </form>
 }

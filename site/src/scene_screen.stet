@@ -1,0 +1,41 @@
+// A scene and its thread.
+import icons { Icon }
+import widgets/menus
+import ../../src/scenes { ShownScene }
+import ./layout { Shell }
+import ./parts { Byline }
+
+view SceneScreen(id: Text) at "/scenes/{id}" in Shell {
+  live scene = await Server.scenes.one(id)
+
+  <title>{@scene.details.title}</title>
+  <Playbill scene={@scene}/>
+}
+
+view Playbill(scene: ShownScene) {
+  <article class="card stack playbill">
+    <div class="row">
+      <h1>{scene.details.title}</h1>
+      if scene.is_closed { <span class="badge">"Closed"</span> }
+      if scene.is_mine { <SceneMenu scene={scene}/> }
+    </div>
+    <Byline name={scene.performer} at={scene.shared_at}/>
+    if not scene.details.about.is_blank() { <p class="words">{scene.details.about}</p> }
+    if not scene.details.question.is_blank() {
+      <div class="question">
+        <small>"{scene.performer} asks"</small>
+        <p class="words">{scene.details.question}</p>
+      </div>
+    }
+  </article>
+}
+
+view SceneMenu(scene: ShownScene) {
+  <menus.Menu class="ghost end">
+    view label() { "Change" <Icon name={icons.chevron_down}/> }
+    <menus.MenuLink href="/scenes/{scene.id}/edit">"Edit the scene"</menus.MenuLink>
+    <menus.MenuItem on.click={await Server.scenes.set_closed(scene.id, not scene.is_closed)}>
+      if scene.is_closed { "Reopen the thread" } else { "Close the thread" }
+    </menus.MenuItem>
+  </menus.Menu>
+}
