@@ -75,3 +75,6 @@ main.flow { max-width: 70rem }
 .question { padding-inline-start: 1rem; border-inline-start: 3px solid var(--gold) }
 .question small { color: var(--muted-foreground) }
 .question p { font: italic 1.2rem / 1.4 var(--font-heading) }
+
+.comment { --gap: 0.6rem; padding: 1rem }
+.comment.by-performer { margin-inline-start: 1.5rem }

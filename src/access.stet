@@ -2,7 +2,10 @@
 // test the user themselves.
 import calls
 import server/backend { User }
-import ./state { Scene, State }
+import ./roles { Role }
+import ./state { Comment, Scene, State }
+
+pub fn is_facilitator(user: User) -> Bool { user.role >= Role.facilitator.rank() }
 
 // ## Scenes
 
@@ -18,4 +21,25 @@ pub fn own_scene(db: State, user: User, id: Str) -> Scene {
   }
 
   found
+}
+
+// Returns a scene that people can still write about.
+pub fn open_scene(db: State, id: Str) -> Scene {
+  found = scene(db, id)
+  if found.is_closed { fail calls.invalid("The performer has closed this thread.") }
+  found
+}
+
+// ## Comments
+
+pub fn may_delete_comment(user: User, comment: Comment) -> Bool {
+  comment.writer_id == user.id or is_facilitator(user)
+}
+
+pub fn check_may_delete_comment(db: State, user: User, scene_id: Str, id: Str) {
+  comment = db.comments.get((scene_id, id))
+    else fail calls.not_found("That comment has already been deleted.")
+  if not may_delete_comment(user, comment) {
+    fail calls.forbidden("Only its writer or a facilitator can delete a comment.")
+  }
 }

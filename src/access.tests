@@ -14,6 +14,8 @@ test "each route keeps users apart" with scenarios {
     :shared("/_calls/reset/*"),
     :shared("/_calls/scenes/list"),
     :shared("/_calls/scenes/one"),
+    :shared("/_calls/comments/list"),
+    :shared("/_calls/comments/add"),
   ])
 }
 

@@ -1,6 +1,6 @@
 // Signing in, and a user's own account. There's no way to join without an invitation.
 import server/backend { Password, Session, User }
-import ./roles
+import ./access
 import ./state { database, State }
 
 pub type UserName = state.UserName
@@ -10,7 +10,7 @@ pub data Me { name: Text, is_facilitator: Bool }
 pub fn name_of(db: State, user_id: Str) -> Text { db.names.get(user_id) else "" }
 
 export query me(user: User, db: State) -> Me {
-  Me { name: name_of(db, user.id), is_facilitator: roles.with_rank(user.role) is :facilitator }
+  Me { name: name_of(db, user.id), is_facilitator: access.is_facilitator(user) }
 }
 
 export mutation sign_in(edit session: Session, email: Text, password: Password) by anyone {

@@ -12,3 +12,13 @@ pub fn only_own_scenes(before: State, after: State, user_id: Str) -> Bool {
     new_scene?.performer_id == user_id and (old_scene is none or old_scene?.performer_id == user_id)
   })
 }
+
+pub fn only_own_comments(before: State, after: State, user_id: Str, is_facilitator: Bool) -> Bool {
+  after.comments.all_changes(before.comments, (_, old_comment, new_comment) => {
+    match (old_comment, new_comment) {
+      (none, some(added)) => added.writer_id == user_id
+      (some(deleted), none) => deleted.writer_id == user_id or is_facilitator
+      else => old_comment?.writer_id == user_id and new_comment?.writer_id == user_id
+    }
+  })
+}

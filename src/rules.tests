@@ -2,7 +2,7 @@
 // a rule were weakened or removed.
 import server/saved_state
 import ./roles { Role }
-import ./state { Scene, SceneDetails }
+import ./state { Comment, Scene, SceneDetails }
 
 const now = Moment.epoch()
 
@@ -38,4 +38,15 @@ test "only its performer shares or changes a scene, and nobody deletes one" {
   expect not allows(workshop(), each("bo", "fay"), db => db.scenes.put(id, closed))
   expect not allows(workshop(), "bo", db => db.scenes.put("visit", scene_by("bo")))
   expect not allows(workshop(), "ann", db => db.scenes.remove("visit"))
+}
+
+test "a comment is its writer's, though a facilitator may delete it" {
+  comment = Comment { writer_id: "bo", words: "The empty chair.", written_at: now }
+  reworded = Comment { ..comment, words: "Dull." }
+  var before = workshop()
+  before.comments.insert(("visit", "1"), comment)
+  expect allows(before, "bo", db => db.comments.put(("visit", "2"), comment))
+  expect not allows(before, "fay", db => db.comments.put(("visit", each("1", "2")), reworded))
+  expect allows(before, each("bo", "fay"), db => db.comments.remove(("visit", "1")))
+  expect not allows(before, "ann", db => db.comments.remove(("visit", "1")))
 }

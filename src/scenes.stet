@@ -14,6 +14,7 @@ pub data ShownScene {
   shared_at: Moment,
   is_closed: Bool,
   is_mine: Bool,
+  comment_count: Int,
 }
 
 // `next` is what to pass as `before` for the following page, if there is one.
@@ -29,6 +30,7 @@ fn shown(db: State, user: User, id: Str, scene: Scene) -> ShownScene {
     shared_at: scene.shared_at,
     is_closed: scene.is_closed,
     is_mine: scene.performer_id == user.id,
+    comment_count: db.comments.count_under(id),
   }
 }
 

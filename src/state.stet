@@ -15,6 +15,10 @@ pub type Title = Text
 
 pub type Description = Text where it.char_count() <= 2_000, "Keep this to 2,000 characters."
 
+pub type Words = Text
+  where not it.is_blank() and it.char_count() <= 2_000,
+    "Write something, in up to 2,000 characters."
+
 // `question` is what the performer would like the others to think about.
 pub data SceneDetails { title: Title, about: Description = "", question: Description = "" }
 
@@ -25,10 +29,14 @@ pub data Scene {
   is_closed: Bool = false,
 }
 
+// What stayed with someone, or the performer's answer to that.
+pub data Comment { writer_id: Text, words: Words, written_at: Moment }
+
 pub type State {
   // By user id. Show these to others, and not email addresses.
   pub names: store.Table<Text, UserName> = store.Table(),
   pub scenes: store.Table<Text, Scene> = store.Table(),
+  pub comments: store.Table<(Text, Text), Comment> = store.Table(),  // by scene and id
 }
 
 pub State is store.Tables
@@ -54,7 +62,7 @@ pub State is saved_state.Stored {
   // saved. Each `proved require` has `stet prove` show that no mutation can break that rule.
   fn rules(before: State, after: State, edit tx: saved_state.Tx) {
     // A new table won't compile until it's listed here, as a reminder to give it a rule.
-    State { names: _, scenes: _ } = after
+    State { names: _, scenes: _, comments: _ } = after
     is_facilitator = tx.role >= Role.facilitator.rank()
 
     tx.guard_rule(
@@ -67,5 +75,11 @@ pub State is saved_state.Stored {
       rules.only_own_scenes(before, after, tx.user_id),
     )
     proved require kept_scenes
+
+    kept_comments = tx.keeps_rule(
+      "a comment is its writer's, though a facilitator may delete it",
+      rules.only_own_comments(before, after, tx.user_id, is_facilitator),
+    )
+    proved require kept_comments
   }
 }

@@ -33,6 +33,9 @@ view SceneCard(scene: ShownScene) {
     <footer class="row">
       <Byline name={scene.performer} at={scene.shared_at}/>
       if scene.is_closed { <span class="badge">"Closed"</span> }
+      <small class="muted end comment-count">
+        {scene.comment_count.with_noun("comment", "comments")}
+      </small>
     </footer>
   </article>
 }

@@ -20,3 +20,7 @@ pub view Empty(title: Str, children: view()) {
 
 // An input and its label. If what's typed is refused, the reason goes after the label, in the div.
 pub view Field(label: Str, ...input) {<div><label>{label} <input .../></label></div>}
+
+pub view TextArea(label: Str, ...textarea) {
+  <div><label>{label} <textarea rows="3" ...></textarea></label></div>
+}

@@ -3,7 +3,7 @@ import editing { Draft }
 import router
 import ../../src/scenes { SceneDetails }
 import ./layout { Shell }
-import ./parts { Field }
+import ./parts { Field, TextArea }
 
 view NewSceneScreen() at "/share" in Shell {
   var draft = Draft<SceneDetails>.blank()
@@ -52,11 +52,7 @@ view EditSceneScreen(id: Text) at "/scenes/{id}/edit" in Shell {
 
 view SceneFields(edit details: Draft<SceneDetails>) {
   <Field label="Name of your scene" value={edit @details.title} required autocomplete="off"/>
-  <div>
-    <label>
-      "What happens in it? (optional)" <textarea rows="4" value={edit @details.about}></textarea>
-    </label>
-  </div>
+  <TextArea label="What happens in it? (optional)" value={edit @details.about}/>
   <Field
     label="Anything you'd like to ask? (optional)"
     value={edit @details.question}

@@ -1,15 +1,19 @@
 // A scene and its thread.
 import icons { Icon }
 import widgets/menus
+import ../../src/comments
 import ../../src/scenes { ShownScene }
 import ./layout { Shell }
 import ./parts { Byline }
+import ./thread { Thread }
 
 view SceneScreen(id: Text) at "/scenes/{id}" in Shell {
   live scene = await Server.scenes.one(id)
+  live posted = await Server.comments.list(id)
 
   <title>{@scene.details.title}</title>
   <Playbill scene={@scene}/>
+  <Thread scene={@scene} thread={@posted}/>
 }
 
 view Playbill(scene: ShownScene) {
