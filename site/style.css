@@ -6,6 +6,7 @@
 :root {
   --font-size: 1rem;
   --font-heading: "Iowan Old Style", "Palatino Linotype", Palatino, Georgia, serif;
+  --spacing: 4.5px;
   --radius: 10px;
   --paper: light-dark(#faf5ee, #191514);
   --curtain: #6d1728;
@@ -13,7 +14,7 @@
 }
 
 body { background: var(--paper) }
-h1, h2, h3 { overflow-wrap: anywhere }
+h1, h2, h3 { font-family: var(--font-heading); overflow-wrap: anywhere }
 h1 { font-size: 2rem }
 h2 { font-size: 1.35rem }
 main.flow { max-width: 70rem }

@@ -4,7 +4,7 @@ import calls { CallError }
 import site
 import ./account_screen
 import ./home_screen
-import ./layout { Foyer }
+import ./layout { Foyer, Layout }
 import ./people_screen
 import ./reset_screens
 import ./scene_forms
@@ -16,12 +16,14 @@ const config = site.Config { erase_unsent_at_sign_out: true }
 
 // This takes a screen's place if there's no such address, or if a query that the screen awaits is
 // refused.
-view ErrorPage(error: CallError) at else in Foyer {
-  // If a session has just ended, the layout is already offering a sign-in.
-  if error.kind is :signed_out and not Server.session_ended {
-    <SignInForm/>
-  } else {
-    <h1>{error.message}</h1>
-    <a href="/">"Back to the scenes"</a>
-  }
+view ErrorPage(error: CallError) at else in Layout {
+  <Foyer>
+    // If a session has just ended, the layout is already offering a sign-in.
+    if error.kind is :signed_out and not Server.session_ended {
+      <SignInForm/>
+    } else {
+      <h1>{error.message}</h1>
+      <a href="/">"Back to the scenes"</a>
+    }
+  </Foyer>
 }

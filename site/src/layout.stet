@@ -22,8 +22,8 @@ pub view Layout(children: view()) {
   if Server.session_ended { <title>"Sign in again"</title> }
 }
 
-// Goes around the screens for someone who hasn't signed in.
-pub view Foyer(children: view()) in Layout {
+// Frames what's shown to someone who may not have signed in.
+pub view Foyer(children: view()) {
   <div class="foyer">
     <div class="curtain">
       <Icon name={icons.drama}/>

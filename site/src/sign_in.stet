@@ -3,8 +3,8 @@ import ../../src/account
 import ./parts { Field }
 
 pub view SignInForm() {
-  <form class="card sign-in" on.submit={await Server.account.sign_in(form)}>
-    <h2>"Welcome back"</h2>
+  <form class="card" on.submit={await Server.account.sign_in(form)}>
+    <h1>"Welcome back"</h1>
     <Field label="Email" name="email" type="email" required autocomplete="username"/>
     <Field
       label="Password"
