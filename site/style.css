@@ -66,7 +66,7 @@ main.flow { max-width: 70rem }
 .scene-cards { display: grid; grid-template-columns: repeat(auto-fill, minmax(min(19rem, 100%), 1fr)); gap: 1rem }
 .scene-card { position: relative; display: flex; flex-direction: column; gap: 0.6rem }
 .scene-card.mine { box-shadow: inset 0 3px var(--primary) }
-.scene-card > footer { margin-top: auto; padding-top: 0.4rem }
+.scene-card > footer { padding-top: 0.8rem; border-top: 1px solid var(--border) }
 .scene-card > p { display: -webkit-box; -webkit-box-orient: vertical; -webkit-line-clamp: 3; overflow: hidden; overflow-wrap: anywhere }
 .scene-card:hover { border-color: var(--primary) }
 .scene-card h2 a { color: inherit; text-decoration: none }
@@ -79,3 +79,16 @@ main.flow { max-width: 70rem }
 
 .comment { --gap: 0.6rem; padding: 1rem }
 .comment.by-performer { margin-inline-start: 1.5rem }
+
+/* Allowances */
+
+.announcement { display: flex; align-items: center; gap: 0.4rem; margin-top: auto; color: var(--primary-text) }
+.allowance { display: grid; gap: 0.6rem; container-type: inline-size }
+.allowance legend { font-weight: 600 }
+.numbers { display: grid; grid-template-columns: repeat(5, 1fr); gap: 0.35rem }
+.numbers button { min-width: 0; height: 2.75rem; padding: 0; font-size: 1.1rem }
+.numbers [aria-pressed=true] { color: var(--primary-foreground); background: var(--primary); border-color: var(--primary) }
+
+@container (min-width: 25rem) {
+  .numbers { grid-template-columns: repeat(10, 1fr) }
+}

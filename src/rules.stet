@@ -22,3 +22,7 @@ pub fn only_own_comments(before: State, after: State, user_id: Str, is_facilitat
     }
   })
 }
+
+pub fn only_own_allowance(before: State, after: State, user_id: Str) -> Bool {
+  after.allowances.all_changes(before.allowances, (key, _, _) => key.0 == user_id)
+}

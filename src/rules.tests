@@ -50,3 +50,14 @@ test "a comment is its writer's, though a facilitator may delete it" {
   expect allows(before, each("bo", "fay"), db => db.comments.remove(("visit", "1")))
   expect not allows(before, "ann", db => db.comments.remove(("visit", "1")))
 }
+
+test "only a performer says how many notes they can take" {
+  week = workshop().week_at(now)
+  expect allows(workshop(), "ann", db => db.allowances.put(("ann", week), 9))
+  expect not allows(workshop(), each("bo", "fay"), db => db.allowances.put(("ann", week), 9))
+}
+
+test "only a facilitator sets the time zone" {
+  expect allows(workshop(), "fay", db => { db.time_zone = "Asia/Tokyo" })
+  expect not allows(workshop(), "ann", db => { db.time_zone = "Asia/Tokyo" })
+}

@@ -1,9 +1,10 @@
 // The scenes that performers have shared. Everyone in the workshop can read them all.
 import calls { Edit }
-import server/backend { Tx, User }
+import server/backend { Now, Tx, User }
 import ./access
 import ./account
-import ./state { Scene, State }
+import ./calendar { Week }
+import ./state { Allowance, Scene, State }
 
 pub type SceneDetails = state.SceneDetails
 
@@ -11,6 +12,7 @@ pub data ShownScene {
   key id: Text,
   details: SceneDetails,
   performer: Text,
+  allowance: Allowance?,
   shared_at: Moment,
   is_closed: Bool,
   is_mine: Bool,
@@ -22,11 +24,12 @@ pub data ScenePage { scenes: List<ShownScene>, next: Text? }
 
 const page_size = 24
 
-fn shown(db: State, user: User, id: Str, scene: Scene) -> ShownScene {
+fn shown(db: State, user: User, week: Week, id: Str, scene: Scene) -> ShownScene {
   ShownScene {
     id,
     details: scene.details,
     performer: account.name_of(db, scene.performer_id),
+    allowance: db.allowances.get((scene.performer_id, week)),
     shared_at: scene.shared_at,
     is_closed: scene.is_closed,
     is_mine: scene.performer_id == user.id,
@@ -35,18 +38,27 @@ fn shown(db: State, user: User, id: Str, scene: Scene) -> ShownScene {
 }
 
 // Gives the newest scenes first.
-export query list(user: User, db: State, before: Text?) -> ScenePage {
+export query list(user: User, db: State, now: Now, before: Text?) -> ScenePage {
+  week = db.week_at(now)
   newest_first = db.scenes.all().reversed()
-  page = newest_first.page(before else "", page_size, (id, scene) => shown(db, user, id, scene))
+  page =
+    newest_first.page(before else "", page_size, (id, scene) => shown(db, user, week, id, scene))
   ScenePage { scenes: page.items, next: page.next }
 }
 
-export query one(user: User, db: State, id: Text) -> ShownScene {
-  shown(db, user, id, access.scene(db, id))
+export query one(user: User, db: State, now: Now, id: Text) -> ShownScene {
+  shown(db, user, db.week_at(now), id, access.scene(db, id))
 }
 
-// Returns the new scene's id.
-export mutation share(user: User, edit db: State, edit tx: Tx, details: SceneDetails) -> Text {
+// Returns the new scene's id. With no allowance, this week's stays as it is.
+export mutation share(
+  user: User,
+  edit db: State,
+  edit tx: Tx,
+  allowance: Allowance?,
+  details: SceneDetails,
+) -> Text {
+  if allowance is some(count) { db.allowances.put((user.id, db.week_at(tx.now)), count) }
   id = tx.new_id()
   db.scenes.insert(id, Scene { performer_id: user.id, details, shared_at: tx.now })
   id

@@ -7,7 +7,7 @@ with scenarios
 
 // Returns the new scene's id.
 pub fn share_scene(performer: TestClient, title: Str) -> Text {
-  performer.send(Server.scenes.share(SceneDetails { title }))
+  performer.send(Server.scenes.share(none, SceneDetails { title }))
 }
 
 test "a performer shares a scene, which needs a name" with test_tabs {

@@ -3,6 +3,7 @@
 import server/members
 import server/saved_state
 import server/store
+import ./calendar { Week }
 import ./roles { Role }
 import ./rules
 
@@ -18,6 +19,8 @@ pub type Description = Text where it.char_count() <= 2_000, "Keep this to 2,000 
 pub type Words = Text
   where not it.is_blank() and it.char_count() <= 2_000,
     "Write something, in up to 2,000 characters."
+
+pub type Allowance = Int where 0 <= it <= 9, "Choose a number from 0 to 9."
 
 // `question` is what the performer would like the others to think about.
 pub data SceneDetails { title: Title, about: Description = "", question: Description = "" }
@@ -36,10 +39,14 @@ pub type State {
   // By user id. Show these to others, and not email addresses.
   pub names: store.Table<Text, UserName> = store.Table(),
   pub scenes: store.Table<Text, Scene> = store.Table(),
-  pub comments: store.Table<(Text, Text), Comment> = store.Table(),  // by scene and id
+  pub comments: store.Table<(Text, Text), Comment> = store.Table(),      // by scene and id
+  pub allowances: store.Table<(Text, Week), Allowance> = store.Table(),  // by performer and week
+  pub time_zone: Text = "UTC",
 }
 
 pub State is store.Tables
+
+pub fn State.week_at(self, now: Moment) -> Week { calendar.week_of(now, @time_zone) }
 
 pub const database = saved_state.Database<State>.new()
 
@@ -62,7 +69,7 @@ pub State is saved_state.Stored {
   // saved. Each `proved require` has `stet prove` show that no mutation can break that rule.
   fn rules(before: State, after: State, edit tx: saved_state.Tx) {
     // A new table won't compile until it's listed here, as a reminder to give it a rule.
-    State { names: _, scenes: _, comments: _ } = after
+    State { names: _, scenes: _, comments: _, allowances: _, time_zone: _ } = after
     is_facilitator = tx.role >= Role.facilitator.rank()
 
     tx.guard_rule(
@@ -81,5 +88,17 @@ pub State is saved_state.Stored {
       rules.only_own_comments(before, after, tx.user_id, is_facilitator),
     )
     proved require kept_comments
+
+    kept_allowances = tx.keeps_rule(
+      "only a performer says how many notes they can take",
+      rules.only_own_allowance(before, after, tx.user_id),
+    )
+    proved require kept_allowances
+
+    kept_time_zone = tx.keeps_rule(
+      "only a facilitator sets the time zone",
+      is_facilitator or after.time_zone == before.time_zone,
+    )
+    proved require kept_time_zone
   }
 }

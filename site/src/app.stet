@@ -3,6 +3,7 @@
 import calls { CallError }
 import site
 import ./account_screen
+import ./for_me_screen
 import ./home_screen
 import ./layout { Foyer, Layout }
 import ./people_screen
@@ -10,6 +11,7 @@ import ./reset_screens
 import ./scene_forms
 import ./scene_screen
 import ./sign_in { SignInForm }
+import ./week_screen
 
 // People may share a computer, as in a hostel or a library, so unsent words leave with them.
 const config = site.Config { erase_unsent_at_sign_out: true }

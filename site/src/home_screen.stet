@@ -1,6 +1,7 @@
 // The first screen, which lists everyone's scenes.
 import icons { Icon }
 import ../../src/scenes { ShownScene }
+import ./allowance
 import ./layout { Shell }
 import ./parts { Byline, Empty }
 
@@ -30,6 +31,9 @@ view SceneCard(scene: ShownScene) {
   <article class="card scene-card" class.mine={scene.is_mine}>
     <h2><a href="/scenes/{scene.id}">{scene.details.title}</a></h2>
     <p class="muted">{scene.details.about}</p>
+    <small class="announcement">
+      <Icon name={icons.mail}/>{allowance.announcement(scene.performer, scene.allowance)}
+    </small>
     <footer class="row">
       <Byline name={scene.performer} at={scene.shared_at}/>
       if scene.is_closed { <span class="badge">"Closed"</span> }

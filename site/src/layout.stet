@@ -45,6 +45,7 @@ pub view Shell(children: view()) in Layout {
       <a class="brand" href="/"><Icon name={icons.drama}/>"May I Give a Note"</a>
       <nav aria-label="Main">
         <NavLink href="/" section="" icon={icons.theater}>"Scenes"</NavLink>
+        <NavLink href="/for-me" section="for-me" icon={icons.mail}>"For me"</NavLink>
       </nav>
       <div class="row"><AccountMenu me={@me}/></div>
     </header>
@@ -67,7 +68,10 @@ view AccountMenu(me: Me) {
       <span class="wide-only own-name">{me.name}</span>
       <Icon name={icons.chevron_down}/>
     }
-    if me.is_facilitator { <menus.MenuLink href="/people">"People"</menus.MenuLink> }
+    if me.is_facilitator {
+      <menus.MenuLink href="/week">"This week"</menus.MenuLink>
+      <menus.MenuLink href="/people">"People"</menus.MenuLink>
+    }
     <menus.MenuLink href="/account">"Your password"</menus.MenuLink>
     <menus.MenuItem on.click={Server.sign_out("/")}>"Sign out"</menus.MenuItem>
   </menus.Menu>

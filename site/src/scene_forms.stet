@@ -2,10 +2,14 @@
 import editing { Draft }
 import router
 import ../../src/scenes { SceneDetails }
+import ../../src/weeks { Allowance }
+import ./allowance { AllowancePicker }
 import ./layout { Shell }
 import ./parts { Field, TextArea }
 
 view NewSceneScreen() at "/share" in Shell {
+  live saved_allowance = await Server.weeks.my_allowance()
+  var picked: Allowance? = none
   var draft = Draft<SceneDetails>.blank()
 
   <title>"Share a scene"</title>
@@ -14,12 +18,16 @@ view NewSceneScreen() at "/share" in Shell {
     edits={edit @draft}
     key={1}
     on.submit={
-      id = await Server.scenes.share(form)
+      id = await Server.scenes.share(@picked, form)
       router.push("/scenes/{id}")
     }
   >
     <hgroup><h1>"Share a scene"</h1><p>"Only people in the workshop will see it."</p></hgroup>
     <SceneFields details={edit @draft}/>
+    <AllowancePicker
+      chosen={if @picked is none { @saved_allowance } else { @picked }}
+      on.pick={@picked = value}
+    />
     <footer>
       <button class="primary">"Share it"</button>
       <button type="button" class="ghost" on.click={router.push("/")}>"Cancel"</button>

@@ -1,0 +1,50 @@
+import test_tabs { css, open_blank_tab }
+import server/scenarios { wait }
+import ./account { facilitator, joined, sign_in_by_form }
+import ./main { play }
+
+with scenarios
+
+test "a performer says how many notes they can take, and the workshop sees it" with test_tabs {
+  play(() => {
+    (ann, bo) = (joined("Ann").open_tab("/share"), joined("Bo"))
+    ann.type("Name of your scene", "The Visit")
+    ann.click("2")
+    ann.click("Share it")
+    expect bo.open_tab("/").is_visible("Ann can take 2 notes this week.")
+
+    ann.click("For me")
+    expect ann.texts(css("[aria-pressed=true]")) == ["2"]
+    ann.click("0")
+    expect bo.open_tab("/").is_visible("Ann isn't taking notes this week.")
+    expect bo.send(Server.weeks.my_allowance()) is none
+  })
+}
+
+test "an allowance ends on Sunday night, in the time zone that the facilitator set" with test_tabs {
+  play(() => {
+    ann = joined("Ann")
+    tab = open_blank_tab()
+    tab.set_time_zone("America/New_York")
+    tab.visit("/week")
+    sign_in_by_form(tab, "admin", "a-password")
+    tab.click("Use America/New_York time")
+    tab.close()
+
+    // It's now Monday, just after 04:00 in New York.
+    ann.send(Server.weeks.set_allowance(3))
+    wait(163h)
+    expect ann.send(Server.weeks.my_allowance()) == 3
+    wait(1h)
+    expect ann.send(Server.weeks.my_allowance()) is none
+  })
+}
+
+test "only a facilitator sets the time zone, and only to a real one" {
+  play(() => {
+    expect joined("Ann").send(Server.weeks.set_time_zone("Asia/Tokyo")) fails e
+      and e.kind is :forbidden
+    expect facilitator().send(Server.weeks.set_time_zone("Narnia")) fails e
+      and e.message == "We don't know that time zone."
+  })
+}
