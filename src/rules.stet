@@ -26,3 +26,50 @@ pub fn only_own_comments(before: State, after: State, user_id: Str, is_facilitat
 pub fn only_own_allowance(before: State, after: State, user_id: Str) -> Bool {
   after.allowances.all_changes(before.allowances, (key, _, _) => key.0 == user_id)
 }
+
+// ## Notes
+
+pub fn notes_are_addressed(before: State, after: State, user_id: Str) -> Bool {
+  after.notes.all_changes(before.notes, (_, old_note, new_note) => {
+    note = new_note else return true
+    if old_note is some(was) {
+      return note.writer_id == was.writer_id
+        and note.performer_id == was.performer_id
+        and note.scene_id == was.scene_id
+    }
+
+    note.writer_id == user_id
+      and note.performer_id != user_id
+      and after.scenes.get(note.scene_id)?.performer_id == note.performer_id
+  })
+}
+
+// A removed note is frozen, so that the facilitator keeps a record of it.
+pub fn only_writer_edits(before: State, after: State, user_id: Str) -> Bool {
+  outside = after.notes.all_changes(before.notes, (_, old_note, new_note) => {
+    was = old_note else return true
+    new_note?.subject == was.subject or (was.writer_id == user_id and not was.is_removed())
+  })
+
+  inside = after.note_words.all_changes(before.note_words, (id, _, _) => {
+    was = before.notes.get(id) else return after.notes.has(id)
+    was.writer_id == user_id and not was.is_removed()
+  })
+
+  outside and inside
+}
+
+pub fn opened_notes_stay(before: State, after: State) -> Bool {
+  outside = after.notes.all_changes(before.notes, (_, old_note, new_note) => {
+    was = old_note else return true
+    was.opening is none
+      or (new_note is some(note) and note.subject == was.subject and note.opening == was.opening)
+  })
+
+  inside = after.note_words.all_changes(before.note_words, (id, _, _) => {
+    was = before.notes.get(id) else return true
+    was.opening is none
+  })
+
+  outside and inside
+}

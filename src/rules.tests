@@ -1,16 +1,39 @@
 // These tests break each rule on purpose. The mutations never do, so nothing else would notice if
 // a rule were weakened or removed.
+import server/private_rows { Private }
 import server/saved_state
 import ./roles { Role }
-import ./state { Comment, Scene, SceneDetails }
+import ./state { Comment, Note, Opening, Scene, SceneDetails }
 
 const now = Moment.epoch()
 
-// Ann has shared a scene.
+// Ann has shared a scene, and Bo has offered her note 1.
 fn workshop() -> State {
   var db = State {}
   db.scenes.insert("visit", scene_by("ann"))
+  add_note(edit db, "1", "bo")
   db
+}
+
+fn workshop_after(make_edit: fn(edit State)) -> State {
+  var db = workshop()
+  make_edit(edit db)
+  db
+}
+
+fn add_note(edit db: State, id: Str, writer_id: Str, performer_id: Str = "ann") {
+  note = Note { scene_id: "visit", performer_id, writer_id, subject: :pacing, offered_at: now }
+  db.notes.put(id, note)
+  db.note_words.put(id, Private<Text>(writer_id, "Slow down."))
+}
+
+fn unseal(edit db: State, id: Str) {
+  opening = Opening { at: now, week: db.week_at(now) }
+  _ = db.notes.update(id, note => { note.opening = opening })
+}
+
+fn remove(edit db: State, id: Str) {
+  _ = db.notes.update(id, note => { note.removal_reason = "Unkind." })
 }
 
 fn scene_by(performer_id: Str) -> Scene {
@@ -60,4 +83,41 @@ test "only a performer says how many notes they can take" {
 test "only a facilitator sets the time zone" {
   expect allows(workshop(), "fay", db => { db.time_zone = "Asia/Tokyo" })
   expect not allows(workshop(), "ann", db => { db.time_zone = "Asia/Tokyo" })
+}
+
+test "a note is from its writer, to the performer of someone else's scene" {
+  expect allows(workshop(), "cy", db => add_note(edit db, "2", "cy"))
+  expect not allows(workshop(), "fay", db => add_note(edit db, "2", "cy"))
+  expect not allows(workshop(), "ann", db => add_note(edit db, "2", "ann"))
+  expect not allows(
+    workshop(),
+    "bo",
+    db => add_note(edit db, each("1", "2"), "bo", performer_id: "cy"),
+  )
+  expect not allows(workshop(), "bo", db => add_note(edit db, "1", "cy"))
+}
+
+type Tampering = reword | relabel | take_back
+
+fn tamper(edit db: State, how: Tampering) {
+  match how {
+    :reword => db.note_words.put("1", Private<Text>("bo", "Speed up."))
+    :relabel => _ = db.notes.update("1", note => { note.subject = :voice })
+    :take_back => db.notes.remove("1")
+  }
+}
+
+test "only its writer edits a note or takes it back, until it's opened or removed" {
+  for how in Tampering.all {
+    expect allows(workshop(), "bo", db => tamper(edit db, how))
+    expect not allows(workshop(), "ann", db => tamper(edit db, how))
+    expect not allows(workshop(), "fay", db => tamper(edit db, how))
+    expect not allows(workshop_after(db => unseal(edit db, "1")), "bo", db => tamper(edit db, how))
+    expect not allows(workshop_after(db => remove(edit db, "1")), "bo", db => tamper(edit db, how))
+  }
+}
+
+test "an opened note is never sealed again" {
+  opened = workshop_after(db => unseal(edit db, "1"))
+  expect not allows(opened, each("ann", "bo", "fay"), db => add_note(edit db, "1", "bo"))
 }

@@ -1,6 +1,7 @@
 // What the server saves, and the rules that it follows. Rows are held in memory, and each change is
 // synced to a log on disk before the reply is sent.
 import server/members
+import server/private_rows { Private }
 import server/saved_state
 import server/store
 import ./calendar { Week }
@@ -35,6 +36,47 @@ pub data Scene {
 // What stayed with someone, or the performer's answer to that.
 pub data Comment { writer_id: Text, words: Words, written_at: Moment }
 
+// Subjects come from a list, since a label that someone typed could carry an opinion.
+pub table Subject | label: Str {
+  pacing | "Pacing"
+  voice | "Voice"
+  movement | "Movement"
+  character | "Character"
+  feeling | "Feeling"
+  listening | "Listening"
+  script | "The words"
+  staging | "Staging"
+  beginning | "The start"
+  ending | "The ending"
+  other | "Something else"
+}
+
+// `week` is the one whose allowance the note used.
+pub data Opening { at: Moment, week: Week }
+
+// The outside of a note. What it says is in `State.note_words`.
+pub data Note {
+  scene_id: Text,
+  performer_id: Text,
+  writer_id: Text,
+  subject: Subject,
+  offered_at: Moment,
+  opening: Opening? = none,
+  removal_reason: Text? = none,
+}
+
+pub fn Note.is_opened(self) -> Bool { @opening is not none }
+pub fn Note.is_removed(self) -> Bool { @removal_reason is not none }
+
+pub data NoteIndexes { scene: store.Index<Text>, writer: store.Index<Text> }
+
+pub NoteIndexes is store.Indexes<Text, Note> {
+  fn add_keys(edit self, _id: Text, note: Note) {
+    @scene.add(note.scene_id)
+    @writer.add(note.writer_id)
+  }
+}
+
 pub type State {
   // By user id. Show these to others, and not email addresses.
   pub names: store.Table<Text, UserName> = store.Table(),
@@ -42,6 +84,10 @@ pub type State {
   pub comments: store.Table<(Text, Text), Comment> = store.Table(),      // by scene and id
   pub allowances: store.Table<(Text, Week), Allowance> = store.Table(),  // by performer and week
   pub time_zone: Text = "UTC",
+
+  // Both are by the note's id, which sorts in the order received. The words belong to their writer.
+  pub notes: store.Table<Text, Note, store.InMemory, NoteIndexes> = store.Table(),
+  pub note_words: store.Table<Text, Private<Text>> = store.Table(),
 }
 
 pub State is store.Tables
@@ -69,7 +115,7 @@ pub State is saved_state.Stored {
   // saved. Each `proved require` has `stet prove` show that no mutation can break that rule.
   fn rules(before: State, after: State, edit tx: saved_state.Tx) {
     // A new table won't compile until it's listed here, as a reminder to give it a rule.
-    State { names: _, scenes: _, comments: _, allowances: _, time_zone: _ } = after
+    State { names: _, scenes: _, comments: _, allowances: _, time_zone: _, notes: _, note_words: _ } = after
     is_facilitator = tx.role >= Role.facilitator.rank()
 
     tx.guard_rule(
@@ -100,5 +146,23 @@ pub State is saved_state.Stored {
       is_facilitator or after.time_zone == before.time_zone,
     )
     proved require kept_time_zone
+
+    kept_addresses = tx.keeps_rule(
+      "a note is from its writer, to the performer of someone else's scene",
+      rules.notes_are_addressed(before, after, tx.user_id),
+    )
+    proved require kept_addresses
+
+    kept_edits = tx.keeps_rule(
+      "only its writer edits a note or takes it back",
+      rules.only_writer_edits(before, after, tx.user_id),
+    )
+    proved require kept_edits
+
+    kept_opened = tx.keeps_rule(
+      "an opened note is never edited, deleted or sealed again",
+      rules.opened_notes_stay(before, after),
+    )
+    proved require kept_opened
   }
 }
