@@ -92,3 +92,20 @@ main.flow { max-width: 70rem }
 @container (min-width: 25rem) {
   .numbers { grid-template-columns: repeat(10, 1fr) }
 }
+
+/* Notes */
+
+.halves, .note-cards { display: grid; grid-template-columns: repeat(auto-fill, minmax(min(25rem, 100%), 1fr)); align-items: start; gap: 1rem }
+.halves { gap: 2.5rem }
+
+.subjects { display: flex; flex-flow: row wrap; gap: 0.4rem }
+.subjects label { display: flex; align-items: center; gap: 0.4rem; padding: 0.4rem 0.8rem 0.4rem 0.6rem; border: 1px solid var(--border); border-radius: 2rem; cursor: pointer }
+.subjects label:has(:checked) { background: var(--selected); border-color: var(--primary) }
+.subjects .field-error { order: 1; width: 100% }
+
+.note { --gap: 0.8rem }
+.note h3, form h3 { font-size: 1.25rem }
+.note > .row:first-child { flex-wrap: nowrap; align-items: start }
+.note hgroup p { font-size: 0.9rem; overflow-wrap: anywhere }
+.note.removed { background: none; border-style: dashed }
+.letter { font: 1.15rem / 1.5 var(--font-heading) }

@@ -2,8 +2,9 @@
 // test the user themselves.
 import calls
 import server/backend { User }
+import server/private_rows
 import ./roles { Role }
-import ./state { Comment, Scene, State }
+import ./state { Comment, Note, Scene, State, Words }
 
 pub fn is_facilitator(user: User) -> Bool { user.role >= Role.facilitator.rank() }
 
@@ -42,4 +43,46 @@ pub fn check_may_delete_comment(db: State, user: User, scene_id: Str, id: Str) {
   if not may_delete_comment(user, comment) {
     fail calls.forbidden("Only its writer or a facilitator can delete a comment.")
   }
+}
+
+// ## Reading notes
+
+// On their own scenes, a facilitator is a performer like any other.
+pub fn oversees(user: User, performer_id: Str) -> Bool {
+  is_facilitator(user) and user.id != performer_id
+}
+
+fn may_read(user: User, note: Note) -> Bool {
+  note.writer_id == user.id
+    or oversees(user, note.performer_id)
+    or (note.performer_id == user.id and note.is_opened() and not note.is_removed())
+}
+
+// Returns what a note says, or none if the user may not read it.
+pub fn note_words(db: State, user: User, id: Str) -> Words? {
+  // Besides the writer, it's the performer once they've opened it, or else a facilitator.
+  claim if result is not none {
+    db.notes.row(id) is some(it)
+      and (user.id == it.writer_id
+        or if user.id == it.performer_id {
+          it.opening is not none and it.removal_reason is none
+        } else {
+          user.role >= Role.facilitator.rank()
+        })
+  }
+
+  if not may_read(user, try db.notes.get(id)) { return none }
+  stored = try db.note_words.get(id)
+  stored.read(private_rows.read_as(stored.owner))
+}
+
+// ## Writing notes
+
+pub fn scene_to_note(db: State, user: User, id: Str) -> Scene {
+  found = open_scene(db, id)
+  if found.performer_id == user.id {
+    fail calls.forbidden("You can't offer a note on your own scene.")
+  }
+
+  found
 }

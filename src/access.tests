@@ -16,6 +16,7 @@ test "each route keeps users apart" with scenarios {
     :shared("/_calls/scenes/one"),
     :shared("/_calls/comments/list"),
     :shared("/_calls/comments/add"),
+    :shared("/_calls/writing/offer"),
   ])
 }
 

@@ -4,11 +4,13 @@ import server/http
 import ./account
 import ./account_mail
 import ./comments
+import ./notes
 import ./people
 import ./reset
 import ./scenes
 import ./state { database }
 import ./weeks
+import ./writing
 
 // To keep one user from filling the server, add `calls_per_tenant` (`stet doc OVERLOAD`).
 pub fn config() -> http.Config {
@@ -21,10 +23,12 @@ pub fn config() -> http.Config {
 pub fn add(edit router: backend.Router) {
   account.add_routes(edit router)
   comments.add_routes(edit router)
+  notes.add_routes(edit router)
   people.add_routes(edit router)
   reset.add_routes(edit router)
   scenes.add_routes(edit router)
   weeks.add_routes(edit router)
+  writing.add_routes(edit router)
   backend.add_sign_out(edit router, database)
   router.background(() => account_mail.send_links(database))
 }

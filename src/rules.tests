@@ -3,7 +3,7 @@
 import server/private_rows { Private }
 import server/saved_state
 import ./roles { Role }
-import ./state { Comment, Note, Opening, Scene, SceneDetails }
+import ./state { Comment, Note, Opening, Scene, SceneDetails, Words }
 
 const now = Moment.epoch()
 
@@ -24,7 +24,7 @@ fn workshop_after(make_edit: fn(edit State)) -> State {
 fn add_note(edit db: State, id: Str, writer_id: Str, performer_id: Str = "ann") {
   note = Note { scene_id: "visit", performer_id, writer_id, subject: :pacing, offered_at: now }
   db.notes.put(id, note)
-  db.note_words.put(id, Private<Text>(writer_id, "Slow down."))
+  db.note_words.put(id, Private<Words>(writer_id, "Slow down."))
 }
 
 fn unseal(edit db: State, id: Str) {
@@ -101,7 +101,7 @@ type Tampering = reword | relabel | take_back
 
 fn tamper(edit db: State, how: Tampering) {
   match how {
-    :reword => db.note_words.put("1", Private<Text>("bo", "Speed up."))
+    :reword => db.note_words.put("1", Private<Words>("bo", "Speed up."))
     :relabel => _ = db.notes.update("1", note => { note.subject = :voice })
     :take_back => db.notes.remove("1")
   }

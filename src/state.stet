@@ -38,17 +38,17 @@ pub data Comment { writer_id: Text, words: Words, written_at: Moment }
 
 // Subjects come from a list, since a label that someone typed could carry an opinion.
 pub table Subject | label: Str {
-  pacing | "Pacing"
-  voice | "Voice"
-  movement | "Movement"
-  character | "Character"
-  feeling | "Feeling"
-  listening | "Listening"
-  script | "The words"
-  staging | "Staging"
-  beginning | "The start"
-  ending | "The ending"
-  other | "Something else"
+  pacing          | "Pacing"
+  voice           | "Voice"
+  movement        | "Movement"
+  character       | "Character"
+  feeling         | "Feeling"
+  listening       | "Listening"
+  script          | "The words"
+  staging         | "Staging"
+  beginning       | "The start"
+  ending          | "The ending"
+  other           | "Something else"
 }
 
 // `week` is the one whose allowance the note used.
@@ -87,7 +87,7 @@ pub type State {
 
   // Both are by the note's id, which sorts in the order received. The words belong to their writer.
   pub notes: store.Table<Text, Note, store.InMemory, NoteIndexes> = store.Table(),
-  pub note_words: store.Table<Text, Private<Text>> = store.Table(),
+  pub note_words: store.Table<Text, Private<Words>> = store.Table(),
 }
 
 pub State is store.Tables
@@ -115,7 +115,16 @@ pub State is saved_state.Stored {
   // saved. Each `proved require` has `stet prove` show that no mutation can break that rule.
   fn rules(before: State, after: State, edit tx: saved_state.Tx) {
     // A new table won't compile until it's listed here, as a reminder to give it a rule.
-    State { names: _, scenes: _, comments: _, allowances: _, time_zone: _, notes: _, note_words: _ } = after
+    State {
+      names: _,
+      scenes: _,
+      comments: _,
+      allowances: _,
+      time_zone: _,
+      notes: _,
+      note_words: _,
+    } = after
+
     is_facilitator = tx.role >= Role.facilitator.rank()
 
     tx.guard_rule(

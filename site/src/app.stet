@@ -4,6 +4,7 @@ import calls { CallError }
 import site
 import ./account_screen
 import ./for_me_screen
+import ./from_me_screen
 import ./home_screen
 import ./layout { Foyer, Layout }
 import ./people_screen

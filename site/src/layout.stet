@@ -46,6 +46,7 @@ pub view Shell(children: view()) in Layout {
       <nav aria-label="Main">
         <NavLink href="/" section="" icon={icons.theater}>"Scenes"</NavLink>
         <NavLink href="/for-me" section="for-me" icon={icons.mail}>"For me"</NavLink>
+        <NavLink href="/from-me" section="from-me" icon={icons.feather}>"From me"</NavLink>
       </nav>
       <div class="row"><AccountMenu me={@me}/></div>
     </header>

@@ -2,18 +2,32 @@
 import icons { Icon }
 import widgets/menus
 import ../../src/comments
+import ../../src/notes
 import ../../src/scenes { ShownScene }
+import ./allowance
 import ./layout { Shell }
+import ./note_card { NoteCard }
+import ./note_forms { OfferForm }
 import ./parts { Byline }
 import ./thread { Thread }
 
 view SceneScreen(id: Text) at "/scenes/{id}" in Shell {
   live scene = await Server.scenes.one(id)
   live posted = await Server.comments.list(id)
+  live readable = await Server.notes.on_scene(id)
 
   <title>{@scene.details.title}</title>
   <Playbill scene={@scene}/>
-  <Thread scene={@scene} thread={@posted}/>
+  <div class="halves">
+    <Thread scene={@scene} thread={@posted}/>
+    <div class="stack">
+      <hgroup>
+        <h2>"Sealed notes"</h2><p>{allowance.announcement(@scene.performer, @scene.allowance)}</p>
+      </hgroup>
+      if not @scene.is_mine and not @scene.is_closed { <OfferForm scene={@scene}/> }
+      for note in @readable { <NoteCard note={note}/> }
+    </div>
+  </div>
 }
 
 view Playbill(scene: ShownScene) {

@@ -1,0 +1,54 @@
+// Writing a sealed note.
+import editing { Draft }
+import icons { Icon }
+import widgets/toasts
+import ../../src/notes { Message, Subject }
+import ../../src/scenes { ShownScene }
+import ../../src/writing
+import ./parts { TextArea }
+
+pub view OfferForm(scene: ShownScene) {
+  var draft = Draft<Message>.blank()
+
+  <form
+    class="card"
+    edits={edit @draft}
+    key={scene.id}
+    on.submit={
+      _ = await Server.writing.offer(scene.id, form)
+      form.reset()
+      toasts.show("Sealed. It's up to {scene.performer} whether to open it.", kind: :success)
+    }
+  >
+    <h3>"May I give a note?"</h3>
+    <MessageFields message={edit @draft}/>
+    <small class="muted">
+      "{scene.performer} sees only the subject, until they open it. Then they see your name and your words. The facilitator can read it at any time."
+    </small>
+    <button class="primary"><Icon name={icons.stamp}/>"Seal and offer"</button>
+  </form>
+}
+
+view MessageFields(edit message: Draft<Message>) {
+  <fieldset class="subjects">
+    <legend>"What's it about?"</legend>
+    for subject in Subject.all {
+      <label>
+        <input
+          type="radio"
+          name="subject"
+          value={subject}
+          checked={edit @message.subject}
+          required
+        />
+        {subject.label}
+      </label>
+    }
+  </fieldset>
+  <TextArea
+    label="Your note"
+    value={edit @message.words}
+    placeholder="Say what you saw, and what you'd try next."
+    required
+  />
+}

@@ -1,0 +1,29 @@
+// The people and the steps that the tests of notes share.
+import server/scenarios { TestClient }
+import ./account { facilitator, joined }
+import ./notes { Message, Subject }
+import ./scenes { share_scene }
+import ./writing
+
+// Ann has shared `scene`, Bo and Cy have watched it, and Fay is the facilitator.
+pub data Cast { ann: TestClient, bo: TestClient, cy: TestClient, fay: TestClient, scene: Text }
+
+pub fn gather() -> Cast {
+  ann = joined("Ann")
+  scene = share_scene(ann, "The Visit")
+  Cast { ann, bo: joined("Bo"), cy: joined("Cy"), fay: facilitator(), scene }
+}
+
+// Returns the note's id.
+pub fn give_note(
+  writer: TestClient,
+  scene: Str,
+  subject: Subject,
+  words: Str = "Slow down.",
+) -> Text {
+  writer.send(Server.writing.offer(scene, Message { subject, words }))
+}
+
+pub fn words_seen_by(reader: TestClient, scene: Str) -> List<Text> {
+  reader.send(Server.notes.on_scene(scene)).map(note => Text(note.message.words))
+}

@@ -1,0 +1,56 @@
+// Reading notes. Whatever screen a note's words reach, they get there through `readable`.
+import server/backend { User }
+import ./access
+import ./account
+import ./state { State, Words }
+
+pub type Subject = state.Subject
+
+// What a writer puts in a note.
+pub data Message { subject: Subject, words: Words }
+
+pub type Status = sealed | opened | removed(reason: Text)
+
+pub data ShownNote {
+  key id: Text,
+  scene_id: Text,
+  scene_title: Text,
+  performer: Text,
+  writer: Text,
+  offered_at: Moment,
+  message: Message,
+  status: Status,
+}
+
+fn status_of(note: state.Note) -> Status {
+  if note.removal_reason is some(reason) { return :removed(reason) }
+  if note.is_opened() { :opened } else { :sealed }
+}
+
+// Returns none if the user may not read this note.
+pub fn readable(db: State, user: User, id: Str) -> ShownNote? {
+  words = try access.note_words(db, user, id)
+  note = try db.notes.get(id)
+  scene = try db.scenes.get(note.scene_id)
+  ShownNote {
+    id,
+    scene_id: note.scene_id,
+    scene_title: scene.details.title,
+    performer: account.name_of(db, note.performer_id),
+    writer: account.name_of(db, note.writer_id),
+    offered_at: note.offered_at,
+    message: Message { subject: note.subject, words },
+    status: status_of(note),
+  }
+}
+
+// Gives the notes on a scene that the user may read, newest first.
+export query on_scene(user: User, db: State, scene_id: Text) -> List<ShownNote> {
+  ids = db.notes.all_with_key(it => it.scene, scene_id).reversed().keys()
+  ids.filter_map(id => readable(db, user, id))
+}
+
+export query from_me(user: User, db: State) -> List<ShownNote> {
+  ids = db.notes.all_with_key(it => it.writer, user.id).reversed().keys()
+  ids.filter_map(id => readable(db, user, id))
+}

@@ -1,0 +1,61 @@
+import test_tabs { css }
+import server/scenarios { wait }
+import ./cast { Cast, gather, give_note, words_seen_by }
+import ./main { play }
+import ./scenes
+
+with scenarios
+
+test "a sealed note can be read by its writer and the facilitator, and nobody else" with test_tabs {
+  play(() => {
+    Cast { ann, bo, cy, fay, scene } = gather()
+    tab = bo.open_tab("/scenes/{scene}")
+    tab.click("Voice")
+    tab.type("Your note", "Speak up.")
+    tab.click("Seal and offer")
+    expect tab.value("Your note") == ""
+    _ = give_note(cy, scene, :pacing, "Slow down.")
+
+    tab.click("From me")
+    expect tab.texts(css(".note h3")) == ["Voice"] and tab.texts(css(".letter")) == ["Speak up."]
+    expect tab.is_visible("For Ann, on The Visit") and tab.is_visible("Sealed")
+    expect words_seen_by(fay, scene) == ["Slow down.", "Speak up."]
+    expect words_seen_by(cy, scene) == ["Slow down."]
+    expect words_seen_by(ann, scene) == []
+  })
+}
+
+test "a note needs a subject, and what was typed stays" with test_tabs {
+  play(() => {
+    Cast { bo, scene, .. } = gather()
+    tab = bo.open_tab("/scenes/{scene}")
+    tab.type("Your note", "Speak up.")
+    tab.click("Seal and offer")
+    expect tab.count(css(".field-error")) == 1 and tab.value("Your note") == "Speak up."
+    expect words_seen_by(bo, scene) == []
+  })
+}
+
+test "nobody offers a note on their own scene, or on a closed one" with test_tabs {
+  play(() => {
+    Cast { ann, bo, scene, .. } = gather()
+    expect not ann.open_tab("/scenes/{scene}").is_visible("Seal and offer")
+    expect give_note(ann, scene, :pacing) fails e and e.message.contains("your own scene")
+    ann.send(Server.scenes.set_closed(scene, true))
+    expect not bo.open_tab("/scenes/{scene}").is_visible("Seal and offer")
+    expect give_note(bo, scene, :pacing) fails e and e.message.contains("has closed")
+  })
+}
+
+test "a note is offered once, whatever the network does" with test_tabs {
+  play(() => {
+    Cast { bo, scene, .. } = gather()
+    tab = bo.open_tab("/scenes/{scene}")
+    tab.click("Voice")
+    tab.type("Your note", "Speak up.")
+    tab.set_network(each(:lost_request(1), :lost_reply(1), :repeat(5s)))
+    tab.click("Seal and offer")
+    wait(45s)
+    expect words_seen_by(bo, scene) == ["Speak up."]
+  })
+}
