@@ -58,6 +58,12 @@ fn may_read(user: User, note: Note) -> Bool {
     or (note.performer_id == user.id and note.is_opened() and not note.is_removed())
 }
 
+// Someone who may not read a note isn't told that it exists.
+fn readable_note(db: State, user: User, id: Str) -> Note {
+  if db.notes.get(id) is some(note) and may_read(user, note) { return note }
+  fail calls.not_found("That note is no longer here.")
+}
+
 // Returns what a note says, or none if the user may not read it.
 pub fn note_words(db: State, user: User, id: Str) -> Words? {
   // Besides the writer, it's the performer once they've opened it, or else a facilitator.
@@ -85,4 +91,24 @@ pub fn scene_to_note(db: State, user: User, id: Str) -> Scene {
   }
 
   found
+}
+
+// Returns why the user can't edit this note or take it back, or none if they can.
+pub fn edit_refusal(user: User, note: Note) -> Str? {
+  if note.writer_id != user.id { return "Only its writer can change a note." }
+  if note.is_opened() {
+    return "That note has been opened, so it can't be changed or taken back."
+  }
+
+  if note.is_removed() {
+    return "The facilitator has removed that note, so it can't be changed."
+  }
+
+  none
+}
+
+pub fn note_to_edit(db: State, user: User, id: Str) -> Note {
+  note = readable_note(db, user, id)
+  if edit_refusal(user, note) is some(reason) { fail calls.forbidden(reason) }
+  note
 }

@@ -2,8 +2,10 @@ import server/access_test { Customer }
 import server/scenarios { anonymous }
 import server/two_worlds
 import ./account { facilitator, joined }
+import ./cast { give_note }
 import ./main { play }
 import ./people { invited }
+import ./scenes { share_scene }
 
 // This fails if a user can see or change what's another's, or use what's only for staff. It finds
 // each export by itself, so keep it when you replace the example. If the app is meant to share
@@ -42,6 +44,7 @@ fn set_up_users(name: Str) -> Customer {
   (user, signed_out, fay) = (joined(name), joined("old-{name}"), facilitator())
   expect signed_out.post("/_calls/sign_out", "").status() == 204
   (leaver, leaver_id) = invited("left-{name}", :facilitator)
+  _ = give_note(user, share_scene(fay, "Warm-up"), :pacing, "A note from {name}.")
   Customer {
     people: [user],
     staff: [copy fay],  // They may see every user's data.

@@ -20,6 +20,7 @@ pub data ShownNote {
   offered_at: Moment,
   message: Message,
   status: Status,
+  may_edit: Bool,
 }
 
 fn status_of(note: state.Note) -> Status {
@@ -41,6 +42,7 @@ pub fn readable(db: State, user: User, id: Str) -> ShownNote? {
     offered_at: note.offered_at,
     message: Message { subject: note.subject, words },
     status: status_of(note),
+    may_edit: access.edit_refusal(user, note) is none,
   }
 }
 

@@ -1,4 +1,5 @@
 // What a writer does with a note.
+import calls { Edit }
 import server/backend { Tx, User }
 import server/private_rows { Private }
 import ./access
@@ -26,4 +27,19 @@ export mutation offer(
   db.notes.insert(id, note)
   db.note_words.insert(id, Private(user.id, message.words))
   id
+}
+
+export mutation revise(user: User, edit db: State, id: Text, change: Edit<Message>) -> Message {
+  note = access.note_to_edit(db, user, id)
+  words = access.note_words(db, user, id) else panic("a writer can read their own note")
+  message = change.over(Message { subject: note.subject, words })
+  db.notes.put(id, Note { ..note, subject: message.subject })
+  db.note_words.put(id, Private(user.id, message.words))
+  message
+}
+
+export mutation take_back(user: User, edit db: State, id: Text) {
+  _ = access.note_to_edit(db, user, id)
+  db.notes.remove(id)
+  db.note_words.remove(id)
 }

@@ -47,6 +47,39 @@ test "nobody offers a note on their own scene, or on a closed one" with test_tab
   })
 }
 
+test "a writer edits a sealed note, and then takes it back" with test_tabs {
+  play(() => {
+    Cast { bo, fay, scene, .. } = gather()
+    _ = give_note(bo, scene, :pacing)
+    tab = bo.open_tab("/from-me")
+    tab.click("Edit")
+    tab.click("Voice")
+    tab.type("Your note", "Speak up.")
+    tab.click("Save")
+    expect tab.texts(css(".note h3")) == ["Voice"] and words_seen_by(fay, scene) == ["Speak up."]
+    tab.click("Take back")
+    tab.click("Delete it")
+    expect tab.is_visible("You haven't offered a note yet") and words_seen_by(fay, scene) == []
+  })
+}
+
+test "nobody else can edit a note, take it back, or test a guess at it" with test_tabs {
+  play(() => {
+    Cast { ann, bo, cy, fay, scene } = gather()
+    id = give_note(bo, scene, :pacing, "Slow down.")
+    message = Message { subject: :pacing, words: "Slow down." }
+    revising = Server.writing.revise(id, Edit.of(message, Message { ..message, words: "Give up." }))
+    for other in [ann, cy] {
+      expect other.send(revising) fails e and e.kind is :not_found
+      expect other.send(Server.writing.take_back(id)) fails e and e.kind is :not_found
+    }
+
+    expect not fay.open_tab("/scenes/{scene}").is_visible("Edit")
+    expect fay.send(revising) fails e and e.kind is :forbidden
+    expect fay.send(Server.writing.take_back(id)) fails e and e.kind is :forbidden
+  })
+}
+
 test "a note is offered once, whatever the network does" with test_tabs {
   play(() => {
     Cast { bo, scene, .. } = gather()

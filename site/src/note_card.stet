@@ -1,9 +1,14 @@
 // A note that the user may read.
 import icons { Icon }
+import widgets/dialog
 import ../../src/notes { ShownNote, Status }
+import ../../src/writing
+import ./note_forms { NoteEditor }
 import ./parts { Byline }
 
 pub view NoteCard(note: ShownNote) {
+  var is_editing = false
+
   <article class="card stack note" class.removed={note.status is :removed(_)}>
     <div class="row">
       <hgroup>
@@ -12,11 +17,32 @@ pub view NoteCard(note: ShownNote) {
       </hgroup>
       <StatusBadge status={note.status}/>
     </div>
-    <p class="words letter">{note.message.words}</p>
-    <div class="row">
-      <Byline name={note.writer} at={note.offered_at}/>
-    </div>
+    if @is_editing {
+      <NoteEditor note={note} on.close={@is_editing = false}/>
+    } else {
+      <p class="words letter">{note.message.words}</p>
+      <div class="row">
+        <Byline name={note.writer} at={note.offered_at}/>
+        if note.may_edit {
+          <button class="ghost small end" on.click={@is_editing = true}>"Edit"</button>
+          <TakeBackButton id={note.id}/>
+        }
+      </div>
+    }
   </article>
+}
+
+view TakeBackButton(id: Str) {
+  <button
+    class="ghost small"
+    on.click={
+      if await dialog.confirm("Take this note back?", accept: "Delete it", is_destructive: true) {
+        await Server.writing.take_back(id)
+      }
+    }
+  >
+    "Take back"
+  </button>
 }
 
 view StatusBadge(status: Status) {

@@ -1,8 +1,8 @@
-// Writing a sealed note.
+// Writing a sealed note, and editing one.
 import editing { Draft }
 import icons { Icon }
 import widgets/toasts
-import ../../src/notes { Message, Subject }
+import ../../src/notes { Message, ShownNote, Subject }
 import ../../src/scenes { ShownScene }
 import ../../src/writing
 import ./parts { TextArea }
@@ -26,6 +26,25 @@ pub view OfferForm(scene: ShownScene) {
       "{scene.performer} sees only the subject, until they open it. Then they see your name and your words. The facilitator can read it at any time."
     </small>
     <button class="primary"><Icon name={icons.stamp}/>"Seal and offer"</button>
+  </form>
+}
+
+pub view NoteEditor(note: ShownNote, on.close) {
+  var draft = Draft.of(note.message)
+
+  <form
+    edits={edit @draft}
+    key={note.id}
+    on.submit={
+      await Server.writing.revise(note.id, form)
+      on.close()
+    }
+  >
+    <MessageFields message={edit @draft}/>
+    <div class="row">
+      <button class="primary">"Save"</button>
+      <button type="button" class="ghost" on.click={on.close()}>"Cancel"</button>
+    </div>
   </form>
 }
 
