@@ -3,6 +3,7 @@
 import calls
 import server/backend { User }
 import server/private_rows
+import ./calendar { Week }
 import ./roles { Role }
 import ./state { Comment, Note, Scene, State, Words }
 
@@ -111,4 +112,17 @@ pub fn note_to_edit(db: State, user: User, id: Str) -> Note {
   note = readable_note(db, user, id)
   if edit_refusal(user, note) is some(reason) { fail calls.forbidden(reason) }
   note
+}
+
+// ## Offers
+
+// The refusal is the same whether a note is further back in the line, removed, or not there at all.
+pub fn note_on_offer(db: State, user: User, id: Str, week: Week) -> Note {
+  if db.allowance_left(user.id, week) == 0 {
+    fail calls.invalid("You have no room for another note this week, unless you raise your number.")
+  }
+
+  is_on_offer = db.on_offer(user.id, week).any(offer => offer.0 == id)
+  if is_on_offer and db.notes.get(id) is some(note) { return note }
+  fail calls.not_found("That note is no longer on offer.")
 }

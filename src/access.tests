@@ -2,10 +2,11 @@ import server/access_test { Customer }
 import server/scenarios { anonymous }
 import server/two_worlds
 import ./account { facilitator, joined }
-import ./cast { give_note }
+import ./cast { allow, give_note, open_first }
 import ./main { play }
 import ./people { invited }
 import ./scenes { share_scene }
+import ./comments
 
 // This fails if a user can see or change what's another's, or use what's only for staff. It finds
 // each export by itself, so keep it when you replace the example. If the app is meant to share
@@ -45,6 +46,11 @@ fn set_up_users(name: Str) -> Customer {
   expect signed_out.post("/_calls/sign_out", "").status() == 204
   (leaver, leaver_id) = invited("left-{name}", :facilitator)
   _ = give_note(user, share_scene(fay, "Warm-up"), :pacing, "A note from {name}.")
+  own_scene = share_scene(user, "The Visit")
+  user.send(Server.comments.add(own_scene, "Thanks for watching."))
+  for _ in 0..3 { _ = give_note(fay, own_scene, :voice, "A note for {name}.") }
+  allow(user, 2)
+  open_first(user)
   Customer {
     people: [user],
     staff: [copy fay],  // They may see every user's data.

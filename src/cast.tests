@@ -1,8 +1,11 @@
 // The people and the steps that the tests of notes share.
+import calls { Seen }
 import server/scenarios { TestClient }
 import ./account { facilitator, joined }
 import ./notes { Message, Subject }
+import ./offers
 import ./scenes { share_scene }
+import ./weeks { Allowance }
 import ./writing
 
 // Ann has shared `scene`, Bo and Cy have watched it, and Fay is the facilitator.
@@ -26,4 +29,17 @@ pub fn give_note(
 
 pub fn words_seen_by(reader: TestClient, scene: Str) -> List<Text> {
   reader.send(Server.notes.on_scene(scene)).map(note => Text(note.message.words))
+}
+
+pub fn allow(performer: TestClient, count: Allowance) {
+  performer.send(Server.weeks.set_allowance(count))
+}
+
+pub fn subjects_offered(performer: TestClient) -> List<Subject> {
+  performer.send(Server.offers.my_week()).offers.map(offer => offer.subject)
+}
+
+pub fn open_first(performer: TestClient) {
+  week = performer.send(Server.offers.my_week())
+  performer.send(Server.offers.open(Seen.of(week.offers[0])))
 }

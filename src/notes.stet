@@ -32,11 +32,10 @@ fn status_of(note: state.Note) -> Status {
 pub fn readable(db: State, user: User, id: Str) -> ShownNote? {
   words = try access.note_words(db, user, id)
   note = try db.notes.get(id)
-  scene = try db.scenes.get(note.scene_id)
   ShownNote {
     id,
     scene_id: note.scene_id,
-    scene_title: scene.details.title,
+    scene_title: db.title_of(note.scene_id),
     performer: account.name_of(db, note.performer_id),
     writer: account.name_of(db, note.writer_id),
     offered_at: note.offered_at,

@@ -5,6 +5,7 @@ import ./account
 import ./account_mail
 import ./comments
 import ./notes
+import ./offers
 import ./people
 import ./reset
 import ./scenes
@@ -24,6 +25,7 @@ pub fn add(edit router: backend.Router) {
   account.add_routes(edit router)
   comments.add_routes(edit router)
   notes.add_routes(edit router)
+  offers.add_routes(edit router)
   people.add_routes(edit router)
   reset.add_routes(edit router)
   scenes.add_routes(edit router)

@@ -1,5 +1,6 @@
 // The rules that every change has to follow, which `State.rules` applies. Each compares the saved
 // data before a change with the data after it.
+import ./calendar { Week }
 import ./state { State }
 
 pub fn only_own_name(before: State, after: State, user_id: Str) -> Bool {
@@ -72,4 +73,29 @@ pub fn opened_notes_stay(before: State, after: State) -> Bool {
   })
 
   outside and inside
+}
+
+pub fn only_offers_are_opened(before: State, after: State, user_id: Str, this_week: Week) -> Bool {
+  after.notes.all_changes(before.notes, (id, old_note, new_note) => {
+    opening = new_note?.opening else return true
+    was = old_note else return false
+    if was.is_opened() { return true }
+
+    was.performer_id == user_id
+      and not was.is_removed()
+      and opening.week == this_week
+      and before.on_offer(user_id, this_week).any(offer => offer.0 == id)
+  })
+}
+
+// This counts the opened notes afresh, and so doesn't depend on how offers are chosen.
+pub fn opened_within_allowance(before: State, after: State) -> Bool {
+  after.notes.all_changes(before.notes, (_, old_note, new_note) => {
+    note = new_note else return true
+    opening = note.opening else return true
+    if old_note is some(was) and was.is_opened() { return true }
+
+    key = (note.performer_id, opening.week)
+    after.notes.count_by(it => it.opened_by, key) <= (after.allowances.get(key) else 0)
+  })
 }

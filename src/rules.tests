@@ -121,3 +121,31 @@ test "an opened note is never sealed again" {
   opened = workshop_after(db => unseal(edit db, "1"))
   expect not allows(opened, each("ann", "bo", "fay"), db => add_note(edit db, "1", "bo"))
 }
+
+// Ann can take two notes. Bo has offered 1 and 2, Cy 3, and Di 4.
+fn busy_workshop() -> State {
+  workshop_after(db => {
+    db.allowances.put(("ann", db.week_at(now)), 2)
+    add_note(edit db, "2", "bo")
+    add_note(edit db, "3", "cy")
+    add_note(edit db, "4", "di")
+  })
+}
+
+test "only the performer opens a note, and only one that's on offer" {
+  expect allows(busy_workshop(), "ann", db => unseal(edit db, each("1", "3")))
+  expect not allows(busy_workshop(), "ann", db => unseal(edit db, each("2", "4")))
+  expect not allows(busy_workshop(), each("bo", "fay"), db => unseal(edit db, "1"))
+  expect not allows(workshop(), "ann", db => unseal(edit db, "1"))
+}
+
+test "nobody opens more notes in a week than they said they could take" {
+  allowance = each(1, 2)
+  is_allowed = allows(busy_workshop(), "ann", db => {
+    db.allowances.put(("ann", db.week_at(now)), allowance)
+    unseal(edit db, "1")
+    unseal(edit db, "3")
+  })
+
+  expect is_allowed == (allowance == 2)
+}

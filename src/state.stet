@@ -5,6 +5,7 @@ import server/private_rows { Private }
 import server/saved_state
 import server/store
 import ./calendar { Week }
+import ./line
 import ./roles { Role }
 import ./rules
 
@@ -67,13 +68,21 @@ pub data Note {
 
 pub fn Note.is_opened(self) -> Bool { @opening is not none }
 pub fn Note.is_removed(self) -> Bool { @removal_reason is not none }
+pub fn Note.is_waiting(self) -> Bool { not @is_opened() and not @is_removed() }
 
-pub data NoteIndexes { scene: store.Index<Text>, writer: store.Index<Text> }
+pub data NoteIndexes {
+  scene: store.Index<Text>,
+  writer: store.Index<Text>,
+  waiting_for: store.Index<Text>,        // by performer
+  opened_by: store.Index<(Text, Week)>,  // by performer and week
+}
 
 pub NoteIndexes is store.Indexes<Text, Note> {
   fn add_keys(edit self, _id: Text, note: Note) {
     @scene.add(note.scene_id)
     @writer.add(note.writer_id)
+    if note.is_waiting() { @waiting_for.add(note.performer_id) }
+    if note.opening is some(opening) { @opened_by.add((note.performer_id, opening.week)) }
   }
 }
 
@@ -93,6 +102,27 @@ pub type State {
 pub State is store.Tables
 
 pub fn State.week_at(self, now: Moment) -> Week { calendar.week_of(now, @time_zone) }
+
+pub fn State.title_of(self, scene_id: Str) -> Text {
+  @scenes.get(scene_id)?.details.title else panic("a scene is never deleted")
+}
+
+pub fn State.opened_count(self, performer_id: Str, week: Week) -> Int {
+  @notes.count_by(it => it.opened_by, (performer_id, week))
+}
+
+// A performer may lower their allowance to less than they've already opened.
+pub fn State.allowance_left(self, performer_id: Str, week: Week) -> Size {
+  allowance = @allowances.get((performer_id, week)) else 0
+  max(0, allowance - @opened_count(performer_id, week))
+}
+
+// Returns the notes that a performer can choose from, with their ids.
+pub fn State.on_offer(self, performer_id: Str, week: Week) -> List<(Text, Note)> {
+  waiting = @notes.all_with_key(it => it.waiting_for, performer_id).to_list()
+  writers = waiting.map(((_, note)) => note.writer_id)
+  line.places_on_offer(writers, @allowance_left(performer_id, week)).map(place => waiting[place])
+}
 
 pub const database = saved_state.Database<State>.new()
 
@@ -173,5 +203,17 @@ pub State is saved_state.Stored {
       rules.opened_notes_stay(before, after),
     )
     proved require kept_opened
+
+    kept_opener = tx.keeps_rule(
+      "only the performer opens a note, and only one that's on offer",
+      rules.only_offers_are_opened(before, after, tx.user_id, before.week_at(tx.now)),
+    )
+    proved require kept_opener
+
+    kept_limit = tx.keeps_rule(
+      "nobody opens more notes in a week than they said they could take",
+      rules.opened_within_allowance(before, after),
+    )
+    proved require kept_limit
   }
 }

@@ -1,0 +1,43 @@
+// What a performer is offered, and what they do about it.
+import calls { Seen }
+import server/backend { Now, Tx, User }
+import ./access
+import ./state { Allowance, Note, Opening, State, Subject }
+
+// This is all that a performer is told about a sealed note.
+pub data Offer { key id: Text, subject: Subject, scene_id: Text, scene_title: Text }
+
+// `allowance` is none until the performer has chosen one for this week.
+pub data MyWeek { allowance: Allowance?, opened: Int, left: Int, offers: List<Offer> }
+
+fn envelope(db: State, id: Str, note: Note) -> Offer {
+  Offer {
+    id,
+    subject: note.subject,
+    scene_id: note.scene_id,
+    scene_title: db.title_of(note.scene_id),
+  }
+}
+
+export query my_week(user: User, db: State, now: Now) -> MyWeek {
+  // What's been opened and what's on offer never add up to more than the performer asked for.
+  spec asked_for = db.allowances.row((user.id, db.week_at(now))) else 0
+  claim if succeeds and result.offers.size > 0 { result.opened + result.offers.size <= asked_for }
+
+  week = db.week_at(now)
+  MyWeek {
+    allowance: db.allowances.get((user.id, week)),
+    opened: db.opened_count(user.id, week),
+    left: db.allowance_left(user.id, week),
+    offers: db.on_offer(user.id, week).map(((id, note)) => envelope(db, id, note)),
+  }
+}
+
+// The performer agreed to hear about the subject that they saw, so a note that has been given
+// another one stays sealed.
+export mutation open(user: User, edit db: State, edit tx: Tx, seen: Seen<Offer>) {
+  (id, week) = (seen.value.id, db.week_at(tx.now))
+  note = access.note_on_offer(db, user, id, week)
+  seen.check_unchanged(envelope(db, id, note))
+  db.notes.put(id, Note { ..note, opening: Opening { at: tx.now, week } })
+}

@@ -1,0 +1,128 @@
+import calls { Edit }
+import server/scenarios { kill, start, wait }
+import ./account { joined }
+import ./cast { Cast, allow, gather, give_note, open_first, subjects_offered, words_seen_by }
+import ./main { play }
+import ./notes { Message }
+import ./scenes { share_scene }
+import ./writing
+
+with scenarios
+
+test "offers come one per writer, in the order received, up to what's left of the allowance" {
+  play(() => {
+    Cast { ann, bo, cy, scene, .. } = gather()
+    other_scene = share_scene(ann, "Night Bus")
+    _ = give_note(cy, scene, :voice)
+    _ = give_note(cy, other_scene, :ending)
+    _ = give_note(bo, other_scene, :pacing)
+    _ = give_note(joined("Di"), scene, :staging)
+    expect subjects_offered(ann) == []
+
+    allow(ann, 9)
+    expect subjects_offered(ann) == [:voice, :pacing, :staging]
+    allow(ann, 2)
+    expect subjects_offered(ann) == [:voice, :pacing]
+    open_first(ann)
+    expect subjects_offered(ann) == [:ending]
+    open_first(ann)
+    expect subjects_offered(ann) == []
+  })
+}
+
+test "a note that isn't on offer can't be opened, even by its id" {
+  play(() => {
+    Cast { ann, bo, cy, fay, scene } = gather()
+    ids = [copy bo, copy bo, copy cy].map(writer => give_note(writer, scene, :pacing))
+    openings = ids.map(id => {
+      offer = Offer { id, subject: :pacing, scene_id: scene, scene_title: "The Visit" }
+      Server.offers.open(Seen.of(offer))
+    })
+
+    allow(ann, 1)
+    for other in [bo, cy, fay] {
+      allow(other, 1)
+      expect other.send(openings[0]) fails e and e.kind is :not_found
+    }
+
+    for behind in openings[1..] { expect ann.send(behind) fails e and e.kind is :not_found }
+    ann.send(openings[0])
+    expect ann.send(openings[1]) fails e and e.message.contains("no room for another note")
+  })
+}
+
+test "an opened note reaches the performer, and its writer can no longer change it" {
+  play(() => {
+    Cast { ann, bo, cy, scene, .. } = gather()
+    id = give_note(bo, scene, :pacing, "Slow down.")
+    allow(ann, 1)
+    open_first(ann)
+    message = Message { subject: :pacing, words: "Slow down." }
+    revising = Server.writing.revise(id, Edit.of(message, Message { ..message, words: "Lovely." }))
+    expect bo.send(revising) fails e and e.message.contains("has been opened")
+    expect bo.send(Server.writing.take_back(id)) fails e and e.message.contains("has been opened")
+    expect not bo.send(Server.notes.from_me())[0].may_edit
+    expect words_seen_by(ann, scene) == ["Slow down."] and words_seen_by(cy, scene) == []
+  })
+}
+
+test "an edited note keeps its place, but isn't opened under its old subject" {
+  play(() => {
+    Cast { ann, bo, cy, scene, .. } = gather()
+    (id, _) = (give_note(bo, scene, :pacing, "Slow down."), give_note(cy, scene, :voice))
+    allow(ann, 2)
+    seen = Seen.of(ann.send(Server.offers.my_week()).offers[0])
+    message = Message { subject: :pacing, words: "Slow down." }
+    _ = bo.send(Server.writing.revise(id, Edit.of(message, Message {
+      ..message,
+      subject: :feeling,
+    })))
+
+    expect ann.send(Server.offers.open(seen)) fails e and e.code == "changed_elsewhere"
+    expect subjects_offered(ann) == [:feeling, :voice]
+  })
+}
+
+test "what's used stays used through a change of mind and a restart, until the next week" {
+  play(() => {
+    Cast { ann, bo, cy, scene, .. } = gather()
+    _ = (give_note(bo, scene, :pacing), give_note(cy, scene, :voice))
+    allow(ann, 1)
+    open_first(ann)
+    allow(ann, 0)
+    expect ann.send(Server.offers.my_week())
+      == MyWeek { allowance: 0, opened: 1, left: 0, offers: [] }
+    kill()
+    start([])
+    allow(ann, 1)
+    expect subjects_offered(ann) == []
+
+    wait(168h)
+    expect subjects_offered(ann) == []
+    allow(ann, 1)
+    expect subjects_offered(ann) == [:voice]
+  })
+}
+
+test "an offer from last week's screen isn't opened until there's a new allowance" {
+  play(() => {
+    Cast { ann, bo, scene, .. } = gather()
+    _ = give_note(bo, scene, :pacing)
+    allow(ann, 1)
+    seen = Seen.of(ann.send(Server.offers.my_week()).offers[0])
+    wait(168h)
+    expect ann.send(Server.offers.open(seen)) fails e and e.message.contains("no room")
+  })
+}
+
+test "a facilitator who performs has to open their notes like anyone else" {
+  play(() => {
+    Cast { bo, fay, .. } = gather()
+    scene = share_scene(fay, "Warm-up")
+    _ = give_note(bo, scene, :pacing, "Slow down.")
+    expect words_seen_by(fay, scene) == []
+    allow(fay, 1)
+    open_first(fay)
+    expect words_seen_by(fay, scene) == ["Slow down."]
+  })
+}
