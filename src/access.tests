@@ -1,12 +1,13 @@
+import calls { Edit }
 import server/access_test { Customer }
 import server/scenarios { anonymous }
 import server/two_worlds
 import ./account { facilitator, joined }
 import ./cast { allow, give_note, open_first }
+import ./comments
 import ./main { play }
 import ./people { invited }
-import ./scenes { share_scene }
-import ./comments
+import ./scenes { SceneDetails, share_scene }
 
 // This fails if a user can see or change what's another's, or use what's only for staff. It finds
 // each export by itself, so keep it when you replace the example. If the app is meant to share
@@ -47,6 +48,8 @@ fn set_up_users(name: Str) -> Customer {
   (leaver, leaver_id) = invited("left-{name}", :facilitator)
   _ = give_note(user, share_scene(fay, "Warm-up"), :pacing, "A note from {name}.")
   own_scene = share_scene(user, "The Visit")
+  renaming = Edit.of(SceneDetails { title: "The Visit" }, SceneDetails { title: "Night Bus" })
+  _ = user.send(Server.scenes.update(own_scene, renaming))
   user.send(Server.comments.add(own_scene, "Thanks for watching."))
   for _ in 0..3 { _ = give_note(fay, own_scene, :voice, "A note for {name}.") }
   allow(user, 2)

@@ -1,4 +1,5 @@
 // Reading notes. Whatever screen a note's words reach, they get there through `readable`.
+import calls
 import server/backend { User }
 import ./access
 import ./account
@@ -45,6 +46,10 @@ pub fn readable(db: State, user: User, id: Str) -> ShownNote? {
   }
 }
 
+export query one(user: User, db: State, id: Text) -> ShownNote {
+  readable(db, user, id) else fail calls.not_found("That note is no longer here.")
+}
+
 // Gives the notes on a scene that the user may read, newest first.
 export query on_scene(user: User, db: State, scene_id: Text) -> List<ShownNote> {
   ids = db.notes.all_with_key(it => it.scene, scene_id).reversed().keys()
@@ -54,4 +59,11 @@ export query on_scene(user: User, db: State, scene_id: Text) -> List<ShownNote> 
 export query from_me(user: User, db: State) -> List<ShownNote> {
   ids = db.notes.all_with_key(it => it.writer, user.id).reversed().keys()
   ids.filter_map(id => readable(db, user, id))
+}
+
+// Gives the notes that the user has opened, with the one that they opened last at the top.
+export query for_me(user: User, db: State) -> List<ShownNote> {
+  received = db.notes.all_with_key(it => it.performer, user.id).to_list()
+  in_order = received.sorted_by(((_, note)) => note.opening?.at else Moment.epoch())
+  in_order.reversed().filter_map(((id, _)) => readable(db, user, id))
 }

@@ -73,6 +73,7 @@ pub fn Note.is_waiting(self) -> Bool { not @is_opened() and not @is_removed() }
 pub data NoteIndexes {
   scene: store.Index<Text>,
   writer: store.Index<Text>,
+  performer: store.Index<Text>,
   waiting_for: store.Index<Text>,        // by performer
   opened_by: store.Index<(Text, Week)>,  // by performer and week
 }
@@ -81,6 +82,7 @@ pub NoteIndexes is store.Indexes<Text, Note> {
   fn add_keys(edit self, _id: Text, note: Note) {
     @scene.add(note.scene_id)
     @writer.add(note.writer_id)
+    @performer.add(note.performer_id)
     if note.is_waiting() { @waiting_for.add(note.performer_id) }
     if note.opening is some(opening) { @opened_by.add((note.performer_id, opening.week)) }
   }

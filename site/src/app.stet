@@ -7,6 +7,7 @@ import ./for_me_screen
 import ./from_me_screen
 import ./home_screen
 import ./layout { Foyer, Layout }
+import ./note_screen
 import ./people_screen
 import ./reset_screens
 import ./scene_forms

@@ -6,6 +6,8 @@ import widgets/dialog
 import widgets/menus
 import widgets/toasts
 import ../../src/account { Me }
+import ../../src/offers
+import ./parts { Count }
 import ./sign_in { SignInAgain }
 
 // Goes around every screen.
@@ -37,6 +39,7 @@ pub view Foyer(children: view()) {
 // Goes around the screens that need an account.
 pub view Shell(children: view()) in Layout {
   live me = await Server.account.me()
+  live week = await Server.offers.my_week()
 
   task live { await Server.follow_changes() }
 
@@ -45,7 +48,9 @@ pub view Shell(children: view()) in Layout {
       <a class="brand" href="/"><Icon name={icons.drama}/>"May I Give a Note"</a>
       <nav aria-label="Main">
         <NavLink href="/" section="" icon={icons.theater}>"Scenes"</NavLink>
-        <NavLink href="/for-me" section="for-me" icon={icons.mail}>"For me"</NavLink>
+        <NavLink href="/for-me" section="for-me" icon={icons.mail}>
+          "For me" <Count number={@week.offers.size}/>
+        </NavLink>
         <NavLink href="/from-me" section="from-me" icon={icons.feather}>"From me"</NavLink>
       </nav>
       <div class="row"><AccountMenu me={@me}/></div>

@@ -24,3 +24,8 @@ pub view Field(label: Str, ...input) {<div><label>{label} <input .../></label></
 pub view TextArea(label: Str, ...textarea) {
   <div><label>{label} <textarea rows="3" ...></textarea></label></div>
 }
+
+// A number beside a link or a tab, which isn't drawn if it's zero.
+pub view Count(number: Int) {
+  if number > 0 { <span class="badge primary count">"{number}"</span> }
+}

@@ -3,8 +3,10 @@ import icons { Icon }
 import widgets/menus
 import ../../src/comments
 import ../../src/notes
+import ../../src/offers
 import ../../src/scenes { ShownScene }
 import ./allowance
+import ./envelopes { AllowanceCard, Envelopes }
 import ./layout { Shell }
 import ./note_card { NoteCard }
 import ./note_forms { OfferForm }
@@ -15,6 +17,7 @@ view SceneScreen(id: Text) at "/scenes/{id}" in Shell {
   live scene = await Server.scenes.one(id)
   live posted = await Server.comments.list(id)
   live readable = await Server.notes.on_scene(id)
+  live week = await Server.offers.my_week()
 
   <title>{@scene.details.title}</title>
   <Playbill scene={@scene}/>
@@ -24,7 +27,12 @@ view SceneScreen(id: Text) at "/scenes/{id}" in Shell {
       <hgroup>
         <h2>"Sealed notes"</h2><p>{allowance.announcement(@scene.performer, @scene.allowance)}</p>
       </hgroup>
-      if not @scene.is_mine and not @scene.is_closed { <OfferForm scene={@scene}/> }
+      if @scene.is_mine {
+        <AllowanceCard week={@week}/>
+        <Envelopes week={@week} scene_id={id}/>
+      } else if not @scene.is_closed {
+        <OfferForm scene={@scene}/>
+      }
       for note in @readable { <NoteCard note={note}/> }
     </div>
   </div>

@@ -1,0 +1,97 @@
+// What a performer's screens show as they choose and read their notes.
+import test_tabs { css }
+import server/scenarios { becomes_true, wait }
+import ./cast { Cast, allow, gather, give_note, open_first, subjects_offered }
+import ./main { play }
+import ./scenes { share_scene }
+import ./writing
+
+with scenarios
+
+test "a performer sees only subjects, and opens the note that they choose" with test_tabs {
+  play(() => {
+    Cast { ann, bo, cy, scene, .. } = gather()
+    _ = (give_note(bo, scene, :pacing, "Slow down."), give_note(cy, scene, :voice, "Speak up."))
+    tab = ann.open_tab("/for-me")
+    expect tab.is_visible("It's your call") and tab.count(css(".envelope, nav .badge")) == 0
+    tab.click("3")
+    expect tab.texts(css(".envelope h3")) == ["Pacing", "Voice"]
+    expect tab.texts(css("nav .badge")) == ["2"]
+    for hidden in ["Bo", "Cy", "Slow", "Speak"] { expect not tab.screen().contains(hidden) }
+
+    tab.click("Open the note about voice")
+    tab.click("Not yet")
+    expect tab.texts(css(".tally span")) == ["0 opened this week", "3 left"]
+    tab.click("Open the note about voice")
+    tab.click("Yes, open it")
+    expect tab.is_visible("A note from Cy") and tab.is_visible("Speak up.")
+    tab.click("Back to my notes")
+    expect tab.texts(css(".tally span")) == ["1 opened this week", "2 left"]
+    expect tab.texts(css(".envelope h3")) == ["Pacing"]
+
+    open_first(ann)
+    expect becomes_true(3s, () => tab.is_visible("Nothing on offer right now"))
+    expect tab.texts(css(".letter")) == ["Slow down.", "Speak up."]
+    tab.click("2")
+    expect tab.is_visible("That's it for this week")
+  })
+}
+
+test "a scene's page has its own offers, and counts the rest" with test_tabs {
+  play(() => {
+    Cast { ann, bo, cy, fay, scene } = gather()
+    other_scene = share_scene(ann, "Night Bus")
+    _ = (give_note(bo, other_scene, :pacing), give_note(fay, other_scene, :ending))
+    _ = give_note(cy, scene, :voice)
+    allow(ann, 3)
+    tab = ann.open_tab("/scenes/{scene}")
+    expect tab.texts(css(".envelope h3")) == ["Voice"]
+    tab.click("2 offers on your other scenes")
+    expect tab.texts(css(".envelope small")) == ["Night Bus", "Night Bus", "The Visit"]
+  })
+}
+
+test "a note that's taken back just as it's opened uses no allowance" with test_tabs {
+  play(() => {
+    Cast { ann, bo, scene, .. } = gather()
+    id = give_note(bo, scene, :pacing)
+    allow(ann, 1)
+    tab = ann.open_tab("/for-me")
+    tab.click("Open the note about pacing")
+    tab.set_network(:late_request(2s))
+    tab.click("Yes, open it")
+    bo.send(Server.writing.take_back(id))
+    expect becomes_true(10s, () => tab.is_visible("That note is no longer on offer."))
+    expect tab.texts(css(".tally span")) == ["0 opened this week", "1 left"]
+  })
+}
+
+test "opening a note counts once, whatever the network does" with test_tabs {
+  play(() => {
+    Cast { ann, bo, cy, scene, .. } = gather()
+    _ = (give_note(bo, scene, :pacing), give_note(cy, scene, :voice))
+    allow(ann, 2)
+    tab = ann.open_tab("/for-me")
+    tab.click("Open the note about pacing")
+    tab.set_network(each(:lost_request(1), :lost_reply(1), :repeat(5s)))
+    tab.click("Yes, open it")
+    wait(45s)
+    expect tab.is_visible("A note from Bo") and subjects_offered(ann) == [:voice]
+  })
+}
+
+test "a writer whose note is opened while they edit it is told why it wasn't saved" with test_tabs {
+  play(() => {
+    Cast { ann, bo, scene, .. } = gather()
+    id = give_note(bo, scene, :pacing, "Slow down.")
+    tab = bo.open_tab("/from-me")
+    tab.click("Edit")
+    tab.type("Your note", "Speed up.")
+    allow(ann, 1)
+    open_first(ann)
+    wait(3s)
+    tab.click("Save")
+    expect tab.is_visible("That note has been opened, so it can't be changed or taken back.")
+    expect ann.send(Server.notes.one(id)).message.words == "Slow down."
+  })
+}
