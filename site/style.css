@@ -9,6 +9,8 @@
   --spacing: 4.5px;
   --radius: 10px;
   --paper: light-dark(#faf5ee, #191514);
+  --manila: light-dark(#f6e9d0, #342a20);
+  --manila-fold: light-dark(#e7d2a9, #4a3c29);
   --curtain: #6d1728;
   --gold: #e9c27a;
 }

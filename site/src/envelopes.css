@@ -12,8 +12,8 @@
   overflow: hidden;
   text-align: center;
   overflow-wrap: anywhere;
-  background: light-dark(#f6e9d0, #342a20);
-  border: 1px solid light-dark(#e0cba3, #52432f);
+  background: var(--manila);
+  border: 1px solid var(--manila-fold);
   border-radius: 6px;
   box-shadow: 0 2px 8px #3c1e001a;
 }
@@ -24,7 +24,7 @@
   position: absolute;
   inset: 0 0 auto;
   height: 4.4rem;
-  background: light-dark(#ead6ae, #473927);
+  background: var(--manila-fold);
   clip-path: polygon(0 0, 100% 0, 50% 100%);
 }
 
