@@ -126,3 +126,10 @@ pub fn note_on_offer(db: State, user: User, id: Str, week: Week) -> Note {
   if is_on_offer and db.notes.get(id) is some(note) { return note }
   fail calls.not_found("That note is no longer on offer.")
 }
+
+// Returns the ids of the notes that the user has set aside. One that has since been removed is
+// among them, or the user could tell that it had been.
+pub fn notes_set_aside(db: State, user: User) -> List<Text> {
+  received = db.notes.all_with_key(it => it.performer, user.id).keys()
+  received.filter(id => db.notes.get(id)?.is_set_aside == true)
+}

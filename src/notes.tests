@@ -5,6 +5,7 @@ import ./cast { Cast, allow, gather, give_note, open_first, subjects_offered }
 import ./main { play }
 import ./scenes { share_scene }
 import ./writing
+import ./offers
 
 with scenarios
 
@@ -34,6 +35,27 @@ test "a performer sees only subjects, and opens the note that they choose" with 
     expect tab.texts(css(".letter")) == ["Slow down.", "Speak up."]
     tab.click("2")
     expect tab.is_visible("That's it for this week")
+  })
+}
+
+test "setting an offer aside lets the next one in, costs nothing, and can be undone"
+    with test_tabs {
+  play(() => {
+    Cast { ann, bo, cy, scene, .. } = gather()
+    (id, _) = (give_note(bo, scene, :pacing), give_note(cy, scene, :voice))
+    allow(ann, 1)
+    allow(cy, 1)
+    expect cy.send(Server.offers.set_aside(id)) fails e and e.kind is :not_found
+    as_bo_saw_it = bo.send(Server.notes.from_me())
+    tab = ann.open_tab("/for-me")
+    tab.click("Set aside the note about pacing")
+    cy.send(Server.offers.bring_back())
+    expect tab.texts(css(".envelope h3")) == ["Voice"] and subjects_offered(ann) == [:voice]
+    expect tab.texts(css(".tally span")) == ["0 opened this week", "1 left"]
+    expect bo.send(Server.notes.from_me()) == as_bo_saw_it
+
+    tab.click("Bring it all back")
+    expect tab.texts(css(".envelope h3")) == ["Pacing"] and not tab.is_visible("Bring it all back")
   })
 }
 

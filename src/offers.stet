@@ -8,7 +8,13 @@ import ./state { Allowance, Note, Opening, State, Subject }
 pub data Offer { key id: Text, subject: Subject, scene_id: Text, scene_title: Text }
 
 // `allowance` is none until the performer has chosen one for this week.
-pub data MyWeek { allowance: Allowance?, opened: Int, left: Int, offers: List<Offer> }
+pub data MyWeek {
+  allowance: Allowance?,
+  opened: Int,
+  left: Int,
+  offers: List<Offer>,
+  has_set_aside: Bool,
+}
 
 fn envelope(db: State, id: Str, note: Note) -> Offer {
   Offer {
@@ -30,6 +36,7 @@ export query my_week(user: User, db: State, now: Now) -> MyWeek {
     opened: db.opened_count(user.id, week),
     left: db.allowance_left(user.id, week),
     offers: db.on_offer(user.id, week).map(((id, note)) => envelope(db, id, note)),
+    has_set_aside: not access.notes_set_aside(db, user).is_empty(),
   }
 }
 
@@ -40,4 +47,16 @@ export mutation open(user: User, edit db: State, edit tx: Tx, seen: Seen<Offer>)
   note = access.note_on_offer(db, user, id, week)
   seen.check_unchanged(envelope(db, id, note))
   db.notes.put(id, Note { ..note, opening: Opening { at: tx.now, week } })
+}
+
+// Without this, an offer that the performer doesn't want would hold up the line for good.
+export mutation set_aside(user: User, edit db: State, now: Now, id: Text) {
+  note = access.note_on_offer(db, user, id, db.week_at(now))
+  db.notes.put(id, Note { ..note, is_set_aside: true })
+}
+
+export mutation bring_back(user: User, edit db: State) {
+  for id in access.notes_set_aside(db, user) {
+    _ = db.notes.update(id, note => { note.is_set_aside = false })
+  }
 }

@@ -91,7 +91,7 @@ test "what's used stays used through a change of mind and a restart, until the n
     open_first(ann)
     allow(ann, 0)
     expect ann.send(Server.offers.my_week())
-      == MyWeek { allowance: 0, opened: 1, left: 0, offers: [] }
+      == MyWeek { allowance: 0, opened: 1, left: 0, offers: [], has_set_aside: false }
     kill()
     start([])
     allow(ann, 1)

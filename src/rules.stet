@@ -99,3 +99,10 @@ pub fn opened_within_allowance(before: State, after: State) -> Bool {
     after.notes.count_by(it => it.opened_by, key) <= (after.allowances.get(key) else 0)
   })
 }
+
+pub fn only_performer_sets_aside(before: State, after: State, user_id: Str) -> Bool {
+  after.notes.all_changes(before.notes, (_, old_note, new_note) => {
+    note = new_note else return true
+    note.is_set_aside == (old_note?.is_set_aside else false) or note.performer_id == user_id
+  })
+}

@@ -149,3 +149,12 @@ test "nobody opens more notes in a week than they said they could take" {
 
   expect is_allowed == (allowance == 2)
 }
+
+test "only the performer sets a note aside" {
+  user_id = each("ann", "bo", "fay")
+  is_allowed = allows(workshop(), user_id, db => {
+    _ = db.notes.update("1", note => { note.is_set_aside = true })
+  })
+
+  expect is_allowed == (user_id == "ann")
+}

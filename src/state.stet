@@ -62,13 +62,14 @@ pub data Note {
   writer_id: Text,
   subject: Subject,
   offered_at: Moment,
+  is_set_aside: Bool = false,
   opening: Opening? = none,
   removal_reason: Text? = none,
 }
 
 pub fn Note.is_opened(self) -> Bool { @opening is not none }
 pub fn Note.is_removed(self) -> Bool { @removal_reason is not none }
-pub fn Note.is_waiting(self) -> Bool { not @is_opened() and not @is_removed() }
+pub fn Note.is_waiting(self) -> Bool { not (@is_opened() or @is_removed() or @is_set_aside) }
 
 pub data NoteIndexes {
   scene: store.Index<Text>,
@@ -217,5 +218,11 @@ pub State is saved_state.Stored {
       rules.opened_within_allowance(before, after),
     )
     proved require kept_limit
+
+    kept_aside = tx.keeps_rule(
+      "only the performer sets a note aside or brings it back",
+      rules.only_performer_sets_aside(before, after, tx.user_id),
+    )
+    proved require kept_aside
   }
 }

@@ -35,6 +35,12 @@ pub view Envelopes(week: MyWeek, scene_id: Text? = none) {
   if @elsewhere > 0 {
     <a href="/for-me">"{@elsewhere.with_noun("offer", "offers")} on your other scenes"</a>
   }
+  if week.has_set_aside {
+    <p class="muted">
+      "Writers aren't told what you set aside. "
+      <button class="link" on.click={await Server.offers.bring_back()}>"Bring it all back"</button>
+    </p>
+  }
 }
 
 // None of these says whether any notes are waiting.
@@ -73,6 +79,13 @@ view Envelope(offer: Offer) {
     <small class="muted">{offer.scene_title}</small>
     <div class="row">
       <button aria-label="Open the note about {@about}" on.click={open()}>"Open"</button>
+      <button
+        class="ghost"
+        aria-label="Set aside the note about {@about}"
+        on.click={await Server.offers.set_aside(offer.id)}
+      >
+        "Set aside"
+      </button>
     </div>
   </article>
 }

@@ -13,7 +13,7 @@ view ForMeScreen() at "/for-me" in Shell {
   <hgroup><h1>"Notes for me"</h1><p>"Nothing opens unless you open it."</p></hgroup>
   <div class="note-cards">
     <AllowanceCard week={@week}/>
-    <Envelopes week={@week}/>
+    <div class="stack"><Envelopes week={@week}/></div>
   </div>
   if not @opened.is_empty() {
     <h2>"Notes you've opened"</h2>
