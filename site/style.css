@@ -111,3 +111,4 @@ main.flow { max-width: 70rem }
 .note hgroup p { font-size: 0.9rem; overflow-wrap: anywhere }
 .note.removed { background: none; border-style: dashed }
 .letter { font: 1.15rem / 1.5 var(--font-heading) }
+.reply { --gap: 0.5rem; margin-inline-start: 1rem; padding: 0.75rem; background: var(--secondary); border-radius: var(--radius) }

@@ -5,7 +5,7 @@ import server/backend { User }
 import server/private_rows
 import ./calendar { Week }
 import ./roles { Role }
-import ./state { Comment, Note, Scene, State, Words }
+import ./state { Comment, Note, Reply, Scene, State, Words }
 
 pub fn is_facilitator(user: User) -> Bool { user.role >= Role.facilitator.rank() }
 
@@ -132,4 +132,39 @@ pub fn note_on_offer(db: State, user: User, id: Str, week: Week) -> Note {
 pub fn notes_set_aside(db: State, user: User) -> List<Text> {
   received = db.notes.all_with_key(it => it.performer, user.id).keys()
   received.filter(id => db.notes.get(id)?.is_set_aside == true)
+}
+
+// ## Replies
+
+// Returns each reply with its sender's id. Whoever may read a note may read these, until it's
+// removed, when only facilitators still can.
+pub fn replies(db: State, user: User, note_id: Str) -> List<(Text, Reply)> {
+  note = db.notes.get(note_id) else return []
+  is_allowed = if note.is_removed() {
+    oversees(user, note.performer_id)
+  } else {
+    may_read(user, note)
+  }
+
+  if not is_allowed { return [] }
+  db.replies.all().under(note_id).values().filter_map(stored => {
+    reply = try stored.read(private_rows.read_as(stored.owner))
+    some((copy stored.owner, copy reply))
+  })
+}
+
+// Returns why the user can't reply to this note now, or none if they can.
+pub fn reply_refusal(user: User, note: Note) -> Str? {
+  if note.is_removed() { return "The facilitator has removed that note." }
+  if not note.is_opened() { return "That note hasn't been opened." }
+  if note.performer_id == user.id { return none }
+  if note.writer_id != user.id { return "Only the performer and the writer can reply." }
+  if not note.is_answer_welcome { return "You can only answer when the performer asks you to." }
+  none
+}
+
+pub fn note_to_reply_to(db: State, user: User, id: Str) -> Note {
+  note = readable_note(db, user, id)
+  if reply_refusal(user, note) is some(reason) { fail calls.forbidden(reason) }
+  note
 }

@@ -18,7 +18,7 @@ import ./routes
 import ./state { database }
 
 // Only these functions can look inside what's private, whatever query is added later.
-claim never uses private_rows.read_as except [access.note_words]
+claim never uses private_rows.read_as except [access.note_words, access.replies]
 
 fn main() {
   system.private_file_modes()  // so that this machine's other users can't read what it saves

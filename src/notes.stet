@@ -12,6 +12,8 @@ pub data Message { subject: Subject, words: Words }
 
 pub type Status = sealed | opened | removed(reason: Text)
 
+pub data ShownReply { sender: Text, words: Text, sent_at: Moment }
+
 pub data ShownNote {
   key id: Text,
   scene_id: Text,
@@ -21,12 +23,19 @@ pub data ShownNote {
   offered_at: Moment,
   message: Message,
   status: Status,
+  replies: List<ShownReply>,
+  is_for_me: Bool,
   may_edit: Bool,
+  may_reply: Bool,
 }
 
 fn status_of(note: state.Note) -> Status {
   if note.removal_reason is some(reason) { return :removed(reason) }
   if note.is_opened() { :opened } else { :sealed }
+}
+
+fn shown_reply(db: State, sender_id: Str, reply: state.Reply) -> ShownReply {
+  ShownReply { sender: account.name_of(db, sender_id), words: reply.words, sent_at: reply.sent_at }
 }
 
 // Returns none if the user may not read this note.
@@ -42,7 +51,10 @@ pub fn readable(db: State, user: User, id: Str) -> ShownNote? {
     offered_at: note.offered_at,
     message: Message { subject: note.subject, words },
     status: status_of(note),
+    replies: access.replies(db, user, id).map(((from, reply)) => shown_reply(db, from, reply)),
+    is_for_me: note.performer_id == user.id,
     may_edit: access.edit_refusal(user, note) is none,
+    may_reply: access.reply_refusal(user, note) is none,
   }
 }
 

@@ -7,6 +7,7 @@ import ./comments
 import ./notes
 import ./offers
 import ./people
+import ./replies
 import ./reset
 import ./scenes
 import ./state { database }
@@ -27,6 +28,7 @@ pub fn add(edit router: backend.Router) {
   notes.add_routes(edit router)
   offers.add_routes(edit router)
   people.add_routes(edit router)
+  replies.add_routes(edit router)
   reset.add_routes(edit router)
   scenes.add_routes(edit router)
   weeks.add_routes(edit router)

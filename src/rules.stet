@@ -106,3 +106,30 @@ pub fn only_performer_sets_aside(before: State, after: State, user_id: Str) -> B
     note.is_set_aside == (old_note?.is_set_aside else false) or note.performer_id == user_id
   })
 }
+
+// ## Replies
+
+// A writer's reply uses up the performer's welcome, which only the performer can give again.
+pub fn replies_are_in_turn(before: State, after: State, user_id: Str) -> Bool {
+  welcomes = after.notes.all_changes(before.notes, (_, old_note, new_note) => {
+    note = new_note else return true
+    not note.is_answer_welcome
+      or old_note?.is_answer_welcome == true
+      or note.performer_id == user_id
+  })
+
+  replies = after.replies.all_changes(before.replies, (key, old_reply, new_reply) => {
+    (note_id, number) = key
+    note = before.notes.get(note_id) else return false
+    is_next = old_reply is none and number == before.replies.count_under(note_id)
+    uses_welcome = note.is_answer_welcome and after.notes.get(note_id)?.is_answer_welcome == false
+    has_turn = note.performer_id == user_id or (note.writer_id == user_id and uses_welcome)
+    is_next
+      and has_turn
+      and new_reply?.owner == user_id
+      and note.is_opened()
+      and not note.is_removed()
+  })
+
+  welcomes and replies
+}

@@ -3,7 +3,7 @@
 import server/private_rows { Private }
 import server/saved_state
 import ./roles { Role }
-import ./state { Comment, Note, Opening, Scene, SceneDetails, Words }
+import ./state { Comment, Note, Opening, Reply, Scene, SceneDetails, Words }
 
 const now = Moment.epoch()
 
@@ -157,4 +157,30 @@ test "only the performer sets a note aside" {
   })
 
   expect is_allowed == (user_id == "ann")
+}
+
+fn reply(edit db: State, sender_id: Str, leaves_welcome: Bool = false) {
+  row = Private(sender_id, Reply { words: "Thanks.", sent_at: now })
+  db.replies.put(("1", db.replies.size()), row)
+  _ = db.notes.update("1", note => { note.is_answer_welcome = leaves_welcome })
+}
+
+test "a writer replies only when the performer has asked them to" {
+  expect not allows(workshop(), "ann", db => reply(edit db, "ann"))
+  var before = workshop_after(db => unseal(edit db, "1"))
+  expect allows(before, "ann", db => reply(edit db, "ann"))
+  expect not allows(before, "ann", db => reply(edit db, "bo"))
+  expect not allows(before, "bo", db => reply(edit db, "bo"))
+  expect not allows(before, "bo", db => {
+    _ = db.notes.update("1", note => { note.is_answer_welcome = true })
+  })
+
+  reply(edit before, "ann", leaves_welcome: true)
+  expect allows(before, "bo", db => reply(edit db, "bo"))
+  expect not allows(before, "bo", db => reply(edit db, "bo", leaves_welcome: true))
+  expect not allows(before, "bo", db => {
+    for _ in 0..2 { reply(edit db, "bo") }
+  })
+
+  expect not allows(before, "cy", db => reply(edit db, "cy"))
 }

@@ -64,6 +64,7 @@ pub data Note {
   offered_at: Moment,
   is_set_aside: Bool = false,
   opening: Opening? = none,
+  is_answer_welcome: Bool = false,
   removal_reason: Text? = none,
 }
 
@@ -89,6 +90,8 @@ pub NoteIndexes is store.Indexes<Text, Note> {
   }
 }
 
+pub data Reply { words: Words, sent_at: Moment }
+
 pub type State {
   // By user id. Show these to others, and not email addresses.
   pub names: store.Table<Text, UserName> = store.Table(),
@@ -100,6 +103,9 @@ pub type State {
   // Both are by the note's id, which sorts in the order received. The words belong to their writer.
   pub notes: store.Table<Text, Note, store.InMemory, NoteIndexes> = store.Table(),
   pub note_words: store.Table<Text, Private<Words>> = store.Table(),
+
+  // These are by the note's id, and then numbered from 0. Each belongs to its sender.
+  pub replies: store.Table<(Text, Int), Private<Reply>> = store.Table(),
 }
 
 pub State is store.Tables
@@ -156,6 +162,7 @@ pub State is saved_state.Stored {
       time_zone: _,
       notes: _,
       note_words: _,
+      replies: _,
     } = after
 
     is_facilitator = tx.role >= Role.facilitator.rank()
@@ -224,5 +231,11 @@ pub State is saved_state.Stored {
       rules.only_performer_sets_aside(before, after, tx.user_id),
     )
     proved require kept_aside
+
+    kept_turns = tx.keeps_rule(
+      "a writer replies only when the performer has asked them to",
+      rules.replies_are_in_turn(before, after, tx.user_id),
+    )
+    proved require kept_turns
   }
 }

@@ -3,6 +3,7 @@ import icons { Icon }
 import widgets/dialog
 import ../../src/notes { ShownNote, Status }
 import ../../src/writing
+import ./conversation { Conversation }
 import ./note_forms { NoteEditor }
 import ./parts { Byline }
 
@@ -29,6 +30,7 @@ pub view NoteCard(note: ShownNote) {
         }
       </div>
     }
+    <Conversation note={note}/>
   </article>
 }
 

@@ -1,0 +1,21 @@
+// The conversation about an opened note, which goes on only as long as the performer wants.
+import server/backend { Now, User }
+import server/private_rows { Private }
+import ./access
+import ./state { Note, Reply, State, Words }
+
+// Only the performer's `welcomes_answer` counts. It lets the writer send one reply.
+export mutation send(
+  user: User,
+  edit db: State,
+  now: Now,
+  note_id: Text,
+  words: Words,
+  welcomes_answer: Bool = false,
+) {
+  note = access.note_to_reply_to(db, user, note_id)
+  number = db.replies.count_under(note_id)
+  db.replies.insert((note_id, number), Private(user.id, Reply { words, sent_at: now }))
+  is_answer_welcome = welcomes_answer and user.id == note.performer_id
+  db.notes.put(note_id, Note { ..note, is_answer_welcome })
+}
