@@ -112,3 +112,4 @@ main.flow { max-width: 70rem }
 .note.removed { background: none; border-style: dashed }
 .letter { font: 1.15rem / 1.5 var(--font-heading) }
 .reply { --gap: 0.5rem; margin-inline-start: 1rem; padding: 0.75rem; background: var(--secondary); border-radius: var(--radius) }
+.moderation { padding-top: 0.8rem; border-top: 1px solid var(--border) }

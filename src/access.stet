@@ -168,3 +168,14 @@ pub fn note_to_reply_to(db: State, user: User, id: Str) -> Note {
   if reply_refusal(user, note) is some(reason) { fail calls.forbidden(reason) }
   note
 }
+
+// ## Facilitators
+
+pub fn overseen_note(db: State, user: User, id: Str) -> Note {
+  note = readable_note(db, user, id)
+  if not oversees(user, note.performer_id) {
+    fail calls.forbidden("Ask another facilitator to look after the notes on your own scenes.")
+  }
+
+  note
+}

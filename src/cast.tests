@@ -2,6 +2,7 @@
 import calls { Seen }
 import server/scenarios { TestClient }
 import ./account { facilitator, joined }
+import ./moderation { Reading }
 import ./notes { Message, Subject }
 import ./offers
 import ./scenes { share_scene }
@@ -42,4 +43,10 @@ pub fn subjects_offered(performer: TestClient) -> List<Subject> {
 pub fn open_first(performer: TestClient) {
   week = performer.send(Server.offers.my_week())
   performer.send(Server.offers.open(Seen.of(week.offers[0])))
+}
+
+// What a facilitator's page would send with a decision about this note.
+pub fn as_read(reader: TestClient, id: Str) -> Seen<Reading> {
+  note = reader.send(Server.notes.one(id))
+  Seen.of(Reading { id, message: note.message, reply_count: note.replies.size })
 }

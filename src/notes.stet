@@ -27,6 +27,7 @@ pub data ShownNote {
   is_for_me: Bool,
   may_edit: Bool,
   may_reply: Bool,
+  may_moderate: Bool,
 }
 
 fn status_of(note: state.Note) -> Status {
@@ -55,6 +56,7 @@ pub fn readable(db: State, user: User, id: Str) -> ShownNote? {
     is_for_me: note.performer_id == user.id,
     may_edit: access.edit_refusal(user, note) is none,
     may_reply: access.reply_refusal(user, note) is none,
+    may_moderate: access.oversees(user, note.performer_id),
   }
 }
 

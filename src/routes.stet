@@ -4,6 +4,7 @@ import server/http
 import ./account
 import ./account_mail
 import ./comments
+import ./moderation
 import ./notes
 import ./offers
 import ./people
@@ -25,6 +26,7 @@ pub fn config() -> http.Config {
 pub fn add(edit router: backend.Router) {
   account.add_routes(edit router)
   comments.add_routes(edit router)
+  moderation.add_routes(edit router)
   notes.add_routes(edit router)
   offers.add_routes(edit router)
   people.add_routes(edit router)

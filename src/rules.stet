@@ -133,3 +133,18 @@ pub fn replies_are_in_turn(before: State, after: State, user_id: Str) -> Bool {
 
   welcomes and replies
 }
+
+// ## Facilitators
+
+pub fn only_facilitator_removes(
+  before: State,
+  after: State,
+  user_id: Str,
+  is_facilitator: Bool,
+) -> Bool {
+  after.notes.all_changes(before.notes, (_, old_note, new_note) => {
+    note = new_note else return true
+    note.removal_reason == old_note?.removal_reason
+      or (is_facilitator and note.performer_id != user_id)
+  })
+}

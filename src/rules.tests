@@ -184,3 +184,12 @@ test "a writer replies only when the performer has asked them to" {
 
   expect not allows(before, "cy", db => reply(edit db, "cy"))
 }
+
+test "only a facilitator removes a note or puts it back, and a removed one isn't opened" {
+  user_id = each("ann", "bo", "fay")
+  var before = busy_workshop()
+  expect allows(before, user_id, db => remove(edit db, "1")) == (user_id == "fay")
+  remove(edit before, "1")
+  expect allows(before, user_id, db => add_note(edit db, "1", "bo")) == (user_id == "fay")
+  expect not allows(before, user_id, db => unseal(edit db, "1"))
+}

@@ -237,5 +237,11 @@ pub State is saved_state.Stored {
       rules.replies_are_in_turn(before, after, tx.user_id),
     )
     proved require kept_turns
+
+    kept_removals = tx.keeps_rule(
+      "only a facilitator removes a note or puts it back",
+      rules.only_facilitator_removes(before, after, tx.user_id, is_facilitator),
+    )
+    proved require kept_removals
   }
 }

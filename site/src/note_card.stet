@@ -4,6 +4,7 @@ import widgets/dialog
 import ../../src/notes { ShownNote, Status }
 import ../../src/writing
 import ./conversation { Conversation }
+import ./moderation_bar { ModerationBar }
 import ./note_forms { NoteEditor }
 import ./parts { Byline }
 
@@ -31,6 +32,12 @@ pub view NoteCard(note: ShownNote) {
       </div>
     }
     <Conversation note={note}/>
+    if note.status is :removed(reason) {
+      <div class="alert warning">
+        <p class="words"><strong>"The facilitator removed this: "</strong>{reason}</p>
+      </div>
+    }
+    if note.may_moderate { <ModerationBar note={note}/> }
   </article>
 }
 

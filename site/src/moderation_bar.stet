@@ -1,0 +1,42 @@
+// The facilitator's buttons, at the foot of a note.
+import calls
+import widgets/dialog
+import ../../src/moderation { Reading }
+import ../../src/notes { ShownNote }
+import ./parts { TextArea }
+
+pub view ModerationBar(note: ShownNote) {
+  live reading = Reading { id: note.id, message: note.message, reply_count: note.replies.size }
+  live decision = calls.deciding_on(@reading)
+  var is_removing = false
+
+  <div class="row moderation">
+    if note.status is :removed(_) {
+      <button class="small" on.click={await Server.moderation.restore(note.id)}>
+        "Put it back"
+      </button>
+    } else {
+      <button class="ghost small danger end" on.click={@is_removing = true}>"Remove"</button>
+    }
+  </div>
+  if @is_removing {
+    <dialog.Dialog aria-label="Remove this note?" on.close={@is_removing = false}>
+      <form
+        key={note.id}
+        on.submit={
+          await Server.moderation.remove(@decision.seen, form)
+          @is_removing = false
+        }
+      >
+        <h2>"Remove this note?"</h2>
+        <blockquote class="words">{note.message.words}</blockquote>
+        <TextArea label="Tell {note.writer} why" name="reason" required autofocus/>
+        <small class="muted">"{note.performer} won't see the note, or your reason."</small>
+        <footer>
+          <button type="button" on.click={@is_removing = false}>"Keep it"</button>
+          <button class="danger">"Remove it"</button>
+        </footer>
+      </form>
+    </dialog.Dialog>
+  }
+}

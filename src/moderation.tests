@@ -1,0 +1,66 @@
+import test_tabs { css }
+import server/scenarios
+import ./cast {
+  Cast, allow, as_read, gather, give_note, open_first, subjects_offered, words_seen_by,
+}
+import ./main { play }
+import ./offers
+import ./replies
+import ./scenes { share_scene }
+import ./writing
+
+with scenarios
+
+test "the facilitator removes an unkind offer, tells its writer why, and can undo it"
+    with test_tabs {
+  play(() => {
+    Cast { ann, bo, cy, fay, scene } = gather()
+    id = give_note(bo, scene, :voice, "Give up.")
+    _ = give_note(cy, share_scene(ann, "Night Bus"), :pacing)
+    allow(ann, 1)
+    stale_offer = Seen.of(ann.send(Server.offers.my_week()).offers[0])
+
+    tab = fay.open_tab("/scenes/{scene}")
+    tab.click("Remove")
+    tab.type("Tell Bo why", "Say what would help.")
+    tab.click("Remove it")
+    expect subjects_offered(ann) == [:pacing]
+    expect ann.send(Server.offers.open(stale_offer)) fails e and e.kind is :not_found
+    bos = bo.open_tab("/from-me")
+    expect bos.has_text(css(".note"), "Say what would help.") and not bos.is_visible("Take back")
+    expect bo.send(Server.writing.take_back(id)) fails e and e.message.contains("has removed")
+
+    tab.click("Put it back")
+    expect subjects_offered(ann) == [:voice]
+  })
+}
+
+test "removing an opened note hides it and its replies, and gives no allowance back" {
+  play(() => {
+    Cast { ann, bo, fay, scene, .. } = gather()
+    id = give_note(bo, scene, :voice)
+    allow(ann, 1)
+    open_first(ann)
+    replying = Server.replies.send(id, "Say that to my face.", true)
+    ann.send(replying)
+    fay.send(Server.moderation.remove(as_read(fay, id), "Let's talk on Tuesday."))
+    expect words_seen_by(ann, scene) == [] and ann.send(Server.offers.my_week()).left == 0
+    expect bo.send(Server.notes.one(id)).replies.is_empty()
+    expect fay.send(Server.notes.one(id)).replies.size == 1
+    expect bo.send(replying) fails e and e.message.contains("has removed")
+    expect ann.send(replying) fails e and e.kind is :not_found
+  })
+}
+
+test "a member can't remove or restore a note, and nor can a facilitator on their own scene"
+    with test_tabs {
+  play(() => {
+    Cast { bo, fay, .. } = gather()
+    id = give_note(bo, share_scene(fay, "Warm-up"), :voice)
+    expect not bo.open_tab("/from-me").is_visible("Remove")
+    for call in [Server.moderation.remove(as_read(bo, id), "No."), Server.moderation.restore(id)] {
+      expect bo.send(call) fails e and e.kind is :forbidden
+      expect fay.send(call) fails e and e.kind is :not_found
+    }
+  })
+}
