@@ -179,3 +179,9 @@ pub fn overseen_note(db: State, user: User, id: Str) -> Note {
 
   note
 }
+
+// Returns the notes that the user looks after, with their ids, in the order received.
+pub fn overseen_notes(db: State, user: User) -> List<(Text, Note)> {
+  if not is_facilitator(user) { return [] }
+  db.notes.all().to_list().filter(((_, note)) => oversees(user, note.performer_id))
+}

@@ -25,6 +25,7 @@ pub data ShownNote {
   status: Status,
   replies: List<ShownReply>,
   is_for_me: Bool,
+  needs_reading: Bool,
   may_edit: Bool,
   may_reply: Bool,
   may_moderate: Bool,
@@ -54,6 +55,7 @@ pub fn readable(db: State, user: User, id: Str) -> ShownNote? {
     status: status_of(note),
     replies: access.replies(db, user, id).map(((from, reply)) => shown_reply(db, from, reply)),
     is_for_me: note.performer_id == user.id,
+    needs_reading: access.oversees(user, note.performer_id) and not note.is_read_by_facilitator,
     may_edit: access.edit_refusal(user, note) is none,
     may_reply: access.reply_refusal(user, note) is none,
     may_moderate: access.oversees(user, note.performer_id),

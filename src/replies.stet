@@ -17,5 +17,5 @@ export mutation send(
   number = db.replies.count_under(note_id)
   db.replies.insert((note_id, number), Private(user.id, Reply { words, sent_at: now }))
   is_answer_welcome = welcomes_answer and user.id == note.performer_id
-  db.notes.put(note_id, Note { ..note, is_answer_welcome })
+  db.notes.put(note_id, Note { ..note, is_answer_welcome, is_read_by_facilitator: false })
 }

@@ -4,6 +4,7 @@ import server/http
 import ./account
 import ./account_mail
 import ./comments
+import ./desk
 import ./moderation
 import ./notes
 import ./offers
@@ -26,6 +27,7 @@ pub fn config() -> http.Config {
 pub fn add(edit router: backend.Router) {
   account.add_routes(edit router)
   comments.add_routes(edit router)
+  desk.add_routes(edit router)
   moderation.add_routes(edit router)
   notes.add_routes(edit router)
   offers.add_routes(edit router)

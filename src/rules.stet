@@ -148,3 +148,20 @@ pub fn only_facilitator_removes(
       or (is_facilitator and note.performer_id != user_id)
   })
 }
+
+pub fn new_words_are_unread(before: State, after: State, is_facilitator: Bool) -> Bool {
+  marks = after.notes.all_new_values(
+    before.notes,
+    note => note.is_read_by_facilitator,
+    is_read => is_facilitator or not is_read,
+  )
+  edits =
+    after.note_words.all_changes(before.note_words, (id, _, _) => not is_marked_read(after, id))
+  replies =
+    after.replies.all_changes(before.replies, (key, _, _) => not is_marked_read(after, key.0))
+  marks and edits and replies
+}
+
+fn is_marked_read(db: State, note_id: Str) -> Bool {
+  db.notes.get(note_id)?.is_read_by_facilitator == true
+}

@@ -193,3 +193,16 @@ test "only a facilitator removes a note or puts it back, and a removed one isn't
   expect allows(before, user_id, db => add_note(edit db, "1", "bo")) == (user_id == "fay")
   expect not allows(before, user_id, db => unseal(edit db, "1"))
 }
+
+fn mark_read(edit db: State) {
+  _ = db.notes.update("1", note => { note.is_read_by_facilitator = true })
+}
+
+test "only a facilitator marks a note as read, and new words undo that" {
+  expect allows(workshop(), "fay", db => mark_read(edit db))
+  expect not allows(workshop(), "bo", db => mark_read(edit db))
+  var before = workshop_after(db => mark_read(edit db))
+  expect not allows(before, "bo", db => tamper(edit db, :reword))
+  unseal(edit before, "1")
+  expect not allows(before, "ann", db => reply(edit db, "ann"))
+}

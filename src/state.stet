@@ -65,6 +65,7 @@ pub data Note {
   is_set_aside: Bool = false,
   opening: Opening? = none,
   is_answer_welcome: Bool = false,
+  is_read_by_facilitator: Bool = false,
   removal_reason: Text? = none,
 }
 
@@ -243,5 +244,11 @@ pub State is saved_state.Stored {
       rules.only_facilitator_removes(before, after, tx.user_id, is_facilitator),
     )
     proved require kept_removals
+
+    kept_reading = tx.keeps_rule(
+      "only a facilitator marks a note as read, and new words undo that",
+      rules.new_words_are_unread(before, after, is_facilitator),
+    )
+    proved require kept_reading
   }
 }

@@ -33,7 +33,7 @@ export mutation revise(user: User, edit db: State, id: Text, change: Edit<Messag
   note = access.note_to_edit(db, user, id)
   words = access.note_words(db, user, id) else panic("a writer can read their own note")
   message = change.over(Message { subject: note.subject, words })
-  db.notes.put(id, Note { ..note, subject: message.subject })
+  db.notes.put(id, Note { ..note, subject: message.subject, is_read_by_facilitator: false })
   db.note_words.put(id, Private(user.id, message.words))
   message
 }

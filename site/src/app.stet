@@ -3,6 +3,7 @@
 import calls { CallError }
 import site
 import ./account_screen
+import ./desk_screen
 import ./for_me_screen
 import ./from_me_screen
 import ./home_screen

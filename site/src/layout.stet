@@ -6,6 +6,7 @@ import widgets/dialog
 import widgets/menus
 import widgets/toasts
 import ../../src/account { Me }
+import ../../src/desk
 import ../../src/offers
 import ./parts { Count }
 import ./sign_in { SignInAgain }
@@ -40,6 +41,7 @@ pub view Foyer(children: view()) {
 pub view Shell(children: view()) in Layout {
   live me = await Server.account.me()
   live week = await Server.offers.my_week()
+  live unread = await Server.desk.unread_count()
 
   task live { await Server.follow_changes() }
 
@@ -52,6 +54,11 @@ pub view Shell(children: view()) in Layout {
           "For me" <Count number={@week.offers.size}/>
         </NavLink>
         <NavLink href="/from-me" section="from-me" icon={icons.feather}>"From me"</NavLink>
+        if @me.is_facilitator {
+          <NavLink href="/desk" section="desk" icon={icons.inbox}>
+            "Desk" <Count number={@unread}/>
+          </NavLink>
+        }
       </nav>
       <div class="row"><AccountMenu me={@me}/></div>
     </header>

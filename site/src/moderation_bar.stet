@@ -1,6 +1,8 @@
 // The facilitator's buttons, at the foot of a note.
 import calls
+import icons { Icon }
 import widgets/dialog
+import ../../src/desk
 import ../../src/moderation { Reading }
 import ../../src/notes { ShownNote }
 import ./parts { TextArea }
@@ -16,6 +18,11 @@ pub view ModerationBar(note: ShownNote) {
         "Put it back"
       </button>
     } else {
+      if note.needs_reading {
+        <button class="small" on.click={await Server.desk.mark_read(@decision.seen)}>
+          <Icon name={icons.check}/>"Mark as read"
+        </button>
+      }
       <button class="ghost small danger end" on.click={@is_removing = true}>"Remove"</button>
     }
   </div>

@@ -1,0 +1,52 @@
+// The facilitator's desk, where every note is sorted into trays.
+import calls { Seen }
+import server/backend { Staff, User }
+import ./access
+import ./moderation { Reading }
+import ./notes { ShownNote }
+import ./state { Note, State }
+
+pub table Tray | label: Str {
+  unread       | "To read"
+  sealed       | "Sealed"
+  opened       | "Opened"
+  removed      | "Removed"
+}
+
+pub data TrayPage { notes: List<ShownNote>, number: Size, page_count: Size }
+
+const page_size = 20
+
+fn Tray.holds(self, note: Note) -> Bool {
+  if note.is_removed() { return self is :removed }
+  match self {
+    :unread => not note.is_read_by_facilitator
+    :sealed => not note.is_opened()
+    :opened => note.is_opened()
+    :removed => false
+  }
+}
+
+// This is 0 for anyone but a facilitator.
+export query unread_count(user: User, db: State) -> Int {
+  access.overseen_notes(db, user).count(((_, note)) => Tray.unread.holds(note))
+}
+
+// Gives the newest notes first. A tray can empty as it's read, so a page past the end is the last.
+export query list(staff: Staff, db: State, tray: Tray, page: Int) -> TrayPage {
+  user = User.of_staff(staff)
+  held = access.overseen_notes(db, user).filter(((_, note)) => tray.holds(note)).reversed()
+  page_count = max(1, held.size.ceil_div(page_size))
+  number = page.clamp(1, page_count)
+  on_page = held[(number - 1) * page_size..min(number * page_size, held.size)]
+  TrayPage {
+    notes: on_page.filter_map(((id, _)) => notes.readable(db, user, id)),
+    number,
+    page_count,
+  }
+}
+
+export mutation mark_read(staff: Staff, edit db: State, seen: Seen<Reading>) {
+  note = moderation.note_as_seen(db, User.of_staff(staff), seen)
+  db.notes.put(seen.value.id, Note { ..note, is_read_by_facilitator: true })
+}

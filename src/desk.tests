@@ -1,0 +1,78 @@
+import calls { Edit }
+import test_tabs { css }
+import server/scenarios
+import ./cast { Cast, allow, as_read, gather, give_note, open_first }
+import ./main { play }
+import ./notes { Message }
+import ./replies
+import ./scenes { share_scene }
+import ./writing
+
+with scenarios
+
+test "the desk sorts notes into trays, without those on the facilitator's own scene"
+    with test_tabs {
+  play(() => {
+    Cast { ann, bo, fay, scene, .. } = gather()
+    ids = ["One", "Two", "Three", "Four"].map(words => give_note(bo, scene, :pacing, words))
+    _ = give_note(bo, share_scene(fay, "Warm-up"), :pacing, "Five")
+    allow(ann, 1)
+    open_first(ann)
+    fay.send(Server.moderation.remove(as_read(fay, ids[1]), "Unkind."))
+    fay.send(Server.desk.mark_read(as_read(fay, ids[2])))
+
+    tab = fay.open_tab("/desk")
+    expect tab.texts(css(".letter")) == ["Four", "One"] and tab.texts(css("nav .badge")) == ["2"]
+    tab.click(css("[role=tab]", text: "Sealed"))
+    expect tab.texts(css(".letter")) == ["Four", "Three"]
+    tab.click("Mark as read")
+    expect tab.texts(css("nav .badge")) == ["1"]
+    tab.click(css("[role=tab]", text: "Opened"))
+    expect tab.texts(css(".letter")) == ["One"]
+    tab.click(css("[role=tab]", text: "Removed"))
+    expect tab.texts(css(".letter")) == ["Two"]
+  })
+}
+
+test "an edit or a reply puts a note back to be read, and can't be marked as read unseen" {
+  play(() => {
+    Cast { ann, bo, fay, scene, .. } = gather()
+    id = give_note(bo, scene, :pacing)
+    first_reading = as_read(fay, id)
+    fay.send(Server.desk.mark_read(first_reading))
+    change = Edit.of(first_reading.value.message, Message { subject: :pacing, words: "Give up." })
+    _ = bo.send(Server.writing.revise(id, change))
+    expect fay.send(Server.desk.mark_read(first_reading)) fails e and e.code == "changed_elsewhere"
+    expect fay.send(Server.desk.unread_count()) == 1
+
+    second_reading = as_read(fay, id)
+    fay.send(Server.desk.mark_read(second_reading))
+    allow(ann, 1)
+    open_first(ann)
+    ann.send(Server.replies.send(id, "Ouch.", false))
+    expect fay.send(Server.desk.mark_read(second_reading)) fails e and e.code == "changed_elsewhere"
+    expect fay.send(Server.desk.unread_count()) == 1
+  })
+}
+
+test "a full tray comes in pages" {
+  play(() => {
+    Cast { bo, fay, scene, .. } = gather()
+    for number in 1..=22 { _ = give_note(bo, scene, :pacing, "{number}") }
+    expect fay.send(Server.desk.list(:sealed, each(-1, 1))).notes.size == 20
+    for page in [2, 99] {
+      last = fay.send(Server.desk.list(:sealed, page))
+      expect last.page_count == 2 and last.notes.map(note => Text(note.message.words)) == ["2", "1"]
+    }
+  })
+}
+
+test "a member has no desk" with test_tabs {
+  play(() => {
+    Cast { ann, bo, scene, .. } = gather()
+    id = give_note(bo, scene, :pacing)
+    expect not bo.open_tab("/").is_visible("Desk") and ann.send(Server.desk.unread_count()) == 0
+    expect ann.send(Server.desk.list(:sealed, 1)) fails e and e.kind is :forbidden
+    expect bo.send(Server.desk.mark_read(as_read(bo, id))) fails e and e.kind is :forbidden
+  })
+}
