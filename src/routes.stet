@@ -8,6 +8,7 @@ import ./desk
 import ./moderation
 import ./notes
 import ./offers
+import ./overview
 import ./people
 import ./replies
 import ./reset
@@ -31,6 +32,7 @@ pub fn add(edit router: backend.Router) {
   moderation.add_routes(edit router)
   notes.add_routes(edit router)
   offers.add_routes(edit router)
+  overview.add_routes(edit router)
   people.add_routes(edit router)
   replies.add_routes(edit router)
   reset.add_routes(edit router)

@@ -58,6 +58,7 @@ pub view Shell(children: view()) in Layout {
           <NavLink href="/desk" section="desk" icon={icons.inbox}>
             "Desk" <Count number={@unread}/>
           </NavLink>
+          <NavLink href="/week" section="week" icon={icons.calendar_days}>"Week"</NavLink>
         }
       </nav>
       <div class="row"><AccountMenu me={@me}/></div>
@@ -82,7 +83,6 @@ view AccountMenu(me: Me) {
       <Icon name={icons.chevron_down}/>
     }
     if me.is_facilitator {
-      <menus.MenuLink href="/week">"This week"</menus.MenuLink>
       <menus.MenuLink href="/people">"People"</menus.MenuLink>
     }
     <menus.MenuLink href="/account">"Your password"</menus.MenuLink>

@@ -1,15 +1,40 @@
 // The facilitator's view of the week.
 import locale
+import extra/data_table
+import ../../src/overview
 import ../../src/weeks
 import ./layout { Shell }
 
 view WeekScreen() at "/week" in Shell {
   live time_zone = await Server.weeks.time_zone()
+  live rows = await Server.overview.this_week()
+  live columns = [
+    data_table.column("name", "Performer"),
+    data_table.column("allowance", "Can take"),
+    data_table.column("opened", "Opened"),
+    data_table.column("on_offer", "On offer"),
+    data_table.column("waiting", "Waiting behind"),
+    data_table.column("set_aside", "Set aside"),
+  ]
+  live table = data_table.table(@rows, row => row.id, @columns, default_sort: "name")
 
   <title>"This week"</title>
   <hgroup>
     <h1>"This week"</h1><p>"What each person has asked for, and what's coming their way."</p>
   </hgroup>
+  <data_table.DataTable
+    table={@table}
+    label="Performers"
+    empty="Nobody else has shared a scene yet."
+  >
+    view cell(row, field) {
+      if field == "allowance" and row.allowance is none {
+        <span class="muted">"Hasn't said"</span>
+      } else {
+        "{@table.cell_text(row, field)}"
+      }
+    }
+  </data_table.DataTable>
   <TimeZone name={@time_zone}/>
 }
 

@@ -1,0 +1,22 @@
+import test_tabs { css }
+import server/scenarios
+import ./cast { Cast, allow, gather, give_note, open_first }
+import ./main { play }
+import ./offers
+import ./scenes { share_scene }
+
+test "only a facilitator sees how the others' weeks are going" with scenarios, test_tabs {
+  play(() => {
+    Cast { ann, bo, cy, fay, scene } = gather()
+    _ = (share_scene(bo, "Night Bus"), share_scene(fay, "Warm-up"))
+    ids = List.filled_by(9, _ => give_note(bo, scene, :pacing))
+    _ = give_note(cy, scene, :voice)
+    allow(ann, 6)
+    open_first(ann)
+    for id in ids[1..4] { ann.send(Server.offers.set_aside(id)) }
+
+    cells = fay.open_tab("/week").texts(css("tbody td"))
+    expect cells.join(" ") == "Ann 6 1 2 4 3 Bo Hasn't said 0 0 0 0"
+    expect ann.send(Server.overview.this_week()) fails e and e.kind is :forbidden
+  })
+}
