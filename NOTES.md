@@ -39,3 +39,4 @@ A visitor sees nothing but the sign-in form. A member reads every scene and its 
 - A comment in a thread can be deleted by its writer or a facilitator.
 - A closed scene takes no new comments or notes. Those that were already offered can still be opened. Scenes aren't deleted.
 - Someone whose account is switched off can't sign in, and what they wrote stays.
+- Everyone is invited as a member, and can be made a facilitator afterwards. Only facilitators change names, so that nobody can pass for someone else.

@@ -34,8 +34,8 @@ test "only a facilitator can tell what a member's email address is" with scenari
     _ = worlds.secretly_either(
       owner: fay,
       outsiders: [bo, anonymous()],
-      () => fay.post_call(Server.people.invite("Ann", "ann@example.com", :member)),
-      () => fay.post_call(Server.people.invite("Ann", "amy@example.com", :member)),
+      () => fay.post_call(Server.people.invite("Ann", "ann@example.com")),
+      () => fay.post_call(Server.people.invite("Ann", "amy@example.com")),
     )
   })
 }
@@ -45,6 +45,10 @@ test "only a facilitator can tell what a member's email address is" with scenari
 fn set_up_users(name: Str) -> Customer {
   (user, signed_out, fay) = (joined(name), joined("old-{name}"), facilitator())
   expect signed_out.post("/_calls/sign_out", "").status() == 204
+
+  // The test repeats the set-up's change of role with other roles. This gives it someone to try
+  // that on, so that it doesn't demote the leaver before their turn.
+  _ = invited("spare-{name}", :facilitator)
   (leaver, leaver_id) = invited("left-{name}", :facilitator)
   _ = give_note(user, share_scene(fay, "Warm-up"), :pacing, "A note from {name}.")
   own_scene = share_scene(user, "The Visit")

@@ -7,7 +7,7 @@ pub type UserName = state.UserName
 
 pub data Me { name: Text, is_facilitator: Bool }
 
-pub fn name_of(db: State, user_id: Str) -> Text { db.names.get(user_id) else "" }
+pub fn name_of(db: State, user_id: Str) -> UserName { db.names.get(user_id) else "Someone" }
 
 export query me(user: User, db: State) -> Me {
   Me { name: name_of(db, user.id), is_facilitator: access.is_facilitator(user) }

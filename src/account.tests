@@ -46,7 +46,7 @@ test "signing in takes the right password, which its owner can change" with scen
 
 test "nobody gets in without an invitation" with scenarios {
   play(() => {
-    inviting = Server.people.invite("Mal", "mal@example.com", :member)
+    inviting = Server.people.invite("Mal", "mal@example.com")
     expect anonymous().send(inviting) fails e and e.kind is :signed_out
     expect joined("Ann").send(inviting) fails e and e.kind is :forbidden
     expect anonymous().send(Server.reset.set_password("a-guess", "a-password")) fails _

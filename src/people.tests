@@ -9,9 +9,11 @@ import ./roles { Role }
 // Returns someone whom the facilitator has invited, and their account's id.
 pub fn invited(name: Str, role: Role = :member) -> (TestClient, Text) {
   (fay, since) = (facilitator(), checkpoint())
-  fay.send(Server.people.invite(name, "{name.lower_ascii()}@example.com", role))
+  fay.send(Server.people.invite(name, "{name.lower_ascii()}@example.com"))
   anonymous().send(Server.reset.set_password(mailed_code(name, since), "a-password"))
-  (signed_in(name), id_of(fay, name))
+  id = id_of(fay, name)
+  if role is not :member { fay.send(Server.people.set_role(id, role)) }
+  (signed_in(name), id)
 }
 
 fn id_of(staff: TestClient, name: Str) -> Text {
@@ -20,22 +22,27 @@ fn id_of(staff: TestClient, name: Str) -> Text {
     else panic("not listed")).id
 }
 
-test "a facilitator invites another, demotes them, and disables them" with scenarios, test_tabs {
+test "a facilitator invites someone, promotes and demotes them, and switches them off"
+    with scenarios, test_tabs {
   play(() => {
     (office, since) = (facilitator().open_tab("/account"), checkpoint())
     office.click("Your menu")
     office.click("People")
     office.type("Their name", "ann")
     office.type("Their email", "ann@example.com")
-    office.type("Their role", "facilitator")
     office.click("Invite")
     anonymous().send(Server.reset.set_password(mailed_code("ann", since), "a-password"))
 
     ann = signed_in("ann")
+    office.click("Change ann@example.com")
+    office.click("Make a facilitator")
+    office.click("Yes, I trust them")
     expect ann.send(Server.people.list()).size == 2
-    office.click("Make ann@example.com member")
+    office.click("Change ann@example.com")
+    office.click("Make a member")
     expect ann.send(Server.people.list()) fails e and e.kind is :forbidden
-    office.click("Disable ann@example.com")
+    office.click("Change ann@example.com")
+    office.click("Switch account off")
     expect ann.send(Server.people.list()) fails e and e.kind is :signed_out
   })
 }
@@ -45,6 +52,8 @@ test "a member can't see or change anyone's account, or promote themselves" with
     (ann, _) = (joined("Ann"), joined("Bo"))
     expect ann.send(Server.people.list()) fails e and e.kind is :forbidden
     for person in facilitator().send(Server.people.list()) {
+      renaming = Server.people.rename(person.id, Edit.of(person.name, "Mal"))
+      expect ann.send(renaming) fails e and e.kind is :forbidden
       expect ann.send(Server.people.set_disabled(person.id, true)) fails e and e.kind is :forbidden
       expect ann.send(Server.people.set_role(person.id, :facilitator)) fails e
         and e.kind is :forbidden
@@ -58,5 +67,17 @@ test "a facilitator can disable another, even the first, but not themselves" wit
     ann.send(Server.people.set_disabled(id_of(ann, "admin"), true))
     expect first.send(Server.people.list()) fails e and e.kind is :signed_out
     expect ann.send(Server.people.set_disabled(ann_id, true)) fails e and e.kind is :forbidden
+  })
+}
+
+test "the first facilitator gives themselves a name" with scenarios, test_tabs {
+  play(() => {
+    fay = facilitator()
+    tab = fay.open_tab("/people")
+    tab.click("Change admin@example.com")
+    tab.click("Change name")
+    tab.type("What does the group call them?", "Fay")
+    tab.click("Save")
+    expect fay.send(Server.account.me()).name == "Fay"
   })
 }
