@@ -27,6 +27,7 @@ main.flow { max-width: 70rem }
 .brand { font-family: var(--font-heading); font-size: 1.15rem }
 .own-name { max-width: 9rem; overflow: hidden; text-overflow: ellipsis; white-space: nowrap }
 .form-page { width: 100%; max-width: 38rem; margin-inline: auto }
+.step > svg { width: 2rem; height: 2rem; color: var(--primary-text) }
 .invite { max-width: 38rem }
 
 /* Signing in */

@@ -77,3 +77,11 @@ test "nobody else can change a scene, by the page or without it" with test_tabs 
     }
   })
 }
+
+test "a newcomer can find out how it works" with test_tabs {
+  play(() => {
+    tab = joined("Ann").open_tab("/")
+    tab.click("How does this work?")
+    expect tab.is_visible("Opinions come sealed")
+  })
+}

@@ -10,7 +10,7 @@ view HomeScreen(before: Text? = none) at "/" in Shell {
 
   <title>"Scenes"</title>
   <header>
-    <hgroup><h1>"Scenes"</h1><p>"What everyone is working on."</p></hgroup>
+    <hgroup><h1>"Scenes"</h1><p>"What everyone is working on. " <a href="/guide">"How does this work?"</a></p></hgroup>
     <a class="button primary" href="/share"><Icon name={icons.plus}/>"Share a scene"</a>
   </header>
   if @page.scenes.is_empty() {

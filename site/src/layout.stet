@@ -85,6 +85,7 @@ view AccountMenu(me: Me) {
     if me.is_facilitator {
       <menus.MenuLink href="/people">"People"</menus.MenuLink>
     }
+    <menus.MenuLink href="/guide">"How it works"</menus.MenuLink>
     <menus.MenuLink href="/account">"Your password"</menus.MenuLink>
     <menus.MenuItem on.click={Server.sign_out("/")}>"Sign out"</menus.MenuItem>
   </menus.Menu>
