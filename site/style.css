@@ -13,24 +13,29 @@
   --manila-fold: light-dark(#e7d2a9, #4a3c29);
   --curtain: #6d1728;
   --gold: #e9c27a;
+  --spotlight: radial-gradient(ellipse at 50% 0, #a5354a, var(--curtain) 55%, #450c19);
 }
 
 body { background: var(--paper) }
 h1, h2, h3 { font-family: var(--font-heading); overflow-wrap: anywhere }
 h1 { font-size: 2rem }
 h2 { font-size: 1.35rem }
-main.flow { max-width: 70rem }
+main.flow { max-width: 76rem }
+article > *, .curtain > p { margin-block: 0 }
 
 /* The frame */
 
 .shell > header { background: var(--card); border-top: 4px solid var(--curtain) }
 .brand { font-family: var(--font-heading); font-size: 1.15rem }
+nav .badge.count { color: var(--primary-foreground); background: var(--primary); border-radius: 1rem }
 .own-name { max-width: 9rem; overflow: hidden; text-overflow: ellipsis; white-space: nowrap }
 .form-page { width: 100%; max-width: 38rem; margin-inline: auto }
 .step > svg { width: 2rem; height: 2rem; color: var(--primary-text) }
-.invite { max-width: 38rem }
+.table-card { --background: var(--card) }
+.invite { grid-template-columns: repeat(auto-fit, minmax(min(16rem, 100%), 1fr)) }
+.invite > :is(hgroup, button) { grid-column: 1 / -1 }
 
-/* Signing in */
+/* Signing in. The curtain has no folds, since stripes could look like bars. */
 
 .foyer { display: grid; grid-template-columns: 1fr 1fr; min-height: 100dvh }
 .foyer > main { width: min(26rem, 100%); margin: auto; padding: 1.5rem 1rem }
@@ -43,9 +48,7 @@ main.flow { max-width: 70rem }
   padding: 2rem;
   color: #fdf1e0;
   text-align: center;
-  background:
-    radial-gradient(ellipse at 50% 45%, #ffd9a030, transparent 45%, #0007),
-    repeating-linear-gradient(90deg, #571020, #7f1d31 2.2rem, #571020 4.4rem);
+  background: var(--spotlight);
 }
 
 .curtain svg { width: 4rem; height: 4rem; color: var(--gold); stroke-width: 1.25 }
@@ -68,17 +71,20 @@ main.flow { max-width: 70rem }
 .byline > div { display: grid; overflow-wrap: anywhere }
 
 .scene-cards { display: grid; grid-template-columns: repeat(auto-fill, minmax(min(19rem, 100%), 1fr)); gap: 1rem }
-.scene-card { position: relative; display: flex; flex-direction: column; gap: 0.6rem }
-.scene-card.mine { box-shadow: inset 0 3px var(--primary) }
+.scene-card { position: relative; display: flex; flex-direction: column; gap: 0.8rem; padding: 0 1.25rem 1rem; overflow: hidden }
+.scene-card h2 { margin: 0 -1.25rem 0.3rem; padding: 2.25rem 1.25rem 1rem; font-size: 1.6rem; background: var(--manila-fold) }
+.scene-card.mine h2 { color: #fdf1e0; background: var(--spotlight) }
 .scene-card > footer { padding-top: 0.8rem; border-top: 1px solid var(--border) }
 .scene-card > p { display: -webkit-box; -webkit-box-orient: vertical; -webkit-line-clamp: 3; overflow: hidden; overflow-wrap: anywhere }
 .scene-card:hover { border-color: var(--primary) }
 .scene-card h2 a { color: inherit; text-decoration: none }
 .scene-card h2 a::after { content: ""; position: absolute; inset: 0 }
 
+.playbill { color: #fdf1e0; background: var(--spotlight); border: 0 }
+.playbill h1 { font-size: clamp(2rem, 4vw, 2.8rem) }
+.playbill small { color: var(--gold) }
 .words { max-width: 44rem; white-space: pre-wrap; overflow-wrap: anywhere }
 .question { padding-inline-start: 1rem; border-inline-start: 3px solid var(--gold) }
-.question small { color: var(--muted-foreground) }
 .question p { font: italic 1.2rem / 1.4 var(--font-heading) }
 
 .comment { --gap: 0.6rem; padding: 1rem }
@@ -100,18 +106,19 @@ main.flow { max-width: 70rem }
 /* Notes */
 
 .halves, .note-cards { display: grid; grid-template-columns: repeat(auto-fill, minmax(min(25rem, 100%), 1fr)); align-items: start; gap: 1rem }
-.halves { gap: 2.5rem }
+.halves { gap: 2.5rem; margin-top: 2rem }
 
 .subjects { display: flex; flex-flow: row wrap; gap: 0.4rem }
 .subjects label { display: flex; align-items: center; gap: 0.4rem; padding: 0.4rem 0.8rem 0.4rem 0.6rem; border: 1px solid var(--border); border-radius: 2rem; cursor: pointer }
 .subjects label:has(:checked) { background: var(--selected); border-color: var(--primary) }
 .subjects .field-error { order: 1; width: 100% }
 
+.halves :is(form, label), .note :is(form, label) { max-width: none }
 .note { --gap: 0.8rem }
 .note h3, form h3 { font-size: 1.25rem }
 .note > .row:first-child { flex-wrap: nowrap; align-items: start }
 .note hgroup p { font-size: 0.9rem; overflow-wrap: anywhere }
 .note.removed { background: none; border-style: dashed }
 .letter { font: 1.15rem / 1.5 var(--font-heading) }
-.reply { --gap: 0.5rem; margin-inline-start: 1rem; padding: 0.75rem; background: var(--secondary); border-radius: var(--radius) }
+.reply { --gap: 0.5rem; margin-inline-start: 1rem; padding: 0.75rem; background: var(--paper); border-radius: var(--radius) }
 .moderation { padding-top: 0.8rem; border-top: 1px solid var(--border) }

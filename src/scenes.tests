@@ -33,6 +33,7 @@ test "members see every scene, newest first, and a visitor sees none" with test_
     expect tab.texts(css(".scene-card h2")) == ["Night Bus", "The Visit"]
     expect tab.texts(css(".scene-card .byline strong")) == ["Bo", "Ann"]
     expect tab.texts(css(".scene-card.mine h2")) == ["The Visit"]
+      and tab.is_visible("Pick a number")
     expect anonymous().send(Server.scenes.list(none)) fails e and e.kind is :signed_out
   })
 }

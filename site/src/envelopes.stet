@@ -78,7 +78,9 @@ view Envelope(offer: Offer) {
     <h3>{offer.subject.label}</h3>
     <small class="muted">{offer.scene_title}</small>
     <div class="row">
-      <button aria-label="Open the note about {@about}" on.click={open()}>"Open"</button>
+      <button class="primary" aria-label="Open the note about {@about}" on.click={open()}>
+        "Open"
+      </button>
       <button
         class="ghost"
         aria-label="Set aside the note about {@about}"

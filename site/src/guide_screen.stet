@@ -6,15 +6,29 @@ view GuideScreen() at "/guide" in Shell {
   <title>"How it works"</title>
   <hgroup>
     <h1>"How it works"</h1>
-    <p>"In the theater, a note is a criticism or a piece of advice. Here, you only hear one if you ask to."</p>
+    <p>
+      "In the theater, a note is a criticism or a piece of advice. Here, you only hear one if you ask to."
+    </p>
   </hgroup>
   <div class="scene-cards">
-    <Step icon={icons.theater} title="Share your scene">"Say what it's about, and how many notes you can take this week. You choose again each Monday."</Step>
-    <Step icon={icons.message_circle_heart} title="Hear what stayed">"People post the moments that they remember. Everyone sees those at once, and they don't count as notes."</Step>
-    <Step icon={icons.stamp} title="Opinions come sealed">"All you see is a subject, such as pacing. Offers come one per writer, oldest first, and never more than you have left."</Step>
-    <Step icon={icons.mail_open} title="Open what you want">"Or set an offer aside, and its writer won't know. Once you open a note, it can't be changed."</Step>
-    <Step icon={icons.reply} title="You get the last word">"You can reply to any note that you've opened. Its writer can only answer if you let them."</Step>
-    <Step icon={icons.heart_handshake} title="Someone has your back">"The facilitator can read every note and reply, and can remove an unkind one. The rest of the group never sees them."</Step>
+    <Step icon={icons.theater} title="Share your scene">
+      "Say what it's about, and how many notes you can take this week. You choose again each Monday."
+    </Step>
+    <Step icon={icons.message_circle_heart} title="Hear what stayed">
+      "People post the moments that they remember. Everyone sees those at once, and they don't count as notes."
+    </Step>
+    <Step icon={icons.stamp} title="Opinions come sealed">
+      "All you see is a subject, such as pacing. Offers come one per writer, oldest first, and never more than you have left."
+    </Step>
+    <Step icon={icons.mail_open} title="Open what you want">
+      "Or set an offer aside, and its writer won't know. Once you open a note, it can't be changed."
+    </Step>
+    <Step icon={icons.reply} title="You get the last word">
+      "You can reply to any note that you've opened. Its writer can only answer if you let them."
+    </Step>
+    <Step icon={icons.heart_handshake} title="Someone has your back">
+      "The facilitator can read every note and reply, and can remove an unkind one. The rest of the group never sees them."
+    </Step>
   </div>
 }
 

@@ -10,9 +10,20 @@ view HomeScreen(before: Text? = none) at "/" in Shell {
 
   <title>"Scenes"</title>
   <header>
-    <hgroup><h1>"Scenes"</h1><p>"What everyone is working on. " <a href="/guide">"How does this work?"</a></p></hgroup>
+    <hgroup>
+      <h1>"Scenes"</h1>
+      <p>"What everyone is working on. " <a href="/guide">"How does this work?"</a></p>
+    </hgroup>
     <a class="button primary" href="/share"><Icon name={icons.plus}/>"Share a scene"</a>
   </header>
+  if @page.scenes.any(scene => scene.is_mine and not scene.is_closed and scene.allowance is none) {
+    <div class="alert primary">
+      <p>
+        "You haven't said how many notes you can take this week. "
+        <a href="/for-me">"Pick a number"</a>
+      </p>
+    </div>
+  }
   if @page.scenes.is_empty() {
     <Empty title="The stage is empty">
       "Share a scene that you've performed, and hear what stayed with people."

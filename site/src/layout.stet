@@ -49,7 +49,7 @@ pub view Shell(children: view()) in Layout {
     <header>
       <a class="brand" href="/"><Icon name={icons.drama}/>"May I Give a Note"</a>
       <nav aria-label="Main">
-        <NavLink href="/" section="" icon={icons.theater}>"Scenes"</NavLink>
+        <NavLink href="/" section="scenes" icon={icons.theater}>"Scenes"</NavLink>
         <NavLink href="/for-me" section="for-me" icon={icons.mail}>
           "For me" <Count number={@week.offers.size}/>
         </NavLink>
@@ -68,7 +68,7 @@ pub view Shell(children: view()) in Layout {
 }
 
 view NavLink(section: Str, icon: icons.Drawing, children: view(), ...a) {
-  live is_current = (router.segments().first() else "") == section
+  live is_current = (router.segments().first() else "scenes") == section
 
   <a aria-current={if @is_current { "page" }} ...>
     <Icon name={icon}/>children()

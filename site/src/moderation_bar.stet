@@ -38,7 +38,13 @@ pub view ModerationBar(note: ShownNote) {
         <h2>"Remove this note?"</h2>
         <blockquote class="words">{note.message.words}</blockquote>
         <TextArea label="Tell {note.writer} why" name="reason" required autofocus/>
-        <small class="muted">"{note.performer} won't see the note, or your reason."</small>
+        <small class="muted">
+          if note.status is :opened {
+            "{note.performer} has already opened this, so you may want to check in with them."
+          } else {
+            "{note.performer} won't see the note, or your reason."
+          }
+        </small>
         <footer>
           <button type="button" on.click={@is_removing = false}>"Keep it"</button>
           <button class="danger">"Remove it"</button>

@@ -19,15 +19,17 @@ view PeopleScreen() at "/people" in Shell {
 
   <title>"People"</title>
   <hgroup><h1>"People"</h1><p>"Nobody gets in without an invitation."</p></hgroup>
-  <data_table.DataTable table={@table} label="People">
-    view cell(person, field) {
-      match field {
-        "role" => <Standing person={person}/>
-        "actions" => <PersonMenu person={person}/>
-        else => "{@table.cell_text(person, field)}"
+  <div class="card table-card">
+    <data_table.DataTable table={@table} label="People">
+      view cell(person, field) {
+        match field {
+          "role" => <Standing person={person}/>
+          "actions" => <PersonMenu person={person}/>
+          else => "{@table.cell_text(person, field)}"
+        }
       }
-    }
-  </data_table.DataTable>
+    </data_table.DataTable>
+  </div>
   <InviteForm/>
 }
 

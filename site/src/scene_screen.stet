@@ -25,7 +25,15 @@ view SceneScreen(id: Text) at "/scenes/{id}" in Shell {
     <Thread scene={@scene} thread={@posted}/>
     <div class="stack">
       <hgroup>
-        <h2>"Sealed notes"</h2><p>{allowance.announcement(@scene.performer, @scene.allowance)}</p>
+        <h2>"Sealed notes"</h2>
+        <p>
+          if @scene.is_mine {
+            "Nothing opens unless you open it."
+          } else {
+            {allowance.announcement(@scene.performer, @scene.allowance)}
+            if (@scene.allowance else 0) == 0 and not @scene.is_closed { " Yours will keep." }
+          }
+        </p>
       </hgroup>
       if @scene.is_mine {
         <AllowanceCard week={@week}/>
@@ -39,7 +47,7 @@ view SceneScreen(id: Text) at "/scenes/{id}" in Shell {
 }
 
 view Playbill(scene: ShownScene) {
-  <article class="card stack playbill">
+  <article class="card stack playbill dark">
     <div class="row">
       <h1>{scene.details.title}</h1>
       if scene.is_closed { <span class="badge">"Closed"</span> }
@@ -49,7 +57,7 @@ view Playbill(scene: ShownScene) {
     if not scene.details.about.is_blank() { <p class="words">{scene.details.about}</p> }
     if not scene.details.question.is_blank() {
       <div class="question">
-        <small>"{scene.performer} asks"</small>
+        <small>"{scene.performer} asks, if you're writing a note"</small>
         <p class="words">{scene.details.question}</p>
       </div>
     }

@@ -22,19 +22,21 @@ view WeekScreen() at "/week" in Shell {
   <hgroup>
     <h1>"This week"</h1><p>"What each person has asked for, and what's coming their way."</p>
   </hgroup>
-  <data_table.DataTable
-    table={@table}
-    label="Performers"
-    empty="Nobody else has shared a scene yet."
-  >
-    view cell(row, field) {
-      if field == "allowance" and row.allowance is none {
-        <span class="muted">"Hasn't said"</span>
-      } else {
-        "{@table.cell_text(row, field)}"
+  <div class="card table-card">
+    <data_table.DataTable
+      table={@table}
+      label="Performers"
+      empty="Nobody else has shared a scene yet."
+    >
+      view cell(row, field) {
+        if field == "allowance" and row.allowance is none {
+          <span class="muted">"Hasn't said"</span>
+        } else {
+          "{@table.cell_text(row, field)}"
+        }
       }
-    }
-  </data_table.DataTable>
+    </data_table.DataTable>
+  </div>
   <TimeZone name={@time_zone}/>
 }
 
