@@ -72,9 +72,11 @@ export query on_scene(user: User, db: State, scene_id: Text) -> List<ShownNote> 
   ids.filter_map(id => readable(db, user, id))
 }
 
+// A note may be opened weeks after it was written, so a reply brings it back to the top.
 export query from_me(user: User, db: State) -> List<ShownNote> {
-  ids = db.notes.all_with_key(it => it.writer, user.id).reversed().keys()
-  ids.filter_map(id => readable(db, user, id))
+  ids = db.notes.all_with_key(it => it.writer, user.id).keys()
+  written = ids.filter_map(id => readable(db, user, id))
+  written.sorted_by(note => note.replies.last()?.sent_at else note.offered_at).reversed()
 }
 
 // Gives the notes that the user has opened, with the one that they opened last at the top.

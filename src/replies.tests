@@ -10,6 +10,7 @@ test "a performer replies, and the writer answers because they were asked to" wi
   play(() => {
     Cast { ann, bo, cy, fay, scene } = gather()
     id = give_note(bo, scene, :pacing)
+    _ = give_note(bo, scene, :voice)
     allow(ann, 1)
     open_first(ann)
     anns = ann.open_tab("/notes/{id}")
@@ -19,6 +20,7 @@ test "a performer replies, and the writer answers because they were asked to" wi
     anns.click("Send")
 
     bos = bo.open_tab("/from-me")
+    expect bos.texts(css(".note h3")) == ["Pacing", "Voice"]
     expect bos.is_visible("Ann would like an answer.")
     bos.click("Reply")
     bos.type("Your reply to Ann", "The door.")
