@@ -1,7 +1,7 @@
 // Who may see and do what. Queries and mutations get their rows from these functions, and don't
 // test the user themselves.
 import calls
-import server/backend { User }
+import server/backend { Staff, Tx, User }
 import server/private_rows
 import ./calendar { Week }
 import ./roles { Role }
@@ -139,6 +139,13 @@ pub fn notes_set_aside(db: State, user: User) -> List<Text> {
 // Returns each reply with its sender's id. Whoever may read a note may read these, until it's
 // removed, when only facilitators still can.
 pub fn replies(db: State, user: User, note_id: Str) -> List<(Text, Reply)> {
+  claim if not result.is_empty() {
+    db.notes.row(note_id) is some(it)
+      and (user.id == it.writer_id
+        or user.id == it.performer_id
+        or user.role >= Role.facilitator.rank())
+  }
+
   note = db.notes.get(note_id) else return []
   is_allowed = if note.is_removed() {
     oversees(user, note.performer_id)
@@ -171,9 +178,9 @@ pub fn note_to_reply_to(db: State, user: User, id: Str) -> Note {
 
 // ## Facilitators
 
-pub fn overseen_note(db: State, user: User, id: Str) -> Note {
-  note = readable_note(db, user, id)
-  if not oversees(user, note.performer_id) {
+pub fn overseen_note(db: State, staff: Staff, tx: Tx, id: Str) -> Note {
+  note = readable_note(db, User.of_staff(staff), id)
+  if note.performer_id == tx.user_id {
     fail calls.forbidden("Ask another facilitator to look after the notes on your own scenes.")
   }
 

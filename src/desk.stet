@@ -1,6 +1,6 @@
 // The facilitator's desk, where every note is sorted into trays.
 import calls { Seen }
-import server/backend { Staff, User }
+import server/backend { Staff, Tx, User }
 import ./access
 import ./moderation { Reading }
 import ./notes { ShownNote }
@@ -46,7 +46,7 @@ export query list(staff: Staff, db: State, tray: Tray, page: Int) -> TrayPage {
   }
 }
 
-export mutation mark_read(staff: Staff, edit db: State, seen: Seen<Reading>) {
-  note = moderation.note_as_seen(db, User.of_staff(staff), seen)
+export mutation mark_read(staff: Staff, edit db: State, edit tx: Tx, seen: Seen<Reading>) {
+  note = moderation.note_as_seen(db, staff, tx, seen)
   db.notes.put(seen.value.id, Note { ..note, is_read_by_facilitator: true })
 }

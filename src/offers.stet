@@ -56,7 +56,14 @@ export mutation set_aside(user: User, edit db: State, now: Now, id: Text) {
 }
 
 export mutation bring_back(user: User, edit db: State) {
+  spec before = db.notes
   for id in access.notes_set_aside(db, user) {
+    // This opens nothing, so it can't use up anyone's allowance.
+    invariant every key: Text {
+      db.notes.row(key)?.opening == before.row(key)?.opening
+        and db.notes.row(key)?.performer_id == before.row(key)?.performer_id
+    }
+
     _ = db.notes.update(id, note => { note.is_set_aside = false })
   }
 }

@@ -90,14 +90,15 @@ pub fn only_offers_are_opened(before: State, after: State, user_id: Str, this_we
 
 // This counts the opened notes afresh, and so doesn't depend on how offers are chosen.
 pub fn opened_within_allowance(before: State, after: State) -> Bool {
-  after.notes.all_changes(before.notes, (_, old_note, new_note) => {
-    note = new_note else return true
-    opening = note.opening else return true
-    if old_note is some(was) and was.is_opened() { return true }
-
-    key = (note.performer_id, opening.week)
-    after.notes.count_by(it => it.opened_by, key) <= (after.allowances.get(key) else 0)
-  })
+  after.notes.all_new_values(
+    before.notes,
+    note => (note.performer_id, note.opening),
+    ((performer_id, new_opening)) => {
+      opening = new_opening else return true
+      key = (performer_id, opening.week)
+      after.notes.count_by(it => it.opened_by, key) <= (after.allowances.get(key) else 0)
+    },
+  )
 }
 
 pub fn only_performer_sets_aside(before: State, after: State, user_id: Str) -> Bool {

@@ -129,6 +129,17 @@ pub fn State.allowance_left(self, performer_id: Str, week: Week) -> Size {
 
 // Returns the notes that a performer can choose from, with their ids.
 pub fn State.on_offer(self, performer_id: Str, week: Week) -> List<(Text, Note)> {
+  claim every offer in result {
+    @notes.row(offer.0) == offer.1
+      and offer.1.performer_id == performer_id
+      and offer.1.opening is none
+      and offer.1.removal_reason is none
+  }
+
+  claim every i in 0..result.size {
+    every j in 0..i { result[i].1.writer_id != result[j].1.writer_id }
+  }
+
   waiting = @notes.all_with_key(it => it.waiting_for, performer_id).to_list()
   writers = waiting.map(((_, note)) => note.writer_id)
   line.places_on_offer(writers, @allowance_left(performer_id, week)).map(place => waiting[place])
