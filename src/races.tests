@@ -1,0 +1,57 @@
+// Several people acting at once, and a server that crashes.
+import calls { Seen }
+import tasks
+import server/scenarios
+import ./cast { Cast, allow, gather, give_note, subjects_offered, words_seen_by }
+import ./main { play }
+import ./offers
+import ./writing
+
+with scenarios
+
+test "of an opening and a taking back at the same time, exactly one succeeds" {
+  play(() => {
+    Cast { ann, bo, fay, scene, .. } = gather()
+    id = give_note(bo, scene, :pacing)
+    allow(ann, 1)
+    opening = Server.offers.open(Seen.of(ann.send(Server.offers.my_week()).offers[0]))
+    (people, moves) = ([copy ann, bo], [opening, Server.writing.take_back(id)])
+    simulate(only: [], () => {
+      worked = tasks.map_index(2, i => people[i].post_call(moves[i]).status() == 200)
+      expect worked[0] != worked[1]
+      notes_left = if worked[0] { 1 } else { 0 }
+      expect words_seen_by(fay, scene).size == notes_left
+      expect ann.send(Server.offers.my_week()).opened == notes_left
+    })
+  })
+}
+
+test "three devices open different notes with one left, and only one opens" {
+  play(() => {
+    Cast { ann, bo, cy, fay, scene } = gather()
+    for writer in [bo, cy, fay] { _ = give_note(writer, scene, :pacing) }
+    allow(ann, 3)
+    shown = ann.send(Server.offers.my_week()).offers
+    openings = shown.map(offer => Server.offers.open(Seen.of(offer)))
+    allow(ann, 1)
+    simulate(only: [], () => {
+      replies = tasks.map_index(3, i => ann.post_call(openings[i]))
+      expect replies.count(reply => reply.status() == 200) == 1
+      expect words_seen_by(ann, scene).size == 1
+    })
+  })
+}
+
+test "an opening is saved once, even if the server crashes or its disk fails" {
+  set_time_limit(2m)
+  play(() => {
+    Cast { ann, bo, cy, scene, .. } = gather()
+    _ = (give_note(bo, scene, :pacing, "Slow down."), give_note(cy, scene, :voice))
+    allow(ann, 2)
+    opening = Server.offers.open(Seen.of(ann.send(Server.offers.my_week()).offers[0]))
+    same_call = ann.with_header("idempotency-key", "first-note")
+    _ = simulate(() => same_call.post_call(opening))
+    same_call.send(opening)
+    expect words_seen_by(ann, scene) == ["Slow down."] and subjects_offered(ann) == [:voice]
+  })
+}
