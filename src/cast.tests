@@ -1,7 +1,7 @@
 // The people and the steps that the tests of notes share.
 import calls { Seen }
 import server/scenarios { TestClient }
-import ./account { facilitator, joined }
+import ./account { facilitator, joined, signed_in }
 import ./moderation { Reading }
 import ./notes { Message, Subject }
 import ./offers
@@ -16,6 +16,11 @@ pub fn gather() -> Cast {
   ann = joined("Ann")
   scene = share_scene(ann, "The Visit")
   Cast { ann, bo: joined("Bo"), cy: joined("Cy"), fay: facilitator(), scene }
+}
+
+// A session ends after 30 days.
+pub fn Cast.sign_in_again(edit self) {
+  (@ann, @bo, @cy, @fay) = (signed_in("Ann"), signed_in("Bo"), signed_in("Cy"), facilitator())
 }
 
 // Returns the note's id.

@@ -1,0 +1,89 @@
+// Plays generated runs against the real server, and compares what Ann is offered after each step
+// with a plain model. The model shares no code with the server.
+import calls { Seen }
+import server/scenarios { wait }
+import ./cast { Cast, allow, as_read, gather, give_note }
+import ./main { play }
+import ./moderation
+import ./offers
+import ./scenes { share_scene }
+import ./writing
+
+type Small = Int where 0 <= it <= 5
+type Move = give | choose | open | set_aside | bring_back | take_back | remove | next_week
+data Step { move: Move, pick: Small }
+
+data Waiting { id: Text, writer: Int, is_set_aside: Bool = false }
+data Model { line: List<Waiting> = [], allowance: Int = 0, opened: Int = 0 }
+
+fn Model.offered(self) -> List<Text> {
+  var ids = List<Text>(), writers = Set<Int>()
+  for note in @line {
+    if note.is_set_aside or writers.has(note.writer) { continue }
+    writers.add(note.writer)
+    if @opened + ids.size < @allowance { ids.push(note.id) }
+  }
+
+  ids
+}
+
+// Takes a step on the server and in the model, unless there's no note for it to act on.
+fn Model.act(edit self, people: Cast, scene_ids: [Text], step: Step) {
+  (ann, fay, pick) = (people.ann, people.fay, step.pick)
+  writers = [people.bo, people.cy, people.fay]
+  shown = ann.send(Server.offers.my_week()).offers
+  match step.move {
+    :give => {
+      id = give_note(writers[pick % 3], scene_ids[pick % 2], :pacing)
+      @line.push(Waiting { id, writer: pick % 3 })
+    }
+    :choose => {
+      allow(ann, pick)
+      @allowance = pick
+    }
+    :open if not shown.is_empty() => {
+      offer = shown[pick % shown.size]
+      ann.send(Server.offers.open(Seen.of(offer)))
+      @line.retain(note => note.id != offer.id)
+      @opened += 1
+    }
+    :set_aside if not shown.is_empty() => {
+      id = shown[pick % shown.size].id
+      ann.send(Server.offers.set_aside(id))
+      for edit note in @line {
+        if note.id == id { note.is_set_aside = true }
+      }
+    }
+    :bring_back => {
+      ann.send(Server.offers.bring_back())
+      for edit note in @line { note.is_set_aside = false }
+    }
+    :take_back if pick < @line.size => {
+      note = @line.remove(pick)
+      writers[note.writer].send(Server.writing.take_back(note.id))
+    }
+    :remove if pick < @line.size =>
+      fay.send(Server.moderation.remove(as_read(fay, @line.remove(pick).id), "No."))
+    :next_week if pick < 2 => {
+      wait(168h)
+      (@allowance, @opened) = (0, 0)
+    }
+    else => {}
+  }
+}
+
+test "the offers match a plain model" (first_notes: [Small; 6], steps: [Step; 14]) with scenarios {
+  set_time_limit(5m)
+  play(() => {
+    var people = gather(), model = Model {}
+    scene_ids = [copy people.scene, share_scene(people.ann, "Night Bus")]
+    lead_in =
+      first_notes.map(pick => Step { move: :give, pick }) + [Step { move: :choose, pick: 3 }]
+    for step in lead_in + steps {
+      model.act(people, scene_ids, step)
+      if step.move is :next_week { people.sign_in_again() }
+      week = people.ann.send(Server.offers.my_week())
+      expect week.offers.map(offer => offer.id) == model.offered() and week.opened == model.opened
+    }
+  })
+}
