@@ -55,11 +55,14 @@ test "an edit or a reply puts a note back to be read, and can't be marked as rea
   })
 }
 
-test "a full tray comes in pages" {
+test "a full tray comes in pages" with test_tabs {
   play(() => {
     Cast { bo, fay, scene, .. } = gather()
     for number in 1..=22 { _ = give_note(bo, scene, :pacing, "{number}") }
     expect fay.send(Server.desk.list(:sealed, each(-1, 1))).notes.size == 20
+    tab = fay.open_tab("/desk")
+    tab.click("Next page")
+    expect tab.texts(css(".letter")) == ["2", "1"]
     for page in [2, 99] {
       last = fay.send(Server.desk.list(:sealed, page))
       expect last.page_count == 2 and last.notes.map(note => Text(note.message.words)) == ["2", "1"]

@@ -114,6 +114,7 @@ test "a writer whose note is opened while they edit it is told why it wasn't sav
     wait(3s)
     tab.click("Save")
     expect tab.is_visible("That note has been opened, so it can't be changed or taken back.")
+    expect tab.texts(css(".note .badge")) == ["Opened"]
     expect ann.send(Server.notes.one(id)).message.words == "Slow down."
   })
 }

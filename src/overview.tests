@@ -1,19 +1,21 @@
 import test_tabs { css }
 import server/scenarios
-import ./cast { Cast, allow, gather, give_note, open_first }
+import ./cast { Cast, allow, as_read, gather, give_note, open_first }
 import ./main { play }
 import ./offers
 import ./scenes { share_scene }
+import ./moderation
 
 test "only a facilitator sees how the others' weeks are going" with scenarios, test_tabs {
   play(() => {
     Cast { ann, bo, cy, fay, scene } = gather()
     _ = (share_scene(bo, "Night Bus"), share_scene(fay, "Warm-up"))
-    ids = List.filled_by(9, _ => give_note(bo, scene, :pacing))
+    ids = List.filled_by(10, _ => give_note(bo, scene, :pacing))
     _ = give_note(cy, scene, :voice)
     allow(ann, 6)
     open_first(ann)
-    for id in ids[1..4] { ann.send(Server.offers.set_aside(id)) }
+    for id in ids[1..5] { ann.send(Server.offers.set_aside(id)) }
+    fay.send(Server.moderation.remove(as_read(fay, ids[1]), "Unkind."))
 
     cells = fay.open_tab("/week").texts(css("tbody td"))
     expect cells.join(" ") == "Ann 6 1 2 4 3 Bo Hasn't said 0 0 0 0"

@@ -1,4 +1,4 @@
-import test_tabs { open_tab }
+import test_tabs { css, open_tab }
 import server/scenarios { TestClient, anonymous, checkpoint }
 import ./account { facilitator, joined, mailed_code, signed_in }
 import ./main { play }
@@ -30,7 +30,9 @@ test "a facilitator invites someone, promotes and demotes them, and switches the
     office.click("People")
     office.type("Their name", "ann")
     office.type("Their email", "ann@example.com")
+    expect office.count(css("td .badge")) == 0
     office.click("Invite")
+    expect office.texts(css("td .badge")) == ["Invited"]
     anonymous().send(Server.reset.set_password(mailed_code("ann", since), "a-password"))
 
     ann = signed_in("ann")
@@ -43,6 +45,7 @@ test "a facilitator invites someone, promotes and demotes them, and switches the
     expect ann.send(Server.people.list()) fails e and e.kind is :forbidden
     office.click("Change ann@example.com")
     office.click("Switch account off")
+    expect office.texts(css("td .badge")) == ["Switched off"]
     expect ann.send(Server.people.list()) fails e and e.kind is :signed_out
   })
 }

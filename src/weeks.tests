@@ -12,6 +12,7 @@ test "a performer says how many notes they can take, and the workshop sees it" w
     ann.click("2")
     ann.click("Share it")
     expect bo.open_tab("/").is_visible("Ann can take 2 notes this week.")
+    expect bo.open_tab(ann.address()).is_visible("Ann can take 2 notes this week.")
 
     ann.click("For me")
     expect ann.texts(css("[aria-pressed=true]")) == ["2"]
