@@ -8,7 +8,7 @@
   --font-heading: "Iowan Old Style", "Palatino Linotype", Palatino, Georgia, serif;
   --spacing: 4.5px;
   --radius: 10px;
-  --paper: light-dark(#faf5ee, #191514);
+  --paper: light-dark(#faf5ee, #100d0c);
   --manila: light-dark(#f6e9d0, #342a20);
   --manila-fold: light-dark(#e7d2a9, #4a3c29);
   --curtain: #6d1728;
@@ -21,7 +21,7 @@ h1, h2, h3 { font-family: var(--font-heading); overflow-wrap: anywhere }
 h1 { font-size: 2rem }
 h2 { font-size: 1.35rem }
 main.flow { max-width: 76rem }
-article > *, .curtain > p { margin-block: 0 }
+article > *, form > h1, .curtain > p { margin-block: 0 }
 
 /* The frame */
 
@@ -32,7 +32,7 @@ nav .badge.count { color: var(--primary-foreground); background: var(--primary);
 .form-page { width: 100%; max-width: 38rem; margin-inline: auto }
 .step > svg { width: 2rem; height: 2rem; color: var(--primary-text) }
 .table-card { --background: var(--card) }
-.invite { grid-template-columns: repeat(auto-fit, minmax(min(16rem, 100%), 1fr)) }
+.invite { max-width: none; grid-template-columns: repeat(auto-fit, minmax(min(16rem, 100%), 1fr)) }
 .invite > :is(hgroup, button) { grid-column: 1 / -1 }
 
 /* Signing in. The curtain has no folds, since stripes could look like bars. */
