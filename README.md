@@ -13,18 +13,18 @@ No call to the server can break these, and they're checked again on every save:
 - An opened note is never edited, deleted or sealed again.
 - Only its writer edits a note or takes it back, and not once it's removed.
 - Only the performer opens a note, and only one that's on offer. Only they set one aside, change their scene or choose their allowance.
-- Opening a note never takes a performer past that week's allowance. Working out which week it is, is only tested.
+- Opening a note never takes a performer past that week's allowance. Finding the week, and counting the notes that were opened in it, are only tested.
 - A writer replies only to an opened note, and only once each time that the performer allows it.
 - Only a facilitator removes a note or puts it back, and never on their own scene.
 - Nobody shares a scene, comments, offers a note or replies in someone else's name.
 
 These are proved of what people are shown:
 - The function that reads a note's words gives them only to its writer, to a facilitator who isn't its performer, or to the performer once it's opened and unless it's removed. One other function can look inside private rows, and gives replies to nobody but the two people and facilitators. That no route passes on a copy is only tested.
-- A performer is never offered more notes than they have allowance left. Every offer is theirs, unopened and not removed, and no two are from one writer.
+- A performer is never offered more notes than they have allowance left, by that same count. Every offer is theirs, unopened and not removed, and no two are from one writer.
 - From a line of waiting notes, the offers are each writer's oldest, in the line's order, with nobody skipped while there's room. That the line has every waiting note, in the order received, is only tested.
 
 ## What's only tested
-Everything else is, including the whole page, invitations and signing in, and that what's allowed does work. src/secrets.tests looks for a leak in any route, src/model.tests compares the offers with a plain model, and src/races.tests has people acting at once and a crash.
+Everything else is, including the whole page, invitations and signing in, and that what's allowed does work. src/secrets.tests searches the routes for leaks, src/model.tests compares the offers with a plain model, and src/races.tests has people acting at once and a crash.
 
 The store's files aren't encrypted, so whoever runs the server could read a sealed note. Nothing stops a criticism being typed into the open thread, though a facilitator can delete it.
 
