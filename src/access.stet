@@ -116,15 +116,15 @@ pub fn note_to_edit(db: State, user: User, id: Str) -> Note {
 
 // ## Offers
 
-// The refusal is the same whether a note is further back in the line, removed, or not there at all.
-pub fn note_on_offer(db: State, user: User, id: Str, week: Week) -> Note {
+// Returns the note that's on offer under this code, with its id. The refusal is the same whether a
+// note is further back in the line, removed, or not there at all.
+pub fn note_on_offer(db: State, user: User, code: Str, week: Week) -> (Text, Note) {
   if db.allowance_left(user.id, week) == 0 {
     fail calls.invalid("You have no room for another note this week, unless you raise your number.")
   }
 
-  is_on_offer = db.on_offer(user.id, week).any(offer => offer.0 == id)
-  if is_on_offer and db.notes.get(id) is some(note) { return note }
-  fail calls.not_found("That note is no longer on offer.")
+  db.on_offer(user.id, week).first_where(((id, note)) => note.offer_code(id) == code)
+    else fail calls.not_found("That note is no longer on offer.")
 }
 
 // Returns the ids of the notes that the user has set aside. One that has since been removed is

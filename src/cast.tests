@@ -1,6 +1,6 @@
 // The people and the steps that the tests of notes share.
 import calls { Seen }
-import server/scenarios { TestClient }
+import server/scenarios { TestClient, stored_rows }
 import ./account { facilitator, joined, signed_in }
 import ./moderation { Reading }
 import ./notes { Message, Subject }
@@ -33,6 +33,13 @@ pub fn give_note(
   writer.send(Server.writing.offer(scene, Message { subject, words }))
 }
 
+// Reads a note's code from the disk, so that a test can ask for one that was never on offer.
+pub fn code_of(id: Str) -> Text {
+  row = stored_rows("notes").first_where(it => it.key == id) else panic("no such note")
+  rest = row.value.cut_text(`"random_code":"`).1 else panic("that note has no code")
+  rest.cut('"').0
+}
+
 pub fn words_seen_by(reader: TestClient, scene: Str) -> List<Text> {
   reader.send(Server.notes.on_scene(scene)).map(note => Text(note.message.words))
 }
@@ -47,7 +54,7 @@ pub fn subjects_offered(performer: TestClient) -> List<Subject> {
 
 pub fn open_first(performer: TestClient) {
   week = performer.send(Server.offers.my_week())
-  performer.send(Server.offers.open(Seen.of(week.offers[0])))
+  _ = performer.send(Server.offers.open(Seen.of(week.offers[0])))
 }
 
 // What a facilitator's page would send with a decision about this note.

@@ -2,7 +2,7 @@
 // with a plain model. The model shares no code with the server.
 import calls { Seen }
 import server/scenarios { wait }
-import ./cast { Cast, allow, as_read, gather, give_note }
+import ./cast { Cast, allow, as_read, code_of, gather, give_note }
 import ./main { play }
 import ./moderation
 import ./offers
@@ -43,13 +43,14 @@ fn Model.act(edit self, people: Cast, scene_ids: [Text], step: Step) {
     }
     :open if not shown.is_empty() => {
       offer = shown[pick % shown.size]
-      ann.send(Server.offers.open(Seen.of(offer)))
-      @line.retain(note => note.id != offer.id)
+      id = ann.send(Server.offers.open(Seen.of(offer)))
+      expect id == @offered()[pick % shown.size]
+      @line.retain(note => note.id != id)
       @opened += 1
     }
     :set_aside if not shown.is_empty() => {
-      id = shown[pick % shown.size].id
-      ann.send(Server.offers.set_aside(id))
+      id = @offered()[pick % shown.size]
+      ann.send(Server.offers.set_aside(shown[pick % shown.size].code))
       for edit note in @line {
         if note.id == id { note.is_set_aside = true }
       }
@@ -83,7 +84,8 @@ test "the offers match a plain model" (first_notes: [Small; 6], steps: [Step; 14
       model.act(people, scene_ids, step)
       if step.move is :next_week { people.sign_in_again() }
       week = people.ann.send(Server.offers.my_week())
-      expect week.offers.map(offer => offer.id) == model.offered() and week.opened == model.opened
+      expect week.offers.map(offer => offer.code) == model.offered().map(id => code_of(id))
+      expect week.opened == model.opened
     }
   })
 }

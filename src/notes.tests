@@ -1,7 +1,7 @@
 // What a performer's screens show as they choose and read their notes.
 import test_tabs { css }
 import server/scenarios { becomes_true, wait }
-import ./cast { Cast, allow, gather, give_note, open_first, subjects_offered }
+import ./cast { Cast, allow, code_of, gather, give_note, open_first, subjects_offered }
 import ./main { play }
 import ./scenes { share_scene }
 import ./writing
@@ -45,7 +45,7 @@ test "setting an offer aside lets the next one in, costs nothing, and can be und
     (id, _) = (give_note(bo, scene, :pacing), give_note(cy, scene, :voice))
     allow(ann, 1)
     allow(cy, 1)
-    expect cy.send(Server.offers.set_aside(id)) fails e and e.kind is :not_found
+    expect cy.send(Server.offers.set_aside(code_of(id))) fails e and e.kind is :not_found
     as_bo_saw_it = bo.send(Server.notes.from_me())
     tab = ann.open_tab("/for-me")
     tab.click("Set aside the note about pacing")

@@ -5,7 +5,7 @@ import ./access
 import ./state { Allowance, Note, Opening, State, Subject }
 
 // This is all that a performer is told about a sealed note.
-pub data Offer { key id: Text, subject: Subject, scene_id: Text, scene_title: Text }
+pub data Offer { key code: Text, subject: Subject, scene_id: Text, scene_title: Text }
 
 // `allowance` is none until the performer has chosen one for this week.
 pub data MyWeek {
@@ -18,7 +18,7 @@ pub data MyWeek {
 
 fn envelope(db: State, id: Str, note: Note) -> Offer {
   Offer {
-    id,
+    code: note.offer_code(id),
     subject: note.subject,
     scene_id: note.scene_id,
     scene_title: db.title_of(note.scene_id),
@@ -41,17 +41,18 @@ export query my_week(user: User, db: State, now: Now) -> MyWeek {
 }
 
 // The performer agreed to hear about the subject that they saw, so a note that has been given
-// another one stays sealed.
-export mutation open(user: User, edit db: State, edit tx: Tx, seen: Seen<Offer>) {
-  (id, week) = (seen.value.id, db.week_at(tx.now))
-  note = access.note_on_offer(db, user, id, week)
+// another one stays sealed. Returns the note's id.
+export mutation open(user: User, edit db: State, edit tx: Tx, seen: Seen<Offer>) -> Text {
+  week = db.week_at(tx.now)
+  (id, note) = access.note_on_offer(db, user, seen.value.code, week)
   seen.check_unchanged(envelope(db, id, note))
   db.notes.put(id, Note { ..note, opening: Opening { at: tx.now, week } })
+  id
 }
 
 // Without this, an offer that the performer doesn't want would hold up the line for good.
-export mutation set_aside(user: User, edit db: State, now: Now, id: Text) {
-  note = access.note_on_offer(db, user, id, db.week_at(now))
+export mutation set_aside(user: User, edit db: State, now: Now, code: Text) {
+  (id, note) = access.note_on_offer(db, user, code, db.week_at(now))
   db.notes.put(id, Note { ..note, is_set_aside: true })
 }
 

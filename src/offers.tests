@@ -1,10 +1,14 @@
 import calls { Edit }
+import server/saved_state
 import server/scenarios { kill, start, wait }
 import ./account { joined }
-import ./cast { Cast, allow, gather, give_note, open_first, subjects_offered, words_seen_by }
+import ./cast {
+  Cast, allow, code_of, gather, give_note, open_first, subjects_offered, words_seen_by,
+}
 import ./main { play }
 import ./notes { Message }
 import ./scenes { share_scene }
+import ./state { Scene, SceneDetails }
 import ./writing
 
 with scenarios
@@ -30,12 +34,18 @@ test "offers come one per writer, in the order received, up to what's left of th
   })
 }
 
-test "a note that isn't on offer can't be opened, even by its id" {
+test "a note that isn't on offer can't be opened, even by its code" {
   play(() => {
     Cast { ann, bo, cy, fay, scene } = gather()
     ids = [copy bo, copy bo, copy cy].map(writer => give_note(writer, scene, :pacing))
     openings = ids.map(id => {
-      offer = Offer { id, subject: :pacing, scene_id: scene, scene_title: "The Visit" }
+      offer = Offer {
+        code: code_of(id),
+        subject: :pacing,
+        scene_id: scene,
+        scene_title: "The Visit",
+      }
+
       Server.offers.open(Seen.of(offer))
     })
 
@@ -46,7 +56,7 @@ test "a note that isn't on offer can't be opened, even by its id" {
     }
 
     for behind in openings[1..] { expect ann.send(behind) fails e and e.kind is :not_found }
-    ann.send(openings[0])
+    expect ann.send(openings[0]) == ids[0]
     expect ann.send(openings[1]) fails e and e.message.contains("no room for another note")
   })
 }
@@ -125,4 +135,29 @@ test "a facilitator who performs has to open their notes like anyone else" {
     open_first(fay)
     expect words_seen_by(fay, scene) == ["Slow down."]
   })
+}
+
+test "a note from before there were codes is offered without its time, and can be opened" {
+  (ann, now) = (backend.fake_user("ann"), Moment.epoch())
+  (when, rest) = ("0668a13e0fb4c0", "fab2fb3d89070053e7")
+  var db = State {}, tx = saved_state.fake_tx("ann", now)
+  db.scenes.insert("visit", Scene {
+    performer_id: "ann",
+    details: SceneDetails { title: "The Visit" },
+    shared_at: now,
+  })
+
+  db.notes.insert("{when}{rest}", Note {
+    scene_id: "visit",
+    performer_id: "ann",
+    writer_id: "bo",
+    subject: :pacing,
+    offered_at: now,
+  })
+
+  db.allowances.put(("ann", db.week_at(now)), 1)
+
+  offer = Offer { code: rest, subject: :pacing, scene_id: "visit", scene_title: "The Visit" }
+  expect my_week(ann, db, now).offers == [offer]
+  expect open(ann, edit db, edit tx, Seen.of(offer)) == "{when}{rest}"
 }

@@ -15,9 +15,9 @@ test "of an opening and a taking back at the same time, exactly one succeeds" {
     id = give_note(bo, scene, :pacing)
     allow(ann, 1)
     opening = Server.offers.open(Seen.of(ann.send(Server.offers.my_week()).offers[0]))
-    (people, moves) = ([copy ann, bo], [opening, Server.writing.take_back(id)])
+    moves = [ann.new_call(opening), bo.new_call(Server.writing.take_back(id))]
     simulate(only: [], () => {
-      worked = tasks.map_index(2, i => people[i].post_call(moves[i]).status() == 200)
+      worked = tasks.map_index(2, i => moves[i].send().status() == 200)
       expect worked[0] != worked[1]
       notes_left = if worked[0] { 1 } else { 0 }
       expect words_seen_by(fay, scene).size == notes_left
@@ -46,12 +46,12 @@ test "an opening is saved once, even if the server crashes or its disk fails" {
   set_time_limit(2m)
   play(() => {
     Cast { ann, bo, cy, scene, .. } = gather()
-    _ = (give_note(bo, scene, :pacing, "Slow down."), give_note(cy, scene, :voice))
+    (id, _) = (give_note(bo, scene, :pacing, "Slow down."), give_note(cy, scene, :voice))
     allow(ann, 2)
     opening = Server.offers.open(Seen.of(ann.send(Server.offers.my_week()).offers[0]))
     same_call = ann.with_header("idempotency-key", "first-note")
     _ = simulate(() => same_call.post_call(opening))
-    same_call.send(opening)
+    expect same_call.send(opening) == id
     expect words_seen_by(ann, scene) == ["Slow down."] and subjects_offered(ann) == [:voice]
   })
 }

@@ -1,9 +1,9 @@
 // Each of these plays a scene twice, changing only a secret, and fails if any route then sends an
 // outsider something different. That includes routes that are added later.
 import calls { Seen }
-import server/scenarios { TestClient, anonymous }
+import server/scenarios { Reply, TestClient, anonymous, wait }
 import server/two_worlds
-import ./cast { Cast, allow, gather, give_note, open_first }
+import ./cast { Cast, allow, code_of, gather, give_note, open_first }
 import ./main { play }
 import ./notes { Message }
 import ./offers { Offer }
@@ -13,10 +13,17 @@ import ./writing
 with scenarios
 
 // `two_worlds` can't make up these two calls by itself.
-fn try_as_performer(outsider: TestClient, scene_id: Str, id: Str) {
-  offer = Offer { id, subject: :pacing, scene_id, scene_title: "The Visit" }
+fn try_as_performer(outsider: TestClient, scene_id: Str, code: Str) {
+  offer = Offer { code, subject: :pacing, scene_id, scene_title: "The Visit" }
   _ = outsider.post_call(Server.offers.open(Seen.of(offer)))
-  _ = outsider.post_call(Server.offers.set_aside(id))
+  _ = outsider.post_call(Server.offers.set_aside(code))
+}
+
+// Returns a reply whose body is the note's code, which `secretly` passes on to both worlds.
+fn offer_for_code(writer: TestClient, scene: Str) -> Reply {
+  reply =
+    writer.post_call(Server.writing.offer(scene, Message { subject: :pacing, words: "Slow down." }))
+  Reply { ..reply, body: code_of(reply.body.replace(`"`, "")) }
 }
 
 test "until an offer is opened, no member can tell what it says, or who wrote it" {
@@ -43,6 +50,32 @@ test "until an offer is opened, no member can tell what it says, or who wrote it
   )
 }
 
+// A comment has a name and a time, so an offer's time would point to its writer.
+test "until an offer is opened, its performer can't tell when it was written" {
+  set_time_limit(5m)
+  two_worlds.run(
+    play,
+    worlds => {
+      Cast { ann, bo, scene, .. } = gather()
+      allow(ann, 1)
+      offering = Server.writing.offer(scene, Message { subject: :pacing, words: "Slow down." })
+      _ = worlds.secretly_either(
+        owner: bo,
+        outsiders: [ann],
+        () => {
+          wait(10m)
+          bo.post_call(offering)
+        },
+        () => {
+          wait(1m)
+          bo.post_call(offering)
+        },
+      )
+    },
+    except: ["POST /_calls/offers/open"],
+  )
+}
+
 test "the group can't tell that a performer has replied to a note" {
   set_time_limit(5m)
   two_worlds.run(play, worlds => {
@@ -52,7 +85,7 @@ test "the group can't tell that a performer has replied to a note" {
     open_first(ann)
     replying = Server.replies.send(id, "Which part?", true)
     _ = worlds.secretly(owner: ann, outsiders: [cy], () => ann.post_call(replying))
-    try_as_performer(cy, scene, id)
+    try_as_performer(cy, scene, code_of(id))
   })
 }
 
@@ -65,9 +98,9 @@ test "a writer can't tell that their note has been set aside" {
     _ = worlds.secretly(
       owner: ann,
       outsiders: [bo],
-      () => ann.post_call(Server.offers.set_aside(id)),
+      () => ann.post_call(Server.offers.set_aside(code_of(id))),
     )
-    try_as_performer(bo, scene, id)
+    try_as_performer(bo, scene, code_of(id))
   })
 }
 
@@ -79,8 +112,7 @@ test "a performer with no allowance left can't tell that a note is waiting" {
   two_worlds.run(play, worlds => {
     Cast { ann, bo, scene, .. } = gather()
     allow(ann, 0)
-    offering = Server.writing.offer(scene, Message { subject: :pacing, words: "Slow down." })
-    reply = worlds.secretly(owner: bo, outsiders: [ann], () => bo.post_call(offering))
-    try_as_performer(ann, scene, reply.body.replace(`"`, ""))
+    reply = worlds.secretly(owner: bo, outsiders: [ann], () => offer_for_code(bo, scene))
+    try_as_performer(ann, scene, reply.body)
   }, except: ways_to_ask)
 }

@@ -67,11 +67,17 @@ pub data Note {
   is_answer_welcome: Bool = false,
   is_read_by_facilitator: Bool = false,
   removal_reason: Text? = none,
+  random_code: Text? = none,
 }
 
 pub fn Note.is_opened(self) -> Bool { @opening is not none }
 pub fn Note.is_removed(self) -> Bool { @removal_reason is not none }
 pub fn Note.is_waiting(self) -> Bool { not (@is_opened() or @is_removed() or @is_set_aside) }
+
+// What a performer knows a sealed note by. They aren't sent its id, since that begins with the time
+// when it was made, which could point to the writer. A note that was saved before there were codes
+// goes by the rest of its id, from which the time can't be read.
+pub fn Note.offer_code(self, id: Str) -> Text { @random_code else id.last_bytes(18) }
 
 pub data NoteIndexes {
   scene: store.Index<Text>,

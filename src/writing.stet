@@ -1,32 +1,38 @@
 // What a writer does with a note.
 import calls { Edit }
-import server/backend { Tx, User }
+import codec
+import server/backend { After, Tx, User }
 import server/private_rows { Private }
 import ./access
 import ./notes { Message }
 import ./state { Note, State }
 
 // A note is accepted whatever the performer's allowance is, and waits its turn. Returns its id.
-export mutation offer(
-  user: User,
-  edit db: State,
-  edit tx: Tx,
-  scene_id: Text,
-  message: Message,
-) -> Text {
-  scene = access.scene_to_note(db, user, scene_id)
-  note = Note {
-    scene_id,
-    performer_id: scene.performer_id,
-    writer_id: user.id,
-    subject: message.subject,
-    offered_at: tx.now,
-  }
+// A transaction can't draw a random number, so this returns `After`, and NewNote's `save` is the
+// transaction.
+export mutation offer(_: User, scene_id: Text, message: Message) -> After<NewNote, Text> {
+  After(NewNote { scene_id, message, code: codec.hex(Random.bytes(9)) })
+}
 
-  id = tx.new_id()
-  db.notes.insert(id, note)
-  db.note_words.insert(id, Private(user.id, message.words))
-  id
+data NewNote { scene_id: Text, message: Message, code: Text }
+
+NewNote is backend.Change {
+  fn save(self, user: User, edit db: State, edit tx: Tx) -> Text {
+    scene = access.scene_to_note(db, user, @scene_id)
+    note = Note {
+      scene_id: @scene_id,
+      performer_id: scene.performer_id,
+      writer_id: user.id,
+      subject: @message.subject,
+      offered_at: tx.now,
+      random_code: @code,
+    }
+
+    id = tx.new_id()
+    db.notes.insert(id, note)
+    db.note_words.insert(id, Private(user.id, @message.words))
+    id
+  }
 }
 
 export mutation revise(user: User, edit db: State, id: Text, change: Edit<Message>) -> Message {

@@ -68,8 +68,8 @@ view Envelope(offer: Offer) {
     question = "Hear a note about {@about}?"
     detail = "It counts as one of this week's notes."
     if await dialog.confirm(question, detail: detail, accept: "Yes, open it", decline: "Not yet") {
-      await Server.offers.open(@decision.seen)
-      router.push("/notes/{offer.id}")
+      id = await Server.offers.open(@decision.seen)
+      router.push("/notes/{id}")
     }
   }
 
@@ -84,7 +84,7 @@ view Envelope(offer: Offer) {
       <button
         class="ghost"
         aria-label="Set aside the note about {@about}"
-        on.click={await Server.offers.set_aside(offer.id)}
+        on.click={await Server.offers.set_aside(offer.code)}
       >
         "Set aside"
       </button>
