@@ -23,7 +23,11 @@ pub fn add_first_facilitator() {
     "ADMIN_PASSWORD",
     database,
     Role.facilitator.rank(),
-    (draft, admin) => { draft.state.names.insert(admin.id, "Facilitator") },
+    (draft, admin) => {
+      // The library promises this, but the proof of the rule about names can't see that.
+      if draft.tx.role < Role.facilitator.rank() { panic("this change is the new facilitator's") }
+      draft.state.names.insert(admin.id, "Facilitator")
+    },
   )
 }
 

@@ -3,8 +3,9 @@
 import ./calendar { Week }
 import ./state { State }
 
-pub fn only_own_name(before: State, after: State, user_id: Str) -> Bool {
-  after.names.all_changes(before.names, (id, _, _) => id == user_id)
+// A member can't change even their own, or they could pass for someone else.
+pub fn only_facilitator_names(before: State, after: State, is_facilitator: Bool) -> Bool {
+  after.names.all_changes(before.names, (_, _, _) => is_facilitator)
 }
 
 // A scene is never deleted, since other people's words hang from it.

@@ -49,9 +49,12 @@ fn allows(before: State, user_id: Str, make_edit: fn(edit State)) -> Bool {
   tx.broken_rule is none
 }
 
-test "only a facilitator sets someone else's name" {
-  expect allows(workshop(), each("ann", "fay"), db => db.names.put("ann", "Ann"))
-  expect not allows(workshop(), "bo", db => db.names.put("ann", "Ann"))
+test "only a facilitator gives, changes or removes a name, even someone's own" {
+  user_id = each("ann", "bo", "fay")
+  named = workshop_after(db => db.names.put("ann", "Ann"))
+  expect allows(workshop(), user_id, db => db.names.put("ann", "Ann")) == (user_id == "fay")
+  expect allows(named, user_id, db => db.names.put("ann", "Bo")) == (user_id == "fay")
+  expect allows(named, user_id, db => db.names.remove("ann")) == (user_id == "fay")
 }
 
 test "only its performer shares or changes a scene, and nobody deletes one" {

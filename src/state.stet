@@ -185,10 +185,11 @@ pub State is saved_state.Stored {
 
     is_facilitator = tx.role >= Role.facilitator.rank()
 
-    tx.guard_rule(
-      "only a facilitator sets someone else's name",
-      is_facilitator or rules.only_own_name(before, after, tx.user_id),
+    kept_names = tx.keeps_rule(
+      "only a facilitator changes a name",
+      rules.only_facilitator_names(before, after, is_facilitator),
     )
+    proved require kept_names
 
     kept_scenes = tx.keeps_rule(
       "only its performer shares or changes a scene",
