@@ -125,6 +125,17 @@ test "an offer from last week's screen isn't opened until there's a new allowanc
   })
 }
 
+test "a note that was offered before its scene closed can still be opened" {
+  play(() => {
+    Cast { ann, bo, scene, .. } = gather()
+    _ = give_note(bo, scene, :pacing, "Slow down.")
+    ann.send(Server.scenes.set_closed(scene, true))
+    allow(ann, 1)
+    open_first(ann)
+    expect words_seen_by(ann, scene) == ["Slow down."]
+  })
+}
+
 test "a facilitator who performs has to open their notes like anyone else" {
   play(() => {
     Cast { bo, fay, .. } = gather()

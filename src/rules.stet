@@ -25,6 +25,17 @@ pub fn only_own_comments(before: State, after: State, user_id: Str, is_facilitat
   })
 }
 
+pub fn closed_scenes_take_nothing(before: State, after: State) -> Bool {
+  comments = after.comments.all_changes(before.comments, (key, old_comment, _) => {
+    old_comment is not none or is_open(before, key.0)
+  })
+
+  notes = after.notes.all_new_values(before.notes, note => note.scene_id, id => is_open(before, id))
+  comments and notes
+}
+
+fn is_open(db: State, scene_id: Str) -> Bool { db.scenes.get(scene_id)?.is_closed == false }
+
 pub fn only_own_allowance(before: State, after: State, user_id: Str) -> Bool {
   after.allowances.all_changes(before.allowances, (key, _, _) => key.0 == user_id)
 }

@@ -77,6 +77,35 @@ test "a comment is its writer's, though a facilitator may delete it" {
   expect not allows(before, "ann", db => db.comments.remove(("visit", "1")))
 }
 
+fn close(edit db: State) {
+  db.scenes.put("visit", Scene { ..scene_by("ann"), is_closed: true })
+}
+
+test "a closed scene takes no new comments or notes" {
+  closed = workshop_after(db => close(edit db))
+  for writer_id in ["ann", "bo", "fay"] {
+    comment = Comment { writer_id, words: "The empty chair.", written_at: now }
+    expect allows(workshop(), writer_id, db => db.comments.put(("visit", "1"), comment))
+    expect not allows(closed, writer_id, db => db.comments.put(("visit", "1"), comment))
+    expect not allows(workshop(), writer_id, db => db.comments.put(("missing", "1"), comment))
+  }
+
+  for writer_id in ["bo", "fay"] {
+    expect allows(workshop(), writer_id, db => add_note(edit db, "2", writer_id))
+    expect not allows(closed, writer_id, db => add_note(edit db, "2", writer_id))
+  }
+}
+
+test "closing a scene doesn't freeze what's already there" {
+  var closed = busy_workshop()
+  closed.comments.put(("visit", "1"), Comment { writer_id: "bo", words: "Dull.", written_at: now })
+  close(edit closed)
+  expect allows(closed, "ann", db => unseal(edit db, "1"))
+  expect allows(closed, "fay", db => remove(edit db, "1"))
+  expect allows(closed, "fay", db => db.comments.remove(("visit", "1")))
+  for how in Tampering.all { expect allows(closed, "bo", db => tamper(edit db, how)) }
+}
+
 test "only a performer says how many notes they can take" {
   week = workshop().week_at(now)
   expect allows(workshop(), "ann", db => db.allowances.put(("ann", week), 9))

@@ -203,6 +203,12 @@ pub State is saved_state.Stored {
     )
     proved require kept_comments
 
+    kept_closed = tx.keeps_rule(
+      "a closed scene takes no new comments or notes",
+      rules.closed_scenes_take_nothing(before, after),
+    )
+    proved require kept_closed
+
     kept_allowances = tx.keeps_rule(
       "only a performer says how many notes they can take",
       rules.only_own_allowance(before, after, tx.user_id),
