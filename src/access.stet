@@ -2,7 +2,7 @@
 // test the user themselves.
 import calls
 import server/backend { Staff, Tx, User }
-import server/private_rows
+import server/private_rows { Private }
 import ./calendar { Week }
 import ./roles { Role }
 import ./state { Comment, Note, Reply, Scene, State, Words }
@@ -65,17 +65,23 @@ fn readable_note(db: State, user: User, id: Str) -> Note {
   fail calls.not_found("That note is no longer here.")
 }
 
+// Besides the writer, it's the performer once they've opened it, or else a facilitator. This calls
+// none of the functions above, so that a slip in one of those can't change the rule too.
+pub spec fn words_are_for(db: State, user: User, id: Str) -> Bool {
+  note = db.notes.row(id) else return false
+  if user.id == note.writer_id { return true }
+  if user.id == note.performer_id {
+    note.opening is not none and note.removal_reason is none
+  } else {
+    user.role >= Role.facilitator.rank()
+  }
+}
+
 // Returns what a note says, or none if the user may not read it.
 pub fn note_words(db: State, user: User, id: Str) -> Words? {
-  // Besides the writer, it's the performer once they've opened it, or else a facilitator.
-  claim if result is not none {
-    db.notes.row(id) is some(it)
-      and (user.id == it.writer_id
-        or if user.id == it.performer_id {
-          it.opening is not none and it.removal_reason is none
-        } else {
-          user.role >= Role.facilitator.rank()
-        })
+  claim (result is not none) == (words_are_for(db, user, id) and db.note_words.row(id) is not none)
+  claim if result is some(words) {
+    db.note_words.row(id) is some(it) and it == Private(it.owner, words)
   }
 
   if not may_read(user, try db.notes.get(id)) { return none }
@@ -136,14 +142,20 @@ pub fn notes_set_aside(db: State, user: User) -> List<Text> {
 
 // ## Replies
 
-// Returns each reply with its sender's id. Whoever may read a note may read these, until it's
-// removed, when only facilitators still can.
+// Whoever may read a note may read its replies, until it's removed. Then only a facilitator can,
+// and not on their own scene.
+pub spec fn replies_are_for(db: State, user: User, note_id: Str) -> Bool {
+  note = db.notes.row(note_id) else return false
+  if note.removal_reason is none { return words_are_for(db, user, note_id) }
+  user.role >= Role.facilitator.rank() and user.id != note.performer_id
+}
+
+// Returns each reply with its sender's id, or none of them if the user may not read them.
 pub fn replies(db: State, user: User, note_id: Str) -> List<(Text, Reply)> {
-  claim if not result.is_empty() {
-    db.notes.row(note_id) is some(it)
-      and (user.id == it.writer_id
-        or user.id == it.performer_id
-        or user.role >= Role.facilitator.rank())
+  claim result.size
+    == if replies_are_for(db, user, note_id) { db.replies.count_under(note_id) } else { 0 }
+  claim every (sender_id, reply) in result {
+    db.replies.all().under(note_id).values().has(Private(sender_id, reply))
   }
 
   note = db.notes.get(note_id) else return []
