@@ -2,6 +2,8 @@
 import calls { Seen }
 import server/backend { Now, Tx, User }
 import ./access
+import ./calendar
+import ./offer_rule
 import ./state { Allowance, Note, Opening, State, Subject }
 
 // This is all that a performer is told about a sealed note.
@@ -25,7 +27,32 @@ fn envelope(db: State, id: Str, note: Note) -> Offer {
   }
 }
 
+// This names every field, so that nothing about a note's writer, time or words can be added to one.
+spec fn is_envelope_of(db: State, offer: Offer, id: Str, note: Note) -> Bool {
+  scene = db.scenes.row(note.scene_id) else return false
+  offer == Offer {
+    code: note.random_code else id.last_bytes(18),
+    subject: note.subject,
+    scene_id: note.scene_id,
+    scene_title: scene.details.title,
+  }
+}
+
 export query my_week(user: User, db: State, now: Now) -> MyWeek {
+  // The performer is sent an envelope for each note that the brief says to offer, in that order.
+  spec this_week = calendar.week_of(now, db.time_zone)
+  spec notes = db.on_offer(user.id, this_week)
+  claim succeeds
+    and offer_rule.holds(db, user.id, this_week, notes)
+    and result.offers.size == notes.size
+  claim succeeds
+    and every i, offer in result.offers { is_envelope_of(db, offer, notes[i].0, notes[i].1) }
+
+  claim succeeds
+    and result.allowance == db.allowances.row((user.id, this_week))
+    and result.opened == min(offer_rule.opened_count(db, user.id, this_week), 1 << 50)
+    and result.left == offer_rule.allowance_left(db, user.id, this_week)
+
   // What's been opened and what's on offer never add up to more than the performer asked for.
   spec asked_for = db.allowances.row((user.id, db.week_at(now))) else 0
   claim if succeeds and result.offers.size > 0 { result.opened + result.offers.size <= asked_for }

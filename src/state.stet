@@ -6,6 +6,7 @@ import server/saved_state
 import server/store
 import ./calendar { Week }
 import ./line
+import ./offer_rule
 import ./roles { Role }
 import ./rules
 
@@ -124,6 +125,9 @@ pub fn State.title_of(self, scene_id: Str) -> Text {
 }
 
 pub fn State.opened_count(self, performer_id: Str, week: Week) -> Int {
+  // The store stops counting at 2^50.
+  claim result == min(offer_rule.opened_count(self, performer_id, week), 1 << 50)
+
   @notes.count_by(it => it.opened_by, (performer_id, week))
 }
 
@@ -133,8 +137,31 @@ pub fn State.allowance_left(self, performer_id: Str, week: Week) -> Size {
   max(0, allowance - @opened_count(performer_id, week))
 }
 
+// Returns the notes that are waiting for a performer, with their ids, in the order received.
+fn State.line_for(self, performer_id: Str) -> List<(Text, Note)> {
+  claim every (id, note) in result {
+    @notes.row(id) == note and offer_rule.waits_for(note, performer_id)
+  }
+
+  claim every id: Text {
+    if @notes.row(id) is some(note) and offer_rule.waits_for(note, performer_id) {
+      any entry in result { entry.0 == id }
+    }
+  }
+
+  claim every i in 0..result.size {
+    every j in 0..i { result[j].0 < result[i].0 }
+  }
+
+  @notes.all_with_key(it => it.waiting_for, performer_id).to_list()
+}
+
 // Returns the notes that a performer can choose from, with their ids.
 pub fn State.on_offer(self, performer_id: Str, week: Week) -> List<(Text, Note)> {
+  claim offer_rule.holds(self, performer_id, week, result)
+
+  // Whatever that rule says, nobody is offered a removed note, or someone else's, or two from one
+  // writer.
   claim every offer in result {
     @notes.row(offer.0) == offer.1
       and offer.1.performer_id == performer_id
@@ -146,7 +173,7 @@ pub fn State.on_offer(self, performer_id: Str, week: Week) -> List<(Text, Note)>
     every j in 0..i { result[i].1.writer_id != result[j].1.writer_id }
   }
 
-  waiting = @notes.all_with_key(it => it.waiting_for, performer_id).to_list()
+  waiting = @line_for(performer_id)
   writers = waiting.map(((_, note)) => note.writer_id)
   line.places_on_offer(writers, @allowance_left(performer_id, week)).map(place => waiting[place])
 }
