@@ -1,6 +1,6 @@
 import calls { Edit }
 import server/saved_state
-import server/scenarios { kill, start, wait }
+import server/scenarios { kill, move_clock, start, wait }
 import ./account { joined }
 import ./cast {
   Cast, allow, code_of, gather, give_note, open_first, subjects_offered, words_seen_by,
@@ -31,6 +31,22 @@ test "offers come one per writer, in the order received, up to what's left of th
     expect subjects_offered(ann) == [:ending]
     open_first(ann)
     expect subjects_offered(ann) == []
+  })
+}
+
+test "a later note doesn't jump the line when the server's clock is set back" {
+  play(() => {
+    Cast { ann, bo, cy, fay, scene } = gather()
+    wait(3h)
+    _ = give_note(bo, scene, :voice)
+    move_clock(-1h)
+    _ = give_note(cy, scene, :pacing)
+    kill()
+    move_clock(-1h)
+    start([])
+    _ = give_note(fay, scene, :ending)
+    allow(ann, 3)
+    expect subjects_offered(ann) == [:voice, :pacing, :ending]
   })
 }
 

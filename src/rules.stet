@@ -57,6 +57,27 @@ pub fn notes_are_addressed(before: State, after: State, user_id: Str) -> Bool {
   })
 }
 
+// The line is in the order of the notes' ids.
+pub fn new_notes_go_last(before: State, after: State) -> Bool {
+  after.notes.all_changes(before.notes, (id, old_note, _) => {
+    old_note is not none or before.notes.all().after(id).limit(1).count() == 0
+  })
+}
+
+// Otherwise a performer could spend their allowance on an empty envelope, or words that were taken
+// back could stay on the server.
+pub fn notes_keep_their_words(before: State, after: State) -> Bool {
+  outside = after.notes.all_changes(before.notes, (id, old_note, new_note) => {
+    (old_note is none) == (new_note is none) or after.note_words.has(id) == after.notes.has(id)
+  })
+
+  inside = after.note_words.all_changes(before.note_words, (id, _, new_words) => {
+    new_words?.owner == after.notes.get(id)?.writer_id
+  })
+
+  outside and inside
+}
+
 // A removed note is frozen, so that the facilitator keeps a record of it.
 pub fn only_writer_edits(before: State, after: State, user_id: Str) -> Bool {
   outside = after.notes.all_changes(before.notes, (_, old_note, new_note) => {

@@ -129,13 +129,31 @@ test "a note is from its writer, to the performer of someone else's scene" {
   expect not allows(workshop(), "bo", db => add_note(edit db, "1", "cy"))
 }
 
+test "a new note goes to the back of the line" {
+  expect allows(busy_workshop(), "cy", db => add_note(edit db, "5", "cy"))
+  expect not allows(busy_workshop(), "cy", db => add_note(edit db, each("0", "35"), "cy"))
+}
+
+test "a note and its writer's words are saved and deleted together" {
+  expect not allows(workshop(), "bo", db => db.notes.remove("1"))
+  expect not allows(workshop(), "bo", db => db.note_words.remove("1"))
+  expect not allows(workshop(), "bo", db => db.note_words.put("1", Private<Words>("cy", "Dull.")))
+  expect not allows(workshop(), "bo", db => {
+    add_note(edit db, "2", "bo")
+    db.note_words.remove("2")
+  })
+}
+
 type Tampering = reword | relabel | take_back
 
 fn tamper(edit db: State, how: Tampering) {
   match how {
     :reword => db.note_words.put("1", Private<Words>("bo", "Speed up."))
     :relabel => _ = db.notes.update("1", note => { note.subject = :voice })
-    :take_back => db.notes.remove("1")
+    :take_back => {
+      db.notes.remove("1")
+      db.note_words.remove("1")
+    }
   }
 }
 

@@ -254,6 +254,15 @@ pub State is saved_state.Stored {
     )
     proved require kept_addresses
 
+    // This one isn't proved, since a proof doesn't know that `new_id` gives its ids in order.
+    tx.guard_rule("a new note goes to the back of the line", rules.new_notes_go_last(before, after))
+
+    kept_words = tx.keeps_rule(
+      "a note and its writer's words are saved and deleted together",
+      rules.notes_keep_their_words(before, after),
+    )
+    proved require kept_words
+
     kept_edits = tx.keeps_rule(
       "only its writer edits a note or takes it back",
       rules.only_writer_edits(before, after, tx.user_id),
