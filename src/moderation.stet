@@ -26,6 +26,8 @@ export mutation remove(
   seen: Seen<Reading>,
   reason: Words,
 ) {
+  claim if succeeds { db.notes.row(seen.value.id)?.removal_reason == reason }
+
   note = note_as_seen(db, staff, tx, seen)
   if note.is_removed() { fail calls.invalid("That note has already been removed.") }
   db.notes.put(seen.value.id, Note { ..note, removal_reason: reason })

@@ -70,6 +70,20 @@ export query my_week(user: User, db: State, now: Now) -> MyWeek {
 // The performer agreed to hear about the subject that they saw, so a note that has been given
 // another one stays sealed. Returns the note's id.
 export mutation open(user: User, edit db: State, edit tx: Tx, seen: Seen<Offer>) -> Text {
+  spec this_week = calendar.week_of(old tx.now, old db.time_zone)
+  spec chosen = (old db).on_offer(user.id, this_week)
+    .first_where(((id, note)) => { note.offer_code(id) == seen.value.code })
+
+  // Any envelope that's on offer can be opened.
+  claim succeeds == (chosen is some((id, note)) and is_envelope_of(old db, seen.value, id, note))
+
+  // That opens the note inside it, and no other.
+  claim if succeeds {
+    chosen?.0 == result
+      and db.notes.row(result)?.opening?.week == this_week
+      and db.notes.differs_only_at(old db.notes, result)
+  }
+
   week = db.week_at(tx.now)
   (id, note) = access.note_on_offer(db, user, seen.value.code, week)
   seen.check_unchanged(envelope(db, id, note))

@@ -13,6 +13,16 @@ export mutation send(
   words: Words,
   welcomes_answer: Bool = false,
 ) {
+  // The performer can always reply to a note that they can read, and its writer when they're asked.
+  claim succeeds
+    == ((old db).notes.row(note_id) is some(it)
+      and it.opening is not none
+      and it.removal_reason is none
+      and (user.id == it.performer_id or (user.id == it.writer_id and it.is_answer_welcome)))
+
+  // A performer who doesn't ask for an answer has the last word.
+  claim if succeeds and not welcomes_answer { db.notes.row(note_id)?.is_answer_welcome == false }
+
   note = access.note_to_reply_to(db, user, note_id)
   number = db.replies.count_under(note_id)
   db.replies.insert((note_id, number), Private(user.id, Reply { words, sent_at: now }))

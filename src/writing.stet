@@ -5,6 +5,7 @@ import server/backend { After, Tx, User }
 import server/private_rows { Private }
 import ./access
 import ./notes { Message }
+import ./offer_rule
 import ./state { Note, State }
 
 // A note is accepted whatever the performer's allowance is, and waits its turn. Returns its id.
@@ -18,6 +19,17 @@ data NewNote { scene_id: Text, message: Message, code: Text }
 
 NewNote is backend.Change {
   fn save(self, user: User, edit db: State, edit tx: Tx) -> Text {
+    // Anyone but its performer can offer a note on an open scene, and it's saved as they wrote it.
+    claim succeeds
+      == (db.scenes.row(@scene_id) is some(it) and not it.is_closed and it.performer_id != user.id)
+    claim if succeeds {
+      db.notes.row(result) is some(it)
+        and it.scene_id == @scene_id
+        and it.subject == @message.subject
+        and offer_rule.waits_for(it, it.performer_id)
+        and db.note_words.row(result) == Private(user.id, @message.words)
+    }
+
     scene = access.scene_to_note(db, user, @scene_id)
     note = Note {
       scene_id: @scene_id,
