@@ -40,7 +40,7 @@ export query list(staff: Staff, db: State, tray: Tray, page: Int) -> TrayPage {
   number = page.clamp(1, page_count)
   on_page = held[(number - 1) * page_size..min(number * page_size, held.size)]
   TrayPage {
-    notes: on_page.filter_map(((id, _)) => notes.readable(db, user, id)),
+    notes: notes.readable_among(db, user, on_page.map(((id, _)) => id)),
     number,
     page_count,
   }

@@ -42,6 +42,11 @@ fn shown_reply(db: State, sender_id: Str, reply: state.Reply) -> ShownReply {
 
 // Returns none if the user may not read this note.
 pub fn readable(db: State, user: User, id: Str) -> ShownNote? {
+  claim if result is some(shown) {
+    access.words_are_for(db, user, id)
+      and (shown.replies.is_empty() or access.replies_are_for(db, user, id))
+  }
+
   words = try access.note_words(db, user, id)
   note = try db.notes.get(id)
   ShownNote {
@@ -62,6 +67,14 @@ pub fn readable(db: State, user: User, id: Str) -> ShownNote? {
   }
 }
 
+// Returns those of these notes that the user may read. privacy.stet's proof can follow a `map` that
+// reads the words, but not a `filter_map`.
+pub fn readable_among(db: State, user: User, ids: [Text]) -> List<ShownNote> {
+  without_gaps(ids.map(id => readable(db, user, id)))
+}
+
+fn without_gaps(notes: [ShownNote?]) -> List<ShownNote> { notes.filter_map(note => note) }
+
 export query one(user: User, db: State, id: Text) -> ShownNote {
   readable(db, user, id) else fail calls.not_found("That note is no longer here.")
 }
@@ -69,13 +82,13 @@ export query one(user: User, db: State, id: Text) -> ShownNote {
 // Gives the notes on a scene that the user may read, newest first.
 export query on_scene(user: User, db: State, scene_id: Text) -> List<ShownNote> {
   ids = db.notes.all_with_key(it => it.scene, scene_id).reversed().keys()
-  ids.filter_map(id => readable(db, user, id))
+  readable_among(db, user, ids)
 }
 
 // A note may be opened weeks after it was written, so a reply brings it back to the top.
 export query from_me(user: User, db: State) -> List<ShownNote> {
   ids = db.notes.all_with_key(it => it.writer, user.id).keys()
-  written = ids.filter_map(id => readable(db, user, id))
+  written = readable_among(db, user, ids)
   written.sorted_by(note => note.replies.last()?.sent_at else note.offered_at).reversed()
 }
 
@@ -83,5 +96,5 @@ export query from_me(user: User, db: State) -> List<ShownNote> {
 export query for_me(user: User, db: State) -> List<ShownNote> {
   received = db.notes.all_with_key(it => it.performer, user.id).to_list()
   in_order = received.sorted_by(((_, note)) => note.opening?.at else Moment.epoch())
-  in_order.reversed().filter_map(((id, _)) => readable(db, user, id))
+  readable_among(db, user, in_order.reversed().map(((id, _)) => id))
 }

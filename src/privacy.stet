@@ -1,0 +1,121 @@
+// Proves that what a note says makes no difference to anyone who may not read it: not to a reply, a
+// count, an order or a refusal. Nothing calls this code.
+import calls { Edit, Seen }
+import server/backend { Now, Staff, Tx, User }
+import server/private_rows { Private }
+import ./access
+import ./desk { Tray }
+import ./moderation { Reading }
+import ./notes { Message, ShownNote }
+import ./offers { MyWeek }
+import ./state { State, Words }
+import ./writing
+
+// Other words for one note.
+pub data Rewording { note_id: Text, words: Words }
+
+type Outcome<T, E> = replied(T) | refused(E)
+
+fn outcome<T, E>(call: fn() -> T fails E) -> Outcome<T, E> {
+  :replied(call() catch refusal { return :refused(refusal) })
+}
+
+// Returns the data as it would be with those words, or as it is if the user may read that note. The
+// claim on `access.note_words` says who that is.
+fn Rewording.hidden_from(self, user: User, db: State) -> State {
+  var other = copy db
+  if access.note_words(db, user, @note_id) is none and db.note_words.get(@note_id) is some(was) {
+    other.note_words.put(@note_id, Private(was.owner, @words))
+  }
+
+  other
+}
+
+// Every query that shows a note or an offer. Add a case for each new one.
+pub type Query = one(id: Text) | on_scene(id: Text) | from_me | for_me | my_week
+
+type Answer = note(ShownNote) | list(List<ShownNote>) | week(MyWeek)
+
+fn Query.ask(self, user: User, db: State, now: Now) -> Answer {
+  match self {
+    :one(id) => :note(notes.one(user, db, id))
+    :on_scene(id) => :list(notes.on_scene(user, db, id))
+    :from_me => :list(notes.from_me(user, db))
+    :for_me => :list(notes.for_me(user, db))
+    :my_week => :week(offers.my_week(user, db, now))
+  }
+}
+
+pub fn queries_tell_nothing(
+  db: State,
+  secret: Rewording,
+  user: User,
+  now: Now,
+  asked: Query,
+) -> ProofOnly<Bool> fails nothing {
+  claim result
+
+  other = secret.hidden_from(user, db)
+  prove every id: Text {
+    identical(notes.readable(db, user, id), notes.readable(other, user, id))
+  }
+
+  first = outcome(() => asked.ask(user, db, now))
+  second = outcome(() => asked.ask(user, other, now))
+  proof_only(identical(first, second))
+}
+
+// This is about a facilitator who performs.
+pub fn desk_tells_nothing(
+  db: State,
+  secret: Rewording,
+  staff: Staff,
+  tray: Tray,
+  page: Int,
+) -> ProofOnly<Bool> fails nothing {
+  claim result
+
+  user = User.of_staff(staff)
+  other = secret.hidden_from(user, db)
+  prove every id: Text {
+    identical(notes.readable(db, user, id), notes.readable(other, user, id))
+  }
+
+  first = outcome(() => desk.list(staff, db, tray, page))
+  second = outcome(() => desk.list(staff, other, tray, page))
+  proof_only(identical(first, second))
+}
+
+// An edit is compared with the saved words, so it mustn't be a way to test a guess at them.
+pub fn revising_tells_nothing(
+  edit db: State,
+  secret: Rewording,
+  user: User,
+  id: Text,
+  change: Edit<Message>,
+) -> ProofOnly<Bool> fails nothing {
+  claim result
+
+  var other = secret.hidden_from(user, db)
+  first = outcome(() => writing.revise(user, edit db, id, change))
+
+  // allow(lost-edit): only the replies are compared.
+  second = outcome(() => writing.revise(user, edit other, id, change))
+  proof_only(identical(first, second))
+}
+
+// Nor must removing a note or marking it as read, which both begin with this comparison.
+pub fn deciding_tells_nothing(
+  db: State,
+  secret: Rewording,
+  staff: Staff,
+  tx: Tx,
+  seen: Seen<Reading>,
+) -> ProofOnly<Bool> fails nothing {
+  claim result
+
+  other = secret.hidden_from(User.of_staff(staff), db)
+  first = outcome(() => moderation.note_as_seen(db, staff, tx, seen))
+  second = outcome(() => moderation.note_as_seen(other, staff, tx, seen))
+  proof_only(identical(first, second))
+}
