@@ -3,11 +3,12 @@ import server/access_test { Customer }
 import server/scenarios { anonymous }
 import server/two_worlds
 import ./account { facilitator, joined }
-import ./cast { allow, give_note, open_first }
+import ./cast { Cast, allow, give_note, open_first }
 import ./comments
 import ./main { play }
 import ./people { invited }
 import ./scenes { SceneDetails, share_scene }
+import ./secrets { warm_up }
 
 // This fails if a member can see or change what's another's, or use what's only for facilitators.
 // It finds each export by itself. What the whole workshop is meant to share is listed here.
@@ -28,12 +29,12 @@ test "each route keeps users apart" with scenarios {
 test "only a facilitator can tell what a member's email address is" with scenarios {
   set_time_limit(5m)
   two_worlds.run(play, worlds => {
-    (fay, (bo, _)) = (facilitator(), invited("bo"))
+    Cast { bo, fay, .. } = warm_up()
     _ = worlds.secretly_either(
       owner: fay,
       outsiders: [bo, anonymous()],
-      () => fay.post_call(Server.people.invite("Ann", "ann@example.com")),
-      () => fay.post_call(Server.people.invite("Ann", "amy@example.com")),
+      () => fay.post_call(Server.people.invite("Eve", "eve@example.com")),
+      () => fay.post_call(Server.people.invite("Eve", "eva@example.com")),
     )
   })
 }

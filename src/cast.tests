@@ -5,6 +5,8 @@ import ./account { facilitator, joined, signed_in }
 import ./moderation { Reading }
 import ./notes { Message, Subject }
 import ./offers
+import ./people { invited }
+import ./roles { Role }
 import ./scenes { share_scene }
 import ./weeks { Allowance }
 import ./writing
@@ -12,8 +14,8 @@ import ./writing
 // Ann has shared `scene`, Bo and Cy have watched it, and Fay is the facilitator.
 pub data Cast { ann: TestClient, bo: TestClient, cy: TestClient, fay: TestClient, scene: Text }
 
-pub fn gather() -> Cast {
-  ann = joined("Ann")
+pub fn gather(anns_role: Role = :member) -> Cast {
+  (ann, _) = invited("Ann", anns_role)
   scene = share_scene(ann, "The Visit")
   Cast { ann, bo: joined("Bo"), cy: joined("Cy"), fay: facilitator(), scene }
 }

@@ -7,12 +7,29 @@ import ./cast { Cast, allow, code_of, gather, give_note, open_first }
 import ./main { play }
 import ./notes { Message }
 import ./offers { Offer }
+import ./people { id_of }
 import ./replies
+import ./roles { Role }
 import ./writing
 
 with scenarios
 
-// `two_worlds` can't make up these two calls by itself.
+// Makes the calls that `two_worlds` can't make up by itself, so that it has examples to vary. Ann
+// is left with one note opened, and room for one more.
+pub fn warm_up(anns_role: Role = :member) -> Cast {
+  everyone = gather(anns_role)
+  Cast { ann, fay, scene, .. } = everyone
+  id = give_note(fay, scene, :ending, "Hold it.")
+  allow(ann, 2)
+  ann.send(Server.offers.set_aside(code_of(id)))
+  ann.send(Server.offers.bring_back())
+  open_first(ann)
+  fay.send(Server.people.invite("Di", "di@example.com"))
+  fay.send(Server.people.withdraw(id_of(fay, "Di")))
+  everyone
+}
+
+// An outsider isn't sent the secret's code, so `two_worlds` wouldn't try that by itself.
 fn try_as_performer(outsider: TestClient, scene_id: Str, code: Str) {
   offer = Offer { code, subject: :pacing, scene_id, scene_title: "The Visit" }
   _ = outsider.post_call(Server.offers.open(Seen.of(offer)))
@@ -28,11 +45,11 @@ fn offer_for_code(writer: TestClient, scene: Str) -> Reply {
 
 test "until an offer is opened, no member can tell what it says, or who wrote it" {
   set_time_limit(5m)
+  anns_role = each(Role.member, :facilitator)
   two_worlds.run(
     play,
     worlds => {
-      Cast { ann, bo, cy, fay, scene } = gather()
-      allow(ann, 1)
+      Cast { ann, bo, cy, fay, scene } = warm_up(anns_role)
       _ = worlds.secretly_either(
         owner: fay,
         outsiders: [ann, cy, anonymous()],
@@ -53,11 +70,11 @@ test "until an offer is opened, no member can tell what it says, or who wrote it
 // A comment has a name and a time, so an offer's time would point to its writer.
 test "until an offer is opened, its performer can't tell when it was written" {
   set_time_limit(5m)
+  anns_role = each(Role.member, :facilitator)
   two_worlds.run(
     play,
     worlds => {
-      Cast { ann, bo, scene, .. } = gather()
-      allow(ann, 1)
+      Cast { ann, bo, scene, .. } = warm_up(anns_role)
       offering = Server.writing.offer(scene, Message { subject: :pacing, words: "Slow down." })
       _ = worlds.secretly_either(
         owner: bo,
@@ -79,9 +96,8 @@ test "until an offer is opened, its performer can't tell when it was written" {
 test "the group can't tell that a performer has replied to a note" {
   set_time_limit(5m)
   two_worlds.run(play, worlds => {
-    Cast { ann, bo, cy, scene, .. } = gather()
+    Cast { ann, bo, cy, scene, .. } = warm_up()
     id = give_note(bo, scene, :pacing)
-    allow(ann, 1)
     open_first(ann)
     replying = Server.replies.send(id, "Which part?", true)
     _ = worlds.secretly(owner: ann, outsiders: [cy], () => ann.post_call(replying))
@@ -92,9 +108,8 @@ test "the group can't tell that a performer has replied to a note" {
 test "a writer can't tell that their note has been set aside" {
   set_time_limit(5m)
   two_worlds.run(play, worlds => {
-    Cast { ann, bo, scene, .. } = gather()
+    Cast { ann, bo, scene, .. } = warm_up()
     id = give_note(bo, scene, :pacing)
-    allow(ann, 1)
     _ = worlds.secretly(
       owner: ann,
       outsiders: [bo],
@@ -109,10 +124,38 @@ const ways_to_ask: [Str] = ["POST /_calls/weeks/set_allowance", "POST /_calls/sc
 
 test "a performer with no allowance left can't tell that a note is waiting" {
   set_time_limit(5m)
+  anns_role = each(Role.member, :facilitator)
   two_worlds.run(play, worlds => {
-    Cast { ann, bo, scene, .. } = gather()
+    Cast { ann, bo, scene, .. } = warm_up(anns_role)
     allow(ann, 0)
     reply = worlds.secretly(owner: bo, outsiders: [ann], () => offer_for_code(bo, scene))
     try_as_performer(ann, scene, reply.body)
   }, except: ways_to_ask)
+}
+
+test "a performer with room to spare can't tell that an offer's writer has another waiting" {
+  set_time_limit(5m)
+  anns_role = each(Role.member, :facilitator)
+  two_worlds.run(
+    play,
+    worlds => {
+      Cast { ann, bo, scene, .. } = warm_up(anns_role)
+      allow(ann, 9)
+      _ = give_note(bo, scene, :voice, "Speak up.")
+      reply = worlds.secretly(owner: bo, outsiders: [ann], () => offer_for_code(bo, scene))
+      try_as_performer(ann, scene, reply.body)
+    },
+    except: ["POST /_calls/offers/open", "POST /_calls/offers/set_aside"],
+  )
+}
+
+test "the group can't tell how much of an allowance has been used" {
+  set_time_limit(5m)
+  two_worlds.run(play, worlds => {
+    Cast { ann, bo, cy, scene, .. } = warm_up()
+    id = give_note(bo, scene, :pacing)
+    opening = Server.offers.open(Seen.of(ann.send(Server.offers.my_week()).offers[0]))
+    _ = worlds.secretly(owner: ann, outsiders: [cy], () => ann.post_call(opening))
+    try_as_performer(cy, scene, code_of(id))
+  })
 }
