@@ -3,14 +3,16 @@
 import calls { Seen }
 import server/scenarios { Reply, TestClient, anonymous, wait }
 import server/two_worlds
-import ./cast { Cast, allow, code_of, gather, give_note, open_first }
+import ./cast { Cast, allow, as_read, code_of, gather, give_note, open_first }
 import ./main { play }
+import ./moderation { Reading }
 import ./notes { Message }
 import ./offers { Offer }
 import ./people { id_of }
 import ./replies
 import ./roles { Role }
 import ./writing
+import ./desk
 
 with scenarios
 
@@ -34,6 +36,13 @@ fn try_as_performer(outsider: TestClient, scene_id: Str, code: Str) {
   offer = Offer { code, subject: :pacing, scene_id, scene_title: "The Visit" }
   _ = outsider.post_call(Server.offers.open(Seen.of(offer)))
   _ = outsider.post_call(Server.offers.set_aside(code))
+}
+
+// A decision's id and words have to agree, which `two_worlds` wouldn't manage either.
+fn try_as_facilitator(outsider: TestClient, reading: Seen<Reading>) {
+  _ = outsider.post_call(Server.desk.mark_read(reading))
+  _ = outsider.post_call(Server.moderation.remove(reading, "No."))
+  _ = outsider.post_call(Server.moderation.restore(reading.value.id))
 }
 
 // Returns a reply whose body is the note's code, which `secretly` passes on to both worlds.
@@ -157,5 +166,72 @@ test "the group can't tell how much of an allowance has been used" {
     opening = Server.offers.open(Seen.of(ann.send(Server.offers.my_week()).offers[0]))
     _ = worlds.secretly(owner: ann, outsiders: [cy], () => ann.post_call(opening))
     try_as_performer(cy, scene, code_of(id))
+  })
+}
+
+// ## Removed notes
+
+test "a performer can't tell that a note was written and then removed" {
+  set_time_limit(5m)
+  anns_role = each(Role.member, :facilitator)
+  two_worlds.run(play, worlds => {
+    Cast { ann, bo, fay, scene, .. } = warm_up(anns_role)
+    reply = worlds.secretly(owner: bo, outsiders: [ann], () => {
+      id = give_note(bo, scene, :pacing)
+      removal = fay.post_call(Server.moderation.remove(as_read(fay, id), "Unkind."))
+      Reply { ..removal, body: code_of(id) }
+    })
+
+    try_as_performer(ann, scene, reply.body)
+  })
+}
+
+test "neither its performer nor the group can tell why an opened note was removed" {
+  set_time_limit(5m)
+  anns_role = each(Role.member, :facilitator)
+  two_worlds.run(play, worlds => {
+    Cast { ann, bo, cy, fay, scene } = warm_up(anns_role)
+    id = give_note(bo, scene, :pacing)
+    open_first(ann)
+    reading = as_read(fay, id)
+    _ = worlds.secretly_either(
+      owner: bo,
+      outsiders: [ann, cy],
+      () => fay.post_call(Server.moderation.remove(reading, "Unkind.")),
+      () => fay.post_call(Server.moderation.remove(reading, "She isn't ready for this.")),
+    )
+
+    try_as_facilitator(ann, reading)
+  })
+}
+
+test "a performer can't tell that a note which they set aside has been removed" {
+  set_time_limit(5m)
+  anns_role = each(Role.member, :facilitator)
+  two_worlds.run(
+    play,
+    worlds => {
+      Cast { ann, bo, fay, scene, .. } = warm_up(anns_role)
+      id = give_note(bo, scene, :pacing)
+      ann.send(Server.offers.set_aside(code_of(id)))
+      reading = as_read(fay, id)
+      removing = Server.moderation.remove(reading, "Unkind.")
+      _ = worlds.secretly(owner: bo, outsiders: [ann], () => fay.post_call(removing))
+      try_as_performer(ann, scene, code_of(id))
+      try_as_facilitator(ann, reading)
+    },
+    except: ["POST /_calls/offers/bring_back"],
+  )
+}
+
+test "once a note is removed, its writer can't tell that there was a reply which they hadn't read" {
+  set_time_limit(5m)
+  two_worlds.run(play, worlds => {
+    Cast { ann, bo, fay, scene, .. } = warm_up()
+    id = give_note(bo, scene, :pacing)
+    open_first(ann)
+    replying = Server.replies.send(id, "Say that to my face.", true)
+    _ = worlds.secretly(owner: fay, outsiders: [bo], () => ann.post_call(replying))
+    fay.send(Server.moderation.remove(as_read(fay, id), "Unkind."))
   })
 }
