@@ -64,3 +64,18 @@ test "a member can't remove or restore a note, and nor can a facilitator on thei
     }
   })
 }
+
+test "another facilitator looks after the notes on a facilitator's scene, even once they're open" {
+  play(() => {
+    Cast { ann, bo, fay, scene, .. } = gather(anns_role: :facilitator)
+    id = give_note(bo, scene, :voice, "Give up.")
+    expect words_seen_by(fay, scene) == ["Give up."]
+    allow(ann, 1)
+    open_first(ann)
+    removing = Server.moderation.remove(as_read(ann, id), "Unkind.")
+    expect ann.send(removing) fails e and e.message.contains("Ask another facilitator")
+    fay.send(removing)
+    expect words_seen_by(ann, scene) == []
+    expect ann.send(Server.moderation.restore(id)) fails e and e.kind is :not_found
+  })
+}

@@ -72,6 +72,16 @@ test "a comment is its writer's, though a facilitator may delete it" {
   var before = workshop()
   before.comments.insert(("visit", "1"), comment)
   expect allows(before, "bo", db => db.comments.put(("visit", "2"), comment))
+  expect not allows(before, "bo", db => db.comments.put(("visit", "1"), Comment {
+    ..comment,
+    writer_id: "cy",
+  }))
+
+  expect not allows(before, "cy", db => db.comments.put(("visit", "1"), Comment {
+    ..comment,
+    writer_id: "cy",
+  }))
+
   expect not allows(before, "fay", db => db.comments.put(("visit", each("1", "2")), reworded))
   expect allows(before, each("bo", "fay"), db => db.comments.remove(("visit", "1")))
   expect not allows(before, "ann", db => db.comments.remove(("visit", "1")))
@@ -127,6 +137,17 @@ test "a note is from its writer, to the performer of someone else's scene" {
     db => add_note(edit db, each("1", "2"), "bo", performer_id: "cy"),
   )
   expect not allows(workshop(), "bo", db => add_note(edit db, "1", "cy"))
+}
+
+test "a note stays with its scene and its writer" {
+  before = workshop_after(db => db.scenes.put("bus", scene_by("ann")))
+  expect not allows(before, "bo", db => {
+    _ = db.notes.update("1", note => { note.scene_id = "bus" })
+  })
+
+  expect not allows(before, each("bo", "cy"), db => {
+    _ = db.notes.update("1", note => { note.writer_id = "cy" })
+  })
 }
 
 test "a new note goes to the back of the line" {
@@ -189,6 +210,24 @@ test "only the performer opens a note, and only one that's on offer" {
   expect not allows(workshop(), "ann", db => unseal(edit db, "1"))
 }
 
+test "a note isn't opened from the start, or while it's set aside, or against another week" {
+  var before = busy_workshop()
+  expect not allows(before, "cy", db => {
+    add_note(edit db, "5", "cy")
+    unseal(edit db, "5")
+  })
+
+  next_week = before.week_at(now + 168h)
+  before.allowances.put(("ann", next_week), 9)
+  expect not allows(before, "ann", db => {
+    _ = db.notes.update("1", note => { note.opening = Opening { at: now, week: next_week } })
+  })
+
+  _ = before.notes.update("1", note => { note.is_set_aside = true })
+  expect not allows(before, "ann", db => unseal(edit db, "1"))
+  expect allows(before, "ann", db => unseal(edit db, "2"))
+}
+
 test "nobody opens more notes in a week than they said they could take" {
   allowance = each(1, 2)
   is_allowed = allows(busy_workshop(), "ann", db => {
@@ -233,6 +272,27 @@ test "a writer replies only when the performer has asked them to" {
   })
 
   expect not allows(before, "cy", db => reply(edit db, "cy"))
+}
+
+test "a reply is never changed or deleted, and a removed note takes no more" {
+  var before = workshop_after(db => unseal(edit db, "1"))
+  reply(edit before, "ann", leaves_welcome: true)
+  reworded = Private("ann", Reply { words: "No thanks.", sent_at: now })
+  expect not allows(before, "ann", db => db.replies.put(("1", 0), reworded))
+  expect not allows(before, "ann", db => db.replies.remove(("1", 0)))
+  remove(edit before, "1")
+  for sender_id in ["ann", "bo"] {
+    expect not allows(before, sender_id, db => reply(edit db, sender_id))
+  }
+}
+
+test "a facilitator doesn't remove a note on their own scene, or put one back" {
+  var before = State {}
+  before.scenes.insert("visit", scene_by("fay"))
+  add_note(edit before, "1", "bo", performer_id: "fay")
+  expect not allows(before, "fay", db => remove(edit db, "1"))
+  remove(edit before, "1")
+  expect not allows(before, "fay", db => add_note(edit db, "1", "bo", performer_id: "fay"))
 }
 
 test "only a facilitator removes a note or puts it back, and a removed one isn't opened" {
