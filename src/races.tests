@@ -1,10 +1,12 @@
 // Several people acting at once, and a server that crashes.
-import calls { Seen }
+import calls { Edit, Seen }
 import tasks
 import server/scenarios
-import ./cast { Cast, allow, gather, give_note, subjects_offered, words_seen_by }
+import ./cast { Cast, allow, gather, give_note, open_first, subjects_offered, words_seen_by }
 import ./main { play }
+import ./notes { Message }
 import ./offers
+import ./replies
 import ./writing
 
 with scenarios
@@ -22,6 +24,41 @@ test "of an opening and a taking back at the same time, exactly one succeeds" {
       notes_left = if worked[0] { 1 } else { 0 }
       expect words_seen_by(fay, scene).size == notes_left
       expect ann.send(Server.offers.my_week()).opened == notes_left
+    })
+  })
+}
+
+test "of an opening and a change of subject at the same time, exactly one succeeds" {
+  play(() => {
+    Cast { ann, bo, scene, .. } = gather()
+    id = give_note(bo, scene, :pacing, "Slow down.")
+    allow(ann, 1)
+    opening = Server.offers.open(Seen.of(ann.send(Server.offers.my_week()).offers[0]))
+    change = Edit.of(
+      Message { subject: :pacing, words: "Slow down." },
+      Message { subject: :voice, words: "Speak up." },
+    )
+
+    moves = [ann.new_call(opening), bo.new_call(Server.writing.revise(id, change))]
+    simulate(only: [], () => {
+      worked = tasks.map_index(2, i => moves[i].send().status() == 200)
+      expect worked[0] != worked[1]
+      expect words_seen_by(ann, scene).join("") == if worked[0] { "Slow down." } else { "" }
+    })
+  })
+}
+
+test "a writer who is asked for an answer sends three at once, and only one arrives" {
+  play(() => {
+    Cast { ann, bo, scene, .. } = gather()
+    id = give_note(bo, scene, :pacing)
+    allow(ann, 1)
+    open_first(ann)
+    ann.send(Server.replies.send(id, "Which part?", true))
+    simulate(only: [], () => {
+      results = tasks.map_index(3, i => bo.post_call(Server.replies.send(id, "Part {i}.", true)))
+      expect results.map(reply => reply.status()).sorted() == [200, 403, 403]
+      expect ann.send(Server.notes.one(id)).replies.size == 2
     })
   })
 }
