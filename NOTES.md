@@ -8,24 +8,28 @@ The brief leaves these open. Each says what the app does today.
 3. **Does "one per writer" limit writing, or showing?** Showing. A writer may have several notes waiting, and only their oldest appears. When that one goes, their next takes its place by the time it was received, so it can push a later writer's offer out of view.
 4. **Does an offer say who wrote it?** No, since it's "labeled only with its subject". The name is inside.
 5. **Who reads a note once it's open?** The performer, its writer and the facilitators. It never goes to the group.
-6. **What if a facilitator performs?** On their own scenes they're a performer like any other, so notes stay sealed from them, and only another facilitator can read or remove those. This is the one exception to "reads everything".
+6. **What if a facilitator performs?** On their own scenes they're a performer like any other, so notes stay sealed from them, and only another facilitator can read or remove those. This is the one exception to "reads everything". It rests on trust, since they could invite a second account of their own and promote it.
+7. **What if a facilitator wrote the note?** They still look after it. So if another facilitator removes it, they can read its replies and put it back.
+8. **Should an offer be held back, to hide when it was written?** It isn't. The performer is sent no time, but one who has room and is watching sees the offer arrive, and might guess its writer from who has just commented.
 
 ## Rules that always hold
 A visitor sees nothing but the sign-in form. A member reads every scene and its thread, shares scenes, and writes to other performers. A facilitator also reads the notes, removes what's unkind, and invites people.
 
 - Nobody gets in without a facilitator's invitation.
 - Nobody writes in someone else's name.
+- Only facilitators change names, so that nobody can pass for someone else.
+- A closed scene takes no new comments or notes.
 - Only its performer changes a scene, and only they say how many notes they can take.
 - What stayed with someone appears at once, to the whole workshop, and uses no allowance.
 - A sealed note can be read only by its writer and the facilitators.
-- Until they open it, a performer sees only a note's subject, and which scene it's about.
+- Until they open it, a performer sees only a note's subject, and which scene it's about. Nothing that they're sent says who wrote it or when.
 - Offers appear one per writer, in the order received.
 - A performer never sees more offers than they have allowance left this week, and isn't told whether more are waiting.
 - Only the performer opens a note, and only while it's on offer.
 - Nobody opens more notes in a week than they said they could take.
 - Only its writer edits a note or takes it back. Once it's opened, nobody can, and it's never sealed again.
 - Only the performer starts a conversation about a note, after opening it. Its writer can answer once each time that the performer asks them to, so replies are no way round the allowance.
-- Only a facilitator removes a note. A removed note is never offered, opened or shown to the performer.
+- Only a facilitator removes a note. A removed note is never offered, opened or shown to the performer, and nor is the reason.
 
 ## Other rules that someone would notice
 - A week runs from Monday to Sunday, in the workshop's time zone. That's UTC until a facilitator sets it.
@@ -37,6 +41,6 @@ A visitor sees nothing but the sign-in form. A member reads every scene and its 
 - A facilitator can remove an opened note too, which hides its replies from both people. It still counts for that week.
 - The writer of a removed note sees the facilitator's reason, and can't edit or delete the note. A facilitator can put it back.
 - A comment in a thread can be deleted by its writer or a facilitator.
-- A closed scene takes no new comments or notes. Those that were already offered can still be opened. Scenes aren't deleted.
+- A note that was offered before its scene closed can still be opened. Scenes aren't deleted.
 - Someone whose account is switched off can't sign in, and what they wrote stays.
-- Everyone is invited as a member, and can be made a facilitator afterwards. Only facilitators change names, so that nobody can pass for someone else.
+- Everyone is invited as a member, and can be made a facilitator afterwards.

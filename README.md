@@ -11,25 +11,39 @@ Those settings add the first facilitator. The server starts without them, but no
 ## What's proved
 No call to the server can break these, and they're checked again on every save:
 - An opened note is never edited, deleted or sealed again.
-- Only its writer edits a note or takes it back, and not once it's removed.
+- Only its writer edits a note or takes it back, and not once it's removed. A note and its words are saved together and deleted together.
 - Only the performer opens a note, and only one that's on offer. Only they set one aside, change their scene or choose their allowance.
-- Opening a note never takes a performer past that week's allowance. Finding the week, and counting the notes that were opened in it, are only tested.
+- Opening a note never takes a performer past that week's allowance.
 - A writer replies only to an opened note, and only once each time that the performer allows it.
 - Only a facilitator removes a note or puts it back, and never on their own scene.
+- Only a facilitator changes anyone's name, or the time zone.
+- A closed scene takes no new comments or notes.
 - Nobody shares a scene, comments, offers a note or replies in someone else's name.
 
-These are proved of what people are shown:
-- The function that reads a note's words gives them only to its writer, to a facilitator who isn't its performer, or to the performer once it's opened and unless it's removed. One other function can look inside private rows, and gives replies to nobody but the two people and facilitators. That no route passes on a copy is only tested.
-- A performer is never offered more notes than they have allowance left, by that same count. Every offer is theirs, unopened and not removed, and no two are from one writer.
-- From a line of waiting notes, the offers are each writer's oldest, in the line's order, with nobody skipped while there's room. That the line has every waiting note, in the order received, is only tested.
+These are proved of the offers that a performer is sent:
+- They're each writer's oldest waiting note, in order, and no more of them than the allowance that's left. Nobody is skipped while there's room. No offer is someone else's, opened, removed or set aside.
+- What's left is this week's allowance, less every note that they've opened this week, even one that was then removed. The week begins on Monday in the workshop's time zone.
+- An offer has only a subject, a scene and a code. That the code tells nothing of the note's time or writer is only tested.
+
+"Oldest" and "in order" go by the notes' ids. That a new note's id comes last is checked on every save, and isn't proved.
+
+These are proved of reading notes:
+- Only two functions can look inside a note or its replies. One gives the words to just these people: the writer, a facilitator who isn't the performer, and the performer once it's opened and unless it's removed. The other gives the replies to the same people, and once the note is removed, only to a facilitator who isn't its performer.
+- For anyone else, what a note says makes no difference to today's queries for notes, offers and the desk's trays. Nor can they test a guess at it with an edit, or with the comparison that comes before a facilitator's decision. src/privacy.stet lists those calls, and a new one isn't covered until it's added there.
+
+And these requests are proved to be accepted: offering a note on someone else's open scene, opening a note that's on offer, and replying in turn.
+
+The proofs trust Stet's store and its time zones, and that signing in finds the right person. They say nothing of how long a call takes, or of one that panics or meets a failing disk. The first list is about changes, so it doesn't vouch for rows that an earlier release saved.
 
 ## What's only tested
-Everything else is, including the whole page, invitations and signing in, and that what's allowed does work. src/secrets.tests searches the routes for leaks, src/model.tests compares the offers with a plain model, and src/races.tests has people acting at once and a crash.
+Everything else is, including the whole page, invitations and signing in, and that the other requests work. src/model.tests compares the offers with a plain model, and src/races.tests has people acting at once and a crash.
+
+src/secrets.tests searches the routes for leaks of the other secrets: who wrote a sealed note and when, whether more are waiting, what's been set aside or replied to, how much allowance has been used, and a removed note and its reason. Where the secret is kept from a performer, it tries both a member and a facilitator.
 
 The store's files aren't encrypted, so whoever runs the server could read a sealed note. Nothing stops a criticism being typed into the open thread, though a facilitator can delete it.
 
 ## Reading the code
-Start with src/state.stet for the data, src/rules.stet for how it may change, src/access.stet for who may see and do what, and src/line.stet for which notes are offered. The rest of src/ is what the screens in site/src/ call.
+Start with src/state.stet for the data, src/rules.stet for how it may change, src/access.stet for who may see and do what, and src/offer_rule.stet for which notes are offered, which src/line.stet works out. The rest of src/ is what the screens in site/src/ call.
 
 The page uses Stet's look, data tables, dialogs, menus, tabs and toasts. It leaves out the combobox, since a note's eleven subjects are easier to pick when they're all in view, and the time zone comes from the facilitator's device.
 
