@@ -1,6 +1,8 @@
 // The rules that every change has to follow, which `State.rules` applies. Each compares the saved
 // data before a change with the data after it.
+import time
 import ./calendar { Week }
+import ./limits
 import ./state { State }
 
 // A member can't change even their own, or they could pass for someone else.
@@ -35,6 +37,33 @@ pub fn closed_scenes_take_nothing(before: State, after: State) -> Bool {
 }
 
 fn is_open(db: State, scene_id: Str) -> Bool { db.scenes.get(scene_id)?.is_closed == false }
+
+// This tests only what's added, so that rows from before there were limits can still be changed.
+pub fn additions_are_within_limits(before: State, after: State) -> Bool {
+  scenes = after.scenes.all_new_values(
+    before.scenes,
+    scene => (scene.performer_id, time.date(scene.shared_at)),
+    key => after.scenes.count_by(it => it.shared_by, key) <= limits.scenes_a_day,
+  )
+
+  comments = after.comments.all_changes(before.comments, (key, old_comment, new_comment) => {
+    comment = new_comment else return true
+    count = after.comments.count_by(it => it.scene_and_writer, (key.0, comment.writer_id))
+    old_comment is not none or count <= limits.comments_on_a_scene
+  })
+
+  notes = after.notes.all_new_values(
+    before.notes,
+    note => (note.scene_id, note.writer_id),
+    key => after.notes.count_by(it => it.scene_and_writer, key) <= limits.notes_on_a_scene,
+  )
+
+  replies = after.replies.all_changes(before.replies, (key, old_reply, _) => {
+    old_reply is not none or after.replies.count_under(key.0) <= limits.replies_to_a_note
+  })
+
+  scenes and comments and notes and replies
+}
 
 pub fn only_own_allowance(before: State, after: State, user_id: Str) -> Bool {
   after.allowances.all_changes(before.allowances, (key, _, _) => key.0 == user_id)

@@ -116,6 +116,31 @@ test "closing a scene doesn't freeze what's already there" {
   for how in Tampering.all { expect allows(closed, "bo", db => tamper(edit db, how)) }
 }
 
+type Addition = scene | comment | note | reply
+
+// Adds one more for Cy, or for Ann if it's a reply.
+fn add_another(edit db: State, addition: Addition, number: Int) {
+  id = "2{number.zero_pad(3)}"
+  comment = Comment { writer_id: "cy", words: "The empty chair.", written_at: now }
+  match addition {
+    :scene => db.scenes.put(id, scene_by("cy"))
+    :comment => db.comments.put(("visit", id), comment)
+    :note => add_note(edit db, id, "cy")
+    :reply => reply(edit db, "ann")
+  }
+}
+
+test "nobody adds more scenes, comments, notes or replies than the limits allow" {
+  (addition, limit) = each((Addition.scene, 20), (:comment, 200), (:note, 100), (:reply, 50))
+  user_id = if addition is :reply { "ann" } else { "cy" }
+  var before = workshop_after(db => unseal(edit db, "1"))
+  for number in 1..=limit + 1 {
+    is_allowed = allows(before, user_id, db => add_another(edit db, addition, number))
+    expect is_allowed == (number <= limit)
+    add_another(edit before, addition, number)
+  }
+}
+
 test "only a performer says how many notes they can take" {
   week = workshop().week_at(now)
   expect allows(workshop(), "ann", db => db.allowances.put(("ann", week), 9))

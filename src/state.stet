@@ -1,5 +1,6 @@
 // What the server saves, and the rules that it follows. Rows are held in memory, and each change is
 // synced to a log on disk before the reply is sent.
+import time
 import server/members
 import server/private_rows { Private }
 import server/saved_state
@@ -35,8 +36,24 @@ pub data Scene {
   is_closed: Bool = false,
 }
 
+pub data SceneIndexes { shared_by: store.Index<(Text, time.Date)> }  // by performer and UTC date
+
+pub SceneIndexes is store.Indexes<Text, Scene> {
+  fn add_keys(edit self, _id: Text, scene: Scene) {
+    @shared_by.add((scene.performer_id, time.date(scene.shared_at)))
+  }
+}
+
 // What stayed with someone, or the performer's answer to that.
 pub data Comment { writer_id: Text, words: Words, written_at: Moment }
+
+pub data CommentIndexes { scene_and_writer: store.Index<(Text, Text)> }
+
+pub CommentIndexes is store.Indexes<(Text, Text), Comment> {
+  fn add_keys(edit self, key: (Text, Text), comment: Comment) {
+    @scene_and_writer.add((key.0, comment.writer_id))
+  }
+}
 
 // Subjects come from a list, since a label that someone typed could carry an opinion.
 pub table Subject | label: Str {
@@ -83,6 +100,7 @@ pub fn Note.offer_code(self, id: Str) -> Text { @random_code else id.last_bytes(
 pub data NoteIndexes {
   scene: store.Index<Text>,
   writer: store.Index<Text>,
+  scene_and_writer: store.Index<(Text, Text)>,
   performer: store.Index<Text>,
   waiting_for: store.Index<Text>,        // by performer
   opened_by: store.Index<(Text, Week)>,  // by performer and week
@@ -92,6 +110,7 @@ pub NoteIndexes is store.Indexes<Text, Note> {
   fn add_keys(edit self, _id: Text, note: Note) {
     @scene.add(note.scene_id)
     @writer.add(note.writer_id)
+    @scene_and_writer.add((note.scene_id, note.writer_id))
     @performer.add(note.performer_id)
     if note.is_waiting() { @waiting_for.add(note.performer_id) }
     if note.opening is some(opening) { @opened_by.add((note.performer_id, opening.week)) }
@@ -103,8 +122,10 @@ pub data Reply { words: Words, sent_at: Moment }
 pub type State {
   // By user id. Show these to others, and not email addresses.
   pub names: store.Table<Text, UserName> = store.Table(),
-  pub scenes: store.Table<Text, Scene> = store.Table(),
-  pub comments: store.Table<(Text, Text), Comment> = store.Table(),      // by scene and id
+  pub scenes: store.Table<Text, Scene, store.InMemory, SceneIndexes> = store.Table(),
+
+  // These are by scene and id.
+  pub comments: store.Table<(Text, Text), Comment, store.InMemory, CommentIndexes> = store.Table(),
   pub allowances: store.Table<(Text, Week), Allowance> = store.Table(),  // by performer and week
   pub time_zone: Text = "UTC",
 
@@ -235,6 +256,12 @@ pub State is saved_state.Stored {
       rules.closed_scenes_take_nothing(before, after),
     )
     proved require kept_closed
+
+    kept_sizes = tx.keeps_rule(
+      "nobody adds more scenes, comments, notes or replies than the limits allow",
+      rules.additions_are_within_limits(before, after),
+    )
+    proved require kept_sizes
 
     kept_allowances = tx.keeps_rule(
       "only a performer says how many notes they can take",
