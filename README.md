@@ -18,6 +18,7 @@ No call to the server can break these, and they're checked again on every save:
 - Only a facilitator removes a note or puts it back, and never on their own scene.
 - Only a facilitator changes anyone's name, or the time zone.
 - A closed scene takes no new comments or notes.
+- Nobody shares more than 20 scenes in a day, or has more than 200 comments or 100 notes on a scene. A note takes no more than 50 replies.
 - Nobody shares a scene, comments, offers a note or replies in someone else's name.
 
 These are proved of the offers that a performer is sent:
@@ -31,12 +32,12 @@ These are proved of reading notes:
 - Only two functions can look inside a note or its replies. One gives the words to just these people: the writer, a facilitator who isn't the performer, and the performer once it's opened and unless it's removed. The other gives the replies to the same people, and once the note is removed, only to a facilitator who isn't its performer.
 - For anyone else, what a note says makes no difference to today's queries for notes, offers and the desk's trays. Nor can they test a guess at it with an edit, or with the comparison that comes before a facilitator's decision. src/privacy.stet lists those calls, and a new one isn't covered until it's added there.
 
-And these requests are proved to be accepted: offering a note on someone else's open scene, opening a note that's on offer, and replying in turn.
+And these requests are proved to be accepted: offering a note on someone else's open scene, opening a note that's on offer, and replying in turn, all within the limits above.
 
 The proofs trust Stet's store and its time zones, and that signing in finds the right person. They say nothing of how long a call takes, or of one that panics or meets a failing disk. The first list is about changes, so it doesn't vouch for rows that an earlier release saved.
 
 ## What's only tested
-Everything else is, including the whole page, invitations and signing in, and that the other requests work. src/model.tests compares the offers with a plain model, and src/races.tests has people acting at once and a crash.
+Everything else is, including the whole page, invitations and signing in, and that the other requests work. src/model.tests compares the offers with a plain model, and src/races.tests has people acting at once and a crash. test/flood.py, which needs Python 3, has one member post all that the built server will take.
 
 src/secrets.tests searches the routes for leaks of the other secrets: who wrote a sealed note and when, whether more are waiting, what's been set aside or replied to, how much allowance has been used, and a removed note and its reason. Where the secret is kept from a performer, it tries both a member and a facilitator.
 

@@ -2,6 +2,7 @@
 import server/backend { Tx, User }
 import ./access
 import ./account
+import ./limits
 import ./state { Comment, State }
 
 pub type Words = state.Words
@@ -33,6 +34,11 @@ export query list(user: User, db: State, scene_id: Text) -> List<ShownComment> {
 
 export mutation add(user: User, edit db: State, edit tx: Tx, scene_id: Text, words: Words) {
   _ = access.open_scene(db, scene_id)
+  posted = db.comments.count_by(it => it.scene_and_writer, (scene_id, user.id))
+  if posted >= limits.comments_on_a_scene {
+    fail limits.reached(limits.comments_on_a_scene, "comments on one scene")
+  }
+
   comment = Comment { writer_id: user.id, words, written_at: tx.now }
   db.comments.insert((scene_id, tx.new_id()), comment)
 }

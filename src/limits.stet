@@ -1,5 +1,6 @@
 // How much one person can add. A screen loads a whole thread or conversation at once, so without
 // these a member could make one too large for anyone to open. They're far above ordinary use.
+import calls { CallError }
 
 pub const scenes_a_day = 20
 pub const comments_on_a_scene = 200
@@ -7,3 +8,7 @@ pub const notes_on_a_scene = 100
 
 // This counts the performer's and the writer's together.
 pub const replies_to_a_note = 50
+
+pub fn reached(limit: Int, things: Str) -> CallError {
+  calls.invalid("You've reached the limit of {limit} {things}.")
+}

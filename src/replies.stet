@@ -2,6 +2,7 @@
 import server/backend { Now, User }
 import server/private_rows { Private }
 import ./access
+import ./limits
 import ./state { Note, Reply, State, Words }
 
 // Only the performer's `welcomes_answer` counts. It lets the writer send one reply.
@@ -13,11 +14,13 @@ export mutation send(
   words: Words,
   welcomes_answer: Bool = false,
 ) {
-  // The performer can always reply to a note that they can read, and its writer when they're asked.
+  // While there's room, the performer can reply to a note that they can read, and its writer can
+  // when they're asked.
   claim succeeds
     == ((old db).notes.row(note_id) is some(it)
       and it.opening is not none
       and it.removal_reason is none
+      and (old db).replies.count_under(note_id) < 50
       and (user.id == it.performer_id or (user.id == it.writer_id and it.is_answer_welcome)))
 
   // A performer who doesn't ask for an answer has the last word.
@@ -25,6 +28,10 @@ export mutation send(
 
   note = access.note_to_reply_to(db, user, note_id)
   number = db.replies.count_under(note_id)
+  if number >= limits.replies_to_a_note {
+    fail limits.reached(limits.replies_to_a_note, "replies to one note")
+  }
+
   db.replies.insert((note_id, number), Private(user.id, Reply { words, sent_at: now }))
   is_answer_welcome = welcomes_answer and user.id == note.performer_id
   db.notes.put(note_id, Note { ..note, is_answer_welcome, is_read_by_facilitator: false })

@@ -1,9 +1,11 @@
 // The scenes that performers have shared. Everyone in the workshop can read them all.
 import calls { Edit }
+import time
 import server/backend { Now, Tx, User }
 import ./access
 import ./account
 import ./calendar { Week }
+import ./limits
 import ./state { Allowance, Scene, State }
 
 pub type SceneDetails = state.SceneDetails
@@ -58,6 +60,9 @@ export mutation share(
   allowance: Allowance?,
   details: SceneDetails,
 ) -> Text {
+  shared = db.scenes.count_by(it => it.shared_by, (user.id, time.date(tx.now)))
+  if shared >= limits.scenes_a_day { fail limits.reached(limits.scenes_a_day, "scenes in a day") }
+
   if allowance is some(count) { db.allowances.put((user.id, db.week_at(tx.now)), count) }
   id = tx.new_id()
   db.scenes.insert(id, Scene { performer_id: user.id, details, shared_at: tx.now })

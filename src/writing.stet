@@ -4,6 +4,7 @@ import codec
 import server/backend { After, Tx, User }
 import server/private_rows { Private }
 import ./access
+import ./limits
 import ./notes { Message }
 import ./offer_rule
 import ./state { Note, State }
@@ -15,13 +16,25 @@ export mutation offer(_: User, scene_id: Text, message: Message) -> After<NewNot
   After(NewNote { scene_id, message, code: codec.hex(Random.bytes(9)) })
 }
 
+fn written_count(db: State, scene_id: Str, writer_id: Str) -> Int {
+  spec written = db.notes.contents()
+    .filter((_, note) => note.scene_id == scene_id and note.writer_id == writer_id)
+  claim result == min(written.size(), 1 << 50)
+
+  db.notes.count_by(it => it.scene_and_writer, (scene_id, writer_id))
+}
+
 data NewNote { scene_id: Text, message: Message, code: Text }
 
 NewNote is backend.Change {
   fn save(self, user: User, edit db: State, edit tx: Tx) -> Text {
-    // Anyone but its performer can offer a note on an open scene, and it's saved as they wrote it.
+    // Anyone but its performer can offer up to 100 notes on an open scene, and each is saved as
+    // they wrote it.
     claim succeeds
-      == (db.scenes.row(@scene_id) is some(it) and not it.is_closed and it.performer_id != user.id)
+      == (db.scenes.row(@scene_id) is some(it)
+        and not it.is_closed
+        and it.performer_id != user.id
+        and written_count(old db, @scene_id, user.id) < 100)
     claim if succeeds {
       db.notes.row(result) is some(it)
         and it.scene_id == @scene_id
@@ -31,6 +44,10 @@ NewNote is backend.Change {
     }
 
     scene = access.scene_to_note(db, user, @scene_id)
+    if written_count(db, @scene_id, user.id) >= limits.notes_on_a_scene {
+      fail limits.reached(limits.notes_on_a_scene, "notes on one scene")
+    }
+
     note = Note {
       scene_id: @scene_id,
       performer_id: scene.performer_id,
