@@ -1,7 +1,9 @@
 import test_tabs { css, open_blank_tab }
 import server/scenarios { wait }
 import ./account { facilitator, joined, sign_in_by_form }
+import ./cast { Cast, allow, gather, give_note, open_first, subjects_offered }
 import ./main { play }
+import ./offers
 
 with scenarios
 
@@ -47,5 +49,29 @@ test "only a facilitator sets the time zone, and only to a real one" {
       and e.kind is :forbidden
     expect facilitator().send(Server.weeks.set_time_zone("Narnia")) fails e
       and e.message == "We don't know that time zone."
+  })
+}
+
+test "a change of time zone doesn't bring back last week's allowance" {
+  play(() => {
+    Cast { ann, bo, fay, scene, .. } = gather()
+    _ = give_note(bo, scene, :pacing)
+    allow(ann, 9)
+    wait(160h)  // It's Monday in UTC, and still Sunday in Los Angeles.
+    allow(ann, 0)
+    _ = fay.post_call(Server.weeks.set_time_zone("America/Los_Angeles"))
+    expect subjects_offered(ann) == []
+  })
+}
+
+test "a change of time zone doesn't forget a note that has just been opened" {
+  play(() => {
+    Cast { ann, bo, fay, scene, .. } = gather()
+    _ = give_note(bo, scene, :pacing)
+    wait(158h)  // It's Sunday in UTC, and already Monday in Sydney.
+    allow(ann, 1)
+    open_first(ann)
+    _ = fay.post_call(Server.weeks.set_time_zone("Australia/Sydney"))
+    expect ann.send(Server.offers.my_week()).opened == 1
   })
 }
