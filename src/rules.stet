@@ -69,6 +69,12 @@ pub fn only_own_allowance(before: State, after: State, user_id: Str) -> Bool {
   after.allowances.all_changes(before.allowances, (key, _, _) => key.0 == user_id)
 }
 
+// Moving to another week would swap everyone's allowance, and what they've used of it, without
+// editing a row. A workshop that's still being set up has none to swap.
+pub fn week_stays(before: State, after: State, now: Moment) -> Bool {
+  after.week_at(now) == before.week_at(now) or before.allowances.size() == 0
+}
+
 // ## Notes
 
 pub fn notes_are_addressed(before: State, after: State, user_id: Str) -> Bool {

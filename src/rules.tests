@@ -41,9 +41,9 @@ fn scene_by(performer_id: Str) -> Scene {
 }
 
 // Returns whether the rules let `user_id` make this edit. Fay is the facilitator.
-fn allows(before: State, user_id: Str, make_edit: fn(edit State)) -> Bool {
+fn allows(before: State, user_id: Str, make_edit: fn(edit State), at: Moment = now) -> Bool {
   role = if user_id == "fay" { Role.facilitator } else { Role.member }
-  var after = copy before, tx = saved_state.fake_tx(user_id, now, role.rank())
+  var after = copy before, tx = saved_state.fake_tx(user_id, at, role.rank())
   make_edit(edit after)
   saved_state.run_rules(before, after, edit tx)
   tx.broken_rule is none
@@ -150,6 +150,15 @@ test "only a performer says how many notes they can take" {
 test "only a facilitator sets the time zone" {
   expect allows(workshop(), "fay", db => { db.time_zone = "Asia/Tokyo" })
   expect not allows(workshop(), "ann", db => { db.time_zone = "Asia/Tokyo" })
+}
+
+test "once anyone has chosen an allowance, only time changes the week" {
+  (sunday_night, monday_morning) = (now + 95h, now + 97h)
+  for (at, zone) in [(sunday_night, "Asia/Tokyo"), (monday_morning, "America/Denver")] {
+    expect not allows(busy_workshop(), "fay", db => { db.time_zone = zone }, at: at)
+    expect allows(workshop(), "fay", db => { db.time_zone = zone }, at: at)
+    expect allows(busy_workshop(), "fay", db => { db.time_zone = zone }, at: at + 24h)
+  }
 }
 
 test "a note is from its writer, to the performer of someone else's scene" {

@@ -275,6 +275,12 @@ pub State is saved_state.Stored {
     )
     proved require kept_time_zone
 
+    kept_week = tx.keeps_rule(
+      "once anyone has chosen an allowance, only time changes the week",
+      rules.week_stays(before, after, tx.now),
+    )
+    proved require kept_week
+
     kept_addresses = tx.keeps_rule(
       "a note is from its writer, to the performer of someone else's scene",
       rules.notes_are_addressed(before, after, tx.user_id),
