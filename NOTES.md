@@ -32,7 +32,7 @@ A visitor sees nothing but the sign-in form. A member reads every scene and its 
 - Only a facilitator removes a note. A removed note is never offered, opened or shown to the performer, and nor is the reason.
 
 ## Other rules that someone would notice
-- A week runs from Monday to Sunday, in the workshop's time zone. That's UTC until a facilitator sets it.
+- A week runs from Monday to Sunday, in the workshop's time zone. That's UTC until a facilitator sets it. Once anyone has chosen an allowance, the zone can't be changed during the hours when that would change the week.
 - An allowance is from 0 to 9, and can go up or down at any time. The group sees the number. Only the performer and the facilitators see how much of it has been used.
 - One person can share 20 scenes in a day (by UTC), and have 200 comments and 100 notes on one scene. A note takes 50 replies in all.
 - A subject is picked from a list, so that a label can't carry an opinion.

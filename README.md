@@ -16,7 +16,7 @@ No call to the server can break these, and they're checked again on every save:
 - Opening a note never takes a performer past that week's allowance.
 - A writer replies only to an opened note, and only once each time that the performer allows it.
 - Only a facilitator removes a note or puts it back, and never on their own scene.
-- Only a facilitator changes anyone's name, or the time zone.
+- Only a facilitator changes anyone's name, or the time zone. A change of zone never changes anyone's allowance.
 - A closed scene takes no new comments or notes.
 - Nobody shares more than 20 scenes in a day, or has more than 200 comments or 100 notes on a scene. A note takes no more than 50 replies.
 - Nobody shares a scene, comments, offers a note or replies in someone else's name.

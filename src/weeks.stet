@@ -17,7 +17,17 @@ export mutation set_allowance(user: User, edit db: State, now: Now, allowance: A
 
 export query time_zone(_: Staff, db: State) -> Text { db.time_zone }
 
-export mutation set_time_zone(_: Staff, edit db: State, name: Text) {
+export mutation set_time_zone(_: Staff, edit db: State, now: Now, name: Text) {
+  // Everyone still has the number that they chose for this week.
+  claim every performer_id: Text {
+    db.allowances.row((performer_id, db.week_at(now)))
+      == (old db).allowances.row((performer_id, (old db).week_at(now)))
+  }
+
   if not calendar.is_time_zone(name) { fail calls.invalid("We don't know that time zone.") }
+  if calendar.week_of(now, name) != db.week_at(now) and db.allowances.size() > 0 {
+    fail calls.invalid("That would move everyone to a different week. Try again tomorrow.")
+  }
+
   db.time_zone = name
 }

@@ -75,3 +75,17 @@ test "a change of time zone doesn't forget a note that has just been opened" {
     expect ann.send(Server.offers.my_week()).opened == 1
   })
 }
+
+test "the time zone can be set while the workshop is new, or once both zones are in the same week" {
+  play(() => {
+    (ann, fay) = (joined("Ann"), facilitator())
+    wait(158h)
+    fay.send(Server.weeks.set_time_zone("Australia/Sydney"))
+    allow(ann, 2)
+    moving = Server.weeks.set_time_zone("Europe/London")
+    expect fay.send(moving) fails e and e.message.contains("a different week")
+    wait(1h)
+    fay.send(moving)
+    expect ann.send(Server.weeks.my_allowance()) == 2
+  })
+}
