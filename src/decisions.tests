@@ -1,0 +1,69 @@
+// A press can reach the server after the note has changed, and then mustn't count.
+import calls { Edit }
+import test_tabs
+import server/scenarios { wait }
+import ./cast {
+  Cast, allow, as_read, gather, give_note, open_first, subjects_offered, words_seen_by,
+}
+import ./main { play }
+import ./moderation
+import ./notes { Message }
+import ./people { invited }
+import ./writing
+
+with scenarios
+
+const first_message = Message { subject: :pacing, words: "Slow down." }
+const second_message = Message { subject: :voice, words: "Give up." }
+
+test "a late Put it back doesn't undo the removal of crueler words" with test_tabs {
+  play(() => {
+    Cast { ann, bo, fay, scene, .. } = gather()
+    (gus, id) = (invited("Gus", :facilitator).0, give_note(bo, scene, :pacing))
+    allow(ann, 1)
+    gus.send(Server.moderation.remove(as_read(gus, id), "Too blunt."))
+    tab = fay.open_tab("/scenes/{scene}")
+    tab.set_network(:late_request(20s))
+    tab.click("Put it back")
+
+    gus.send(Server.moderation.restore(id))
+    _ = bo.send(Server.writing.revise(id, Edit.of(first_message, second_message)))
+    gus.send(Server.moderation.remove(as_read(gus, id), "Cruel."))
+    wait(1m)
+    expect subjects_offered(ann) == []
+  })
+}
+
+test "a facilitator is told if a note was opened just as they removed it" with test_tabs {
+  play(() => {
+    Cast { ann, bo, fay, scene, .. } = gather()
+    _ = give_note(bo, scene, :pacing)
+    allow(ann, 1)
+    tab = fay.open_tab("/desk")
+    tab.click("Remove")
+    tab.type("Tell Bo why", "Too blunt.")
+    expect tab.is_visible("Ann won't see the note, or your reason.")
+    tab.set_network(:late_request(2s))
+    tab.click("Remove it")
+    tab.set_network(:ok)
+    open_first(ann)
+    wait(10s)
+    expect tab.is_visible("Ann has already opened this, so you may want to check in with them.")
+
+    tab.click("Remove it")
+    expect words_seen_by(ann, scene) == []
+  })
+}
+
+test "taking a note back doesn't delete what was written since on another device" with test_tabs {
+  play(() => {
+    Cast { bo, scene, .. } = gather()
+    id = give_note(bo, scene, :pacing)
+    tab = bo.open_tab("/from-me")
+    tab.click("Take back")
+    _ = bo.send(Server.writing.revise(id, Edit.of(first_message, second_message)))
+    wait(3s)
+    tab.click("Delete it")
+    expect words_seen_by(bo, scene) == ["Give up."]
+  })
+}
