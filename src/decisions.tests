@@ -1,7 +1,7 @@
 // A press can reach the server after the note has changed, and then mustn't count.
 import calls { Edit }
 import test_tabs
-import server/scenarios { wait }
+import server/scenarios { stored_rows, wait }
 import ./cast {
   Cast, allow, as_read, gather, give_note, open_first, subjects_offered, words_seen_by,
 }
@@ -65,5 +65,62 @@ test "taking a note back doesn't delete what was written since on another device
     wait(3s)
     tab.click("Delete it")
     expect words_seen_by(bo, scene) == ["Give up."]
+  })
+}
+
+// Every button that decides something about a note. Add a row for each new one.
+table Decision | button: Str {
+  open         | "Open the note about pacing"
+  set_aside    | "Set aside the note about pacing"
+  take_back    | "Take back"
+  mark_read    | "Mark as read"
+  remove       | "Remove"
+  restore      | "Put it back"
+}
+
+fn saved_notes() -> List<Text> { stored_rows("notes").map(row => row.value) }
+
+test "a decision is saved only if its note is still as it was shown" with test_tabs {
+  set_time_limit(2m)
+  decision = Decision.all[each(0..Decision.all.size)]
+  is_rewritten = each(false, true)
+  play(() => {
+    Cast { ann, bo, fay, scene, .. } = gather()
+    id = give_note(bo, scene, :pacing)
+    allow(ann, 1)
+    if decision is :restore {
+      fay.send(Server.moderation.remove(as_read(fay, id), "Unkind."))
+    }
+
+    decider = match decision {
+      :open | :set_aside => ann
+      :take_back => bo
+      :mark_read | :remove | :restore => fay
+    }
+
+    tab = decider.open_tab("/scenes/{scene}")
+    tab.set_network(:late_request(10s))
+    tab.click(decision.button)
+    match decision {
+      :open => tab.click("Yes, open it")
+      :take_back => tab.click("Delete it")
+      :remove => {
+        tab.type("Tell Bo why", "Unkind.")
+        tab.click("Remove it")
+      }
+      :set_aside | :mark_read | :restore => {}
+    }
+
+    if is_rewritten {
+      if decision is :restore { fay.send(Server.moderation.restore(id)) }
+      _ = bo.send(Server.writing.revise(id, Edit.of(first_message, second_message)))
+      if decision is :restore {
+        fay.send(Server.moderation.remove(as_read(fay, id), "Unkind."))
+      }
+    }
+
+    before_it_arrives = saved_notes()
+    wait(1m)
+    expect (saved_notes() == before_it_arrives) == is_rewritten
   })
 }
