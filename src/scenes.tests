@@ -1,5 +1,5 @@
 import test_tabs { css }
-import server/scenarios { TestClient, anonymous }
+import server/scenarios { TestClient, anonymous, wait }
 import ./account { facilitator, joined }
 import ./main { play }
 
@@ -41,7 +41,11 @@ test "members see every scene, newest first, and a visitor sees none" with test_
 test "older scenes start where the first page ends" with test_tabs {
   play(() => {
     ann = joined("Ann")
-    for number in 1..=26 { _ = share_scene(ann, "Scene {number}") }
+    for number in 1..=26 {
+      _ = share_scene(ann, "Scene {number}")
+      wait(1h)  // That many can't be shared in one day.
+    }
+
     tab = ann.open_tab("/")
     expect tab.count(css(".scene-card")) == 24
     tab.click("Older scenes")
