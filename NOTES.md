@@ -41,6 +41,7 @@ A visitor sees nothing but the sign-in form. A member reads every scene and its 
 - An edited note keeps its place, and goes back on the facilitators' list to read. A note doesn't wait for a facilitator before it's offered.
 - A facilitator can remove an opened note too, which hides its replies from both people. It still counts for that week.
 - The writer of a removed note sees the facilitator's reason, and can't edit or delete the note. A facilitator can put it back.
+- If a note has changed since someone saw it, their decision about it isn't saved, and they can look and press again. For a removal, being opened counts as a change.
 - A comment in a thread can be deleted by its writer or a facilitator.
 - A note that was offered before its scene closed can still be opened. Scenes aren't deleted.
 - Someone whose account is switched off can't sign in, and what they wrote stays.

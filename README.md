@@ -30,7 +30,7 @@ These are proved of the offers that a performer is sent:
 
 These are proved of reading notes:
 - Only two functions can look inside a note or its replies. One gives the words to just these people: the writer, a facilitator who isn't the performer, and the performer once it's opened and unless it's removed. The other gives the replies to the same people, and once the note is removed, only to a facilitator who isn't its performer.
-- For anyone else, what a note says makes no difference to today's queries for notes, offers and the desk's trays. Nor can they test a guess at it with an edit, or with the comparison that comes before a facilitator's decision. src/privacy.stet lists those calls, and a new one isn't covered until it's added there.
+- For anyone else, what a note says makes no difference to today's queries for notes, offers and the desk's trays. Nor can they test a guess at it by editing it or taking it back, or with the lookup that comes before a facilitator's decision. src/privacy.stet lists those calls, and a new one isn't covered until it's added there.
 
 And these requests are proved to be accepted: offering a note on someone else's open scene, opening a note that's on offer, and replying in turn, all within the limits above.
 

@@ -2,9 +2,9 @@
 import calls { Seen }
 import server/scenarios { TestClient, stored_rows }
 import ./account { facilitator, joined, signed_in }
-import ./moderation { Reading }
+import ./moderation { Reading, Standing }
 import ./notes { Message, Subject }
-import ./offers
+import ./offers { Offer }
 import ./people { invited }
 import ./roles { Role }
 import ./scenes { share_scene }
@@ -59,8 +59,23 @@ pub fn open_first(performer: TestClient) {
   _ = performer.send(Server.offers.open(Seen.of(week.offers[0])))
 }
 
-// What a facilitator's page would send with a decision about this note.
+// ## What a page would send with a decision about a note
+
 pub fn as_read(reader: TestClient, id: Str) -> Seen<Reading> {
   note = reader.send(Server.notes.one(id))
   Seen.of(Reading { id, message: note.message, reply_count: note.replies.size })
+}
+
+pub fn as_it_stands(reader: TestClient, id: Str) -> Seen<Standing> {
+  status = reader.send(Server.notes.one(id)).status
+  Seen.of(Standing { reading: as_read(reader, id).value, status })
+}
+
+pub fn as_written(writer: TestClient, id: Str) -> Seen<Message> {
+  Seen.of(writer.send(Server.notes.one(id)).message)
+}
+
+// The note has to be about the cast's scene, but needn't be on offer.
+pub fn as_offered(scene_id: Str, id: Str, subject: Subject = :pacing) -> Seen<Offer> {
+  Seen.of(Offer { code: code_of(id), subject, scene_id, scene_title: "The Visit" })
 }

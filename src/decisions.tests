@@ -3,7 +3,7 @@ import calls { Edit }
 import test_tabs
 import server/scenarios { stored_rows, wait }
 import ./cast {
-  Cast, allow, as_read, gather, give_note, open_first, subjects_offered, words_seen_by,
+  Cast, allow, as_it_stands, gather, give_note, open_first, subjects_offered, words_seen_by,
 }
 import ./main { play }
 import ./moderation
@@ -21,14 +21,14 @@ test "a late Put it back doesn't undo the removal of crueler words" with test_ta
     Cast { ann, bo, fay, scene, .. } = gather()
     (gus, id) = (invited("Gus", :facilitator).0, give_note(bo, scene, :pacing))
     allow(ann, 1)
-    gus.send(Server.moderation.remove(as_read(gus, id), "Too blunt."))
+    gus.send(Server.moderation.remove(as_it_stands(gus, id), "Too blunt."))
     tab = fay.open_tab("/scenes/{scene}")
     tab.set_network(:late_request(20s))
     tab.click("Put it back")
 
-    gus.send(Server.moderation.restore(id))
+    gus.send(Server.moderation.restore(as_it_stands(gus, id)))
     _ = bo.send(Server.writing.revise(id, Edit.of(first_message, second_message)))
-    gus.send(Server.moderation.remove(as_read(gus, id), "Cruel."))
+    gus.send(Server.moderation.remove(as_it_stands(gus, id), "Cruel."))
     wait(1m)
     expect subjects_offered(ann) == []
   })
@@ -89,7 +89,7 @@ test "a decision is saved only if its note is still as it was shown" with test_t
     id = give_note(bo, scene, :pacing)
     allow(ann, 1)
     if decision is :restore {
-      fay.send(Server.moderation.remove(as_read(fay, id), "Unkind."))
+      fay.send(Server.moderation.remove(as_it_stands(fay, id), "Unkind."))
     }
 
     decider = match decision {
@@ -112,10 +112,10 @@ test "a decision is saved only if its note is still as it was shown" with test_t
     }
 
     if is_rewritten {
-      if decision is :restore { fay.send(Server.moderation.restore(id)) }
+      if decision is :restore { fay.send(Server.moderation.restore(as_it_stands(fay, id))) }
       _ = bo.send(Server.writing.revise(id, Edit.of(first_message, second_message)))
       if decision is :restore {
-        fay.send(Server.moderation.remove(as_read(fay, id), "Unkind."))
+        fay.send(Server.moderation.remove(as_it_stands(fay, id), "Unkind."))
       }
     }
 

@@ -47,6 +47,7 @@ export query list(staff: Staff, db: State, tray: Tray, page: Int) -> TrayPage {
 }
 
 export mutation mark_read(staff: Staff, edit db: State, edit tx: Tx, seen: Seen<Reading>) {
-  note = moderation.note_as_seen(db, staff, tx, seen)
+  (note, standing) = moderation.look_up(db, staff, tx, seen.value.id)
+  seen.check_unchanged(standing.reading)
   db.notes.put(seen.value.id, Note { ..note, is_read_by_facilitator: true })
 }

@@ -2,7 +2,7 @@
 // with a plain model. The model shares no code with the server.
 import calls { Seen }
 import server/scenarios { wait }
-import ./cast { Cast, allow, as_read, code_of, gather, give_note }
+import ./cast { Cast, allow, as_it_stands, as_written, code_of, gather, give_note }
 import ./main { play }
 import ./moderation
 import ./offers
@@ -50,7 +50,7 @@ fn Model.act(edit self, people: Cast, scene_ids: [Text], step: Step) {
     }
     :set_aside if not shown.is_empty() => {
       id = @offered()[pick % shown.size]
-      ann.send(Server.offers.set_aside(shown[pick % shown.size].code))
+      ann.send(Server.offers.set_aside(Seen.of(shown[pick % shown.size])))
       for edit note in @line {
         if note.id == id { note.is_set_aside = true }
       }
@@ -61,10 +61,11 @@ fn Model.act(edit self, people: Cast, scene_ids: [Text], step: Step) {
     }
     :take_back if pick < @line.size => {
       note = @line.remove(pick)
-      writers[note.writer].send(Server.writing.take_back(note.id))
+      writer = writers[note.writer]
+      writer.send(Server.writing.take_back(note.id, as_written(writer, note.id)))
     }
     :remove if pick < @line.size =>
-      fay.send(Server.moderation.remove(as_read(fay, @line.remove(pick).id), "No."))
+      fay.send(Server.moderation.remove(as_it_stands(fay, @line.remove(pick).id), "No."))
     :next_week if pick < 2 => {
       wait(168h)
       (@allowance, @opened) = (0, 0)

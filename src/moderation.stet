@@ -2,38 +2,47 @@
 import calls { Seen }
 import server/backend { Staff, Tx, User }
 import ./access
-import ./notes { Message }
+import ./notes { Message, Status }
 import ./state { Note, State, Words }
 
 // What a facilitator had read of a note when they made up their mind.
 pub data Reading { id: Text, message: Message, reply_count: Int }
 
-// Returns the note, unless it has words in it that the facilitator hasn't seen.
-pub fn note_as_seen(db: State, staff: Staff, tx: Tx, seen: Seen<Reading>) -> Note {
-  id = seen.value.id
+// Removing a note or putting it back also depends on whether it's been opened, or why it was
+// removed. Marking it as read doesn't.
+pub data Standing { reading: Reading, status: Status }
+
+// Returns a note, and what the facilitator would see of it now.
+pub fn look_up(db: State, staff: Staff, tx: Tx, id: Str) -> (Note, Standing) {
   note = access.overseen_note(db, staff, tx, id)
   words = access.note_words(db, User.of_staff(staff), id)
     else panic("a facilitator can read what they oversee")
   message = Message { subject: note.subject, words }
-  seen.check_unchanged(Reading { id, message, reply_count: db.replies.count_under(id) })
-  note
+  reading = Reading { id, message, reply_count: db.replies.count_under(id) }
+  (note, Standing { reading, status: notes.status_of(note) })
 }
 
 export mutation remove(
   staff: Staff,
   edit db: State,
   edit tx: Tx,
-  seen: Seen<Reading>,
+  seen: Seen<Standing>,
   reason: Words,
 ) {
-  claim if succeeds { db.notes.row(seen.value.id)?.removal_reason == reason }
+  claim if succeeds {
+    db.notes.row(seen.value.reading.id)?.removal_reason == reason
+  }
 
-  note = note_as_seen(db, staff, tx, seen)
+  id = seen.value.reading.id
+  (note, standing) = look_up(db, staff, tx, id)
   if note.is_removed() { fail calls.invalid("That note has already been removed.") }
-  db.notes.put(seen.value.id, Note { ..note, removal_reason: reason })
+  seen.check_unchanged(standing)
+  db.notes.put(id, Note { ..note, removal_reason: reason })
 }
 
-export mutation restore(staff: Staff, edit db: State, edit tx: Tx, id: Text) {
-  note = access.overseen_note(db, staff, tx, id)
+export mutation restore(staff: Staff, edit db: State, edit tx: Tx, seen: Seen<Standing>) {
+  id = seen.value.reading.id
+  (note, standing) = look_up(db, staff, tx, id)
+  seen.check_unchanged(standing)
   db.notes.put(id, Note { ..note, removal_reason: none })
 }

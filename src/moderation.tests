@@ -1,7 +1,8 @@
 import test_tabs { css }
 import server/scenarios
 import ./cast {
-  Cast, allow, as_read, gather, give_note, open_first, subjects_offered, words_seen_by,
+  Cast, allow, as_it_stands, as_written, gather, give_note, open_first, subjects_offered,
+  words_seen_by,
 }
 import ./main { play }
 import ./offers
@@ -28,7 +29,8 @@ test "the facilitator removes an unkind offer, tells its writer why, and can und
     expect ann.send(Server.offers.open(stale_offer)) fails e and e.kind is :not_found
     bos = bo.open_tab("/from-me")
     expect bos.has_text(css(".note"), "Say what would help.") and not bos.is_visible("Take back")
-    expect bo.send(Server.writing.take_back(id)) fails e and e.message.contains("has removed")
+    taking_back = Server.writing.take_back(id, as_written(bo, id))
+    expect bo.send(taking_back) fails e and e.message.contains("has removed")
 
     tab.click("Put it back")
     expect subjects_offered(ann) == [:voice]
@@ -43,7 +45,7 @@ test "removing an opened note hides it and its replies, and gives no allowance b
     open_first(ann)
     replying = Server.replies.send(id, "Say that to my face.", true)
     ann.send(replying)
-    fay.send(Server.moderation.remove(as_read(fay, id), "Let's talk on Tuesday."))
+    fay.send(Server.moderation.remove(as_it_stands(fay, id), "Let's talk on Tuesday."))
     expect words_seen_by(ann, scene) == [] and ann.send(Server.offers.my_week()).left == 0
     expect bo.send(Server.notes.one(id)).replies.is_empty()
     expect fay.send(Server.notes.one(id)).replies.size == 1
@@ -58,7 +60,8 @@ test "a member can't remove or restore a note, and nor can a facilitator on thei
     Cast { bo, fay, .. } = gather()
     id = give_note(bo, share_scene(fay, "Warm-up"), :voice)
     expect not bo.open_tab("/from-me").is_visible("Remove")
-    for call in [Server.moderation.remove(as_read(bo, id), "No."), Server.moderation.restore(id)] {
+    seen = as_it_stands(bo, id)
+    for call in [Server.moderation.remove(seen, "No."), Server.moderation.restore(seen)] {
       expect bo.send(call) fails e and e.kind is :forbidden
       expect fay.send(call) fails e and e.kind is :not_found
     }
@@ -72,10 +75,11 @@ test "another facilitator looks after the notes on a facilitator's scene, even o
     expect words_seen_by(fay, scene) == ["Give up."]
     allow(ann, 1)
     open_first(ann)
-    removing = Server.moderation.remove(as_read(ann, id), "Unkind.")
+    removing = Server.moderation.remove(as_it_stands(ann, id), "Unkind.")
     expect ann.send(removing) fails e and e.message.contains("Ask another facilitator")
     fay.send(removing)
     expect words_seen_by(ann, scene) == []
-    expect ann.send(Server.moderation.restore(id)) fails e and e.kind is :not_found
+    restoring = Server.moderation.restore(as_it_stands(fay, id))
+    expect ann.send(restoring) fails e and e.kind is :not_found
   })
 }

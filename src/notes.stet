@@ -31,7 +31,7 @@ pub data ShownNote {
   may_moderate: Bool,
 }
 
-fn status_of(note: state.Note) -> Status {
+pub fn status_of(note: state.Note) -> Status {
   if note.removal_reason is some(reason) { return :removed(reason) }
   if note.is_opened() { :opened } else { :sealed }
 }

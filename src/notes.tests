@@ -1,7 +1,9 @@
 // What a performer's screens show as they choose and read their notes.
 import test_tabs { css }
 import server/scenarios { becomes_true, wait }
-import ./cast { Cast, allow, code_of, gather, give_note, open_first, subjects_offered }
+import ./cast {
+  Cast, allow, as_offered, as_written, gather, give_note, open_first, subjects_offered,
+}
 import ./main { play }
 import ./scenes { share_scene }
 import ./writing
@@ -45,7 +47,7 @@ test "setting an offer aside lets the next one in, costs nothing, and can be und
     (id, _) = (give_note(bo, scene, :pacing), give_note(cy, scene, :voice))
     allow(ann, 1)
     allow(cy, 1)
-    expect cy.send(Server.offers.set_aside(code_of(id))) fails e and e.kind is :not_found
+    expect cy.send(Server.offers.set_aside(as_offered(scene, id))) fails e and e.kind is :not_found
     as_bo_saw_it = bo.send(Server.notes.from_me())
     tab = ann.open_tab("/for-me")
     tab.click("Set aside the note about pacing")
@@ -82,7 +84,7 @@ test "a note that's taken back just as it's opened uses no allowance" with test_
     tab.click("Open the note about pacing")
     tab.set_network(:late_request(2s))
     tab.click("Yes, open it")
-    bo.send(Server.writing.take_back(id))
+    bo.send(Server.writing.take_back(id, as_written(bo, id)))
     expect becomes_true(10s, () => tab.is_visible("That note is no longer on offer."))
     expect tab.texts(css(".tally span")) == ["0 opened this week", "1 left"]
   })

@@ -92,8 +92,9 @@ export mutation open(user: User, edit db: State, edit tx: Tx, seen: Seen<Offer>)
 }
 
 // Without this, an offer that the performer doesn't want would hold up the line for good.
-export mutation set_aside(user: User, edit db: State, now: Now, code: Text) {
-  (id, note) = access.note_on_offer(db, user, code, db.week_at(now))
+export mutation set_aside(user: User, edit db: State, now: Now, seen: Seen<Offer>) {
+  (id, note) = access.note_on_offer(db, user, seen.value.code, db.week_at(now))
+  seen.check_unchanged(envelope(db, id, note))
   db.notes.put(id, Note { ..note, is_set_aside: true })
 }
 

@@ -3,7 +3,7 @@ import server/saved_state
 import server/scenarios { kill, move_clock, start, wait }
 import ./account { joined }
 import ./cast {
-  Cast, allow, code_of, gather, give_note, open_first, subjects_offered, words_seen_by,
+  Cast, allow, as_written, code_of, gather, give_note, open_first, subjects_offered, words_seen_by,
 }
 import ./main { play }
 import ./notes { Message }
@@ -86,7 +86,8 @@ test "an opened note reaches the performer, and its writer can no longer change 
     message = Message { subject: :pacing, words: "Slow down." }
     revising = Server.writing.revise(id, Edit.of(message, Message { ..message, words: "Lovely." }))
     expect bo.send(revising) fails e and e.message.contains("has been opened")
-    expect bo.send(Server.writing.take_back(id)) fails e and e.message.contains("has been opened")
+    taking_back = Server.writing.take_back(id, as_written(bo, id))
+    expect bo.send(taking_back) fails e and e.message.contains("has been opened")
     expect not bo.send(Server.notes.from_me())[0].may_edit
     expect words_seen_by(ann, scene) == ["Slow down."] and words_seen_by(cy, scene) == []
   })

@@ -1,6 +1,6 @@
 import test_tabs { css }
 import server/scenarios
-import ./cast { Cast, allow, as_read, code_of, gather, give_note, open_first }
+import ./cast { Cast, allow, as_it_stands, as_offered, gather, give_note, open_first }
 import ./main { play }
 import ./offers
 import ./scenes { share_scene }
@@ -14,8 +14,8 @@ test "only a facilitator sees how the others' weeks are going" with scenarios, t
     _ = give_note(cy, scene, :voice)
     allow(ann, 6)
     open_first(ann)
-    for id in ids[1..5] { ann.send(Server.offers.set_aside(code_of(id))) }
-    fay.send(Server.moderation.remove(as_read(fay, ids[1]), "Unkind."))
+    for id in ids[1..5] { ann.send(Server.offers.set_aside(as_offered(scene, id))) }
+    fay.send(Server.moderation.remove(as_it_stands(fay, ids[1]), "Unkind."))
 
     cells = fay.open_tab("/week").texts(css("tbody td"))
     expect cells.join(" ") == "Ann 6 1 2 4 3 Bo Hasn't said 0 0 0 0"

@@ -5,7 +5,7 @@ import server/backend { Now, Staff, Tx, User }
 import server/private_rows { Private }
 import ./access
 import ./desk { Tray }
-import ./moderation { Reading }
+import ./moderation
 import ./notes { Message, ShownNote }
 import ./offers { MyWeek }
 import ./state { State, Words }
@@ -104,18 +104,36 @@ pub fn revising_tells_nothing(
   proof_only(identical(first, second))
 }
 
-// Nor must removing a note or marking it as read, which both begin with this comparison.
+// Nor must taking a note back.
+pub fn taking_back_tells_nothing(
+  edit db: State,
+  secret: Rewording,
+  user: User,
+  id: Text,
+  seen: Seen<Message>,
+) -> ProofOnly<Bool> fails nothing {
+  claim result
+
+  var other = secret.hidden_from(user, db)
+  first = outcome(() => writing.take_back(user, edit db, id, seen))
+
+  // allow(lost-edit): only the replies are compared.
+  second = outcome(() => writing.take_back(user, edit other, id, seen))
+  proof_only(identical(first, second))
+}
+
+// Nor must a facilitator's decisions, each of which is compared with what this looks up.
 pub fn deciding_tells_nothing(
   db: State,
   secret: Rewording,
   staff: Staff,
   tx: Tx,
-  seen: Seen<Reading>,
+  id: Text,
 ) -> ProofOnly<Bool> fails nothing {
   claim result
 
   other = secret.hidden_from(User.of_staff(staff), db)
-  first = outcome(() => moderation.note_as_seen(db, staff, tx, seen))
-  second = outcome(() => moderation.note_as_seen(other, staff, tx, seen))
+  first = outcome(() => moderation.look_up(db, staff, tx, id))
+  second = outcome(() => moderation.look_up(other, staff, tx, id))
   proof_only(identical(first, second))
 }

@@ -2,7 +2,9 @@
 import calls { Edit, Seen }
 import tasks
 import server/scenarios
-import ./cast { Cast, allow, gather, give_note, open_first, subjects_offered, words_seen_by }
+import ./cast {
+  Cast, allow, as_written, gather, give_note, open_first, subjects_offered, words_seen_by,
+}
 import ./main { play }
 import ./notes { Message }
 import ./offers
@@ -17,7 +19,8 @@ test "of an opening and a taking back at the same time, exactly one succeeds" {
     id = give_note(bo, scene, :pacing)
     allow(ann, 1)
     opening = Server.offers.open(Seen.of(ann.send(Server.offers.my_week()).offers[0]))
-    moves = [ann.new_call(opening), bo.new_call(Server.writing.take_back(id))]
+    taking_back = Server.writing.take_back(id, as_written(bo, id))
+    moves = [ann.new_call(opening), bo.new_call(taking_back)]
     simulate(only: [], () => {
       worked = tasks.map_index(2, i => moves[i].send().status() == 200)
       expect worked[0] != worked[1]

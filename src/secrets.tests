@@ -3,9 +3,9 @@
 import calls { Seen }
 import server/scenarios { Reply, TestClient, anonymous, wait }
 import server/two_worlds
-import ./cast { Cast, allow, as_read, code_of, gather, give_note, open_first }
+import ./cast { Cast, allow, as_it_stands, as_offered, code_of, gather, give_note, open_first }
 import ./main { play }
-import ./moderation { Reading }
+import ./moderation { Standing }
 import ./notes { Message }
 import ./offers { Offer }
 import ./people { id_of }
@@ -23,7 +23,7 @@ pub fn warm_up(anns_role: Role = :member) -> Cast {
   Cast { ann, fay, scene, .. } = everyone
   id = give_note(fay, scene, :ending, "Hold it.")
   allow(ann, 2)
-  ann.send(Server.offers.set_aside(code_of(id)))
+  ann.send(Server.offers.set_aside(as_offered(scene, id, subject: :ending)))
   ann.send(Server.offers.bring_back())
   open_first(ann)
   fay.send(Server.people.invite("Di", "di@example.com"))
@@ -35,14 +35,14 @@ pub fn warm_up(anns_role: Role = :member) -> Cast {
 fn try_as_performer(outsider: TestClient, scene_id: Str, code: Str) {
   offer = Offer { code, subject: :pacing, scene_id, scene_title: "The Visit" }
   _ = outsider.post_call(Server.offers.open(Seen.of(offer)))
-  _ = outsider.post_call(Server.offers.set_aside(code))
+  _ = outsider.post_call(Server.offers.set_aside(Seen.of(offer)))
 }
 
 // A decision's id and words have to agree, which `two_worlds` wouldn't manage either.
-fn try_as_facilitator(outsider: TestClient, reading: Seen<Reading>) {
-  _ = outsider.post_call(Server.desk.mark_read(reading))
-  _ = outsider.post_call(Server.moderation.remove(reading, "No."))
-  _ = outsider.post_call(Server.moderation.restore(reading.value.id))
+fn try_as_facilitator(outsider: TestClient, seen: Seen<Standing>) {
+  _ = outsider.post_call(Server.desk.mark_read(Seen.of(seen.value.reading)))
+  _ = outsider.post_call(Server.moderation.remove(seen, "No."))
+  _ = outsider.post_call(Server.moderation.restore(seen))
 }
 
 // Returns a reply whose body is the note's code, which `secretly` passes on to both worlds.
@@ -122,7 +122,7 @@ test "a writer can't tell that their note has been set aside" {
     _ = worlds.secretly(
       owner: ann,
       outsiders: [bo],
-      () => ann.post_call(Server.offers.set_aside(code_of(id))),
+      () => ann.post_call(Server.offers.set_aside(as_offered(scene, id))),
     )
     try_as_performer(bo, scene, code_of(id))
   })
@@ -178,7 +178,7 @@ test "a performer can't tell that a note was written and then removed" {
     Cast { ann, bo, fay, scene, .. } = warm_up(anns_role)
     reply = worlds.secretly(owner: bo, outsiders: [ann], () => {
       id = give_note(bo, scene, :pacing)
-      removal = fay.post_call(Server.moderation.remove(as_read(fay, id), "Unkind."))
+      removal = fay.post_call(Server.moderation.remove(as_it_stands(fay, id), "Unkind."))
       Reply { ..removal, body: code_of(id) }
     })
 
@@ -193,15 +193,15 @@ test "neither its performer nor the group can tell why an opened note was remove
     Cast { ann, bo, cy, fay, scene } = warm_up(anns_role)
     id = give_note(bo, scene, :pacing)
     open_first(ann)
-    reading = as_read(fay, id)
+    seen = as_it_stands(fay, id)
     _ = worlds.secretly_either(
       owner: bo,
       outsiders: [ann, cy],
-      () => fay.post_call(Server.moderation.remove(reading, "Unkind.")),
-      () => fay.post_call(Server.moderation.remove(reading, "She isn't ready for this.")),
+      () => fay.post_call(Server.moderation.remove(seen, "Unkind.")),
+      () => fay.post_call(Server.moderation.remove(seen, "She isn't ready for this.")),
     )
 
-    try_as_facilitator(ann, reading)
+    try_as_facilitator(ann, seen)
   })
 }
 
@@ -213,12 +213,12 @@ test "a performer can't tell that a note which they set aside has been removed" 
     worlds => {
       Cast { ann, bo, fay, scene, .. } = warm_up(anns_role)
       id = give_note(bo, scene, :pacing)
-      ann.send(Server.offers.set_aside(code_of(id)))
-      reading = as_read(fay, id)
-      removing = Server.moderation.remove(reading, "Unkind.")
+      ann.send(Server.offers.set_aside(as_offered(scene, id)))
+      seen = as_it_stands(fay, id)
+      removing = Server.moderation.remove(seen, "Unkind.")
       _ = worlds.secretly(owner: bo, outsiders: [ann], () => fay.post_call(removing))
       try_as_performer(ann, scene, code_of(id))
-      try_as_facilitator(ann, reading)
+      try_as_facilitator(ann, seen)
     },
     except: ["POST /_calls/offers/bring_back"],
   )
@@ -232,6 +232,6 @@ test "once a note is removed, its writer can't tell that there was a reply which
     open_first(ann)
     replying = Server.replies.send(id, "Say that to my face.", true)
     _ = worlds.secretly(owner: fay, outsiders: [bo], () => ann.post_call(replying))
-    fay.send(Server.moderation.remove(as_read(fay, id), "Unkind."))
+    fay.send(Server.moderation.remove(as_it_stands(fay, id), "Unkind."))
   })
 }

@@ -1,5 +1,5 @@
 // What a writer does with a note.
-import calls { Edit }
+import calls { Edit, Seen }
 import codec
 import server/backend { After, Tx, User }
 import server/private_rows { Private }
@@ -64,17 +64,24 @@ NewNote is backend.Change {
   }
 }
 
-export mutation revise(user: User, edit db: State, id: Text, change: Edit<Message>) -> Message {
+// Returns a note that the user may still change, and what it says now.
+fn look_up(db: State, user: User, id: Str) -> (Note, Message) {
   note = access.note_to_edit(db, user, id)
   words = access.note_words(db, user, id) else panic("a writer can read their own note")
-  message = change.over(Message { subject: note.subject, words })
+  (note, Message { subject: note.subject, words })
+}
+
+export mutation revise(user: User, edit db: State, id: Text, change: Edit<Message>) -> Message {
+  (note, saved) = look_up(db, user, id)
+  message = change.over(saved)
   db.notes.put(id, Note { ..note, subject: message.subject, is_read_by_facilitator: false })
   db.note_words.put(id, Private(user.id, message.words))
   message
 }
 
-export mutation take_back(user: User, edit db: State, id: Text) {
-  _ = access.note_to_edit(db, user, id)
+export mutation take_back(user: User, edit db: State, id: Text, seen: Seen<Message>) {
+  (_, saved) = look_up(db, user, id)
+  seen.check_unchanged(saved)
   db.notes.remove(id)
   db.note_words.remove(id)
 }

@@ -69,14 +69,15 @@ test "nobody else can edit a note, take it back, or test a guess at it" with tes
     id = give_note(bo, scene, :pacing, "Slow down.")
     message = Message { subject: :pacing, words: "Slow down." }
     revising = Server.writing.revise(id, Edit.of(message, Message { ..message, words: "Give up." }))
+    taking_back = Server.writing.take_back(id, Seen.of(message))
     for other in [ann, cy] {
       expect other.send(revising) fails e and e.kind is :not_found
-      expect other.send(Server.writing.take_back(id)) fails e and e.kind is :not_found
+      expect other.send(taking_back) fails e and e.kind is :not_found
     }
 
     expect not fay.open_tab("/scenes/{scene}").is_visible("Edit")
     expect fay.send(revising) fails e and e.kind is :forbidden
-    expect fay.send(Server.writing.take_back(id)) fails e and e.kind is :forbidden
+    expect fay.send(taking_back) fails e and e.kind is :forbidden
   })
 }
 

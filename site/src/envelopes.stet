@@ -84,7 +84,7 @@ view Envelope(offer: Offer) {
       <button
         class="ghost"
         aria-label="Set aside the note about {@about}"
-        on.click={await Server.offers.set_aside(offer.code)}
+        on.click={await Server.offers.set_aside(@decision.seen)}
       >
         "Set aside"
       </button>

@@ -3,23 +3,24 @@ import calls
 import icons { Icon }
 import widgets/dialog
 import ../../src/desk
-import ../../src/moderation { Reading }
+import ../../src/moderation { Reading, Standing }
 import ../../src/notes { ShownNote }
 import ./parts { TextArea }
 
 pub view ModerationBar(note: ShownNote) {
   live reading = Reading { id: note.id, message: note.message, reply_count: note.replies.size }
-  live decision = calls.deciding_on(@reading)
+  live marking = calls.deciding_on(@reading)
+  live decision = calls.deciding_on(Standing { reading: @reading, status: note.status })
   var is_removing = false
 
   <div class="row moderation">
     if note.status is :removed(_) {
-      <button class="small" on.click={await Server.moderation.restore(note.id)}>
+      <button class="small" on.click={await Server.moderation.restore(@decision.seen)}>
         "Put it back"
       </button>
     } else {
       if note.needs_reading {
-        <button class="small" on.click={await Server.desk.mark_read(@decision.seen)}>
+        <button class="small" on.click={await Server.desk.mark_read(@marking.seen)}>
           <Icon name={icons.check}/>"Mark as read"
         </button>
       }

@@ -1,4 +1,5 @@
 // A note that the user may read.
+import calls
 import icons { Icon }
 import widgets/dialog
 import ../../src/notes { ShownNote, Status }
@@ -27,7 +28,7 @@ pub view NoteCard(note: ShownNote) {
         <Byline name={note.writer} at={note.offered_at}/>
         if note.may_edit {
           <button class="ghost small end" on.click={@is_editing = true}>"Edit"</button>
-          <TakeBackButton id={note.id}/>
+          <TakeBackButton note={note}/>
         }
       </div>
     }
@@ -41,12 +42,14 @@ pub view NoteCard(note: ShownNote) {
   </article>
 }
 
-view TakeBackButton(id: Str) {
+view TakeBackButton(note: ShownNote) {
+  live decision = calls.deciding_on(note.message)
+
   <button
     class="ghost small"
     on.click={
       if await dialog.confirm("Take this note back?", accept: "Delete it", is_destructive: true) {
-        await Server.writing.take_back(id)
+        await Server.writing.take_back(note.id, @decision.seen)
       }
     }
   >
