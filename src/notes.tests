@@ -8,6 +8,7 @@ import ./main { play }
 import ./scenes { share_scene }
 import ./writing
 import ./offers
+import ./overview
 
 with scenarios
 
@@ -58,6 +59,30 @@ test "setting an offer aside lets the next one in, costs nothing, and can be und
 
     tab.click("Bring it all back")
     expect tab.texts(css(".envelope h3")) == ["Pacing"] and not tab.is_visible("Bring it all back")
+  })
+}
+
+test "a performer is told who could find out that they've set an offer aside" with test_tabs {
+  play(() => {
+    Cast { ann, bo, fay, scene, .. } = gather()
+    ids = [give_note(fay, scene, :pacing), give_note(bo, scene, :pacing)]
+    _ = give_note(bo, scene, :voice)
+    allow(ann, 1)
+
+    // Fay's note is the only one that has been on offer.
+    ann.send(Server.offers.set_aside(as_offered(scene, ids[0])))
+    expect fay.send(Server.overview.this_week())[0].set_aside == 1
+
+    // Bo's second note could only get past his first in this way.
+    ann.send(Server.offers.set_aside(as_offered(scene, ids[1])))
+    open_first(ann)
+    expect bo.send(Server.notes.from_me()).map(note => note.status) == [:opened, :sealed]
+
+    for address in ["/guide", "/for-me", "/scenes/{scene}"] {
+      screen = ann.open_tab(address).screen()
+      expect not screen.contains("won't know") and screen.contains("could guess")
+      expect screen.contains("The facilitator sees how many")
+    }
   })
 }
 
