@@ -11,6 +11,7 @@ The brief leaves these open. Each says what the app does today.
 6. **What if a facilitator performs?** On their own scenes they're a performer like any other, so notes stay sealed from them, and only another facilitator can read or remove those. This is the one exception to "reads everything". It rests on trust, since they could invite a second account of their own and promote it.
 7. **What if a facilitator wrote the note?** They still look after it. So if another facilitator removes it, they can read its replies and put it back.
 8. **Should an offer be held back, to hide when it was written?** It isn't. The performer is sent no time, but one who has room and is watching sees the offer arrive, and might guess its writer from who has just commented.
+9. **Should a writer be unable to work out that their note was set aside?** They can, if a later note of theirs is opened first. A facilitator sees how many are set aside, even if they wrote one. The page tells the performer both things. Hiding it would mean holding back that writer's later notes too, and dropping three columns from Week.
 
 ## Rules that always hold
 A visitor sees nothing but the sign-in form. A member reads every scene and its thread, shares scenes, and writes to other performers. A facilitator also reads the notes, removes what's unkind, and invites people.
@@ -37,7 +38,7 @@ A visitor sees nothing but the sign-in form. A member reads every scene and its 
 - One person can share 20 scenes in a day (by UTC), and have 200 comments and 100 notes on one scene. A note takes 50 replies in all.
 - A subject is picked from a list, so that a label can't carry an opinion.
 - Nobody offers a note on their own scene.
-- A performer can set an offer aside, which uses no allowance and lets the next one in. Its writer isn't told. When it's brought back, it has its old place.
+- A performer can set an offer aside, which uses no allowance and lets the next one in. Its writer gets no message, but see question 9. When it's brought back, it has its old place.
 - An edited note keeps its place, and goes back on the facilitators' list to read. A note doesn't wait for a facilitator before it's offered.
 - A facilitator can remove an opened note too, which hides its replies from both people. It still counts for that week.
 - The writer of a removed note sees the facilitator's reason, and can't edit or delete the note. A facilitator can put it back.

@@ -39,7 +39,7 @@ The proofs trust Stet's store and its time zones, and that signing in finds the 
 ## What's only tested
 Everything else is, including the whole page, invitations and signing in, and that the other requests work. src/model.tests compares the offers with a plain model, and src/races.tests has people acting at once and a crash. test/flood.py, which needs Python 3, has one member post all that the built server will take.
 
-src/secrets.tests searches the routes for leaks of the other secrets: who wrote a sealed note and when, whether more are waiting, what's been set aside or replied to, how much allowance has been used, and a removed note and its reason. Where the secret is kept from a performer, it tries both a member and a facilitator.
+src/secrets.tests searches the routes for leaks of the other secrets: who wrote a sealed note and when, whether more are waiting, what's been set aside or replied to, how much allowance has been used, and a removed note and its reason. Where the secret is kept from a performer, it tries both a member and a facilitator. Where it's kept from a writer, it tries only a member with one note. NOTES.md's questions 6 to 9 say how someone can still find out more.
 
 The store's files aren't encrypted, so whoever runs the server could read a sealed note. Nothing stops a criticism being typed into the open thread, though a facilitator can delete it.
 

@@ -37,7 +37,7 @@ pub view Envelopes(week: MyWeek, scene_id: Text? = none) {
   }
   if week.has_set_aside {
     <p class="muted">
-      "Writers aren't told what you set aside. "
+      "{parts.who_knows_what_is_set_aside} "
       <button class="link" on.click={await Server.offers.bring_back()}>"Bring it all back"</button>
     </p>
   }

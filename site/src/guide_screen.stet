@@ -1,6 +1,7 @@
 // How the workshop's notes work, in a few plain words.
 import icons { Icon }
 import ./layout { Shell }
+import ./parts
 
 view GuideScreen() at "/guide" in Shell {
   <title>"How it works"</title>
@@ -21,7 +22,7 @@ view GuideScreen() at "/guide" in Shell {
       "All you see is a subject, such as pacing. Offers come one per writer, oldest first, and never more than you have left."
     </Step>
     <Step icon={icons.mail_open} title="Open what you want">
-      "Or set an offer aside, and its writer won't know. Once you open a note, it can't be changed."
+      "Once you open a note, it can't be changed. You can also set offers aside. {parts.who_knows_what_is_set_aside}"
     </Step>
     <Step icon={icons.reply} title="You get the last word">
       "You can reply to any note that you've opened. Its writer can only answer if you let them."
