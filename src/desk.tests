@@ -1,9 +1,10 @@
 import calls { Edit }
 import test_tabs { css }
-import server/scenarios
+import server/scenarios { wait }
 import ./cast { Cast, allow, as_it_stands, as_read, gather, give_note, open_first }
 import ./main { play }
 import ./notes { Message }
+import ./people { invited }
 import ./replies
 import ./scenes { share_scene }
 import ./writing
@@ -77,5 +78,22 @@ test "a member has no desk" with test_tabs {
     expect not bo.open_tab("/").is_visible("Desk") and ann.send(Server.desk.unread_count()) == 0
     expect ann.send(Server.desk.list(:sealed, 1)) fails e and e.kind is :forbidden
     expect bo.send(Server.desk.mark_read(as_read(bo, id))) fails e and e.kind is :forbidden
+  })
+}
+
+test "a desk that's open is cleared when its facilitator is demoted or switched off"
+    with test_tabs {
+  play(() => {
+    Cast { bo, fay, scene, .. } = gather()
+    (gus, gus_id) = invited("Gus", :facilitator)
+    _ = give_note(bo, scene, :pacing, "Slow down.")
+    tab = gus.open_tab("/desk")
+    expect tab.is_visible("Slow down.")
+    fay.send(
+      each(Server.people.set_role(gus_id, :member), Server.people.set_disabled(gus_id, true))
+    )
+    _ = give_note(bo, scene, :voice, "Speak up.")
+    wait(5s)
+    expect not tab.is_visible("Slow down.") and not tab.received_text().contains("Speak up.")
   })
 }

@@ -2,12 +2,14 @@
 import calls { Edit, Seen }
 import tasks
 import server/scenarios
+import ./account { facilitator }
 import ./cast {
   Cast, allow, as_written, gather, give_note, open_first, subjects_offered, words_seen_by,
 }
 import ./main { play }
 import ./notes { Message }
 import ./offers
+import ./people { id_of, invited }
 import ./replies
 import ./writing
 
@@ -78,6 +80,21 @@ test "three devices open different notes with one left, and only one opens" {
       replies = tasks.map_index(3, i => ann.post_call(openings[i]))
       expect replies.count(reply => reply.status() == 200) == 1
       expect words_seen_by(ann, scene).size == 1
+    })
+  })
+}
+
+test "of two facilitators who shut each other out at the same time, exactly one is left" {
+  play(() => {
+    (fay, (gus, gus_id)) = (facilitator(), invited("Gus", :facilitator))
+    moves = [
+      fay.new_call(Server.people.set_role(gus_id, :member)),
+      gus.new_call(Server.people.set_disabled(id_of(fay, "admin"), true)),
+    ]
+
+    simulate(only: [], () => {
+      worked = tasks.map_index(2, i => moves[i].send().status() == 200)
+      expect worked[0] != worked[1]
     })
   })
 }
