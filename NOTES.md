@@ -8,10 +8,13 @@ The brief leaves these open. Each says what the app does today.
 3. **Does "one per writer" limit writing, or showing?** Showing. A writer may have several notes waiting, and only their oldest appears. When that one goes, their next takes its place by the time it was received, so it can push a later writer's offer out of view.
 4. **Does an offer say who wrote it?** No, since it's "labeled only with its subject". The name is inside.
 5. **Who reads a note once it's open?** The performer, its writer and the facilitators. It never goes to the group.
-6. **What if a facilitator performs?** On their own scenes they're a performer like any other, so notes stay sealed from them, and only another facilitator can read or remove those. This is the one exception to "reads everything". It rests on trust, since they could invite a second account of their own and promote it.
-7. **What if a facilitator wrote the note?** They still look after it. So if another facilitator removes it, they can read its replies and put it back.
+6. **What if a facilitator performs?** On their own scenes they're a performer like any other, so notes stay sealed from them, and only another facilitator can read or remove those. This is the one exception to "reads everything". With only one facilitator, nobody checks those notes, though the page still says that the facilitator can read them. It rests on trust, since they could invite a second account of their own and promote it.
+7. **What if a facilitator wrote the note?** They still look after it. So if another facilitator removes it, they can read its replies and put it back. It's then offered again, or they can delete it if it's still sealed, and the other facilitator isn't told. They can also mark it as read, which takes it off every facilitator's list. The alternative is to leave such notes to another facilitator, where there is one.
 8. **Should an offer be held back, to hide when it was written?** It isn't. The performer is sent no time, but one who has room and is watching sees the offer arrive, and might guess its writer from who has just commented.
 9. **Should a writer be unable to work out that their note was set aside?** They can, if a later note of theirs is opened first. A facilitator sees how many are set aside, even if they wrote one. The page tells the performer both things. Hiding it would mean holding back that writer's later notes too, and dropping three columns from Week.
+10. **Should a facilitator be able to take down a scene?** They can't, even if its description is unkind or its performer has left.
+11. **May two people have the same name?** Yes, with no warning, and their notes and comments then look alike.
+12. **Are the limits below high enough?** The brief gives none. They stop one member from making a screen too large to load.
 
 ## Rules that always hold
 A visitor sees nothing but the sign-in form. A member reads every scene and its thread, shares scenes, and writes to other performers. A facilitator also reads the notes, removes what's unkind, and invites people.

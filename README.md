@@ -10,8 +10,8 @@ Those settings add the first facilitator. The server starts without them, but no
 
 ## What's proved
 No call to the server can break these, and they're checked again on every save:
-- An opened note is never edited, deleted or sealed again.
-- Only its writer edits a note or takes it back, and not once it's removed. A note and its words are saved together and deleted together.
+- An opened note is never edited, deleted or sealed again. A facilitator can still remove it, which hides it from the performer.
+- Only its writer edits a note or takes it back, and not while it's removed. A note and its words are saved together and deleted together.
 - Only the performer opens a note, and only one that's on offer. Only they set one aside, change their scene or choose their allowance.
 - Opening a note never takes a performer past that week's allowance.
 - A writer replies only to an opened note, and only once each time that the performer allows it.
@@ -32,16 +32,18 @@ These are proved of reading notes:
 - Only two functions can look inside a note or its replies. One gives the words to just these people: the writer, a facilitator who isn't the performer, and the performer once it's opened and unless it's removed. The other gives the replies to the same people, and once the note is removed, only to a facilitator who isn't its performer.
 - For anyone else, what a note says makes no difference to today's queries for notes, offers and the desk's trays. Nor can they test a guess at it by editing it or taking it back, or with the lookup that comes before a facilitator's decision. src/privacy.stet lists those calls, and a new one isn't covered until it's added there.
 
+That the screens list every note that someone may read, so that a facilitator misses none, is only tested.
+
 And these requests are proved to be accepted: offering a note on someone else's open scene, opening a note that's on offer, and replying in turn, all within the limits above.
 
 The proofs trust Stet's store and its time zones, and that signing in finds the right person. They say nothing of how long a call takes, or of one that panics or meets a failing disk. The first list is about changes, so it doesn't vouch for rows that an earlier release saved.
 
 ## What's only tested
-Everything else is, including the whole page, invitations and signing in, and that the other requests work. src/model.tests compares the offers with a plain model, and src/races.tests has people acting at once and a crash. test/flood.py, which needs Python 3, has one member post all that the built server will take.
+Everything else is, including the whole page, invitations, signing in, who can become a facilitator, and that the other requests work. src/model.tests compares the offers with a plain model, and src/races.tests has people acting at once and a crash. test/flood.py, which needs Python 3, has one member post all that the built server will take.
 
 src/secrets.tests searches the routes for leaks of the other secrets: who wrote a sealed note and when, whether more are waiting, what's been set aside or replied to, how much allowance has been used, and a removed note and its reason. Where the secret is kept from a performer, it tries both a member and a facilitator. Where it's kept from a writer, it tries only a member with one note. NOTES.md's questions 6 to 9 say how someone can still find out more.
 
-The store's files aren't encrypted, so whoever runs the server could read a sealed note. Nothing stops a criticism being typed into the open thread, though a facilitator can delete it.
+The store's files aren't encrypted, so whoever runs the server could read a sealed note, even for a while after it's taken back. Nothing stops a criticism being typed into the open thread, though a facilitator can delete it.
 
 ## Reading the code
 Start with src/state.stet for the data, src/rules.stet for how it may change, src/access.stet for who may see and do what, and src/offer_rule.stet for which notes are offered, which src/line.stet works out. The rest of src/ is what the screens in site/src/ call.
