@@ -233,5 +233,6 @@ test "once a note is removed, its writer can't tell that there was a reply which
     replying = Server.replies.send(id, "Say that to my face.", true)
     _ = worlds.secretly(owner: fay, outsiders: [bo], () => ann.post_call(replying))
     fay.send(Server.moderation.remove(as_it_stands(fay, id), "Unkind."))
+    try_as_facilitator(bo, as_it_stands(bo, id))
   })
 }
