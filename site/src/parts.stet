@@ -3,8 +3,7 @@ import avatar { Avatar }
 import widgets/relative_time { RelativeTime }
 
 // Every screen that explains setting an offer aside says this.
-pub const who_knows_what_is_set_aside =
-  "The facilitator sees how many you've set aside. A writer gets no message, but could guess if you open a later note of theirs."
+pub const who_knows_what_is_set_aside = "The facilitator sees how many you've set aside. A writer gets no message, but could guess if you open a later note of theirs."
 
 // Who wrote something, and when.
 pub view Byline(name: Str, at: Moment) {
