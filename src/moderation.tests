@@ -1,11 +1,14 @@
+import calls { Edit }
 import test_tabs { css }
 import server/scenarios
 import ./cast {
-  Cast, allow, as_it_stands, as_written, gather, give_note, open_first, subjects_offered,
+  Cast, allow, as_it_stands, as_read, as_written, gather, give_note, open_first, subjects_offered,
   words_seen_by,
 }
+import ./desk
 import ./main { play }
 import ./offers
+import ./people { invited }
 import ./replies
 import ./scenes { share_scene }
 import ./writing
@@ -81,5 +84,51 @@ test "another facilitator looks after the notes on a facilitator's scene, even o
     expect words_seen_by(ann, scene) == []
     restoring = Server.moderation.restore(as_it_stands(fay, id))
     expect ann.send(restoring) fails e and e.kind is :not_found
+  })
+}
+
+test "a facilitator's own note is for another facilitator to mark as read or put back"
+    with test_tabs {
+  play(() => {
+    Cast { ann, fay, scene, .. } = gather()
+    (gus, _) = invited("Gus", :facilitator)
+    id = give_note(gus, scene, :pacing, "Give up.")
+    allow(ann, 1)
+    expect fay.send(Server.desk.unread_count()) == 1 and gus.send(Server.desk.unread_count()) == 0
+    expect gus.send(Server.desk.list(:unread, 1)).notes.is_empty()
+    expect gus.send(Server.desk.mark_read(as_read(gus, id))) fails e and e.kind is :forbidden
+    expect not gus.open_tab("/from-me").is_visible("Mark as read")
+
+    fay.send(Server.moderation.remove(as_it_stands(fay, id), "Unkind."))
+    written = as_written(gus, id)
+    change = Edit.of(written.value, Message { subject: :pacing, words: "Slow down." })
+    expect gus.send(Server.moderation.restore(as_it_stands(gus, id))) fails e
+      and e.kind is :forbidden
+    expect gus.send(Server.writing.revise(id, change)) fails e and e.kind is :forbidden
+    expect gus.send(Server.writing.take_back(id, written)) fails e and e.kind is :forbidden
+    for address in ["/from-me", "/scenes/{scene}", "/desk?tray=removed"] {
+      tab = gus.open_tab(address)
+      expect tab.is_visible("Give up.") and tab.count(css(".note button")) == 0
+    }
+
+    expect subjects_offered(ann) == []
+    fay.send(Server.moderation.restore(as_it_stands(fay, id)))
+    expect subjects_offered(ann) == [:pacing]
+  })
+}
+
+test "the only facilitator can remove their own note, but not mark it as read or put it back"
+    with test_tabs {
+  play(() => {
+    Cast { fay, scene, .. } = gather()
+    id = give_note(fay, scene, :pacing)
+    expect fay.send(Server.desk.mark_read(as_read(fay, id))) fails e and e.kind is :forbidden
+    tab = fay.open_tab("/desk?tray=sealed")
+    tab.click("Remove")
+    tab.type("Tell Facilitator why", "Too blunt.")
+    tab.click("Remove it")
+    expect fay.send(Server.notes.one(id)).status == :removed("Too blunt.")
+    expect fay.send(Server.moderation.restore(as_it_stands(fay, id))) fails e
+      and e.kind is :forbidden
   })
 }
