@@ -218,6 +218,19 @@ pub fn only_facilitator_removes(
   })
 }
 
+// This holds for a note's writer and its performer, whatever their role. Rewording the reason for
+// a removal would overrule it too.
+pub fn nobody_clears_their_own_note(before: State, after: State, user_id: Str) -> Bool {
+  after.notes.all_changes(before.notes, (_, old_note, new_note) => {
+    note = new_note else return true
+    if user_id != note.writer_id and user_id != note.performer_id { return true }
+
+    reason = old_note?.removal_reason
+    (reason is none or note.removal_reason == reason)
+      and (not note.is_read_by_facilitator or old_note?.is_read_by_facilitator == true)
+  })
+}
+
 pub fn new_words_are_unread(before: State, after: State, is_facilitator: Bool) -> Bool {
   marks = after.notes.all_new_values(
     before.notes,

@@ -350,3 +350,19 @@ test "only a facilitator marks a note as read, and new words undo that" {
   unseal(edit before, "1")
   expect not allows(before, "ann", db => reply(edit db, "ann"))
 }
+
+test "nobody puts back their own note, rewords why it was removed, or marks it as read" {
+  (writer_id, performer_id) = each(("bo", "ann"), ("fay", "ann"), ("bo", "fay"))
+  is_someone_elses = writer_id != "fay" and performer_id != "fay"
+  var before = workshop_after(db => add_note(edit db, "1", writer_id, performer_id: performer_id))
+  expect allows(before, "fay", db => mark_read(edit db)) == is_someone_elses
+  expect allows(before, "fay", db => remove(edit db, "1")) == (performer_id != "fay")
+
+  remove(edit before, "1")
+  reason: Text? = each(none, some("A slip."))
+  is_allowed = allows(before, "fay", db => {
+    _ = db.notes.update("1", note => { note.removal_reason = reason })
+  })
+
+  expect is_allowed == is_someone_elses
+}

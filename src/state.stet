@@ -338,6 +338,12 @@ pub State is saved_state.Stored {
     )
     proved require kept_removals
 
+    kept_verdicts = tx.keeps_rule(
+      "nobody puts back their own note, or marks it as read",
+      rules.nobody_clears_their_own_note(before, after, tx.user_id),
+    )
+    proved require kept_verdicts
+
     kept_reading = tx.keeps_rule(
       "only a facilitator marks a note as read, and new words undo that",
       rules.new_words_are_unread(before, after, is_facilitator),
