@@ -9,7 +9,7 @@ The brief leaves these open. Each says what the app does today.
 4. **Does an offer say who wrote it?** No, since it's "labeled only with its subject". The name is inside.
 5. **Who reads a note once it's open?** The performer, its writer and the facilitators. It never goes to the group.
 6. **What if a facilitator performs?** On their own scenes they're a performer like any other, so notes stay sealed from them, and only another facilitator can read or remove those. This is the one exception to "reads everything". With only one facilitator, nobody checks those notes, though the page still says that the facilitator can read them. It rests on trust, since they could invite a second account of their own and promote it.
-7. **What if a facilitator wrote the note?** They still look after it. So if another facilitator removes it, they can read its replies and put it back. It's then offered again, or they can delete it if it's still sealed, and the other facilitator isn't told. They can also mark it as read, which takes it off every facilitator's list. The alternative is to leave such notes to another facilitator, where there is one.
+7. **What if a facilitator wrote the note?** They can read it and its replies, and remove it. Only another facilitator can mark it as read or put it back.
 8. **Should an offer be held back, to hide when it was written?** It isn't. The performer is sent no time, but one who has room and is watching sees the offer arrive, and might guess its writer from who has just commented.
 9. **Should a writer be unable to work out that their note was set aside?** They can, if a later note of theirs is opened first. A facilitator sees how many are set aside, even if they wrote one. The page tells the performer both things. Hiding it would mean holding back that writer's later notes too, and dropping three columns from Week.
 10. **Should a facilitator be able to take down a scene?** They can't, even if its description is unkind or its performer has left.
@@ -34,6 +34,7 @@ A visitor sees nothing but the sign-in form. A member reads every scene and its 
 - Only its writer edits a note or takes it back. Once it's opened, nobody can, and it's never sealed again.
 - Only the performer starts a conversation about a note, after opening it. Its writer can answer once each time that the performer asks them to, so replies are no way round the allowance.
 - Only a facilitator removes a note. A removed note is never offered, opened or shown to the performer, and nor is the reason.
+- A facilitator never puts back a note that they wrote, or marks it as read, even if they're the only one.
 
 ## Other rules that someone would notice
 - A week runs from Monday to Sunday, in the workshop's time zone. That's UTC until a facilitator sets it. Once anyone has chosen an allowance, the zone can't be changed during the hours when that would change the week.
@@ -44,7 +45,8 @@ A visitor sees nothing but the sign-in form. A member reads every scene and its 
 - A performer can set an offer aside, which uses no allowance and lets the next one in. Its writer gets no message, but see question 9. When it's brought back, it has its old place.
 - An edited note keeps its place, and goes back on the facilitators' list to read. A note doesn't wait for a facilitator before it's offered.
 - A facilitator can remove an opened note too, which hides its replies from both people. It still counts for that week.
-- The writer of a removed note sees the facilitator's reason, and can't edit or delete the note. A facilitator can put it back.
+- The writer of a removed note sees the facilitator's reason, and can't edit or delete the note. A facilitator who didn't write it can put it back.
+- A facilitator can read and remove a note that they wrote, but it isn't in their own "To read" tray or count.
 - If a note has changed since someone saw it, their decision about it isn't saved, and they can look and press again. For a removal, being opened counts as a change.
 - A comment in a thread can be deleted by its writer or a facilitator.
 - A note that was offered before its scene closed can still be opened. Scenes aren't deleted.

@@ -199,6 +199,18 @@ pub fn overseen_note(db: State, staff: Staff, tx: Tx, id: Str) -> Note {
   note
 }
 
+// To clear a note is to mark it as read or put it back, which its writer leaves to someone else.
+pub fn may_clear(user: User, note: Note) -> Bool {
+  oversees(user, note.performer_id) and user.id != note.writer_id
+}
+
+// The note has to come from `overseen_note`.
+pub fn check_may_clear(tx: Tx, note: Note) {
+  if note.writer_id == tx.user_id {
+    fail calls.forbidden("You wrote that note, so only another facilitator can do this.")
+  }
+}
+
 // Returns the notes that the user looks after, with their ids, in the order received.
 pub fn overseen_notes(db: State, user: User) -> List<(Text, Note)> {
   if not is_facilitator(user) { return [] }

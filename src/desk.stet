@@ -17,10 +17,10 @@ pub data TrayPage { notes: List<ShownNote>, number: Size, page_count: Size }
 
 const page_size = 20
 
-fn Tray.holds(self, note: Note) -> Bool {
+fn Tray.holds(self, user: User, note: Note) -> Bool {
   if note.is_removed() { return self is :removed }
   match self {
-    :unread => not note.is_read_by_facilitator
+    :unread => access.may_clear(user, note) and not note.is_read_by_facilitator
     :sealed => not note.is_opened()
     :opened => note.is_opened()
     :removed => false
@@ -29,13 +29,13 @@ fn Tray.holds(self, note: Note) -> Bool {
 
 // This is 0 for anyone but a facilitator.
 export query unread_count(user: User, db: State) -> Int {
-  access.overseen_notes(db, user).count(((_, note)) => Tray.unread.holds(note))
+  access.overseen_notes(db, user).count(((_, note)) => Tray.unread.holds(user, note))
 }
 
 // Gives the newest notes first. A tray can empty as it's read, so a page past the end is the last.
 export query list(staff: Staff, db: State, tray: Tray, page: Int) -> TrayPage {
   user = User.of_staff(staff)
-  held = access.overseen_notes(db, user).filter(((_, note)) => tray.holds(note)).reversed()
+  held = access.overseen_notes(db, user).filter(((_, note)) => tray.holds(user, note)).reversed()
   page_count = max(1, held.size.ceil_div(page_size))
   number = page.clamp(1, page_count)
   on_page = held[(number - 1) * page_size..min(number * page_size, held.size)]
@@ -48,6 +48,7 @@ export query list(staff: Staff, db: State, tray: Tray, page: Int) -> TrayPage {
 
 export mutation mark_read(staff: Staff, edit db: State, edit tx: Tx, seen: Seen<Reading>) {
   (note, standing) = moderation.look_up(db, staff, tx, seen.value.id)
+  access.check_may_clear(tx, note)
   seen.check_unchanged(standing.reading)
   db.notes.put(seen.value.id, Note { ..note, is_read_by_facilitator: true })
 }

@@ -43,6 +43,7 @@ export mutation remove(
 export mutation restore(staff: Staff, edit db: State, edit tx: Tx, seen: Seen<Standing>) {
   id = seen.value.reading.id
   (note, standing) = look_up(db, staff, tx, id)
+  access.check_may_clear(tx, note)
   seen.check_unchanged(standing)
   db.notes.put(id, Note { ..note, removal_reason: none })
 }

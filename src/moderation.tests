@@ -125,6 +125,7 @@ test "the only facilitator can remove their own note, but not mark it as read or
     expect fay.send(Server.desk.mark_read(as_read(fay, id))) fails e and e.kind is :forbidden
     tab = fay.open_tab("/desk?tray=sealed")
     tab.click("Remove")
+    expect tab.screen().contains("you won't be able to put it back")
     tab.type("Tell Facilitator why", "Too blunt.")
     tab.click("Remove it")
     expect fay.send(Server.notes.one(id)).status == :removed("Too blunt.")

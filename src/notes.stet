@@ -29,6 +29,7 @@ pub data ShownNote {
   may_edit: Bool,
   may_reply: Bool,
   may_moderate: Bool,
+  may_clear: Bool,
 }
 
 pub fn status_of(note: state.Note) -> Status {
@@ -60,10 +61,11 @@ pub fn readable(db: State, user: User, id: Str) -> ShownNote? {
     status: status_of(note),
     replies: access.replies(db, user, id).map(((from, reply)) => shown_reply(db, from, reply)),
     is_for_me: note.performer_id == user.id,
-    needs_reading: access.oversees(user, note.performer_id) and not note.is_read_by_facilitator,
+    needs_reading: access.may_clear(user, note) and not note.is_read_by_facilitator,
     may_edit: access.edit_refusal(user, note) is none,
     may_reply: access.reply_refusal(user, note) is none,
     may_moderate: access.oversees(user, note.performer_id),
+    may_clear: access.may_clear(user, note),
   }
 }
 

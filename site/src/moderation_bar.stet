@@ -15,9 +15,13 @@ pub view ModerationBar(note: ShownNote) {
 
   <div class="row moderation">
     if note.status is :removed(_) {
-      <button class="small" on.click={await Server.moderation.restore(@decision.seen)}>
-        "Put it back"
-      </button>
+      if note.may_clear {
+        <button class="small" on.click={await Server.moderation.restore(@decision.seen)}>
+          "Put it back"
+        </button>
+      } else {
+        <small class="muted">"You wrote this, so only another facilitator can put it back."</small>
+      }
     } else {
       if note.needs_reading {
         <button class="small" on.click={await Server.desk.mark_read(@marking.seen)}>
@@ -45,6 +49,7 @@ pub view ModerationBar(note: ShownNote) {
           } else {
             "{note.performer} won't see the note, or your reason."
           }
+          if not note.may_clear { " You wrote it, so you won't be able to put it back." }
         </small>
         <footer>
           <button type="button" on.click={@is_removing = false}>"Keep it"</button>
