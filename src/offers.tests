@@ -34,6 +34,46 @@ test "offers come one per writer, in the order received, up to what's left of th
   })
 }
 
+test "opening a writer's note leaves the other writers' offers where they are" {
+  play(() => {
+    Cast { ann, bo, cy, scene, .. } = gather()
+    for subject in [Subject.pacing, :voice, :ending] { _ = give_note(bo, scene, subject) }
+    _ = (give_note(cy, scene, :feeling), give_note(joined("Di"), scene, :staging))
+    allow(ann, 3)
+    expect subjects_offered(ann) == [:pacing, :feeling, :staging]
+    open_first(ann)
+    expect subjects_offered(ann) == [:feeling, :staging]
+    allow(ann, 4)
+    expect subjects_offered(ann) == [:voice, :feeling, :staging]
+  })
+}
+
+test "a turn dates from its writer's last opening, through a restart and into the next week" {
+  clock_change = each(0s, -1h)
+  play(() => {
+    Cast { ann, bo, cy, scene, .. } = gather()
+    di = joined("Di")
+    wait(3h)
+    _ = (give_note(bo, scene, :pacing), give_note(bo, scene, :voice))
+    _ = give_note(cy, scene, :feeling)
+    allow(ann, 1)
+    move_clock(clock_change)
+    open_first(ann)
+    move_clock(clock_change)
+    _ = give_note(di, scene, :staging)
+    kill()
+    start([])
+
+    wait(168h)
+    allow(ann, 1)
+    expect subjects_offered(ann) == [:feeling]
+    allow(ann, 2)
+    expect subjects_offered(ann) == [:voice, :feeling]
+    allow(ann, 3)
+    expect subjects_offered(ann) == [:voice, :feeling, :staging]
+  })
+}
+
 test "a later note doesn't jump the line when the server's clock is set back" {
   play(() => {
     Cast { ann, bo, cy, fay, scene } = gather()
