@@ -13,18 +13,21 @@ type Small = Int where 0 <= it <= 5
 type Move = give | choose | open | set_aside | bring_back | take_back | remove | next_week
 data Step { move: Move, pick: Small }
 
-data Waiting { id: Text, writer: Int, is_set_aside: Bool = false }
-data Model { line: List<Waiting> = [], allowance: Int = 0, opened: Int = 0 }
+// `turn` is the number of the step that it dates from.
+data Waiting { id: Text, writer: Int, turn: Int, is_set_aside: Bool = false }
+data Model { line: List<Waiting> = [], allowance: Int = 0, opened: Int = 0, steps: Int = 0 }
 
 fn Model.offered(self) -> List<Text> {
-  var ids = List<Text>(), writers = Set<Int>()
+  var candidates = List<Waiting>()
   for note in @line {
-    if note.is_set_aside or writers.has(note.writer) { continue }
-    writers.add(note.writer)
-    if @opened + ids.size < @allowance { ids.push(note.id) }
+    if not note.is_set_aside and candidates.all(other => other.writer != note.writer) {
+      candidates.push(note)
+    }
   }
 
-  ids
+  candidates
+    .filter(note => @opened + candidates.count(other => other.turn < note.turn) < @allowance)
+    .map(note => note.id)
 }
 
 // Takes a step on the server and in the model, unless there's no note for it to act on.
@@ -32,10 +35,11 @@ fn Model.act(edit self, people: Cast, scene_ids: [Text], step: Step) {
   (ann, fay, pick) = (people.ann, people.fay, step.pick)
   writers = [people.bo, people.cy, people.fay]
   shown = ann.send(Server.offers.my_week()).offers
+  @steps += 1
   match step.move {
     :give => {
       id = give_note(writers[pick % 3], scene_ids[pick % 2], :pacing)
-      @line.push(Waiting { id, writer: pick % 3 })
+      @line.push(Waiting { id, writer: pick % 3, turn: @steps })
     }
     :choose => {
       allow(ann, pick)
@@ -45,7 +49,14 @@ fn Model.act(edit self, people: Cast, scene_ids: [Text], step: Step) {
       offer = shown[pick % shown.size]
       id = ann.send(Server.offers.open(Seen.of(offer)))
       expect id == @offered()[pick % shown.size]
-      @line.retain(note => note.id != id)
+      still_shown = ann.send(Server.offers.my_week()).offers
+      expect shown.all(other => other == offer or still_shown.has(other))
+
+      opened = @line.remove(@line.find_where(note => note.id == id) else panic("not in the line"))
+      for edit note in @line {
+        if note.writer == opened.writer { note.turn = @steps }
+      }
+
       @opened += 1
     }
     :set_aside if not shown.is_empty() => {

@@ -156,6 +156,20 @@ pub fn only_offers_are_opened(before: State, after: State, user_id: Str, this_we
   })
 }
 
+pub fn openings_keep_other_offers(before: State, after: State) -> Bool {
+  after.notes.all_new_values(
+    before.notes,
+    note => (note.performer_id, note.opening),
+    ((performer_id, new_opening)) => {
+      opening = new_opening else return true
+      still_offered = after.on_offer(performer_id, opening.week)
+      before.on_offer(performer_id, opening.week).all(((id, _)) => {
+        after.notes.get(id)?.opening is not none or still_offered.any(offer => offer.0 == id)
+      })
+    },
+  )
+}
+
 // This counts the opened notes afresh, and so doesn't depend on how offers are chosen.
 pub fn opened_within_allowance(before: State, after: State) -> Bool {
   after.notes.all_new_values(

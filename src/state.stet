@@ -314,6 +314,12 @@ pub State is saved_state.Stored {
     )
     proved require kept_opener
 
+    // This isn't proved either, since it depends on the order of ids too.
+    tx.guard_rule(
+      "opening one offer never makes another disappear",
+      rules.openings_keep_other_offers(before, after),
+    )
+
     kept_limit = tx.keeps_rule(
       "nobody opens more notes in a week than they said they could take",
       rules.opened_within_allowance(before, after),
