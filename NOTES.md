@@ -5,7 +5,7 @@ The brief leaves these open. Each says what the app does today.
 
 1. **Is an allowance for a scene, or for a person?** For a person. All of a performer's scenes share one allowance and one line of offers, so a second scene never doubles the criticism.
 2. **Does last week's number stand?** No. Each Monday it's none, until the performer chooses again.
-3. **Does "one per writer" limit writing, or showing?** Showing. A writer may have several notes waiting, and only their oldest appears. When that one goes, their next takes its place by the time it was received, so it can push a later writer's offer out of view.
+3. **Does "one per writer" limit writing, or showing?** Showing. A writer may have several notes waiting, and only their oldest can appear. Writers take turns, as the rules below say.
 4. **Does an offer say who wrote it?** No, since it's "labeled only with its subject". The name is inside.
 5. **Who reads a note once it's open?** The performer, its writer and the facilitators. It never goes to the group.
 6. **What if a facilitator performs?** On their own scenes they're a performer like any other, so notes stay sealed from them, and only another facilitator can read or remove those. This is the one exception to "reads everything". With only one facilitator, nobody checks those notes, though the page still says that the facilitator can read them. It rests on trust, since they could invite a second account of their own and promote it.
@@ -28,6 +28,7 @@ A visitor sees nothing but the sign-in form. A member reads every scene and its 
 - A sealed note can be read only by its writer and the facilitators.
 - Until they open it, a performer sees only a note's subject, and which scene it's about. Nothing that they're sent says who wrote it or when.
 - Offers appear one per writer, in the order received.
+- Opening one offer never makes another disappear.
 - A performer never sees more offers than they have allowance left this week, and isn't told whether more are waiting.
 - Only the performer opens a note, and only while it's on offer.
 - Nobody opens more notes in a week than they said they could take.
@@ -42,7 +43,9 @@ A visitor sees nothing but the sign-in form. A member reads every scene and its 
 - One person can share 20 scenes in a day (by UTC), and have 200 comments and 100 notes on one scene. A note takes 50 replies in all.
 - A subject is picked from a list, so that a label can't carry an opinion.
 - Nobody offers a note on their own scene.
-- A performer can set an offer aside, which uses no allowance and lets the next one in. Its writer gets no message, but see question 9. When it's brought back, it has its old place.
+- Each writer's oldest waiting note is their only candidate. Its turn dates from the later of its being received, and that performer's last opening of a note from that writer, in any week. The earliest turns fill the allowance that's left.
+- Turns go by the order of events, and not by the clock. An opening counts even if its note is then removed, but not if it was saved before there were turns.
+- A performer can set an offer aside, which uses no allowance and lets the next one in. Its writer gets no message, but see question 9. Setting it aside and bringing it back don't move its turn.
 - An edited note keeps its place, and goes back on the facilitators' list to read. A note doesn't wait for a facilitator before it's offered.
 - A facilitator can remove an opened note too, which hides its replies from both people. It still counts for that week.
 - The writer of a removed note sees the facilitator's reason, and can't edit or delete the note. A facilitator who didn't write it can put it back.

@@ -1,39 +1,60 @@
 // Which of the notes that are waiting for a performer appear as offers.
 
-// `writers` has the writer of each waiting note, in the order received. Returns the places in that
-// line of the notes to offer, of which there's `room` for only so many.
-pub fn places_on_offer(writers: [Text], room: Size) -> List<Size> {
+// `turn` is the id of the event that the note's turn dates from.
+pub data Waiting { writer_id: Text, turn: Text }
+
+// `line` is in the order received. Returns the places in it of the notes to offer, of which there's
+// `room` for only so many.
+pub fn places_on_offer(line: [Waiting], room: Size) -> List<Size> {
   // Nobody faces more than they asked for, or two offers from one person.
   claim result.size <= room
   claim every a in result {
-    every b in result { a == b or writers[a] != writers[b] }
+    every b in result { a == b or line[a].writer_id != line[b].writer_id }
   }
 
   // Each offer is its writer's oldest, and they come in the order received.
-  claim every place in result { is_writers_oldest(writers, place) }
+  claim every place in result { is_writers_oldest(line, place) }
   claim every i in 1..result.size { result[i - 1] < result[i] }
 
-  // A writer is only left out if those ahead of them have filled the room.
-  claim every place in 0..writers.size {
-    if is_writers_oldest(writers, place) and not result.has(place) {
-      result.size == room and every ahead in result { ahead < place }
+  // A writer is only left out if earlier turns have filled the room.
+  claim every place in 0..line.size {
+    if is_writers_oldest(line, place) and not result.has(place) {
+      result.size == room and every ahead in result { line[ahead].turn <= line[place].turn }
     }
   }
 
-  var places = List<Size>()
-  for place, writer in writers {
-    if places.size == room { break }
-    if not writers[..place].has(writer) { places.push(place) }
+  var places = oldest_of_each_writer(line).sorted_by(place => line[place].turn[..])
+  places.truncate(room)
+  places.sorted()
+}
+
+fn oldest_of_each_writer(line: [Waiting]) -> List<Size> {
+  claim every place in result { is_writers_oldest(line, place) }
+  claim every place in 0..line.size {
+    if is_writers_oldest(line, place) { result.has(place) }
+  }
+
+  claim every i in 0..result.size {
+    every j in 0..i { result[j] < result[i] }
+  }
+
+  var places = List<Size>(), writers = Set<Text>()
+  for place, note in line {
+    invariant every done in 0..place {
+      if is_writers_oldest(line, done) { places.has(done) }
+    }
+
+    invariant every writer_id: Text {
+      writers.has(writer_id) == any done in 0..place { line[done].writer_id == writer_id }
+    }
+
+    if writers.add(note.writer_id) { places.push(place) }
   }
 
   places
 }
 
-spec fn is_writers_oldest(writers: [Text], place: Size) -> Bool {
-  place < writers.size and every earlier in 0..place { writers[earlier] != writers[place] }
+spec fn is_writers_oldest(line: [Waiting], place: Size) -> Bool {
+  place < line.size
+    and every earlier in 0..place { line[earlier].writer_id != line[place].writer_id }
 }
-
-expect places_on_offer([], 3) == []
-expect places_on_offer(["bo", "cy"], 0) == []
-expect places_on_offer(["cy", "cy", "bo", "cy", "di"], 2) == [0, 2]
-expect places_on_offer(["cy", "cy", "bo", "cy", "di"], 9) == [0, 2, 4]

@@ -1,5 +1,6 @@
 // The brief's rule about offers, in one piece: they "appear one per writer in the order received,
-// and never more of them than the performer's remaining allowance for the week".
+// and never more of them than the performer's remaining allowance for the week". When there
+// are more writers than that, the earliest turns fill the room.
 //
 // Only proofs use this. It reads the saved rows themselves, and shares no index or helper with the
 // code that it judges. A note's id sorts in the order received.
@@ -15,14 +16,22 @@ pub spec fn holds(db: State, performer_id: Str, week: Week, offers: [(Text, Note
 
   are_in_order = every i in 1..offers.size { offers[i - 1].0 < offers[i].0 }
 
-  // A writer is only left out if those ahead of them have filled the room.
+  // A writer is only left out if earlier turns have filled the room.
   skip_nobody = every id: Text {
     if is_writers_oldest(db, performer_id, id) and every offer in offers { offer.0 != id } {
-      offers.size == room and every ahead in offers { ahead.0 < id }
+      offers.size == room and every ahead in offers { turn(db, ahead.0) <= turn(db, id) }
     }
   }
 
   offers.size <= room and are_oldest and are_in_order and skip_nobody
+}
+
+// It's the later of two events: the note's being received, and its performer's last opening of one
+// from its writer. No two writers' turns date from the same event.
+pub spec fn turn(db: State, id: Str) -> Text {
+  note = db.notes.row(id) else return id
+  opening = db.last_openings.row((note.performer_id, note.writer_id)) else return id
+  if id < opening { opening } else { id }
 }
 
 pub spec fn opened_count(db: State, performer_id: Str, week: Week) -> Int {

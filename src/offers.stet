@@ -88,6 +88,7 @@ export mutation open(user: User, edit db: State, edit tx: Tx, seen: Seen<Offer>)
   (id, note) = access.note_on_offer(db, user, seen.value.code, week)
   seen.check_unchanged(envelope(db, id, note))
   db.notes.put(id, Note { ..note, opening: Opening { at: tx.now, week } })
+  db.last_openings.put((user.id, note.writer_id), tx.new_id())
   id
 }
 

@@ -28,7 +28,7 @@ test "offers come one per writer, in the order received, up to what's left of th
     allow(ann, 2)
     expect subjects_offered(ann) == [:voice, :pacing]
     open_first(ann)
-    expect subjects_offered(ann) == [:ending]
+    expect subjects_offered(ann) == [:pacing]
     open_first(ann)
     expect subjects_offered(ann) == []
   })

@@ -92,10 +92,16 @@ pub fn notes_are_addressed(before: State, after: State, user_id: Str) -> Bool {
   })
 }
 
-// The line is in the order of the notes' ids.
+// Whether an id sorts after every one that a turn in this performer's line could date from.
+fn is_latest(db: State, performer_id: Str, id: Str) -> Bool {
+  db.notes.all().from(id).limit(1).count() == 0
+    and db.last_openings.all().under(performer_id).values().all(opening => opening < id)
+}
+
 pub fn new_notes_go_last(before: State, after: State) -> Bool {
-  after.notes.all_changes(before.notes, (id, old_note, _) => {
-    old_note is not none or before.notes.all().after(id).limit(1).count() == 0
+  after.notes.all_changes(before.notes, (id, old_note, new_note) => {
+    note = new_note else return true
+    old_note is not none or is_latest(before, note.performer_id, id)
   })
 }
 
@@ -153,6 +159,28 @@ pub fn only_offers_are_opened(before: State, after: State, user_id: Str, this_we
       and not was.is_removed()
       and opening.week == this_week
       and before.on_offer(user_id, this_week).any(offer => offer.0 == id)
+  })
+}
+
+pub fn only_openings_move_turns(
+  before: State,
+  after: State,
+  user_id: Str,
+  this_week: Week,
+) -> Bool {
+  after.last_openings.all_changes(before.last_openings, (key, _, _) => {
+    key.0 == user_id and before.on_offer(user_id, this_week).any(((id, note)) => {
+      note.writer_id == key.1 and after.notes.get(id)?.opening is not none
+    })
+  })
+}
+
+pub fn opened_writers_go_last(before: State, after: State) -> Bool {
+  after.notes.all_changes(before.notes, (_, old_note, new_note) => {
+    note = new_note else return true
+    if note.opening == old_note?.opening { return true }
+    after.last_openings.get((note.performer_id, note.writer_id)) is some(id)
+      and is_latest(before, note.performer_id, id)
   })
 }
 

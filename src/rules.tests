@@ -27,9 +27,12 @@ fn add_note(edit db: State, id: Str, writer_id: Str, performer_id: Str = "ann") 
   db.note_words.put(id, Private<Words>(writer_id, "Slow down."))
 }
 
+// The opening's id comes just after the newest note's.
 fn unseal(edit db: State, id: Str) {
-  opening = Opening { at: now, week: db.week_at(now) }
-  _ = db.notes.update(id, note => { note.opening = opening })
+  note = db.notes.get(id) else panic("no such note")
+  db.notes.put(id, Note { ..note, opening: Opening { at: now, week: db.week_at(now) } })
+  newest = db.notes.all().reversed().keys()[0]
+  db.last_openings.put((note.performer_id, note.writer_id), "{newest}.{id}")
 }
 
 fn remove(edit db: State, id: Str) {
@@ -187,6 +190,11 @@ test "a note stays with its scene and its writer" {
 test "a new note goes to the back of the line" {
   expect allows(busy_workshop(), "cy", db => add_note(edit db, "5", "cy"))
   expect not allows(busy_workshop(), "cy", db => add_note(edit db, each("0", "35"), "cy"))
+
+  var before = busy_workshop()
+  unseal(edit before, "1")
+  expect allows(before, "cy", db => add_note(edit db, "4.2", "cy"))
+  expect not allows(before, "cy", db => add_note(edit db, "4.0", "cy"))
 }
 
 test "a note and its writer's words are saved and deleted together" {
@@ -254,12 +262,45 @@ test "a note isn't opened from the start, or while it's set aside, or against an
   next_week = before.week_at(now + 168h)
   before.allowances.put(("ann", next_week), 9)
   expect not allows(before, "ann", db => {
+    unseal(edit db, "1")
     _ = db.notes.update("1", note => { note.opening = Opening { at: now, week: next_week } })
   })
 
   _ = before.notes.update("1", note => { note.is_set_aside = true })
   expect not allows(before, "ann", db => unseal(edit db, "1"))
   expect allows(before, "ann", db => unseal(edit db, "2"))
+}
+
+test "an opening sends its writer to the back of the line, and nothing else moves a turn" {
+  var before = busy_workshop()
+  before.last_openings.put(("ann", "di"), "6")
+  before.allowances.put(("ann", before.week_at(now)), 9)
+  turn = each("2", "5", "7")
+  is_allowed = allows(before, "ann", db => {
+    unseal(edit db, "1")
+    db.last_openings.put(("ann", "bo"), turn)
+  })
+
+  expect is_allowed == (turn == "7")
+  expect not allows(busy_workshop(), "ann", db => {
+    unseal(edit db, "1")
+    db.last_openings.remove(("ann", "bo"))
+  })
+
+  for user_id in ["ann", "di", "fay"] {
+    expect not allows(before, user_id, db => db.last_openings.put(("ann", "cy"), "7"))
+    expect not allows(before, user_id, db => db.last_openings.remove(("ann", "di")))
+  }
+}
+
+test "opening one offer never makes another disappear" {
+  allowance = each(1, 2)
+  is_allowed = allows(busy_workshop(), "ann", db => {
+    unseal(edit db, "1")
+    db.allowances.put(("ann", db.week_at(now)), allowance)
+  })
+
+  expect is_allowed == (allowance == 2)
 }
 
 test "nobody opens more notes in a week than they said they could take" {

@@ -6,7 +6,7 @@ import server/private_rows { Private }
 import server/saved_state
 import server/store
 import ./calendar { Week }
-import ./line
+import ./line { Waiting }
 import ./offer_rule
 import ./roles { Role }
 import ./rules
@@ -133,6 +133,10 @@ pub type State {
   pub notes: store.Table<Text, Note, store.InMemory, NoteIndexes> = store.Table(),
   pub note_words: store.Table<Text, Private<Words>> = store.Table(),
 
+  // By performer and writer. Each is an id that was made when the performer last opened a note from
+  // that writer. It sorts among the notes' ids in the order of events, whatever the clock did.
+  pub last_openings: store.Table<(Text, Text), Text> = store.Table(),
+
   // These are by the note's id, and then numbered from 0. Each belongs to its sender.
   pub replies: store.Table<(Text, Int), Private<Reply>> = store.Table(),
 }
@@ -177,6 +181,13 @@ fn State.line_for(self, performer_id: Str) -> List<(Text, Note)> {
   @notes.all_with_key(it => it.waiting_for, performer_id).to_list()
 }
 
+// A note's turn dates from when it was received, or when its performer last opened one from its
+// writer, whichever came later.
+fn State.turn_of(self, id: Str, note: Note) -> Text {
+  last_opening = @last_openings.get((note.performer_id, note.writer_id)) else return id
+  if last_opening > id { last_opening } else { id }
+}
+
 // Returns the notes that a performer can choose from, with their ids.
 pub fn State.on_offer(self, performer_id: Str, week: Week) -> List<(Text, Note)> {
   claim offer_rule.holds(self, performer_id, week, result)
@@ -195,8 +206,8 @@ pub fn State.on_offer(self, performer_id: Str, week: Week) -> List<(Text, Note)>
   }
 
   waiting = @line_for(performer_id)
-  writers = waiting.map(((_, note)) => note.writer_id)
-  line.places_on_offer(writers, @allowance_left(performer_id, week)).map(place => waiting[place])
+  turns = waiting.map(((id, note)) => Waiting { writer_id: note.writer_id, turn: @turn_of(id, note) })
+  line.places_on_offer(turns, @allowance_left(performer_id, week)).map(place => waiting[place])
 }
 
 pub const database = saved_state.Database<State>.new()
@@ -228,6 +239,7 @@ pub State is saved_state.Stored {
       time_zone: _,
       notes: _,
       note_words: _,
+      last_openings: _,
       replies: _,
     } = after
 
@@ -314,7 +326,18 @@ pub State is saved_state.Stored {
     )
     proved require kept_opener
 
-    // This isn't proved either, since it depends on the order of ids too.
+    kept_line = tx.keeps_rule(
+      "a writer's turn only moves when the performer opens one of their notes",
+      rules.only_openings_move_turns(before, after, tx.user_id, before.week_at(tx.now)),
+    )
+    proved require kept_line
+
+    // These two aren't proved, since they depend on the order of ids too.
+    tx.guard_rule(
+      "an opening sends its writer to the back of the line",
+      rules.opened_writers_go_last(before, after),
+    )
+
     tx.guard_rule(
       "opening one offer never makes another disappear",
       rules.openings_keep_other_offers(before, after),

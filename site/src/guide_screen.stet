@@ -19,7 +19,7 @@ view GuideScreen() at "/guide" in Shell {
       "People post the moments that they remember. Everyone sees those at once, and they don't count as notes."
     </Step>
     <Step icon={icons.stamp} title="Opinions come sealed">
-      "All you see is a subject, such as pacing. Offers come one per writer, oldest first, and never more than you have left."
+      "All you see is a subject, such as pacing. Offers come one per writer, and never more than you have left. Writers take turns: once you open someone's note, their next goes to the back of the line."
     </Step>
     <Step icon={icons.mail_open} title="Open what you want">
       "Once you open a note, it can't be changed. You can also set offers aside. {parts.who_knows_what_is_set_aside}"
