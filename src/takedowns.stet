@@ -1,0 +1,1 @@
+// Taking down an unkind scene, and putting one back.
