@@ -11,6 +11,14 @@ pub fn is_facilitator(user: User) -> Bool { user.role >= Role.facilitator.rank()
 
 // ## Scenes
 
+// A scene is for every member, unless it's down. Then it's for its performer and the facilitators.
+pub spec fn scene_is_for(db: State, user: User, id: Str) -> Bool {
+  found = db.scenes.row(id) else return false
+  found.takedown_reason is none
+    or user.id == found.performer_id
+    or user.role >= Role.facilitator.rank()
+}
+
 // Every member may read every scene.
 pub fn scene(db: State, id: Str) -> Scene {
   db.scenes.get(id) else fail calls.not_found("We can't find that scene.")

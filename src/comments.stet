@@ -18,6 +18,8 @@ pub data ShownComment {
 
 // Gives the oldest comments first.
 export query list(user: User, db: State, scene_id: Text) -> List<ShownComment> {
+  claim succeeds == access.scene_is_for(db, user, scene_id)
+
   scene = access.scene(db, scene_id)
   db.comments.all().under(scene_id).map(row => {
     comment = row.value()

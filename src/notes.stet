@@ -48,6 +48,14 @@ pub fn readable(db: State, user: User, id: Str) -> ShownNote? {
       and (shown.replies.is_empty() or access.replies_are_for(db, user, id))
   }
 
+  claim if result is some(shown) {
+    if access.scene_is_for(db, user, shown.scene_id) {
+      db.scenes.row(shown.scene_id)?.details.title == shown.scene_title
+    } else {
+      shown.scene_title == "A scene that was taken down"
+    }
+  }
+
   words = try access.note_words(db, user, id)
   note = try db.notes.get(id)
   ShownNote {

@@ -3,7 +3,7 @@
 import time
 import ./calendar { Week }
 import ./limits
-import ./state { State }
+import ./state { Scene, State }
 
 // A member can't change even their own, or they could pass for someone else.
 pub fn only_facilitator_names(before: State, after: State, is_facilitator: Bool) -> Bool {
@@ -13,7 +13,23 @@ pub fn only_facilitator_names(before: State, after: State, is_facilitator: Bool)
 // A scene is never deleted, since other people's words hang from it.
 pub fn only_own_scenes(before: State, after: State, user_id: Str) -> Bool {
   after.scenes.all_changes(before.scenes, (_, old_scene, new_scene) => {
-    new_scene?.performer_id == user_id and (old_scene is none or old_scene?.performer_id == user_id)
+    scene = new_scene else return false
+    was = old_scene else return scene.performer_id == user_id
+    scene == Scene { ..was, takedown_reason: scene.takedown_reason }
+      or (scene.performer_id == user_id and was.performer_id == user_id and not was.is_down())
+  })
+}
+
+pub fn only_facilitator_takes_down(
+  before: State,
+  after: State,
+  user_id: Str,
+  is_facilitator: Bool,
+) -> Bool {
+  after.scenes.all_changes(before.scenes, (_, old_scene, new_scene) => {
+    scene = new_scene else return true
+    scene.takedown_reason == old_scene?.takedown_reason
+      or (is_facilitator and scene.performer_id != user_id)
   })
 }
 
@@ -36,7 +52,9 @@ pub fn closed_scenes_take_nothing(before: State, after: State) -> Bool {
   comments and notes
 }
 
-fn is_open(db: State, scene_id: Str) -> Bool { db.scenes.get(scene_id)?.is_closed == false }
+fn is_open(db: State, scene_id: Str) -> Bool {
+  db.scenes.get(scene_id) is some(scene) and not scene.is_closed and not scene.is_down()
+}
 
 // This tests only what's added, so that rows from before there were limits can still be changed.
 pub fn additions_are_within_limits(before: State, after: State) -> Bool {

@@ -94,8 +94,39 @@ fn close(edit db: State) {
   db.scenes.put("visit", Scene { ..scene_by("ann"), is_closed: true })
 }
 
-test "a closed scene takes no new comments or notes" {
-  closed = workshop_after(db => close(edit db))
+fn set_takedown(edit db: State, reason: Text?) {
+  _ = db.scenes.update("visit", scene => { scene.takedown_reason = reason })
+}
+
+test "only a facilitator takes down or puts back a scene, and never their own" {
+  (performer_id, user_id) = (each("ann", "fay"), each("ann", "bo", "fay"))
+  is_allowed = user_id == "fay" and performer_id != "fay"
+  var before = workshop_after(db => db.scenes.put("visit", scene_by(performer_id)))
+  expect allows(before, user_id, db => set_takedown(edit db, "Unkind.")) == is_allowed
+  set_takedown(edit before, "Unkind.")
+  expect allows(before, user_id, db => set_takedown(edit db, none)) == is_allowed
+  expect allows(before, user_id, db => set_takedown(edit db, "A slip.")) == is_allowed
+}
+
+test "a scene doesn't change while it's down, or as it's put back" {
+  (performer_id, user_id) = (each("ann", "fay"), each("ann", "fay"))
+  reason: Text? = each(none, some("Unkind."))
+  was = Scene { ..scene_by(performer_id), takedown_reason: "Unkind." }
+  before = workshop_after(db => db.scenes.put("visit", was))
+  for changed in [
+    Scene { ..was, is_closed: true },
+    Scene { ..was, details: SceneDetails { title: "Sorry" } },
+  ] {
+    expect not allows(before, user_id, db => {
+      db.scenes.put("visit", Scene { ..changed, takedown_reason: reason })
+    })
+  }
+}
+
+test "a scene that's closed or down takes no new comments or notes" {
+  is_down = each(false, true)
+  closed =
+    workshop_after(db => if is_down { set_takedown(edit db, "Unkind.") } else { close(edit db) })
   for writer_id in ["ann", "bo", "fay"] {
     comment = Comment { writer_id, words: "The empty chair.", written_at: now }
     expect allows(workshop(), writer_id, db => db.comments.put(("visit", "1"), comment))
@@ -109,10 +140,10 @@ test "a closed scene takes no new comments or notes" {
   }
 }
 
-test "closing a scene doesn't freeze what's already there" {
+test "closing a scene or taking it down doesn't freeze what's already there" {
   var closed = busy_workshop()
   closed.comments.put(("visit", "1"), Comment { writer_id: "bo", words: "Dull.", written_at: now })
-  close(edit closed)
+  if each(false, true) { set_takedown(edit closed, "Unkind.") } else { close(edit closed) }
   expect allows(closed, "ann", db => unseal(edit db, "1"))
   expect allows(closed, "fay", db => remove(edit db, "1"))
   expect allows(closed, "fay", db => db.comments.remove(("visit", "1")))

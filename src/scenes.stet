@@ -41,6 +41,10 @@ fn shown(db: State, user: User, week: Week, id: Str, scene: Scene) -> ShownScene
 
 // Gives the newest scenes first.
 export query list(user: User, db: State, now: Now, before: Text?) -> ScenePage {
+  claim succeeds and every listed in result.scenes {
+    access.scene_is_for(db, user, listed.id) and db.scenes.row(listed.id)?.details == listed.details
+  }
+
   week = db.week_at(now)
   newest_first = db.scenes.all().reversed()
   page =
@@ -49,6 +53,9 @@ export query list(user: User, db: State, now: Now, before: Text?) -> ScenePage {
 }
 
 export query one(user: User, db: State, now: Now, id: Text) -> ShownScene {
+  claim succeeds == access.scene_is_for(db, user, id)
+  claim if succeeds { db.scenes.row(id)?.details == result.details }
+
   shown(db, user, db.week_at(now), id, access.scene(db, id))
 }
 

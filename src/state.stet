@@ -34,7 +34,10 @@ pub data Scene {
   details: SceneDetails,
   shared_at: Moment,
   is_closed: Bool = false,
+  takedown_reason: Text? = none,
 }
+
+pub fn Scene.is_down(self) -> Bool { @takedown_reason is not none }
 
 pub data SceneIndexes { shared_by: store.Index<(Text, time.Date)> }  // by performer and UTC date
 
@@ -252,10 +255,16 @@ pub State is saved_state.Stored {
     proved require kept_names
 
     kept_scenes = tx.keeps_rule(
-      "only its performer shares or changes a scene",
+      "only its performer shares or changes a scene, and not while it's down",
       rules.only_own_scenes(before, after, tx.user_id),
     )
     proved require kept_scenes
+
+    kept_takedowns = tx.keeps_rule(
+      "only a facilitator takes down or puts back a scene, and never their own",
+      rules.only_facilitator_takes_down(before, after, tx.user_id, is_facilitator),
+    )
+    proved require kept_takedowns
 
     kept_comments = tx.keeps_rule(
       "a comment is its writer's, though a facilitator may delete it",
@@ -264,7 +273,7 @@ pub State is saved_state.Stored {
     proved require kept_comments
 
     kept_closed = tx.keeps_rule(
-      "a closed scene takes no new comments or notes",
+      "a scene that's closed or down takes no new comments or notes",
       rules.closed_scenes_take_nothing(before, after),
     )
     proved require kept_closed
