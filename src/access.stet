@@ -19,23 +19,39 @@ pub spec fn scene_is_for(db: State, user: User, id: Str) -> Bool {
     or user.role >= Role.facilitator.rank()
 }
 
-// Every member may read every scene.
-pub fn scene(db: State, id: Str) -> Scene {
-  db.scenes.get(id) else fail calls.not_found("We can't find that scene.")
+pub fn may_see_scene(user: User, scene: Scene) -> Bool {
+  not scene.is_down() or scene.performer_id == user.id or is_facilitator(user)
+}
+
+// Someone who may not see a scene isn't told that it exists.
+pub fn scene(db: State, user: User, id: Str) -> Scene {
+  if db.scenes.get(id) is some(found) and may_see_scene(user, found) { return found }
+  fail calls.not_found("We can't find that scene.")
+}
+
+// Returns none if the user may not see the scene that this note is about.
+pub fn scene_title(db: State, user: User, note: Note) -> Text? {
+  found = db.scenes.get(note.scene_id) else panic("a scene is never deleted")
+  if may_see_scene(user, found) { found.details.title } else { none }
 }
 
 pub fn own_scene(db: State, user: User, id: Str) -> Scene {
-  found = scene(db, id)
+  found = scene(db, user, id)
   if found.performer_id != user.id {
     fail calls.forbidden("Only its performer can change a scene.")
+  }
+
+  if found.is_down() {
+    fail calls.forbidden("This scene has been taken down, so it can't be changed.")
   }
 
   found
 }
 
 // Returns a scene that people can still write about.
-pub fn open_scene(db: State, id: Str) -> Scene {
-  found = scene(db, id)
+pub fn open_scene(db: State, user: User, id: Str) -> Scene {
+  found = scene(db, user, id)
+  if found.is_down() { fail calls.invalid("This scene has been taken down.") }
   if found.is_closed { fail calls.invalid("The performer has closed this thread.") }
   found
 }
@@ -47,6 +63,7 @@ pub fn may_delete_comment(user: User, comment: Comment) -> Bool {
 }
 
 pub fn check_may_delete_comment(db: State, user: User, scene_id: Str, id: Str) {
+  _ = scene(db, user, scene_id)
   comment = db.comments.get((scene_id, id))
     else fail calls.not_found("That comment has already been deleted.")
   if not may_delete_comment(user, comment) {
@@ -100,7 +117,7 @@ pub fn note_words(db: State, user: User, id: Str) -> Words? {
 // ## Writing notes
 
 pub fn scene_to_note(db: State, user: User, id: Str) -> Scene {
-  found = open_scene(db, id)
+  found = open_scene(db, user, id)
   if found.performer_id == user.id {
     fail calls.forbidden("You can't offer a note on your own scene.")
   }
@@ -197,6 +214,15 @@ pub fn note_to_reply_to(db: State, user: User, id: Str) -> Note {
 }
 
 // ## Facilitators
+
+pub fn overseen_scene(db: State, staff: Staff, tx: Tx, id: Str) -> Scene {
+  found = scene(db, User.of_staff(staff), id)
+  if found.performer_id == tx.user_id {
+    fail calls.forbidden("Only another facilitator can take down your scene, or put it back.")
+  }
+
+  found
+}
 
 pub fn overseen_note(db: State, staff: Staff, tx: Tx, id: Str) -> Note {
   note = readable_note(db, User.of_staff(staff), id)

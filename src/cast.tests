@@ -8,6 +8,7 @@ import ./offers { Offer }
 import ./people { invited }
 import ./roles { Role }
 import ./scenes { share_scene }
+import ./takedowns { SceneStanding }
 import ./weeks { Allowance }
 import ./writing
 
@@ -59,7 +60,7 @@ pub fn open_first(performer: TestClient) {
   _ = performer.send(Server.offers.open(Seen.of(week.offers[0])))
 }
 
-// ## What a page would send with a decision about a note
+// ## What a page would send with a decision
 
 pub fn as_read(reader: TestClient, id: Str) -> Seen<Reading> {
   note = reader.send(Server.notes.one(id))
@@ -78,4 +79,17 @@ pub fn as_written(writer: TestClient, id: Str) -> Seen<Message> {
 // The note has to be about the cast's scene, but needn't be on offer.
 pub fn as_offered(scene_id: Str, id: Str, subject: Subject = :pacing) -> Seen<Offer> {
   Seen.of(Offer { code: code_of(id), subject, scene_id, scene_title: "The Visit" })
+}
+
+pub fn as_shown(viewer: TestClient, scene_id: Str) -> Seen<SceneStanding> {
+  scene = viewer.send(Server.scenes.one(scene_id))
+  Seen.of(SceneStanding { id: scene_id, details: scene.details, takedown_reason: scene.takedown_reason })
+}
+
+pub fn take_down_scene(staff: TestClient, scene_id: Str) {
+  staff.send(Server.takedowns.take_down(as_shown(staff, scene_id), "Unkind title"))
+}
+
+pub fn put_back_scene(staff: TestClient, scene_id: Str) {
+  staff.send(Server.takedowns.put_back(as_shown(staff, scene_id)))
 }

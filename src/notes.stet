@@ -26,6 +26,7 @@ pub data ShownNote {
   replies: List<ShownReply>,
   is_for_me: Bool,
   needs_reading: Bool,
+  may_see_scene: Bool,
   may_edit: Bool,
   may_reply: Bool,
   may_moderate: Bool,
@@ -58,10 +59,11 @@ pub fn readable(db: State, user: User, id: Str) -> ShownNote? {
 
   words = try access.note_words(db, user, id)
   note = try db.notes.get(id)
+  scene_title = access.scene_title(db, user, note)
   ShownNote {
     id,
     scene_id: note.scene_id,
-    scene_title: db.title_of(note.scene_id),
+    scene_title: scene_title else "A scene that was taken down",
     performer: account.name_of(db, note.performer_id),
     writer: account.name_of(db, note.writer_id),
     offered_at: note.offered_at,
@@ -70,6 +72,7 @@ pub fn readable(db: State, user: User, id: Str) -> ShownNote? {
     replies: access.replies(db, user, id).map(((from, reply)) => shown_reply(db, from, reply)),
     is_for_me: note.performer_id == user.id,
     needs_reading: access.may_clear(user, note) and not note.is_read_by_facilitator,
+    may_see_scene: scene_title is not none,
     may_edit: access.edit_refusal(user, note) is none,
     may_reply: access.reply_refusal(user, note) is none,
     may_moderate: access.oversees(user, note.performer_id),

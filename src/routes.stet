@@ -14,6 +14,7 @@ import ./replies
 import ./reset
 import ./scenes
 import ./state { database }
+import ./takedowns
 import ./weeks
 import ./writing
 
@@ -37,6 +38,7 @@ pub fn add(edit router: backend.Router) {
   replies.add_routes(edit router)
   reset.add_routes(edit router)
   scenes.add_routes(edit router)
+  takedowns.add_routes(edit router)
   weeks.add_routes(edit router)
   writing.add_routes(edit router)
   backend.add_sign_out(edit router, database)

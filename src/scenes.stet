@@ -1,4 +1,5 @@
-// The scenes that performers have shared. Everyone in the workshop can read them all.
+// The scenes that performers have shared. Everyone in the workshop can read those that
+// aren't down.
 import calls { Edit }
 import time
 import server/backend { Now, Tx, User }
@@ -17,7 +18,9 @@ pub data ShownScene {
   allowance: Allowance?,
   shared_at: Moment,
   is_closed: Bool,
+  takedown_reason: Text?,
   is_mine: Bool,
+  may_moderate: Bool,
   comment_count: Int,
 }
 
@@ -34,7 +37,9 @@ fn shown(db: State, user: User, week: Week, id: Str, scene: Scene) -> ShownScene
     allowance: db.allowances.get((scene.performer_id, week)),
     shared_at: scene.shared_at,
     is_closed: scene.is_closed,
+    takedown_reason: scene.takedown_reason,
     is_mine: scene.performer_id == user.id,
+    may_moderate: access.oversees(user, scene.performer_id),
     comment_count: db.comments.count_under(id),
   }
 }
@@ -47,8 +52,10 @@ export query list(user: User, db: State, now: Now, before: Text?) -> ScenePage {
 
   week = db.week_at(now)
   newest_first = db.scenes.all().reversed()
-  page =
-    newest_first.page(before else "", page_size, (id, scene) => shown(db, user, week, id, scene))
+  page = newest_first.page(before else "", page_size, (id, scene) => {
+    if access.may_see_scene(user, scene) { some(shown(db, user, week, id, scene)) } else { none }
+  })
+
   ScenePage { scenes: page.items, next: page.next }
 }
 
@@ -56,7 +63,7 @@ export query one(user: User, db: State, now: Now, id: Text) -> ShownScene {
   claim succeeds == access.scene_is_for(db, user, id)
   claim if succeeds { db.scenes.row(id)?.details == result.details }
 
-  shown(db, user, db.week_at(now), id, access.scene(db, id))
+  shown(db, user, db.week_at(now), id, access.scene(db, user, id))
 }
 
 // Returns the new scene's id. With no allowance, this week's stays as it is.

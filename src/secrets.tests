@@ -1,9 +1,12 @@
 // Each of these plays a scene twice, changing only a secret, and fails if any route then sends an
 // outsider something different. That includes routes that are added later.
-import calls { Seen }
+import calls { Edit, Seen }
 import server/scenarios { Reply, TestClient, anonymous, wait }
 import server/two_worlds
-import ./cast { Cast, allow, as_it_stands, as_offered, code_of, gather, give_note, open_first }
+import ./cast {
+  Cast, allow, as_it_stands, as_offered, as_shown, code_of, gather, give_note, open_first,
+}
+import ./comments
 import ./main { play }
 import ./moderation { Standing }
 import ./notes { Message }
@@ -11,6 +14,8 @@ import ./offers { Offer }
 import ./people { id_of }
 import ./replies
 import ./roles { Role }
+import ./scenes { SceneDetails }
+import ./takedowns
 import ./writing
 import ./desk
 
@@ -235,4 +240,31 @@ test "once a note is removed, its writer can't tell that there was a reply which
     fay.send(Server.moderation.remove(as_it_stands(fay, id), "Unkind."))
     try_as_facilitator(bo, as_it_stands(bo, id))
   })
+}
+
+// ## Scenes that are down
+
+test "the group can't tell what a scene that's down says, or its thread, or why it's down" {
+  set_time_limit(5m)
+  two_worlds.run(play, worlds => {
+    Cast { ann, bo, cy, fay, scene } = warm_up()
+    _ = give_note(bo, scene, :pacing)
+    open_first(ann)
+    _ = give_note(bo, scene, :voice)
+    _ = worlds.secretly_either(
+      owner: ann,
+      outsiders: [bo, cy, anonymous()],
+      () => reword_and_take_down(ann, fay, scene, "Bo can't act"),
+      () => reword_and_take_down(ann, fay, scene, "Cy mumbles"),
+    )
+  })
+}
+
+fn reword_and_take_down(performer: TestClient, staff: TestClient, scene: Str, words: Str) -> Reply {
+  details = SceneDetails { title: words, about: words, question: words }
+  _ = performer.send(
+    Server.scenes.update(scene, Edit.of(as_shown(staff, scene).value.details, details))
+  )
+  performer.send(Server.comments.add(scene, words))
+  staff.post_call(Server.takedowns.take_down(as_shown(staff, scene), "It says: {words}"))
 }

@@ -1,11 +1,18 @@
+import calls { Edit }
 import test_tabs { css }
-import server/scenarios
-import ./cast { Cast, allow, gather, give_note, open_first }
+import server/scenarios { wait }
+import ./cast {
+  Cast, allow, as_shown, as_written, gather, give_note, open_first, put_back_scene,
+  subjects_offered, take_down_scene,
+}
 import ./comments
 import ./main { play }
-import ./notes
+import ./notes { Message }
+import ./people { invited }
 import ./replies
+import ./roles { Role }
 import ./scenes { share_scene }
+import ./writing
 
 with scenarios
 
@@ -53,5 +60,80 @@ test "a facilitator takes down an unkind scene, and puts it back" with test_tabs
       tab.click("Ann can't act")
       expect tab.is_visible("The empty chair.") and not tab.screen().contains("Unkind title")
     }
+  })
+}
+
+test "only another facilitator takes a scene down or puts it back, and it's then as it was" {
+  play(() => {
+    Cast { ann, fay, .. } = gather()
+    (gus, _) = invited("Gus", :facilitator)
+    scene = share_scene(gus, "Warm-up")
+    gus.send(Server.scenes.set_closed(scene, true))
+    as_it_was = ann.send(Server.scenes.one(scene))
+    for other in [copy ann, copy gus] {
+      expect take_down_scene(other, scene) fails e and e.kind is :forbidden
+    }
+
+    take_down_scene(fay, scene)
+    expect take_down_scene(fay, scene) fails e and e.message.contains("already")
+    putting_back = Server.takedowns.put_back(as_shown(fay, scene))
+    for other in [copy ann, copy gus] {
+      expect other.send(putting_back) fails e and e.kind is :forbidden
+    }
+
+    fay.send(putting_back)
+    expect ann.send(Server.scenes.one(scene)) == as_it_was and as_it_was.is_closed
+  })
+}
+
+test "a scene that's down takes nothing new, even from those who can see it" {
+  anns_role = each(Role.member, :facilitator)
+  play(() => {
+    Cast { ann, fay, scene, .. } = gather(anns_role)
+    take_down_scene(fay, scene)
+    change = Edit.of(SceneDetails { title: "The Visit" }, SceneDetails { title: "Sorry" })
+    expect ann.send(Server.scenes.update(scene, change)) fails e and e.kind is :forbidden
+    expect ann.send(Server.scenes.set_closed(scene, true)) fails e and e.kind is :forbidden
+    expect put_back_scene(ann, scene) fails e and e.kind is :forbidden
+    expect give_note(fay, scene, :pacing) fails e and e.message.contains("taken down")
+    for viewer in [ann, fay] {
+      expect viewer.send(Server.comments.add(scene, "Late.")) fails e
+        and e.message.contains("taken down")
+    }
+  })
+}
+
+test "a scene's notes carry on while it's down, and a facilitator can clear its thread" {
+  play(() => {
+    Cast { ann, bo, cy, fay, scene } = gather()
+    (kept, dropped) = (give_note(bo, scene, :pacing), give_note(cy, scene, :voice))
+    bo.send(Server.comments.add(scene, "Dull."))
+    take_down_scene(fay, scene)
+    change = Edit.of(as_written(bo, kept).value, Message { subject: :ending, words: "Hold it." })
+    _ = bo.send(Server.writing.revise(kept, change))
+    cy.send(Server.writing.take_back(dropped, as_written(cy, dropped)))
+    allow(ann, 2)
+    expect subjects_offered(ann) == [:ending]
+    expect fay.send(Server.notes.one(kept)).scene_title == "The Visit"
+
+    deleting = Server.comments.delete(scene, fay.send(Server.comments.list(scene))[0].id)
+    expect bo.send(deleting) fails e and e.kind is :not_found
+    fay.send(deleting)
+  })
+}
+
+test "scenes that are down leave no gaps in the pages" {
+  play(() => {
+    Cast { ann, bo, fay, .. } = gather()
+    for number in 1..=27 {
+      id = share_scene(ann, "Scene {number}")
+      if number is 2 | 4 | 27 { take_down_scene(fay, id) }
+      wait(2h)  // That many can't be shared in one day.
+    }
+
+    first = bo.send(Server.scenes.list(none))
+    second = bo.send(Server.scenes.list(first.next))
+    expect first.scenes.size == 24 and second.next is none
+    expect second.scenes.map(scene => Text(scene.details.title)) == ["The Visit"]
   })
 }

@@ -28,11 +28,12 @@ data NewNote { scene_id: Text, message: Message, code: Text }
 
 NewNote is backend.Change {
   fn save(self, user: User, edit db: State, edit tx: Tx) -> Text {
-    // Anyone but its performer can offer up to 100 notes on an open scene, and each is saved as
-    // they wrote it.
+    // Anyone but its performer can offer up to 100 notes on a scene that isn't closed or down, and
+    // each is saved as they wrote it.
     claim succeeds
       == (db.scenes.row(@scene_id) is some(it)
         and not it.is_closed
+        and it.takedown_reason is none
         and it.performer_id != user.id
         and written_count(old db, @scene_id, user.id) < 100)
     claim if succeeds {
