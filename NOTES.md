@@ -12,18 +12,20 @@ The brief leaves these open. Each says what the app does today.
 7. **What if a facilitator wrote the note?** They can read it and its replies, and remove it. Only another facilitator can mark it as read or put it back.
 8. **Should an offer be held back, to hide when it was written?** It isn't. The performer is sent no time, but one who has room and is watching sees the offer arrive, and might guess its writer from who has just commented.
 9. **Should a writer be unable to work out that their note was set aside?** They can, if a later note of theirs is opened first. A facilitator sees how many are set aside, even if they wrote one. The page tells the performer both things. Hiding it would mean holding back that writer's later notes too, and dropping three columns from Week.
-10. **Should a facilitator be able to take down a scene?** They can't, even if its description is unkind or its performer has left.
+10. **Should a facilitator be able to take down a scene?** Yes, if it's someone else's. They give a reason, and can put it back as it was.
 11. **May two people have the same name?** Yes, with no warning, and their notes and comments then look alike.
 12. **Are the limits below high enough?** The brief gives none. They stop one member from making a screen too large to load.
 
 ## Rules that always hold
-A visitor sees nothing but the sign-in form. A member reads every scene and its thread, shares scenes, and writes to other performers. A facilitator also reads the notes, removes what's unkind, and invites people.
+A visitor sees nothing but the sign-in form. A member reads every scene that isn't down, and its thread, shares scenes, and writes to other performers. A facilitator also reads the notes, removes what's unkind, and invites people.
 
 - Nobody gets in without a facilitator's invitation.
 - Nobody writes in someone else's name.
 - Only facilitators change names, so that nobody can pass for someone else.
-- A closed scene takes no new comments or notes.
+- A scene that's closed or down takes no new comments or notes.
 - Only its performer changes a scene, and only they say how many notes they can take.
+- Only a facilitator takes a scene down or puts it back, and never their own. While it's down, its performer can't change it.
+- A scene that's down shows its words, its thread and the reason only to its performer and the facilitators.
 - What stayed with someone appears at once, to the whole workshop, and uses no allowance.
 - A sealed note can be read only by its writer and the facilitators.
 - Until they open it, a performer sees only a note's subject, and which scene it's about. Nothing that they're sent says who wrote it or when.
@@ -50,8 +52,9 @@ A visitor sees nothing but the sign-in form. A member reads every scene and its 
 - A facilitator can remove an opened note too, which hides its replies from both people. It still counts for that week.
 - The writer of a removed note sees the facilitator's reason, and can't edit or delete the note. A facilitator who didn't write it can put it back.
 - A facilitator can read and remove a note that they wrote, but it isn't in their own "To read" tray or count.
-- If a note has changed since someone saw it, their decision about it isn't saved, and they can look and press again. For a removal, being opened counts as a change.
-- A comment in a thread can be deleted by its writer or a facilitator.
+- If a note or a scene has changed since someone saw it, their decision about it isn't saved, and they can look and press again. For a removal, being opened counts as a change.
+- A comment in a thread can be deleted by its writer or a facilitator, so long as they can see the scene.
+- For anyone who can't see it, a scene that's down isn't listed or found, and their notes on it give its title as "A scene that was taken down". Notes that were already offered, and their replies, carry on as before.
 - A note that was offered before its scene closed can still be opened. Scenes aren't deleted.
 - Someone whose account is switched off can't sign in, and what they wrote stays.
 - Everyone is invited as a member, and can be made a facilitator afterwards.

@@ -1,14 +1,16 @@
-// A press can reach the server after the note has changed, and then mustn't count.
+// A press can reach the server after the note or the scene has changed, and then mustn't count.
 import calls { Edit }
 import test_tabs
 import server/scenarios { stored_rows, wait }
 import ./cast {
-  Cast, allow, as_it_stands, gather, give_note, open_first, subjects_offered, words_seen_by,
+  Cast, allow, as_it_stands, gather, give_note, open_first, put_back_scene, subjects_offered,
+  take_down_scene, words_seen_by,
 }
 import ./main { play }
 import ./moderation
 import ./notes { Message }
 import ./people { invited }
+import ./scenes { SceneDetails }
 import ./writing
 
 with scenarios
@@ -122,5 +124,33 @@ test "a decision is saved only if its note is still as it was shown" with test_t
     before_it_arrives = saved_notes()
     wait(1m)
     expect (saved_notes() == before_it_arrives) == is_rewritten
+  })
+}
+
+test "a scene is only taken down or put back if it's still as it was shown" with test_tabs {
+  (was_down, is_rewritten) = (each(false, true), each(false, true))
+  play(() => {
+    Cast { ann, fay, scene, .. } = gather()
+    if was_down { take_down_scene(fay, scene) }
+    tab = fay.open_tab("/scenes/{scene}")
+    tab.set_network(:late_request(10s))
+    if was_down {
+      tab.click("Put the scene back")
+    } else {
+      tab.click("Take it down")
+      tab.type("Tell Ann why", "Unkind title")
+      tab.click("Yes, take it down")
+    }
+
+    if is_rewritten {
+      if was_down { put_back_scene(fay, scene) }
+      change = Edit.of(SceneDetails { title: "The Visit" }, SceneDetails { title: "Bo can't act" })
+      _ = ann.send(Server.scenes.update(scene, change))
+      if was_down { take_down_scene(fay, scene) }
+    }
+
+    wait(1m)
+    is_down = ann.send(Server.scenes.one(scene)).takedown_reason is not none
+    expect (is_down == was_down) == is_rewritten
   })
 }

@@ -4,13 +4,15 @@ import tasks
 import server/scenarios
 import ./account { facilitator }
 import ./cast {
-  Cast, allow, as_written, gather, give_note, open_first, subjects_offered, words_seen_by,
+  Cast, allow, as_shown, as_written, gather, give_note, open_first, subjects_offered, words_seen_by,
 }
 import ./main { play }
 import ./notes { Message }
 import ./offers
 import ./people { id_of, invited }
 import ./replies
+import ./scenes { SceneDetails }
+import ./takedowns
 import ./writing
 
 with scenarios
@@ -49,6 +51,25 @@ test "of an opening and a change of subject at the same time, exactly one succee
       worked = tasks.map_index(2, i => moves[i].send().status() == 200)
       expect worked[0] != worked[1]
       expect words_seen_by(ann, scene).join("") == if worked[0] { "Slow down." } else { "" }
+    })
+  })
+}
+
+test "of an edit to a scene and its being taken down at the same time, exactly one succeeds" {
+  play(() => {
+    Cast { ann, fay, scene, .. } = gather()
+    change = Edit.of(SceneDetails { title: "The Visit" }, SceneDetails { title: "Night Bus" })
+    moves = [
+      ann.new_call(Server.scenes.update(scene, change)),
+      fay.new_call(Server.takedowns.take_down(as_shown(fay, scene), "Unkind.")),
+    ]
+
+    simulate(only: [], () => {
+      worked = tasks.map_index(2, i => moves[i].send().status() == 200)
+      saved = as_shown(fay, scene).value
+      expect worked[0] != worked[1]
+      expect worked[0] == (saved.details.title == "Night Bus")
+      expect worked[1] == (saved.takedown_reason is not none)
     })
   })
 }

@@ -19,6 +19,7 @@ pub data ShownScene {
   shared_at: Moment,
   is_closed: Bool,
   takedown_reason: Text?,
+  is_open: Bool,  // to new comments and notes
   is_mine: Bool,
   may_moderate: Bool,
   comment_count: Int,
@@ -38,6 +39,7 @@ fn shown(db: State, user: User, week: Week, id: Str, scene: Scene) -> ShownScene
     shared_at: scene.shared_at,
     is_closed: scene.is_closed,
     takedown_reason: scene.takedown_reason,
+    is_open: not (scene.is_closed or scene.is_down()),
     is_mine: scene.performer_id == user.id,
     may_moderate: access.oversees(user, scene.performer_id),
     comment_count: db.comments.count_under(id),
@@ -53,10 +55,11 @@ export query list(user: User, db: State, now: Now, before: Text?) -> ScenePage {
   week = db.week_at(now)
   newest_first = db.scenes.all().reversed()
   page = newest_first.page(before else "", page_size, (id, scene) => {
-    if access.may_see_scene(user, scene) { some(shown(db, user, week, id, scene)) } else { none }
+    if access.may_see_scene(user, scene) { some((copy id, copy scene)) } else { none }
   })
 
-  ScenePage { scenes: page.items, next: page.next }
+  scenes = page.items.map(((id, scene)) => shown(db, user, week, id, scene))
+  ScenePage { scenes, next: page.next }
 }
 
 export query one(user: User, db: State, now: Now, id: Text) -> ShownScene {

@@ -137,3 +137,15 @@ test "scenes that are down leave no gaps in the pages" {
     expect second.scenes.map(scene => Text(scene.details.title)) == ["The Visit"]
   })
 }
+
+test "a scene that's on someone's screen leaves it when it's taken down" with test_tabs {
+  play(() => {
+    Cast { bo, fay, scene, .. } = gather()
+    _ = give_note(bo, scene, :pacing)
+    tab = bo.open_tab(each("/", "/from-me", "/scenes/{scene}"))
+    expect tab.screen().contains("The Visit") and not tab.is_visible("Take it down")
+    take_down_scene(fay, scene)
+    wait(5s)
+    expect not tab.screen().contains("The Visit")
+  })
+}

@@ -28,7 +28,7 @@ view GuideScreen() at "/guide" in Shell {
       "You can reply to any note that you've opened. Its writer can only answer if you let them."
     </Step>
     <Step icon={icons.heart_handshake} title="Someone has your back">
-      "The facilitator can read every note and reply, and can remove an unkind one. The rest of the group never sees them."
+      "The facilitator can read every note and reply, and can remove an unkind one. The rest of the group never sees them. The facilitator can take down an unkind scene too."
     </Step>
   </div>
 }

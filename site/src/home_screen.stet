@@ -16,7 +16,7 @@ view HomeScreen(before: Text? = none) at "/" in Shell {
     </hgroup>
     <a class="button primary" href="/share"><Icon name={icons.plus}/>"Share a scene"</a>
   </header>
-  if @page.scenes.any(scene => scene.is_mine and not scene.is_closed and scene.allowance is none) {
+  if @page.scenes.any(scene => scene.is_mine and scene.is_open and scene.allowance is none) {
     <div class="alert primary">
       <p>
         "You haven't said how many notes you can take this week. "
@@ -48,6 +48,7 @@ view SceneCard(scene: ShownScene) {
     <footer class="row">
       <Byline name={scene.performer} at={scene.shared_at}/>
       if scene.is_closed { <span class="badge">"Closed"</span> }
+      if scene.takedown_reason is not none { <span class="badge warning">"Taken down"</span> }
       <small class="muted end comment-count">
         {scene.comment_count.with_noun("comment", "comments")}
       </small>

@@ -16,7 +16,14 @@ pub view NoteCard(note: ShownNote) {
     <div class="row">
       <hgroup>
         <h3>{note.message.subject.label}</h3>
-        <p>"For {note.performer}, on " <a href="/scenes/{note.scene_id}">{note.scene_title}</a></p>
+        <p>
+          "For {note.performer}, on "
+          if note.may_see_scene {
+            <a href="/scenes/{note.scene_id}">{note.scene_title}</a>
+          } else {
+            {note.scene_title}
+          }
+        </p>
       </hgroup>
       <StatusBadge status={note.status}/>
     </div>

@@ -11,6 +11,7 @@ import ./layout { Shell }
 import ./note_card { NoteCard }
 import ./note_forms { OfferForm }
 import ./parts { Byline }
+import ./takedown_bar { TakedownBar }
 import ./thread { Thread }
 
 view SceneScreen(id: Text) at "/scenes/{id}" in Shell {
@@ -21,6 +22,7 @@ view SceneScreen(id: Text) at "/scenes/{id}" in Shell {
 
   <title>{@scene.details.title}</title>
   <Playbill scene={@scene}/>
+  <TakedownBar scene={@scene}/>
   <div class="halves">
     <Thread scene={@scene} thread={@posted}/>
     <div class="stack">
@@ -31,14 +33,14 @@ view SceneScreen(id: Text) at "/scenes/{id}" in Shell {
             "Nothing opens unless you open it."
           } else {
             {allowance.announcement(@scene.performer, @scene.allowance)}
-            if (@scene.allowance else 0) == 0 and not @scene.is_closed { " Yours will keep." }
+            if (@scene.allowance else 0) == 0 and @scene.is_open { " Yours will keep." }
           }
         </p>
       </hgroup>
       if @scene.is_mine {
         <AllowanceCard week={@week}/>
         <Envelopes week={@week} scene_id={id}/>
-      } else if not @scene.is_closed {
+      } else if @scene.is_open {
         <OfferForm scene={@scene}/>
       }
       for note in @readable { <NoteCard note={note}/> }
@@ -51,7 +53,7 @@ view Playbill(scene: ShownScene) {
     <div class="row">
       <h1>{scene.details.title}</h1>
       if scene.is_closed { <span class="badge">"Closed"</span> }
-      if scene.is_mine { <SceneMenu scene={scene}/> }
+      if scene.is_mine and scene.takedown_reason is none { <SceneMenu scene={scene}/> }
     </div>
     <Byline name={scene.performer} at={scene.shared_at}/>
     if not scene.details.about.is_blank() { <p class="words">{scene.details.about}</p> }

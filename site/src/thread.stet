@@ -7,7 +7,16 @@ import ./parts { Byline, Empty, TextArea }
 
 pub view Thread(scene: ShownScene, thread: [ShownComment]) {
   <div class="stack">
-    <hgroup><h2>"What stayed with us"</h2><p>"Everyone in the workshop can read these."</p></hgroup>
+    <hgroup>
+      <h2>"What stayed with us"</h2>
+      <p>
+        if scene.takedown_reason is none {
+          "Everyone in the workshop can read these."
+        } else {
+          "These are hidden from the group while the scene is down."
+        }
+      </p>
+    </hgroup>
     if thread.is_empty() {
       <Empty title="Nothing yet">
         "A line, a look, a moment: whatever people remember goes here."
@@ -16,7 +25,7 @@ pub view Thread(scene: ShownScene, thread: [ShownComment]) {
     for comment in thread { <CommentCard scene_id={scene.id} comment={comment}/> }
     if scene.is_closed {
       <p class="muted">"{scene.performer} has closed this thread."</p>
-    } else {
+    } else if scene.is_open {
       <CommentForm scene={scene}/>
     }
   </div>
