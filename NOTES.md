@@ -8,7 +8,7 @@ The brief leaves these open. Each says what the app does today.
 3. **Does "one per writer" limit writing, or showing?** Showing. A writer may have several notes waiting, and only their oldest can appear. Writers take turns, as the rules below say.
 4. **Does an offer say who wrote it?** No, since it's "labeled only with its subject". The name is inside.
 5. **Who reads a note once it's open?** The performer, its writer and the facilitators. It never goes to the group.
-6. **What if a facilitator performs?** On their own scenes they're a performer like any other, so notes stay sealed from them, and only another facilitator can read or remove those. This is the one exception to "reads everything". With only one facilitator, nobody checks those notes, though the page still says that the facilitator can read them. It rests on trust, since they could invite a second account of their own and promote it.
+6. **What if a facilitator performs?** On their own scenes they're a performer like any other, so notes stay sealed from them, and only another facilitator can read or remove those. This is the one exception to "reads everything". With only one facilitator, nobody checks those notes, and the guide and the note and reply forms say so. It rests on trust, since they could invite a second account of their own and promote it.
 7. **What if a facilitator wrote the note?** They can read it and its replies, and remove it. Only another facilitator can mark it as read or put it back.
 8. **Should an offer be held back, to hide when it was written?** It isn't. The performer is sent no time, but one who has room and is watching sees the offer arrive, and might guess its writer from who has just commented.
 9. **Should a writer be unable to work out that their note was set aside?** They can, if a later note of theirs is opened first. A facilitator sees how many are set aside, even if they wrote one. The page tells the performer both things. Hiding it would mean holding back that writer's later notes too, and dropping three columns from Week.
@@ -56,5 +56,6 @@ A visitor sees nothing but the sign-in form. A member reads every scene that isn
 - A comment in a thread can be deleted by its writer or a facilitator, so long as they can see the scene.
 - For anyone who can't see it, a scene that's down isn't listed or found, and their notes on it give its title as "A scene that was taken down". Notes that were already offered, and their replies, carry on as before.
 - A note that was offered before its scene closed can still be opened. Scenes aren't deleted.
+- Where the performer is the only facilitator whose account is on, the note and reply forms say that no other facilitator is there to check it. One who hasn't accepted their invitation doesn't count.
 - Someone whose account is switched off can't sign in, and what they wrote stays.
 - Everyone is invited as a member, and can be made a facilitator afterwards.

@@ -2,6 +2,7 @@
 // test the user themselves.
 import calls
 import server/backend { Staff, Tx, User }
+import server/members { Member }
 import server/private_rows { Private }
 import ./calendar { Week }
 import ./roles { Role }
@@ -78,6 +79,13 @@ pub fn oversees(user: User, performer_id: Str) -> Bool {
   is_facilitator(user) and user.id != performer_id
 }
 
+// Someone who has been switched off can't sign in, and nor can one who hasn't yet accepted.
+pub fn can_check_notes(member: Member, performer_id: Str) -> Bool {
+  member.role >= Role.facilitator.rank()
+    and member.id != performer_id
+    and not (member.disabled or member.invited)
+}
+
 fn may_read(user: User, note: Note) -> Bool {
   note.writer_id == user.id
     or oversees(user, note.performer_id)
@@ -85,7 +93,7 @@ fn may_read(user: User, note: Note) -> Bool {
 }
 
 // Someone who may not read a note isn't told that it exists.
-fn readable_note(db: State, user: User, id: Str) -> Note {
+pub fn readable_note(db: State, user: User, id: Str) -> Note {
   if db.notes.get(id) is some(note) and may_read(user, note) { return note }
   fail calls.not_found("That note is no longer here.")
 }

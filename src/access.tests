@@ -21,6 +21,7 @@ test "each route keeps users apart" with scenarios {
     :shared("/_calls/comments/list"),
     :shared("/_calls/comments/add"),
     :shared("/_calls/writing/offer"),
+    :shared_input("POST /_calls/oversight/is_scene_checked", "id"),
   ])
 }
 

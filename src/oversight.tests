@@ -37,10 +37,8 @@ test "a writer is told when no other facilitator is there to check their note" {
 
 test "the guide gives the exception for a facilitator who performs" {
   play(() => {
-    expect gather().bo
-      .open_tab("/guide")
-      .screen()
-      .contains("no other facilitator is there to check")
+    tab = joined("Bo").open_tab("/guide")
+    expect tab.screen().contains("no other facilitator is there to check")
   })
 }
 

@@ -8,6 +8,7 @@ import ./desk
 import ./moderation
 import ./notes
 import ./offers
+import ./oversight
 import ./overview
 import ./people
 import ./replies
@@ -33,6 +34,7 @@ pub fn add(edit router: backend.Router) {
   moderation.add_routes(edit router)
   notes.add_routes(edit router)
   offers.add_routes(edit router)
+  oversight.add_routes(edit router)
   overview.add_routes(edit router)
   people.add_routes(edit router)
   replies.add_routes(edit router)

@@ -1,8 +1,9 @@
 // The replies under an opened note.
 import icons { Icon }
 import ../../src/notes { ShownNote }
+import ../../src/oversight
 import ../../src/replies
-import ./parts { Byline, TextArea }
+import ./parts { Byline, Oversight, TextArea }
 
 pub view Conversation(note: ShownNote) {
   var is_replying = false
@@ -27,6 +28,7 @@ pub view Conversation(note: ShownNote) {
 
 view ReplyForm(note: ShownNote, on.close) {
   live other = if note.is_for_me { note.writer } else { note.performer }
+  live is_checked = Server.oversight.is_note_checked(note.id)
 
   <form
     key={note.id}
@@ -42,7 +44,7 @@ view ReplyForm(note: ShownNote, on.close) {
     <div class="row">
       <button class="primary">"Send"</button>
       <button type="button" class="ghost" on.click={on.close()}>"Cancel"</button>
-      <small class="muted">"The facilitator can read this too."</small>
+      <small class="muted"><Oversight is_checked={@is_checked} promise="The facilitator can read this too."/></small>
     </div>
   </form>
 }

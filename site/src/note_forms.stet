@@ -3,12 +3,14 @@ import editing { Draft }
 import icons { Icon }
 import widgets/toasts
 import ../../src/notes { Message, ShownNote, Subject }
+import ../../src/oversight
 import ../../src/scenes { ShownScene }
 import ../../src/writing
-import ./parts { TextArea }
+import ./parts { Oversight, TextArea }
 
 pub view OfferForm(scene: ShownScene) {
   var draft = Draft<Message>.blank()
+  live is_checked = Server.oversight.is_scene_checked(scene.id)
 
   <form
     class="card"
@@ -23,7 +25,8 @@ pub view OfferForm(scene: ShownScene) {
     <h3>"May I give a note?"</h3>
     <MessageFields message={edit @draft}/>
     <small class="muted">
-      "{scene.performer} sees only the subject, until they open it. Then they see your name and your words. The facilitator can read it at any time."
+      "{scene.performer} sees only the subject, until they open it. Then they see your name and your words. "
+      <Oversight is_checked={@is_checked} promise="The facilitator can read it at any time."/>
     </small>
     <button class="primary"><Icon name={icons.stamp}/>"Seal and offer"</button>
   </form>
@@ -31,6 +34,7 @@ pub view OfferForm(scene: ShownScene) {
 
 pub view NoteEditor(note: ShownNote, on.close) {
   var draft = Draft.of(note.message)
+  live is_checked = Server.oversight.is_note_checked(note.id)
 
   <form
     edits={edit @draft}
@@ -44,6 +48,7 @@ pub view NoteEditor(note: ShownNote, on.close) {
     <div class="row">
       <button class="primary">"Save"</button>
       <button type="button" class="ghost" on.click={on.close()}>"Cancel"</button>
+      <small class="muted"><Oversight is_checked={@is_checked}/></small>
     </div>
   </form>
 }

@@ -5,6 +5,15 @@ import widgets/relative_time { RelativeTime }
 // Every screen that explains setting an offer aside says this.
 pub const who_knows_what_is_set_aside = "The facilitator sees how many you've set aside. A writer gets no message, but could guess if you open a later note of theirs."
 
+// Says whether a facilitator can read what's being written, once the server has answered.
+pub view Oversight(is_checked: Bool?, promise: Str = "") {
+  match is_checked {
+    some(true) => "{promise}"
+    some(false) => "The performer is the only facilitator, so no other facilitator is there to check it."
+    none => {}
+  }
+}
+
 // Who wrote something, and when.
 pub view Byline(name: Str, at: Moment) {
   <div class="byline">
