@@ -1,5 +1,5 @@
 import test_tabs { css, open_tab }
-import server/scenarios { TestClient, anonymous, checkpoint }
+import server/scenarios { TestClient, anonymous, checkpoint, wait }
 import ./account { facilitator, joined, mailed_code, signed_in }
 import ./main { play }
 import ./people
@@ -83,4 +83,37 @@ test "the first facilitator gives themselves a name" with scenarios, test_tabs {
     tab.click("Save")
     expect fay.send(Server.account.me()).name == "Fay"
   })
+}
+
+test "nobody is invited or renamed to a name that someone else has" with scenarios, test_tabs {
+  play(() => {
+    (fay, (_, ann_id), _) = (facilitator(), invited("Ann"), joined("Bo"))
+    (tab, since) = (fay.open_tab("/people"), checkpoint())
+    tab.type("Their name", " ann ")
+    tab.type("Their email", "annb@example.com")
+    tab.click("Invite")
+    expect tab.screen().contains("adding an initial")
+    wait(1m)
+    expect since.outgoing_calls("MAIL annb@example.com").is_empty()
+    expect fay.send(Server.people.list()).size == 3
+
+    tab.click("Change bo@example.com")
+    tab.click("Change name")
+    tab.type("What does the group call them?", "ANN")
+    tab.click("Save")
+    expect tab.has_text(css("dialog"), "adding an initial")
+    expect fay.send(Server.people.rename(ann_id, Edit.of("Ann", "ANN"))) == "ANN"
+
+    for _ in 0..2 {
+      before_sending = checkpoint()
+      fay.send(Server.people.invite("Ann B", "annb@example.com"))
+      _ = mailed_code("annb", before_sending)
+    }
+
+    expect names_listed(fay) == ["Facilitator", "ANN", "Bo", "Ann B"]
+  })
+}
+
+fn names_listed(staff: TestClient) -> List<Text> {
+  staff.send(Server.people.list()).map(person => Text(person.name))
 }
