@@ -1,6 +1,7 @@
 // The rules that every change has to follow, which `State.rules` applies. Each compares the saved
 // data before a change with the data after it.
 import time
+import unicode
 import ./calendar { Week }
 import ./limits
 import ./state { Scene, State }
@@ -8,6 +9,14 @@ import ./state { Scene, State }
 // A member can't change even their own, or they could pass for someone else.
 pub fn only_facilitator_names(before: State, after: State, is_facilitator: Bool) -> Bool {
   after.names.all_changes(before.names, (_, _, _) => is_facilitator)
+}
+
+pub fn new_names_are_free(before: State, after: State) -> Bool {
+  after.names.all_new_values(
+    before.names,
+    name => unicode.name_key(name),
+    key => after.names.count_by(it => it.name_key, key) <= 1,
+  )
 }
 
 // A scene is never deleted, since other people's words hang from it.

@@ -3,7 +3,7 @@
 import server/private_rows { Private }
 import server/saved_state
 import ./roles { Role }
-import ./state { Comment, Note, Opening, Reply, Scene, SceneDetails, Words }
+import ./state { Comment, Note, Opening, Reply, Scene, SceneDetails, UserName, Words }
 
 const now = Moment.epoch()
 
@@ -58,6 +58,22 @@ test "only a facilitator gives, changes or removes a name, even someone's own" {
   expect allows(workshop(), user_id, db => db.names.put("ann", "Ann")) == (user_id == "fay")
   expect allows(named, user_id, db => db.names.put("ann", "Bo")) == (user_id == "fay")
   expect allows(named, user_id, db => db.names.remove("ann")) == (user_id == "fay")
+}
+
+test "nobody is given a name that someone else has, but those who share one keep it" {
+  var before = workshop_after(db => db.names.put("zoe", "Zoë"))
+  before.names.put("bo", "Bo")
+  for same in ["Zoë", " zoë ", "ZOË", "Zoe\u{308}", "Zoë\u{a0}"] {
+    name = UserName.of(same) else panic("that's a name")
+    expect not allows(before, "fay", db => db.names.put(each("bo", "new"), name))
+    expect allows(before, "fay", db => db.names.put("zoe", name))
+  }
+
+  expect allows(before, "fay", db => db.names.put("bo", "Zoë B"))
+  before.names.put("bo", "Zoë")
+  expect allows(before, "fay", db => db.names.put(each("bo", "new"), "Cy"))
+  expect allows(before, "fay", db => db.names.put("bo", "zoë"))
+  expect not allows(before, "fay", db => db.names.put("new", "Zoë"))
 }
 
 test "only its performer shares or changes a scene, and nobody deletes one" {

@@ -1,6 +1,7 @@
 // What the server saves, and the rules that it follows. Rows are held in memory, and each change is
 // synced to a log on disk before the reply is sent.
 import time
+import unicode
 import server/members
 import server/private_rows { Private }
 import server/saved_state
@@ -25,6 +26,14 @@ pub type Words = Text
     "Write something, in up to 2,000 characters."
 
 pub type Allowance = Int where 0 <= it <= 9, "Choose a number from 0 to 9."
+
+// This leaves out letter case, and spaces at either end. It isn't unique, since people who already
+// share a name keep it.
+pub data NameIndexes { name_key: store.Index<Text> }
+
+pub NameIndexes is store.Indexes<Text, UserName> {
+  fn add_keys(edit self, _id: Text, name: UserName) { @name_key.add(unicode.name_key(name)) }
+}
 
 // `question` is what the performer would like the others to think about.
 pub data SceneDetails { title: Title, about: Description = "", question: Description = "" }
@@ -124,7 +133,7 @@ pub data Reply { words: Words, sent_at: Moment }
 
 pub type State {
   // By user id. Show these to others, and not email addresses.
-  pub names: store.Table<Text, UserName> = store.Table(),
+  pub names: store.Table<Text, UserName, store.InMemory, NameIndexes> = store.Table(),
   pub scenes: store.Table<Text, Scene, store.InMemory, SceneIndexes> = store.Table(),
 
   // These are by scene and id.
@@ -253,6 +262,12 @@ pub State is saved_state.Stored {
       rules.only_facilitator_names(before, after, is_facilitator),
     )
     proved require kept_names
+
+    kept_apart = tx.keeps_rule(
+      "nobody is given a name that someone else has",
+      rules.new_names_are_free(before, after),
+    )
+    proved require kept_apart
 
     kept_scenes = tx.keeps_rule(
       "only its performer shares or changes a scene, and not while it's down",
