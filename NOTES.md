@@ -13,7 +13,7 @@ The brief leaves these open. Each says what the app does today.
 8. **Should an offer be held back, to hide when it was written?** It isn't. The performer is sent no time, but one who has room and is watching sees the offer arrive, and might guess its writer from who has just commented.
 9. **Should a writer be unable to work out that their note was set aside?** They can, if a later note of theirs is opened first. A facilitator sees how many are set aside, even if they wrote one. The page tells the performer both things. Hiding it would mean holding back that writer's later notes too, and dropping three columns from Week.
 10. **Should a facilitator be able to take down a scene?** Yes, if it's someone else's. They give a reason, and can put it back as it was.
-11. **May two people have the same name?** Yes, with no warning, and their notes and comments then look alike.
+11. **May two people have the same name?** No, unless they already do.
 12. **Are the limits below high enough?** The brief gives none. They stop one member from making a screen too large to load.
 
 ## Rules that always hold
@@ -22,6 +22,7 @@ A visitor sees nothing but the sign-in form. A member reads every scene that isn
 - Nobody gets in without a facilitator's invitation.
 - Nobody writes in someone else's name.
 - Only facilitators change names, so that nobody can pass for someone else.
+- Nobody is given a name that another account has, even an invited or switched-off one.
 - A scene that's closed or down takes no new comments or notes.
 - Only its performer changes a scene, and only they say how many notes they can take.
 - Only a facilitator takes a scene down or puts it back, and never their own. While it's down, its performer can't change it.
@@ -58,4 +59,6 @@ A visitor sees nothing but the sign-in form. A member reads every scene that isn
 - A note that was offered before its scene closed can still be opened. Scenes aren't deleted.
 - Where the performer is the only facilitator whose account is on, the note and reply forms say that no other facilitator is there to check it. One who hasn't accepted their invitation doesn't count.
 - Someone whose account is switched off can't sign in, and what they wrote stays.
+- Names are compared without letter case or spaces at either end, and a refusal suggests adding an initial. People who already share a name keep it, and can be invited again under it.
+- A facilitator who is added at start-up is called "Facilitator", or "Facilitator 2" and so on if that's taken.
 - Everyone is invited as a member, and can be made a facilitator afterwards.

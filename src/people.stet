@@ -5,6 +5,7 @@
 // read what's private to them. People choose their own passwords, by a link that's mailed to them.
 import calls { Edit }
 import fields
+import unicode
 import server/backend { After, Staff, Tx }
 import server/members
 import server/password_reset
@@ -14,6 +15,33 @@ import ./account_mail
 import ./roles
 import ./roles { Role }
 import ./state { database, State }
+
+fn is_taken(db: State, name: Str) -> Bool {
+  db.names.count_by(it => it.name_key, unicode.name_key(name)) > 0
+}
+
+// Someone can keep the name that they have, even if they share it from before that was refused.
+fn give_name(edit db: State, id: Str, name: UserName) {
+  is_theirs = db.names.get(id) is some(own) and unicode.name_key(own) == unicode.name_key(name)
+  if is_taken(db, name) and not is_theirs {
+    fail calls.invalid("Someone else has that name. Try adding an initial.")
+  }
+
+  db.names.put(id, name)
+}
+
+// Nobody is there to choose another name at start-up, so one that's taken gets a number.
+fn stand_in_name(db: State) -> UserName {
+  claim not is_taken(db, result)
+
+  var name: UserName = "Facilitator", number = 1
+  while is_taken(db, name) {
+    number += 1
+    name = UserName.of("Facilitator {number}") else panic("that's short enough")
+  }
+
+  name
+}
 
 // If the role went to whoever joined first, a stranger could take over a new server. If no
 // facilitator can sign in, a new ADMIN_EMAIL adds another, who can then disable the old ones.
@@ -26,7 +54,7 @@ pub fn add_first_facilitator() {
     (draft, admin) => {
       // The library promises this, but the proof of the rule about names can't see that.
       if draft.tx.role < Role.facilitator.rank() { panic("this change is the new facilitator's") }
-      draft.state.names.insert(admin.id, "Facilitator")
+      draft.state.names.insert(admin.id, stand_in_name(draft.state))
     },
   )
 }
@@ -68,7 +96,7 @@ data Invitation { name: UserName, email: Text }
 Invitation is backend.Change {
   fn save(self, staff: Staff, edit db: State, edit tx: Tx) {
     member = password_reset.invite(edit tx, @email, members.as_staff(staff), database)
-    db.names.put(member.id, @name)
+    give_name(edit db, member.id, @name)
   }
 }
 
@@ -80,7 +108,7 @@ export mutation withdraw(staff: Staff, edit db: State, edit tx: Tx, id: Text) {
 
 export mutation rename(_: Staff, edit db: State, id: Text, change: Edit<UserName>) -> UserName {
   name = change.over(db.names.get(id) else fail calls.not_found("We can't find that person."))
-  db.names.put(id, name)
+  give_name(edit db, id, name)
   name
 }
 

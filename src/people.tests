@@ -1,5 +1,5 @@
 import test_tabs { css, open_tab }
-import server/scenarios { TestClient, anonymous, checkpoint, wait }
+import server/scenarios { TestClient, anonymous, checkpoint, start, wait }
 import ./account { facilitator, joined, mailed_code, signed_in }
 import ./main { play }
 import ./people
@@ -116,4 +116,42 @@ test "nobody is invited or renamed to a name that someone else has" with scenari
 
 fn names_listed(staff: TestClient) -> List<Text> {
   staff.send(Server.people.list()).map(person => Text(person.name))
+}
+
+test "someone who is invited or switched off keeps their name, until the invitation is canceled"
+    with scenarios {
+  play(() => {
+    (fay, (_, bo_id), since) = (facilitator(), invited("Bo"), checkpoint())
+    fay.send(Server.people.set_disabled(bo_id, true))
+    fay.send(Server.people.invite("Cy", "cy@example.com"))
+    fay.send(Server.people.invite("Di", "di@example.com"))
+    code = mailed_code("di", since)
+    for name in [UserName("bo"), "cy"] {
+      for email in ["di@example.com", "eve@example.com"] {
+        expect fay.send(Server.people.invite(name, email)) fails e and e.message.contains("initial")
+      }
+    }
+
+    // Di's first link still works, since the second invitation was refused.
+    anonymous().send(Server.reset.set_password(code, "a-password"))
+    fay.send(Server.people.withdraw(id_of(fay, "Cy")))
+    fay.send(Server.people.invite("cy", "eve@example.com"))
+    expect names_listed(fay) == ["Facilitator", "Bo", "Di", "cy"]
+  })
+}
+
+test "two people who already share a name keep it, and a third can't have it" {
+  var db = State {}
+  for id in ["first", "second"] { db.names.put(id, "Ann") }
+  expect give_name(edit db, "second", each("Ann", " ann ")) succeeds
+  expect give_name(edit db, "third", "Ann") fails _
+  expect give_name(edit db, "second", "Ann B") succeeds
+  expect give_name(edit db, "second", "Ann") fails _
+}
+
+test "a facilitator who is added at start-up gets a name that's free" with scenarios {
+  play(() => {
+    for name in ["second", "third"] { start(["ADMIN_EMAIL={name}@example.com"]) }
+    expect names_listed(signed_in("third")) == ["Facilitator", "Facilitator 2", "Facilitator 3"]
+  })
 }

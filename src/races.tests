@@ -120,6 +120,22 @@ test "of two facilitators who shut each other out at the same time, exactly one 
   })
 }
 
+test "of three people who are given the same name at the same time, exactly one gets it" {
+  play(() => {
+    (fay, (gus, gus_id)) = (facilitator(), invited("Gus", :facilitator))
+    moves = [
+      fay.new_call(Server.people.invite("Di", "di@example.com")),
+      gus.new_call(Server.people.invite("DI", "diana@example.com")),
+      gus.new_call(Server.people.rename(gus_id, Edit.of("Gus", "di"))),
+    ]
+
+    simulate(only: [], () => {
+      expect tasks.map_index(3, i => moves[i].send().status()).sorted() == [200, 400, 400]
+      expect fay.send(Server.people.list()).count(it => it.name.lower_ascii() == "di") == 1
+    })
+  })
+}
+
 test "an opening is saved once, even if the server crashes or its disk fails" {
   set_time_limit(2m)
   play(() => {
