@@ -83,7 +83,11 @@ pub fn as_offered(scene_id: Str, id: Str, subject: Subject = :pacing) -> Seen<Of
 
 pub fn as_shown(viewer: TestClient, scene_id: Str) -> Seen<SceneStanding> {
   scene = viewer.send(Server.scenes.one(scene_id))
-  Seen.of(SceneStanding { id: scene_id, details: scene.details, takedown_reason: scene.takedown_reason })
+  Seen.of(SceneStanding {
+    id: scene_id,
+    details: scene.details,
+    takedown_reason: scene.takedown_reason,
+  })
 }
 
 pub fn take_down_scene(staff: TestClient, scene_id: Str) {

@@ -218,7 +218,8 @@ pub fn State.on_offer(self, performer_id: Str, week: Week) -> List<(Text, Note)>
   }
 
   waiting = @line_for(performer_id)
-  turns = waiting.map(((id, note)) => Waiting { writer_id: note.writer_id, turn: @turn_of(id, note) })
+  turns =
+    waiting.map(((id, note)) => Waiting { writer_id: note.writer_id, turn: @turn_of(id, note) })
   line.places_on_offer(turns, @allowance_left(performer_id, week)).map(place => waiting[place])
 }
 

@@ -44,7 +44,9 @@ view ReplyForm(note: ShownNote, on.close) {
     <div class="row">
       <button class="primary">"Send"</button>
       <button type="button" class="ghost" on.click={on.close()}>"Cancel"</button>
-      <small class="muted"><Oversight is_checked={@is_checked} promise="The facilitator can read this too."/></small>
+      <small class="muted">
+        <Oversight is_checked={@is_checked} promise="The facilitator can read this too."/>
+      </small>
     </div>
   </form>
 }

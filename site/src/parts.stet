@@ -9,7 +9,9 @@ pub const who_knows_what_is_set_aside = "The facilitator sees how many you've se
 pub view Oversight(is_checked: Bool?, promise: Str = "") {
   match is_checked {
     some(true) => "{promise}"
-    some(false) => "The performer is the only facilitator, so no other facilitator is there to check it."
+    some(
+      false
+    ) => "The performer is the only facilitator, so no other facilitator is there to check it."
     none => {}
   }
 }

@@ -6,7 +6,12 @@ import ../../src/takedowns { SceneStanding }
 import ./parts { TextArea }
 
 pub view TakedownBar(scene: ShownScene) {
-  live decision = calls.deciding_on(SceneStanding { id: scene.id, details: scene.details, takedown_reason: scene.takedown_reason })
+  live decision = calls.deciding_on(SceneStanding {
+    id: scene.id,
+    details: scene.details,
+    takedown_reason: scene.takedown_reason,
+  })
+
   var is_taking_down = false
 
   if scene.takedown_reason is some(reason) {
@@ -18,14 +23,18 @@ pub view TakedownBar(scene: ShownScene) {
         </p>
         if scene.may_moderate {
           <div>
-            <button class="small" on.click={await Server.takedowns.put_back(@decision.seen)}>"Put the scene back"</button>
+            <button class="small" on.click={await Server.takedowns.put_back(@decision.seen)}>
+              "Put the scene back"
+            </button>
           </div>
         }
       </div>
     </div>
   } else if scene.may_moderate {
     <div class="row">
-      <button class="ghost small danger end" on.click={@is_taking_down = true}>"Take it down"</button>
+      <button class="ghost small danger end" on.click={@is_taking_down = true}>
+        "Take it down"
+      </button>
     </div>
   }
   if @is_taking_down {
