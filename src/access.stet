@@ -255,6 +255,13 @@ pub fn check_may_clear(tx: Tx, note: Note) {
 
 // Returns the notes that the user looks after, with their ids, in the order received.
 pub fn overseen_notes(db: State, user: User) -> List<(Text, Note)> {
+  // A facilitator gets every note but those on their own scenes, whatever has become of it.
+  claim if user.role >= Role.facilitator.rank() {
+    result == db.notes.entries().filter(((_, note)) => note.performer_id != user.id)
+  } else {
+    result.is_empty()
+  }
+
   if not is_facilitator(user) { return [] }
   db.notes.all().to_list().filter(((_, note)) => oversees(user, note.performer_id))
 }

@@ -27,6 +27,19 @@ fn Tray.holds(self, user: User, note: Note) -> Bool {
   }
 }
 
+// No note falls between the trays, and someone else's stays in "To read" until it's read or
+// removed.
+pub proof fn trays_miss_nothing(user: User, note: Note) {
+  claim Tray.sealed.holds(user, note)
+    or Tray.opened.holds(user, note)
+    or Tray.removed.holds(user, note)
+  claim if access.is_facilitator(user)
+      and user.id != note.writer_id
+      and user.id != note.performer_id {
+    Tray.unread.holds(user, note) or note.is_read_by_facilitator or note.removal_reason is not none
+  }
+}
+
 // This is 0 for anyone but a facilitator.
 export query unread_count(user: User, db: State) -> Int {
   access.overseen_notes(db, user).count(((_, note)) => Tray.unread.holds(user, note))
@@ -34,6 +47,15 @@ export query unread_count(user: User, db: State) -> Int {
 
 // Gives the newest notes first. A tray can empty as it's read, so a page past the end is the last.
 export query list(staff: Staff, db: State, tray: Tray, page: Int) -> TrayPage {
+  // Each note that belongs in the tray is on one of its pages.
+  spec reader = User.of_staff(staff)
+  spec belonging =
+    access.overseen_notes(db, reader).filter(((_, note)) => tray.holds(reader, note)).reversed()
+  claim succeeds and every place, (id, _) in belonging {
+    place / page_size < result.page_count
+      and if place / page_size + 1 == page { notes.is_listed(db, reader, id, result.notes) }
+  }
+
   user = User.of_staff(staff)
   held = access.overseen_notes(db, user).filter(((_, note)) => tray.holds(user, note)).reversed()
   page_count = max(1, held.size.ceil_div(page_size))

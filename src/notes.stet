@@ -42,8 +42,21 @@ fn shown_reply(db: State, sender_id: Str, reply: state.Reply) -> ShownReply {
   ShownReply { sender: account.name_of(db, sender_id), words: reply.words, sent_at: reply.sent_at }
 }
 
+// Whether a list has this note, if the user may read it. A note is always saved with its words.
+pub spec fn is_listed(db: State, user: User, id: Str, notes: [ShownNote]) -> Bool {
+  if access.words_are_for(db, user, id) and db.note_words.row(id) is not none {
+    any shown in notes { shown.id == id }
+  } else {
+    true
+  }
+}
+
 // Returns none if the user may not read this note.
 pub fn readable(db: State, user: User, id: Str) -> ShownNote? {
+  claim if access.words_are_for(db, user, id) and db.note_words.row(id) is not none {
+    result?.id == id
+  }
+
   claim if result is some(shown) {
     access.words_are_for(db, user, id)
       and (shown.replies.is_empty() or access.replies_are_for(db, user, id))
@@ -83,6 +96,8 @@ pub fn readable(db: State, user: User, id: Str) -> ShownNote? {
 // Returns those of these notes that the user may read. privacy.stet's proof can follow a `map` that
 // reads the words, but not a `filter_map`.
 pub fn readable_among(db: State, user: User, ids: [Text]) -> List<ShownNote> {
+  claim every id in ids { is_listed(db, user, id, result) }
+
   without_gaps(ids.map(id => readable(db, user, id)))
 }
 
@@ -94,12 +109,20 @@ export query one(user: User, db: State, id: Text) -> ShownNote {
 
 // Gives the notes on a scene that the user may read, newest first.
 export query on_scene(user: User, db: State, scene_id: Text) -> List<ShownNote> {
+  claim succeeds and every id: Text {
+    if db.notes.row(id)?.scene_id == scene_id { is_listed(db, user, id, result) }
+  }
+
   ids = db.notes.all_with_key(it => it.scene, scene_id).reversed().keys()
   readable_among(db, user, ids)
 }
 
 // A note may be opened weeks after it was written, so a reply brings it back to the top.
 export query from_me(user: User, db: State) -> List<ShownNote> {
+  claim succeeds and every id: Text {
+    if db.notes.row(id)?.writer_id == user.id { is_listed(db, user, id, result) }
+  }
+
   ids = db.notes.all_with_key(it => it.writer, user.id).keys()
   written = readable_among(db, user, ids)
   written.sorted_by(note => note.replies.last()?.sent_at else note.offered_at).reversed()
@@ -107,7 +130,25 @@ export query from_me(user: User, db: State) -> List<ShownNote> {
 
 // Gives the notes that the user has opened, with the one that they opened last at the top.
 export query for_me(user: User, db: State) -> List<ShownNote> {
+  claim succeeds and every id: Text {
+    if db.notes.row(id)?.performer_id == user.id { is_listed(db, user, id, result) }
+  }
+
   received = db.notes.all_with_key(it => it.performer, user.id).to_list()
+  prove every id: Text {
+    if db.notes.row(id)?.performer_id == user.id {
+      any entry in received { entry.0 == id }
+    }
+  }
+
   in_order = received.sorted_by(((_, note)) => note.opening?.at else Moment.epoch())
-  readable_among(db, user, in_order.reversed().map(((id, _)) => id))
+  ids = in_order.reversed().map(((id, _)) => id)
+  prove every (id, _) in in_order { ids.has(id) }
+  prove every id: Text {
+    if db.notes.row(id)?.performer_id == user.id {
+      any entry in in_order { entry.0 == id }
+    }
+  }
+
+  readable_among(db, user, ids)
 }
