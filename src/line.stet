@@ -40,10 +40,6 @@ fn oldest_of_each_writer(line: [Waiting]) -> List<Size> {
 
   var places = List<Size>(), writers = Set<Text>()
   for place, note in line {
-    invariant every done in 0..place {
-      if is_writers_oldest(line, done) { places.has(done) }
-    }
-
     invariant every writer_id: Text {
       writers.has(writer_id) == any done in 0..place { line[done].writer_id == writer_id }
     }

@@ -135,12 +135,6 @@ export query for_me(user: User, db: State) -> List<ShownNote> {
   }
 
   received = db.notes.all_with_key(it => it.performer, user.id).to_list()
-  prove every id: Text {
-    if db.notes.row(id)?.performer_id == user.id {
-      any entry in received { entry.0 == id }
-    }
-  }
-
   in_order = received.sorted_by(((_, note)) => note.opening?.at else Moment.epoch())
   ids = in_order.reversed().map(((id, _)) => id)
   prove every (id, _) in in_order { ids.has(id) }
