@@ -1,7 +1,14 @@
 # Notes
 
 ## Open questions
-The brief leaves these open. Each says what the app does today.
+Each says what the app does today.
+
+- **Does a facilitator who hasn't accepted their invitation count as there to check a note?** No, since they can't sign in yet. So the forms still give the warning.
+- **Should the forms also warn when the only facilitator who could check a note is its writer?** They don't. They say that the facilitator can read it, though it's in nobody's "To read" tray.
+- **Is the thread frozen while a scene is down?** It takes nothing new, but those who can see it can delete comments as usual. That includes its performer.
+
+## Decided
+The owner has settled these, which the brief left open.
 
 1. **Is an allowance for a scene, or for a person?** For a person. All of a performer's scenes share one allowance and one line of offers, so a second scene never doubles the criticism.
 2. **Does last week's number stand?** No. Each Monday it's none, until the performer chooses again.
@@ -10,14 +17,14 @@ The brief leaves these open. Each says what the app does today.
 5. **Who reads a note once it's open?** The performer, its writer and the facilitators. It never goes to the group.
 6. **What if a facilitator performs?** On their own scenes they're a performer like any other, so notes stay sealed from them, and only another facilitator can read or remove those. This is the one exception to "reads everything". With only one facilitator, nobody checks those notes, and the guide and the note and reply forms say so. It rests on trust, since they could invite a second account of their own and promote it.
 7. **What if a facilitator wrote the note?** They can read it and its replies, and remove it. Only another facilitator can mark it as read or put it back.
-8. **Should an offer be held back, to hide when it was written?** It isn't. The performer is sent no time, but one who has room and is watching sees the offer arrive, and might guess its writer from who has just commented.
-9. **Should a writer be unable to work out that their note was set aside?** They can, if a later note of theirs is opened first. A facilitator sees how many are set aside, even if they wrote one. The page tells the performer both things. Hiding it would mean holding back that writer's later notes too, and dropping three columns from Week.
+8. **Should an offer be held back, to hide when it was written?** No. The performer is sent no time, but one who has room and is watching sees the offer arrive, and might guess its writer from who has just commented.
+9. **Should a writer be unable to work out that their note was set aside?** No. They can work it out if a later note of theirs is opened first. A facilitator sees how many are set aside, even if they wrote one. The page tells the performer both things. Hiding it would mean holding back that writer's later notes too, and dropping three columns from Week.
 10. **Should a facilitator be able to take down a scene?** Yes, if it's someone else's. They give a reason, and can put it back as it was.
 11. **May two people have the same name?** No, unless they already do.
-12. **Are the limits below high enough?** The brief gives none. They stop one member from making a screen too large to load.
+12. **Are the limits below high enough?** Yes. They stop one member from making a screen too large to load.
 
 ## Rules that always hold
-A visitor sees nothing but the sign-in form. A member reads every scene that isn't down, and its thread, shares scenes, and writes to other performers. A facilitator also reads the notes, removes what's unkind, and invites people.
+A visitor sees nothing but the sign-in form. A member reads the scenes that aren't down and their threads, shares scenes, and writes to other performers. A facilitator also reads the notes, removes what's unkind, and invites people.
 
 - Nobody gets in without a facilitator's invitation.
 - Nobody writes in someone else's name.
@@ -48,7 +55,7 @@ A visitor sees nothing but the sign-in form. A member reads every scene that isn
 - Nobody offers a note on their own scene.
 - Each writer's oldest waiting note is their only candidate. Its turn dates from the later of its being received, and that performer's last opening of a note from that writer, in any week. The earliest turns fill the allowance that's left.
 - Turns go by the order of events, and not by the clock. An opening counts even if its note is then removed, but not if it was saved before there were turns.
-- A performer can set an offer aside, which uses no allowance and lets the next one in. Its writer gets no message, but see question 9. Setting it aside and bringing it back don't move its turn.
+- A performer can set an offer aside, which uses no allowance and lets the next one in. Its writer gets no message, but see decision 9. Setting it aside and bringing it back don't move its turn.
 - An edited note keeps its place, and goes back on the facilitators' list to read. A note doesn't wait for a facilitator before it's offered.
 - A facilitator can remove an opened note too, which hides its replies from both people. It still counts for that week.
 - The writer of a removed note sees the facilitator's reason, and can't edit or delete the note. A facilitator who didn't write it can put it back.
@@ -57,7 +64,7 @@ A visitor sees nothing but the sign-in form. A member reads every scene that isn
 - A comment in a thread can be deleted by its writer or a facilitator, so long as they can see the scene.
 - For anyone who can't see it, a scene that's down isn't listed or found, and their notes on it give its title as "A scene that was taken down". Notes that were already offered, and their replies, carry on as before.
 - A note that was offered before its scene closed can still be opened. Scenes aren't deleted.
-- Where the performer is the only facilitator whose account is on, the note and reply forms say that no other facilitator is there to check it. One who hasn't accepted their invitation doesn't count.
+- Where the performer is the only facilitator whose account is on, the note and reply forms say that no other facilitator is there to check it.
 - Someone whose account is switched off can't sign in, and what they wrote stays.
 - Names are compared without letter case or spaces at either end, and a refusal suggests adding an initial. People who already share a name keep it, and can be invited again under it.
 - A facilitator who is added at start-up is called "Facilitator", or "Facilitator 2" and so on if that's taken.

@@ -1,6 +1,6 @@
 # May I Give a Note
 
-A drama workshop's discussion space, where an opinion about someone's performance stays sealed until they ask to hear it. A performer shares a scene and says how many notes they can take this week. Others post what stayed with them, or offer a sealed note that shows only its subject. The performer opens the ones that they want, and can reply. A facilitator reads the notes at their desk, and can remove an unkind one. NOTES.md has the rules, and the questions that the brief left open.
+A drama workshop's discussion space, where an opinion about someone's performance stays sealed until they ask to hear it. A performer shares a scene and says how many notes they can take this week. Others post what stayed with them, or offer a sealed note that shows only its subject. The performer opens the ones that they want, and can reply. A facilitator reads the notes at their desk, and can remove an unkind one, or take down an unkind scene. NOTES.md has the rules, and what was decided where the brief was silent.
 
     ADMIN_EMAIL=you@example.com ADMIN_PASSWORD=… stet run --watch    # http://127.0.0.1:8081
     stet test
@@ -15,33 +15,40 @@ No call to the server can break these, and they're checked again on every save:
 - Only the performer opens a note, and only one that's on offer. Only they set one aside, change their scene or choose their allowance.
 - Opening a note never takes a performer past that week's allowance.
 - A writer replies only to an opened note, and only once each time that the performer allows it.
-- Only a facilitator removes a note or puts it back, and never on their own scene.
+- Only a facilitator removes a note or puts it back, and never on their own scene. Nobody puts back a note that they wrote, or marks it as read.
+- Only a facilitator takes a scene down or puts it back, and never their own. That changes nothing else about the scene, and its performer can't change it while it's down.
+- Nobody is given a name that someone else has, whatever its letter case or the spaces at its ends.
 - Only a facilitator changes anyone's name, or the time zone. A change of zone never changes anyone's allowance.
-- A closed scene takes no new comments or notes.
+- A scene that's closed or down takes no new comments or notes.
 - Nobody shares more than 20 scenes in a day, or has more than 200 comments or 100 notes on a scene. A note takes no more than 50 replies.
 - Nobody shares a scene, comments, offers a note or replies in someone else's name.
 
 These are proved of the offers that a performer is sent:
-- They're each writer's oldest waiting note, in order, and no more of them than the allowance that's left. Nobody is skipped while there's room. No offer is someone else's, opened, removed or set aside.
+- They're each writer's oldest waiting note, in the order received, and no more of them than the allowance that's left. A writer is only left out if earlier turns have filled the room. No offer is someone else's, opened, removed or set aside.
+- A note's turn is the later of its being received and the last opening that's recorded for that performer and writer. That record only changes when the performer opens one of that writer's notes.
 - What's left is this week's allowance, less every note that they've opened this week, even one that was then removed. The week begins on Monday in the workshop's time zone.
 - An offer has only a subject, a scene and a code. That the code tells nothing of the note's time or writer is only tested.
 
-"Oldest" and "in order" go by the notes' ids. That a new note's id comes last is checked on every save, and isn't proved.
+Those orders go by ids. Three rules depend on how ids are made, so they're checked on every save and aren't proved: a new note goes to the back of the line, an opening sends its writer there, and opening one offer never makes another disappear.
 
 These are proved of reading notes:
 - Only two functions can look inside a note or its replies. One gives the words to just these people: the writer, a facilitator who isn't the performer, and the performer once it's opened and unless it's removed. The other gives the replies to the same people, and once the note is removed, only to a facilitator who isn't its performer.
 - For anyone else, what a note says makes no difference to today's queries for notes, offers and the desk's trays. Nor can they test a guess at it by editing it or taking it back, or with the lookup that comes before a facilitator's decision. src/privacy.stet lists those calls, and a new one isn't covered until it's added there.
 
-That the screens list every note that someone may read, so that a facilitator misses none, is only tested.
+These are proved of the lists that the server sends, for any note that has its words:
+- From me has every note that someone wrote, For me every one that they've opened and that isn't removed, and a scene every one on it that they may read.
+- Every note, apart from those on a facilitator's own scenes, is on a page of their Sealed, Opened or Removed tray. One that they didn't write is also in "To read" until it's marked as read or removed. Which of the three trays it's in, the count beside Desk, and that the page draws all it's sent, are only tested.
 
-And these requests are proved to be accepted: offering a note on someone else's open scene, opening a note that's on offer, and replying in turn, all within the limits above.
+For anyone but its performer and the facilitators, it's proved that a scene that's down isn't in the list, that it and its thread are refused, and that a note on it doesn't give its title. That no other route gives away its words or the reason is only tested.
+
+And these requests are proved to be accepted: offering a note on someone else's scene that isn't closed or down, opening a note that's on offer, and replying in turn, all within the limits above.
 
 The proofs trust Stet's store and its time zones, and that signing in finds the right person. They say nothing of how long a call takes, or of one that panics or meets a failing disk. The first list is about changes, so it doesn't vouch for rows that an earlier release saved.
 
 ## What's only tested
-Everything else is, including the whole page, invitations, signing in, who can become a facilitator, and that the other requests work. src/model.tests compares the offers with a plain model, and src/races.tests has people acting at once and a crash. test/flood.py, which needs Python 3, has one member post all that the built server will take.
+Everything else is, including the whole page, invitations, signing in, who can become a facilitator, the warning that nobody is there to check a note, and that the other requests work. src/model.tests compares the offers with a plain model, src/lists.tests reads every list of notes off the page, and src/races.tests has people acting at once and a crash. test/flood.py, which needs Python 3, has one member post all that the built server will take.
 
-src/secrets.tests searches the routes for leaks of the other secrets: who wrote a sealed note and when, whether more are waiting, what's been set aside or replied to, how much allowance has been used, and a removed note and its reason. Where the secret is kept from a performer, it tries both a member and a facilitator. Where it's kept from a writer, it tries only a member with one note. NOTES.md's questions 6 to 9 say how someone can still find out more.
+src/secrets.tests searches the routes for leaks of the other secrets: who wrote a sealed note and when, whether more are waiting, what's been set aside or replied to, how much allowance has been used, a removed note and its reason, and a scene that's down. Where the secret is kept from a performer, it tries both a member and a facilitator. Where it's kept from a writer, it tries only a member with one note. NOTES.md's decisions 6 to 9 say how someone can still find out more.
 
 The store's files aren't encrypted, so whoever runs the server could read a sealed note, even for a while after it's taken back. Nothing stops a criticism being typed into the open thread, though a facilitator can delete it.
 
@@ -59,3 +66,5 @@ For a hosting service, run `stet release --verify --target x86_64-linux-gnu` and
 - DATA is the folder that it saves in, which has to be on a disk that lasts. After the first start, set DATA_THERE=1, so that it won't start empty if that disk is missing. Back it up with `out/backup --from FOLDER --to NEW_FOLDER`, and never with cp.
 - ADMIN_EMAIL and ADMIN_PASSWORD add a facilitator. Use an address that's yours, since its mail can reset the password. If no facilitator can sign in, a new address adds another. Facilitators can demote each other, or switch off each other's accounts.
 - SMTP is the mail relay's HOST:PORT, and SMTP_LOGIN is user:password@HOST if it needs a login. MAIL_FROM is the sender's address, and SITE_URL is where a mail's links lead.
+
+Back up before you upgrade, since an older release won't start on data that it would lose. Forcing it to drop `takedown_reason` would put back every scene that's down.

@@ -3,7 +3,7 @@
 // are more writers than that, the earliest turns fill the room.
 //
 // Only proofs use this. It reads the saved rows themselves, and shares no index or helper with the
-// code that it judges. A note's id sorts in the order received.
+// code that it judges. Ids sort in the order of events.
 import ./calendar { Week }
 import ./state { Note, State }
 
