@@ -3,9 +3,8 @@
 ## Open questions
 Each says what the app does today.
 
-- **Does a facilitator who hasn't accepted their invitation count as there to check a note?** No, since they can't sign in yet. So the forms still give the warning.
-- **Should the forms also warn when the only facilitator who could check a note is its writer?** They don't. They say that the facilitator can read it, though it's in nobody's "To read" tray.
-- **Is the thread frozen while a scene is down?** It takes nothing new, but those who can see it can delete comments as usual. That includes its performer.
+- **Does turning the switch off release a held answer whose note is removed just then?** Yes, since it releases "every" one. So if the performer turns it on again and the note is then put back, they see that answer, though nobody marked it as read. Whoever puts the note back has the answer in front of them, with no "Held" label.
+- **Should the switch also warn when the only other facilitator wrote a held note or answer, back when they were a member?** It doesn't, since that would say that something is held. Those words stay held until a third facilitator marks them, or the switch is turned off.
 
 ## Decided
 The owner has settled these, which the brief left open.
@@ -22,6 +21,10 @@ The owner has settled these, which the brief left open.
 10. **Should a facilitator be able to take down a scene?** Yes, if it's someone else's. They give a reason, and can put it back as it was.
 11. **May two people have the same name?** No, unless they already do.
 12. **Are the limits below high enough?** Yes. They stop one member from making a screen too large to load.
+13. **Does a facilitator who hasn't accepted their invitation count as there to check a note?** No, since they can't sign in yet. So the forms and the switch still give the warning.
+14. **Should the forms also warn when the only facilitator who could check a note is its writer?** No. They say that the facilitator can read it, though it's in nobody's "To read" tray.
+15. **Is the thread frozen while a scene is down?** It takes nothing new, but those who can see it can delete comments as usual. That includes its performer.
+16. **Are a facilitator's own words held for a performer who has their notes read first?** No, or a sole facilitator's would never arrive. A watchful performer might guess a writer from that.
 
 ## Rules that always hold
 A visitor sees nothing but the sign-in form. A member reads the scenes that aren't down and their threads, shares scenes, and writes to other performers. A facilitator also reads the notes, removes what's unkind, and invites people.
@@ -46,6 +49,10 @@ A visitor sees nothing but the sign-in form. A member reads the scenes that aren
 - Only the performer starts a conversation about a note, after opening it. Its writer can answer once each time that the performer asks them to, so replies are no way round the allowance.
 - Only a facilitator removes a note. A removed note is never offered, opened or shown to the performer, and nor is the reason.
 - A facilitator never puts back a note that they wrote, or marks it as read, even if they're the only one.
+- While their switch, "Have a facilitator read my notes first", is on, a performer never opens a member's note, or receives a member's new answer, unless a facilitator has marked those very words as read.
+- Nothing that a performer is sent says whether anything is held, apart from reaching the limit on replies.
+- Only the performer changes their switch, and no other member can see it.
+- Turning the switch on never hides an opened note, or an answer that had already reached the performer. Nor does a later reply.
 
 ## Other rules that someone would notice
 - A week runs from Monday to Sunday, in the workshop's time zone. That's UTC until a facilitator sets it. Once anyone has chosen an allowance, the zone can't be changed during the hours when that would change the week.
@@ -56,7 +63,18 @@ A visitor sees nothing but the sign-in form. A member reads the scenes that aren
 - Each writer's oldest waiting note is their only candidate. Its turn dates from the later of its being received, and that performer's last opening of a note from that writer, in any week. The earliest turns fill the allowance that's left.
 - Turns go by the order of events, and not by the clock. An opening counts even if its note is then removed, but not if it was saved before there were turns.
 - A performer can set an offer aside, which uses no allowance and lets the next one in. Its writer gets no message, but see decision 9. Setting it aside and bringing it back don't move its turn.
-- An edited note keeps its place, and goes back on the facilitators' list to read. A note doesn't wait for a facilitator before it's offered.
+- An edited note keeps its place, and goes back on the facilitators' list to read.
+- Everyone has the switch, wherever they pick their weekly number. It starts off, is saved as soon as it's pressed, covers all their scenes, and stays as they leave it from week to week.
+- While it's on, a member's sealed note to them is held until it's marked as read, even one that was already waiting or set aside. Earlier marks count. Any edit holds it again, and putting back a removed note doesn't mark it.
+- A held note isn't offered, can't be opened or set aside, and takes no room. If it's its writer's oldest waiting note, they have no offer. It keeps its turn, so once it's read it may take the place of an offer with a later one.
+- A member's answer that's sent while the switch is on is kept from the performer until its note is marked as read, and then appears in the order sent. Its writer sees it as usual. It uses up the welcome and counts toward the 50 replies, and the performer can still reply.
+- Turning the switch off releases every held note and answer. Turning it on again holds the sealed notes that are still unread, but not those answers.
+- Words are a facilitator's if their writer was one when they last wrote or edited them. A note that was saved before there was a switch counts as a member's. A facilitator's words still go to the other facilitators' "To read" trays.
+- The switch says that a facilitator's words aren't held. On or off, it also says if no other facilitator is there to read the performer's notes, which then stay held until there is one.
+- While the switch is on, the performer is told, beside it and above a note that they've opened, that notes and answers appear once they've been read.
+- "To read" begins with the notes that are held or have a held answer, oldest note first. The rest follow, newest first. Those notes are labeled "Held" wherever a facilitator who isn't their performer sees them, unless they're removed.
+- Week shows whether each other person's switch is on, and so also lists someone who has turned it on but hasn't shared a scene. A held note counts there as waiting behind.
+- A scene has a link to its sealed notes just under its heading, on a screen of any size.
 - A facilitator can remove an opened note too, which hides its replies from both people. It still counts for that week.
 - The writer of a removed note sees the facilitator's reason, and can't edit or delete the note. A facilitator who didn't write it can put it back.
 - A facilitator can read and remove a note that they wrote, but it isn't in their own "To read" tray or count.
