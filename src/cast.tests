@@ -2,6 +2,7 @@
 import calls { Seen }
 import server/scenarios { TestClient, stored_rows }
 import ./account { facilitator, joined, signed_in }
+import ./holding
 import ./moderation { Reading, Standing }
 import ./notes { Message, Subject }
 import ./offers { Offer }
@@ -49,6 +50,10 @@ pub fn words_seen_by(reader: TestClient, scene: Str) -> List<Text> {
 
 pub fn allow(performer: TestClient, count: Allowance) {
   performer.send(Server.weeks.set_allowance(count))
+}
+
+pub fn set_switch(performer: TestClient, is_on: Bool) {
+  performer.send(Server.holding.set_read_first(is_on))
 }
 
 pub fn subjects_offered(performer: TestClient) -> List<Subject> {

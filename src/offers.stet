@@ -16,6 +16,7 @@ pub data MyWeek {
   left: Int,
   offers: List<Offer>,
   has_set_aside: Bool,
+  is_read_first: Bool,
 }
 
 fn envelope(db: State, id: Str, note: Note) -> Offer {
@@ -52,6 +53,7 @@ export query my_week(user: User, db: State, now: Now) -> MyWeek {
     and result.allowance == db.allowances.row((user.id, this_week))
     and result.opened == min(offer_rule.opened_count(db, user.id, this_week), 1 << 50)
     and result.left == offer_rule.allowance_left(db, user.id, this_week)
+    and result.is_read_first == (db.read_first.row(user.id) == true)
 
   // What's been opened and what's on offer never add up to more than the performer asked for.
   spec asked_for = db.allowances.row((user.id, db.week_at(now))) else 0
@@ -64,6 +66,7 @@ export query my_week(user: User, db: State, now: Now) -> MyWeek {
     left: db.allowance_left(user.id, week),
     offers: db.on_offer(user.id, week).map(((id, note)) => envelope(db, id, note)),
     has_set_aside: not access.notes_set_aside(db, user).is_empty(),
+    is_read_first: db.is_read_first(user.id),
   }
 }
 

@@ -157,8 +157,15 @@ test "what's used stays used through a change of mind and a restart, until the n
     allow(ann, 1)
     open_first(ann)
     allow(ann, 0)
-    expect ann.send(Server.offers.my_week())
-      == MyWeek { allowance: 0, opened: 1, left: 0, offers: [], has_set_aside: false }
+    expect ann.send(Server.offers.my_week()) == MyWeek {
+      allowance: 0,
+      opened: 1,
+      left: 0,
+      offers: [],
+      has_set_aside: false,
+      is_read_first: false,
+    }
+
     kill()
     start([])
     allow(ann, 1)

@@ -11,6 +11,7 @@ pub data PerformerWeek {
   id: Text,
   name: Text,
   allowance: Int?,
+  is_read_first: Bool,
   opened: Int,
   on_offer: Int,
   waiting: Int,
@@ -26,6 +27,7 @@ fn summary(db: State, id: Str, week: Week) -> PerformerWeek {
     id,
     name: account.name_of(db, id),
     allowance: db.allowances.get((id, week)),
+    is_read_first: db.is_read_first(id),
     opened: db.opened_count(id, week),
     on_offer,
     waiting: received.count(note => note.is_waiting()) - on_offer,
@@ -33,10 +35,13 @@ fn summary(db: State, id: Str, week: Week) -> PerformerWeek {
   }
 }
 
-// Gives a row for everyone else who has shared a scene.
+// Gives a row for everyone else who has shared a scene, or has their notes read first.
 export query this_week(staff: Staff, db: State, now: Now) -> List<PerformerWeek> {
   (user, week) = (User.of_staff(staff), db.week_at(now))
   performers = Set.of(db.scenes.all().values().map(scene => scene.performer_id))
-  overseen = db.names.all().keys().filter(id => performers.has(id) and access.oversees(user, id))
+  overseen = db.names.all().keys().filter(id => {
+    (performers.has(id) or db.is_read_first(id)) and access.oversees(user, id)
+  })
+
   overseen.map(id => summary(db, id, week))
 }

@@ -1,6 +1,6 @@
 import test_tabs { css }
 import server/scenarios
-import ./cast { Cast, allow, as_it_stands, as_offered, gather, give_note, open_first }
+import ./cast { Cast, allow, as_it_stands, as_offered, gather, give_note, open_first, set_switch }
 import ./main { play }
 import ./offers
 import ./scenes { share_scene }
@@ -18,7 +18,22 @@ test "only a facilitator sees how the others' weeks are going" with scenarios, t
     fay.send(Server.moderation.remove(as_it_stands(fay, ids[1]), "Unkind."))
 
     cells = fay.open_tab("/week").texts(css("tbody td"))
-    expect cells.join(" ") == "Ann 6 1 2 4 3 Bo Hasn't said 0 0 0 0"
+    expect cells.join(" ") == "Ann 6 Off 1 2 4 3 Bo Hasn't said Off 0 0 0 0"
     expect ann.send(Server.overview.this_week()) fails e and e.kind is :forbidden
+  })
+}
+
+test "Week shows who has their notes read first, even before they've shared a scene"
+    with scenarios, test_tabs {
+  play(() => {
+    Cast { ann, bo, cy, fay, .. } = gather()
+    _ = share_scene(bo, "Night Bus")
+    for performer in [ann, cy, fay] { set_switch(performer, true) }
+    expect fay.open_tab("/week").texts(css("tbody td")).join(" ")
+      == "Ann Hasn't said On 0 0 0 0 Bo Hasn't said Off 0 0 0 0 Cy Hasn't said On 0 0 0 0"
+
+    for performer in [ann, cy] { set_switch(performer, false) }
+    expect fay.open_tab("/week").texts(css("tbody td")).join(" ")
+      == "Ann Hasn't said Off 0 0 0 0 Bo Hasn't said Off 0 0 0 0"
   })
 }

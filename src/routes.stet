@@ -5,6 +5,7 @@ import ./account
 import ./account_mail
 import ./comments
 import ./desk
+import ./holding
 import ./moderation
 import ./notes
 import ./offers
@@ -31,6 +32,7 @@ pub fn add(edit router: backend.Router) {
   account.add_routes(edit router)
   comments.add_routes(edit router)
   desk.add_routes(edit router)
+  holding.add_routes(edit router)
   moderation.add_routes(edit router)
   notes.add_routes(edit router)
   offers.add_routes(edit router)

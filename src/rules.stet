@@ -96,6 +96,10 @@ pub fn only_own_allowance(before: State, after: State, user_id: Str) -> Bool {
   after.allowances.all_changes(before.allowances, (key, _, _) => key.0 == user_id)
 }
 
+pub fn only_own_switch(before: State, after: State, user_id: Str) -> Bool {
+  after.read_first.all_changes(before.read_first, (performer_id, _, _) => performer_id == user_id)
+}
+
 // Moving to another week would swap everyone's allowance, and what they've used of it, without
 // editing a row. A workshop that's still being set up has none to swap.
 pub fn week_stays(before: State, after: State, now: Moment) -> Bool {

@@ -197,6 +197,14 @@ test "only a performer says how many notes they can take" {
   expect not allows(workshop(), each("bo", "fay"), db => db.allowances.put(("ann", week), 9))
 }
 
+test "only a performer says whether their notes are read first" {
+  user_id = each("ann", "bo", "fay")
+  before = workshop_after(db => db.read_first.put("ann", true))
+  expect allows(workshop(), user_id, db => db.read_first.put("ann", true)) == (user_id == "ann")
+  expect allows(before, user_id, db => db.read_first.put("ann", false)) == (user_id == "ann")
+  expect allows(before, user_id, db => db.read_first.remove("ann")) == (user_id == "ann")
+}
+
 test "only a facilitator sets the time zone" {
   expect allows(workshop(), "fay", db => { db.time_zone = "Asia/Tokyo" })
   expect not allows(workshop(), "ann", db => { db.time_zone = "Asia/Tokyo" })

@@ -141,6 +141,9 @@ pub type State {
   pub allowances: store.Table<(Text, Week), Allowance> = store.Table(),  // by performer and week
   pub time_zone: Text = "UTC",
 
+  // By performer. Each is their switch, "Have a facilitator read my notes first".
+  pub read_first: store.Table<Text, Bool> = store.Table(),
+
   // Both are by the note's id, which sorts in the order received. The words belong to their writer.
   pub notes: store.Table<Text, Note, store.InMemory, NoteIndexes> = store.Table(),
   pub note_words: store.Table<Text, Private<Words>> = store.Table(),
@@ -159,6 +162,10 @@ pub fn State.week_at(self, now: Moment) -> Week { calendar.week_of(now, @time_zo
 
 pub fn State.title_of(self, scene_id: Str) -> Text {
   @scenes.get(scene_id)?.details.title else panic("a scene is never deleted")
+}
+
+pub fn State.is_read_first(self, performer_id: Str) -> Bool {
+  @read_first.get(performer_id) else false
 }
 
 pub fn State.opened_count(self, performer_id: Str, week: Week) -> Int {
@@ -250,6 +257,7 @@ pub State is saved_state.Stored {
       comments: _,
       allowances: _,
       time_zone: _,
+      read_first: _,
       notes: _,
       note_words: _,
       last_openings: _,
@@ -305,6 +313,12 @@ pub State is saved_state.Stored {
       rules.only_own_allowance(before, after, tx.user_id),
     )
     proved require kept_allowances
+
+    kept_switches = tx.keeps_rule(
+      "only a performer says whether their notes are read first",
+      rules.only_own_switch(before, after, tx.user_id),
+    )
+    proved require kept_switches
 
     kept_time_zone = tx.keeps_rule(
       "only a facilitator sets the time zone",

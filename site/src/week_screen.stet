@@ -11,6 +11,7 @@ view WeekScreen() at "/week" in Shell {
   live columns = [
     data_table.column("name", "Performer"),
     data_table.column("allowance", "Can take"),
+    data_table.column("is_read_first", "Read first"),
     data_table.column("opened", "Opened"),
     data_table.column("on_offer", "On offer"),
     data_table.column("waiting", "Waiting behind"),
@@ -31,6 +32,8 @@ view WeekScreen() at "/week" in Shell {
       view cell(row, field) {
         if field == "allowance" and row.allowance is none {
           <span class="muted">"Hasn't said"</span>
+        } else if field == "is_read_first" {
+          if row.is_read_first { <span class="badge primary">"On"</span> } else { "Off" }
         } else {
           "{@table.cell_text(row, field)}"
         }
