@@ -156,7 +156,7 @@ pub fn note_to_edit(db: State, user: User, id: Str) -> Note {
 // ## Offers
 
 // Returns the note that's on offer under this code, with its id. The refusal is the same whether a
-// note is further back in the line, removed, or not there at all.
+// note is further back in the line, held, removed, or not there at all.
 pub fn note_on_offer(db: State, user: User, code: Str, week: Week) -> (Text, Note) {
   if db.allowance_left(user.id, week) == 0 {
     fail calls.invalid("You have no room for another note this week, unless you raise your number.")

@@ -1,7 +1,8 @@
 // The people and the steps that the tests of notes share.
-import calls { Seen }
+import calls { Edit, Seen }
 import server/scenarios { TestClient, stored_rows }
 import ./account { facilitator, joined, signed_in }
+import ./desk
 import ./holding
 import ./moderation { Reading, Standing }
 import ./notes { Message, Subject }
@@ -63,6 +64,14 @@ pub fn subjects_offered(performer: TestClient) -> List<Subject> {
 pub fn open_first(performer: TestClient) {
   week = performer.send(Server.offers.my_week())
   _ = performer.send(Server.offers.open(Seen.of(week.offers[0])))
+}
+
+pub fn mark(staff: TestClient, id: Str) { staff.send(Server.desk.mark_read(as_read(staff, id))) }
+
+// Changes a note's words, but not its subject.
+pub fn reword(writer: TestClient, id: Str, words: Str) {
+  was = as_written(writer, id).value
+  _ = writer.send(Server.writing.revise(id, Edit.of(was, Message { ..was, words })))
 }
 
 // ## What a page would send with a decision

@@ -1,6 +1,7 @@
 // The facilitator's desk, where every note is sorted into trays.
 import calls { Seen }
 import server/backend { Staff, Tx, User }
+import server/private_rows { Private }
 import ./access
 import ./moderation { Reading }
 import ./notes { ShownNote }
@@ -69,6 +70,19 @@ export query list(staff: Staff, db: State, tray: Tray, page: Int) -> TrayPage {
 }
 
 export mutation mark_read(staff: Staff, edit db: State, edit tx: Tx, seen: Seen<Reading>) {
+  // The mark is for the very words that the facilitator had in front of them.
+  spec id = seen.value.id
+  spec message = seen.value.message
+  claim if succeeds {
+    db.notes.row(id) is some(marked)
+      and marked.is_read_by_facilitator
+      and marked.subject == message.subject
+      and db.note_words.row(id) is some(saved)
+      and saved == Private(saved.owner, message.words)
+      and db.replies.count_under(id) == seen.value.reply_count
+      and db.notes.differs_only_at(old db.notes, id)
+  }
+
   (note, standing) = moderation.look_up(db, staff, tx, seen.value.id)
   access.check_may_clear(tx, note)
   seen.check_unchanged(standing.reading)

@@ -2,7 +2,9 @@
 // with a plain model. The model shares no code with the server.
 import calls { Seen }
 import server/scenarios { wait }
-import ./cast { Cast, allow, as_it_stands, as_written, code_of, gather, give_note }
+import ./cast {
+  Cast, allow, as_it_stands, as_written, code_of, gather, give_note, mark, reword, set_switch,
+}
 import ./main { play }
 import ./moderation
 import ./offers
@@ -10,12 +12,34 @@ import ./scenes { share_scene }
 import ./writing
 
 type Small = Int where 0 <= it <= 5
-type Move = give | choose | open | set_aside | bring_back | take_back | remove | next_week
+
+type Move =
+  | give
+  | choose
+  | open
+  | set_aside
+  | bring_back
+  | take_back
+  | remove
+  | next_week
+  | switch
+  | mark
+  | reword
+
 data Step { move: Move, pick: Small }
 
 // `turn` is the number of the step that it dates from.
-data Waiting { id: Text, writer: Int, turn: Int, is_set_aside: Bool = false }
-data Model { line: List<Waiting> = [], allowance: Int = 0, opened: Int = 0, steps: Int = 0 }
+data Waiting { id: Text, writer: Int, turn: Int, is_set_aside: Bool = false, is_read: Bool = false }
+
+data Model {
+  line: List<Waiting> = [],
+  allowance: Int = 0,
+  opened: Int = 0,
+  steps: Int = 0,
+  is_switch_on: Bool = false,
+}
+
+const fay_the_writer = 2
 
 fn Model.offered(self) -> List<Text> {
   var candidates = List<Waiting>()
@@ -25,6 +49,7 @@ fn Model.offered(self) -> List<Text> {
     }
   }
 
+  candidates.retain(note => not @is_switch_on or note.is_read or note.writer == fay_the_writer)
   candidates
     .filter(note => @opened + candidates.count(other => other.turn < note.turn) < @allowance)
     .map(note => note.id)
@@ -81,17 +106,35 @@ fn Model.act(edit self, people: Cast, scene_ids: [Text], step: Step) {
       wait(168h)
       (@allowance, @opened) = (0, 0)
     }
+    :switch => {
+      @is_switch_on = pick < 4
+      set_switch(ann, @is_switch_on)
+    }
+    :mark if pick < @line.size and @line[pick].writer != fay_the_writer => {
+      mark(fay, @line[pick].id)
+      @line[pick].is_read = true
+    }
+    :reword if pick < @line.size => {
+      reword(writers[@line[pick].writer], @line[pick].id, "Try {@steps}.")
+      @line[pick].is_read = false
+    }
     else => {}
   }
 }
 
-test "the offers match a plain model" (first_notes: [Small; 6], steps: [Step; 14]) with scenarios {
+test "the offers match a plain model" (
+  first_notes: [Small; 6],
+  first_marks: [Small; 3],
+  steps: [Step; 20],
+) with scenarios {
   set_time_limit(5m)
+  switch_pick: Small = each(0, 5)
   play(() => {
     var people = gather(), model = Model {}
     scene_ids = [copy people.scene, share_scene(people.ann, "Night Bus")]
-    lead_in =
-      first_notes.map(pick => Step { move: :give, pick }) + [Step { move: :choose, pick: 3 }]
+    lead_in = first_notes.map(pick => Step { move: :give, pick })
+      + first_marks.map(pick => Step { move: :mark, pick })
+      + [Step { move: :choose, pick: 3 }, Step { move: :switch, pick: switch_pick }]
     for step in lead_in + steps {
       model.act(people, scene_ids, step)
       if step.move is :next_week { people.sign_in_again() }

@@ -193,6 +193,34 @@ pub fn only_offers_are_opened(before: State, after: State, user_id: Str, this_we
   })
 }
 
+// This doesn't depend on how offers are chosen. `new_words_are_unread` ties a mark to its words.
+pub fn held_notes_stay_sealed(before: State, after: State) -> Bool {
+  after.notes.all_changes(before.notes, (_, old_note, new_note) => {
+    (some(was), some(note)) = (old_note, new_note) else return true
+    is_taken_up = note.opening != was.opening or (note.is_set_aside and not was.is_set_aside)
+    not is_taken_up
+      or before.read_first.get(was.performer_id) != true
+      or was.is_read_by_facilitator
+      or was.is_by_facilitator
+  })
+}
+
+// Otherwise a member's words could pass for a facilitator's, and not be held.
+pub fn notes_go_by_role(before: State, after: State, user_id: Str, is_facilitator: Bool) -> Bool {
+  outside = after.notes.all_changes(before.notes, (_, old_note, new_note) => {
+    note = new_note else return true
+    (note.subject == old_note?.subject and note.is_by_facilitator == old_note?.is_by_facilitator)
+      or (note.writer_id == user_id and note.is_by_facilitator == is_facilitator)
+  })
+
+  inside = after.note_words.all_changes(before.note_words, (id, _, _) => {
+    note = after.notes.get(id) else return true
+    note.is_by_facilitator == is_facilitator
+  })
+
+  outside and inside
+}
+
 pub fn only_openings_move_turns(
   before: State,
   after: State,
@@ -314,7 +342,11 @@ pub fn new_words_are_unread(before: State, after: State, is_facilitator: Bool) -
     after.note_words.all_changes(before.note_words, (id, _, _) => not is_marked_read(after, id))
   replies =
     after.replies.all_changes(before.replies, (key, _, _) => not is_marked_read(after, key.0))
-  marks and edits and replies
+  subjects = after.notes.all_changes(before.notes, (id, old_note, new_note) => {
+    new_note?.subject == old_note?.subject or not is_marked_read(after, id)
+  })
+
+  marks and edits and replies and subjects
 }
 
 fn is_marked_read(db: State, note_id: Str) -> Bool {

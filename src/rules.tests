@@ -23,7 +23,7 @@ fn workshop_after(make_edit: fn(edit State)) -> State {
 
 fn add_note(edit db: State, id: Str, writer_id: Str, performer_id: Str = "ann") {
   note = Note { scene_id: "visit", performer_id, writer_id, subject: :pacing, offered_at: now }
-  db.notes.put(id, note)
+  db.notes.put(id, Note { ..note, is_by_facilitator: writer_id == "fay" })
   db.note_words.put(id, Private<Words>(writer_id, "Slow down."))
 }
 
@@ -442,7 +442,7 @@ test "only a facilitator marks a note as read, and new words undo that" {
   expect allows(workshop(), "fay", db => mark_read(edit db))
   expect not allows(workshop(), "bo", db => mark_read(edit db))
   var before = workshop_after(db => mark_read(edit db))
-  expect not allows(before, "bo", db => tamper(edit db, :reword))
+  expect not allows(before, "bo", db => tamper(edit db, each(:reword, :relabel)))
   unseal(edit before, "1")
   expect not allows(before, "ann", db => reply(edit db, "ann"))
 }
@@ -461,4 +461,44 @@ test "nobody puts back their own note, rewords why it was removed, or marks it a
   })
 
   expect is_allowed == is_someone_elses
+}
+
+test "while the switch is on, a member's note isn't opened or set aside until it's been read" {
+  (is_on, is_read, writer_id) = (each(false, true), each(false, true), each("bo", "fay"))
+  var before = workshop_after(db => add_note(edit db, "1", writer_id))
+  before.allowances.put(("ann", before.week_at(now)), 1)
+  before.read_first.put("ann", is_on)
+  if is_read { mark_read(edit before) }
+  is_allowed = not is_on or is_read or writer_id == "fay"
+  expect allows(before, "ann", db => unseal(edit db, "1")) == is_allowed
+  expect allows(before, "ann", db => {
+    _ = db.notes.update("1", note => { note.is_set_aside = true })
+  }) == is_allowed
+}
+
+fn set_role_of_note(edit db: State, id: Str, is_by_facilitator: Bool) {
+  _ = db.notes.update(id, note => { note.is_by_facilitator = is_by_facilitator })
+}
+
+test "a note is a facilitator's only if its writer was one when they last wrote or edited it" {
+  expect not allows(
+    workshop(),
+    each("ann", "bo", "fay"),
+    db => set_role_of_note(edit db, "1", true),
+  )
+  for writer_id in ["cy", "fay"] {
+    expect not allows(workshop(), writer_id, db => {
+      add_note(edit db, "2", writer_id)
+      set_role_of_note(edit db, "2", writer_id != "fay")
+    })
+  }
+
+  since_demoted = workshop_after(db => set_role_of_note(edit db, "1", true))
+  for how in [Tampering.reword, :relabel] {
+    expect not allows(since_demoted, "bo", db => tamper(edit db, how))
+    expect allows(since_demoted, "bo", db => {
+      tamper(edit db, how)
+      set_role_of_note(edit db, "1", false)
+    })
+  }
 }

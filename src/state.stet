@@ -85,7 +85,8 @@ pub table Subject | label: Str {
 // `week` is the one whose allowance the note used.
 pub data Opening { at: Moment, week: Week }
 
-// The outside of a note. What it says is in `State.note_words`.
+// The outside of a note. What it says is in `State.note_words`. `is_by_facilitator` goes by its
+// writer's role when they last wrote or edited it.
 pub data Note {
   scene_id: Text,
   performer_id: Text,
@@ -98,6 +99,7 @@ pub data Note {
   is_read_by_facilitator: Bool = false,
   removal_reason: Text? = none,
   random_code: Text? = none,
+  is_by_facilitator: Bool = false,
 }
 
 pub fn Note.is_opened(self) -> Bool { @opening is not none }
@@ -168,6 +170,11 @@ pub fn State.is_read_first(self, performer_id: Str) -> Bool {
   @read_first.get(performer_id) else false
 }
 
+pub fn State.is_held(self, note: Note) -> Bool {
+  not (note.is_opened() or note.is_read_by_facilitator or note.is_by_facilitator)
+    and @is_read_first(note.performer_id)
+}
+
 pub fn State.opened_count(self, performer_id: Str, week: Week) -> Int {
   // The store stops counting at 2^50.
   claim result == min(offer_rule.opened_count(self, performer_id, week), 1 << 50)
@@ -225,8 +232,12 @@ pub fn State.on_offer(self, performer_id: Str, week: Week) -> List<(Text, Note)>
   }
 
   waiting = @line_for(performer_id)
-  turns =
-    waiting.map(((id, note)) => Waiting { writer_id: note.writer_id, turn: @turn_of(id, note) })
+  turns = waiting.map(((id, note)) => Waiting {
+    writer_id: note.writer_id,
+    turn: @turn_of(id, note),
+    is_held: @is_held(note),
+  })
+
   line.places_on_offer(turns, @allowance_left(performer_id, week)).map(place => waiting[place])
 }
 
@@ -364,6 +375,18 @@ pub State is saved_state.Stored {
       rules.only_offers_are_opened(before, after, tx.user_id, before.week_at(tx.now)),
     )
     proved require kept_opener
+
+    kept_held = tx.keeps_rule(
+      "while the switch is on, a member's note isn't opened or set aside until it's been read",
+      rules.held_notes_stay_sealed(before, after),
+    )
+    proved require kept_held
+
+    kept_roles = tx.keeps_rule(
+      "a note is a facilitator's only if its writer was one when they last wrote or edited it",
+      rules.notes_go_by_role(before, after, tx.user_id, is_facilitator),
+    )
+    proved require kept_roles
 
     kept_line = tx.keeps_rule(
       "a writer's turn only moves when the performer opens one of their notes",

@@ -56,6 +56,7 @@ NewNote is backend.Change {
       subject: @message.subject,
       offered_at: tx.now,
       random_code: @code,
+      is_by_facilitator: access.is_facilitator(user),
     }
 
     id = tx.new_id()
@@ -75,7 +76,13 @@ fn look_up(db: State, user: User, id: Str) -> (Note, Message) {
 export mutation revise(user: User, edit db: State, id: Text, change: Edit<Message>) -> Message {
   (note, saved) = look_up(db, user, id)
   message = change.over(saved)
-  db.notes.put(id, Note { ..note, subject: message.subject, is_read_by_facilitator: false })
+  db.notes.put(id, Note {
+    ..note,
+    subject: message.subject,
+    is_read_by_facilitator: false,
+    is_by_facilitator: access.is_facilitator(user),
+  })
+
   db.note_words.put(id, Private(user.id, message.words))
   message
 }
