@@ -183,13 +183,18 @@ pub spec fn replies_are_for(db: State, user: User, note_id: Str) -> Bool {
   user.role >= Role.facilitator.rank() and user.id != note.performer_id
 }
 
-// Returns each reply with its sender's id, or none of them if the user may not read them.
+// Even so, a held answer is kept from the performer.
+spec fn is_kept_from(db: State, user: User, note_id: Str, number: Int) -> Bool {
+  note = db.notes.row(note_id) else return true
+  user.id == note.performer_id and note.held_answers.has(number)
+}
+
+// Returns each reply that the user may read, with its sender's id, in the order sent.
 pub fn replies(db: State, user: User, note_id: Str) -> List<(Text, Reply)> {
-  claim result.size
-    == if replies_are_for(db, user, note_id) { db.replies.count_under(note_id) } else { 0 }
-  claim every (sender_id, reply) in result {
-    db.replies.all().under(note_id).values().has(Private(sender_id, reply))
-  }
+  spec theirs = db.replies.all().under(note_id).to_list()
+    .filter(((key, _)) => not is_kept_from(db, user, note_id, key.1))
+  claim result.size == if replies_are_for(db, user, note_id) { theirs.size } else { 0 }
+  claim every i, (sender_id, reply) in result { theirs[i].1 == Private(sender_id, reply) }
 
   note = db.notes.get(note_id) else return []
   is_allowed = if note.is_removed() {
@@ -199,10 +204,23 @@ pub fn replies(db: State, user: User, note_id: Str) -> List<(Text, Reply)> {
   }
 
   if not is_allowed { return [] }
-  db.replies.all().under(note_id).values().filter_map(stored => {
-    reply = try stored.read(private_rows.read_as(stored.owner))
-    some((copy stored.owner, copy reply))
+  sent = db.replies.all().under(note_id).to_list()
+  shown = sent.filter(((key, _)) => user.id != note.performer_id or not note.held_answers.has(key.1))
+  shown.map(((_, stored)) => {
+    reply = stored.read(private_rows.read_as(stored.owner)) else panic("its owner can read it")
+    (copy stored.owner, copy reply)
   })
+}
+
+// Whether a reply that the user sends to this note now is kept from its performer.
+pub fn is_new_reply_held(db: State, user: User, note: Note) -> Bool {
+  user.id != note.performer_id and not is_facilitator(user) and db.is_read_first(note.performer_id)
+}
+
+// Returns the ids of the notes to the user that have a held answer.
+pub fn notes_with_held_answers(db: State, user: User) -> List<Text> {
+  received = db.notes.all_with_key(it => it.performer, user.id).keys()
+  received.filter(id => db.notes.get(id) is some(note) and not note.held_answers.is_empty())
 }
 
 // Returns why the user can't reply to this note now, or none if they can.

@@ -8,6 +8,7 @@ import ./moderation { Reading, Standing }
 import ./notes { Message, Subject }
 import ./offers { Offer }
 import ./people { invited }
+import ./replies
 import ./roles { Role }
 import ./scenes { share_scene }
 import ./takedowns { SceneStanding }
@@ -72,6 +73,24 @@ pub fn mark(staff: TestClient, id: Str) { staff.send(Server.desk.mark_read(as_re
 pub fn reword(writer: TestClient, id: Str, words: Str) {
   was = as_written(writer, id).value
   _ = writer.send(Server.writing.revise(id, Edit.of(was, Message { ..was, words })))
+}
+
+pub fn send_reply(sender: TestClient, id: Str, words: Str, asks_for_answer: Bool = false) {
+  sender.send(Server.replies.send(id, words, asks_for_answer))
+}
+
+pub fn replies_seen_by(reader: TestClient, id: Str) -> List<Text> {
+  reader.send(Server.notes.one(id)).replies.map(reply => reply.words)
+}
+
+// Bo offers Pacing, Fay marks it, and Ann opens it and asks for an answer. Returns the note's id.
+pub fn Cast.ask_which_part(self) -> Text {
+  id = give_note(@bo, @scene, :pacing)
+  mark(@fay, id)
+  allow(@ann, 1)
+  open_first(@ann)
+  send_reply(@ann, id, "Which part?", asks_for_answer: true)
+  id
 }
 
 // ## What a page would send with a decision

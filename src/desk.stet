@@ -86,5 +86,5 @@ export mutation mark_read(staff: Staff, edit db: State, edit tx: Tx, seen: Seen<
   (note, standing) = moderation.look_up(db, staff, tx, seen.value.id)
   access.check_may_clear(tx, note)
   seen.check_unchanged(standing.reading)
-  db.notes.put(seen.value.id, Note { ..note, is_read_by_facilitator: true })
+  db.notes.put(seen.value.id, Note { ..note, is_read_by_facilitator: true, held_answers: [] })
 }

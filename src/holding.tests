@@ -2,14 +2,15 @@ import calls { Seen }
 import server/scenarios { TestClient, kill, start, wait }
 import ./account { joined }
 import ./cast {
-  Cast, allow, as_it_stands, as_offered, as_read, gather, give_note, mark, open_first, reword,
-  set_switch, subjects_offered, words_seen_by,
+  Cast, allow, as_it_stands, as_offered, as_read, gather, give_note, mark, open_first,
+  replies_seen_by, reword, send_reply, set_switch, subjects_offered, words_seen_by,
 }
 import ./desk
 import ./main { play }
 import ./moderation
 import ./offers
 import ./people { id_of }
+import ./roles { Role }
 import ./scenes { share_scene }
 
 with scenarios
@@ -139,5 +140,96 @@ test "a note goes by its writer's role when they last wrote or edited it" {
     expect subjects_offered(ann) == [:pacing]
     reword(bo, id, "Give up.")
     expect subjects_offered(ann) == []
+  })
+}
+
+// ## Held answers
+
+test "an answer is held until its note is marked as read, and then appears in the order sent" {
+  play(() => {
+    everyone = gather_with_switch()
+    Cast { ann, bo, fay, .. } = everyone
+    id = everyone.ask_which_part()
+    before_his_answer = as_read(fay, id)
+    send_reply(bo, id, "The letter.")
+    for reader in [bo, fay] {
+      expect replies_seen_by(reader, id) == ["Which part?", "The letter."]
+    }
+
+    expect send_reply(bo, id, "And the door.") fails e and e.kind is :forbidden
+    expect fay.send(Server.desk.mark_read(before_his_answer)) fails e
+      and e.code == "changed_elsewhere"
+    expect replies_seen_by(ann, id) == ["Which part?"]
+
+    send_reply(ann, id, "Never mind")
+    expect replies_seen_by(ann, id) == ["Which part?", "Never mind"]
+    mark(fay, id)
+    expect replies_seen_by(ann, id) == ["Which part?", "The letter.", "Never mind"]
+    send_reply(ann, id, "Thanks")
+    expect replies_seen_by(ann, id) == ["Which part?", "The letter.", "Never mind", "Thanks"]
+  })
+}
+
+test "an answer isn't released by putting its note back, but for good by turning the switch off" {
+  play(() => {
+    everyone = gather_with_switch()
+    Cast { ann, bo, fay, scene, .. } = everyone
+    id = everyone.ask_which_part()
+    send_reply(bo, id, "The letter.")
+    fay.send(Server.moderation.remove(as_it_stands(fay, id), "Unkind."))
+    fay.send(Server.moderation.restore(as_it_stands(fay, id)))
+    expect words_seen_by(ann, scene) == ["Slow down."]
+      and replies_seen_by(ann, id) == ["Which part?"]
+
+    for is_switch_on in [false, true] {
+      set_switch(ann, is_switch_on)
+      expect replies_seen_by(ann, id) == ["Which part?", "The letter."]
+    }
+  })
+}
+
+test "each answer goes by the switch and its writer's role when it was sent" {
+  play(() => {
+    everyone = gather()
+    Cast { ann, bo, fay, .. } = everyone
+    id = everyone.ask_which_part()
+    send_reply(bo, id, "Before the switch.")
+    for (role, words) in [
+      (Role.member, "First held."),
+      (:facilitator, "Not held."),
+      (:member, "Next held."),
+    ] {
+      set_switch(ann, true)
+      send_reply(ann, id, "?", asks_for_answer: true)
+      fay.send(Server.people.set_role(id_of(fay, "Bo"), role))
+      send_reply(bo, id, words)
+    }
+
+    // Nor does his own switch, a promotion or a restart release them.
+    set_switch(bo, false)
+    fay.send(Server.people.set_role(id_of(fay, "Bo"), :facilitator))
+    kill()
+    start([])
+    expect replies_seen_by(ann, id)
+      == ["Which part?", "Before the switch.", "?", "?", "Not held.", "?"]
+    mark(fay, id)
+    expect replies_seen_by(ann, id).size == 8
+      and replies_seen_by(ann, id) == replies_seen_by(bo, id)
+  })
+}
+
+test "held answers count toward the limit on replies" {
+  play(() => {
+    everyone = gather_with_switch()
+    Cast { ann, bo, .. } = everyone
+    id = everyone.ask_which_part()
+    for _ in 0..24 {
+      send_reply(bo, id, "The letter.")
+      send_reply(ann, id, "Which part?", asks_for_answer: true)
+    }
+
+    send_reply(bo, id, "The letter.")
+    expect replies_seen_by(ann, id) == List.filled(25, Text("Which part?"))
+    expect send_reply(ann, id, "Hello?") fails e and e.message.contains("limit of 50")
   })
 }

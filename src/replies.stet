@@ -34,5 +34,12 @@ export mutation send(
 
   db.replies.insert((note_id, number), Private(user.id, Reply { words, sent_at: now }))
   is_answer_welcome = welcomes_answer and user.id == note.performer_id
-  db.notes.put(note_id, Note { ..note, is_answer_welcome, is_read_by_facilitator: false })
+  var held_answers = copy note.held_answers
+  if access.is_new_reply_held(db, user, note) { held_answers.push(number) }
+  db.notes.put(note_id, Note {
+    ..note,
+    is_answer_welcome,
+    is_read_by_facilitator: false,
+    held_answers,
+  })
 }

@@ -304,6 +304,49 @@ pub fn replies_are_in_turn(before: State, after: State, user_id: Str) -> Bool {
   welcomes and replies
 }
 
+pub fn new_answers_are_held(before: State, after: State, is_facilitator: Bool) -> Bool {
+  replies = after.replies.all_changes(before.replies, ((note_id, number), _, new_reply) => {
+    note = after.notes.get(note_id) else return false
+    is_members_answer = new_reply?.owner != note.performer_id and not is_facilitator
+    is_on = after.read_first.get(note.performer_id) == true
+    if is_members_answer and is_on { note.held_answers.has(number) } else { true }
+  })
+
+  // So nothing that had already reached the performer is hidden.
+  holds = after.notes.all_changes(before.notes, (id, old_note, new_note) => {
+    note = new_note else return true
+    was = old_note else return note.held_answers.is_empty()
+    note.held_answers.all(number => {
+      was.held_answers.has(number)
+        or (not before.replies.has((id, number))
+          and after.replies.get((id, number))?.owner == note.writer_id
+          and after.read_first.get(note.performer_id) == true
+          and not is_facilitator)
+    })
+  })
+
+  replies and holds
+}
+
+pub fn answers_are_released(before: State, after: State) -> Bool {
+  on_marking = after.notes.all_changes(before.notes, (_, old_note, new_note) => {
+    (some(was), some(note)) = (old_note, new_note) else return true
+    if note.is_read_by_facilitator {
+      return was.is_read_by_facilitator or note.held_answers.is_empty()
+    }
+
+    after.read_first.get(note.performer_id) != true
+      or was.held_answers.all(number => note.held_answers.has(number))
+  })
+
+  on_switching = after.read_first.all_changes(before.read_first, (performer_id, _, is_on) => {
+    received = after.notes.all_with_key(it => it.performer, performer_id)
+    is_on == true or received.values().all(note => note.held_answers.is_empty())
+  })
+
+  on_marking and on_switching
+}
+
 // ## Facilitators
 
 pub fn only_facilitator_removes(

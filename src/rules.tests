@@ -502,3 +502,54 @@ test "a note is a facilitator's only if its writer was one when they last wrote 
     })
   }
 }
+
+// Ann has opened note 1, and her reply 0 asks for an answer.
+fn asked_for_answer(writer_id: Str, is_switch_on: Bool) -> State {
+  workshop_after(db => {
+    add_note(edit db, "1", writer_id)
+    unseal(edit db, "1")
+    reply(edit db, "ann", leaves_welcome: true)
+    db.read_first.put("ann", is_switch_on)
+  })
+}
+
+fn hold(edit db: State, numbers: [Int]) {
+  _ = db.notes.update("1", note => { note.held_answers = numbers })
+}
+
+test "a member's answer is held if it's sent while the switch is on, and no other reply ever is" {
+  (is_on, is_held) = (each(false, true), each(false, true))
+  for (writer_id, sender_id) in [("bo", "bo"), ("bo", "ann"), ("fay", "fay")] {
+    var before = asked_for_answer(writer_id, is_on)
+    is_allowed = allows(before, sender_id, db => {
+      reply(edit db, sender_id)
+      if is_held { hold(edit db, [1]) }
+    })
+
+    expect is_allowed == (is_held == (is_on and sender_id == "bo"))
+    reply(edit before, sender_id)
+    for number in 0..=2 {
+      expect not allows(before, sender_id, db => hold(edit db, [number]))
+    }
+  }
+}
+
+test "answers are released just when their note is marked as read, or the switch is turned off" {
+  var before = asked_for_answer("bo", true)
+  reply(edit before, "bo")
+  hold(edit before, [1])
+  for user_id in ["ann", "bo", "fay"] {
+    expect not allows(before, user_id, db => hold(edit db, []))
+  }
+
+  is_released = each(false, true)
+  expect is_released == allows(before, "fay", db => {
+    mark_read(edit db)
+    if is_released { hold(edit db, []) }
+  })
+
+  expect is_released == allows(before, "ann", db => {
+    db.read_first.put("ann", false)
+    if is_released { hold(edit db, []) }
+  })
+}

@@ -86,7 +86,8 @@ pub table Subject | label: Str {
 pub data Opening { at: Moment, week: Week }
 
 // The outside of a note. What it says is in `State.note_words`. `is_by_facilitator` goes by its
-// writer's role when they last wrote or edited it.
+// writer's role when they last wrote or edited it. `held_answers` has the numbers of the replies that
+// are being kept from its performer.
 pub data Note {
   scene_id: Text,
   performer_id: Text,
@@ -100,6 +101,7 @@ pub data Note {
   removal_reason: Text? = none,
   random_code: Text? = none,
   is_by_facilitator: Bool = false,
+  held_answers: List<Int> = [],
 }
 
 pub fn Note.is_opened(self) -> Bool { @opening is not none }
@@ -422,6 +424,18 @@ pub State is saved_state.Stored {
       rules.replies_are_in_turn(before, after, tx.user_id),
     )
     proved require kept_turns
+
+    kept_answers = tx.keeps_rule(
+      "a member's answer is held if it's sent while the switch is on, and no other reply ever is",
+      rules.new_answers_are_held(before, after, is_facilitator),
+    )
+    proved require kept_answers
+
+    kept_releases = tx.keeps_rule(
+      "answers are released just when their note is marked as read, or the switch is turned off",
+      rules.answers_are_released(before, after),
+    )
+    proved require kept_releases
 
     kept_removals = tx.keeps_rule(
       "only a facilitator removes a note or puts it back",
