@@ -117,6 +117,7 @@ nav .badge.count { color: var(--primary-foreground); background: var(--primary);
 .note { --gap: 0.8rem }
 .note h3, form h3 { font-size: 1.25rem }
 .note > .row:first-child { flex-wrap: nowrap; align-items: start }
+.note .badges { --gap: 0.4rem; flex: none; flex-direction: column; align-items: end }
 .note hgroup p { font-size: 0.9rem; overflow-wrap: anywhere }
 .note.removed { background: none; border-style: dashed }
 .letter { font: 1.15rem / 1.5 var(--font-heading) }

@@ -264,6 +264,14 @@ pub fn may_clear(user: User, note: Note) -> Bool {
   oversees(user, note.performer_id) and user.id != note.writer_id
 }
 
+// Whether the user is told that a note is held, or has a held answer. That would give the switch
+// away to its writer, and the note or the answer to its performer.
+pub fn sees_as_held(db: State, user: User, note: Note) -> Bool {
+  oversees(user, note.performer_id)
+    and not note.is_removed()
+    and (db.is_held(note) or not note.held_answers.is_empty())
+}
+
 // The note has to come from `overseen_note`.
 pub fn check_may_clear(tx: Tx, note: Note) {
   if note.writer_id == tx.user_id {

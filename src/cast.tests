@@ -1,5 +1,6 @@
 // The people and the steps that the tests of notes share.
 import calls { Edit, Seen }
+import test_tabs { css }
 import server/scenarios { TestClient, stored_rows }
 import ./account { facilitator, joined, signed_in }
 import ./desk
@@ -91,6 +92,14 @@ pub fn Cast.ask_which_part(self) -> Text {
   open_first(@ann)
   send_reply(@ann, id, "Which part?", asks_for_answer: true)
   id
+}
+
+// Reads the subjects in a facilitator's tray off their page, as in "Pacing (held)" and "Voice".
+pub fn tray_of(staff: TestClient, query: Str = "") -> List<Text> {
+  tab = staff.open_tab("/desk{query}")
+  (subjects, badges) = (tab.texts(css(".note h3")), tab.texts(css(".note .badges")))
+  tab.close()
+  List.filled_by(subjects.size, i => subjects[i] + if badges[i].contains("Held") { " (held)" } else { "" })
 }
 
 // ## What a page would send with a decision

@@ -46,27 +46,41 @@ export query unread_count(user: User, db: State) -> Int {
   access.overseen_notes(db, user).count(((_, note)) => Tray.unread.holds(user, note))
 }
 
-// Gives the newest notes first. A tray can empty as it's read, so a page past the end is the last.
+// Gives the newest notes first, except that "To read" begins with what's held, in the order
+// received.
+fn Tray.ids_in_order(self, db: State, user: User) -> List<Text> {
+  claim every (id, note) in access.overseen_notes(db, user) {
+    if @holds(user, note) { result.has(id) }
+  }
+
+  var first = List<Text>(), rest = List<Text>()
+  for (id, note) in access.overseen_notes(db, user) {
+    if not @holds(user, note) { continue }
+    if self is :unread and access.sees_as_held(db, user, note) {
+      first.push(id)
+    } else {
+      rest.push(id)
+    }
+  }
+
+  first + rest.reversed()
+}
+
+// A tray can empty as it's read, so a page past the end is the last.
 export query list(staff: Staff, db: State, tray: Tray, page: Int) -> TrayPage {
   // Each note that belongs in the tray is on one of its pages.
   spec reader = User.of_staff(staff)
-  spec belonging =
-    access.overseen_notes(db, reader).filter(((_, note)) => tray.holds(reader, note)).reversed()
-  claim succeeds and every place, (id, _) in belonging {
+  claim succeeds and every place, id in tray.ids_in_order(db, reader) {
     place / page_size < result.page_count
       and if place / page_size + 1 == page { notes.is_listed(db, reader, id, result.notes) }
   }
 
   user = User.of_staff(staff)
-  held = access.overseen_notes(db, user).filter(((_, note)) => tray.holds(user, note)).reversed()
-  page_count = max(1, held.size.ceil_div(page_size))
+  ids = tray.ids_in_order(db, user)
+  page_count = max(1, ids.size.ceil_div(page_size))
   number = page.clamp(1, page_count)
-  on_page = held[(number - 1) * page_size..min(number * page_size, held.size)]
-  TrayPage {
-    notes: notes.readable_among(db, user, on_page.map(((id, _)) => id)),
-    number,
-    page_count,
-  }
+  on_page = ids[(number - 1) * page_size..min(number * page_size, ids.size)]
+  TrayPage { notes: notes.readable_among(db, user, on_page), number, page_count }
 }
 
 export mutation mark_read(staff: Staff, edit db: State, edit tx: Tx, seen: Seen<Reading>) {

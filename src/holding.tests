@@ -1,19 +1,22 @@
 import calls { Seen }
+import test_tabs
 import server/scenarios { TestClient, kill, start, wait }
 import ./account { joined }
 import ./cast {
   Cast, allow, as_it_stands, as_offered, as_read, gather, give_note, mark, open_first,
-  replies_seen_by, reword, send_reply, set_switch, subjects_offered, words_seen_by,
+  replies_seen_by, reword, send_reply, set_switch, subjects_offered, tray_of, words_seen_by,
 }
 import ./desk
 import ./main { play }
 import ./moderation
+import ./notes
 import ./offers
+import ./overview
 import ./people { id_of }
 import ./roles { Role }
 import ./scenes { share_scene }
 
-with scenarios
+with scenarios, test_tabs
 
 fn is_on(performer: TestClient) -> Bool { performer.send(Server.offers.my_week()).is_read_first }
 
@@ -163,10 +166,13 @@ test "an answer is held until its note is marked as read, and then appears in th
 
     send_reply(ann, id, "Never mind")
     expect replies_seen_by(ann, id) == ["Which part?", "Never mind"]
+    expect tray_of(fay) == ["Pacing (held)"]
     mark(fay, id)
     expect replies_seen_by(ann, id) == ["Which part?", "The letter.", "Never mind"]
+    expect tray_of(fay) == []
     send_reply(ann, id, "Thanks")
     expect replies_seen_by(ann, id) == ["Which part?", "The letter.", "Never mind", "Thanks"]
+    expect tray_of(fay) == ["Pacing"]
   })
 }
 
@@ -177,13 +183,16 @@ test "an answer isn't released by putting its note back, but for good by turning
     id = everyone.ask_which_part()
     send_reply(bo, id, "The letter.")
     fay.send(Server.moderation.remove(as_it_stands(fay, id), "Unkind."))
+    expect tray_of(fay, "?tray=removed") == ["Pacing"]
     fay.send(Server.moderation.restore(as_it_stands(fay, id)))
+    expect tray_of(fay) == ["Pacing (held)"]
     expect words_seen_by(ann, scene) == ["Slow down."]
       and replies_seen_by(ann, id) == ["Which part?"]
 
     for is_switch_on in [false, true] {
       set_switch(ann, is_switch_on)
       expect replies_seen_by(ann, id) == ["Which part?", "The letter."]
+      expect tray_of(fay) == ["Pacing"]
     }
   })
 }
@@ -231,5 +240,58 @@ test "held answers count toward the limit on replies" {
     send_reply(bo, id, "The letter.")
     expect replies_seen_by(ann, id) == List.filled(25, Text("Which part?"))
     expect send_reply(ann, id, "Hello?") fails e and e.message.contains("limit of 50")
+  })
+}
+
+// ## The desk
+
+test "a facilitator's note isn't held, but one that they wrote as a member is" {
+  play(() => {
+    Cast { ann, bo, fay, scene, .. } = gather_with_switch()
+    allow(ann, 2)
+    _ = give_note(fay, scene, :ending)
+    expect subjects_offered(ann) == [:ending]
+    pacing = give_note(bo, scene, :pacing)
+    fay.send(Server.people.set_role(id_of(fay, "Bo"), :facilitator))
+    expect mark(bo, pacing) fails e and e.kind is :forbidden
+    expect subjects_offered(ann) == [:ending]
+    expect tray_of(bo) == ["The ending"] and tray_of(fay) == ["Pacing (held)"]
+    mark(fay, pacing)
+    expect subjects_offered(ann) == [:ending, :pacing]
+  })
+}
+
+test "To read begins with what's held, in the order received, and a writer can't tell" {
+  play(() => {
+    Cast { ann, bo, cy, fay, scene } = gather_with_switch()
+    dis_scene = share_scene(joined("Di"), "Night Bus")
+    _ = (give_note(bo, dis_scene, :voice), give_note(bo, scene, :pacing))
+    _ = (give_note(cy, dis_scene, :feeling), give_note(cy, scene, :staging))
+    expect fay.send(Server.desk.unread_count()) == 4
+    expect tray_of(fay) == ["Pacing (held)", "Staging (held)", "Feeling", "Voice"]
+    expect tray_of(fay, "?tray=sealed") == ["Staging (held)", "Feeling", "Pacing (held)", "Voice"]
+    rows = fay.send(Server.overview.this_week())
+    expect rows.map(row => "{row.name} {row.is_read_first}").sorted() == ["Ann true", "Di false"]
+
+    sent_to_bo = (bo.send(Server.notes.from_me()), bo.send(Server.scenes.list(none)))
+    set_switch(ann, false)
+    expect fay.send(Server.desk.unread_count()) == 4
+    expect tray_of(fay) == ["Staging", "Feeling", "Pacing", "Voice"]
+    expect (bo.send(Server.notes.from_me()), bo.send(Server.scenes.list(none))) == sent_to_bo
+  })
+}
+
+test "a held answer goes by when its note was received, and what's held runs on over the pages" {
+  play(() => {
+    everyone = gather_with_switch()
+    Cast { bo, cy, fay, scene, .. } = everyone
+    answered = everyone.ask_which_part()
+    bos_scene = share_scene(bo, "Night Bus")
+    _ = give_note(cy, bos_scene, :staging)
+    for _ in 0..19 { _ = give_note(cy, scene, :voice) }
+    _ = (give_note(cy, scene, :feeling), give_note(cy, bos_scene, :ending))
+    send_reply(bo, answered, "The letter.")
+    expect tray_of(fay) == [Text("Pacing (held)")] + List.filled(19, Text("Voice (held)"))
+    expect tray_of(fay, "?page=2") == ["Feeling (held)", "The ending", "Staging"]
   })
 }

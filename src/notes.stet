@@ -3,6 +3,7 @@ import calls
 import server/backend { User }
 import ./access
 import ./account
+import ./roles { Role }
 import ./state { State, Words }
 
 pub type Subject = state.Subject
@@ -26,6 +27,7 @@ pub data ShownNote {
   replies: List<ShownReply>,
   is_for_me: Bool,
   needs_reading: Bool,
+  is_held: Bool,
   may_see_scene: Bool,
   may_edit: Bool,
   may_reply: Bool,
@@ -70,6 +72,10 @@ pub fn readable(db: State, user: User, id: Str) -> ShownNote? {
     }
   }
 
+  claim if result?.is_held == true {
+    user.role >= Role.facilitator.rank() and db.notes.row(id)?.performer_id != user.id
+  }
+
   words = try access.note_words(db, user, id)
   note = try db.notes.get(id)
   scene_title = access.scene_title(db, user, note)
@@ -85,6 +91,7 @@ pub fn readable(db: State, user: User, id: Str) -> ShownNote? {
     replies: access.replies(db, user, id).map(((from, reply)) => shown_reply(db, from, reply)),
     is_for_me: note.performer_id == user.id,
     needs_reading: access.may_clear(user, note) and not note.is_read_by_facilitator,
+    is_held: access.sees_as_held(db, user, note),
     may_see_scene: scene_title is not none,
     may_edit: access.edit_refusal(user, note) is none,
     may_reply: access.reply_refusal(user, note) is none,

@@ -25,7 +25,10 @@ pub view NoteCard(note: ShownNote) {
           }
         </p>
       </hgroup>
-      <StatusBadge status={note.status}/>
+      <div class="row end badges">
+        if note.is_held { <span class="badge warning"><Icon name={icons.hand}/>"Held"</span> }
+        <StatusBadge status={note.status}/>
+      </div>
     </div>
     if @is_editing {
       <NoteEditor note={note} on.close={@is_editing = false}/>
@@ -66,8 +69,8 @@ view TakeBackButton(note: ShownNote) {
 
 view StatusBadge(status: Status) {
   match status {
-    :sealed => <span class="badge end primary"><Icon name={icons.mail}/>"Sealed"</span>
-    :opened => <span class="badge end success"><Icon name={icons.mail_open}/>"Opened"</span>
-    :removed(_) => <span class="badge end warning"><Icon name={icons.mail_x}/>"Removed"</span>
+    :sealed => <span class="badge primary"><Icon name={icons.mail}/>"Sealed"</span>
+    :opened => <span class="badge success"><Icon name={icons.mail_open}/>"Opened"</span>
+    :removed(_) => <span class="badge warning"><Icon name={icons.mail_x}/>"Removed"</span>
   }
 }
