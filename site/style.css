@@ -98,6 +98,7 @@ nav .badge.count { color: var(--primary-foreground); background: var(--primary);
 .numbers { display: grid; grid-template-columns: repeat(5, 1fr); gap: 0.35rem }
 .numbers button { min-width: 0; height: 2.75rem; padding: 0; font-size: 1.1rem }
 .numbers [aria-pressed=true] { color: var(--primary-foreground); background: var(--primary); border-color: var(--primary) }
+.read-first { --gap: 0.5rem; padding-top: 0.75rem; border-top: 1px solid var(--border) }
 
 @container (min-width: 25rem) {
   .numbers { grid-template-columns: repeat(10, 1fr) }

@@ -191,7 +191,9 @@ spec fn is_kept_from(db: State, user: User, note_id: Str, number: Int) -> Bool {
 
 // Returns each reply that the user may read, with its sender's id, in the order sent.
 pub fn replies(db: State, user: User, note_id: Str) -> List<(Text, Reply)> {
-  spec theirs = db.replies.all().under(note_id).to_list()
+  spec theirs = db.replies.all()
+    .under(note_id)
+    .to_list()
     .filter(((key, _)) => not is_kept_from(db, user, note_id, key.1))
   claim result.size == if replies_are_for(db, user, note_id) { theirs.size } else { 0 }
   claim every i, (sender_id, reply) in result { theirs[i].1 == Private(sender_id, reply) }
@@ -205,7 +207,8 @@ pub fn replies(db: State, user: User, note_id: Str) -> List<(Text, Reply)> {
 
   if not is_allowed { return [] }
   sent = db.replies.all().under(note_id).to_list()
-  shown = sent.filter(((key, _)) => user.id != note.performer_id or not note.held_answers.has(key.1))
+  shown =
+    sent.filter(((key, _)) => user.id != note.performer_id or not note.held_answers.has(key.1))
   shown.map(((_, stored)) => {
     reply = stored.read(private_rows.read_as(stored.owner)) else panic("its owner can read it")
     (copy stored.owner, copy reply)

@@ -1,11 +1,12 @@
 import calls { Seen }
-import test_tabs
+import test_tabs { css }
 import server/scenarios { TestClient, kill, start, wait }
-import ./account { joined }
+import ./account { facilitator, joined }
 import ./cast {
   Cast, allow, as_it_stands, as_offered, as_read, gather, give_note, mark, open_first,
   replies_seen_by, reword, send_reply, set_switch, subjects_offered, tray_of, words_seen_by,
 }
+import ./comments
 import ./desk
 import ./main { play }
 import ./moderation
@@ -293,5 +294,106 @@ test "a held answer goes by when its note was received, and what's held runs on 
     send_reply(bo, answered, "The letter.")
     expect tray_of(fay) == [Text("Pacing (held)")] + List.filled(19, Text("Voice (held)"))
     expect tray_of(fay, "?page=2") == ["Feeling (held)", "The ending", "Staging"]
+  })
+}
+
+// ## The performer's page
+
+const switch_label = "Have a facilitator read my notes first"
+const notice = "Notes and answers appear once a facilitator has read them."
+const warning = "No other facilitator is there to read your notes."
+
+test "the switch is beside the weekly number, gives its exception, and is saved at once" {
+  place = each("for-me", "scene", "share")
+  play(() => {
+    Cast { ann, scene, .. } = gather()
+    tab = ann.open_tab(if place == "scene" { "/scenes/{scene}" } else { "/{place}" })
+    expect tab.screen().contains("A facilitator's own notes and answers aren't held.")
+    expect not tab.is_checked(switch_label) and not tab.is_visible(notice)
+    for is_wanted in [true, false, true] {
+      tab.click(switch_label)
+      expect is_on(ann) == is_wanted and tab.is_visible(notice) == is_wanted
+      tab.reload()
+      expect tab.is_checked(switch_label) == is_wanted and not tab.screen().contains(warning)
+    }
+  })
+}
+
+test "a switch that couldn't be saved promises nothing, and goes back" {
+  play(() => {
+    Cast { ann, .. } = gather()
+    tab = ann.open_tab("/for-me")
+    tab.set_network(:offline)
+    tab.click(switch_label)
+    expect not tab.is_visible(notice)
+    wait(2m)
+    expect not tab.is_checked(switch_label) and not is_on(ann)
+  })
+}
+
+test "a late press of the switch doesn't undo a later one" {
+  play(() => {
+    Cast { ann, .. } = gather_with_switch()
+    tab = ann.open_tab("/for-me")
+    tab.set_network(:late_request(5s))
+    tab.click(switch_label)
+    tab.set_network(:ok)
+    tab.click(switch_label)
+    wait(1m)
+    expect is_on(ann) and tab.is_checked(switch_label)
+  })
+}
+
+test "the performer's pages say the same whether or not anything is held" {
+  play(() => {
+    everyone = gather_with_switch()
+    Cast { ann, bo, cy, fay, scene } = everyone
+    id = everyone.ask_which_part()
+    allow(ann, 2)
+    tabs = ["/for-me", "/scenes/{scene}", "/notes/{id}"].map(address => ann.open_tab(address))
+    before = tabs.map(tab => tab.screen())
+    send_reply(bo, id, "The letter.")
+    voice = give_note(cy, scene, :voice)
+    wait(5s)
+    expect tabs.map(tab => tab.screen()) == before
+    expect tabs.all(
+      tab => tab.is_visible(notice) and not tab.received_text().contains("The letter.")
+    )
+    expect not bo.open_tab("/notes/{id}").is_visible(notice)
+
+    fay.open_tab("/notes/{id}").click("Mark as read")
+    mark(fay, voice)
+    wait(5s)
+    expect tabs.all(tab => tab.is_visible("The letter."))
+    expect tabs[0].texts(css(".envelope h3")) == ["Voice"]
+  })
+}
+
+test "a sole facilitator is warned that nobody reads her notes, which wait until someone does" {
+  play(() => {
+    (fay, bo, cy) = (facilitator(), joined("Bo"), joined("Cy"))
+    scene = share_scene(fay, "Warm-up")
+    allow(fay, 1)
+    tab = fay.open_tab("/for-me")
+    tab.click(switch_label)
+    expect is_on(fay) and tab.screen().contains(warning)
+    id = give_note(bo, scene, :pacing)
+    expect subjects_offered(fay) == [] and fay.send(Server.desk.unread_count()) == 0
+
+    fay.send(Server.people.set_role(id_of(fay, "Cy"), :facilitator))
+    wait(5s)
+    expect not tab.screen().contains(warning) and subjects_offered(fay) == []
+    mark(cy, id)
+    wait(5s)
+    expect tab.texts(css(".envelope h3")) == ["Pacing"]
+  })
+}
+
+test "the guide explains the switch, and what stayed with people still appears at once" {
+  play(() => {
+    Cast { ann, bo, scene, .. } = gather_with_switch()
+    expect bo.open_tab("/guide").screen().contains(switch_label)
+    bo.send(Server.comments.add(scene, "The empty chair."))
+    expect ann.open_tab("/scenes/{scene}").is_visible("The empty chair.")
   })
 }

@@ -8,6 +8,7 @@ import ../../src/offers { MyWeek, Offer }
 import ../../src/weeks
 import ./allowance { AllowancePicker }
 import ./parts { Empty }
+import ./read_first { ReadFirstSwitch }
 
 pub view AllowanceCard(week: MyWeek) {
   <div class="card stack">
@@ -18,6 +19,7 @@ pub view AllowanceCard(week: MyWeek) {
         <span><strong>"{week.left}"</strong> " left"</span>
       </p>
     }
+    <ReadFirstSwitch is_on={week.is_read_first}/>
   </div>
 }
 
@@ -53,7 +55,11 @@ view NothingOnOffer(week: MyWeek) {
     <Empty title="That's it for this week">"If anyone has a note for you, it will keep."</Empty>
   } else {
     <Empty title="Nothing on offer right now">
-      "When someone offers you a note, you'll see its subject here."
+      if week.is_read_first {
+        "When a note for you has been read, you'll see its subject here."
+      } else {
+        "When someone offers you a note, you'll see its subject here."
+      }
     </Empty>
   }
 }

@@ -1,14 +1,17 @@
 // Where a performer opens a thread about their scene, and edits what they said about it.
 import editing { Draft }
 import router
+import ../../src/offers
 import ../../src/scenes { SceneDetails }
 import ../../src/weeks { Allowance }
 import ./allowance { AllowancePicker }
 import ./layout { Shell }
 import ./parts { Field, TextArea }
+import ./read_first { ReadFirstSwitch }
 
 view NewSceneScreen() at "/share" in Shell {
   live saved_allowance = await Server.weeks.my_allowance()
+  live week = await Server.offers.my_week()
   var picked: Allowance? = none
   var draft = Draft<SceneDetails>.blank()
 
@@ -28,6 +31,7 @@ view NewSceneScreen() at "/share" in Shell {
       chosen={if @picked is none { @saved_allowance } else { @picked }}
       on.pick={@picked = value}
     />
+    <ReadFirstSwitch is_on={@week.is_read_first}/>
     <footer>
       <button class="primary">"Share it"</button>
       <button type="button" class="ghost" on.click={router.push("/")}>"Cancel"</button>
