@@ -82,6 +82,7 @@ nav .badge.count { color: var(--primary-foreground); background: var(--primary);
 
 .playbill { color: #fdf1e0; background: var(--spotlight); border: 0 }
 .playbill h1 { font-size: clamp(2rem, 4vw, 2.8rem) }
+.playbill > a { --gap: 0.4rem; width: fit-content; color: var(--gold) }
 .playbill small { color: var(--gold) }
 .words { max-width: 44rem; white-space: pre-wrap; overflow-wrap: anywhere }
 .question { padding-inline-start: 1rem; border-inline-start: 3px solid var(--gold) }
@@ -108,6 +109,7 @@ nav .badge.count { color: var(--primary-foreground); background: var(--primary);
 
 .halves, .note-cards { display: grid; grid-template-columns: repeat(auto-fill, minmax(min(25rem, 100%), 1fr)); align-items: start; gap: 1rem }
 .halves { gap: 2.5rem; margin-top: 2rem }
+#sealed-notes { scroll-margin-top: 5rem } /* clear of the bar at the top */
 
 .subjects { display: flex; flex-flow: row wrap; gap: 0.4rem }
 .subjects label { display: flex; align-items: center; gap: 0.4rem; padding: 0.4rem 0.8rem 0.4rem 0.6rem; border: 1px solid var(--border); border-radius: 2rem; cursor: pointer }

@@ -90,3 +90,17 @@ test "a newcomer can find out how it works" with test_tabs {
     expect tab.is_visible("Opinions come sealed")
   })
 }
+
+test "a link just under a scene's heading goes past the thread, to the sealed notes"
+    with test_tabs {
+  play(() => {
+    (ann, bo) = (joined("Ann"), joined("Bo"))
+    scene = share_scene(ann, "The Visit")
+    for viewer in [ann, bo] {
+      tab = viewer.open_tab("/scenes/{scene}")
+      tab.click(css(".playbill > :first-child + a", text: "Go to the sealed notes"))
+      expect tab.address() == "/scenes/{scene}#sealed-notes"
+      expect tab.texts(css("#sealed-notes h2")) == ["Sealed notes"]
+    }
+  })
+}

@@ -25,7 +25,7 @@ view SceneScreen(id: Text) at "/scenes/{id}" in Shell {
   <TakedownBar scene={@scene}/>
   <div class="halves">
     <Thread scene={@scene} thread={@posted}/>
-    <div class="stack">
+    <div id="sealed-notes" class="stack">
       <hgroup>
         <h2>"Sealed notes"</h2>
         <p>
@@ -55,6 +55,8 @@ view Playbill(scene: ShownScene) {
       if scene.is_closed { <span class="badge">"Closed"</span> }
       if scene.is_mine and scene.takedown_reason is none { <SceneMenu scene={scene}/> }
     </div>
+    // On a phone, the sealed notes are below the whole thread.
+    <a class="row" href="#sealed-notes"><Icon name={icons.mail}/>"Go to the sealed notes"</a>
     <Byline name={scene.performer} at={scene.shared_at}/>
     if not scene.details.about.is_blank() { <p class="words">{scene.details.about}</p> }
     if not scene.details.question.is_blank() {
