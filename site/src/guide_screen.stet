@@ -31,7 +31,7 @@ view GuideScreen() at "/guide" in Shell {
       "The facilitator can read every note and reply, and can remove an unkind one. The rest of the group never sees them. The facilitator can take down an unkind scene too."
     </Step>
     <Step icon={icons.hand} title="Have your notes read first">
-      "Beside your weekly number is a switch: “Have a facilitator read my notes first”. While it's on, notes and answers reach you only once they've been read, unless a facilitator wrote them. What stayed with people still appears at once. Only you and the facilitators see your switch, and turning it off lets everything through."
+      "Beside your weekly number is a switch: “Have a facilitator read my notes first”. While it's on, notes and answers reach you only once they've been read, unless a facilitator wrote them. What stayed with people still appears at once. Only you and the facilitators see your switch, and turning it off ends the wait."
     </Step>
     <Step icon={icons.drama} title="When a facilitator performs">
       "There's one exception: notes on a facilitator's own scene are sealed from them too. If they're the only one, no other facilitator is there to check those notes or their replies."
