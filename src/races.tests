@@ -4,8 +4,11 @@ import tasks
 import server/scenarios
 import ./account { facilitator }
 import ./cast {
-  Cast, allow, as_shown, as_written, gather, give_note, open_first, subjects_offered, words_seen_by,
+  Cast, allow, as_read, as_shown, as_written, gather, give_note, mark, open_first, replies_seen_by,
+  set_switch, subjects_offered, words_seen_by,
 }
+import ./desk
+import ./holding
 import ./main { play }
 import ./notes { Message }
 import ./offers
@@ -51,6 +54,66 @@ test "of an opening and a change of subject at the same time, exactly one succee
       worked = tasks.map_index(2, i => moves[i].send().status() == 200)
       expect worked[0] != worked[1]
       expect words_seen_by(ann, scene).join("") == if worked[0] { "Slow down." } else { "" }
+    })
+  })
+}
+
+test "if a held note is marked, reworded and opened at once, only the marked words are ever read" {
+  play(() => {
+    Cast { ann, bo, fay, scene, .. } = gather()
+    id = give_note(bo, scene, :pacing, "Slow down.")
+    allow(ann, 1)
+    opening = Server.offers.open(Seen.of(ann.send(Server.offers.my_week()).offers[0]))
+    set_switch(ann, true)
+    if each(false, true) { mark(fay, id) }
+    change = Edit.of(as_written(bo, id).value, Message { subject: :pacing, words: "Give up." })
+    moves = [
+      fay.new_call(Server.desk.mark_read(as_read(fay, id))),
+      ann.new_call(opening),
+      bo.new_call(Server.writing.revise(id, change)),
+    ]
+
+    simulate(only: [], () => {
+      worked = tasks.map_index(3, i => moves[i].send().status() == 200)
+      expect worked[1] != worked[2] and subjects_offered(ann) == []
+      expect words_seen_by(ann, scene).join("") == if worked[1] { "Slow down." } else { "" }
+    })
+  })
+}
+
+test "an answer that's sent as its note is being marked stays held, and on the desk" {
+  play(() => {
+    everyone = gather()
+    Cast { ann, bo, fay, .. } = everyone
+    set_switch(ann, true)
+    id = everyone.ask_which_part()
+    moves = [
+      fay.new_call(Server.desk.mark_read(as_read(fay, id))),
+      bo.new_call(Server.replies.send(id, "The letter.", false)),
+    ]
+
+    simulate(only: [], () => {
+      expect tasks.map_index(2, i => moves[i].send().status())[1] == 200
+      expect replies_seen_by(ann, id) == ["Which part?"]
+      expect fay.send(Server.desk.list(:unread, 1)).notes.map(note => note.is_held) == [true]
+    })
+  })
+}
+
+test "an answer that's sent as the switch goes off isn't left held" {
+  play(() => {
+    everyone = gather()
+    Cast { ann, bo, .. } = everyone
+    set_switch(ann, true)
+    id = everyone.ask_which_part()
+    moves = [
+      ann.new_call(Server.holding.set_read_first(false)),
+      bo.new_call(Server.replies.send(id, "The letter.", false)),
+    ]
+
+    simulate(only: [], () => {
+      expect tasks.map_index(2, i => moves[i].send().status()) == [200, 200]
+      expect replies_seen_by(ann, id) == ["Which part?", "The letter."]
     })
   })
 }

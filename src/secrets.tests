@@ -4,9 +4,11 @@ import calls { Edit, Seen }
 import server/scenarios { Reply, TestClient, anonymous, wait }
 import server/two_worlds
 import ./cast {
-  Cast, allow, as_it_stands, as_offered, as_shown, code_of, gather, give_note, open_first,
+  Cast, allow, as_it_stands, as_offered, as_shown, code_of, gather, give_note, mark, open_first,
+  send_reply, set_switch,
 }
 import ./comments
+import ./holding
 import ./main { play }
 import ./moderation { Standing }
 import ./notes { Message }
@@ -240,6 +242,64 @@ test "once a note is removed, its writer can't tell that there was a reply which
     fay.send(Server.moderation.remove(as_it_stands(fay, id), "Unkind."))
     try_as_facilitator(bo, as_it_stands(bo, id))
   })
+}
+
+// ## Having notes read first
+
+// Bo's answer and his second note are held in only one of the worlds.
+test "no other member can tell whether a performer's switch is on, even one who writes to them" {
+  set_time_limit(5m)
+  two_worlds.run(play, worlds => {
+    Cast { ann, bo, cy, scene, .. } = warm_up()
+    id = give_note(bo, scene, :pacing)
+    open_first(ann)
+    send_reply(ann, id, "Which part?", asks_for_answer: true)
+    turning_on = Server.holding.set_read_first(true)
+    _ = worlds.secretly(
+      owner: ann,
+      outsiders: [bo, cy, anonymous()],
+      () => ann.post_call(turning_on),
+    )
+    send_reply(bo, id, "The letter.")
+    _ = give_note(bo, scene, :voice)
+  })
+}
+
+// Turning the switch off is how a performer asks for what's held.
+const releasing: [Str] = ["POST /_calls/holding/set_read_first"]
+
+test "a performer with room to spare can't tell that a note is held" {
+  set_time_limit(5m)
+  anns_role = each(Role.member, :facilitator)
+  two_worlds.run(play, worlds => {
+    Cast { ann, bo, scene, .. } = warm_up(anns_role)
+    set_switch(ann, true)
+    reply = worlds.secretly(owner: bo, outsiders: [ann], () => offer_for_code(bo, scene))
+    try_as_performer(ann, scene, reply.body)
+  }, except: releasing)
+}
+
+// `two_worlds` would repeat her reply up to the limit, which a held answer counts toward. So this
+// sends her replies itself.
+test "a performer can't tell that an answer is held, short of reaching the limit on replies" {
+  set_time_limit(5m)
+  anns_role = each(Role.member, :facilitator)
+  two_worlds.run(
+    play,
+    worlds => {
+      Cast { ann, bo, fay, scene, .. } = warm_up(anns_role)
+      set_switch(ann, true)
+      id = give_note(bo, scene, :pacing)
+      mark(fay, id)
+      open_first(ann)
+      send_reply(ann, id, "Which part?", asks_for_answer: true)
+      answering = Server.replies.send(id, "The letter.", false)
+      _ = worlds.secretly(owner: bo, outsiders: [ann], () => bo.post_call(answering))
+      for is_asking in [false, true] { send_reply(ann, id, "Hello?", asks_for_answer: is_asking) }
+      try_as_facilitator(ann, as_it_stands(ann, id))
+    },
+    except: releasing + ["POST /_calls/replies/send"],
+  )
 }
 
 // ## Scenes that are down
