@@ -222,6 +222,11 @@ pub fn is_new_reply_held(db: State, user: User, note: Note) -> Bool {
 
 // Returns the ids of the notes to the user that have a held answer.
 pub fn notes_with_held_answers(db: State, user: User) -> List<Text> {
+  claim every id: Text {
+    result.has(id)
+      == (db.notes.row(id) is some(it) and it.performer_id == user.id and it.held_answers.size > 0)
+  }
+
   received = db.notes.all_with_key(it => it.performer, user.id).keys()
   received.filter(id => db.notes.get(id) is some(note) and not note.held_answers.is_empty())
 }

@@ -99,7 +99,10 @@ pub fn tray_of(staff: TestClient, query: Str = "") -> List<Text> {
   tab = staff.open_tab("/desk{query}")
   (subjects, badges) = (tab.texts(css(".note h3")), tab.texts(css(".note .badges")))
   tab.close()
-  List.filled_by(subjects.size, i => subjects[i] + if badges[i].contains("Held") { " (held)" } else { "" })
+  List.filled_by(
+    subjects.size,
+    i => subjects[i] + if badges[i].contains("Held") { " (held)" } else { "" },
+  )
 }
 
 // ## What a page would send with a decision

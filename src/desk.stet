@@ -48,39 +48,38 @@ export query unread_count(user: User, db: State) -> Int {
 
 // Gives the newest notes first, except that "To read" begins with what's held, in the order
 // received.
-fn Tray.ids_in_order(self, db: State, user: User) -> List<Text> {
-  claim every (id, note) in access.overseen_notes(db, user) {
-    if @holds(user, note) { result.has(id) }
-  }
+fn Tray.in_order(self, db: State, user: User) -> List<(Text, Note)> {
+  spec theirs = access.overseen_notes(db, user).filter(((_, note)) => @holds(user, note))
+  claim is_permutation(result, theirs)
+  claim if self is not :unread { result == theirs.reversed() }
 
-  var first = List<Text>(), rest = List<Text>()
-  for (id, note) in access.overseen_notes(db, user) {
-    if not @holds(user, note) { continue }
-    if self is :unread and access.sees_as_held(db, user, note) {
-      first.push(id)
-    } else {
-      rest.push(id)
-    }
-  }
+  belonging = access.overseen_notes(db, user).filter(((_, note)) => @holds(user, note))
+  if self is not :unread { return belonging.reversed() }
 
-  first + rest.reversed()
+  held = belonging.filter(((_, note)) => access.sees_as_held(db, user, note))
+  rest = belonging.filter(((_, note)) => not access.sees_as_held(db, user, note))
+  held + rest.reversed()
 }
 
 // A tray can empty as it's read, so a page past the end is the last.
 export query list(staff: Staff, db: State, tray: Tray, page: Int) -> TrayPage {
   // Each note that belongs in the tray is on one of its pages.
   spec reader = User.of_staff(staff)
-  claim succeeds and every place, id in tray.ids_in_order(db, reader) {
+  claim succeeds and every place, (id, _) in tray.in_order(db, reader) {
     place / page_size < result.page_count
       and if place / page_size + 1 == page { notes.is_listed(db, reader, id, result.notes) }
   }
 
   user = User.of_staff(staff)
-  ids = tray.ids_in_order(db, user)
-  page_count = max(1, ids.size.ceil_div(page_size))
+  listed = tray.in_order(db, user)
+  page_count = max(1, listed.size.ceil_div(page_size))
   number = page.clamp(1, page_count)
-  on_page = ids[(number - 1) * page_size..min(number * page_size, ids.size)]
-  TrayPage { notes: notes.readable_among(db, user, on_page), number, page_count }
+  on_page = listed[(number - 1) * page_size..min(number * page_size, listed.size)]
+  TrayPage {
+    notes: notes.readable_among(db, user, on_page.map(((id, _)) => id)),
+    number,
+    page_count,
+  }
 }
 
 export mutation mark_read(staff: Staff, edit db: State, edit tx: Tx, seen: Seen<Reading>) {

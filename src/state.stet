@@ -86,8 +86,8 @@ pub table Subject | label: Str {
 pub data Opening { at: Moment, week: Week }
 
 // The outside of a note. What it says is in `State.note_words`. `is_by_facilitator` goes by its
-// writer's role when they last wrote or edited it. `held_answers` has the numbers of the replies that
-// are being kept from its performer.
+// writer's role when they last wrote or edited it. `held_answers` has the numbers of the replies
+// that are being kept from its performer.
 pub data Note {
   scene_id: Text,
   performer_id: Text,

@@ -26,7 +26,9 @@ pub view NoteCard(note: ShownNote) {
         </p>
       </hgroup>
       <div class="row end badges">
-        if note.is_held { <span class="badge warning"><Icon name={icons.hand}/>"Held"</span> }
+        if note.is_held {
+          <span class="badge warning"><Icon name={icons.hand}/>"Held"</span>
+        }
         <StatusBadge status={note.status}/>
       </div>
     </div>
