@@ -277,7 +277,7 @@ pub fn may_clear(user: User, note: Note) -> Bool {
 pub fn sees_as_held(db: State, user: User, note: Note) -> Bool {
   oversees(user, note.performer_id)
     and not note.is_removed()
-    and (db.is_held(note) or not note.held_answers.is_empty())
+    and (note.is_held(db.is_read_first(note.performer_id)) or not note.held_answers.is_empty())
 }
 
 // The note has to come from `overseen_note`.

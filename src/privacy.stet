@@ -1,5 +1,6 @@
 // Proves that what a note says makes no difference to anyone who may not read it: not to a reply, a
-// count, an order or a refusal. Nothing calls this code.
+// count, an order or a refusal. Nor does a performer's switch, to another member. Nothing calls
+// this code.
 import calls { Edit, Seen }
 import server/backend { Now, Staff, Tx, User }
 import server/private_rows { Private }
@@ -8,6 +9,7 @@ import ./desk { Tray }
 import ./moderation
 import ./notes { Message, ShownNote }
 import ./offers { MyWeek }
+import ./roles { Role }
 import ./state { State, Words }
 import ./writing
 
@@ -56,6 +58,35 @@ pub fn queries_tell_nothing(
   claim result
 
   other = secret.hidden_from(user, db)
+  prove every id: Text {
+    identical(notes.readable(db, user, id), notes.readable(other, user, id))
+  }
+
+  first = outcome(() => asked.ask(user, db, now))
+  second = outcome(() => asked.ask(user, other, now))
+  proof_only(identical(first, second))
+}
+
+fn with_switch(db: State, performer_id: Str, is_on: Bool) -> State {
+  var other = copy db
+  other.read_first.put(performer_id, is_on)
+  other
+}
+
+// To a member, these queries are the same whichever way someone else's switch is set.
+pub fn switch_tells_nothing(
+  db: State,
+  performer_id: Text,
+  is_on: Bool,
+  user: User,
+  now: Now,
+  asked: Query,
+) -> ProofOnly<Bool> fails nothing {
+  claim result
+
+  if user.id == performer_id or user.role >= Role.facilitator.rank() { return proof_only(true) }
+  other = with_switch(db, performer_id, is_on)
+  prove identical(db.on_offer(user.id, db.week_at(now)), other.on_offer(user.id, db.week_at(now)))
   prove every id: Text {
     identical(notes.readable(db, user, id), notes.readable(other, user, id))
   }

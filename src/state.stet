@@ -108,6 +108,11 @@ pub fn Note.is_opened(self) -> Bool { @opening is not none }
 pub fn Note.is_removed(self) -> Bool { @removal_reason is not none }
 pub fn Note.is_waiting(self) -> Bool { not (@is_opened() or @is_removed() or @is_set_aside) }
 
+// `is_read_first` is its performer's switch.
+pub fn Note.is_held(self, is_read_first: Bool) -> Bool {
+  is_read_first and not (@is_opened() or @is_read_by_facilitator or @is_by_facilitator)
+}
+
 // What a performer knows a sealed note by. They aren't sent its id, since that begins with the time
 // when it was made, which could point to the writer. A note that was saved before there were codes
 // goes by the rest of its id, from which the time can't be read.
@@ -172,11 +177,6 @@ pub fn State.is_read_first(self, performer_id: Str) -> Bool {
   @read_first.get(performer_id) else false
 }
 
-pub fn State.is_held(self, note: Note) -> Bool {
-  not (note.is_opened() or note.is_read_by_facilitator or note.is_by_facilitator)
-    and @is_read_first(note.performer_id)
-}
-
 pub fn State.opened_count(self, performer_id: Str, week: Week) -> Int {
   // The store stops counting at 2^50.
   claim result == min(offer_rule.opened_count(self, performer_id, week), 1 << 50)
@@ -234,10 +234,11 @@ pub fn State.on_offer(self, performer_id: Str, week: Week) -> List<(Text, Note)>
   }
 
   waiting = @line_for(performer_id)
+  is_read_first = @is_read_first(performer_id)
   turns = waiting.map(((id, note)) => Waiting {
     writer_id: note.writer_id,
     turn: @turn_of(id, note),
-    is_held: @is_held(note),
+    is_held: note.is_held(is_read_first),
   })
 
   line.places_on_offer(turns, @allowance_left(performer_id, week)).map(place => waiting[place])
