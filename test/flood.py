@@ -77,6 +77,7 @@ def play(log):
     note = fay.send("writing/offer", scene_id=mals_scene, message=message)
     mal.send("offers/open", seen=mal.send("offers/my_week")["offers"][0])
 
+    fay.send("holding/set_read_first", is_on=True)
     mal.flood("comments/add", scene_id=fays_scene, words=LONGEST)
     mal.flood("writing/offer", scene_id=fays_scene, message=message)
     mal.flood("replies/send", note_id=note, words=LONGEST)
@@ -89,6 +90,8 @@ def play(log):
         "From me": fay.post("notes/from_me")[0],
         "Desk": fay.post("desk/list", tray="unread", page=1)[0],
         "Week": fay.post("overview/this_week")[0],
+        "For me": fay.post("offers/my_week")[0],
+        "turning the switch off": fay.post("holding/set_read_first", is_on=False)[0],
     }
     assert set(statuses.values()) == {200}, statuses
 
