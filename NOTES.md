@@ -4,7 +4,7 @@
 Each says what the app does today.
 
 - **Does turning the switch off release a held answer whose note is removed just then?** Yes, since it releases "every" one. So if the performer turns it on again and the note is then put back, they see that answer, though nobody marked it as read. Whoever puts the note back has the answer in front of them, with no "Held" label.
-- **Should the switch also warn when the only other facilitator wrote a held note or answer, back when they were a member?** It doesn't, since that would say that something is held. Those words stay held until a third facilitator marks them, or the switch is turned off.
+- **What if the only facilitator who could read a held note is its writer?** That happens if they wrote it as a member, or before there was a switch. It stays held, and holds up their later notes, until they edit it or take it back, another facilitator marks it, or the switch is turned off. They see its "Held" label in From me and Sealed. The switch gives no warning, since that would say that something is held. A held answer waits in the same way, though it can't be edited.
 
 ## Decided
 The owner has settled these, which the brief left open.

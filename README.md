@@ -1,6 +1,6 @@
 # May I Give a Note
 
-A drama workshop's discussion space, where an opinion about someone's performance stays sealed until they ask to hear it. A performer shares a scene and says how many notes they can take this week. Others post what stayed with them, or offer a sealed note that shows only its subject. The performer opens the ones that they want, and can reply. A facilitator reads the notes at their desk, and can remove an unkind one, or take down an unkind scene. NOTES.md has the rules, and what was decided where the brief was silent.
+A drama workshop's discussion space, where an opinion about someone's performance stays sealed until they ask to hear it. A performer shares a scene and says how many notes they can take this week. Others post what stayed with them, or offer a sealed note that shows only its subject. The performer opens the ones that they want, and can reply. A facilitator reads the notes at their desk, and can remove an unkind one, or take down an unkind scene. A performer can turn on a switch to have a facilitator read their notes first, which holds members' notes and answers until then. NOTES.md has the rules, and what was decided where the brief was silent.
 
     ADMIN_EMAIL=you@example.com ADMIN_PASSWORD=… stet run --watch    # http://127.0.0.1:8081
     stet test
@@ -12,9 +12,12 @@ Those settings add the first facilitator. The server starts without them, but no
 No call to the server can break these, and they're checked again on every save:
 - An opened note is never edited, deleted or sealed again. A facilitator can still remove it, which hides it from the performer.
 - Only its writer edits a note or takes it back, and not while it's removed. A note and its words are saved together and deleted together.
-- Only the performer opens a note, and only one that's on offer. Only they set one aside, change their scene or choose their allowance.
+- Only the performer opens a note, and only one that's on offer. Only they set one aside, change their scene, choose their allowance or change their switch.
 - Opening a note never takes a performer past that week's allowance.
 - A writer replies only to an opened note, and only once each time that the performer allows it.
+- While a performer's switch is on, they don't open a note or set it aside unless it's marked as read, or its writer was a facilitator when they last wrote or edited it.
+- Only a facilitator marks a note as read, and new words, a new subject or a reply undo the mark. It's also proved that the mark is refused unless the subject, the words and the number of replies are those that the facilitator saw.
+- A member's answer that's sent while the switch is on is held, and stays so until its note is marked as read or the switch is turned off. Either of those releases it. No other reply is ever held, and none is held later or twice.
 - Only a facilitator removes a note or puts it back, and never on their own scene. Nobody puts back a note that they wrote, or marks it as read.
 - Only a facilitator takes a scene down or puts it back, and never their own. That changes nothing else about the scene, and its performer can't change it while it's down.
 - Nobody is given a name that someone else has, whatever its letter case or the spaces at its ends.
@@ -24,7 +27,7 @@ No call to the server can break these, and they're checked again on every save:
 - Nobody shares a scene, comments, offers a note or replies in someone else's name.
 
 These are proved of the offers that a performer is sent:
-- They're each writer's oldest waiting note, in the order received, and no more of them than the allowance that's left. A writer is only left out if earlier turns have filled the room. No offer is someone else's, opened, removed or set aside.
+- They're each writer's oldest waiting note, in the order received, and no more of them than the allowance that's left. A writer is only left out if that note is held, or earlier turns have filled the room. No offer is someone else's, held, opened, removed or set aside.
 - A note's turn is the later of its being received and the last opening that's recorded for that performer and writer. That record only changes when the performer opens one of that writer's notes.
 - What's left is this week's allowance, less every note that they've opened this week, even one that was then removed. The week begins on Monday in the workshop's time zone.
 - An offer has only a subject, a scene and a code. That the code tells nothing of the note's time or writer is only tested.
@@ -32,12 +35,13 @@ These are proved of the offers that a performer is sent:
 Those orders go by ids. Three rules depend on how ids are made, so they're checked on every save and aren't proved: a new note goes to the back of the line, an opening sends its writer there, and opening one offer never makes another disappear.
 
 These are proved of reading notes:
-- Only two functions can look inside a note or its replies. One gives the words to just these people: the writer, a facilitator who isn't the performer, and the performer once it's opened and unless it's removed. The other gives the replies to the same people, and once the note is removed, only to a facilitator who isn't its performer.
+- Only two functions can look inside a note or its replies. One gives the words to just these people: the writer, a facilitator who isn't the performer, and the performer once it's opened and unless it's removed. The other gives the replies to the same people, and once the note is removed, only to a facilitator who isn't its performer. It gives them all, in order, except that the performer doesn't get a held answer.
 - For anyone else, what a note says makes no difference to today's queries for notes, offers and the desk's trays. Nor can they test a guess at it by editing it or taking it back, or with the lookup that comes before a facilitator's decision. src/privacy.stet lists those calls, and a new one isn't covered until it's added there.
+- A note is only sent with the label "Held" to a facilitator who isn't its performer. For a member, changing someone else's switch and nothing more makes no difference to those queries for notes and offers. That a writer can't tell from their held answer, or by another route, is only tested.
 
 These are proved of the lists that the server sends, for any note that has its words:
 - From me has every note that someone wrote, For me every one that they've opened and that isn't removed, and a scene every one on it that they may read.
-- Every note, apart from those on a facilitator's own scenes, is on a page of their Sealed, Opened or Removed tray. One that they didn't write is also in "To read" until it's marked as read or removed. Which of the three trays it's in, the count beside Desk, and that the page draws all it's sent, are only tested.
+- Every note, apart from those on a facilitator's own scenes, is on a page of their Sealed, Opened or Removed tray. One that they didn't write is also in "To read" until it's marked as read or removed. Which of the three trays it's in, the order of "To read", which notes are labeled "Held", the count beside Desk, and that the page draws all it's sent, are only tested.
 
 For anyone but its performer and the facilitators, it's proved that a scene that's down isn't in the list, that it and its thread are refused, and that a note on it doesn't give its title. That no other route gives away its words or the reason is only tested.
 
@@ -48,7 +52,7 @@ The proofs trust Stet's store and its time zones, and that signing in finds the 
 ## What's only tested
 Everything else is, including the whole page, invitations, signing in, who can become a facilitator, the warning that nobody is there to check a note, and that the other requests work. src/model.tests compares the offers with a plain model, src/lists.tests reads every list of notes off the page, and src/races.tests has people acting at once and a crash. test/flood.py, which needs Python 3, has one member post all that the built server will take.
 
-src/secrets.tests searches the routes for leaks of the other secrets: who wrote a sealed note and when, whether more are waiting, what's been set aside or replied to, how much allowance has been used, a removed note and its reason, and a scene that's down. Where the secret is kept from a performer, it tries both a member and a facilitator. Where it's kept from a writer, it tries only a member with one note. NOTES.md's decisions 6 to 9 say how someone can still find out more.
+src/secrets.tests searches the routes for leaks of the other secrets: who wrote a sealed note and when, whether more are waiting, what's been set aside or replied to, how much allowance has been used, a removed note and its reason, a scene that's down, a performer's switch, and whether a note or an answer is held. Where the secret is kept from a performer, it tries both a member and a facilitator. Where it's kept from a writer, it tries only a member with one or two notes. NOTES.md's decisions 6 to 9 and 16 say how someone can still find out more. A performer could also work out that something is held by reaching the limit on replies, or from an offer that goes away when they turn the switch on or bring back an unread note.
 
 The store's files aren't encrypted, so whoever runs the server could read a sealed note, even for a while after it's taken back. Nothing stops a criticism being typed into the open thread, though a facilitator can delete it.
 
@@ -67,4 +71,4 @@ For a hosting service, run `stet release --verify --target x86_64-linux-gnu` and
 - ADMIN_EMAIL and ADMIN_PASSWORD add a facilitator. Use an address that's yours, since its mail can reset the password. If no facilitator can sign in, a new address adds another. Facilitators can demote each other, or switch off each other's accounts.
 - SMTP is the mail relay's HOST:PORT, and SMTP_LOGIN is user:password@HOST if it needs a login. MAIL_FROM is the sender's address, and SITE_URL is where a mail's links lead.
 
-Back up before you upgrade, since an older release won't start on data that it would lose. Forcing it to drop `takedown_reason` would put back every scene that's down.
+Back up before you upgrade, since an older release won't start on data that it would lose. Forcing it to drop `takedown_reason` would put back every scene that's down, and dropping `read_first` or `held_answers` would release what's held.
