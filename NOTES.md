@@ -3,8 +3,8 @@
 ## Open questions
 Each says what the app does today.
 
-- **Does turning the switch off release a held answer whose note is removed just then?** Yes, since it releases "every" one. So if the performer turns it on again and the note is then put back, they see that answer, though nobody marked it as read. Whoever puts the note back has the answer in front of them, with no "Held" label.
-- **What if the only facilitator who could read a held note is its writer?** That happens if they wrote it as a member, or before there was a switch. It stays held, and holds up their later notes, until they edit it or take it back, another facilitator marks it, or the switch is turned off. They see its "Held" label in From me and Sealed. The switch gives no warning, since that would say that something is held. A held answer waits in the same way, though it can't be edited.
+- **Should a held answer end "Waiting", and move its note up in For me, as soon as it's sent?** No, though the ticket that added those says "when he sends it". That would tell the performer that an answer is held, which a rule below forbids. So they see "Waiting for Bo to answer" until it's released, although Bo has answered and his count has gone. Then the line and the order go by when he sent it, so the note may not come to the top.
+- **Do held answers count toward the 50 replies at which "Waiting" goes?** Yes, since the note can't be answered any more, and that rule makes an exception for reaching the limit. So if the line goes while the performer can see fewer than 50, they could work out that something is held, now without trying to reply.
 
 ## Decided
 The owner has settled these, which the brief left open.
@@ -25,6 +25,8 @@ The owner has settled these, which the brief left open.
 14. **Should the forms also warn when the only facilitator who could check a note is its writer?** No. They say that the facilitator can read it, though it's in nobody's "To read" tray.
 15. **Is the thread frozen while a scene is down?** It takes nothing new, but those who can see it can delete comments as usual. That includes its performer.
 16. **Are a facilitator's own words held for a performer who has their notes read first?** No, or a sole facilitator's would never arrive. A watchful performer might guess a writer from that.
+17. **Does turning the switch off release a held answer whose note is removed just then?** Yes, since it releases "every" one. So if the performer turns it on again and the note is then put back, they see that answer, though nobody marked it as read. Whoever puts the note back has the answer in front of them, with no "Held" label.
+18. **What if the only facilitator who could read a held note is its writer?** That happens if they wrote it as a member, or before there was a switch. It stays held, and holds up their later notes, until they edit it or take it back, another facilitator marks it, or the switch is turned off. They see its "Held" label in From me and Sealed. The switch gives no warning, since that would say that something is held. A held answer waits in the same way, though it can't be edited.
 
 ## Rules that always hold
 A visitor sees nothing but the sign-in form. A member reads the scenes that aren't down and their threads, shares scenes, and writes to other performers. A facilitator also reads the notes, removes what's unkind, and invites people.
@@ -53,6 +55,8 @@ A visitor sees nothing but the sign-in form. A member reads the scenes that aren
 - Nothing that a performer is sent says whether anything is held, apart from reaching the limit on replies.
 - Only the performer changes their switch, and no other member can see it.
 - Turning the switch on never hides an opened note, or an answer that had already reached the performer. Nor does a later reply.
+- The count beside From me is exactly the number of notes that its owner could answer right now.
+- From me lists every note that someone wrote, and For me every one that they've opened and that isn't removed, once each.
 
 ## Other rules that someone would notice
 - A week runs from Monday to Sunday, in the workshop's time zone. That's UTC until a facilitator sets it. Once anyone has chosen an allowance, the zone can't be changed during the hours when that would change the week.
@@ -74,6 +78,11 @@ A visitor sees nothing but the sign-in form. A member reads the scenes that aren
 - While the switch is on, the performer is told, beside it and above a note that they've opened, that notes and answers appear once they've been read.
 - "To read" begins with the notes that are held or have a held answer, oldest note first. The rest follow, newest first. Those notes are labeled "Held" wherever a facilitator who isn't their performer sees them, unless they're removed.
 - Week shows whether each other person's switch is on, and so also lists someone who has turned it on but hasn't shared a scene. A held note counts there as waiting behind.
+- A writer can answer a note while the last reply is the performer's and asks for an answer, unless the note is removed or has 50 replies. The count beside From me isn't shown at zero.
+- From me begins with the notes that the writer can answer. Each group is newest first, by a note's last reply, or by when it was offered if the writer sees no replies.
+- Under a note's replies, its performer sees "Waiting for Bo to answer" from when they ask until his answer reaches them, they reply without asking, or the note has 50 replies. They see "Bo has answered" from when his answer reaches them until they reply again. Nobody else gets either line.
+- For me is newest first, by the later of a note's opening and the sending of the last reply that the performer can see. In a tie, the note that was opened later comes first, and then the one that was received later.
+- That count, those lines and those orders change without a reload, and a new week changes none of them.
 - A scene has a link to its sealed notes just under its heading, on a screen of any size.
 - A facilitator can remove an opened note too, which hides its replies from both people. It still counts for that week.
 - The writer of a removed note sees the facilitator's reason, and can't edit or delete the note. A facilitator who didn't write it can put it back.
