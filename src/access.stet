@@ -5,6 +5,7 @@ import server/backend { Staff, Tx, User }
 import server/members { Member }
 import server/private_rows { Private }
 import ./calendar { Week }
+import ./limits
 import ./roles { Role }
 import ./state { Comment, Note, Reply, Scene, State, Words }
 
@@ -245,6 +246,19 @@ pub fn note_to_reply_to(db: State, user: User, id: Str) -> Note {
   note = readable_note(db, user, id)
   if reply_refusal(user, note) is some(reason) { fail calls.forbidden(reason) }
   note
+}
+
+// Whether the user wrote this note, has been asked to answer it, and still can.
+pub fn may_answer(db: State, user: User, id: Str) -> Bool {
+  note = db.notes.get(id) else return false
+  note.writer_id == user.id
+    and note.is_answer_welcome
+    and reply_refusal(user, note) is none
+    and has_room_for_reply(db, id)
+}
+
+fn has_room_for_reply(db: State, note_id: Str) -> Bool {
+  db.replies.count_under(note_id) < limits.replies_to_a_note
 }
 
 // ## Facilitators

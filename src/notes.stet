@@ -124,6 +124,12 @@ export query on_scene(user: User, db: State, scene_id: Text) -> List<ShownNote> 
   readable_among(db, user, ids)
 }
 
+// Gives the count beside From me.
+export query to_answer_count(user: User, db: State) -> Int {
+  ids = db.notes.all_with_key(it => it.writer, user.id).keys()
+  ids.count(id => access.may_answer(db, user, id))
+}
+
 // A note may be opened weeks after it was written, so a reply brings it back to the top.
 export query from_me(user: User, db: State) -> List<ShownNote> {
   claim succeeds and every id: Text {

@@ -7,6 +7,7 @@ import widgets/menus
 import widgets/toasts
 import ../../src/account { Me }
 import ../../src/desk
+import ../../src/notes
 import ../../src/offers
 import ./parts { Count }
 import ./sign_in { SignInAgain }
@@ -41,6 +42,7 @@ pub view Foyer(children: view()) {
 pub view Shell(children: view()) in Layout {
   live me = await Server.account.me()
   live week = await Server.offers.my_week()
+  live to_answer = await Server.notes.to_answer_count()
   live unread = await Server.desk.unread_count()
 
   task live { await Server.follow_changes() }
@@ -53,7 +55,9 @@ pub view Shell(children: view()) in Layout {
         <NavLink href="/for-me" section="for-me" icon={icons.mail}>
           "For me" <Count number={@week.offers.size}/>
         </NavLink>
-        <NavLink href="/from-me" section="from-me" icon={icons.feather}>"From me"</NavLink>
+        <NavLink href="/from-me" section="from-me" icon={icons.feather}>
+          "From me" <Count number={@to_answer}/>
+        </NavLink>
         if @me.is_facilitator {
           <NavLink href="/desk" section="desk" icon={icons.inbox}>
             "Desk" <Count number={@unread}/>

@@ -1,0 +1,150 @@
+// Whose turn it is to reply. These read the pages as they change, with no reload unless they say
+// so.
+import test_tabs { BrowserTab, css }
+import server/scenarios { TestClient, kill, start, wait }
+import ./cast {
+  Cast, allow, as_it_stands, gather, give_note, open_first, send_reply, take_down_scene,
+}
+import ./main { play }
+import ./moderation
+import ./notes { Subject }
+
+with scenarios, test_tabs
+
+// Ann takes 3.
+fn begin() -> Cast {
+  everyone = gather()
+  allow(everyone.ann, 3)
+  everyone
+}
+
+// Each of these steps is followed by a minute's wait.
+fn offer(writer: TestClient, scene: Str, subject: Subject) -> Text {
+  id = give_note(writer, scene, subject)
+  wait(1m)
+  id
+}
+
+fn open_next(performer: TestClient) {
+  open_first(performer)
+  wait(1m)
+}
+
+fn ask(performer: TestClient, id: Str) {
+  send_reply(performer, id, "Which part?", asks_for_answer: true)
+  wait(1m)
+}
+
+fn say(sender: TestClient, id: Str, words: Str) {
+  send_reply(sender, id, words)
+  wait(1m)
+}
+
+fn count_beside_from_me(tab: BrowserTab) -> List<Text> {
+  tab.texts(css(`nav [href="/from-me"] .count`))
+}
+
+test "a writer has a count from when they're asked until they answer" {
+  play(() => {
+    Cast { ann, bo, fay, scene, .. } = begin()
+    id = offer(bo, scene, :pacing)
+    open_next(ann)
+    (anns, bos, fays) = (ann.open_tab("/notes/{id}"), bo.open_tab("/"), fay.open_tab("/notes/{id}"))
+    expect count_beside_from_me(bos) == []
+
+    ask(ann, id)
+    expect count_beside_from_me(bos) == ["1"]
+    expect count_beside_from_me(anns) == [] and count_beside_from_me(fays) == []
+
+    say(bo, id, "The letter.")
+    expect count_beside_from_me(bos) == []
+
+    say(ann, id, "Thanks")
+    expect count_beside_from_me(bos) == []
+  })
+}
+
+test "only the performer's latest reply says whether an answer is wanted" {
+  play(() => {
+    Cast { ann, bo, scene, .. } = begin()
+    id = offer(bo, scene, :pacing)
+    open_next(ann)
+    bos = bo.open_tab("/")
+    for _ in 0..2 { ask(ann, id) }
+    expect count_beside_from_me(bos) == ["1"]
+
+    say(ann, id, "Never mind")
+    expect count_beside_from_me(bos) == []
+    expect say(bo, id, "The letter.") fails e and e.kind is :forbidden
+
+    ask(ann, id)
+    say(bo, id, "The letter.")
+    ask(ann, id)
+    expect count_beside_from_me(bos) == ["1"]
+  })
+}
+
+type Later = restart | next_monday | takedown
+
+test "a question lapses while its note is removed, and outlasts a restart, the week and its scene" {
+  play(() => {
+    Cast { ann, bo, fay, scene, .. } = begin()
+    id = offer(bo, scene, :pacing)
+    open_next(ann)
+    ask(ann, id)
+    bos = bo.open_tab("/")
+    fay.send(Server.moderation.remove(as_it_stands(fay, id), "Unkind."))
+    wait(1m)
+    expect count_beside_from_me(bos) == []
+
+    fay.send(Server.moderation.restore(as_it_stands(fay, id)))
+    wait(1m)
+    expect count_beside_from_me(bos) == ["1"]
+    bos.close()
+
+    for later in Later.all {
+      match later {
+        :restart => {
+          kill()
+          start([])
+        }
+        :next_monday => wait(168h)
+        :takedown => take_down_scene(fay, scene)
+      }
+
+      bos_new = bo.open_tab("/")
+      expect count_beside_from_me(bos_new) == ["1"]
+      bos_new.close()
+    }
+
+    say(bo, id, "The letter.")
+  })
+}
+
+test "nobody waits for an answer to a note that has 50 replies" {
+  play(() => {
+    Cast { ann, bo, scene, .. } = begin()
+    id = offer(bo, scene, :pacing)
+    open_next(ann)
+    for _ in 0..49 { ask(ann, id) }
+    bos = bo.open_tab("/")
+    expect count_beside_from_me(bos) == ["1"]
+
+    ask(ann, id)
+    expect count_beside_from_me(bos) == []
+  })
+}
+
+test "a facilitator who is asked has a count beside From me, and none beside Desk" {
+  play(() => {
+    Cast { ann, fay, scene, .. } = begin()
+    id = offer(fay, scene, :ending)
+    open_next(ann)
+    fays = fay.open_tab("/")
+    ask(ann, id)
+    expect count_beside_from_me(fays) == ["1"] and fays.count(css("nav .count")) == 1
+
+    say(fay, id, "The letter.")
+    expect fays.count(css("nav .count")) == 0
+  })
+}
