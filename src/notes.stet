@@ -130,7 +130,8 @@ export query to_answer_count(user: User, db: State) -> Int {
   ids.count(id => access.may_answer(db, user, id))
 }
 
-// A note may be opened weeks after it was written, so a reply brings it back to the top.
+// Begins with the notes that the user can answer. A note may be opened weeks after it was written,
+// so a reply brings it back to the top of its group.
 export query from_me(user: User, db: State) -> List<ShownNote> {
   claim succeeds and every id: Text {
     if db.notes.row(id)?.writer_id == user.id { is_listed(db, user, id, result) }
@@ -138,7 +139,11 @@ export query from_me(user: User, db: State) -> List<ShownNote> {
 
   ids = db.notes.all_with_key(it => it.writer, user.id).keys()
   written = readable_among(db, user, ids)
-  written.sorted_by(note => note.replies.last()?.sent_at else note.offered_at).reversed()
+  in_order = written.sorted_by(note => {
+    (access.may_answer(db, user, note.id), note.replies.last()?.sent_at else note.offered_at)
+  })
+
+  in_order.reversed()
 }
 
 // Gives the notes that the user has opened, with the one that they opened last at the top.

@@ -44,6 +44,8 @@ fn count_beside_from_me(tab: BrowserTab) -> List<Text> {
   tab.texts(css(`nav [href="/from-me"] .count`))
 }
 
+fn subjects(tab: BrowserTab) -> List<Text> { tab.texts(css(".note h3")) }
+
 test "a writer has a count from when they're asked until they answer" {
   play(() => {
     Cast { ann, bo, fay, scene, .. } = begin()
@@ -146,5 +148,38 @@ test "a facilitator who is asked has a count beside From me, and none beside Des
 
     say(fay, id, "The letter.")
     expect fays.count(css("nav .count")) == 0
+  })
+}
+
+// ## The orders
+
+test "From me begins with the notes that can be answered" {
+  play(() => {
+    Cast { ann, bo, fay, scene, .. } = begin()
+    (pacing, voice) = (offer(bo, scene, :pacing), offer(bo, scene, :voice))
+    for _ in 0..2 { open_next(ann) }
+    bos = bo.open_tab("/from-me")
+    ask(ann, pacing)
+    say(ann, voice, "Thanks")
+    _ = offer(bo, scene, :staging)
+    expect count_beside_from_me(bos) == ["1"] and subjects(bos) == ["Pacing", "Staging", "Voice"]
+
+    ask(ann, voice)
+    expect count_beside_from_me(bos) == ["2"] and subjects(bos) == ["Voice", "Pacing", "Staging"]
+
+    fay.send(Server.moderation.remove(as_it_stands(fay, voice), "Unkind."))
+    wait(1m)
+    expect count_beside_from_me(bos) == ["1"] and subjects(bos) == ["Pacing", "Staging", "Voice"]
+  })
+}
+
+test "a note that has 50 replies doesn't come first in From me" {
+  play(() => {
+    Cast { ann, bo, scene, .. } = begin()
+    id = offer(bo, scene, :pacing)
+    open_next(ann)
+    for _ in 0..50 { ask(ann, id) }
+    _ = offer(bo, scene, :voice)
+    expect subjects(bo.open_tab("/from-me")) == ["Voice", "Pacing"]
   })
 }
