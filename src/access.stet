@@ -257,6 +257,24 @@ pub fn may_answer(db: State, user: User, id: Str) -> Bool {
     and has_room_for_reply(db, id)
 }
 
+// What has become of a performer's question.
+pub type Answering = waiting | answered
+
+// Returns none if there's nothing to say, or if the user isn't this note's performer. A held answer
+// looks as if it hadn't been sent, or they could tell that there is one.
+pub fn answering(db: State, user: User, id: Str) -> Answering? {
+  note = try db.notes.get(id)
+  if note.performer_id != user.id { return none }
+
+  // An answer always comes straight after the question, whose welcome it has used up.
+  last = db.replies.count_under(id) - 1
+  if note.is_answer_welcome or note.held_answers.has(last) {
+    return if has_room_for_reply(db, id) { :waiting } else { none }
+  }
+
+  if db.replies.get((id, last))?.owner == note.writer_id { :answered } else { none }
+}
+
 fn has_room_for_reply(db: State, note_id: Str) -> Bool {
   db.replies.count_under(note_id) < limits.replies_to_a_note
 }

@@ -7,6 +7,7 @@ import ./roles { Role }
 import ./state { State, Words }
 
 pub type Subject = state.Subject
+pub type Answering = access.Answering
 
 // What a writer puts in a note.
 pub data Message { subject: Subject, words: Words }
@@ -25,6 +26,7 @@ pub data ShownNote {
   message: Message,
   status: Status,
   replies: List<ShownReply>,
+  answering: Answering?,
   is_for_me: Bool,
   needs_reading: Bool,
   is_held: Bool,
@@ -89,6 +91,7 @@ pub fn readable(db: State, user: User, id: Str) -> ShownNote? {
     message: Message { subject: note.subject, words },
     status: status_of(note),
     replies: access.replies(db, user, id).map(((from, reply)) => shown_reply(db, from, reply)),
+    answering: access.answering(db, user, id),
     is_for_me: note.performer_id == user.id,
     needs_reading: access.may_clear(user, note) and not note.is_read_by_facilitator,
     is_held: access.sees_as_held(db, user, note),

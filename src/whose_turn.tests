@@ -3,7 +3,8 @@
 import test_tabs { BrowserTab, css }
 import server/scenarios { TestClient, kill, start, wait }
 import ./cast {
-  Cast, allow, as_it_stands, gather, give_note, open_first, send_reply, take_down_scene,
+  Cast, allow, as_it_stands, gather, give_note, mark, open_first, send_reply, set_switch,
+  take_down_scene,
 }
 import ./main { play }
 import ./moderation
@@ -46,23 +47,38 @@ fn count_beside_from_me(tab: BrowserTab) -> List<Text> {
 
 fn subjects(tab: BrowserTab) -> List<Text> { tab.texts(css(".note h3")) }
 
-test "a writer has a count from when they're asked until they answer" {
+fn lines(tab: BrowserTab) -> List<Text> { tab.texts(css(".answering")) }
+
+const waiting = "Waiting for Bo to answer"
+const answered = "Bo has answered"
+
+// Opens each place where a performer sees a note that they've opened.
+fn performers_tabs(performer: TestClient, scene: Str, id: Str) -> List<BrowserTab> {
+  ["/notes/{id}", "/for-me", "/scenes/{scene}"].map(address => performer.open_tab(address))
+}
+
+test "a question gives the writer a count and the performer a line, which nobody else gets" {
   play(() => {
     Cast { ann, bo, fay, scene, .. } = begin()
     id = offer(bo, scene, :pacing)
     open_next(ann)
-    (anns, bos, fays) = (ann.open_tab("/notes/{id}"), bo.open_tab("/"), fay.open_tab("/notes/{id}"))
-    expect count_beside_from_me(bos) == []
+    anns = performers_tabs(ann, scene, id)
+    (bos, fays) = (bo.open_tab("/from-me"), fay.open_tab("/desk"))
+    expect anns.all(tab => lines(tab) == []) and count_beside_from_me(bos) == []
 
     ask(ann, id)
-    expect count_beside_from_me(bos) == ["1"]
-    expect count_beside_from_me(anns) == [] and count_beside_from_me(fays) == []
+    expect anns.all(tab => lines(tab) == [waiting]) and count_beside_from_me(bos) == ["1"]
+    expect count_beside_from_me(anns[0]) == [] and count_beside_from_me(fays) == []
+    expect [bos, fays].all(tab => subjects(tab) == ["Pacing"] and lines(tab) == [])
 
     say(bo, id, "The letter.")
-    expect count_beside_from_me(bos) == []
+    expect anns.all(tab => lines(tab) == [answered]) and count_beside_from_me(bos) == []
+    expect anns[0].texts(css(".reply .words, .answering"))
+      == ["Which part?", "The letter.", answered]
+    expect [bos, fays].all(tab => subjects(tab) == ["Pacing"] and lines(tab) == [])
 
     say(ann, id, "Thanks")
-    expect count_beside_from_me(bos) == []
+    expect anns.all(tab => lines(tab) == []) and count_beside_from_me(bos) == []
   })
 }
 
@@ -71,18 +87,18 @@ test "only the performer's latest reply says whether an answer is wanted" {
     Cast { ann, bo, scene, .. } = begin()
     id = offer(bo, scene, :pacing)
     open_next(ann)
-    bos = bo.open_tab("/")
+    (anns, bos) = (ann.open_tab("/for-me"), bo.open_tab("/"))
     for _ in 0..2 { ask(ann, id) }
-    expect count_beside_from_me(bos) == ["1"]
+    expect lines(anns) == [waiting] and count_beside_from_me(bos) == ["1"]
 
     say(ann, id, "Never mind")
-    expect count_beside_from_me(bos) == []
+    expect lines(anns) == [] and count_beside_from_me(bos) == []
     expect say(bo, id, "The letter.") fails e and e.kind is :forbidden
 
     ask(ann, id)
     say(bo, id, "The letter.")
     ask(ann, id)
-    expect count_beside_from_me(bos) == ["1"]
+    expect lines(anns) == [waiting] and count_beside_from_me(bos) == ["1"]
   })
 }
 
@@ -94,15 +110,15 @@ test "a question lapses while its note is removed, and outlasts a restart, the w
     id = offer(bo, scene, :pacing)
     open_next(ann)
     ask(ann, id)
-    bos = bo.open_tab("/")
+    (anns, bos) = (ann.open_tab("/for-me"), bo.open_tab("/"))
     fay.send(Server.moderation.remove(as_it_stands(fay, id), "Unkind."))
     wait(1m)
-    expect count_beside_from_me(bos) == []
+    expect lines(anns) == [] and count_beside_from_me(bos) == []
 
     fay.send(Server.moderation.restore(as_it_stands(fay, id)))
     wait(1m)
-    expect count_beside_from_me(bos) == ["1"]
-    bos.close()
+    expect lines(anns) == [waiting] and count_beside_from_me(bos) == ["1"]
+    for tab in [anns, bos] { tab.close() }
 
     for later in Later.all {
       match later {
@@ -114,9 +130,9 @@ test "a question lapses while its note is removed, and outlasts a restart, the w
         :takedown => take_down_scene(fay, scene)
       }
 
-      bos_new = bo.open_tab("/")
-      expect count_beside_from_me(bos_new) == ["1"]
-      bos_new.close()
+      (anns_new, bos_new) = (ann.open_tab("/scenes/{scene}"), bo.open_tab("/"))
+      expect lines(anns_new) == [waiting] and count_beside_from_me(bos_new) == ["1"]
+      for tab in [anns_new, bos_new] { tab.close() }
     }
 
     say(bo, id, "The letter.")
@@ -129,11 +145,68 @@ test "nobody waits for an answer to a note that has 50 replies" {
     id = offer(bo, scene, :pacing)
     open_next(ann)
     for _ in 0..49 { ask(ann, id) }
-    bos = bo.open_tab("/")
-    expect count_beside_from_me(bos) == ["1"]
+    (anns, bos) = (ann.open_tab("/for-me"), bo.open_tab("/"))
+    expect lines(anns) == [waiting] and count_beside_from_me(bos) == ["1"]
 
     ask(ann, id)
-    expect count_beside_from_me(bos) == []
+    expect lines(anns) == [] and count_beside_from_me(bos) == []
+  })
+}
+
+test "an answer that's the 50th reply ends the wait, but isn't announced while it's held" {
+  is_switch_on = each(false, true)
+  play(() => {
+    Cast { ann, bo, fay, scene, .. } = begin()
+    id = offer(bo, scene, :pacing)
+    open_next(ann)
+    set_switch(ann, is_switch_on)
+    for _ in 0..49 { ask(ann, id) }
+    say(bo, id, "The letter.")
+    anns = ann.open_tab("/for-me")
+    expect if is_switch_on { lines(anns) == [] } else { lines(anns) == [answered] }
+
+    mark(fay, id)
+    wait(1m)
+    expect lines(anns) == [answered]
+  })
+}
+
+test "a performer goes on waiting until a held answer is released" {
+  is_released_by_marking = each(true, false)
+  play(() => {
+    Cast { ann, bo, fay, scene, .. } = begin()
+    id = offer(bo, scene, :pacing)
+    open_next(ann)
+    set_switch(ann, true)
+    (anns, bos) = (ann.open_tab("/for-me"), bo.open_tab("/"))
+    for _ in 0..2 {
+      ask(ann, id)
+      expect lines(anns) == [waiting] and count_beside_from_me(bos) == ["1"]
+      say(bo, id, "The letter.")
+      expect lines(anns) == [waiting] and count_beside_from_me(bos) == []
+    }
+
+    if is_released_by_marking { mark(fay, id) } else { set_switch(ann, false) }
+    wait(1m)
+    expect lines(anns) == [answered]
+  })
+}
+
+test "an answer that's released after the performer has replied again isn't announced" {
+  play(() => {
+    Cast { ann, bo, fay, scene, .. } = begin()
+    id = offer(bo, scene, :pacing)
+    open_next(ann)
+    set_switch(ann, true)
+    anns = ann.open_tab("/for-me")
+    ask(ann, id)
+    say(bo, id, "The letter.")
+    say(ann, id, "Never mind")
+    expect lines(anns) == []
+
+    mark(fay, id)
+    wait(1m)
+    expect anns.is_visible("The letter.") and lines(anns) == []
   })
 }
 

@@ -14,6 +14,11 @@ pub view Conversation(note: ShownNote) {
       <p class="words">{reply.words}</p>
     </div>
   }
+  match note.answering {
+    some(:waiting) => <p class="answering status">"Waiting for {note.writer} to answer"</p>
+    some(:answered) => <p class="answering status success">"{note.writer} has answered"</p>
+    none => {}
+  }
   if @is_replying {
     <ReplyForm note={note} on.close={@is_replying = false}/>
   } else if note.may_reply {
