@@ -149,21 +149,19 @@ export query from_me(user: User, db: State) -> List<ShownNote> {
   in_order.reversed()
 }
 
-// Gives the notes that the user has opened, with the one that they opened last at the top.
+// Gives the notes that the user has opened, with the latest activity at the top. That goes by the
+// replies that they're shown, so a held answer moves nothing.
 export query for_me(user: User, db: State) -> List<ShownNote> {
   claim succeeds and every id: Text {
     if db.notes.row(id)?.performer_id == user.id { is_listed(db, user, id, result) }
   }
 
-  received = db.notes.all_with_key(it => it.performer, user.id).to_list()
-  in_order = received.sorted_by(((_, note)) => note.opening?.at else Moment.epoch())
-  ids = in_order.reversed().map(((id, _)) => id)
-  prove every (id, _) in in_order { ids.has(id) }
-  prove every id: Text {
-    if db.notes.row(id)?.performer_id == user.id {
-      any entry in in_order { entry.0 == id }
-    }
-  }
+  ids = db.notes.all_with_key(it => it.performer, user.id).keys()
+  opened = readable_among(db, user, ids)
+  in_order = opened.sorted_by(note => {
+    opened_at = db.notes.get(note.id)?.opening?.at else panic("its performer has opened it")
+    (max(opened_at, note.replies.last()?.sent_at else opened_at), opened_at)
+  })
 
-  readable_among(db, user, ids)
+  in_order.reversed()
 }

@@ -1,11 +1,14 @@
 // What a performer's screens show as they choose and read their notes.
 import test_tabs { css }
+import server/backend { fake_user }
+import server/private_rows { Private }
 import server/scenarios { becomes_true, wait }
 import ./cast {
   Cast, allow, as_offered, as_written, gather, give_note, open_first, subjects_offered,
 }
 import ./main { play }
 import ./scenes { share_scene }
+import ./state { Note, Opening, Reply, Scene, SceneDetails }
 import ./writing
 import ./offers
 import ./overview
@@ -144,4 +147,48 @@ test "a writer whose note is opened while they edit it is told why it wasn't sav
     expect tab.texts(css(".note .badge")) == ["Opened"]
     expect ann.send(Server.notes.one(id)).message.words == "Slow down."
   })
+}
+
+// Bo's notes to Ann, in the order received. Each has the minute of its opening, and of any reply.
+fn opened_notes(minutes: [(Int, Int?)]) -> State {
+  at = Moment.epoch()
+  var db = State {}
+  db.scenes.insert("visit", Scene {
+    performer_id: "ann",
+    details: SceneDetails { title: "The Visit" },
+    shared_at: at,
+  })
+
+  for place, (opened, replied) in minutes {
+    db.notes.insert("{place}", Note {
+      scene_id: "visit",
+      performer_id: "ann",
+      writer_id: "bo",
+      subject: :pacing,
+      offered_at: at,
+      opening: Opening { at: at + 1m * opened, week: db.week_at(at) },
+    })
+
+    db.note_words.insert("{place}", Private<Words>("bo", "Slow down."))
+    if replied is some(minute) {
+      db.replies.insert(("{place}", 0), Private("ann", Reply {
+        words: "Thanks",
+        sent_at: at + 1m * minute,
+      }))
+    }
+  }
+
+  db
+}
+
+fn order_in_for_me(minutes: [(Int, Int?)]) -> Text {
+  for_me(fake_user("ann"), opened_notes(minutes)).map(note => note.id).join(" ")
+}
+
+test "a tie in For me goes to the note that was opened later, and then received later" {
+  expect order_in_for_me([(2, 5), (1, 5), (5, none), (2, 5)]) == "2 3 0 1"
+}
+
+test "a reply that's dated before its opening, by a clock that went back, doesn't sink its note" {
+  expect order_in_for_me([(5, 1), (3, none)]) == "0 1"
 }

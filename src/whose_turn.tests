@@ -2,9 +2,10 @@
 // so.
 import test_tabs { BrowserTab, css }
 import server/scenarios { TestClient, kill, start, wait }
+import ./account { joined }
 import ./cast {
-  Cast, allow, as_it_stands, gather, give_note, mark, open_first, send_reply, set_switch,
-  take_down_scene,
+  Cast, allow, as_it_stands, gather, give_note, mark, open_first, replies_seen_by, send_reply,
+  set_switch, take_down_scene,
 }
 import ./main { play }
 import ./moderation
@@ -254,5 +255,66 @@ test "a note that has 50 replies doesn't come first in From me" {
     for _ in 0..50 { ask(ann, id) }
     _ = offer(bo, scene, :voice)
     expect subjects(bo.open_tab("/from-me")) == ["Voice", "Pacing"]
+  })
+}
+
+test "For me has the latest opening or reply at the top" {
+  play(() => {
+    Cast { ann, bo, cy, scene, .. } = begin()
+    (pacing, voice) = (offer(bo, scene, :pacing), offer(cy, scene, :voice))
+    _ = offer(joined("Di"), scene, :staging)
+    anns = ann.open_tab("/for-me")
+    open_next(ann)
+    ask(ann, pacing)
+    open_next(ann)
+    expect subjects(anns) == ["Voice", "Pacing"]
+    say(bo, pacing, "The letter.")
+    expect subjects(anns) == ["Pacing", "Voice"]
+    open_next(ann)
+    expect subjects(anns) == ["Staging", "Pacing", "Voice"]
+    say(ann, voice, "Thanks")
+    expect subjects(anns) == ["Voice", "Staging", "Pacing"]
+    anns.close()
+
+    wait(168h)
+    expect subjects(ann.open_tab("/for-me")) == ["Voice", "Staging", "Pacing"]
+  })
+}
+
+test "a held answer moves its note only once it's released, and by when it was sent" {
+  play(() => {
+    Cast { ann, bo, cy, fay, scene } = begin()
+    (pacing, _, _) =
+      (offer(bo, scene, :pacing), offer(cy, scene, :voice), offer(fay, scene, :ending))
+    open_next(ann)
+    ask(ann, pacing)
+    open_next(ann)
+    set_switch(ann, true)
+    anns = ann.open_tab("/for-me")
+    say(bo, pacing, "The letter.")
+    open_next(ann)
+    expect subjects(anns) == ["The ending", "Voice", "Pacing"]
+
+    mark(fay, pacing)
+    wait(1m)
+    expect subjects(anns) == ["The ending", "Pacing", "Voice"]
+  })
+}
+
+test "a reply that's being typed stays with its note when the order changes" {
+  play(() => {
+    Cast { ann, bo, cy, scene, .. } = begin()
+    (pacing, voice) = (offer(bo, scene, :pacing), offer(cy, scene, :voice))
+    open_next(ann)
+    ask(ann, pacing)
+    open_next(ann)
+    anns = ann.open_tab("/for-me")
+    anns.click(css(".note:first-child button"))
+    anns.type("Your reply to Cy", "Thanks")
+    say(bo, pacing, "The letter.")
+    expect subjects(anns) == ["Pacing", "Voice"] and anns.is_focused("Your reply to Cy")
+
+    anns.click("Send")
+    expect replies_seen_by(cy, voice) == ["Thanks"] and subjects(anns) == ["Voice", "Pacing"]
   })
 }
