@@ -152,6 +152,28 @@ test "a writer who is asked for an answer sends three at once, and only one arri
   })
 }
 
+test "if an answer crosses with another question, the count and the line agree on whose turn it is" {
+  play(() => {
+    everyone = gather()
+    Cast { ann, bo, .. } = everyone
+    id = everyone.ask_which_part()
+    moves = [
+      ann.new_call(Server.replies.send(id, "And why?", true)),
+      bo.new_call(Server.replies.send(id, "The letter.", false)),
+    ]
+
+    simulate(only: [], () => {
+      expect tasks.map_index(2, i => moves[i].send().status()) == [200, 200]
+      shown = ann.send(Server.notes.one(id))
+      is_his_turn = shown.replies[2].words == "And why?"
+      expect shown.answering == some(if is_his_turn { :waiting } else { :answered })
+      expect bo.send(Server.notes.to_answer_count()) == if is_his_turn { 1 } else { 0 }
+      expect (bo.post_call(Server.replies.send(id, "It drags.", false)).status() == 200)
+        == is_his_turn
+    })
+  })
+}
+
 test "three devices open different notes with one left, and only one opens" {
   play(() => {
     Cast { ann, bo, cy, fay, scene } = gather()

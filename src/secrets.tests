@@ -302,6 +302,30 @@ test "a performer can't tell that an answer is held, short of reaching the limit
   )
 }
 
+// Here she doesn't reply again, so the held answer stays the latest thing on any of her notes.
+test "a performer who is waiting can't tell from the line or the order that an answer is held" {
+  set_time_limit(5m)
+  anns_role = each(Role.member, :facilitator)
+  two_worlds.run(
+    play,
+    worlds => {
+      Cast { ann, bo, cy, scene, .. } = warm_up(anns_role)
+      allow(ann, 3)
+      (id, _) = (give_note(bo, scene, :pacing), give_note(cy, scene, :voice))
+      open_first(ann)
+      send_reply(ann, id, "Which part?", asks_for_answer: true)
+      wait(1m)
+      open_first(ann)
+      set_switch(ann, true)
+      wait(1m)
+      answering = Server.replies.send(id, "The letter.", false)
+      _ = worlds.secretly(owner: bo, outsiders: [ann], () => bo.post_call(answering))
+      try_as_facilitator(ann, as_it_stands(ann, id))
+    },
+    except: releasing + ["POST /_calls/replies/send"],
+  )
+}
+
 // ## Scenes that are down
 
 test "the group can't tell what a scene that's down says, or its thread, or why it's down" {

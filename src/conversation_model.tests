@@ -1,0 +1,157 @@
+// Plays generated conversations against the real server, and compares Bo's count, Ann's lines and
+// both of their lists with a plain model after each step. The model shares no code with the server.
+import server/scenarios { wait }
+import ./cast { Cast, allow, as_it_stands, gather, give_note, mark, open_first, set_switch }
+import ./main { play }
+import ./moderation
+import ./notes { Answering }
+import ./replies
+
+type Pick = Int where 0 <= it <= 2
+type Move = open | ask | close | answer | ask_and_answer | remove_or_put_back | mark | switch
+data Step { move: Move, pick: Pick }
+
+// Every time here is the number of a step.
+type Kind = question | last_word | answer | held_answer
+data Sent { kind: Kind, at: Int }
+
+data Talk {
+  id: Text,
+  offered_at: Int,
+  opened_at: Int? = none,
+  sent: List<Sent> = [],
+  is_removed: Bool = false,
+}
+
+fn Talk.is_open_to_ann(self) -> Bool { @opened_at is not none and not @is_removed }
+fn Talk.seen_by_ann(self) -> List<Sent> { @sent.filter(it => it.kind is not :held_answer) }
+
+fn Talk.can_be_answered(self) -> Bool {
+  @is_open_to_ann() and @sent.size < 50 and @sent.last()?.kind == Kind.question
+}
+
+fn Talk.line(self) -> Answering? {
+  match try @seen_by_ann().last()?.kind {
+    :question if @sent.size < 50 => :waiting
+    :answer => :answered
+    else => none
+  }
+}
+
+fn Talk.release(edit self) {
+  for edit it in @sent {
+    if it.kind is :held_answer { it.kind = :answer }
+  }
+}
+
+data Model { talks: List<Talk> = [], now: Int = 0, is_switch_on: Bool = false }
+
+fn Model.tick(edit self) {
+  wait(1m)
+  @now += 1
+}
+
+// Tries the reply even if it should be refused.
+fn Model.reply(edit self, people: Cast, pick: Int, kind: Kind) {
+  @tick()
+  edit talk = @talks[pick]
+  (sender, is_due) = if kind is :answer {
+    (people.bo, talk.can_be_answered())
+  } else {
+    (people.ann, talk.is_open_to_ann() and talk.sent.size < 50)
+  }
+
+  reply = sender.post_call(Server.replies.send(talk.id, "Hm.", kind is :question))
+  expect (reply.status() == 200) == is_due
+  if is_due {
+    talk.sent.push(Sent {
+      kind: if kind is :answer and @is_switch_on { :held_answer } else { kind },
+      at: @now,
+    })
+  }
+}
+
+fn Model.act(edit self, people: Cast, step: Step) {
+  (ann, fay, pick) = (people.ann, people.fay, step.pick)
+  id = copy @talks[pick].id
+  @tick()
+  match step.move {
+    :open => if @talks.find_where(it => it.opened_at is none and not it.is_removed) is some(next) {
+      open_first(ann)
+      @talks[next].opened_at = @now
+    }
+    :ask => @reply(people, pick, :question)
+    :close => @reply(people, pick, :last_word)
+    :answer => @reply(people, pick, :answer)
+    :ask_and_answer => for kind in [Kind.question, :answer] { @reply(people, pick, kind) }
+    :remove_or_put_back => {
+      seen = as_it_stands(fay, id)
+      if @talks[pick].is_removed {
+        fay.send(Server.moderation.restore(seen))
+      } else {
+        fay.send(Server.moderation.remove(seen, "No."))
+      }
+
+      @talks[pick].is_removed = not @talks[pick].is_removed
+    }
+    :mark => {
+      mark(fay, id)
+      @talks[pick].release()
+    }
+    :switch => {
+      @is_switch_on = pick > 0
+      set_switch(ann, @is_switch_on)
+      for edit talk in @talks {
+        if not @is_switch_on { talk.release() }
+      }
+    }
+  }
+}
+
+fn Model.from_bo(self) -> List<Text> {
+  newest_first = @talks.sorted_by(talk => {
+    if talk.is_removed { -talk.offered_at } else { -(talk.sent.last()?.at else talk.offered_at) }
+  })
+
+  first = newest_first.filter(talk => talk.can_be_answered())
+  rest = newest_first.filter(talk => not talk.can_be_answered())
+  (first + rest).map(talk => talk.id)
+}
+
+fn Model.for_ann(self) -> List<(Text, Answering?)> {
+  @talks
+    .filter(talk => talk.is_open_to_ann())
+    .sorted_by(talk => -(talk.seen_by_ann().last()?.at else talk.opened_at else 0))
+    .map(talk => (talk.id, talk.line()))
+}
+
+test "the count, the lines and the orders match a plain model" (steps: [Step; 24]) with scenarios {
+  set_time_limit(5m)
+
+  // The second of these starts the first note near the limit on replies.
+  (questions, switch_pick): (Int, Pick) = each((0, 0), (46, 1))
+  play(() => {
+    people = gather()
+    Cast { ann, bo, fay, scene, .. } = people
+    allow(ann, 3)
+    var model = Model {}
+    for _ in 0..3 {
+      model.tick()
+      id = give_note(bo, scene, :pacing)
+      mark(fay, id)
+      model.talks.push(Talk { id, offered_at: model.now })
+    }
+
+    for _ in 0..2 { model.act(people, Step { move: :open, pick: 0 }) }
+    for _ in 0..questions { model.reply(people, 0, :question) }
+    model.act(people, Step { move: :switch, pick: switch_pick })
+    for step in steps {
+      model.act(people, step)
+      expect bo.send(Server.notes.to_answer_count())
+        == model.talks.count(it => it.can_be_answered())
+      expect ann.send(Server.notes.for_me()).map(it => (it.id, it.answering)) == model.for_ann()
+      from_bo = bo.send(Server.notes.from_me())
+      expect from_bo.map(it => it.id) == model.from_bo() and from_bo.all(it => it.answering is none)
+    }
+  })
+}
