@@ -129,7 +129,7 @@ export query on_scene(user: User, db: State, scene_id: Text) -> List<ShownNote> 
 
 // Gives the count beside From me.
 export query to_answer_count(user: User, db: State) -> Int {
-  ids = db.notes.all_with_key(it => it.writer, user.id).keys()
+  ids = db.notes.all_with_key(it => it.asked_of, user.id).keys()
   ids.count(id => access.may_answer(db, user, id))
 }
 

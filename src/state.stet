@@ -125,6 +125,7 @@ pub data NoteIndexes {
   performer: store.Index<Text>,
   waiting_for: store.Index<Text>,        // by performer
   opened_by: store.Index<(Text, Week)>,  // by performer and week
+  asked_of: store.Index<Text>,           // by writer
 }
 
 pub NoteIndexes is store.Indexes<Text, Note> {
@@ -135,6 +136,7 @@ pub NoteIndexes is store.Indexes<Text, Note> {
     @performer.add(note.performer_id)
     if note.is_waiting() { @waiting_for.add(note.performer_id) }
     if note.opening is some(opening) { @opened_by.add((note.performer_id, opening.week)) }
+    if note.is_answer_welcome { @asked_of.add(note.writer_id) }
   }
 }
 

@@ -80,7 +80,10 @@ def play(log):
     fay.send("holding/set_read_first", is_on=True)
     mal.flood("comments/add", scene_id=fays_scene, words=LONGEST)
     mal.flood("writing/offer", scene_id=fays_scene, message=message)
-    mal.flood("replies/send", note_id=note, words=LONGEST)
+    mal.send("replies/send", note_id=note, words=LONGEST, welcomes_answer=True)
+    assert fay.send("notes/to_answer_count") == 1
+    mal.flood("replies/send", note_id=note, words=LONGEST, welcomes_answer=True)
+    assert fay.send("notes/to_answer_count") == 0
     mal.flood("scenes/share", allowance=1, details=details)
 
     statuses = {
@@ -91,6 +94,7 @@ def play(log):
         "Desk": fay.post("desk/list", tray="unread", page=1)[0],
         "Week": fay.post("overview/this_week")[0],
         "For me": fay.post("offers/my_week")[0],
+        "the opened notes in For me": mal.post("notes/for_me")[0],
         "turning the switch off": fay.post("holding/set_read_first", is_on=False)[0],
     }
     assert set(statuses.values()) == {200}, statuses
