@@ -125,4 +125,5 @@ nav .badge.count { color: var(--primary-foreground); background: var(--primary);
 .note.removed { background: none; border-style: dashed }
 .letter { font: 1.15rem / 1.5 var(--font-heading) }
 .reply { --gap: 0.5rem; margin-inline-start: 1rem; padding: 0.75rem; background: var(--paper); border-radius: var(--radius) }
+.answering { white-space: normal; overflow-wrap: anywhere }
 .moderation { padding-top: 0.8rem; border-top: 1px solid var(--border) }
