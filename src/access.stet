@@ -248,6 +248,16 @@ pub fn note_to_reply_to(db: State, user: User, id: Str) -> Note {
   note
 }
 
+// `replies.send` claims that it accepts a writer's answer just when this is true.
+pub spec fn could_answer(db: State, user: User, id: Str) -> Bool {
+  note = db.notes.row(id) else return false
+  user.id == note.writer_id
+    and note.opening is not none
+    and note.removal_reason is none
+    and note.is_answer_welcome
+    and db.replies.count_under(id) < 50
+}
+
 // Whether the user wrote this note, has been asked to answer it, and still can.
 pub fn may_answer(db: State, user: User, id: Str) -> Bool {
   note = db.notes.get(id) else return false
@@ -273,6 +283,15 @@ pub fn answering(db: State, user: User, id: Str) -> Answering? {
   }
 
   if db.replies.get((id, last))?.owner == note.writer_id { :answered } else { none }
+}
+
+// Returns the ids of the notes that the user can answer, once each.
+pub fn notes_to_answer(db: State, user: User) -> List<Text> {
+  claim every id: Text { result.has(id) == could_answer(db, user, id) }
+  claim result.strictly_sorted((a, b) => a < b)
+
+  asked = db.notes.all_with_key(it => it.asked_of, user.id).keys()
+  asked.filter(id => may_answer(db, user, id))
 }
 
 fn has_room_for_reply(db: State, note_id: Str) -> Bool {

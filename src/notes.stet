@@ -33,6 +33,7 @@ pub data ShownNote {
   may_see_scene: Bool,
   may_edit: Bool,
   may_reply: Bool,
+  may_answer: Bool,
   may_moderate: Bool,
   may_clear: Bool,
 }
@@ -62,6 +63,10 @@ pub fn readable(db: State, user: User, id: Str) -> ShownNote? {
   }
 
   claim if result is some(shown) {
+    shown.id == id and shown.may_answer == access.could_answer(db, user, id)
+  }
+
+  claim if result is some(shown) {
     access.words_are_for(db, user, id)
       and (shown.replies.is_empty() or access.replies_are_for(db, user, id))
   }
@@ -76,6 +81,16 @@ pub fn readable(db: State, user: User, id: Str) -> ShownNote? {
 
   claim if result?.is_held == true {
     user.role >= Role.facilitator.rank() and db.notes.row(id)?.performer_id != user.id
+  }
+
+  // Only its performer gets a line, and isn't told of an answer that's held, or left waiting for
+  // one that can't be sent.
+  claim if result?.answering is some(line) {
+    db.notes.row(id) is some(it) and it.performer_id == user.id and match line {
+      :waiting => db.replies.count_under(id) < 50
+      :answered => db.replies.row((id, db.replies.count_under(id) - 1))?.owner == it.writer_id
+        and not it.held_answers.has(db.replies.count_under(id) - 1)
+    }
   }
 
   words = try access.note_words(db, user, id)
@@ -98,6 +113,7 @@ pub fn readable(db: State, user: User, id: Str) -> ShownNote? {
     may_see_scene: scene_title is not none,
     may_edit: access.edit_refusal(user, note) is none,
     may_reply: access.reply_refusal(user, note) is none,
+    may_answer: access.may_answer(db, user, id),
     may_moderate: access.oversees(user, note.performer_id),
     may_clear: access.may_clear(user, note),
   }
@@ -107,11 +123,41 @@ pub fn readable(db: State, user: User, id: Str) -> ShownNote? {
 // reads the words, but not a `filter_map`.
 pub fn readable_among(db: State, user: User, ids: [Text]) -> List<ShownNote> {
   claim every id in ids { is_listed(db, user, id, result) }
+  claim every shown in result {
+    ids.has(shown.id) and access.words_are_for(db, user, shown.id)
+  }
+
+  claim every shown in result { shown.may_answer == access.could_answer(db, user, shown.id) }
+  claim if ids.all_distinct(id => id) { result.all_distinct(shown => shown.id) }
 
   without_gaps(ids.map(id => readable(db, user, id)))
 }
 
-fn without_gaps(notes: [ShownNote?]) -> List<ShownNote> { notes.filter_map(note => note) }
+fn without_gaps(notes: [ShownNote?]) -> List<ShownNote> {
+  spec are_distinct = every i in 0..notes.size {
+    every j in 0..i { notes[i] is none or notes[i]?.id != notes[j]?.id }
+  }
+
+  claim if are_distinct { result.all_distinct(shown => shown.id) }
+
+  notes.filter_map(note => note)
+}
+
+// Reordering a list adds no note, loses none and repeats none.
+proof fn same_notes(listed: [ShownNote], reordered: [ShownNote]) {
+  require is_permutation(listed, reordered)
+  claim every note in listed {
+    any shown in reordered { shown.id == note.id }
+  }
+
+  claim every shown in reordered {
+    any note in listed { shown.id == note.id }
+  }
+
+  claim listed.all_distinct(shown => shown.id) == reordered.all_distinct(shown => shown.id)
+
+  permutation_distinct(listed, reordered, shown => shown.id)
+}
 
 export query one(user: User, db: State, id: Text) -> ShownNote {
   readable(db, user, id) else fail calls.not_found("That note is no longer here.")
@@ -129,8 +175,9 @@ export query on_scene(user: User, db: State, scene_id: Text) -> List<ShownNote> 
 
 // Gives the count beside From me.
 export query to_answer_count(user: User, db: State) -> Int {
-  ids = db.notes.all_with_key(it => it.asked_of, user.id).keys()
-  ids.count(id => access.may_answer(db, user, id))
+  claim succeeds and result == access.notes_to_answer(db, user).size
+
+  access.notes_to_answer(db, user).size
 }
 
 // Begins with the notes that the user can answer. A note may be opened weeks after it was written,
@@ -140,12 +187,21 @@ export query from_me(user: User, db: State) -> List<ShownNote> {
     if db.notes.row(id)?.writer_id == user.id { is_listed(db, user, id, result) }
   }
 
+  claim succeeds and result.all_distinct(shown => shown.id)
+  claim succeeds and every shown in result { db.notes.row(shown.id)?.writer_id == user.id }
+  claim succeeds
+    and every i in 1..result.size { result[i - 1].may_answer or not result[i].may_answer }
+
   ids = db.notes.all_with_key(it => it.writer, user.id).keys()
   written = readable_among(db, user, ids)
-  in_order = written.sorted_by(note => {
-    (access.may_answer(db, user, note.id), note.replies.last()?.sent_at else note.offered_at)
-  })
+  spec unsorted = written
+  prove every id: Text {
+    if db.notes.row(id)?.writer_id == user.id { is_listed(db, user, id, written) }
+  }
 
+  in_order =
+    written.sorted_by(note => (note.may_answer, note.replies.last()?.sent_at else note.offered_at))
+  proof same_notes(unsorted, in_order.reversed())
   in_order.reversed()
 }
 
@@ -156,12 +212,25 @@ export query for_me(user: User, db: State) -> List<ShownNote> {
     if db.notes.row(id)?.performer_id == user.id { is_listed(db, user, id, result) }
   }
 
+  claim succeeds and result.all_distinct(shown => shown.id)
+  claim succeeds and every shown in result {
+    db.notes.row(shown.id)?.performer_id == user.id and access.words_are_for(db, user, shown.id)
+  }
+
   ids = db.notes.all_with_key(it => it.performer, user.id).keys()
   opened = readable_among(db, user, ids)
+  spec unsorted = opened
+  prove every id: Text {
+    if db.notes.row(id)?.performer_id == user.id { is_listed(db, user, id, opened) }
+  }
+
+  // privacy.stet's proof can't follow a sort that's given the whole of `db`.
+  outsides = db.notes
   in_order = opened.sorted_by(note => {
-    opened_at = db.notes.get(note.id)?.opening?.at else panic("its performer has opened it")
+    opened_at = outsides.get(note.id)?.opening?.at else panic("its performer has opened it")
     (max(opened_at, note.replies.last()?.sent_at else opened_at), opened_at)
   })
 
+  proof same_notes(unsorted, in_order.reversed())
   in_order.reversed()
 }

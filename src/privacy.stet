@@ -9,6 +9,7 @@ import ./desk { Tray }
 import ./moderation
 import ./notes { Message, ShownNote }
 import ./offers { MyWeek }
+import ./replies
 import ./roles { Role }
 import ./state { State, Words }
 import ./writing
@@ -34,15 +35,16 @@ fn Rewording.hidden_from(self, user: User, db: State) -> State {
 }
 
 // Every query that shows a note or an offer. Add a case for each new one.
-pub type Query = one(id: Text) | on_scene(id: Text) | from_me | for_me | my_week
+pub type Query = one(id: Text) | on_scene(id: Text) | from_me | to_answer_count | for_me | my_week
 
-type Answer = note(ShownNote) | list(List<ShownNote>) | week(MyWeek)
+type Answer = note(ShownNote) | list(List<ShownNote>) | count(Int) | week(MyWeek)
 
 fn Query.ask(self, user: User, db: State, now: Now) -> Answer {
   match self {
     :one(id) => :note(notes.one(user, db, id))
     :on_scene(id) => :list(notes.on_scene(user, db, id))
     :from_me => :list(notes.from_me(user, db))
+    :to_answer_count => :count(notes.to_answer_count(user, db))
     :for_me => :list(notes.for_me(user, db))
     :my_week => :week(offers.my_week(user, db, now))
   }
@@ -62,6 +64,11 @@ pub fn queries_tell_nothing(
     identical(notes.readable(db, user, id), notes.readable(other, user, id))
   }
 
+  proof same_members_sorted(
+    access.notes_to_answer(db, user),
+    access.notes_to_answer(other, user),
+    (a, b) => a < b,
+  )
   first = outcome(() => asked.ask(user, db, now))
   second = outcome(() => asked.ask(user, other, now))
   proof_only(identical(first, second))
@@ -91,9 +98,35 @@ pub fn switch_tells_nothing(
     identical(notes.readable(db, user, id), notes.readable(other, user, id))
   }
 
+  proof same_members_sorted(
+    access.notes_to_answer(db, user),
+    access.notes_to_answer(other, user),
+    (a, b) => a < b,
+  )
   first = outcome(() => asked.ask(user, db, now))
   second = outcome(() => asked.ask(user, other, now))
   proof_only(identical(first, second))
+}
+
+// A held answer leaves the performer's line as it was, unless it reaches the limit on replies.
+pub fn held_answer_keeps_the_line(
+  edit db: State,
+  writer: User,
+  performer: User,
+  now: Now,
+  id: Text,
+  words: Words,
+) -> ProofOnly<Bool> fails nothing {
+  claim result
+
+  is_held = db.notes.get(id)?.performer_id == performer.id
+    and db.read_first.get(performer.id) == true
+    and writer.id != performer.id
+    and writer.role < Role.facilitator.rank()
+  line = access.answering(db, performer, id)
+  replies.send(writer, edit db, now, id, words) catch _ { return proof_only(true) }
+  if not is_held or db.replies.count_under(id) >= 50 { return proof_only(true) }
+  proof_only(access.answering(db, performer, id) == line)
 }
 
 // This is about a facilitator who performs.

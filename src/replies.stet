@@ -23,6 +23,11 @@ export mutation send(
       and (old db).replies.count_under(note_id) < 50
       and (user.id == it.performer_id or (user.id == it.writer_id and it.is_answer_welcome)))
 
+  // So the count beside From me is of just the answers that this would take.
+  claim if (old db).notes.row(note_id)?.performer_id != user.id {
+    succeeds == access.could_answer(old db, user, note_id)
+  }
+
   // A performer who doesn't ask for an answer has the last word.
   claim if succeeds and not welcomes_answer { db.notes.row(note_id)?.is_answer_welcome == false }
 
