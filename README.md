@@ -1,6 +1,6 @@
 # May I Give a Note
 
-A drama workshop's discussion space, where an opinion about someone's performance stays sealed until they ask to hear it. A performer shares a scene and says how many notes they can take this week. Others post what stayed with them, or offer a sealed note that shows only its subject. The performer opens the ones that they want, and can reply. A facilitator reads the notes at their desk, and can remove an unkind one, or take down an unkind scene. A performer can turn on a switch to have a facilitator read their notes first, which holds members' notes and answers until then. NOTES.md has the rules, and what was decided where the brief was silent.
+A drama workshop's discussion space, where an opinion about someone's performance stays sealed until they ask to hear it. A performer shares a scene and says how many notes they can take this week. Others post what stayed with them, or offer a sealed note that shows only its subject. The performer opens the ones that they want, and can reply. If they ask for an answer, the writer gets a count beside From me, and the performer sees whether it has come. A facilitator reads the notes at their desk, and can remove an unkind one, or take down an unkind scene. A performer can turn on a switch to have a facilitator read their notes first, which holds members' notes and answers until then. NOTES.md has the rules, and what was decided where the brief was silent.
 
     ADMIN_EMAIL=you@example.com ADMIN_PASSWORD=… stet run --watch    # http://127.0.0.1:8081
     stet test
@@ -40,8 +40,13 @@ These are proved of reading notes:
 - A note is only sent with the label "Held" to a facilitator who isn't its performer. For a member, changing someone else's switch and nothing more makes no difference to those queries for notes and offers. That a writer can't tell from their held answer, or by another route, is only tested.
 
 These are proved of the lists that the server sends, for any note that has its words:
-- From me has every note that someone wrote, For me every one that they've opened and that isn't removed, and a scene every one on it that they may read.
+- From me has every note that someone wrote, For me every one that they've opened and that isn't removed, and a scene every one on it that they may read. From me and For me have no others, and none twice.
+- From me begins with the notes that its owner can answer. The rest of its order, and For me's, are only tested.
 - Every note, apart from those on a facilitator's own scenes, is on a page of their Sealed, Opened or Removed tray. One that they didn't write is also in "To read" until it's marked as read or removed. Which of the three trays it's in, the order of "To read", which notes are labeled "Held", the count beside Desk, and that the page draws all it's sent, are only tested.
+
+These are proved of whose turn it is to reply:
+- The count that's sent for From me is the number of its owner's notes on which the server would accept their answer.
+- Only a note's performer is sent a line. It never says "Waiting" at 50 replies, and only says "has answered" if the last reply is the writer's and isn't held. Sending an answer that's held leaves the line as it was, unless that's the 50th reply. That each line appears when it should, and that a held answer doesn't move its note in For me, are only tested.
 
 For anyone but its performer and the facilitators, it's proved that a scene that's down isn't in the list, that it and its thread are refused, and that a note on it doesn't give its title. That no other route gives away its words or the reason is only tested.
 
@@ -50,9 +55,9 @@ And these requests are proved to be accepted: offering a note on someone else's 
 The proofs trust Stet's store and its time zones, and that signing in finds the right person. They say nothing of how long a call takes, or of one that panics or meets a failing disk. The first list is about changes, so it doesn't vouch for rows that an earlier release saved.
 
 ## What's only tested
-Everything else is, including the whole page, invitations, signing in, who can become a facilitator, the warning that nobody is there to check a note, and that the other requests work. src/model.tests compares the offers with a plain model, src/lists.tests reads every list of notes off the page, and src/races.tests has people acting at once and a crash. test/flood.py, which needs Python 3, has one member post all that the built server will take.
+Everything else is, including the whole page, invitations, signing in, who can become a facilitator, the warning that nobody is there to check a note, and that the other requests work. src/model.tests compares the offers with a plain model, src/conversation_model.tests does that for the count, the lines and the two orders, src/lists.tests reads every list of notes off the page, and src/races.tests has people acting at once and a crash. test/flood.py, which needs Python 3, has one member post all that the built server will take.
 
-src/secrets.tests searches the routes for leaks of the other secrets: who wrote a sealed note and when, whether more are waiting, what's been set aside or replied to, how much allowance has been used, a removed note and its reason, a scene that's down, a performer's switch, and whether a note or an answer is held. Where the secret is kept from a performer, it tries both a member and a facilitator. Where it's kept from a writer, it tries only a member with one or two notes. NOTES.md's decisions 6 to 9 and 16 say how someone can still find out more. A performer could also work out that something is held by reaching the limit on replies, or from an offer that goes away when they turn the switch on or bring back an unread note.
+src/secrets.tests searches the routes for leaks of the other secrets: who wrote a sealed note and when, whether more are waiting, what's been set aside or replied to, how much allowance has been used, a removed note and its reason, a scene that's down, a performer's switch, and whether a note or an answer is held. Where the secret is kept from a performer, it tries both a member and a facilitator. Where it's kept from a writer, it tries only a member with one or two notes. NOTES.md's decisions 6 to 9 and 16 say how someone can still find out more. A performer could also work out that something is held by reaching the limit on replies, which also ends "Waiting", or from an offer that goes away when they turn the switch on or bring back an unread note.
 
 The store's files aren't encrypted, so whoever runs the server could read a sealed note, even for a while after it's taken back. Nothing stops a criticism being typed into the open thread, though a facilitator can delete it.
 

@@ -1,6 +1,6 @@
 // Proves that what a note says makes no difference to anyone who may not read it: not to a reply, a
-// count, an order or a refusal. Nor does a performer's switch, to another member. Nothing calls
-// this code.
+// count, an order or a refusal. Nor does a performer's switch, to another member, or a held
+// answer, to its performer's line. Nothing calls this code.
 import calls { Edit, Seen }
 import server/backend { Now, Staff, Tx, User }
 import server/private_rows { Private }
