@@ -16,41 +16,43 @@ No call to the server can break these, and they're checked again on every save:
 - Opening a note never takes a performer past that week's allowance.
 - A writer replies only to an opened note, and only once each time that the performer allows it.
 - While a performer's switch is on, they don't open a note or set it aside unless it's marked as read, or its writer was a facilitator when they last wrote or edited it.
-- Only a facilitator marks a note as read, and new words, a new subject or a reply undo the mark. It's also proved that the mark is refused unless the subject, the words and the number of replies are those that the facilitator saw.
+- Only a facilitator marks a note as read, and new words, a new subject or a reply undo the mark. It's also proved that the mark is refused unless the subject, the words and the number of replies match those that the facilitator's page sent with it.
 - A member's answer that's sent while the switch is on is held, and stays so until its note is marked as read or the switch is turned off. Either of those releases it. No other reply is ever held, and none is held later or twice.
 - Only a facilitator removes a note or puts it back, and never on their own scene. Nobody puts back a note that they wrote, or marks it as read.
 - Only a facilitator takes a scene down or puts it back, and never their own. That changes nothing else about the scene, and its performer can't change it while it's down.
-- Nobody is given a name that someone else has, whatever its letter case or the spaces at its ends.
-- Only a facilitator changes anyone's name, or the time zone. A change of zone never changes anyone's allowance.
+- Nobody is given a name that someone else has, whatever its letter case or the spaces at its ends. Names that differ only in the case of a Turkish İ or ı, in the spaces between words, or by an invisible character count as different.
+- Only a facilitator changes anyone's name, or the time zone. A change of zone leaves everyone the allowance that they had, though it can move the hour when the week ends.
 - A scene that's closed or down takes no new comments or notes.
 - Nobody shares more than 20 scenes in a day, or has more than 200 comments or 100 notes on a scene. A note takes no more than 50 replies.
 - Nobody shares a scene, comments, offers a note or replies in someone else's name.
 
 These are proved of the offers that a performer is sent:
-- They're each writer's oldest waiting note, in the order received, and no more of them than the allowance that's left. A writer is only left out if that note is held, or earlier turns have filled the room. No offer is someone else's, held, opened, removed or set aside.
-- A note's turn is the later of its being received and the last opening that's recorded for that performer and writer. That record only changes when the performer opens one of that writer's notes.
+- They're each writer's oldest waiting note, in the order received, and no more of them than the allowance that's left. No offer is someone else's, held, opened, removed or set aside.
+- A writer is only left out if that note is held, or there's no room and the others have waited longer. A wait dates from when the note was received, or from when the performer last opened one of that writer's notes, if that was later.
 - What's left is this week's allowance, less every note that they've opened this week, even one that was then removed. The week begins on Monday in the workshop's time zone.
 - An offer has only a subject, a scene and a code. That the code tells nothing of the note's time or writer is only tested.
 
-Those orders go by ids. Three rules depend on how ids are made, so they're checked on every save and aren't proved: a new note goes to the back of the line, an opening sends its writer there, and opening one offer never makes another disappear.
+Those proofs take the saved order of events as right. Three rules about that order aren't proved, but are checked on every save: a new note goes to the back of the queue, an opening sends its writer there, and opening one offer never makes another disappear.
 
 These are proved of reading notes:
-- Only two functions can look inside a note or its replies. One gives the words to just these people: the writer, a facilitator who isn't the performer, and the performer once it's opened and unless it's removed. The other gives the replies to the same people, and once the note is removed, only to a facilitator who isn't its performer. It gives them all, in order, except that the performer doesn't get a held answer.
-- For anyone else, what a note says makes no difference to today's queries for notes, offers and the desk's trays. Nor can they test a guess at it by editing it or taking it back, or with the lookup that comes before a facilitator's decision. src/privacy.stet lists those calls, and a new one isn't covered until it's added there.
-- A note is only sent with the label "Held" to a facilitator who isn't its performer. For a member, changing someone else's switch and nothing more makes no difference to those queries for notes and offers. That a writer can't tell from their held answer, or by another route, is only tested.
+- A note's words can be read by just these people: its writer, a facilitator who isn't its performer, and the performer once it's opened and unless it's removed.
+- The same people can read its replies, except that the performer can't read a held answer. Once the note is removed, only a facilitator who isn't its performer can.
+- For anyone who may not read a note, its words make no difference to the notes, offers and desk trays that they're sent. Nor can they test a guess at those words by editing the note or taking it back, or by the check that comes before a facilitator's decision. src/privacy.stet lists those calls, and a new one isn't covered until it's added there.
+- A note is only sent with the label "Held" to a facilitator who isn't its performer. For a member, changing someone else's switch and nothing more makes no difference to the notes and offers that they're sent. That a writer can't tell from their held answer, or by another route, is only tested.
 
-These are proved of the lists that the server sends, for any note that has its words:
+These are proved of which notes the server lists. That each comes with the right words and names, and all its replies, is only tested, as is that the page draws them.
 - From me has every note that someone wrote, For me every one that they've opened and that isn't removed, and a scene every one on it that they may read. From me and For me have no others, and none twice.
 - From me begins with the notes that its owner can answer. The rest of its order, and For me's, are only tested.
-- Every note, apart from those on a facilitator's own scenes, is on a page of their Sealed, Opened or Removed tray. One that they didn't write is also in "To read" until it's marked as read or removed. Which of the three trays it's in, the order of "To read", which notes are labeled "Held", the count beside Desk, and that the page draws all it's sent, are only tested.
+- Every note, apart from those on a facilitator's own scenes, is on a page of their Sealed, Opened or Removed tray. One that they didn't write is also in "To read" until it's marked as read or removed. Which of the three trays it's in, the order of "To read", which notes are labeled "Held", and the count beside Desk are only tested.
 
 These are proved of whose turn it is to reply:
 - The count that's sent for From me is the number of its owner's notes on which the server would accept their answer.
-- Only a note's performer is sent a line. It never says "Waiting" at 50 replies, and only says "has answered" if the last reply is the writer's and isn't held. Sending an answer that's held leaves the line as it was, unless that's the 50th reply. That each line appears when it should, and that a held answer doesn't move its note in For me, are only tested.
+- Only a note's performer is told "Waiting for Bo to answer" or "Bo has answered". They're never told the first at 50 replies, and are only told the second if the last reply is the writer's and isn't held. That each appears just when it should is only tested.
+- A held answer doesn't change which of those the server picks, unless it's the 50th reply. That the performer is sent that pick unchanged, and that a held answer doesn't move its note in For me, are only tested.
 
 For anyone but its performer and the facilitators, it's proved that a scene that's down isn't in the list, that it and its thread are refused, and that a note on it doesn't give its title. That no other route gives away its words or the reason is only tested.
 
-And these requests are proved to be accepted: offering a note on someone else's scene that isn't closed or down, opening a note that's on offer, and replying in turn, all within the limits above.
+And these requests are proved to be accepted: offering a note on someone else's scene that isn't closed or down, opening a note that's on offer, and replying in turn, all within the limits above. That the three checks on order never then refuse an offer or an opening is only tested.
 
 The proofs trust Stet's store and its time zones, and that signing in finds the right person. They say nothing of how long a call takes, or of one that panics or meets a failing disk. The first list is about changes, so it doesn't vouch for rows that an earlier release saved.
 
