@@ -96,6 +96,16 @@ export mutation mark_read(staff: Staff, edit db: State, edit tx: Tx, seen: Seen<
       and db.notes.differs_only_at(old db.notes, id)
   }
 
+  // A single press may land on the wrong note, so it never releases one, or an answer.
+  claim if succeeds {
+    (old db).notes.row(id) is some(was)
+      and was.held_answers.is_empty()
+      and ((old db).read_first.row(was.performer_id) != true
+        or was.opening is not none
+        or was.is_read_by_facilitator
+        or was.is_by_facilitator)
+  }
+
   (note, standing) = moderation.look_up(db, staff, tx, seen.value.id)
   access.check_may_clear(tx, note)
   seen.check_unchanged(standing.reading)

@@ -2,10 +2,12 @@
 import test_tabs { BrowserTab, css, in_row }
 import server/scenarios { wait }
 import ./cast {
-  Cast, allow, as_written, gather, give_note, open_first, replies_seen_by, reword, send_reply,
-  set_switch, subjects_offered, tray_of,
+  Cast, allow, as_it_stands, as_written, gather, give_note, open_first, replies_seen_by, reword,
+  send_reply, set_switch, subjects_offered, tray_of,
 }
 import ./main { play }
+import ./moderation
+import ./notes
 import ./writing
 
 with scenarios, test_tabs
@@ -100,5 +102,60 @@ test "only the answers that are held are labeled and quoted, and only for a faci
     expect not replies_seen_by(ann, id).has("The letter")
     fays.click(confirm)
     expect replies_seen_by(ann, id).has("The letter")
+  })
+}
+
+type Place = to_read | other_tray | scene_page | own_page
+type Meanwhile = nothing | new_words | removal
+
+test "wherever a note is held, it's marked only if she confirms and it's still as it was quoted" {
+  set_time_limit(5m)
+  (place, meanwhile) = (Place.all[each(0..4)], Meanwhile.all[each(0..3)])
+  (is_opened, is_confirming) = (each(false, true), each(false, true))
+  play(() => {
+    everyone = begin()
+    Cast { ann, bo, fay, scene, .. } = everyone
+    id = if is_opened { everyone.ask_which_part() } else { give_note(bo, scene, :pacing) }
+    held: List<Text> = if is_opened { ["The letter.", "The door."] } else { ["Slow down."] }
+    if is_opened {
+      for words in held {
+        send_reply(bo, id, words)
+        send_reply(ann, id, "Which part?", asks_for_answer: true)
+      }
+    }
+
+    tab = fay.open_tab(match place {
+      :to_read => "/desk"
+      :other_tray => if is_opened { "/desk?tray=opened" } else { "/desk?tray=sealed" }
+      :scene_page => "/scenes/{scene}"
+      :own_page => "/notes/{id}"
+    })
+
+    tab.click("Mark as read")
+    expect fay.send(Server.notes.one(id)).needs_reading and quotes(tab) == held
+
+    // Her page doesn't hear of the change in time.
+    tab.set_network(:hold_streams)
+    match meanwhile {
+      :nothing => {}
+      :new_words => if is_opened {
+        send_reply(bo, id, "Give up.")
+      } else {
+        reword(bo, id, "Give up.")
+      }
+      :removal => fay.send(Server.moderation.remove(as_it_stands(fay, id), "Unkind."))
+    }
+
+    tab.click(if is_confirming { confirm } else { decline })
+    is_marked = not fay.send(Server.notes.one(id)).needs_reading
+    expect is_marked == (is_confirming and meanwhile is :nothing)
+    if is_confirming and not is_marked {
+      expect tab.has_text(
+        css("dialog"),
+        if meanwhile is :removal { "has gone" } else { "has changed" },
+      )
+    } else {
+      expect question(tab) == []
+    }
   })
 }
