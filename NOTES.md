@@ -52,6 +52,7 @@ A visitor sees nothing but the sign-in form. A member reads the scenes that aren
 - Only a facilitator removes a note. A removed note is never offered, opened or shown to the performer, and nor is the reason.
 - A facilitator never puts back a note that they wrote, or marks it as read, even if they're the only one.
 - While their switch, "Have a facilitator read my notes first", is on, a performer never opens a member's note, or receives a member's new answer, unless a facilitator has marked those very words as read.
+- A note that a facilitator sees as "Held" is only marked as read once they confirm.
 - Nothing that a performer is sent says whether anything is held, apart from reaching the limit on replies.
 - Only the performer changes their switch, and no other member can see it.
 - Turning the switch on never hides an opened note, or an answer that had already reached the performer. Nor does a later reply.
@@ -76,7 +77,9 @@ A visitor sees nothing but the sign-in form. A member reads the scenes that aren
 - Words are a facilitator's if their writer was one when they last wrote or edited them. A note that was saved before there was a switch counts as a member's. A facilitator's words still go to the other facilitators' "To read" trays.
 - The switch says that a facilitator's words aren't held. On or off, it also says if no other facilitator is there to read the performer's notes, which then stay held until there is one.
 - While the switch is on, the performer is told, beside it and above a note that they've opened, that notes and answers appear once they've been read.
-- "To read" begins with the notes that are held or have a held answer, oldest note first. The rest follow, newest first. Those notes are labeled "Held" wherever a facilitator who isn't their performer sees them, unless they're removed.
+- "To read" begins with the notes that are held or have a held answer, oldest note first. The rest follow, newest first. Those notes are labeled "Held" wherever a facilitator who isn't their performer sees them, unless they're removed. So is each held answer, for just those people.
+- On a note that's labeled "Held", "Mark as read" asks first. The question names the writer and the performer, and quotes just what would be released: the sealed note, or each held answer. It can't be confirmed in its first second, in case a second press lands on that button. If the note is edited, opened or replied to meanwhile, confirming marks nothing and says why. If it's taken back or removed, the question says that it has gone.
+- Any other note is marked by one press, which is refused if the note has become held on its way.
 - Week shows whether each other person's switch is on, and so also lists someone who has turned it on but hasn't shared a scene. A held note counts there as waiting behind.
 - A writer can answer a note while the last reply is the performer's and asks for an answer, unless the note is removed or has 50 replies. The count beside From me isn't shown at zero.
 - From me begins with the notes that the writer can answer. Each group is newest first, by a note's last reply, or by when it was offered if the writer sees no replies.

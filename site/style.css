@@ -127,3 +127,5 @@ nav .badge.count { color: var(--primary-foreground); background: var(--primary);
 .reply { --gap: 0.5rem; margin-inline-start: 1rem; padding: 0.75rem; background: var(--paper); border-radius: var(--radius) }
 .answering { white-space: normal; overflow-wrap: anywhere }
 .moderation { padding-top: 0.8rem; border-top: 1px solid var(--border) }
+.releasing h2 { outline: none }
+.releasing blockquote { margin-block: 0; color: inherit; border-inline-start: 3px solid var(--border) }

@@ -190,14 +190,17 @@ spec fn is_kept_from(db: State, user: User, note_id: Str, number: Int) -> Bool {
   user.id == note.performer_id and note.held_answers.has(number)
 }
 
-// Returns each reply that the user may read, with its sender's id, in the order sent.
-pub fn replies(db: State, user: User, note_id: Str) -> List<(Text, Reply)> {
+// Returns each reply that the user may read, with its number and its sender's id, in the order
+// sent.
+pub fn replies(db: State, user: User, note_id: Str) -> List<(Int, Text, Reply)> {
   spec theirs = db.replies.all()
     .under(note_id)
     .to_list()
     .filter(((key, _)) => not is_kept_from(db, user, note_id, key.1))
   claim result.size == if replies_are_for(db, user, note_id) { theirs.size } else { 0 }
-  claim every i, (sender_id, reply) in result { theirs[i].1 == Private(sender_id, reply) }
+  claim every i, (number, sender_id, reply) in result {
+    theirs[i].0.1 == number and theirs[i].1 == Private(sender_id, reply)
+  }
 
   note = db.notes.get(note_id) else return []
   is_allowed = if note.is_removed() {
@@ -210,9 +213,9 @@ pub fn replies(db: State, user: User, note_id: Str) -> List<(Text, Reply)> {
   sent = db.replies.all().under(note_id).to_list()
   shown =
     sent.filter(((key, _)) => user.id != note.performer_id or not note.held_answers.has(key.1))
-  shown.map(((_, stored)) => {
+  shown.map(((key, stored)) => {
     reply = stored.read(private_rows.read_as(stored.owner)) else panic("its owner can read it")
-    (copy stored.owner, copy reply)
+    (key.1, copy stored.owner, copy reply)
   })
 }
 
@@ -326,9 +329,7 @@ pub fn may_clear(user: User, note: Note) -> Bool {
 // Whether the user is told that a note is held, or has a held answer. That would give the switch
 // away to its writer, and the note or the answer to its performer.
 pub fn sees_as_held(db: State, user: User, note: Note) -> Bool {
-  oversees(user, note.performer_id)
-    and not note.is_removed()
-    and (note.is_held(db.is_read_first(note.performer_id)) or not note.held_answers.is_empty())
+  oversees(user, note.performer_id) and not note.is_removed() and db.has_held_words(note)
 }
 
 // The note has to come from `overseen_note`.

@@ -62,9 +62,9 @@ fn set_up_users(name: Str) -> Customer {
     people: [user],
     staff: [copy fay],  // They may see every user's data.
     staff_only: [
-      "/_calls/moderation/*", "/_calls/desk/list", "/_calls/desk/mark_read", "/_calls/overview/*",
-      "/_calls/people/*", "/_calls/weeks/time_zone", "/_calls/weeks/set_time_zone",
-      "/_calls/takedowns/*",
+      "/_calls/moderation/*", "/_calls/desk/list", "/_calls/desk/mark_read", "/_calls/desk/release",
+      "/_calls/overview/*", "/_calls/people/*", "/_calls/weeks/time_zone",
+      "/_calls/weeks/set_time_zone", "/_calls/takedowns/*",
     ],
     refused: [(signed_out, "/_calls/account/me")],
     leavers: [(leaver, fay.new_call(Server.people.set_disabled(leaver_id, true)))],

@@ -68,7 +68,14 @@ pub fn open_first(performer: TestClient) {
   _ = performer.send(Server.offers.open(Seen.of(week.offers[0])))
 }
 
-pub fn mark(staff: TestClient, id: Str) { staff.send(Server.desk.mark_read(as_read(staff, id))) }
+// Confirms if the note is held, as its page would have them do.
+pub fn mark(staff: TestClient, id: Str) {
+  if staff.send(Server.notes.one(id)).is_held {
+    staff.send(Server.desk.release(as_it_stands(staff, id)))
+  } else {
+    staff.send(Server.desk.mark_read(as_read(staff, id)))
+  }
+}
 
 // Changes a note's words, but not its subject.
 pub fn reword(writer: TestClient, id: Str, words: Str) {

@@ -2,6 +2,7 @@
 // both of their lists with a plain model after each step. The model shares no code with the server.
 import server/scenarios { wait }
 import ./cast { Cast, allow, as_it_stands, gather, give_note, mark, open_first, set_switch }
+import ./desk
 import ./main { play }
 import ./moderation
 import ./notes { Answering }
@@ -95,7 +96,7 @@ fn Model.act(edit self, people: Cast, step: Step) {
       @talks[pick].is_removed = not @talks[pick].is_removed
     }
     :mark => {
-      mark(fay, id)
+      fay.send(Server.desk.release(as_it_stands(fay, id)))
       @talks[pick].release()
     }
     :switch => {

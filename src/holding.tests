@@ -3,8 +3,8 @@ import test_tabs { css }
 import server/scenarios { TestClient, kill, start, wait }
 import ./account { facilitator, joined }
 import ./cast {
-  Cast, allow, as_it_stands, as_offered, as_read, gather, give_note, mark, open_first,
-  replies_seen_by, reword, send_reply, set_switch, subjects_offered, tray_of, words_seen_by,
+  Cast, allow, as_it_stands, as_offered, gather, give_note, mark, open_first, replies_seen_by,
+  reword, send_reply, set_switch, subjects_offered, tray_of, words_seen_by,
 }
 import ./comments
 import ./desk
@@ -54,14 +54,14 @@ test "a note is held until those very words are marked as read" {
     id = give_note(bo, scene, :pacing, "Slow down.")
     expect ann.send(Server.offers.my_week()) == untouched
 
-    old_words = as_read(fay, id)
-    fay.send(Server.desk.mark_read(old_words))
+    old_words = as_it_stands(fay, id)
+    fay.send(Server.desk.release(old_words))
     expect subjects_offered(ann) == [:pacing]
     shown = Seen.of(ann.send(Server.offers.my_week()).offers[0])
     reword(bo, id, "Take a breath.")
     expect ann.send(Server.offers.open(shown)) fails e and e.kind is :not_found
     expect ann.send(Server.offers.set_aside(shown)) fails e and e.kind is :not_found
-    expect fay.send(Server.desk.mark_read(old_words)) fails e and e.code == "changed_elsewhere"
+    expect fay.send(Server.desk.release(old_words)) fails e and e.code == "changed_elsewhere"
     expect ann.send(Server.offers.my_week()) == untouched
 
     mark(fay, id)
@@ -154,14 +154,16 @@ test "an answer is held until its note is marked as read, and then appears in th
     everyone = gather_with_switch()
     Cast { ann, bo, fay, .. } = everyone
     id = everyone.ask_which_part()
-    before_his_answer = as_read(fay, id)
+    before_his_answer = as_it_stands(fay, id)
     send_reply(bo, id, "The letter.")
     for reader in [bo, fay] {
       expect replies_seen_by(reader, id) == ["Which part?", "The letter."]
     }
 
     expect send_reply(bo, id, "And the door.") fails e and e.kind is :forbidden
-    expect fay.send(Server.desk.mark_read(before_his_answer)) fails e
+    expect fay.send(Server.desk.mark_read(Seen.of(before_his_answer.value.reading))) fails e
+      and e.code == "changed_elsewhere"
+    expect fay.send(Server.desk.release(before_his_answer)) fails e
       and e.code == "changed_elsewhere"
     expect replies_seen_by(ann, id) == ["Which part?"]
 
@@ -361,7 +363,8 @@ test "the performer's pages say the same whether or not anything is held" {
     )
     expect not bo.open_tab("/notes/{id}").is_visible(notice)
 
-    fay.open_tab("/notes/{id}").click("Mark as read")
+    fays = fay.open_tab("/notes/{id}")
+    for button in ["Mark as read", "Yes, mark it as read"] { fays.click(button) }
     mark(fay, voice)
     wait(5s)
     expect tabs.all(tab => tab.is_visible("The letter."))

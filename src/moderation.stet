@@ -8,8 +8,8 @@ import ./state { Note, State, Words }
 // What a facilitator had read of a note when they made up their mind.
 pub data Reading { id: Text, message: Message, reply_count: Int }
 
-// Removing a note or putting it back also depends on whether it's been opened, or why it was
-// removed. Marking it as read doesn't.
+// Removing a note, putting it back or releasing it also depends on whether it's been opened, or why
+// it was removed. Marking one that isn't held doesn't.
 pub data Standing { reading: Reading, status: Status }
 
 // Returns a note, and what the facilitator would see of it now.

@@ -14,7 +14,7 @@ pub data Message { subject: Subject, words: Words }
 
 pub type Status = sealed | opened | removed(reason: Text)
 
-pub data ShownReply { sender: Text, words: Text, sent_at: Moment }
+pub data ShownReply { sender: Text, words: Text, sent_at: Moment, is_held: Bool }
 
 pub data ShownNote {
   key id: Text,
@@ -43,8 +43,9 @@ pub fn status_of(note: state.Note) -> Status {
   if note.is_opened() { :opened } else { :sealed }
 }
 
-fn shown_reply(db: State, sender_id: Str, reply: state.Reply) -> ShownReply {
-  ShownReply { sender: account.name_of(db, sender_id), words: reply.words, sent_at: reply.sent_at }
+fn shown_reply(db: State, sender_id: Str, reply: state.Reply, is_held: Bool) -> ShownReply {
+  sender = account.name_of(db, sender_id)
+  ShownReply { sender, words: reply.words, sent_at: reply.sent_at, is_held }
 }
 
 // Whether a list has this note, if the user may read it. A note is always saved with its words.
@@ -83,6 +84,10 @@ pub fn readable(db: State, user: User, id: Str) -> ShownNote? {
     user.role >= Role.facilitator.rank() and db.notes.row(id)?.performer_id != user.id
   }
 
+  claim if result is some(shown) and not shown.is_held {
+    every reply in shown.replies { not reply.is_held }
+  }
+
   // Only its performer gets a line, and isn't told of an answer that's held, or left waiting for
   // one that can't be sent.
   claim if result?.answering is some(line) {
@@ -96,6 +101,7 @@ pub fn readable(db: State, user: User, id: Str) -> ShownNote? {
   words = try access.note_words(db, user, id)
   note = try db.notes.get(id)
   scene_title = access.scene_title(db, user, note)
+  is_held = access.sees_as_held(db, user, note)
   ShownNote {
     id,
     scene_id: note.scene_id,
@@ -105,11 +111,13 @@ pub fn readable(db: State, user: User, id: Str) -> ShownNote? {
     offered_at: note.offered_at,
     message: Message { subject: note.subject, words },
     status: status_of(note),
-    replies: access.replies(db, user, id).map(((from, reply)) => shown_reply(db, from, reply)),
+    replies: access.replies(db, user, id).map(((number, from, reply)) => {
+      shown_reply(db, from, reply, is_held and note.held_answers.has(number))
+    }),
     answering: access.answering(db, user, id),
     is_for_me: note.performer_id == user.id,
     needs_reading: access.may_clear(user, note) and not note.is_read_by_facilitator,
-    is_held: access.sees_as_held(db, user, note),
+    is_held,
     may_see_scene: scene_title is not none,
     may_edit: access.edit_refusal(user, note) is none,
     may_reply: access.reply_refusal(user, note) is none,

@@ -4,8 +4,8 @@ import tasks
 import server/scenarios
 import ./account { facilitator }
 import ./cast {
-  Cast, allow, as_read, as_shown, as_written, gather, give_note, mark, open_first, replies_seen_by,
-  set_switch, subjects_offered, words_seen_by,
+  Cast, allow, as_it_stands, as_read, as_shown, as_written, gather, give_note, mark, open_first,
+  replies_seen_by, set_switch, subjects_offered, words_seen_by,
 }
 import ./desk
 import ./holding
@@ -68,7 +68,7 @@ test "if a held note is marked, reworded and opened at once, only the marked wor
     if each(false, true) { mark(fay, id) }
     change = Edit.of(as_written(bo, id).value, Message { subject: :pacing, words: "Give up." })
     moves = [
-      fay.new_call(Server.desk.mark_read(as_read(fay, id))),
+      fay.new_call(Server.desk.release(as_it_stands(fay, id))),
       ann.new_call(opening),
       bo.new_call(Server.writing.revise(id, change)),
     ]

@@ -2,12 +2,14 @@
 import test_tabs { BrowserTab, css, in_row }
 import server/scenarios { wait }
 import ./cast {
-  Cast, allow, as_it_stands, as_written, gather, give_note, open_first, replies_seen_by, reword,
-  send_reply, set_switch, subjects_offered, tray_of,
+  Cast, allow, as_it_stands, as_read, as_written, gather, give_note, open_first, replies_seen_by,
+  reword, send_reply, set_switch, subjects_offered, tray_of,
 }
+import ./desk
 import ./main { play }
 import ./moderation
 import ./notes
+import ./people { id_of, invited }
 import ./writing
 
 with scenarios, test_tabs
@@ -34,6 +36,8 @@ test "a second press in the same spot doesn't release the next held note" {
     tab.click(in_row("Pacing", "Mark as read"))
     expect subjects_offered(ann) == []
     expect question(tab) == ["Release Bo's note to Ann?"] and quotes(tab) == ["Slow down."]
+    wait(600ms)
+    expect tab.is_disabled(confirm)
 
     tab.click(confirm)
     wait(600ms)
@@ -134,8 +138,9 @@ test "wherever a note is held, it's marked only if she confirms and it's still a
     tab.click("Mark as read")
     expect fay.send(Server.notes.one(id)).needs_reading and quotes(tab) == held
 
-    // Her page doesn't hear of the change in time.
-    tab.set_network(:hold_streams)
+    // The change reaches the server just before her answer does.
+    if is_confirming { tab.set_network(:late_request(1s)) }
+    tab.click(if is_confirming { confirm } else { decline })
     match meanwhile {
       :nothing => {}
       :new_words => if is_opened {
@@ -146,7 +151,7 @@ test "wherever a note is held, it's marked only if she confirms and it's still a
       :removal => fay.send(Server.moderation.remove(as_it_stands(fay, id), "Unkind."))
     }
 
-    tab.click(if is_confirming { confirm } else { decline })
+    wait(5s)
     is_marked = not fay.send(Server.notes.one(id)).needs_reading
     expect is_marked == (is_confirming and meanwhile is :nothing)
     if is_confirming and not is_marked {
@@ -157,5 +162,59 @@ test "wherever a note is held, it's marked only if she confirms and it's still a
     } else {
       expect question(tab) == []
     }
+  })
+}
+
+test "one press doesn't mark a note that has become held on its way" {
+  play(() => {
+    Cast { ann, bo, fay, scene, .. } = gather()
+    _ = give_note(bo, scene, :pacing)
+    tab = fay.open_tab("/desk")
+    tab.set_network(:late_request(1s))
+    tab.click("Mark as read")
+    set_switch(ann, true)
+    wait(5s)
+    expect tab.screen().contains("That note is held") and tray_of(fay) == ["Pacing (held)"]
+  })
+}
+
+test "a facilitator who wrote a held answer as a member sees its label, until the note is removed" {
+  play(() => {
+    everyone = begin()
+    Cast { bo, fay, .. } = everyone
+    id = everyone.ask_which_part()
+    send_reply(bo, id, "The letter.")
+    fay.send(Server.people.set_role(id_of(fay, "Bo"), :facilitator))
+    tabs = [bo, fay].map(reader => reader.open_tab("/notes/{id}"))
+    expect tabs.all(tab => tab.texts(css(".reply .badge")) == ["Held"])
+    expect bo.send(Server.desk.release(as_it_stands(bo, id))) fails e and e.kind is :forbidden
+
+    fay.send(Server.moderation.remove(as_it_stands(fay, id), "Unkind."))
+    wait(3s)
+    expect tabs.all(tab => tab.is_visible("The letter.") and not tab.is_visible("Held"))
+  })
+}
+
+type Ending = taken_back | demoted | switched_off | back
+
+test "the question stops quoting a note that she can no longer read, or whose screen she has left" {
+  ending = Ending.all[each(0..4)]
+  play(() => {
+    Cast { bo, fay, scene, .. } = begin()
+    ((gus, gus_id), id) = (invited("Gus", :facilitator), give_note(bo, scene, :pacing))
+    tab = gus.open_tab(if ending is :back { "/" } else { "/notes/{id}" })
+    if ending is :back { tab.click(css(`nav [href="/desk"]`)) }
+    tab.click("Mark as read")
+    expect quotes(tab) == ["Slow down."]
+    match ending {
+      :taken_back => bo.send(Server.writing.take_back(id, as_written(bo, id)))
+      :demoted => fay.send(Server.people.set_role(gus_id, :member))
+      :switched_off => fay.send(Server.people.set_disabled(gus_id, true))
+      :back => tab.back()
+    }
+
+    wait(5s)
+    expect not tab.is_visible("Slow down.")
+    expect tab.is_visible("That note has gone") == (ending is :taken_back | :demoted)
   })
 }

@@ -179,6 +179,11 @@ pub fn State.is_read_first(self, performer_id: Str) -> Bool {
   @read_first.get(performer_id) else false
 }
 
+// Whether a note is held, or has a held answer.
+pub fn State.has_held_words(self, note: Note) -> Bool {
+  note.is_held(@is_read_first(note.performer_id)) or not note.held_answers.is_empty()
+}
+
 pub fn State.opened_count(self, performer_id: Str, week: Week) -> Int {
   // The store stops counting at 2^50.
   claim result == min(offer_rule.opened_count(self, performer_id, week), 1 << 50)

@@ -3,14 +3,17 @@ import icons { Icon }
 import ../../src/notes { ShownNote }
 import ../../src/oversight
 import ../../src/replies
-import ./parts { Byline, Oversight, TextArea }
+import ./parts { Byline, HeldBadge, Oversight, TextArea }
 
 pub view Conversation(note: ShownNote) {
   var is_replying = false
 
   for i, reply in note.replies key i {
     <div class="reply stack">
-      <Byline name={reply.sender} at={reply.sent_at}/>
+      <div class="row">
+        <Byline name={reply.sender} at={reply.sent_at}/>
+        if reply.is_held { <HeldBadge/> }
+      </div>
       <p class="words">{reply.words}</p>
     </div>
   }

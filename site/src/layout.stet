@@ -10,6 +10,7 @@ import ../../src/desk
 import ../../src/notes
 import ../../src/offers
 import ./parts { Count }
+import ./releasing { ReleaseQuestion }
 import ./sign_in { SignInAgain }
 
 // Goes around every screen.
@@ -69,6 +70,7 @@ pub view Shell(children: view()) in Layout {
     </header>
     <main class="flow">children()</main>
   </div>
+  <ReleaseQuestion/>
 }
 
 view NavLink(section: Str, icon: icons.Drawing, children: view(), ...a) {

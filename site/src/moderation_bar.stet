@@ -6,11 +6,16 @@ import ../../src/desk
 import ../../src/moderation { Reading, Standing }
 import ../../src/notes { ShownNote }
 import ./parts { TextArea }
+import ./releasing
+
+pub fn standing_of(note: ShownNote) -> Standing {
+  reading = Reading { id: note.id, message: note.message, reply_count: note.replies.size }
+  Standing { reading, status: note.status }
+}
 
 pub view ModerationBar(note: ShownNote) {
-  live reading = Reading { id: note.id, message: note.message, reply_count: note.replies.size }
-  live marking = calls.deciding_on(@reading)
-  live decision = calls.deciding_on(Standing { reading: @reading, status: note.status })
+  live marking = calls.deciding_on(standing_of(note).reading)
+  live decision = calls.deciding_on(standing_of(note))
   var is_removing = false
 
   <div class="row moderation">
@@ -24,7 +29,16 @@ pub view ModerationBar(note: ShownNote) {
       }
     } else {
       if note.needs_reading {
-        <button class="small" on.click={await Server.desk.mark_read(@marking.seen)}>
+        <button
+          class="small"
+          on.click={
+            if note.is_held {
+              releasing.ask(note)
+            } else {
+              await Server.desk.mark_read(@marking.seen)
+            }
+          }
+        >
           <Icon name={icons.check}/>"Mark as read"
         </button>
       }

@@ -7,7 +7,7 @@ import ../../src/writing
 import ./conversation { Conversation }
 import ./moderation_bar { ModerationBar }
 import ./note_forms { NoteEditor }
-import ./parts { Byline }
+import ./parts { Byline, HeldBadge }
 
 pub view NoteCard(note: ShownNote) {
   var is_editing = false
@@ -26,9 +26,7 @@ pub view NoteCard(note: ShownNote) {
         </p>
       </hgroup>
       <div class="row end badges">
-        if note.is_held {
-          <span class="badge warning"><Icon name={icons.hand}/>"Held"</span>
-        }
+        if note.is_held { <HeldBadge/> }
         <StatusBadge status={note.status}/>
       </div>
     </div>

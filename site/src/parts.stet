@@ -1,5 +1,6 @@
 // Small views that several screens use.
 import avatar { Avatar }
+import icons { Icon }
 import widgets/relative_time { RelativeTime }
 
 // Every screen that explains setting an offer aside says this.
@@ -25,6 +26,10 @@ pub view Byline(name: Str, at: Moment) {
       <small class="muted"><RelativeTime at={at} is_past={true}/></small>
     </div>
   </div>
+}
+
+pub view HeldBadge() {
+  <span class="badge warning"><Icon name={icons.hand}/>"Held"</span>
 }
 
 // What a list shows in place of its rows when it has none.
