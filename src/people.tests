@@ -1,10 +1,13 @@
 import test_tabs { css, open_tab }
 import server/scenarios { TestClient, anonymous, checkpoint, start, wait }
 import ./account { facilitator, joined, mailed_code, signed_in }
+import ./cast { give_note }
 import ./main { play }
+import ./notes
 import ./people
 import ./reset
 import ./roles { Role }
+import ./scenes { share_scene }
 
 // Returns someone whom the facilitator has invited, and their account's id.
 pub fn invited(name: Str, role: Role = :member) -> (TestClient, Text) {
@@ -153,5 +156,48 @@ test "a facilitator who is added at start-up gets a name that's free" with scena
   play(() => {
     for name in ["second", "third"] { start(["ADMIN_EMAIL={name}@example.com"]) }
     expect names_listed(signed_in("third")) == ["Facilitator", "Facilitator 2", "Facilitator 3"]
+  })
+}
+
+// Gives each name and role, as in "Kim facilitator".
+fn listed_at(staff: TestClient, email: Str) -> List<Text> {
+  there = staff.send(Server.people.list()).filter(person => person.email == email)
+  there.map(person => "{person.name} {person.role.name}")
+}
+
+test "an invitation to a shared address doesn't take over the one that's waiting there"
+    with scenarios, test_tabs {
+  does_kim_accept = each(true, false)
+  play(() => {
+    (fay, ann, bo, at_first) = (facilitator(), joined("Ann"), joined("Bo"), checkpoint())
+    note = give_note(bo, share_scene(ann, "The Visit"), :pacing)
+    fay.send(Server.people.invite("Kim", "house@example.com"))
+    kims_code = mailed_code("house", at_first)
+    fay.send(Server.people.set_role(id_of(fay, "house"), :facilitator))
+
+    (tab, refused) = (fay.open_tab("/people"), checkpoint())
+    tab.type("Their name", "Lee")
+    tab.type("Their email", "House@example.com")
+    tab.click("Invite")
+    wait(1m)
+    expect listed_at(fay, "house@example.com") == ["Kim facilitator"]
+    expect tab.has_text(css(".invite"), "Kim has an invitation waiting")
+    expect tab.has_text(css(".invite"), "withdraw") and refused.outgoing_calls("MAIL").is_empty()
+    if does_kim_accept {
+      anonymous().send(Server.reset.set_password(kims_code, "a-password"))
+      return
+    }
+
+    fay.send(Server.people.invite("kim", "house@example.com"))
+    expect mailed_code("house", refused) != kims_code
+    expect listed_at(fay, "house@example.com") == ["kim facilitator"]
+
+    tab.click("Change house@example.com")
+    tab.click("Cancel invitation")
+    withdrawn = checkpoint()
+    fay.send(Server.people.invite("Lee", "house@example.com"))
+    anonymous().send(Server.reset.set_password(mailed_code("house", withdrawn), "a-password"))
+    expect listed_at(fay, "house@example.com") == ["Lee member"]
+    expect signed_in("house").send(Server.notes.one(note)) fails e and e.kind is :not_found
   })
 }
