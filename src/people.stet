@@ -95,6 +95,13 @@ data Invitation { name: UserName, email: Text }
 
 Invitation is backend.Change {
   fn save(self, staff: Staff, edit db: State, edit tx: Tx) {
+    // No account passes to someone else, as its role would go with it.
+    claim every id: Text {
+      if (old db).names.row(id) is some(was) {
+        db.names.row(id) is some(name) and unicode.name_key(name) == unicode.name_key(was)
+      }
+    }
+
     member = password_reset.invite(edit tx, @email, members.as_staff(staff), database)
     give_name(edit db, member.id, @name)
   }

@@ -201,3 +201,29 @@ test "an invitation to a shared address doesn't take over the one that's waiting
     expect signed_in("house").send(Server.notes.one(note)) fails e and e.kind is :not_found
   })
 }
+
+test "an invitation that's waiting, even an expired one, is only sent again under its own name"
+    with scenarios {
+  set_time_limit(5m)
+  (role, is_expired) = (each(Role.member, :facilitator), each(false, true))
+  email: Text = each("house@example.com", "HOUSE@Example.com")
+  (name, is_hers): (UserName, Bool) =
+    each(("Kim", true), (" KIM ", true), ("Lee", false), ("Kim B", false), ("Facilitator", false))
+  play(() => {
+    (fay, at_first) = (facilitator(), checkpoint())
+    fay.send(Server.people.invite("Kim", "house@example.com"))
+    first_code = mailed_code("house", at_first)
+    fay.send(Server.people.set_role(id_of(fay, "house"), role))
+    if is_expired { wait(169h) }
+
+    again = checkpoint()
+    reply = fay.post_call(Server.people.invite(name, email))
+    wait(1m)
+    expect (reply.status() == 200) == is_hers and (is_hers or reply.body.contains("Kim has"))
+    expect listed_at(fay, "house@example.com")
+      == ["{if is_hers { name[..] } else { "Kim" }} {role.name}"]
+    expect again.outgoing_calls("MAIL").size == if is_hers { 1 } else { 0 }
+    accepting = anonymous().post_call(Server.reset.set_password(first_code, "a-password"))
+    expect (accepting.status() == 200) == not (is_hers or is_expired)
+  })
+}

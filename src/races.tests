@@ -234,3 +234,20 @@ test "an opening is saved once, even if the server crashes or its disk fails" {
     expect words_seen_by(ann, scene) == ["Slow down."] and subjects_offered(ann) == [:voice]
   })
 }
+
+test "of two people who are invited at one address at the same time, exactly one is" {
+  play(() => {
+    (fay, (gus, _)) = (facilitator(), invited("Gus", :facilitator))
+    moves = [
+      fay.new_call(Server.people.invite("Kim", "house@example.com")),
+      gus.new_call(Server.people.invite("Lee", "house@example.com")),
+    ]
+
+    simulate(only: [], () => {
+      worked = tasks.map_index(2, i => moves[i].send().status() == 200)
+      expect worked[0] != worked[1]
+      expect fay.send(Server.people.list()).filter(it => it.is_invited).map(it => Text(it.name))
+        == [if worked[0] { "Kim" } else { "Lee" }]
+    })
+  })
+}
