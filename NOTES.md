@@ -32,6 +32,7 @@ The owner has settled these, which the brief left open.
 A visitor sees nothing but the sign-in form. A member reads the scenes that aren't down and their threads, shares scenes, and writes to other performers. A facilitator also reads the notes, removes what's unkind, and invites people.
 
 - Nobody gets in without a facilitator's invitation.
+- An invitation never changes or replaces one made under another name.
 - Nobody writes in someone else's name.
 - Only facilitators change names, so that nobody can pass for someone else.
 - Nobody is given a name that another account has, even an invited or switched-off one.
@@ -99,3 +100,4 @@ A visitor sees nothing but the sign-in form. A member reads the scenes that aren
 - Names are compared without letter case or spaces at either end, and a refusal suggests adding an initial. People who already share a name keep it, and can be invited again under it.
 - A facilitator who is added at start-up is called "Facilitator", or "Facilitator 2" and so on if that's taken.
 - Everyone is invited as a member, and can be made a facilitator afterwards.
+- An invitation to an address that has one waiting under another name is refused, even if that one has expired. The refusal says whose it is, and that it can be withdrawn. Inviting again under the same name sends a new link and keeps the role.

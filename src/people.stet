@@ -16,13 +16,15 @@ import ./roles
 import ./roles { Role }
 import ./state { database, State }
 
+fn is_same_name(a: Str, b: Str) -> Bool { unicode.name_key(a) == unicode.name_key(b) }
+
 fn is_taken(db: State, name: Str) -> Bool {
   db.names.count_by(it => it.name_key, unicode.name_key(name)) > 0
 }
 
 // Someone can keep the name that they have, even if they share it from before that was refused.
 fn give_name(edit db: State, id: Str, name: UserName) {
-  is_theirs = db.names.get(id) is some(own) and unicode.name_key(own) == unicode.name_key(name)
+  is_theirs = db.names.get(id) is some(own) and is_same_name(own, name)
   if is_taken(db, name) and not is_theirs {
     fail calls.invalid("Someone else has that name. Try adding an initial.")
   }
@@ -83,9 +85,9 @@ export query list(staff: Staff) -> List<Person> {
   })
 }
 
-// Adds a member, and mails them a link. Until they've used it, inviting them again sends a new one.
-// Checking the mail settings needs a port, which a transaction can't use. So this returns `After`,
-// and Invitation's `save` is the transaction.
+// Adds a member, and mails them a link. Until they've used it, inviting them again under the same
+// name sends a new one. Checking the mail settings needs a port, which a transaction can't use. So
+// this returns `After`, and Invitation's `save` is the transaction.
 export mutation invite(_: Staff, name: UserName, email: Text) -> After<Invitation, ()> {
   account_mail.check_can_send()
   After(Invitation { name, email })
@@ -103,6 +105,14 @@ Invitation is backend.Change {
     }
 
     member = password_reset.invite(edit tx, @email, members.as_staff(staff), database)
+
+    // Failing undoes the new link and its mail.
+    if db.names.get(member.id) is some(invitee) and not is_same_name(invitee, @name) {
+      fail calls.invalid(
+        "{invitee} has an invitation waiting at that address. You can withdraw it first, with “Cancel invitation” in their row."
+      )
+    }
+
     give_name(edit db, member.id, @name)
   }
 }

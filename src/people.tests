@@ -130,8 +130,8 @@ test "someone who is invited or switched off keeps their name, until the invitat
     fay.send(Server.people.invite("Di", "di@example.com"))
     code = mailed_code("di", since)
     for name in [UserName("bo"), "cy"] {
-      for email in ["di@example.com", "eve@example.com"] {
-        expect fay.send(Server.people.invite(name, email)) fails e and e.message.contains("initial")
+      for (email, reason) in [("di@example.com", "Di has"), ("eve@example.com", "initial")] {
+        expect fay.send(Server.people.invite(name, email)) fails e and e.message.contains(reason)
       }
     }
 
