@@ -193,7 +193,8 @@ test "a performer goes on waiting until a held answer is released" {
   })
 }
 
-test "an answer that's released after the performer has replied again isn't announced" {
+test "an answer that's released after the performer has replied is announced until they next do" {
+  is_released_by_marking = each(true, false)
   play(() => {
     Cast { ann, bo, fay, scene, .. } = begin()
     id = offer(bo, scene, :pacing)
@@ -202,12 +203,48 @@ test "an answer that's released after the performer has replied again isn't anno
     anns = ann.open_tab("/for-me")
     ask(ann, id)
     say(bo, id, "The letter.")
-    say(ann, id, "Never mind")
+    say(ann, id, "Hello?")
     expect lines(anns) == []
 
+    if is_released_by_marking { mark(fay, id) } else { set_switch(ann, false) }
+    wait(1m)
+    expect anns.texts(css(".reply .words, .answering"))
+      == ["Which part?", "The letter.", "Hello?", answered]
+    kill()
+    start([])
+    anns.reload()
     mark(fay, id)
     wait(1m)
-    expect anns.is_visible("The letter.") and lines(anns) == []
+    expect lines(anns) == [answered]
+
+    say(ann, id, "Thanks")
+    expect lines(anns) == []
+    mark(fay, id)
+    wait(1m)
+    expect lines(anns) == []
+  })
+}
+
+test "a performer who has asked again sees only that they're waiting" {
+  play(() => {
+    Cast { ann, bo, fay, scene, .. } = begin()
+    id = offer(bo, scene, :pacing)
+    open_next(ann)
+    set_switch(ann, true)
+    (anns, bos) = (ann.open_tab("/for-me"), bo.open_tab("/"))
+    ask(ann, id)
+    say(bo, id, "The letter.")
+    ask(ann, id)
+    mark(fay, id)
+    wait(1m)
+    expect anns.is_visible("The letter.") and lines(anns) == [waiting]
+    expect count_beside_from_me(bos) == ["1"]
+
+    say(bo, id, "The door.")
+    expect lines(anns) == [waiting]
+    mark(fay, id)
+    wait(1m)
+    expect lines(anns) == [answered]
   })
 }
 
