@@ -14,7 +14,7 @@ data Step { move: Move, pick: Pick }
 
 // Every time here is the number of a step.
 type Kind = question | last_word | answer | held_answer
-data Sent { kind: Kind, at: Int }
+data Sent { kind: Kind, at: Int, reached_ann_at: Int? }
 
 data Talk {
   id: Text,
@@ -32,16 +32,16 @@ fn Talk.can_be_answered(self) -> Bool {
 }
 
 fn Talk.line(self) -> Answering? {
-  match try @seen_by_ann().last()?.kind {
-    :question if @sent.size < 50 => :waiting
-    :answer => :answered
-    else => none
-  }
+  if @seen_by_ann().last()?.kind == Kind.question and @sent.size < 50 { return :waiting }
+
+  // Otherwise it's whether the latest thing to appear on her page was an answer.
+  latest = try @seen_by_ann().max_by(it => it.reached_ann_at else 0)
+  if latest.kind is :answer { :answered } else { none }
 }
 
-fn Talk.release(edit self) {
+fn Talk.release(edit self, now: Int) {
   for edit it in @sent {
-    if it.kind is :held_answer { it.kind = :answer }
+    if it.kind is :held_answer { it = Sent { ..it, kind: :answer, reached_ann_at: now } }
   }
 }
 
@@ -65,9 +65,11 @@ fn Model.reply(edit self, people: Cast, pick: Int, kind: Kind) {
   reply = sender.post_call(Server.replies.send(talk.id, "Hm.", kind is :question))
   expect (reply.status() == 200) == is_due
   if is_due {
+    is_held = kind is :answer and @is_switch_on
     talk.sent.push(Sent {
-      kind: if kind is :answer and @is_switch_on { :held_answer } else { kind },
+      kind: if is_held { :held_answer } else { kind },
       at: @now,
+      reached_ann_at: if is_held { none } else { @now },
     })
   }
 }
@@ -97,13 +99,13 @@ fn Model.act(edit self, people: Cast, step: Step) {
     }
     :mark => {
       fay.send(Server.desk.release(as_it_stands(fay, id)))
-      @talks[pick].release()
+      @talks[pick].release(@now)
     }
     :switch => {
       @is_switch_on = pick > 0
       set_switch(ann, @is_switch_on)
       for edit talk in @talks {
-        if not @is_switch_on { talk.release() }
+        if not @is_switch_on { talk.release(@now) }
       }
     }
   }
@@ -126,6 +128,32 @@ fn Model.for_ann(self) -> List<(Text, Answering?)> {
     .map(talk => (talk.id, talk.line()))
 }
 
+// Bo has offered three notes, and Ann has opened two. She asks about the first so many times.
+fn Model.begin(people: Cast, questions: Int, switch_pick: Pick) -> Model {
+  allow(people.ann, 3)
+  var model = Model {}
+  for _ in 0..3 {
+    model.tick()
+    id = give_note(people.bo, people.scene, :pacing)
+    mark(people.fay, id)
+    model.talks.push(Talk { id, offered_at: model.now })
+  }
+
+  for _ in 0..2 { model.act(people, Step { move: :open, pick: 0 }) }
+  for _ in 0..questions { model.reply(people, 0, :question) }
+  model.act(people, Step { move: :switch, pick: switch_pick })
+  model
+}
+
+fn Model.act_and_compare(edit self, people: Cast, step: Step) {
+  Cast { ann, bo, .. } = people
+  @act(people, step)
+  expect bo.send(Server.notes.to_answer_count()) == @talks.count(it => it.can_be_answered())
+  expect ann.send(Server.notes.for_me()).map(it => (it.id, it.answering)) == @for_ann()
+  from_bo = bo.send(Server.notes.from_me())
+  expect from_bo.map(it => it.id) == @from_bo() and from_bo.all(it => it.answering is none)
+}
+
 test "the count, the lines and the orders match a plain model" (steps: [Step; 24]) with scenarios {
   set_time_limit(5m)
 
@@ -133,26 +161,26 @@ test "the count, the lines and the orders match a plain model" (steps: [Step; 24
   (questions, switch_pick): (Int, Pick) = each((0, 0), (46, 1))
   play(() => {
     people = gather()
-    Cast { ann, bo, fay, scene, .. } = people
-    allow(ann, 3)
-    var model = Model {}
-    for _ in 0..3 {
-      model.tick()
-      id = give_note(bo, scene, :pacing)
-      mark(fay, id)
-      model.talks.push(Talk { id, offered_at: model.now })
-    }
+    var model = Model.begin(people, questions, switch_pick)
+    for step in steps { model.act_and_compare(people, step) }
+  })
+}
 
-    for _ in 0..2 { model.act(people, Step { move: :open, pick: 0 }) }
-    for _ in 0..questions { model.reply(people, 0, :question) }
-    model.act(people, Step { move: :switch, pick: switch_pick })
-    for step in steps {
-      model.act(people, step)
-      expect bo.send(Server.notes.to_answer_count())
-        == model.talks.count(it => it.can_be_answered())
-      expect ann.send(Server.notes.for_me()).map(it => (it.id, it.answering)) == model.for_ann()
-      from_bo = bo.send(Server.notes.from_me())
-      expect from_bo.map(it => it.id) == model.from_bo() and from_bo.all(it => it.answering is none)
-    }
+// Drawn steps seldom stay on one note for long enough to reach these.
+test "they match it after a held answer, whatever comes before and after its release"
+    with scenarios {
+  set_time_limit(5m)
+  moves = [
+    Move.ask_and_answer,
+    each(Move.ask, :close, :ask_and_answer, :remove_or_put_back),
+    each(Move.mark, :switch),
+    each(Move.ask, :close, :answer, :remove_or_put_back),
+    Move.mark,
+  ]
+  questions = each(0, 46, 47)
+  play(() => {
+    people = gather()
+    var model = Model.begin(people, questions, 1)
+    for move in moves { model.act_and_compare(people, Step { move, pick: 0 }) }
   })
 }
