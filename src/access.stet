@@ -281,11 +281,11 @@ pub fn answering(db: State, user: User, id: Str) -> Answering? {
 
   // An answer always comes straight after the question, whose welcome it has used up.
   last = db.replies.count_under(id) - 1
-  if note.is_answer_welcome or note.held_answers.has(last) {
-    return if has_room_for_reply(db, id) { :waiting } else { none }
-  }
+  is_unanswered = note.is_answer_welcome or note.held_answers.has(last)
+  if is_unanswered and has_room_for_reply(db, id) { return :waiting }
 
-  if db.replies.get((id, last))?.owner == note.writer_id { :answered } else { none }
+  ends_with_answer = not is_unanswered and db.replies.get((id, last))?.owner == note.writer_id
+  if ends_with_answer or note.has_released_answer { :answered } else { none }
 }
 
 // Returns the ids of the notes that the user can answer, once each.

@@ -139,5 +139,5 @@ export mutation release(staff: Staff, edit db: State, edit tx: Tx, seen: Seen<St
     standing,
     message: "That note has changed, so it wasn't marked. Close this, and read it again.",
   )
-  db.notes.put(id, Note { ..note, is_read_by_facilitator: true, held_answers: [] })
+  db.notes.put(id, Note { ..note.with_answers_released(), is_read_by_facilitator: true })
 }

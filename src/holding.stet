@@ -1,7 +1,7 @@
 // The switch by which a performer has a facilitator read their notes first.
 import server/backend { User }
 import ./access
-import ./state { Note, State }
+import ./state { State }
 
 export mutation set_read_first(user: User, edit db: State, is_on: Bool) {
   claim succeeds and db.read_first.row(user.id) == is_on
@@ -16,10 +16,10 @@ export mutation set_read_first(user: User, edit db: State, is_on: Bool) {
     // This changes nothing else about any note.
     invariant every key: Text {
       db.notes.row(key) == before.row(key).map(note => {
-        if ids[..at].has(key) { Note { ..note, held_answers: [] } } else { note }
+        if ids[..at].has(key) { note.with_answers_released() } else { note }
       })
     }
 
-    _ = db.notes.update(id, note => { note.held_answers = [] })
+    _ = db.notes.update(id, note => { note = note.with_answers_released() })
   }
 }

@@ -93,9 +93,15 @@ pub fn readable(db: State, user: User, id: Str) -> ShownNote? {
   claim if result?.answering is some(line) {
     db.notes.row(id) is some(it) and it.performer_id == user.id and match line {
       :waiting => db.replies.count_under(id) < 50
-      :answered => db.replies.row((id, db.replies.count_under(id) - 1))?.owner == it.writer_id
-        and not it.held_answers.has(db.replies.count_under(id) - 1)
+      :answered => it.has_released_answer
+        or (db.replies.row((id, db.replies.count_under(id) - 1))?.owner == it.writer_id
+          and not it.held_answers.has(db.replies.count_under(id) - 1))
     }
+  }
+
+  // An answer that has been released since they last replied never leaves them with no line.
+  claim if result is some(shown) and db.notes.row(id) is some(it) and it.performer_id == user.id {
+    shown.answering is not none or not it.has_released_answer
   }
 
   words = try access.note_words(db, user, id)

@@ -111,6 +111,12 @@ export mutation bring_back(user: User, edit db: State) {
         and db.notes.row(key)?.performer_id == before.row(key)?.performer_id
     }
 
+    // Nor does it release an answer.
+    invariant every key: Text {
+      db.notes.row(key)?.held_answers == before.row(key)?.held_answers
+        and db.notes.row(key)?.has_released_answer == before.row(key)?.has_released_answer
+    }
+
     _ = db.notes.update(id, note => { note.is_set_aside = false })
   }
 }

@@ -46,5 +46,6 @@ export mutation send(
     is_answer_welcome,
     is_read_by_facilitator: false,
     held_answers,
+    has_released_answer: note.has_released_answer and user.id != note.performer_id,
   })
 }

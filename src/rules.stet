@@ -347,6 +347,26 @@ pub fn answers_are_released(before: State, after: State) -> Bool {
   on_marking and on_switching
 }
 
+// A released answer may appear above a later reply, where nothing else would point to it.
+pub fn releases_are_announced(before: State, after: State) -> Bool {
+  notes = after.notes.all_changes(before.notes, (id, old_note, new_note) => {
+    note = new_note else return true
+    was = old_note else return not note.has_released_answer
+    is_releasing = note.held_answers.size < was.held_answers.size
+    has_replied =
+      after.replies.get((id, before.replies.count_under(id)))?.owner == note.performer_id
+    if is_releasing { return note.has_released_answer }
+    note.has_released_answer == was.has_released_answer or (has_replied and was.has_released_answer)
+  })
+
+  replies = after.replies.all_changes(before.replies, (key, _, new_reply) => {
+    note = after.notes.get(key.0) else return false
+    new_reply?.owner != note.performer_id or not note.has_released_answer
+  })
+
+  notes and replies
+}
+
 // ## Facilitators
 
 pub fn only_facilitator_removes(

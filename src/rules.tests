@@ -534,22 +534,53 @@ test "a member's answer is held if it's sent while the switch is on, and no othe
   }
 }
 
+fn announce(edit db: State, is_announced: Bool) {
+  _ = db.notes.update("1", note => { note.has_released_answer = is_announced })
+}
+
+fn release(edit db: State) {
+  hold(edit db, [])
+  announce(edit db, true)
+}
+
 test "answers are released just when their note is marked as read, or the switch is turned off" {
   var before = asked_for_answer("bo", true)
   reply(edit before, "bo")
   hold(edit before, [1])
-  for user_id in ["ann", "bo", "fay"] {
-    expect not allows(before, user_id, db => hold(edit db, []))
-  }
+  for user_id in ["ann", "bo", "fay"] { expect not allows(before, user_id, db => release(edit db)) }
 
   is_released = each(false, true)
   expect is_released == allows(before, "fay", db => {
     mark_read(edit db)
-    if is_released { hold(edit db, []) }
+    if is_released { release(edit db) }
   })
 
   expect is_released == allows(before, "ann", db => {
     db.read_first.put("ann", false)
-    if is_released { hold(edit db, []) }
+    if is_released { release(edit db) }
   })
+}
+
+test "a released answer is announced until its performer next replies" {
+  is_announced = each(false, true)
+  var before = asked_for_answer("bo", true)
+  reply(edit before, "bo")
+  hold(edit before, [1])
+  reply(edit before, "ann", leaves_welcome: true)
+  expect not allows(before, each("ann", "bo", "fay"), db => announce(edit db, true))
+  expect is_announced == allows(before, "ann", db => {
+    db.read_first.put("ann", false)
+    hold(edit db, [])
+    announce(edit db, is_announced)
+  })
+
+  before.read_first.put("ann", false)
+  release(edit before)
+  expect not allows(before, "ann", db => announce(edit db, false))
+  for sender_id in ["ann", "bo"] {
+    expect (is_announced == (sender_id == "bo")) == allows(before, sender_id, db => {
+      reply(edit db, sender_id)
+      announce(edit db, is_announced)
+    })
+  }
 }

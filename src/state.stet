@@ -87,7 +87,8 @@ pub data Opening { at: Moment, week: Week }
 
 // The outside of a note. What it says is in `State.note_words`. `is_by_facilitator` goes by its
 // writer's role when they last wrote or edited it. `held_answers` has the numbers of the replies
-// that are being kept from its performer.
+// that are being kept from its performer, and `has_released_answer` says whether any has been
+// released since they last replied.
 pub data Note {
   scene_id: Text,
   performer_id: Text,
@@ -102,6 +103,7 @@ pub data Note {
   random_code: Text? = none,
   is_by_facilitator: Bool = false,
   held_answers: List<Int> = [],
+  has_released_answer: Bool = false,
 }
 
 pub fn Note.is_opened(self) -> Bool { @opening is not none }
@@ -111,6 +113,11 @@ pub fn Note.is_waiting(self) -> Bool { not (@is_opened() or @is_removed() or @is
 // `is_read_first` is its performer's switch.
 pub fn Note.is_held(self, is_read_first: Bool) -> Bool {
   is_read_first and not (@is_opened() or @is_read_by_facilitator or @is_by_facilitator)
+}
+
+pub fn Note.with_answers_released(self) -> Note {
+  if @held_answers.is_empty() { return self }
+  Note { ..self, held_answers: [], has_released_answer: true }
 }
 
 // What a performer knows a sealed note by. They aren't sent its id, since that begins with the time
@@ -444,6 +451,12 @@ pub State is saved_state.Stored {
       rules.answers_are_released(before, after),
     )
     proved require kept_releases
+
+    kept_news = tx.keeps_rule(
+      "a released answer is announced until its performer next replies",
+      rules.releases_are_announced(before, after),
+    )
+    proved require kept_news
 
     kept_removals = tx.keeps_rule(
       "only a facilitator removes a note or puts it back",
