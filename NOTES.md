@@ -40,6 +40,7 @@ A visitor sees nothing but the sign-in form. A member reads the scenes that aren
 - Only its performer changes a scene, and only they say how many notes they can take.
 - Only a facilitator takes a scene down or puts it back, and never their own. While it's down, its performer can't change it.
 - A scene that's down shows its words, its thread and the reason only to its performer and the facilitators.
+- Back and Forward never show someone a note or a scene that was hidden from them while their page was connected, even for a moment.
 - What stayed with someone appears at once, to the whole workshop, and uses no allowance.
 - A sealed note can be read only by its writer and the facilitators.
 - Until they open it, a performer sees only a note's subject, and which scene it's about. Nothing that they're sent says who wrote it or when.
@@ -87,6 +88,7 @@ A visitor sees nothing but the sign-in form. A member reads the scenes that aren
 - Under a note's replies, its performer sees "Waiting for Bo to answer" from when they ask until his answer reaches them, they reply without asking, or the note has 50 replies. They see "Bo has answered" from when an answer reaches them until they next reply, even if it was held and appears above a later reply of theirs. Where both apply, they see only "Waiting". An answer that an earlier version of the app released only has its line if it's the last reply. Nobody else gets either line.
 - For me is newest first, by the later of a note's opening and the sending of the last reply that the performer can see. In a tie, the note that was opened later comes first, and then the one that was received later.
 - That count, those lines and those orders change without a reload, and a new week changes none of them.
+- Back and Forward wait for the server, as a link does. With no connection they say so, and the screen appears once it returns. A browser's tab calls a scene "Ann's scene", since its history would keep the title.
 - A scene has a link to its sealed notes just under its heading, on a screen of any size.
 - A facilitator can remove an opened note too, which hides its replies from both people. It still counts for that week.
 - The writer of a removed note sees the facilitator's reason, and can't edit or delete the note. A facilitator who didn't write it can put it back.

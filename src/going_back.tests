@@ -104,7 +104,8 @@ test "neither Back nor Forward shows anything that has been hidden, on any scree
       tab.click(css(`nav [href="` + place + `"]`))
     }
 
-    expect tab.screen().contains(words)
+    // The browser would show a title again, whatever the page did.
+    expect tab.screen().contains(words) and not tab.title().contains(words)
     if is_forward {
       tab.back()
     } else {
@@ -151,5 +152,22 @@ test "nor does Back between two pages of one screen, or from a screen that needs
     tab.set_network(:offline)
     if is_paging { tab.back() } else { tab.forward() }
     expect not ever_shows(tab, ["Night Bus"])
+  })
+}
+
+test "Back still brings back what was typed, and moving about sends and warns of no change" {
+  play(() => {
+    Cast { bo, scene, .. } = gather()
+    tab = bo.open_tab("/scenes/{scene}")
+    tab.type("What stayed with you?", "The empty")
+    tab.click("From me")
+    tab.back()
+    expect tab.value("What stayed with you?") == "The empty"
+
+    tab.type("What stayed with you?", "")
+    tab.set_network(:late_request(5s), optional: true)
+    tab.click("For me")
+    tab.reload()
+    expect tab.browser_messages() == [] and not ever_shows(tab, ["saved"])
   })
 }

@@ -5,6 +5,7 @@ import ./account
 import ./account_mail
 import ./comments
 import ./desk
+import ./going_back
 import ./holding
 import ./moderation
 import ./notes
@@ -32,6 +33,7 @@ pub fn add(edit router: backend.Router) {
   account.add_routes(edit router)
   comments.add_routes(edit router)
   desk.add_routes(edit router)
+  going_back.add_routes(edit router)
   holding.add_routes(edit router)
   moderation.add_routes(edit router)
   notes.add_routes(edit router)

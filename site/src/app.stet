@@ -6,6 +6,7 @@ import ./account_screen
 import ./desk_screen
 import ./for_me_screen
 import ./from_me_screen
+import ./going_back
 import ./guide_screen
 import ./home_screen
 import ./layout { Foyer, Layout }
