@@ -172,6 +172,52 @@ test "an answer that's the 50th reply ends the wait, but isn't announced while i
   })
 }
 
+const at_limit = "This conversation has reached its limit."
+const asked = "Ann would like an answer."
+
+type Fiftieth = question | answer | held_answer
+
+test "at 50 replies, both people are told of the limit in place of Reply" {
+  last = Fiftieth.all[each(0..3)]
+  play(() => {
+    Cast { ann, bo, fay, scene, .. } = begin()
+    id = offer(bo, scene, :pacing)
+    open_next(ann)
+    set_switch(ann, last is :held_answer)
+    for _ in 0..49 { ask(ann, id) }
+    (anns, bos, fays) = (ann.open_tab("/for-me"), bo.open_tab("/from-me"), fay.open_tab("/desk"))
+    expect [anns, bos].all(tab => tab.is_visible("Reply") and not tab.is_visible(at_limit))
+    expect bos.is_visible(asked)
+
+    if last is :question { ask(ann, id) } else { say(bo, id, "The letter.") }
+    expect [anns, bos].all(tab => not tab.is_visible("Reply") and tab.is_visible(at_limit))
+    expect not bos.is_visible(asked) and not fays.is_visible(at_limit)
+    expect if last is :answer { lines(anns) == [answered] } else { lines(anns) == [] }
+
+    // A removed note's replies are hidden from its writer, and so is their number.
+    fay.send(Server.moderation.remove(as_it_stands(fay, id), "Unkind."))
+    wait(1m)
+    expect not bos.is_visible(at_limit)
+  })
+}
+
+test "a reply that's being written at the limit can't be sent, but its words aren't lost" {
+  play(() => {
+    Cast { ann, bo, scene, .. } = begin()
+    id = offer(bo, scene, :pacing)
+    open_next(ann)
+    for _ in 0..49 { ask(ann, id) }
+    (anns, bos) = (ann.open_tab("/for-me"), bo.open_tab("/from-me"))
+    for tab in [anns, bos] { tab.click("Reply") }
+    bos.type("Your reply to Ann", "The letter.")
+    anns.type("Your reply to Bo", "Hello?")
+    anns.click("Send")
+    wait(5s)
+    expect [anns, bos].all(tab => not tab.is_visible("Send") and tab.is_visible(at_limit))
+    expect bos.screen().contains("The letter.") and not anns.is_visible("Dismiss")
+  })
+}
+
 test "a performer goes on waiting until a held answer is released" {
   is_released_by_marking = each(true, false)
   play(() => {
