@@ -251,6 +251,16 @@ pub fn note_to_reply_to(db: State, user: User, id: Str) -> Note {
   note
 }
 
+// While there's room, the performer can reply to a note that they can read, and its writer can when
+// they're asked. `replies.send` claims that it accepts a reply just when this is true.
+pub spec fn could_reply(db: State, user: User, id: Str) -> Bool {
+  note = db.notes.row(id) else return false
+  note.opening is not none
+    and note.removal_reason is none
+    and db.replies.count_under(id) < 50
+    and (user.id == note.performer_id or (user.id == note.writer_id and note.is_answer_welcome))
+}
+
 // `replies.send` claims that it accepts a writer's answer just when this is true.
 pub spec fn could_answer(db: State, user: User, id: Str) -> Bool {
   note = db.notes.row(id) else return false

@@ -67,6 +67,9 @@ pub fn readable(db: State, user: User, id: Str) -> ShownNote? {
     shown.id == id and shown.may_answer == access.could_answer(db, user, id)
   }
 
+  // Reply is offered just when the server would accept one.
+  claim if result is some(shown) { shown.may_reply == access.could_reply(db, user, id) }
+
   claim if result is some(shown) {
     access.words_are_for(db, user, id)
       and (shown.replies.is_empty() or access.replies_are_for(db, user, id))

@@ -14,14 +14,7 @@ export mutation send(
   words: Words,
   welcomes_answer: Bool = false,
 ) {
-  // While there's room, the performer can reply to a note that they can read, and its writer can
-  // when they're asked.
-  claim succeeds
-    == ((old db).notes.row(note_id) is some(it)
-      and it.opening is not none
-      and it.removal_reason is none
-      and (old db).replies.count_under(note_id) < 50
-      and (user.id == it.performer_id or (user.id == it.writer_id and it.is_answer_welcome)))
+  claim succeeds == access.could_reply(old db, user, note_id)
 
   // So the count beside From me is of just the answers that this would take.
   claim if (old db).notes.row(note_id)?.performer_id != user.id {

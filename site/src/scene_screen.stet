@@ -20,7 +20,8 @@ view SceneScreen(id: Text) at "/scenes/{id}" in Shell {
   live readable = await Server.notes.on_scene(id)
   live week = await Server.offers.my_week()
 
-  // A browser keeps this in its history and shows it on Back, even if the scene has been taken down.
+  // A browser keeps this in its history and shows it on Back, even if the scene has been taken
+  // down.
   <title>"{@scene.performer}'s scene"</title>
   <Playbill scene={@scene}/>
   <TakedownBar scene={@scene}/>
