@@ -86,6 +86,7 @@ A visitor sees nothing but the sign-in form. A member reads the scenes that aren
 - A writer can answer a note while the last reply is the performer's and asks for an answer, unless the note is removed or has 50 replies. The count beside From me isn't shown at zero.
 - From me begins with the notes that the writer can answer. Each group is newest first, by a note's last reply, or by when it was offered if the writer sees no replies.
 - Under a note's replies, its performer sees "Waiting for Bo to answer" from when they ask until his answer reaches them, they reply without asking, or the note has 50 replies. They see "Bo has answered" from when an answer reaches them until they next reply, even if it was held and appears above a later reply of theirs. Where both apply, they see only "Waiting". An answer that an earlier version of the app released only has its line if it's the last reply. Nobody else gets either line.
+- At 50 replies, counting held answers, a note's performer and its writer see "This conversation has reached its limit." in place of Reply and "Ann would like an answer.", unless it's removed. A reply that's being written then closes, and its words are quoted in a notice.
 - For me is newest first, by the later of a note's opening and the sending of the last reply that the performer can see. In a tie, the note that was opened later comes first, and then the one that was received later.
 - That count, those lines and those orders change without a reload, and a new week changes none of them.
 - Back and Forward wait for the server, as a link does. With no connection they say so, and the screen appears once it returns. A browser's tab calls a scene "Ann's scene", since its history would keep the title.

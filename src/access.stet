@@ -236,7 +236,7 @@ pub fn notes_with_held_answers(db: State, user: User) -> List<Text> {
 }
 
 // Returns why the user can't reply to this note now, or none if they can.
-pub fn reply_refusal(user: User, note: Note) -> Str? {
+fn reply_refusal(user: User, note: Note) -> Str? {
   if note.is_removed() { return "The facilitator has removed that note." }
   if not note.is_opened() { return "That note hasn't been opened." }
   if note.performer_id == user.id { return none }
@@ -271,13 +271,24 @@ pub spec fn could_answer(db: State, user: User, id: Str) -> Bool {
     and db.replies.count_under(id) < 50
 }
 
+pub fn may_reply(db: State, user: User, id: Str) -> Bool {
+  note = db.notes.get(id) else return false
+  reply_refusal(user, note) is none and has_room_for_reply(db, id)
+}
+
 // Whether the user wrote this note, has been asked to answer it, and still can.
 pub fn may_answer(db: State, user: User, id: Str) -> Bool {
   note = db.notes.get(id) else return false
-  note.writer_id == user.id
-    and note.is_answer_welcome
-    and reply_refusal(user, note) is none
-    and has_room_for_reply(db, id)
+  note.writer_id == user.id and note.is_answer_welcome and may_reply(db, user, id)
+}
+
+// Whether the user is told that their conversation has reached its limit, counting held answers.
+// Once a note is removed, its writer may know nothing of its replies.
+pub fn sees_as_full(db: State, user: User, id: Str) -> Bool {
+  note = db.notes.get(id) else return false
+  (user.id == note.performer_id or user.id == note.writer_id)
+    and not note.is_removed()
+    and not has_room_for_reply(db, id)
 }
 
 // What has become of a performer's question.

@@ -30,6 +30,7 @@ pub data ShownNote {
   is_for_me: Bool,
   needs_reading: Bool,
   is_held: Bool,
+  is_full: Bool,
   may_see_scene: Bool,
   may_edit: Bool,
   may_reply: Bool,
@@ -69,6 +70,12 @@ pub fn readable(db: State, user: User, id: Str) -> ShownNote? {
 
   // Reply is offered just when the server would accept one.
   claim if result is some(shown) { shown.may_reply == access.could_reply(db, user, id) }
+
+  // Its two people are told of the limit at 50 replies, and no sooner, unless it's removed.
+  claim if result is some(shown) and db.notes.row(id) is some(it) {
+    is_theirs = user.id == it.performer_id or user.id == it.writer_id
+    shown.is_full == (is_theirs and it.removal_reason is none and db.replies.count_under(id) >= 50)
+  }
 
   claim if result is some(shown) {
     access.words_are_for(db, user, id)
@@ -127,9 +134,10 @@ pub fn readable(db: State, user: User, id: Str) -> ShownNote? {
     is_for_me: note.performer_id == user.id,
     needs_reading: access.may_clear(user, note) and not note.is_read_by_facilitator,
     is_held,
+    is_full: access.sees_as_full(db, user, id),
     may_see_scene: scene_title is not none,
     may_edit: access.edit_refusal(user, note) is none,
-    may_reply: access.reply_refusal(user, note) is none,
+    may_reply: access.may_reply(db, user, id),
     may_answer: access.may_answer(db, user, id),
     may_moderate: access.oversees(user, note.performer_id),
     may_clear: access.may_clear(user, note),

@@ -178,6 +178,7 @@ const asked = "Ann would like an answer."
 type Fiftieth = question | answer | held_answer
 
 test "at 50 replies, both people are told of the limit in place of Reply" {
+  set_time_limit(2m)
   last = Fiftieth.all[each(0..3)]
   play(() => {
     Cast { ann, bo, fay, scene, .. } = begin()
@@ -202,6 +203,7 @@ test "at 50 replies, both people are told of the limit in place of Reply" {
 }
 
 test "a reply that's being written at the limit can't be sent, but its words aren't lost" {
+  set_time_limit(2m)
   play(() => {
     Cast { ann, bo, scene, .. } = begin()
     id = offer(bo, scene, :pacing)

@@ -22,7 +22,9 @@ pub view Conversation(note: ShownNote) {
     some(:answered) => <p class="answering status success">"{note.writer} has answered"</p>
     none => {}
   }
-  if @is_replying {
+  if note.is_full {
+    <p class="muted">"This conversation has reached its limit."</p>
+  } else if @is_replying {
     <ReplyForm note={note} on.close={@is_replying = false}/>
   } else if note.may_reply {
     <div class="row">
