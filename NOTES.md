@@ -1,10 +1,7 @@
 # Notes
 
 ## Open questions
-Each says what the app does today.
-
-- **Should a held answer end "Waiting", and move its note up in For me, as soon as it's sent?** No, though the ticket that added those says "when he sends it". That would tell the performer that an answer is held, which a rule below forbids. So they see "Waiting for Bo to answer" until it's released, although Bo has answered and his count has gone. Then the line and the order go by when he sent it, so the note may not come to the top.
-- **Do held answers count toward the 50 replies at which "Waiting" goes?** Yes, since the note can't be answered any more, and that rule makes an exception for reaching the limit. So if the line goes while the performer can see fewer than 50, they could work out that something is held, now without trying to reply.
+There are none.
 
 ## Decided
 The owner has settled these, which the brief left open.
@@ -27,6 +24,17 @@ The owner has settled these, which the brief left open.
 16. **Are a facilitator's own words held for a performer who has their notes read first?** No, or a sole facilitator's would never arrive. A watchful performer might guess a writer from that.
 17. **Does turning the switch off release a held answer whose note is removed just then?** Yes, since it releases "every" one. So if the performer turns it on again and the note is then put back, they see that answer, though nobody marked it as read. Whoever puts the note back has the answer in front of them, with no "Held" label.
 18. **What if the only facilitator who could read a held note is its writer?** That happens if they wrote it as a member, or before there was a switch. It stays held, and holds up their later notes, until they edit it or take it back, another facilitator marks it, or the switch is turned off. They see its "Held" label in From me and Sealed. The switch gives no warning, since that would say that something is held. A held answer waits in the same way, though it can't be edited.
+19. **Should a held answer end "Waiting", and move its note up in For me, as soon as it's sent?** No, since that would tell the performer that an answer is held. They see "Waiting for Bo to answer" until it's released, although Bo has answered and his count has gone. Then the order goes by when he sent it, so the note may not come to the top.
+20. **Do held answers count toward the 50 replies?** Yes. So a performer who reaches the limit while they can see fewer than 50 could work out that something is held, without trying to reply.
+21. **Can a mark be undone?** No. A held note is asked about first, and any note can still be removed.
+22. **Can a facilitator stop just one answer?** No. Marking releases all of a note's held answers, and removing takes away the whole note.
+23. **Does the switch cover the thread?** No. A comment appears at once, its performer can't delete it, and nothing on the desk points to it.
+24. **Does setting an offer aside send its writer to the back?** No. Their next note can take its place, so one writer's many notes may all come before another's.
+25. **Does anything change for other people when an account is switched off?** No. A performer still sees "Waiting for Bo to answer", and the scenes of someone who has left still show their number and take notes, unless they're taken down.
+26. **Are names that only look alike refused?** No. The rules below say which count as different.
+27. **Should a performer be unable to guess a writer from when an offer appears?** No. That follows from "one per writer", as the rules below say.
+28. **Is a facilitator told when an invitation's mail couldn't be sent?** No. Only the server's log says so.
+29. **Is everyone who has no number for the week reminded?** No. Scenes reminds only someone who has an open scene on the page that they're looking at.
 
 ## Rules that always hold
 A visitor sees nothing but the sign-in form. A member reads the scenes that aren't down and their threads, shares scenes, and writes to other performers. A facilitator also reads the notes, removes what's unkind, and invites people.
@@ -69,6 +77,7 @@ A visitor sees nothing but the sign-in form. A member reads the scenes that aren
 - Nobody offers a note on their own scene.
 - Each writer's oldest waiting note is their only candidate. Its turn dates from the later of its being received, and that performer's last opening of a note from that writer, in any week. The earliest turns fill the allowance that's left.
 - Turns go by the order of events, and not by the clock. An opening counts even if its note is then removed, but not if it was saved before there were turns.
+- A performer may guess an offer's writer when it appears just as they open another note. If they had room for it all along, it's likely to be from that note's writer.
 - A performer can set an offer aside, which uses no allowance and lets the next one in. Its writer gets no message, but see decision 9. Setting it aside and bringing it back don't move its turn.
 - An edited note keeps its place, and goes back on the facilitators' list to read.
 - Everyone has the switch, wherever they pick their weekly number. It starts off, is saved as soon as it's pressed, covers all their scenes, and stays as they leave it from week to week.
@@ -101,6 +110,7 @@ A visitor sees nothing but the sign-in form. A member reads the scenes that aren
 - Where the performer is the only facilitator whose account is on, the note and reply forms say that no other facilitator is there to check it.
 - Someone whose account is switched off can't sign in, and what they wrote stays.
 - Names are compared without letter case or spaces at either end, and a refusal suggests adding an initial. People who already share a name keep it, and can be invited again under it.
+- Some names that look alike count as different: those that differ in the spaces between words ("Jo B" with one space or two), by an invisible character, by an accent, by a letter from another alphabet (a Cyrillic А for A), or in the case of a Turkish İ or ı ("Işık" and "IŞIK", or "İpek" and "ipek"). An accented letter is the same however it was typed.
 - A facilitator who is added at start-up is called "Facilitator", or "Facilitator 2" and so on if that's taken.
 - Everyone is invited as a member, and can be made a facilitator afterwards.
 - An invitation to an address that has one waiting under another name is refused, even if that one has expired. The refusal says whose it is, and that it can be withdrawn. Inviting again under the same name sends a new link and keeps the role.

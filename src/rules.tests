@@ -60,6 +60,19 @@ test "only a facilitator gives, changes or removes a name, even someone's own" {
   expect allows(named, user_id, db => db.names.remove("ann")) == (user_id == "fay")
 }
 
+test "some names that look alike count as different" {
+  (taken, alike): (UserName, UserName) = each(
+    ("Jo B", "Jo  B"),
+    ("Ann", "Ann\u{200b}"),
+    ("Zoe", "Zoë"),
+    ("Ann", "\u{410}nn"),
+    ("Işık", "IŞIK"),
+    ("İpek", "ipek"),
+  )
+  before = workshop_after(db => db.names.put("first", taken))
+  expect allows(before, "fay", db => db.names.put("second", alike))
+}
+
 test "nobody is given a name that someone else has, but those who share one keep it" {
   var before = workshop_after(db => db.names.put("zoe", "Zoë"))
   before.names.put("bo", "Bo")
