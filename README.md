@@ -72,7 +72,7 @@ The store's files aren't encrypted, so whoever runs the server could read a seal
 ## What can stay on a screen that's offline
 A page that has lost its connection, or is in a hidden tab, hears of no changes. So the screen that it was showing stays as it was, with any question that's open over it, even if a note on it is then removed or taken back, its scene is taken down, or its reader stops being a facilitator. That lasts until the page catches up, which it does by itself once it's connected and in view, or until they leave that screen. It says when it couldn't be brought up to date, though that can take about 40 seconds.
 
-No other screen comes back. Back and Forward wait for the server as a link does, and say so if it can't be reached. The browser's history keeps each screen's address and the name on its tab, such as "Ann's scene" or "A note from Bo", but no scene's title and no note's subject or words. What someone has typed and not sent stays on their device until they sign out.
+No other screen comes back. Back and Forward wait for the server as a link does, and say so if it can't be reached. The browser's history keeps each screen's address and the name on its tab, such as "Ann's scene" or "A note from Bo", but no scene's title and no note's subject or words. What someone has typed and not sent can stay on their device until they sign out.
 
 ## Reading the code
 Start with src/state.stet for the data, src/rules.stet for how it may change, src/access.stet for who may see and do what, and src/offer_rule.stet for which notes are offered, which src/line.stet works out. The rest of src/ is what the screens in site/src/ call.
