@@ -1,6 +1,6 @@
 # May I Give a Note
 
-A drama workshop's discussion space, where an opinion about someone's performance stays sealed until they ask to hear it. A performer shares a scene and says how many notes they can take this week. Others post what stayed with them, or offer a sealed note that shows only its subject. The performer opens the ones that they want, and can reply. If they ask for an answer, the writer gets a count beside From me, and the performer sees whether it has come. A facilitator reads the notes at their desk, and can remove an unkind one, or take down an unkind scene. A performer can turn on a switch to have a facilitator read their notes first, which holds members' notes and answers until the facilitator has confirmed what they're releasing. NOTES.md has the rules, and what was decided where the brief was silent.
+A drama workshop's discussion space, where an opinion about someone's performance stays sealed until they ask to hear it. A performer shares a scene and says how many notes they can take this week. Others post what stayed with them, or offer a sealed note that shows only its subject. The performer opens the ones that they want, and can reply. If they ask for an answer, the writer gets a count beside From me, and the performer sees whether it has come. A facilitator reads the notes at their desk, and can remove an unkind one, or take down an unkind scene. A performer can turn on a switch to have a facilitator read their notes first, which holds members' notes and answers until the facilitator has confirmed what they're releasing. NOTES.md has the rules.
 
     ADMIN_EMAIL=you@example.com ADMIN_PASSWORD=… stet run --watch    # http://127.0.0.1:8081
     stet test
@@ -65,7 +65,7 @@ The proofs trust Stet's store and its time zones, and that signing in finds the 
 ## What's only tested
 Everything else is, including the whole page, Back and Forward, the rest of invitations, signing in, who can become a facilitator, the warning that nobody is there to check a note, and that the other requests work. src/model.tests compares the offers with a plain model, src/conversation_model.tests does that for the count, the lines and the two orders, src/lists.tests reads every list of notes off the page, src/going_back.tests presses Back and Forward after each way of hiding something, and src/races.tests has people acting at once and a crash. test/flood.py, which needs Python 3, has one member post all that the built server will take.
 
-src/secrets.tests searches the routes for leaks of the other secrets: who wrote a sealed note and when, whether more are waiting, what's been set aside or replied to, how much allowance has been used, a removed note and its reason, a scene that's down, a performer's switch, and whether a note or an answer is held. Where the secret is kept from a performer, it tries both a member and a facilitator. Where it's kept from a writer, it tries only a member with one or two notes. NOTES.md's decisions 6 to 9, 16 and 27 say how someone can still find out more. A performer could also work out that something is held by being told of the limit on replies while they see fewer than 50, or from an offer that goes away when they turn the switch on or bring back an unread note.
+src/secrets.tests searches the routes for leaks of the other secrets: who wrote a sealed note and when, whether more are waiting, what's been set aside or replied to, how much allowance has been used, a removed note and its reason, a scene that's down, a performer's switch, and whether a note or an answer is held. Where the secret is kept from a performer, it tries both a member and a facilitator. Where it's kept from a writer, it tries only a member with one or two notes. NOTES.md says what someone could still work out.
 
 The store's files aren't encrypted, so whoever runs the server could read a sealed note, even for a while after it's taken back. Nothing stops a criticism being typed into the open thread, though a facilitator can delete it.
 
