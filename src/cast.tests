@@ -64,8 +64,7 @@ pub fn subjects_offered(performer: TestClient) -> List<Subject> {
 }
 
 pub fn open_first(performer: TestClient) {
-  week = performer.send(Server.offers.my_week())
-  _ = performer.send(Server.offers.open(Seen.of(week.offers[0])))
+  _ = performer.send(Server.offers.open(first_offer(performer)))
 }
 
 // Confirms if the note is held, as its page would have them do.
@@ -75,6 +74,26 @@ pub fn mark(staff: TestClient, id: Str) {
   } else {
     staff.send(Server.desk.mark_read(as_read(staff, id)))
   }
+}
+
+pub fn remove_note(staff: TestClient, id: Str, reason: Str = "Unkind.") {
+  staff.send(Server.moderation.remove(as_it_stands(staff, id), reason))
+}
+
+pub fn put_back_note(staff: TestClient, id: Str) {
+  staff.send(Server.moderation.restore(as_it_stands(staff, id)))
+}
+
+pub fn take_back_note(writer: TestClient, id: Str) {
+  writer.send(Server.writing.take_back(id, as_written(writer, id)))
+}
+
+pub fn take_down_scene(staff: TestClient, scene_id: Str) {
+  staff.send(Server.takedowns.take_down(as_shown(staff, scene_id), "Unkind title"))
+}
+
+pub fn put_back_scene(staff: TestClient, scene_id: Str) {
+  staff.send(Server.takedowns.put_back(as_shown(staff, scene_id)))
 }
 
 // Changes a note's words, but not its subject.
@@ -128,6 +147,10 @@ pub fn as_written(writer: TestClient, id: Str) -> Seen<Message> {
   Seen.of(writer.send(Server.notes.one(id)).message)
 }
 
+pub fn first_offer(performer: TestClient) -> Seen<Offer> {
+  Seen.of(performer.send(Server.offers.my_week()).offers[0])
+}
+
 // The note has to be about the cast's scene, but needn't be on offer.
 pub fn as_offered(scene_id: Str, id: Str, subject: Subject = :pacing) -> Seen<Offer> {
   Seen.of(Offer { code: code_of(id), subject, scene_id, scene_title: "The Visit" })
@@ -140,12 +163,4 @@ pub fn as_shown(viewer: TestClient, scene_id: Str) -> Seen<SceneStanding> {
     details: scene.details,
     takedown_reason: scene.takedown_reason,
   })
-}
-
-pub fn take_down_scene(staff: TestClient, scene_id: Str) {
-  staff.send(Server.takedowns.take_down(as_shown(staff, scene_id), "Unkind title"))
-}
-
-pub fn put_back_scene(staff: TestClient, scene_id: Str) {
-  staff.send(Server.takedowns.put_back(as_shown(staff, scene_id)))
 }

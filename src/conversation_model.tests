@@ -1,10 +1,12 @@
 // Plays generated conversations against the real server, and compares Bo's count, Ann's lines and
 // both of their lists with a plain model after each step. The model shares no code with the server.
 import server/scenarios { wait }
-import ./cast { Cast, allow, as_it_stands, gather, give_note, mark, open_first, set_switch }
+import ./cast {
+  Cast, allow, as_it_stands, gather, give_note, mark, open_first, put_back_note, remove_note,
+  set_switch,
+}
 import ./desk
 import ./main { play }
-import ./moderation
 import ./notes { Answering }
 import ./replies
 
@@ -88,13 +90,7 @@ fn Model.act(edit self, people: Cast, step: Step) {
     :answer => @reply(people, pick, :answer)
     :ask_and_answer => for kind in [Kind.question, :answer] { @reply(people, pick, kind) }
     :remove_or_put_back => {
-      seen = as_it_stands(fay, id)
-      if @talks[pick].is_removed {
-        fay.send(Server.moderation.restore(seen))
-      } else {
-        fay.send(Server.moderation.remove(seen, "No."))
-      }
-
+      if @talks[pick].is_removed { put_back_note(fay, id) } else { remove_note(fay, id) }
       @talks[pick].is_removed = not @talks[pick].is_removed
     }
     :mark => {

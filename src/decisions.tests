@@ -3,11 +3,10 @@ import calls { Edit }
 import test_tabs
 import server/scenarios { stored_rows, wait }
 import ./cast {
-  Cast, allow, as_it_stands, gather, give_note, open_first, put_back_scene, subjects_offered,
-  take_down_scene, words_seen_by,
+  Cast, allow, gather, give_note, open_first, put_back_note, put_back_scene, remove_note,
+  subjects_offered, take_down_scene, words_seen_by,
 }
 import ./main { play }
-import ./moderation
 import ./notes { Message }
 import ./people { invited }
 import ./scenes { SceneDetails }
@@ -23,14 +22,14 @@ test "a late Put it back doesn't undo the removal of crueler words" with test_ta
     Cast { ann, bo, fay, scene, .. } = gather()
     (gus, id) = (invited("Gus", :facilitator).0, give_note(bo, scene, :pacing))
     allow(ann, 1)
-    gus.send(Server.moderation.remove(as_it_stands(gus, id), "Too blunt."))
+    remove_note(gus, id, reason: "Too blunt.")
     tab = fay.open_tab("/scenes/{scene}")
     tab.set_network(:late_request(20s))
     tab.click("Put it back")
 
-    gus.send(Server.moderation.restore(as_it_stands(gus, id)))
+    put_back_note(gus, id)
     _ = bo.send(Server.writing.revise(id, Edit.of(first_message, second_message)))
-    gus.send(Server.moderation.remove(as_it_stands(gus, id), "Cruel."))
+    remove_note(gus, id, reason: "Cruel.")
     wait(1m)
     expect subjects_offered(ann) == []
   })
@@ -90,9 +89,7 @@ test "a decision is saved only if its note is still as it was shown" with test_t
     Cast { ann, bo, fay, scene, .. } = gather()
     id = give_note(bo, scene, :pacing)
     allow(ann, 1)
-    if decision is :restore {
-      fay.send(Server.moderation.remove(as_it_stands(fay, id), "Unkind."))
-    }
+    if decision is :restore { remove_note(fay, id) }
 
     decider = match decision {
       :open | :set_aside => ann
@@ -114,11 +111,9 @@ test "a decision is saved only if its note is still as it was shown" with test_t
     }
 
     if is_rewritten {
-      if decision is :restore { fay.send(Server.moderation.restore(as_it_stands(fay, id))) }
+      if decision is :restore { put_back_note(fay, id) }
       _ = bo.send(Server.writing.revise(id, Edit.of(first_message, second_message)))
-      if decision is :restore {
-        fay.send(Server.moderation.remove(as_it_stands(fay, id), "Unkind."))
-      }
+      if decision is :restore { remove_note(fay, id) }
     }
 
     before_it_arrives = saved_notes()

@@ -1,7 +1,7 @@
 import calls { Edit }
 import test_tabs { css }
 import server/scenarios { wait }
-import ./cast { Cast, allow, as_it_stands, as_read, gather, give_note, open_first }
+import ./cast { Cast, allow, as_read, gather, give_note, open_first, remove_note }
 import ./main { play }
 import ./notes { Message }
 import ./people { invited }
@@ -19,7 +19,7 @@ test "the desk sorts notes into trays, without those on the facilitator's own sc
     _ = give_note(bo, share_scene(fay, "Warm-up"), :pacing, "Five")
     allow(ann, 1)
     open_first(ann)
-    fay.send(Server.moderation.remove(as_it_stands(fay, ids[1]), "Unkind."))
+    remove_note(fay, ids[1])
     fay.send(Server.desk.mark_read(as_read(fay, ids[2])))
 
     tab = fay.open_tab("/desk")

@@ -2,14 +2,12 @@
 import test_tabs { BrowserTab, css }
 import server/scenarios { wait }
 import ./cast {
-  Cast, allow, as_it_stands, as_written, gather, give_note, open_first, take_down_scene,
+  Cast, allow, gather, give_note, open_first, remove_note, take_back_note, take_down_scene,
 }
 import ./comments
 import ./main { play }
-import ./moderation
 import ./people { invited }
 import ./scenes { share_scene }
-import ./writing
 
 with scenarios, test_tabs
 
@@ -34,7 +32,7 @@ test "Back doesn't show a performer who is offline a note that has been removed"
     tab.click("For me")
     expect tab.is_visible("Slow down.")
     tab.click("Scenes")
-    fay.send(Server.moderation.remove(as_it_stands(fay, id), "Unkind."))
+    remove_note(fay, id)
     wait(5s)
     tab.set_network(:offline)
     tab.back()
@@ -113,9 +111,8 @@ test "neither Back nor Forward shows anything that has been hidden, on any scree
     }
 
     match hiding {
-      :opened_note_removed | :offer_removed =>
-        fay.send(Server.moderation.remove(as_it_stands(fay, id), "Unkind."))
-      :note_taken_back => bo.send(Server.writing.take_back(id, as_written(bo, id)))
+      :opened_note_removed | :offer_removed => remove_note(fay, id)
+      :note_taken_back => take_back_note(bo, id)
       :scene_taken_down => take_down_scene(fay, scene)
       :demotion => fay.send(Server.people.set_role(gus_id, :member))
     }

@@ -3,13 +3,13 @@ import test_tabs { css }
 import server/scenarios { TestClient, kill, start, wait }
 import ./account { facilitator, joined }
 import ./cast {
-  Cast, allow, as_it_stands, as_offered, gather, give_note, mark, open_first, replies_seen_by,
-  reword, send_reply, set_switch, subjects_offered, tray_of, words_seen_by,
+  Cast, allow, as_it_stands, as_offered, first_offer, gather, give_note, mark, open_first,
+  put_back_note, remove_note, replies_seen_by, reword, send_reply, set_switch, subjects_offered,
+  tray_of, words_seen_by,
 }
 import ./comments
 import ./desk
 import ./main { play }
-import ./moderation
 import ./notes
 import ./offers
 import ./overview
@@ -57,7 +57,7 @@ test "a note is held until those very words are marked as read" {
     old_words = as_it_stands(fay, id)
     fay.send(Server.desk.release(old_words))
     expect subjects_offered(ann) == [:pacing]
-    shown = Seen.of(ann.send(Server.offers.my_week()).offers[0])
+    shown = first_offer(ann)
     reword(bo, id, "Take a breath.")
     expect ann.send(Server.offers.open(shown)) fails e and e.kind is :not_found
     expect ann.send(Server.offers.set_aside(shown)) fails e and e.kind is :not_found
@@ -122,8 +122,8 @@ test "a note on any scene is still held when it's put back, or brought back" {
     ann.send(Server.offers.set_aside(as_offered(scene, give_note(bo, scene, :pacing))))
     set_switch(ann, true)
     voice = give_note(cy, share_scene(ann, "Night Bus"), :voice)
-    fay.send(Server.moderation.remove(as_it_stands(fay, voice), "Unkind."))
-    fay.send(Server.moderation.restore(as_it_stands(fay, voice)))
+    remove_note(fay, voice)
+    put_back_note(fay, voice)
     ann.send(Server.offers.bring_back())
     expect subjects_offered(ann) == []
     set_switch(ann, false)
@@ -185,9 +185,9 @@ test "an answer isn't released by putting its note back, but for good by turning
     Cast { ann, bo, fay, scene, .. } = everyone
     id = everyone.ask_which_part()
     send_reply(bo, id, "The letter.")
-    fay.send(Server.moderation.remove(as_it_stands(fay, id), "Unkind."))
+    remove_note(fay, id)
     expect tray_of(fay, "?tray=removed") == ["Pacing"]
-    fay.send(Server.moderation.restore(as_it_stands(fay, id)))
+    put_back_note(fay, id)
     expect tray_of(fay) == ["Pacing (held)"]
     expect words_seen_by(ann, scene) == ["Slow down."]
       and replies_seen_by(ann, id) == ["Which part?"]

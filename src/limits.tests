@@ -1,11 +1,10 @@
 // Each limit lets someone go right up to it, and holds up nobody else.
 import server/scenarios { wait }
-import ./cast { Cast, allow, as_written, gather, give_note, open_first }
+import ./cast { Cast, allow, gather, give_note, open_first, take_back_note }
 import ./comments
 import ./main { play }
 import ./replies
 import ./scenes { share_scene }
-import ./writing
 
 with scenarios
 
@@ -40,7 +39,7 @@ test "each writer has up to 100 notes on a scene" {
     expect give_note(bo, scene, :pacing) fails e and e.message.contains("limit of 100 notes")
     _ = give_note(cy, scene, :pacing)
     _ = give_note(bo, share_scene(ann, "Night Bus"), :pacing)
-    bo.send(Server.writing.take_back(ids[0], as_written(bo, ids[0])))
+    take_back_note(bo, ids[0])
     _ = give_note(bo, scene, :pacing)
   })
 }

@@ -5,11 +5,10 @@ import test_tabs { css }
 import server/scenarios { TestClient, wait }
 import ./account { joined }
 import ./cast {
-  Cast, allow, as_it_stands, as_offered, as_read, gather, give_note, open_first, take_down_scene,
+  Cast, allow, as_offered, as_read, gather, give_note, open_first, remove_note, take_down_scene,
 }
 import ./desk
 import ./main { play }
-import ./moderation
 import ./offers
 import ./people { id_of, invited }
 import ./replies
@@ -72,9 +71,7 @@ fn add_sample(people: Cast, gus: TestClient, sample: Sample) {
   }
 
   if sample.is_read { gus.send(Server.desk.mark_read(as_read(gus, id))) }
-  if sample.is_removed {
-    gus.send(Server.moderation.remove(as_it_stands(gus, id), "Unkind."))
-  }
+  if sample.is_removed { remove_note(gus, id) }
 }
 
 fn Sample.words(self) -> Text {

@@ -3,13 +3,11 @@
 import calls { Seen }
 import server/scenarios { wait }
 import ./cast {
-  Cast, allow, as_it_stands, as_written, code_of, gather, give_note, mark, reword, set_switch,
+  Cast, allow, code_of, gather, give_note, mark, remove_note, reword, set_switch, take_back_note,
 }
 import ./main { play }
-import ./moderation
 import ./offers
 import ./scenes { share_scene }
-import ./writing
 
 type Small = Int where 0 <= it <= 5
 
@@ -98,10 +96,9 @@ fn Model.act(edit self, people: Cast, scene_ids: [Text], step: Step) {
     :take_back if pick < @line.size => {
       note = @line.remove(pick)
       writer = writers[note.writer]
-      writer.send(Server.writing.take_back(note.id, as_written(writer, note.id)))
+      take_back_note(writer, note.id)
     }
-    :remove if pick < @line.size =>
-      fay.send(Server.moderation.remove(as_it_stands(fay, @line.remove(pick).id), "No."))
+    :remove if pick < @line.size => remove_note(fay, @line.remove(pick).id)
     :next_week if pick < 2 => {
       wait(168h)
       (@allowance, @opened) = (0, 0)

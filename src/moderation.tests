@@ -2,8 +2,8 @@ import calls { Edit }
 import test_tabs { css }
 import server/scenarios
 import ./cast {
-  Cast, allow, as_it_stands, as_read, as_written, gather, give_note, open_first, subjects_offered,
-  words_seen_by,
+  Cast, allow, as_it_stands, as_read, as_written, first_offer, gather, give_note, open_first,
+  put_back_note, remove_note, subjects_offered, words_seen_by,
 }
 import ./desk
 import ./main { play }
@@ -22,7 +22,7 @@ test "the facilitator removes an unkind offer, tells its writer why, and can und
     id = give_note(bo, scene, :voice, "Give up.")
     _ = give_note(cy, share_scene(ann, "Night Bus"), :pacing)
     allow(ann, 1)
-    stale_offer = Seen.of(ann.send(Server.offers.my_week()).offers[0])
+    stale_offer = first_offer(ann)
 
     tab = fay.open_tab("/scenes/{scene}")
     tab.click("Remove")
@@ -48,7 +48,7 @@ test "removing an opened note hides it and its replies, and gives no allowance b
     open_first(ann)
     replying = Server.replies.send(id, "Say that to my face.", true)
     ann.send(replying)
-    fay.send(Server.moderation.remove(as_it_stands(fay, id), "Let's talk on Tuesday."))
+    remove_note(fay, id, reason: "Let's talk on Tuesday.")
     expect words_seen_by(ann, scene) == [] and ann.send(Server.offers.my_week()).left == 0
     expect bo.send(Server.notes.one(id)).replies.is_empty()
     expect fay.send(Server.notes.one(id)).replies.size == 1
@@ -99,11 +99,10 @@ test "a facilitator's own note is for another facilitator to mark as read or put
     expect gus.send(Server.desk.mark_read(as_read(gus, id))) fails e and e.kind is :forbidden
     expect not gus.open_tab("/from-me").is_visible("Mark as read")
 
-    fay.send(Server.moderation.remove(as_it_stands(fay, id), "Unkind."))
+    remove_note(fay, id)
     written = as_written(gus, id)
     change = Edit.of(written.value, Message { subject: :pacing, words: "Slow down." })
-    expect gus.send(Server.moderation.restore(as_it_stands(gus, id))) fails e
-      and e.kind is :forbidden
+    expect put_back_note(gus, id) fails e and e.kind is :forbidden
     expect gus.send(Server.writing.revise(id, change)) fails e and e.kind is :forbidden
     expect gus.send(Server.writing.take_back(id, written)) fails e and e.kind is :forbidden
     for address in ["/from-me", "/scenes/{scene}", "/desk?tray=removed"] {
@@ -112,7 +111,7 @@ test "a facilitator's own note is for another facilitator to mark as read or put
     }
 
     expect subjects_offered(ann) == []
-    fay.send(Server.moderation.restore(as_it_stands(fay, id)))
+    put_back_note(fay, id)
     expect subjects_offered(ann) == [:pacing]
   })
 }
@@ -129,7 +128,6 @@ test "the only facilitator can remove their own note, but not mark it as read or
     tab.type("Tell Facilitator why", "Too blunt.")
     tab.click("Remove it")
     expect fay.send(Server.notes.one(id)).status == :removed("Too blunt.")
-    expect fay.send(Server.moderation.restore(as_it_stands(fay, id))) fails e
-      and e.kind is :forbidden
+    expect put_back_note(fay, id) fails e and e.kind is :forbidden
   })
 }

@@ -4,12 +4,11 @@ import server/backend { fake_user }
 import server/private_rows { Private }
 import server/scenarios { becomes_true, wait }
 import ./cast {
-  Cast, allow, as_offered, as_written, gather, give_note, open_first, subjects_offered,
+  Cast, allow, as_offered, gather, give_note, open_first, subjects_offered, take_back_note,
 }
 import ./main { play }
 import ./scenes { share_scene }
 import ./state { Note, Opening, Reply, Scene, SceneDetails }
-import ./writing
 import ./offers
 import ./overview
 
@@ -112,7 +111,7 @@ test "a note that's taken back just as it's opened uses no allowance" with test_
     tab.click("Open the note about pacing")
     tab.set_network(:late_request(2s))
     tab.click("Yes, open it")
-    bo.send(Server.writing.take_back(id, as_written(bo, id)))
+    take_back_note(bo, id)
     expect becomes_true(10s, () => tab.is_visible("That note is no longer on offer."))
     expect tab.texts(css(".tally span")) == ["0 opened this week", "1 left"]
   })

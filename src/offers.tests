@@ -3,7 +3,8 @@ import server/saved_state
 import server/scenarios { kill, move_clock, start, wait }
 import ./account { joined }
 import ./cast {
-  Cast, allow, as_written, code_of, gather, give_note, open_first, subjects_offered, words_seen_by,
+  Cast, allow, as_written, code_of, first_offer, gather, give_note, open_first, subjects_offered,
+  words_seen_by,
 }
 import ./main { play }
 import ./notes { Message }
@@ -138,7 +139,7 @@ test "an edited note keeps its place, but isn't opened under its old subject" {
     Cast { ann, bo, cy, scene, .. } = gather()
     (id, _) = (give_note(bo, scene, :pacing, "Slow down."), give_note(cy, scene, :voice))
     allow(ann, 2)
-    seen = Seen.of(ann.send(Server.offers.my_week()).offers[0])
+    seen = first_offer(ann)
     message = Message { subject: :pacing, words: "Slow down." }
     _ = bo.send(Server.writing.revise(id, Edit.of(message, Message {
       ..message,
@@ -183,7 +184,7 @@ test "an offer from last week's screen isn't opened until there's a new allowanc
     Cast { ann, bo, scene, .. } = gather()
     _ = give_note(bo, scene, :pacing)
     allow(ann, 1)
-    seen = Seen.of(ann.send(Server.offers.my_week()).offers[0])
+    seen = first_offer(ann)
     wait(168h)
     expect ann.send(Server.offers.open(seen)) fails e and e.message.contains("no room")
   })

@@ -1,10 +1,9 @@
 import test_tabs { css }
 import server/scenarios
-import ./cast { Cast, allow, as_it_stands, as_offered, gather, give_note, open_first, set_switch }
+import ./cast { Cast, allow, as_offered, gather, give_note, open_first, remove_note, set_switch }
 import ./main { play }
 import ./offers
 import ./scenes { share_scene }
-import ./moderation
 
 test "only a facilitator sees how the others' weeks are going" with scenarios, test_tabs {
   play(() => {
@@ -15,7 +14,7 @@ test "only a facilitator sees how the others' weeks are going" with scenarios, t
     allow(ann, 6)
     open_first(ann)
     for id in ids[1..5] { ann.send(Server.offers.set_aside(as_offered(scene, id))) }
-    fay.send(Server.moderation.remove(as_it_stands(fay, ids[1]), "Unkind."))
+    remove_note(fay, ids[1])
 
     cells = fay.open_tab("/week").texts(css("tbody td"))
     expect cells.join(" ") == "Ann 6 Off 1 2 4 3 Bo Hasn't said Off 0 0 0 0"

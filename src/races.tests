@@ -4,8 +4,8 @@ import tasks
 import server/scenarios
 import ./account { facilitator }
 import ./cast {
-  Cast, allow, as_it_stands, as_read, as_shown, as_written, gather, give_note, mark, open_first,
-  replies_seen_by, set_switch, subjects_offered, words_seen_by,
+  Cast, allow, as_it_stands, as_read, as_shown, as_written, first_offer, gather, give_note, mark,
+  open_first, replies_seen_by, set_switch, subjects_offered, words_seen_by,
 }
 import ./desk
 import ./holding
@@ -25,7 +25,7 @@ test "of an opening and a taking back at the same time, exactly one succeeds" {
     Cast { ann, bo, fay, scene, .. } = gather()
     id = give_note(bo, scene, :pacing)
     allow(ann, 1)
-    opening = Server.offers.open(Seen.of(ann.send(Server.offers.my_week()).offers[0]))
+    opening = Server.offers.open(first_offer(ann))
     taking_back = Server.writing.take_back(id, as_written(bo, id))
     moves = [ann.new_call(opening), bo.new_call(taking_back)]
     simulate(only: [], () => {
@@ -43,7 +43,7 @@ test "of an opening and a change of subject at the same time, exactly one succee
     Cast { ann, bo, scene, .. } = gather()
     id = give_note(bo, scene, :pacing, "Slow down.")
     allow(ann, 1)
-    opening = Server.offers.open(Seen.of(ann.send(Server.offers.my_week()).offers[0]))
+    opening = Server.offers.open(first_offer(ann))
     change = Edit.of(
       Message { subject: :pacing, words: "Slow down." },
       Message { subject: :voice, words: "Speak up." },
@@ -63,7 +63,7 @@ test "if a held note is marked, reworded and opened at once, only the marked wor
     Cast { ann, bo, fay, scene, .. } = gather()
     id = give_note(bo, scene, :pacing, "Slow down.")
     allow(ann, 1)
-    opening = Server.offers.open(Seen.of(ann.send(Server.offers.my_week()).offers[0]))
+    opening = Server.offers.open(first_offer(ann))
     set_switch(ann, true)
     if each(false, true) { mark(fay, id) }
     change = Edit.of(as_written(bo, id).value, Message { subject: :pacing, words: "Give up." })
@@ -227,7 +227,7 @@ test "an opening is saved once, even if the server crashes or its disk fails" {
     Cast { ann, bo, cy, scene, .. } = gather()
     (id, _) = (give_note(bo, scene, :pacing, "Slow down."), give_note(cy, scene, :voice))
     allow(ann, 2)
-    opening = Server.offers.open(Seen.of(ann.send(Server.offers.my_week()).offers[0]))
+    opening = Server.offers.open(first_offer(ann))
     same_call = ann.with_header("idempotency-key", "first-note")
     _ = simulate(() => same_call.post_call(opening))
     expect same_call.send(opening) == id

@@ -2,15 +2,13 @@
 import test_tabs { BrowserTab, css, in_row }
 import server/scenarios { wait }
 import ./cast {
-  Cast, allow, as_it_stands, as_read, as_written, gather, give_note, open_first, replies_seen_by,
-  reword, send_reply, set_switch, subjects_offered, tray_of,
+  Cast, allow, as_it_stands, gather, give_note, open_first, remove_note, replies_seen_by, reword,
+  send_reply, set_switch, subjects_offered, take_back_note, tray_of,
 }
 import ./desk
 import ./main { play }
-import ./moderation
 import ./notes
 import ./people { id_of, invited }
-import ./writing
 
 with scenarios, test_tabs
 
@@ -61,7 +59,7 @@ test "a held note that's replaced or edited under the question isn't released" {
     tab = fay.open_tab("/desk")
     tab.click("Mark as read")
     expect subjects_offered(ann) == []
-    bo.send(Server.writing.take_back(first, as_written(bo, first)))
+    take_back_note(bo, first)
     second = give_note(bo, scene, :pacing, "That pause was the worst bit")
     wait(3s)
     expect tab.has_text(css("dialog"), "That note has gone")
@@ -148,7 +146,7 @@ test "wherever a note is held, it's marked only if she confirms and it's still a
       } else {
         reword(bo, id, "Give up.")
       }
-      :removal => fay.send(Server.moderation.remove(as_it_stands(fay, id), "Unkind."))
+      :removal => remove_note(fay, id)
     }
 
     wait(5s)
@@ -189,7 +187,7 @@ test "a facilitator who wrote a held answer as a member sees its label, until th
     expect tabs.all(tab => tab.texts(css(".reply .badge")) == ["Held"])
     expect bo.send(Server.desk.release(as_it_stands(bo, id))) fails e and e.kind is :forbidden
 
-    fay.send(Server.moderation.remove(as_it_stands(fay, id), "Unkind."))
+    remove_note(fay, id)
     wait(3s)
     expect tabs.all(tab => tab.is_visible("The letter.") and not tab.is_visible("Held"))
   })
@@ -207,7 +205,7 @@ test "the question stops quoting a note that she can no longer read, or whose sc
     tab.click("Mark as read")
     expect quotes(tab) == ["Slow down."]
     match ending {
-      :taken_back => bo.send(Server.writing.take_back(id, as_written(bo, id)))
+      :taken_back => take_back_note(bo, id)
       :demoted => fay.send(Server.people.set_role(gus_id, :member))
       :switched_off => fay.send(Server.people.set_disabled(gus_id, true))
       :back => tab.back()

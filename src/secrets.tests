@@ -4,8 +4,8 @@ import calls { Edit, Seen }
 import server/scenarios { Reply, TestClient, anonymous, wait }
 import server/two_worlds
 import ./cast {
-  Cast, allow, as_it_stands, as_offered, as_shown, code_of, gather, give_note, mark, open_first,
-  send_reply, set_switch,
+  Cast, allow, as_it_stands, as_offered, as_shown, code_of, first_offer, gather, give_note, mark,
+  open_first, remove_note, send_reply, set_switch,
 }
 import ./comments
 import ./holding
@@ -171,7 +171,7 @@ test "the group can't tell how much of an allowance has been used" {
   two_worlds.run(play, worlds => {
     Cast { ann, bo, cy, scene, .. } = warm_up()
     id = give_note(bo, scene, :pacing)
-    opening = Server.offers.open(Seen.of(ann.send(Server.offers.my_week()).offers[0]))
+    opening = Server.offers.open(first_offer(ann))
     _ = worlds.secretly(owner: ann, outsiders: [cy], () => ann.post_call(opening))
     try_as_performer(cy, scene, code_of(id))
   })
@@ -240,7 +240,7 @@ test "once a note is removed, its writer can't tell that there was a reply which
     open_first(ann)
     replying = Server.replies.send(id, "Say that to my face.", true)
     _ = worlds.secretly(owner: fay, outsiders: [bo], () => ann.post_call(replying))
-    fay.send(Server.moderation.remove(as_it_stands(fay, id), "Unkind."))
+    remove_note(fay, id)
     try_as_facilitator(bo, as_it_stands(bo, id))
   })
 }

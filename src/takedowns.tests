@@ -3,7 +3,7 @@ import test_tabs { css }
 import server/scenarios { wait }
 import ./cast {
   Cast, allow, as_shown, as_written, gather, give_note, open_first, put_back_scene,
-  subjects_offered, take_down_scene,
+  subjects_offered, take_back_note, take_down_scene,
 }
 import ./comments
 import ./main { play }
@@ -111,7 +111,7 @@ test "a scene's notes carry on while it's down, and a facilitator can clear its 
     take_down_scene(fay, scene)
     change = Edit.of(as_written(bo, kept).value, Message { subject: :ending, words: "Hold it." })
     _ = bo.send(Server.writing.revise(kept, change))
-    cy.send(Server.writing.take_back(dropped, as_written(cy, dropped)))
+    take_back_note(cy, dropped)
     allow(ann, 2)
     expect subjects_offered(ann) == [:ending]
     expect fay.send(Server.notes.one(kept)).scene_title == "The Visit"

@@ -4,11 +4,10 @@ import test_tabs { BrowserTab, css }
 import server/scenarios { TestClient, kill, start, wait }
 import ./account { joined }
 import ./cast {
-  Cast, allow, as_it_stands, gather, give_note, mark, open_first, replies_seen_by, send_reply,
-  set_switch, take_down_scene,
+  Cast, allow, gather, give_note, mark, open_first, put_back_note, remove_note, replies_seen_by,
+  send_reply, set_switch, take_down_scene,
 }
 import ./main { play }
-import ./moderation
 import ./notes { Subject }
 
 with scenarios, test_tabs
@@ -112,11 +111,11 @@ test "a question lapses while its note is removed, and outlasts a restart, the w
     open_next(ann)
     ask(ann, id)
     (anns, bos) = (ann.open_tab("/for-me"), bo.open_tab("/"))
-    fay.send(Server.moderation.remove(as_it_stands(fay, id), "Unkind."))
+    remove_note(fay, id)
     wait(1m)
     expect lines(anns) == [] and count_beside_from_me(bos) == []
 
-    fay.send(Server.moderation.restore(as_it_stands(fay, id)))
+    put_back_note(fay, id)
     wait(1m)
     expect lines(anns) == [waiting] and count_beside_from_me(bos) == ["1"]
     for tab in [anns, bos] { tab.close() }
@@ -196,7 +195,7 @@ test "at 50 replies, both people are told of the limit in place of Reply" {
     expect if last is :answer { lines(anns) == [answered] } else { lines(anns) == [] }
 
     // A removed note's replies are hidden from its writer, and so is their number.
-    fay.send(Server.moderation.remove(as_it_stands(fay, id), "Unkind."))
+    remove_note(fay, id)
     wait(1m)
     expect not bos.is_visible(at_limit)
   })
@@ -326,7 +325,7 @@ test "From me begins with the notes that can be answered" {
     ask(ann, voice)
     expect count_beside_from_me(bos) == ["2"] and subjects(bos) == ["Voice", "Pacing", "Staging"]
 
-    fay.send(Server.moderation.remove(as_it_stands(fay, voice), "Unkind."))
+    remove_note(fay, voice)
     wait(1m)
     expect count_beside_from_me(bos) == ["1"] and subjects(bos) == ["Pacing", "Staging", "Voice"]
   })
