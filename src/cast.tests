@@ -1,6 +1,6 @@
 // The people and the steps that the tests of notes share.
 import calls { Edit, Seen }
-import test_tabs { css }
+import test_tabs { BrowserTab, css }
 import server/scenarios { TestClient, stored_rows }
 import ./account { facilitator, joined, signed_in }
 import ./desk
@@ -19,9 +19,16 @@ import ./writing
 // Ann has shared `scene`, Bo and Cy have watched it, and Fay is the facilitator.
 pub data Cast { ann: TestClient, bo: TestClient, cy: TestClient, fay: TestClient, scene: Text }
 
-pub fn gather(anns_role: Role = :member) -> Cast {
+// The allowance and the switch are Ann's. Unless they're given, she has never touched either.
+pub fn gather(
+  anns_role: Role = :member,
+  allowance: Allowance? = none,
+  is_switch_on: Bool = false,
+) -> Cast {
   (ann, _) = invited("Ann", anns_role)
   scene = share_scene(ann, "The Visit")
+  if allowance is some(count) { allow(ann, count) }
+  if is_switch_on { set_switch(ann, true) }
   Cast { ann, bo: joined("Bo"), cy: joined("Cy"), fay: facilitator(), scene }
 }
 
@@ -120,15 +127,21 @@ pub fn Cast.ask_which_part(self) -> Text {
   id
 }
 
-// Reads the subjects in a facilitator's tray off their page, as in "Pacing (held)" and "Voice".
-pub fn tray_of(staff: TestClient, query: Str = "") -> List<Text> {
-  tab = staff.open_tab("/desk{query}")
+// Reads the subjects of the notes on a page, as in "Pacing (held)" and "Voice".
+pub fn subjects_on(tab: BrowserTab) -> List<Text> {
   (subjects, badges) = (tab.texts(css(".note h3")), tab.texts(css(".note .badges")))
-  tab.close()
   List.filled_by(
     subjects.size,
     i => subjects[i] + if badges[i].contains("Held") { " (held)" } else { "" },
   )
+}
+
+// Reads them in a tab of its own.
+pub fn subjects_at(reader: TestClient, address: Str) -> List<Text> {
+  tab = reader.open_tab(address)
+  subjects = subjects_on(tab)
+  tab.close()
+  subjects
 }
 
 // ## What a page would send with a decision

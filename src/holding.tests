@@ -4,8 +4,8 @@ import server/scenarios { TestClient, kill, start, wait }
 import ./account { facilitator, joined }
 import ./cast {
   Cast, allow, as_it_stands, as_offered, first_offer, gather, give_note, mark, open_first,
-  put_back_note, remove_note, replies_seen_by, reword, send_reply, set_switch, subjects_offered,
-  tray_of, words_seen_by,
+  put_back_note, remove_note, replies_seen_by, reword, send_reply, set_switch, subjects_at,
+  subjects_offered, words_seen_by,
 }
 import ./comments
 import ./desk
@@ -38,16 +38,9 @@ test "the switch starts off, is each person's own, and stays as they leave it" {
 
 // ## Held notes
 
-// Ann's switch is on.
-fn gather_with_switch() -> Cast {
-  everyone = gather()
-  set_switch(everyone.ann, true)
-  everyone
-}
-
 test "a note is held until those very words are marked as read" {
   play(() => {
-    Cast { ann, bo, fay, scene, .. } = gather_with_switch()
+    Cast { ann, bo, fay, scene, .. } = gather(is_switch_on: true)
     allow(ann, 2)
     untouched = ann.send(Server.offers.my_week())
     expect untouched.offers == [] and untouched.left == 2
@@ -72,7 +65,7 @@ test "a note is held until those very words are marked as read" {
 
 test "a held note takes no room, holds up its writer's later ones, and keeps its turn" {
   play(() => {
-    Cast { ann, bo, cy, fay, scene } = gather_with_switch()
+    Cast { ann, bo, cy, fay, scene } = gather(is_switch_on: true)
     pacing = give_note(bo, scene, :pacing)
     others = [
       give_note(bo, scene, :voice),
@@ -133,7 +126,7 @@ test "a note on any scene is still held when it's put back, or brought back" {
 
 test "a note goes by its writer's role when they last wrote or edited it" {
   play(() => {
-    Cast { ann, bo, fay, scene, .. } = gather_with_switch()
+    Cast { ann, bo, fay, scene, .. } = gather(is_switch_on: true)
     allow(ann, 1)
     id = give_note(bo, scene, :pacing)
     fay.send(Server.people.set_role(id_of(fay, "Bo"), :facilitator))
@@ -151,7 +144,7 @@ test "a note goes by its writer's role when they last wrote or edited it" {
 
 test "an answer is held until its note is marked as read, and then appears in the order sent" {
   play(() => {
-    everyone = gather_with_switch()
+    everyone = gather(is_switch_on: true)
     Cast { ann, bo, fay, .. } = everyone
     id = everyone.ask_which_part()
     before_his_answer = as_it_stands(fay, id)
@@ -169,33 +162,33 @@ test "an answer is held until its note is marked as read, and then appears in th
 
     send_reply(ann, id, "Never mind")
     expect replies_seen_by(ann, id) == ["Which part?", "Never mind"]
-    expect tray_of(fay) == ["Pacing (held)"]
+    expect subjects_at(fay, "/desk") == ["Pacing (held)"]
     mark(fay, id)
     expect replies_seen_by(ann, id) == ["Which part?", "The letter.", "Never mind"]
-    expect tray_of(fay) == []
+    expect subjects_at(fay, "/desk") == []
     send_reply(ann, id, "Thanks")
     expect replies_seen_by(ann, id) == ["Which part?", "The letter.", "Never mind", "Thanks"]
-    expect tray_of(fay) == ["Pacing"]
+    expect subjects_at(fay, "/desk") == ["Pacing"]
   })
 }
 
 test "an answer isn't released by putting its note back, but for good by turning the switch off" {
   play(() => {
-    everyone = gather_with_switch()
+    everyone = gather(is_switch_on: true)
     Cast { ann, bo, fay, scene, .. } = everyone
     id = everyone.ask_which_part()
     send_reply(bo, id, "The letter.")
     remove_note(fay, id)
-    expect tray_of(fay, "?tray=removed") == ["Pacing"]
+    expect subjects_at(fay, "/desk?tray=removed") == ["Pacing"]
     put_back_note(fay, id)
-    expect tray_of(fay) == ["Pacing (held)"]
+    expect subjects_at(fay, "/desk") == ["Pacing (held)"]
     expect words_seen_by(ann, scene) == ["Slow down."]
       and replies_seen_by(ann, id) == ["Which part?"]
 
     for is_switch_on in [false, true] {
       set_switch(ann, is_switch_on)
       expect replies_seen_by(ann, id) == ["Which part?", "The letter."]
-      expect tray_of(fay) == ["Pacing"]
+      expect subjects_at(fay, "/desk") == ["Pacing"]
     }
   })
 }
@@ -232,7 +225,7 @@ test "each answer goes by the switch and its writer's role when it was sent" {
 
 test "held answers count toward the limit on replies" {
   play(() => {
-    everyone = gather_with_switch()
+    everyone = gather(is_switch_on: true)
     Cast { ann, bo, .. } = everyone
     id = everyone.ask_which_part()
     for _ in 0..24 {
@@ -250,7 +243,7 @@ test "held answers count toward the limit on replies" {
 
 test "a facilitator's note isn't held, but one that they wrote as a member is" {
   play(() => {
-    Cast { ann, bo, fay, scene, .. } = gather_with_switch()
+    Cast { ann, bo, fay, scene, .. } = gather(is_switch_on: true)
     allow(ann, 2)
     _ = give_note(fay, scene, :ending)
     expect subjects_offered(ann) == [:ending]
@@ -258,7 +251,8 @@ test "a facilitator's note isn't held, but one that they wrote as a member is" {
     fay.send(Server.people.set_role(id_of(fay, "Bo"), :facilitator))
     expect mark(bo, pacing) fails e and e.kind is :forbidden
     expect subjects_offered(ann) == [:ending]
-    expect tray_of(bo) == ["The ending"] and tray_of(fay) == ["Pacing (held)"]
+    expect subjects_at(bo, "/desk") == ["The ending"]
+      and subjects_at(fay, "/desk") == ["Pacing (held)"]
     mark(fay, pacing)
     expect subjects_offered(ann) == [:ending, :pacing]
   })
@@ -266,27 +260,28 @@ test "a facilitator's note isn't held, but one that they wrote as a member is" {
 
 test "To read begins with what's held, in the order received, and a writer can't tell" {
   play(() => {
-    Cast { ann, bo, cy, fay, scene } = gather_with_switch()
+    Cast { ann, bo, cy, fay, scene } = gather(is_switch_on: true)
     dis_scene = share_scene(joined("Di"), "Night Bus")
     _ = (give_note(bo, dis_scene, :voice), give_note(bo, scene, :pacing))
     _ = (give_note(cy, dis_scene, :feeling), give_note(cy, scene, :staging))
     expect fay.send(Server.desk.unread_count()) == 4
-    expect tray_of(fay) == ["Pacing (held)", "Staging (held)", "Feeling", "Voice"]
-    expect tray_of(fay, "?tray=sealed") == ["Staging (held)", "Feeling", "Pacing (held)", "Voice"]
+    expect subjects_at(fay, "/desk") == ["Pacing (held)", "Staging (held)", "Feeling", "Voice"]
+    expect subjects_at(fay, "/desk?tray=sealed")
+      == ["Staging (held)", "Feeling", "Pacing (held)", "Voice"]
     rows = fay.send(Server.overview.this_week())
     expect rows.map(row => "{row.name} {row.is_read_first}").sorted() == ["Ann true", "Di false"]
 
     sent_to_bo = (bo.send(Server.notes.from_me()), bo.send(Server.scenes.list(none)))
     set_switch(ann, false)
     expect fay.send(Server.desk.unread_count()) == 4
-    expect tray_of(fay) == ["Staging", "Feeling", "Pacing", "Voice"]
+    expect subjects_at(fay, "/desk") == ["Staging", "Feeling", "Pacing", "Voice"]
     expect (bo.send(Server.notes.from_me()), bo.send(Server.scenes.list(none))) == sent_to_bo
   })
 }
 
 test "a held answer goes by when its note was received, and what's held runs on over the pages" {
   play(() => {
-    everyone = gather_with_switch()
+    everyone = gather(is_switch_on: true)
     Cast { bo, cy, fay, scene, .. } = everyone
     answered = everyone.ask_which_part()
     bos_scene = share_scene(bo, "Night Bus")
@@ -294,8 +289,9 @@ test "a held answer goes by when its note was received, and what's held runs on 
     for _ in 0..19 { _ = give_note(cy, scene, :voice) }
     _ = (give_note(cy, scene, :feeling), give_note(cy, bos_scene, :ending))
     send_reply(bo, answered, "The letter.")
-    expect tray_of(fay) == [Text("Pacing (held)")] + List.filled(19, Text("Voice (held)"))
-    expect tray_of(fay, "?page=2") == ["Feeling (held)", "The ending", "Staging"]
+    expect subjects_at(fay, "/desk")
+      == [Text("Pacing (held)")] + List.filled(19, Text("Voice (held)"))
+    expect subjects_at(fay, "/desk?page=2") == ["Feeling (held)", "The ending", "Staging"]
   })
 }
 
@@ -335,7 +331,7 @@ test "a switch that couldn't be saved promises nothing, and goes back" {
 
 test "a late press of the switch doesn't undo a later one" {
   play(() => {
-    Cast { ann, .. } = gather_with_switch()
+    Cast { ann, .. } = gather(is_switch_on: true)
     tab = ann.open_tab("/for-me")
     tab.set_network(:late_request(5s))
     tab.click(switch_label)
@@ -348,7 +344,7 @@ test "a late press of the switch doesn't undo a later one" {
 
 test "the performer's pages say the same whether or not anything is held" {
   play(() => {
-    everyone = gather_with_switch()
+    everyone = gather(is_switch_on: true)
     Cast { ann, bo, cy, fay, scene } = everyone
     id = everyone.ask_which_part()
     allow(ann, 2)
@@ -394,7 +390,7 @@ test "a sole facilitator is warned that nobody reads her notes, which wait until
 
 test "the guide explains the switch, and what stayed with people still appears at once" {
   play(() => {
-    Cast { ann, bo, scene, .. } = gather_with_switch()
+    Cast { ann, bo, scene, .. } = gather(is_switch_on: true)
     expect bo.open_tab("/guide").screen().contains(switch_label)
     bo.send(Server.comments.add(scene, "The empty chair."))
     expect ann.open_tab("/scenes/{scene}").is_visible("The empty chair.")

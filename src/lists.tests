@@ -5,7 +5,8 @@ import test_tabs { css }
 import server/scenarios { TestClient, wait }
 import ./account { joined }
 import ./cast {
-  Cast, allow, as_offered, as_read, gather, give_note, open_first, remove_note, take_down_scene,
+  Cast, allow, as_offered, as_read, gather, give_note, open_first, remove_note, subjects_at,
+  take_down_scene,
 }
 import ./desk
 import ./main { play }
@@ -16,10 +17,6 @@ import ./roles { Role }
 import ./scenes
 
 with scenarios, test_tabs
-
-fn subjects_at(reader: TestClient, address: Str) -> List<Text> {
-  reader.open_tab(address).texts(css(".note h3"))
-}
 
 test "setting a note aside or closing its scene takes it off nobody's list" {
   play(() => {

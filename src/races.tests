@@ -83,9 +83,8 @@ test "if a held note is marked, reworded and opened at once, only the marked wor
 
 test "an answer that's sent as its note is being marked stays held, and on the desk" {
   play(() => {
-    everyone = gather()
+    everyone = gather(is_switch_on: true)
     Cast { ann, bo, fay, .. } = everyone
-    set_switch(ann, true)
     id = everyone.ask_which_part()
     moves = [
       fay.new_call(Server.desk.mark_read(as_read(fay, id))),
@@ -102,9 +101,8 @@ test "an answer that's sent as its note is being marked stays held, and on the d
 
 test "an answer that's sent as the switch goes off isn't left held" {
   play(() => {
-    everyone = gather()
+    everyone = gather(is_switch_on: true)
     Cast { ann, bo, .. } = everyone
-    set_switch(ann, true)
     id = everyone.ask_which_part()
     moves = [
       ann.new_call(Server.holding.set_read_first(false)),

@@ -3,7 +3,7 @@ import test_tabs { BrowserTab, css, in_row }
 import server/scenarios { wait }
 import ./cast {
   Cast, allow, as_it_stands, gather, give_note, open_first, remove_note, replies_seen_by, reword,
-  send_reply, set_switch, subjects_offered, take_back_note, tray_of,
+  send_reply, set_switch, subjects_at, subjects_offered, take_back_note,
 }
 import ./desk
 import ./main { play }
@@ -15,20 +15,12 @@ with scenarios, test_tabs
 const confirm = "Yes, mark it as read"
 const decline = "Not yet"
 
-// Ann takes 3, and her switch is on.
-fn begin() -> Cast {
-  everyone = gather()
-  allow(everyone.ann, 3)
-  set_switch(everyone.ann, true)
-  everyone
-}
-
 fn question(tab: BrowserTab) -> List<Text> { tab.texts(css("dialog h2")) }
 fn quotes(tab: BrowserTab) -> List<Text> { tab.texts(css("dialog blockquote")) }
 
 test "a second press in the same spot doesn't release the next held note" {
   play(() => {
-    Cast { ann, bo, cy, fay, scene } = begin()
+    Cast { ann, bo, cy, fay, scene } = gather(allowance: 3, is_switch_on: true)
     _ = (give_note(bo, scene, :pacing, "Slow down."), give_note(cy, scene, :voice, "Speak up."))
     tab = fay.open_tab("/desk")
     tab.click(in_row("Pacing", "Mark as read"))
@@ -43,18 +35,18 @@ test "a second press in the same spot doesn't release the next held note" {
     expect question(tab) == ["Release Cy's note to Ann?"] and quotes(tab) == ["Speak up."]
     tab.click(decline)
     expect question(tab) == [] and subjects_offered(ann) == [:pacing]
-    expect tray_of(fay) == ["Voice (held)"]
+    expect subjects_at(fay, "/desk") == ["Voice (held)"]
 
     set_switch(ann, false)
     wait(3s)
     tab.click("Mark as read")
-    expect question(tab) == [] and tray_of(fay) == []
+    expect question(tab) == [] and subjects_at(fay, "/desk") == []
   })
 }
 
 test "a held note that's replaced or edited under the question isn't released" {
   play(() => {
-    Cast { ann, bo, fay, scene, .. } = begin()
+    Cast { ann, bo, fay, scene, .. } = gather(allowance: 3, is_switch_on: true)
     first = give_note(bo, scene, :pacing, "That pause was the best bit")
     tab = fay.open_tab("/desk")
     tab.click("Mark as read")
@@ -115,7 +107,7 @@ test "wherever a note is held, it's marked only if she confirms and it's still a
   (place, meanwhile) = (Place.all[each(0..4)], Meanwhile.all[each(0..3)])
   (is_opened, is_confirming) = (each(false, true), each(false, true))
   play(() => {
-    everyone = begin()
+    everyone = gather(allowance: 3, is_switch_on: true)
     Cast { ann, bo, fay, scene, .. } = everyone
     id = if is_opened { everyone.ask_which_part() } else { give_note(bo, scene, :pacing) }
     held: List<Text> = if is_opened { ["The letter.", "The door."] } else { ["Slow down."] }
@@ -172,13 +164,14 @@ test "one press doesn't mark a note that has become held on its way" {
     tab.click("Mark as read")
     set_switch(ann, true)
     wait(5s)
-    expect tab.screen().contains("That note is held") and tray_of(fay) == ["Pacing (held)"]
+    expect tab.screen().contains("That note is held")
+      and subjects_at(fay, "/desk") == ["Pacing (held)"]
   })
 }
 
 test "a facilitator who wrote a held answer as a member sees its label, until the note is removed" {
   play(() => {
-    everyone = begin()
+    everyone = gather(allowance: 3, is_switch_on: true)
     Cast { bo, fay, .. } = everyone
     id = everyone.ask_which_part()
     send_reply(bo, id, "The letter.")
@@ -198,7 +191,7 @@ type Ending = taken_back | demoted | switched_off | back
 test "the question stops quoting a note that she can no longer read, or whose screen she has left" {
   ending = Ending.all[each(0..4)]
   play(() => {
-    Cast { bo, fay, scene, .. } = begin()
+    Cast { bo, fay, scene, .. } = gather(allowance: 3, is_switch_on: true)
     ((gus, gus_id), id) = (invited("Gus", :facilitator), give_note(bo, scene, :pacing))
     tab = gus.open_tab(if ending is :back { "/" } else { "/notes/{id}" })
     if ending is :back { tab.click(css(`nav [href="/desk"]`)) }

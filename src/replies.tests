@@ -1,6 +1,6 @@
 import test_tabs { css }
 import server/scenarios
-import ./cast { Cast, allow, gather, give_note, open_first }
+import ./cast { Cast, allow, gather, give_note, open_first, subjects_on }
 import ./main { play }
 import ./notes
 
@@ -20,7 +20,7 @@ test "a performer replies, and the writer answers because they were asked to" wi
     anns.click("Send")
 
     bos = bo.open_tab("/from-me")
-    expect bos.texts(css(".note h3")) == ["Pacing", "Voice"]
+    expect subjects_on(bos) == ["Pacing", "Voice"]
     expect bos.is_visible("Ann would like an answer.")
     bos.click("Reply")
     bos.type("Your reply to Ann", "The door.")

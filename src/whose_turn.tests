@@ -4,20 +4,13 @@ import test_tabs { BrowserTab, css }
 import server/scenarios { TestClient, kill, start, wait }
 import ./account { joined }
 import ./cast {
-  Cast, allow, gather, give_note, mark, open_first, put_back_note, remove_note, replies_seen_by,
-  send_reply, set_switch, take_down_scene,
+  Cast, gather, give_note, mark, open_first, put_back_note, remove_note, replies_seen_by,
+  send_reply, set_switch, subjects_at, subjects_on, take_down_scene,
 }
 import ./main { play }
 import ./notes { Subject }
 
 with scenarios, test_tabs
-
-// Ann takes 3.
-fn begin() -> Cast {
-  everyone = gather()
-  allow(everyone.ann, 3)
-  everyone
-}
 
 // Each of these steps is followed by a minute's wait.
 fn offer(writer: TestClient, scene: Str, subject: Subject) -> Text {
@@ -45,8 +38,6 @@ fn count_beside_from_me(tab: BrowserTab) -> List<Text> {
   tab.texts(css(`nav [href="/from-me"] .count`))
 }
 
-fn subjects(tab: BrowserTab) -> List<Text> { tab.texts(css(".note h3")) }
-
 fn lines(tab: BrowserTab) -> List<Text> { tab.texts(css(".answering")) }
 
 const waiting = "Waiting for Bo to answer"
@@ -59,7 +50,7 @@ fn performers_tabs(performer: TestClient, scene: Str, id: Str) -> List<BrowserTa
 
 test "a question gives the writer a count and the performer a line, which nobody else gets" {
   play(() => {
-    Cast { ann, bo, fay, scene, .. } = begin()
+    Cast { ann, bo, fay, scene, .. } = gather(allowance: 3)
     id = offer(bo, scene, :pacing)
     open_next(ann)
     anns = performers_tabs(ann, scene, id)
@@ -69,13 +60,13 @@ test "a question gives the writer a count and the performer a line, which nobody
     ask(ann, id)
     expect anns.all(tab => lines(tab) == [waiting]) and count_beside_from_me(bos) == ["1"]
     expect count_beside_from_me(anns[0]) == [] and count_beside_from_me(fays) == []
-    expect [bos, fays].all(tab => subjects(tab) == ["Pacing"] and lines(tab) == [])
+    expect [bos, fays].all(tab => subjects_on(tab) == ["Pacing"] and lines(tab) == [])
 
     say(bo, id, "The letter.")
     expect anns.all(tab => lines(tab) == [answered]) and count_beside_from_me(bos) == []
     expect anns[0].texts(css(".reply .words, .answering"))
       == ["Which part?", "The letter.", answered]
-    expect [bos, fays].all(tab => subjects(tab) == ["Pacing"] and lines(tab) == [])
+    expect [bos, fays].all(tab => subjects_on(tab) == ["Pacing"] and lines(tab) == [])
 
     say(ann, id, "Thanks")
     expect anns.all(tab => lines(tab) == []) and count_beside_from_me(bos) == []
@@ -84,7 +75,7 @@ test "a question gives the writer a count and the performer a line, which nobody
 
 test "only the performer's latest reply says whether an answer is wanted" {
   play(() => {
-    Cast { ann, bo, scene, .. } = begin()
+    Cast { ann, bo, scene, .. } = gather(allowance: 3)
     id = offer(bo, scene, :pacing)
     open_next(ann)
     (anns, bos) = (ann.open_tab("/for-me"), bo.open_tab("/"))
@@ -106,7 +97,7 @@ type Later = restart | next_monday | takedown
 
 test "a question lapses while its note is removed, and outlasts a restart, the week and its scene" {
   play(() => {
-    Cast { ann, bo, fay, scene, .. } = begin()
+    Cast { ann, bo, fay, scene, .. } = gather(allowance: 3)
     id = offer(bo, scene, :pacing)
     open_next(ann)
     ask(ann, id)
@@ -141,7 +132,7 @@ test "a question lapses while its note is removed, and outlasts a restart, the w
 
 test "nobody waits for an answer to a note that has 50 replies" {
   play(() => {
-    Cast { ann, bo, scene, .. } = begin()
+    Cast { ann, bo, scene, .. } = gather(allowance: 3)
     id = offer(bo, scene, :pacing)
     open_next(ann)
     for _ in 0..49 { ask(ann, id) }
@@ -156,7 +147,7 @@ test "nobody waits for an answer to a note that has 50 replies" {
 test "an answer that's the 50th reply ends the wait, but isn't announced while it's held" {
   is_switch_on = each(false, true)
   play(() => {
-    Cast { ann, bo, fay, scene, .. } = begin()
+    Cast { ann, bo, fay, scene, .. } = gather(allowance: 3)
     id = offer(bo, scene, :pacing)
     open_next(ann)
     set_switch(ann, is_switch_on)
@@ -180,7 +171,7 @@ test "at 50 replies, both people are told of the limit in place of Reply" {
   set_time_limit(2m)
   last = Fiftieth.all[each(0..3)]
   play(() => {
-    Cast { ann, bo, fay, scene, .. } = begin()
+    Cast { ann, bo, fay, scene, .. } = gather(allowance: 3)
     id = offer(bo, scene, :pacing)
     open_next(ann)
     set_switch(ann, last is :held_answer)
@@ -204,7 +195,7 @@ test "at 50 replies, both people are told of the limit in place of Reply" {
 test "a reply that's being written at the limit can't be sent, but its words aren't lost" {
   set_time_limit(2m)
   play(() => {
-    Cast { ann, bo, scene, .. } = begin()
+    Cast { ann, bo, scene, .. } = gather(allowance: 3)
     id = offer(bo, scene, :pacing)
     open_next(ann)
     for _ in 0..49 { ask(ann, id) }
@@ -222,7 +213,7 @@ test "a reply that's being written at the limit can't be sent, but its words are
 test "a performer goes on waiting until a held answer is released" {
   is_released_by_marking = each(true, false)
   play(() => {
-    Cast { ann, bo, fay, scene, .. } = begin()
+    Cast { ann, bo, fay, scene, .. } = gather(allowance: 3)
     id = offer(bo, scene, :pacing)
     open_next(ann)
     set_switch(ann, true)
@@ -243,7 +234,7 @@ test "a performer goes on waiting until a held answer is released" {
 test "an answer that's released after the performer has replied is announced until they next do" {
   is_released_by_marking = each(true, false)
   play(() => {
-    Cast { ann, bo, fay, scene, .. } = begin()
+    Cast { ann, bo, fay, scene, .. } = gather(allowance: 3)
     id = offer(bo, scene, :pacing)
     open_next(ann)
     set_switch(ann, true)
@@ -274,7 +265,7 @@ test "an answer that's released after the performer has replied is announced unt
 
 test "a performer who has asked again sees only that they're waiting" {
   play(() => {
-    Cast { ann, bo, fay, scene, .. } = begin()
+    Cast { ann, bo, fay, scene, .. } = gather(allowance: 3)
     id = offer(bo, scene, :pacing)
     open_next(ann)
     set_switch(ann, true)
@@ -297,7 +288,7 @@ test "a performer who has asked again sees only that they're waiting" {
 
 test "a facilitator who is asked has a count beside From me, and none beside Desk" {
   play(() => {
-    Cast { ann, fay, scene, .. } = begin()
+    Cast { ann, fay, scene, .. } = gather(allowance: 3)
     id = offer(fay, scene, :ending)
     open_next(ann)
     fays = fay.open_tab("/")
@@ -313,61 +304,61 @@ test "a facilitator who is asked has a count beside From me, and none beside Des
 
 test "From me begins with the notes that can be answered" {
   play(() => {
-    Cast { ann, bo, fay, scene, .. } = begin()
+    Cast { ann, bo, fay, scene, .. } = gather(allowance: 3)
     (pacing, voice) = (offer(bo, scene, :pacing), offer(bo, scene, :voice))
     for _ in 0..2 { open_next(ann) }
     bos = bo.open_tab("/from-me")
     ask(ann, pacing)
     say(ann, voice, "Thanks")
     _ = offer(bo, scene, :staging)
-    expect count_beside_from_me(bos) == ["1"] and subjects(bos) == ["Pacing", "Staging", "Voice"]
+    expect count_beside_from_me(bos) == ["1"] and subjects_on(bos) == ["Pacing", "Staging", "Voice"]
 
     ask(ann, voice)
-    expect count_beside_from_me(bos) == ["2"] and subjects(bos) == ["Voice", "Pacing", "Staging"]
+    expect count_beside_from_me(bos) == ["2"] and subjects_on(bos) == ["Voice", "Pacing", "Staging"]
 
     remove_note(fay, voice)
     wait(1m)
-    expect count_beside_from_me(bos) == ["1"] and subjects(bos) == ["Pacing", "Staging", "Voice"]
+    expect count_beside_from_me(bos) == ["1"] and subjects_on(bos) == ["Pacing", "Staging", "Voice"]
   })
 }
 
 test "a note that has 50 replies doesn't come first in From me" {
   play(() => {
-    Cast { ann, bo, scene, .. } = begin()
+    Cast { ann, bo, scene, .. } = gather(allowance: 3)
     id = offer(bo, scene, :pacing)
     open_next(ann)
     for _ in 0..50 { ask(ann, id) }
     _ = offer(bo, scene, :voice)
-    expect subjects(bo.open_tab("/from-me")) == ["Voice", "Pacing"]
+    expect subjects_at(bo, "/from-me") == ["Voice", "Pacing"]
   })
 }
 
 test "For me has the latest opening or reply at the top" {
   play(() => {
-    Cast { ann, bo, cy, scene, .. } = begin()
+    Cast { ann, bo, cy, scene, .. } = gather(allowance: 3)
     (pacing, voice) = (offer(bo, scene, :pacing), offer(cy, scene, :voice))
     _ = offer(joined("Di"), scene, :staging)
     anns = ann.open_tab("/for-me")
     open_next(ann)
     ask(ann, pacing)
     open_next(ann)
-    expect subjects(anns) == ["Voice", "Pacing"]
+    expect subjects_on(anns) == ["Voice", "Pacing"]
     say(bo, pacing, "The letter.")
-    expect subjects(anns) == ["Pacing", "Voice"]
+    expect subjects_on(anns) == ["Pacing", "Voice"]
     open_next(ann)
-    expect subjects(anns) == ["Staging", "Pacing", "Voice"]
+    expect subjects_on(anns) == ["Staging", "Pacing", "Voice"]
     say(ann, voice, "Thanks")
-    expect subjects(anns) == ["Voice", "Staging", "Pacing"]
+    expect subjects_on(anns) == ["Voice", "Staging", "Pacing"]
     anns.close()
 
     wait(168h)
-    expect subjects(ann.open_tab("/for-me")) == ["Voice", "Staging", "Pacing"]
+    expect subjects_at(ann, "/for-me") == ["Voice", "Staging", "Pacing"]
   })
 }
 
 test "a held answer moves its note only once it's released, and by when it was sent" {
   play(() => {
-    Cast { ann, bo, cy, fay, scene } = begin()
+    Cast { ann, bo, cy, fay, scene } = gather(allowance: 3)
     (pacing, _, _) =
       (offer(bo, scene, :pacing), offer(cy, scene, :voice), offer(fay, scene, :ending))
     open_next(ann)
@@ -377,17 +368,17 @@ test "a held answer moves its note only once it's released, and by when it was s
     anns = ann.open_tab("/for-me")
     say(bo, pacing, "The letter.")
     open_next(ann)
-    expect subjects(anns) == ["The ending", "Voice", "Pacing"]
+    expect subjects_on(anns) == ["The ending", "Voice", "Pacing"]
 
     mark(fay, pacing)
     wait(1m)
-    expect subjects(anns) == ["The ending", "Pacing", "Voice"]
+    expect subjects_on(anns) == ["The ending", "Pacing", "Voice"]
   })
 }
 
 test "a reply that's being typed stays with its note when the order changes" {
   play(() => {
-    Cast { ann, bo, cy, scene, .. } = begin()
+    Cast { ann, bo, cy, scene, .. } = gather(allowance: 3)
     (pacing, voice) = (offer(bo, scene, :pacing), offer(cy, scene, :voice))
     open_next(ann)
     ask(ann, pacing)
@@ -396,9 +387,9 @@ test "a reply that's being typed stays with its note when the order changes" {
     anns.click(css(".note:first-child button"))
     anns.type("Your reply to Cy", "Thanks")
     say(bo, pacing, "The letter.")
-    expect subjects(anns) == ["Pacing", "Voice"] and anns.is_focused("Your reply to Cy")
+    expect subjects_on(anns) == ["Pacing", "Voice"] and anns.is_focused("Your reply to Cy")
 
     anns.click("Send")
-    expect replies_seen_by(cy, voice) == ["Thanks"] and subjects(anns) == ["Voice", "Pacing"]
+    expect replies_seen_by(cy, voice) == ["Thanks"] and subjects_on(anns) == ["Voice", "Pacing"]
   })
 }

@@ -1,6 +1,6 @@
 import test_tabs { css }
 import server/scenarios { wait }
-import ./cast { Cast, gather, give_note, words_seen_by }
+import ./cast { Cast, gather, give_note, subjects_on, words_seen_by }
 import ./main { play }
 import ./scenes
 
@@ -17,7 +17,7 @@ test "a sealed note can be read by its writer and the facilitator, and nobody el
     _ = give_note(cy, scene, :pacing, "Slow down.")
 
     tab.click("From me")
-    expect tab.texts(css(".note h3")) == ["Voice"] and tab.texts(css(".letter")) == ["Speak up."]
+    expect subjects_on(tab) == ["Voice"] and tab.texts(css(".letter")) == ["Speak up."]
     expect tab.is_visible("For Ann, on The Visit") and tab.is_visible("Sealed")
     expect words_seen_by(fay, scene) == ["Slow down.", "Speak up."]
     expect words_seen_by(cy, scene) == ["Slow down."]
@@ -56,7 +56,7 @@ test "a writer edits a sealed note, and then takes it back" with test_tabs {
     tab.click("Voice")
     tab.type("Your note", "Speak up.")
     tab.click("Save")
-    expect tab.texts(css(".note h3")) == ["Voice"] and words_seen_by(fay, scene) == ["Speak up."]
+    expect subjects_on(tab) == ["Voice"] and words_seen_by(fay, scene) == ["Speak up."]
     tab.click("Take back")
     tab.click("Delete it")
     expect tab.is_visible("You haven't offered a note yet") and words_seen_by(fay, scene) == []
