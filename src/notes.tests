@@ -8,7 +8,8 @@ import ./cast {
 }
 import ./main { play }
 import ./scenes { share_scene }
-import ./state { Note, Opening, Reply, Scene, SceneDetails }
+import ./rows { add_note, now, with_scene }
+import ./state { Opening, Reply }
 import ./offers
 import ./overview
 
@@ -150,29 +151,15 @@ test "a writer whose note is opened while they edit it is told why it wasn't sav
 
 // Bo's notes to Ann, in the order received. Each has the minute of its opening, and of any reply.
 fn opened_notes(minutes: [(Int, Int?)]) -> State {
-  at = Moment.epoch()
-  var db = State {}
-  db.scenes.insert("visit", Scene {
-    performer_id: "ann",
-    details: SceneDetails { title: "The Visit" },
-    shared_at: at,
-  })
-
+  var db = with_scene()
   for place, (opened, replied) in minutes {
-    db.notes.insert("{place}", Note {
-      scene_id: "visit",
-      performer_id: "ann",
-      writer_id: "bo",
-      subject: :pacing,
-      offered_at: at,
-      opening: Opening { at: at + 1m * opened, week: db.week_at(at) },
-    })
-
-    db.note_words.insert("{place}", Private<Words>("bo", "Slow down."))
+    add_note(edit db, "{place}", "bo")
+    opening = Opening { at: now + 1m * opened, week: db.week_at(now) }
+    _ = db.notes.update("{place}", note => { note.opening = opening })
     if replied is some(minute) {
       db.replies.insert(("{place}", 0), Private("ann", Reply {
         words: "Thanks",
-        sent_at: at + 1m * minute,
+        sent_at: now + 1m * minute,
       }))
     }
   }

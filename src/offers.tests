@@ -8,8 +8,8 @@ import ./cast {
 }
 import ./main { play }
 import ./notes { Message }
+import ./rows { add_note, now, with_scene }
 import ./scenes { share_scene }
-import ./state { Scene, SceneDetails }
 import ./writing
 
 with scenarios
@@ -214,23 +214,10 @@ test "a facilitator who performs has to open their notes like anyone else" {
 }
 
 test "a note from before there were codes is offered without its time, and can be opened" {
-  (ann, now) = (backend.fake_user("ann"), Moment.epoch())
+  ann = backend.fake_user("ann")
   (when, rest) = ("0668a13e0fb4c0", "fab2fb3d89070053e7")
-  var db = State {}, tx = saved_state.fake_tx("ann", now)
-  db.scenes.insert("visit", Scene {
-    performer_id: "ann",
-    details: SceneDetails { title: "The Visit" },
-    shared_at: now,
-  })
-
-  db.notes.insert("{when}{rest}", Note {
-    scene_id: "visit",
-    performer_id: "ann",
-    writer_id: "bo",
-    subject: :pacing,
-    offered_at: now,
-  })
-
+  var db = with_scene(), tx = saved_state.fake_tx("ann", now)
+  add_note(edit db, "{when}{rest}", "bo")
   db.allowances.put(("ann", db.week_at(now)), 1)
 
   offer = Offer { code: rest, subject: :pacing, scene_id: "visit", scene_title: "The Visit" }

@@ -3,14 +3,12 @@
 import server/private_rows { Private }
 import server/saved_state
 import ./roles { Role }
+import ./rows { add_note, now, scene_by, with_scene }
 import ./state { Comment, Note, Opening, Reply, Scene, SceneDetails, UserName, Words }
-
-const now = Moment.epoch()
 
 // Ann has shared a scene, and Bo has offered her note 1.
 fn workshop() -> State {
-  var db = State {}
-  db.scenes.insert("visit", scene_by("ann"))
+  var db = with_scene()
   add_note(edit db, "1", "bo")
   db
 }
@@ -19,12 +17,6 @@ fn workshop_after(make_edit: fn(edit State)) -> State {
   var db = workshop()
   make_edit(edit db)
   db
-}
-
-fn add_note(edit db: State, id: Str, writer_id: Str, performer_id: Str = "ann") {
-  note = Note { scene_id: "visit", performer_id, writer_id, subject: :pacing, offered_at: now }
-  db.notes.put(id, Note { ..note, is_by_facilitator: writer_id == "fay" })
-  db.note_words.put(id, Private<Words>(writer_id, "Slow down."))
 }
 
 // The opening's id comes just after the newest note's.
@@ -37,10 +29,6 @@ fn unseal(edit db: State, id: Str) {
 
 fn remove(edit db: State, id: Str) {
   _ = db.notes.update(id, note => { note.removal_reason = "Unkind." })
-}
-
-fn scene_by(performer_id: Str) -> Scene {
-  Scene { performer_id, details: SceneDetails { title: "The Visit" }, shared_at: now }
 }
 
 // Returns whether the rules let `user_id` make this edit. Fay is the facilitator.
@@ -430,8 +418,7 @@ test "a reply is never changed or deleted, and a removed note takes no more" {
 }
 
 test "a facilitator doesn't remove a note on their own scene, or put one back" {
-  var before = State {}
-  before.scenes.insert("visit", scene_by("fay"))
+  var before = with_scene("fay")
   add_note(edit before, "1", "bo", performer_id: "fay")
   expect not allows(before, "fay", db => remove(edit db, "1"))
   remove(edit before, "1")
