@@ -223,22 +223,6 @@ test "each answer goes by the switch and its writer's role when it was sent" {
   })
 }
 
-test "held answers count toward the limit on replies" {
-  play(() => {
-    everyone = gather(is_switch_on: true)
-    Cast { ann, bo, .. } = everyone
-    id = everyone.ask_which_part()
-    for _ in 0..24 {
-      send_reply(bo, id, "The letter.")
-      send_reply(ann, id, "Which part?", asks_for_answer: true)
-    }
-
-    send_reply(bo, id, "The letter.")
-    expect replies_seen_by(ann, id) == List.filled(25, Text("Which part?"))
-    expect send_reply(ann, id, "Hello?") fails e and e.message.contains("limit of 50")
-  })
-}
-
 // ## The desk
 
 test "a facilitator's note isn't held, but one that they wrote as a member is" {

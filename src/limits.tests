@@ -1,9 +1,9 @@
-// Each limit lets someone go right up to it, and holds up nobody else.
+// Each limit lets someone go right up to it, and holds up nobody else. The limit on replies is in
+// reply_limit.tests.
 import server/scenarios { wait }
-import ./cast { Cast, allow, gather, give_note, open_first, take_back_note }
+import ./cast { Cast, gather, give_note, take_back_note }
 import ./comments
 import ./main { play }
-import ./replies
 import ./scenes { share_scene }
 
 with scenarios
@@ -41,19 +41,5 @@ test "each writer has up to 100 notes on a scene" {
     _ = give_note(bo, share_scene(ann, "Night Bus"), :pacing)
     take_back_note(bo, ids[0])
     _ = give_note(bo, scene, :pacing)
-  })
-}
-
-test "a note takes up to 50 replies" {
-  play(() => {
-    Cast { ann, bo, scene, .. } = gather()
-    (first, second) = (give_note(bo, scene, :pacing), give_note(bo, scene, :voice))
-    allow(ann, 2)
-    for _ in 0..2 { open_first(ann) }
-    replying = Server.replies.send(first, "Which part?", true)
-    for _ in 0..50 { ann.send(replying) }
-    expect ann.send(replying) fails e and e.message.contains("limit of 50 replies")
-    expect bo.send(replying) fails e and e.message.contains("limit of 50 replies")
-    ann.send(Server.replies.send(second, "Thanks.", false))
   })
 }

@@ -4,44 +4,13 @@ import test_tabs { BrowserTab, css }
 import server/scenarios { TestClient, kill, start, wait }
 import ./account { joined }
 import ./cast {
-  Cast, gather, give_note, mark, open_first, put_back_note, remove_note, replies_seen_by,
-  send_reply, set_switch, subjects_at, subjects_on, take_down_scene,
+  Cast, gather, mark, put_back_note, remove_note, replies_seen_by, set_switch, subjects_at,
+  subjects_on, take_down_scene,
 }
+import ./conversing { answered, ask, count_beside_from_me, lines, offer, open_next, say, waiting }
 import ./main { play }
-import ./notes { Subject }
 
 with scenarios, test_tabs
-
-// Each of these steps is followed by a minute's wait.
-fn offer(writer: TestClient, scene: Str, subject: Subject) -> Text {
-  id = give_note(writer, scene, subject)
-  wait(1m)
-  id
-}
-
-fn open_next(performer: TestClient) {
-  open_first(performer)
-  wait(1m)
-}
-
-fn ask(performer: TestClient, id: Str) {
-  send_reply(performer, id, "Which part?", asks_for_answer: true)
-  wait(1m)
-}
-
-fn say(sender: TestClient, id: Str, words: Str) {
-  send_reply(sender, id, words)
-  wait(1m)
-}
-
-fn count_beside_from_me(tab: BrowserTab) -> List<Text> {
-  tab.texts(css(`nav [href="/from-me"] .count`))
-}
-
-fn lines(tab: BrowserTab) -> List<Text> { tab.texts(css(".answering")) }
-
-const waiting = "Waiting for Bo to answer"
-const answered = "Bo has answered"
 
 // Opens each place where a performer sees a note that they've opened.
 fn performers_tabs(performer: TestClient, scene: Str, id: Str) -> List<BrowserTab> {
@@ -127,86 +96,6 @@ test "a question lapses while its note is removed, and outlasts a restart, the w
     }
 
     say(bo, id, "The letter.")
-  })
-}
-
-test "nobody waits for an answer to a note that has 50 replies" {
-  play(() => {
-    Cast { ann, bo, scene, .. } = gather(allowance: 3)
-    id = offer(bo, scene, :pacing)
-    open_next(ann)
-    for _ in 0..49 { ask(ann, id) }
-    (anns, bos) = (ann.open_tab("/for-me"), bo.open_tab("/"))
-    expect lines(anns) == [waiting] and count_beside_from_me(bos) == ["1"]
-
-    ask(ann, id)
-    expect lines(anns) == [] and count_beside_from_me(bos) == []
-  })
-}
-
-test "an answer that's the 50th reply ends the wait, but isn't announced while it's held" {
-  is_switch_on = each(false, true)
-  play(() => {
-    Cast { ann, bo, fay, scene, .. } = gather(allowance: 3)
-    id = offer(bo, scene, :pacing)
-    open_next(ann)
-    set_switch(ann, is_switch_on)
-    for _ in 0..49 { ask(ann, id) }
-    say(bo, id, "The letter.")
-    anns = ann.open_tab("/for-me")
-    expect if is_switch_on { lines(anns) == [] } else { lines(anns) == [answered] }
-
-    mark(fay, id)
-    wait(1m)
-    expect lines(anns) == [answered]
-  })
-}
-
-const at_limit = "This conversation has reached its limit."
-const asked = "Ann would like an answer."
-
-type Fiftieth = question | answer | held_answer
-
-test "at 50 replies, both people are told of the limit in place of Reply" {
-  set_time_limit(2m)
-  last = Fiftieth.all[each(0..3)]
-  play(() => {
-    Cast { ann, bo, fay, scene, .. } = gather(allowance: 3)
-    id = offer(bo, scene, :pacing)
-    open_next(ann)
-    set_switch(ann, last is :held_answer)
-    for _ in 0..49 { ask(ann, id) }
-    (anns, bos, fays) = (ann.open_tab("/for-me"), bo.open_tab("/from-me"), fay.open_tab("/desk"))
-    expect [anns, bos].all(tab => tab.is_visible("Reply") and not tab.is_visible(at_limit))
-    expect bos.is_visible(asked)
-
-    if last is :question { ask(ann, id) } else { say(bo, id, "The letter.") }
-    expect [anns, bos].all(tab => not tab.is_visible("Reply") and tab.is_visible(at_limit))
-    expect not bos.is_visible(asked) and not fays.is_visible(at_limit)
-    expect if last is :answer { lines(anns) == [answered] } else { lines(anns) == [] }
-
-    // A removed note's replies are hidden from its writer, and so is their number.
-    remove_note(fay, id)
-    wait(1m)
-    expect not bos.is_visible(at_limit)
-  })
-}
-
-test "a reply that's being written at the limit can't be sent, but its words aren't lost" {
-  set_time_limit(2m)
-  play(() => {
-    Cast { ann, bo, scene, .. } = gather(allowance: 3)
-    id = offer(bo, scene, :pacing)
-    open_next(ann)
-    for _ in 0..49 { ask(ann, id) }
-    (anns, bos) = (ann.open_tab("/for-me"), bo.open_tab("/from-me"))
-    for tab in [anns, bos] { tab.click("Reply") }
-    bos.type("Your reply to Ann", "The letter.")
-    anns.type("Your reply to Bo", "Hello?")
-    anns.click("Send")
-    wait(5s)
-    expect [anns, bos].all(tab => not tab.is_visible("Send") and tab.is_visible(at_limit))
-    expect bos.screen().contains("The letter.") and not anns.is_visible("Dismiss")
   })
 }
 
@@ -319,17 +208,6 @@ test "From me begins with the notes that can be answered" {
     remove_note(fay, voice)
     wait(1m)
     expect count_beside_from_me(bos) == ["1"] and subjects_on(bos) == ["Pacing", "Staging", "Voice"]
-  })
-}
-
-test "a note that has 50 replies doesn't come first in From me" {
-  play(() => {
-    Cast { ann, bo, scene, .. } = gather(allowance: 3)
-    id = offer(bo, scene, :pacing)
-    open_next(ann)
-    for _ in 0..50 { ask(ann, id) }
-    _ = offer(bo, scene, :voice)
-    expect subjects_at(bo, "/from-me") == ["Voice", "Pacing"]
   })
 }
 
