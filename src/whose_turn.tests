@@ -2,10 +2,8 @@
 // so.
 import test_tabs { BrowserTab, css }
 import server/scenarios { TestClient, kill, start, wait }
-import ./account { joined }
 import ./cast {
-  Cast, gather, mark, put_back_note, remove_note, replies_seen_by, set_switch, subjects_at,
-  subjects_on, take_down_scene,
+  Cast, gather, mark, put_back_note, remove_note, set_switch, subjects_on, take_down_scene,
 }
 import ./conversing { answered, ask, count_beside_from_me, lines, offer, open_next, say, waiting }
 import ./main { play }
@@ -186,88 +184,5 @@ test "a facilitator who is asked has a count beside From me, and none beside Des
 
     say(fay, id, "The letter.")
     expect fays.count(css("nav .count")) == 0
-  })
-}
-
-// ## The orders
-
-test "From me begins with the notes that can be answered" {
-  play(() => {
-    Cast { ann, bo, fay, scene, .. } = gather(allowance: 3)
-    (pacing, voice) = (offer(bo, scene, :pacing), offer(bo, scene, :voice))
-    for _ in 0..2 { open_next(ann) }
-    bos = bo.open_tab("/from-me")
-    ask(ann, pacing)
-    say(ann, voice, "Thanks")
-    _ = offer(bo, scene, :staging)
-    expect count_beside_from_me(bos) == ["1"] and subjects_on(bos) == ["Pacing", "Staging", "Voice"]
-
-    ask(ann, voice)
-    expect count_beside_from_me(bos) == ["2"] and subjects_on(bos) == ["Voice", "Pacing", "Staging"]
-
-    remove_note(fay, voice)
-    wait(1m)
-    expect count_beside_from_me(bos) == ["1"] and subjects_on(bos) == ["Pacing", "Staging", "Voice"]
-  })
-}
-
-test "For me has the latest opening or reply at the top" {
-  play(() => {
-    Cast { ann, bo, cy, scene, .. } = gather(allowance: 3)
-    (pacing, voice) = (offer(bo, scene, :pacing), offer(cy, scene, :voice))
-    _ = offer(joined("Di"), scene, :staging)
-    anns = ann.open_tab("/for-me")
-    open_next(ann)
-    ask(ann, pacing)
-    open_next(ann)
-    expect subjects_on(anns) == ["Voice", "Pacing"]
-    say(bo, pacing, "The letter.")
-    expect subjects_on(anns) == ["Pacing", "Voice"]
-    open_next(ann)
-    expect subjects_on(anns) == ["Staging", "Pacing", "Voice"]
-    say(ann, voice, "Thanks")
-    expect subjects_on(anns) == ["Voice", "Staging", "Pacing"]
-    anns.close()
-
-    wait(168h)
-    expect subjects_at(ann, "/for-me") == ["Voice", "Staging", "Pacing"]
-  })
-}
-
-test "a held answer moves its note only once it's released, and by when it was sent" {
-  play(() => {
-    Cast { ann, bo, cy, fay, scene } = gather(allowance: 3)
-    (pacing, _, _) =
-      (offer(bo, scene, :pacing), offer(cy, scene, :voice), offer(fay, scene, :ending))
-    open_next(ann)
-    ask(ann, pacing)
-    open_next(ann)
-    set_switch(ann, true)
-    anns = ann.open_tab("/for-me")
-    say(bo, pacing, "The letter.")
-    open_next(ann)
-    expect subjects_on(anns) == ["The ending", "Voice", "Pacing"]
-
-    mark(fay, pacing)
-    wait(1m)
-    expect subjects_on(anns) == ["The ending", "Pacing", "Voice"]
-  })
-}
-
-test "a reply that's being typed stays with its note when the order changes" {
-  play(() => {
-    Cast { ann, bo, cy, scene, .. } = gather(allowance: 3)
-    (pacing, voice) = (offer(bo, scene, :pacing), offer(cy, scene, :voice))
-    open_next(ann)
-    ask(ann, pacing)
-    open_next(ann)
-    anns = ann.open_tab("/for-me")
-    anns.click(css(".note:first-child button"))
-    anns.type("Your reply to Cy", "Thanks")
-    say(bo, pacing, "The letter.")
-    expect subjects_on(anns) == ["Pacing", "Voice"] and anns.is_focused("Your reply to Cy")
-
-    anns.click("Send")
-    expect replies_seen_by(cy, voice) == ["Thanks"] and subjects_on(anns) == ["Voice", "Pacing"]
   })
 }

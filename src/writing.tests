@@ -1,6 +1,6 @@
 import test_tabs { css }
 import server/scenarios { wait }
-import ./cast { Cast, gather, give_note, subjects_on, words_seen_by }
+import ./cast { Cast, allow, gather, give_note, open_first, subjects_on, words_seen_by }
 import ./main { play }
 import ./scenes
 
@@ -91,5 +91,22 @@ test "a note is offered once, whatever the network does" with test_tabs {
     tab.click("Seal and offer")
     wait(45s)
     expect words_seen_by(bo, scene) == ["Speak up."]
+  })
+}
+
+test "a writer whose note is opened while they edit it is told why it wasn't saved" with test_tabs {
+  play(() => {
+    Cast { ann, bo, scene, .. } = gather()
+    id = give_note(bo, scene, :pacing, "Slow down.")
+    tab = bo.open_tab("/from-me")
+    tab.click("Edit")
+    tab.type("Your note", "Speed up.")
+    allow(ann, 1)
+    open_first(ann)
+    wait(3s)
+    tab.click("Save")
+    expect tab.is_visible("That note has been opened, so it can't be changed or taken back.")
+    expect tab.texts(css(".note .badge")) == ["Opened"]
+    expect ann.send(Server.notes.one(id)).message.words == "Slow down."
   })
 }
