@@ -1,6 +1,8 @@
 import test_tabs { css }
-import server/scenarios
-import ./cast { Cast, allow, as_offered, gather, give_note, open_first, remove_note, set_switch }
+import server/scenarios { wait }
+import ./cast {
+  Cast, allow, as_offered, gather, give_note, mark, open_first, remove_note, set_switch,
+}
 import ./main { play }
 import ./offers
 import ./scenes { share_scene }
@@ -34,5 +36,18 @@ test "Week shows who has their notes read first, even before they've shared a sc
     for performer in [ann, cy] { set_switch(performer, false) }
     expect fay.open_tab("/week").texts(css("tbody td")).join(" ")
       == "Ann Hasn't said Off 0 0 0 0 Bo Hasn't said Off 0 0 0 0"
+  })
+}
+
+test "a held note is waiting behind until it's marked, which Week shows with no reload"
+    with scenarios, test_tabs {
+  play(() => {
+    Cast { bo, cy, fay, scene, .. } = gather(allowance: 3, is_switch_on: true)
+    (pacing, _) = (give_note(bo, scene, :pacing), give_note(cy, scene, :voice))
+    tab = fay.open_tab("/week")
+    expect tab.texts(css("tbody td")).join(" ") == "Ann 3 On 0 0 2 0"
+    mark(fay, pacing)
+    wait(5s)
+    expect tab.texts(css("tbody td")).join(" ") == "Ann 3 On 0 1 1 0"
   })
 }

@@ -1,7 +1,7 @@
 import test_tabs { css, open_tab }
 import server/scenarios { TestClient, anonymous, checkpoint, start, wait }
 import ./account { facilitator, joined, mailed_code, signed_in }
-import ./cast { give_note }
+import ./cast { Cast, gather, give_note }
 import ./main { play }
 import ./notes
 import ./people
@@ -225,5 +225,21 @@ test "an invitation that's waiting, even an expired one, is only sent again unde
     expect again.outgoing_calls("MAIL").size == if is_hers { 1 } else { 0 }
     accepting = anonymous().post_call(Server.reset.set_password(first_code, "a-password"))
     expect (accepting.status() == 200) == not (is_hers or is_expired)
+  })
+}
+
+test "an invitation to an address that has already joined adds nobody, and renames nobody"
+    with scenarios, test_tabs {
+  play(() => {
+    Cast { ann, fay, .. } = gather(allowance: 3)
+    tab = fay.open_tab("/people")
+    listed = tab.texts(css("tbody td"))
+    tab.type("Their name", "Zed")
+    tab.type("Their email", "ann@example.com")
+    tab.click("Invite")
+    expect tab.is_visible("That name or email address already has an account.")
+    expect tab.texts(css("tbody td")) == listed
+    expect names_listed(fay) == ["Facilitator", "Ann", "Bo", "Cy"]
+    expect ann.send(Server.account.me()).name == "Ann"
   })
 }

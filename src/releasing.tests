@@ -3,7 +3,7 @@ import test_tabs { BrowserTab, css, in_row }
 import server/scenarios { wait }
 import ./cast {
   Cast, allow, as_it_stands, gather, give_note, open_first, remove_note, replies_seen_by, reword,
-  send_reply, set_switch, subjects_at, subjects_offered, take_back_note,
+  send_reply, set_switch, subjects_at, subjects_offered, subjects_on, take_back_note,
 }
 import ./desk
 import ./main { play }
@@ -166,6 +166,68 @@ test "one press doesn't mark a note that has become held on its way" {
     wait(5s)
     expect tab.screen().contains("That note is held")
       and subjects_at(fay, "/desk") == ["Pacing (held)"]
+  })
+}
+
+test "one press still marks a note that has been opened on its way" {
+  play(() => {
+    Cast { ann, bo, fay, scene, .. } = gather(allowance: 3)
+    id = give_note(bo, scene, :pacing)
+    tab = fay.open_tab("/desk")
+    tab.set_network(:late_request(2s))
+    tab.click("Mark as read")
+    open_first(ann)
+    expect fay.send(Server.notes.one(id)).needs_reading
+
+    tab.set_network(:ok)
+    wait(5s)
+    expect subjects_on(tab) == [] and not tab.screen().contains("changed")
+    expect subjects_at(fay, "/desk") == [] and subjects_at(fay, "/desk?tray=opened") == ["Pacing"]
+  })
+}
+
+test "confirming marks a note that's no longer held, unless it has been opened meanwhile" {
+  is_opened = each(false, true)
+  play(() => {
+    Cast { ann, bo, fay, scene, .. } = gather(allowance: 3, is_switch_on: true)
+    _ = give_note(bo, scene, :pacing)
+    tab = fay.open_tab("/desk")
+    tab.click("Mark as read")
+    set_switch(ann, false)
+    if is_opened { open_first(ann) }
+    wait(3s)
+    tab.click(confirm)
+    if is_opened {
+      expect tab.is_visible(
+        "That note has changed, so it wasn't marked. Close this, and read it again."
+      )
+      expect subjects_at(fay, "/desk") == ["Pacing"]
+    } else {
+      expect question(tab) == [] and subjects_on(tab) == [] and subjects_offered(ann) == [:pacing]
+    }
+  })
+}
+
+test "the question quotes two held answers in order, and declining leaves both held" {
+  play(() => {
+    Cast { ann, bo, fay, scene, .. } = gather(allowance: 3)
+    id = give_note(bo, scene, :pacing)
+    open_first(ann)
+    set_switch(ann, true)
+    for (asked, answer) in [("Which part?", "The start"), ("And then?", "The letter")] {
+      send_reply(ann, id, asked, asks_for_answer: true)
+      send_reply(bo, id, answer)
+    }
+
+    tab = fay.open_tab("/desk")
+    tab.click("Mark as read")
+    expect question(tab) == ["Release Bo's answers to Ann?"]
+    expect quotes(tab) == ["The start", "The letter"]
+    tab.click(decline)
+    expect question(tab) == []
+    expect tab.texts(css(".reply .badge, .reply .words"))
+      == ["Which part?", "Held", "The start", "And then?", "Held", "The letter"]
+    expect ann.open_tab("/for-me").texts(css(".reply .words")) == ["Which part?", "And then?"]
   })
 }
 

@@ -1,6 +1,6 @@
 import test_tabs { css }
-import server/scenarios
-import ./cast { Cast, allow, gather, give_note, open_first, subjects_on }
+import server/scenarios { wait }
+import ./cast { Cast, allow, gather, give_note, open_first, send_reply, subjects_on }
 import ./main { play }
 import ./notes
 
@@ -53,5 +53,28 @@ test "replies are no way round the allowance" {
     expect fay.send(inviting) fails e and e.kind is :forbidden
     bo.send(inviting)
     expect bo.send(inviting) fails e and e.message.contains("asks you to")
+  })
+}
+
+test "an answer that's no longer wanted is refused, and can be sent once it's asked for again"
+    with test_tabs {
+  play(() => {
+    Cast { ann, bo, scene, .. } = gather(allowance: 3)
+    id = give_note(bo, scene, :pacing)
+    open_first(ann)
+    send_reply(ann, id, "Which part?", asks_for_answer: true)
+    bos = bo.open_tab("/from-me")
+    bos.click("Reply")
+    bos.type("Your reply to Ann", "The letter")
+    send_reply(ann, id, "Never mind")
+    wait(5s)
+    bos.click("Send")
+    expect bos.is_visible("You can only answer when the performer asks you to.")
+    expect bos.value("Your reply to Ann") == "The letter"
+
+    send_reply(ann, id, "Go on", asks_for_answer: true)
+    bos.click("Send")
+    expect ann.open_tab("/for-me").texts(css(".reply .words"))
+      == ["Which part?", "Never mind", "Go on", "The letter"]
   })
 }

@@ -103,6 +103,20 @@ test "a scene that's down takes nothing new, even from those who can see it" {
   })
 }
 
+test "a closed scene that's down has both labels, and is still closed once it's put back"
+    with test_tabs {
+  play(() => {
+    Cast { ann, fay, scene, .. } = gather(allowance: 3)
+    ann.send(Server.scenes.set_closed(scene, true))
+    take_down_scene(fay, scene)
+    expect ann.open_tab("/").texts(css(".scene-card .badge")) == ["Closed", "Taken down"]
+    commenting = Server.comments.add(scene, "Late.")
+    expect fay.send(commenting) fails e and e.message == "This scene has been taken down."
+    put_back_scene(fay, scene)
+    expect fay.send(commenting) fails e and e.message == "The performer has closed this thread."
+  })
+}
+
 test "a scene's notes carry on while it's down, and a facilitator can clear its thread" {
   play(() => {
     Cast { ann, bo, cy, fay, scene } = gather()

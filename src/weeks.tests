@@ -24,6 +24,27 @@ test "a performer says how many notes they can take, and the workshop sees it" w
   })
 }
 
+test "Share a scene starts from this week's number, and keeps it unless another is sent"
+    with test_tabs {
+  play(() => {
+    tab = gather(allowance: 3).ann.open_tab("/")
+    picked = css("[aria-pressed=true]")
+    tab.click("Share a scene")
+    expect tab.texts(picked) == ["3"]
+    tab.click("5")
+    expect tab.texts(picked) == ["5"]
+    tab.click("Cancel")
+    tab.click("For me")
+    expect tab.texts(picked) == ["3"]
+
+    for link in ["Scenes", "Share a scene"] { tab.click(link) }
+    tab.type("Name of your scene", "Night Bus")
+    tab.click("Share it")
+    expect tab.texts(css("h1")) == ["Night Bus"] and tab.texts(picked) == ["3"]
+    expect tab.title() == "Ann's scene"
+  })
+}
+
 test "an allowance ends on Sunday night, in the time zone that the facilitator set" with test_tabs {
   play(() => {
     ann = joined("Ann")
