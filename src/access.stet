@@ -219,22 +219,6 @@ pub fn replies(db: State, user: User, note_id: Str) -> List<(Int, Text, Reply)> 
   })
 }
 
-// Whether a reply that the user sends to this note now is kept from its performer.
-pub fn is_new_reply_held(db: State, user: User, note: Note) -> Bool {
-  user.id != note.performer_id and not is_facilitator(user) and db.is_read_first(note.performer_id)
-}
-
-// Returns the ids of the notes to the user that have a held answer.
-pub fn notes_with_held_answers(db: State, user: User) -> List<Text> {
-  claim every id: Text {
-    result.has(id)
-      == (db.notes.row(id) is some(it) and it.performer_id == user.id and it.held_answers.size > 0)
-  }
-
-  received = db.notes.all_with_key(it => it.performer, user.id).keys()
-  received.filter(id => db.notes.get(id) is some(note) and not note.held_answers.is_empty())
-}
-
 // Returns why the user can't reply to this note now, or none if they can.
 fn reply_refusal(user: User, note: Note) -> Str? {
   if note.is_removed() { return "The facilitator has removed that note." }
@@ -291,23 +275,8 @@ pub fn sees_as_full(db: State, user: User, id: Str) -> Bool {
     and not has_room_for_reply(db, id)
 }
 
-// What has become of a performer's question.
-pub type Answering = waiting | answered
-
-// Returns none if there's nothing to say, or if the user isn't this note's performer. A held answer
-// looks as if it hadn't been sent, or they could tell that there is one.
-pub fn answering(db: State, user: User, id: Str) -> Answering? {
-  note = try db.notes.get(id)
-  if note.performer_id != user.id { return none }
-
-  // An answer always comes straight after the question, whose welcome it has used up.
-  last = db.replies.count_under(id) - 1
-  is_unanswered = note.is_answer_welcome or note.held_answers.has(last)
-  if is_unanswered and has_room_for_reply(db, id) { return :waiting }
-
-  ends_with_answer = not is_unanswered and db.replies.get((id, last))?.owner == note.writer_id
-  if ends_with_answer or note.has_released_answer { :answered } else { none }
-}
+// Whether the user is told if an answer has come.
+pub fn sees_answering(user: User, note: Note) -> Bool { user.id == note.performer_id }
 
 // Returns the ids of the notes that the user can answer, once each.
 pub fn notes_to_answer(db: State, user: User) -> List<Text> {
@@ -318,7 +287,7 @@ pub fn notes_to_answer(db: State, user: User) -> List<Text> {
   asked.filter(id => may_answer(db, user, id))
 }
 
-fn has_room_for_reply(db: State, note_id: Str) -> Bool {
+pub fn has_room_for_reply(db: State, note_id: Str) -> Bool {
   db.replies.count_under(note_id) < limits.replies_to_a_note
 }
 

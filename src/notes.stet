@@ -3,11 +3,12 @@ import calls
 import server/backend { User }
 import ./access
 import ./account
+import ./answering
 import ./roles { Role }
 import ./state { State, Words }
 
 pub type Subject = state.Subject
-pub type Answering = access.Answering
+pub type Answering = answering.Answering
 
 // What a writer puts in a note.
 pub data Message { subject: Subject, words: Words }
@@ -130,7 +131,7 @@ pub fn readable(db: State, user: User, id: Str) -> ShownNote? {
     replies: access.replies(db, user, id).map(((number, from, reply)) => {
       shown_reply(db, from, reply, is_held and note.held_answers.has(number))
     }),
-    answering: access.answering(db, user, id),
+    answering: answering.shown_to(db, user, id),
     is_for_me: note.performer_id == user.id,
     needs_reading: access.may_clear(user, note) and not note.is_read_by_facilitator,
     is_held,

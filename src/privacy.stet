@@ -5,6 +5,7 @@ import calls { Edit, Seen }
 import server/backend { Now, Staff, Tx, User }
 import server/private_rows { Private }
 import ./access
+import ./answering
 import ./desk { Tray }
 import ./moderation
 import ./notes { Message, ShownNote }
@@ -123,10 +124,10 @@ pub fn held_answer_keeps_the_line(
     and db.read_first.get(performer.id) == true
     and writer.id != performer.id
     and writer.role < Role.facilitator.rank()
-  line = access.answering(db, performer, id)
+  line = answering.shown_to(db, performer, id)
   replies.send(writer, edit db, now, id, words) catch _ { return proof_only(true) }
   if not is_held or db.replies.count_under(id) >= 50 { return proof_only(true) }
-  proof_only(access.answering(db, performer, id) == line)
+  proof_only(answering.shown_to(db, performer, id) == line)
 }
 
 // This is about a facilitator who performs.

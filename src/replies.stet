@@ -2,6 +2,7 @@
 import server/backend { Now, User }
 import server/private_rows { Private }
 import ./access
+import ./holding
 import ./limits
 import ./state { Note, Reply, State, Words }
 
@@ -33,7 +34,7 @@ export mutation send(
   db.replies.insert((note_id, number), Private(user.id, Reply { words, sent_at: now }))
   is_answer_welcome = welcomes_answer and user.id == note.performer_id
   var held_answers = copy note.held_answers
-  if access.is_new_reply_held(db, user, note) { held_answers.push(number) }
+  if holding.is_new_reply_held(db, user, note) { held_answers.push(number) }
   db.notes.put(note_id, Note {
     ..note,
     is_answer_welcome,

@@ -1,5 +1,5 @@
-// Whose turn it is to reply. These read the pages as they change, with no reload unless they say
-// so.
+// What a performer is told of their question, and the count beside its writer's From me. These read
+// the pages as they change, with no reload unless they say so.
 import test_tabs { BrowserTab, css }
 import server/scenarios { TestClient, kill, start, wait }
 import ./cast {
