@@ -174,7 +174,7 @@ pub fn notes_set_aside(db: State, user: User) -> List<Text> {
   received.filter(id => db.notes.get(id)?.is_set_aside == true)
 }
 
-// ## Replies
+// ## Reading replies
 
 // Whoever may read a note may read its replies, until it's removed. Then only a facilitator can,
 // and not on their own scene.
@@ -219,21 +219,19 @@ pub fn replies(db: State, user: User, note_id: Str) -> List<(Int, Text, Reply)> 
   })
 }
 
-// Returns why the user can't reply to this note now, or none if they can.
-fn reply_refusal(user: User, note: Note) -> Str? {
-  if note.is_removed() { return "The facilitator has removed that note." }
-  if not note.is_opened() { return "That note hasn't been opened." }
-  if note.performer_id == user.id { return none }
-  if note.writer_id != user.id { return "Only the performer and the writer can reply." }
-  if not note.is_answer_welcome { return "You can only answer when the performer asks you to." }
-  none
+// Whether the user is told if an answer has come.
+pub fn sees_answering(user: User, note: Note) -> Bool { user.id == note.performer_id }
+
+// Whether the user is told that their conversation has reached its limit. Once a note is removed,
+// its writer may know nothing of its replies.
+pub fn sees_as_full(db: State, user: User, id: Str) -> Bool {
+  note = db.notes.get(id) else return false
+  (user.id == note.performer_id or user.id == note.writer_id)
+    and not note.is_removed()
+    and limits.is_conversation_full(db, id)
 }
 
-pub fn note_to_reply_to(db: State, user: User, id: Str) -> Note {
-  note = readable_note(db, user, id)
-  if reply_refusal(user, note) is some(reason) { fail calls.forbidden(reason) }
-  note
-}
+// ## Replying
 
 // While there's room, the performer can reply to a note that they can read, and its writer can when
 // they're asked. `replies.send` claims that it accepts a reply just when this is true.
@@ -255,28 +253,42 @@ pub spec fn could_answer(db: State, user: User, id: Str) -> Bool {
     and db.replies.count_under(id) < 50
 }
 
-pub fn may_reply(db: State, user: User, id: Str) -> Bool {
-  note = db.notes.get(id) else return false
-  reply_refusal(user, note) is none and has_room_for_reply(db, id)
+type ReplyRefusal = removed | sealed | outsider | unasked | full
+
+// Returns why the user can't reply to this note now, or none if they can. This is the whole rule,
+// with the limit on replies, and the rest of this section goes by it.
+fn reply_refusal(db: State, user: User, id: Str, note: Note) -> ReplyRefusal? {
+  if note.is_removed() { return :removed }
+  if not note.is_opened() { return :sealed }
+  if user.id != note.performer_id {
+    if user.id != note.writer_id { return :outsider }
+    if not note.is_answer_welcome { return :unasked }
+  }
+
+  if limits.is_conversation_full(db, id) { :full } else { none }
 }
 
-// Whether the user wrote this note, has been asked to answer it, and still can.
+pub fn note_to_reply_to(db: State, user: User, id: Str) -> Note {
+  note = readable_note(db, user, id)
+  refusal = reply_refusal(db, user, id, note) else return note
+  fail match refusal {
+    :removed => calls.forbidden("The facilitator has removed that note.")
+    :sealed => calls.forbidden("That note hasn't been opened.")
+    :outsider => calls.forbidden("Only the performer and the writer can reply.")
+    :unasked => calls.forbidden("You can only answer when the performer asks you to.")
+    :full => limits.reached(limits.replies_to_a_note, "replies to one note")
+  }
+}
+
+pub fn may_reply(db: State, user: User, id: Str) -> Bool {
+  db.notes.get(id) is some(note) and reply_refusal(db, user, id, note) is none
+}
+
+// Whether the user wrote this note, has been asked to answer it, and may reply.
 pub fn may_answer(db: State, user: User, id: Str) -> Bool {
   note = db.notes.get(id) else return false
-  note.writer_id == user.id and note.is_answer_welcome and may_reply(db, user, id)
+  note.writer_id == user.id and note.is_answer_welcome and reply_refusal(db, user, id, note) is none
 }
-
-// Whether the user is told that their conversation has reached its limit, counting held answers.
-// Once a note is removed, its writer may know nothing of its replies.
-pub fn sees_as_full(db: State, user: User, id: Str) -> Bool {
-  note = db.notes.get(id) else return false
-  (user.id == note.performer_id or user.id == note.writer_id)
-    and not note.is_removed()
-    and not has_room_for_reply(db, id)
-}
-
-// Whether the user is told if an answer has come.
-pub fn sees_answering(user: User, note: Note) -> Bool { user.id == note.performer_id }
 
 // Returns the ids of the notes that the user can answer, once each.
 pub fn notes_to_answer(db: State, user: User) -> List<Text> {
@@ -285,10 +297,6 @@ pub fn notes_to_answer(db: State, user: User) -> List<Text> {
 
   asked = db.notes.all_with_key(it => it.asked_of, user.id).keys()
   asked.filter(id => may_answer(db, user, id))
-}
-
-pub fn has_room_for_reply(db: State, note_id: Str) -> Bool {
-  db.replies.count_under(note_id) < limits.replies_to_a_note
 }
 
 // ## Facilitators

@@ -2,6 +2,7 @@
 // answered".
 import server/backend { User }
 import ./access
+import ./limits
 import ./state { State }
 
 pub type Answering = waiting | answered
@@ -15,7 +16,7 @@ pub fn shown_to(db: State, user: User, id: Str) -> Answering? {
   // An answer always comes straight after the question, whose welcome it has used up.
   last = db.replies.count_under(id) - 1
   is_unanswered = note.is_answer_welcome or note.held_answers.has(last)
-  if is_unanswered and access.has_room_for_reply(db, id) { return :waiting }
+  if is_unanswered and not limits.is_conversation_full(db, id) { return :waiting }
 
   ends_with_answer = not is_unanswered and db.replies.get((id, last))?.owner == note.writer_id
   if ends_with_answer or note.has_released_answer { :answered } else { none }

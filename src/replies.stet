@@ -3,7 +3,6 @@ import server/backend { Now, User }
 import server/private_rows { Private }
 import ./access
 import ./holding
-import ./limits
 import ./state { Note, Reply, State, Words }
 
 // Only the performer's `welcomes_answer` counts. It lets the writer send one reply.
@@ -27,10 +26,6 @@ export mutation send(
 
   note = access.note_to_reply_to(db, user, note_id)
   number = db.replies.count_under(note_id)
-  if number >= limits.replies_to_a_note {
-    fail limits.reached(limits.replies_to_a_note, "replies to one note")
-  }
-
   db.replies.insert((note_id, number), Private(user.id, Reply { words, sent_at: now }))
   is_answer_welcome = welcomes_answer and user.id == note.performer_id
   var held_answers = copy note.held_answers
