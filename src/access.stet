@@ -50,8 +50,8 @@ pub fn own_scene(db: State, user: User, id: Str) -> Scene {
   found
 }
 
-// Returns a scene that people can still write about.
-pub fn open_scene(db: State, user: User, id: Str) -> Scene {
+// Refuses a scene that's closed or down.
+pub fn scene_to_write_about(db: State, user: User, id: Str) -> Scene {
   found = scene(db, user, id)
   if found.is_down() { fail calls.invalid("This scene has been taken down.") }
   if found.is_closed { fail calls.invalid("The performer has closed this thread.") }
@@ -126,7 +126,7 @@ pub fn note_words(db: State, user: User, id: Str) -> Words? {
 // ## Writing notes
 
 pub fn scene_to_note(db: State, user: User, id: Str) -> Scene {
-  found = open_scene(db, user, id)
+  found = scene_to_write_about(db, user, id)
   if found.performer_id == user.id {
     fail calls.forbidden("You can't offer a note on your own scene.")
   }

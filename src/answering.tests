@@ -5,7 +5,9 @@ import server/scenarios { TestClient, kill, start, wait }
 import ./cast {
   Cast, gather, mark, put_back_note, remove_note, set_switch, subjects_on, take_down_scene,
 }
-import ./conversing { answered, ask, count_beside_from_me, lines, offer, open_next, say, waiting }
+import ./conversing {
+  answered, answering_on, ask, count_beside_from_me, offer, open_next, say, waiting,
+}
 import ./main { play }
 
 with scenarios, test_tabs
@@ -15,28 +17,28 @@ fn performers_tabs(performer: TestClient, scene: Str, id: Str) -> List<BrowserTa
   ["/notes/{id}", "/for-me", "/scenes/{scene}"].map(address => performer.open_tab(address))
 }
 
-test "a question gives the writer a count and the performer a line, which nobody else gets" {
+test "a question gives the writer a count, and only the performer is told if it's been answered" {
   play(() => {
     Cast { ann, bo, fay, scene, .. } = gather(allowance: 3)
     id = offer(bo, scene, :pacing)
     open_next(ann)
     anns = performers_tabs(ann, scene, id)
     (bos, fays) = (bo.open_tab("/from-me"), fay.open_tab("/desk"))
-    expect anns.all(tab => lines(tab) == []) and count_beside_from_me(bos) == []
+    expect anns.all(tab => answering_on(tab) == []) and count_beside_from_me(bos) == []
 
     ask(ann, id)
-    expect anns.all(tab => lines(tab) == [waiting]) and count_beside_from_me(bos) == ["1"]
+    expect anns.all(tab => answering_on(tab) == [waiting]) and count_beside_from_me(bos) == ["1"]
     expect count_beside_from_me(anns[0]) == [] and count_beside_from_me(fays) == []
-    expect [bos, fays].all(tab => subjects_on(tab) == ["Pacing"] and lines(tab) == [])
+    expect [bos, fays].all(tab => subjects_on(tab) == ["Pacing"] and answering_on(tab) == [])
 
     say(bo, id, "The letter.")
-    expect anns.all(tab => lines(tab) == [answered]) and count_beside_from_me(bos) == []
+    expect anns.all(tab => answering_on(tab) == [answered]) and count_beside_from_me(bos) == []
     expect anns[0].texts(css(".reply .words, .answering"))
       == ["Which part?", "The letter.", answered]
-    expect [bos, fays].all(tab => subjects_on(tab) == ["Pacing"] and lines(tab) == [])
+    expect [bos, fays].all(tab => subjects_on(tab) == ["Pacing"] and answering_on(tab) == [])
 
     say(ann, id, "Thanks")
-    expect anns.all(tab => lines(tab) == []) and count_beside_from_me(bos) == []
+    expect anns.all(tab => answering_on(tab) == []) and count_beside_from_me(bos) == []
   })
 }
 
@@ -47,16 +49,16 @@ test "only the performer's latest reply says whether an answer is wanted" {
     open_next(ann)
     (anns, bos) = (ann.open_tab("/for-me"), bo.open_tab("/"))
     for _ in 0..2 { ask(ann, id) }
-    expect lines(anns) == [waiting] and count_beside_from_me(bos) == ["1"]
+    expect answering_on(anns) == [waiting] and count_beside_from_me(bos) == ["1"]
 
     say(ann, id, "Never mind")
-    expect lines(anns) == [] and count_beside_from_me(bos) == []
+    expect answering_on(anns) == [] and count_beside_from_me(bos) == []
     expect say(bo, id, "The letter.") fails e and e.kind is :forbidden
 
     ask(ann, id)
     say(bo, id, "The letter.")
     ask(ann, id)
-    expect lines(anns) == [waiting] and count_beside_from_me(bos) == ["1"]
+    expect answering_on(anns) == [waiting] and count_beside_from_me(bos) == ["1"]
   })
 }
 
@@ -71,11 +73,11 @@ test "a question lapses while its note is removed, and outlasts a restart, the w
     (anns, bos) = (ann.open_tab("/for-me"), bo.open_tab("/"))
     remove_note(fay, id)
     wait(1m)
-    expect lines(anns) == [] and count_beside_from_me(bos) == []
+    expect answering_on(anns) == [] and count_beside_from_me(bos) == []
 
     put_back_note(fay, id)
     wait(1m)
-    expect lines(anns) == [waiting] and count_beside_from_me(bos) == ["1"]
+    expect answering_on(anns) == [waiting] and count_beside_from_me(bos) == ["1"]
     for tab in [anns, bos] { tab.close() }
 
     for later in Later.all {
@@ -89,7 +91,7 @@ test "a question lapses while its note is removed, and outlasts a restart, the w
       }
 
       (anns_new, bos_new) = (ann.open_tab("/scenes/{scene}"), bo.open_tab("/"))
-      expect lines(anns_new) == [waiting] and count_beside_from_me(bos_new) == ["1"]
+      expect answering_on(anns_new) == [waiting] and count_beside_from_me(bos_new) == ["1"]
       for tab in [anns_new, bos_new] { tab.close() }
     }
 
@@ -107,14 +109,14 @@ test "a performer goes on waiting until a held answer is released" {
     (anns, bos) = (ann.open_tab("/for-me"), bo.open_tab("/"))
     for _ in 0..2 {
       ask(ann, id)
-      expect lines(anns) == [waiting] and count_beside_from_me(bos) == ["1"]
+      expect answering_on(anns) == [waiting] and count_beside_from_me(bos) == ["1"]
       say(bo, id, "The letter.")
-      expect lines(anns) == [waiting] and count_beside_from_me(bos) == []
+      expect answering_on(anns) == [waiting] and count_beside_from_me(bos) == []
     }
 
     if is_released_by_marking { mark(fay, id) } else { set_switch(ann, false) }
     wait(1m)
-    expect lines(anns) == [answered]
+    expect answering_on(anns) == [answered]
   })
 }
 
@@ -129,7 +131,7 @@ test "an answer that's released after the performer has replied is announced unt
     ask(ann, id)
     say(bo, id, "The letter.")
     say(ann, id, "Hello?")
-    expect lines(anns) == []
+    expect answering_on(anns) == []
 
     if is_released_by_marking { mark(fay, id) } else { set_switch(ann, false) }
     wait(1m)
@@ -140,13 +142,13 @@ test "an answer that's released after the performer has replied is announced unt
     anns.reload()
     mark(fay, id)
     wait(1m)
-    expect lines(anns) == [answered]
+    expect answering_on(anns) == [answered]
 
     say(ann, id, "Thanks")
-    expect lines(anns) == []
+    expect answering_on(anns) == []
     mark(fay, id)
     wait(1m)
-    expect lines(anns) == []
+    expect answering_on(anns) == []
   })
 }
 
@@ -162,14 +164,14 @@ test "a performer who has asked again sees only that they're waiting" {
     ask(ann, id)
     mark(fay, id)
     wait(1m)
-    expect anns.is_visible("The letter.") and lines(anns) == [waiting]
+    expect anns.is_visible("The letter.") and answering_on(anns) == [waiting]
     expect count_beside_from_me(bos) == ["1"]
 
     say(bo, id, "The door.")
-    expect lines(anns) == [waiting]
+    expect answering_on(anns) == [waiting]
     mark(fay, id)
     wait(1m)
-    expect lines(anns) == [answered]
+    expect answering_on(anns) == [answered]
   })
 }
 

@@ -35,7 +35,7 @@ export query list(user: User, db: State, scene_id: Text) -> List<ShownComment> {
 }
 
 export mutation add(user: User, edit db: State, edit tx: Tx, scene_id: Text, words: Words) {
-  _ = access.open_scene(db, user, scene_id)
+  _ = access.scene_to_write_about(db, user, scene_id)
   posted = db.comments.count_by(it => it.scene_and_writer, (scene_id, user.id))
   if posted >= limits.comments_on_a_scene {
     fail limits.reached(limits.comments_on_a_scene, "comments on one scene")

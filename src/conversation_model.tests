@@ -1,5 +1,6 @@
-// Plays generated conversations against the real server, and compares Bo's count, Ann's lines and
-// both of their lists with a plain model after each step. The model shares no code with the server.
+// Plays generated conversations against the real server, and compares Bo's count, what Ann is told
+// of her questions and both of their lists with a plain model after each step. The model shares no
+// code with the server.
 import server/scenarios { wait }
 import ./cast {
   Cast, allow, as_it_stands, gather, give_note, mark, open_first, put_back_note, remove_note,
@@ -33,7 +34,7 @@ fn Talk.can_be_answered(self) -> Bool {
   @is_open_to_ann() and @sent.size < 50 and @sent.last()?.kind == Kind.question
 }
 
-fn Talk.line(self) -> Answering? {
+fn Talk.answering(self) -> Answering? {
   if @seen_by_ann().last()?.kind == Kind.question and @sent.size < 50 { return :waiting }
 
   // Otherwise it's whether the latest thing to appear on her page was an answer.
@@ -121,7 +122,7 @@ fn Model.for_ann(self) -> List<(Text, Answering?)> {
   @talks
     .filter(talk => talk.is_open_to_ann())
     .sorted_by(talk => -(talk.seen_by_ann().last()?.at else talk.opened_at else 0))
-    .map(talk => (talk.id, talk.line()))
+    .map(talk => (talk.id, talk.answering()))
 }
 
 // Bo has offered three notes, and Ann has opened two. She asks about the first so many times.
@@ -150,7 +151,8 @@ fn Model.act_and_compare(edit self, people: Cast, step: Step) {
   expect from_bo.map(it => it.id) == @from_bo() and from_bo.all(it => it.answering is none)
 }
 
-test "the count, the lines and the orders match a plain model" (steps: [Step; 24]) with scenarios {
+test "the count, what Ann is told and the orders match a plain model" (steps: [Step; 24])
+    with scenarios {
   set_time_limit(5m)
 
   // The second of these starts the first note near the limit on replies.

@@ -34,7 +34,8 @@ pub fn count_beside_from_me(tab: BrowserTab) -> List<Text> {
   tab.texts(css(`nav [href="/from-me"] .count`))
 }
 
-pub fn lines(tab: BrowserTab) -> List<Text> { tab.texts(css(".answering")) }
+// Gives each "Waiting for Bo to answer" and "Bo has answered".
+pub fn answering_on(tab: BrowserTab) -> List<Text> { tab.texts(css(".answering")) }
 
 pub const waiting = "Waiting for Bo to answer"
 pub const answered = "Bo has answered"

@@ -30,7 +30,7 @@ pub data ShownNote {
   answering: Answering?,
   is_for_me: Bool,
   needs_reading: Bool,
-  is_held: Bool,
+  is_held: Bool,  // It's labeled "Held", for its offer or for any of its answers.
   is_full: Bool,
   may_see_scene: Bool,
   may_edit: Bool,
@@ -99,10 +99,10 @@ pub fn readable(db: State, user: User, id: Str) -> ShownNote? {
     every reply in shown.replies { not reply.is_held }
   }
 
-  // Only its performer gets a line, and isn't told of an answer that's held, or left waiting for
-  // one that can't be sent.
-  claim if result?.answering is some(line) {
-    db.notes.row(id) is some(it) and it.performer_id == user.id and match line {
+  // Only its performer is told what has become of a question. They aren't told of an answer that's
+  // held, or left waiting for one that can't be sent.
+  claim if result?.answering is some(told) {
+    db.notes.row(id) is some(it) and it.performer_id == user.id and match told {
       :waiting => db.replies.count_under(id) < 50
       :answered => it.has_released_answer
         or (db.replies.row((id, db.replies.count_under(id) - 1))?.owner == it.writer_id
@@ -110,7 +110,7 @@ pub fn readable(db: State, user: User, id: Str) -> ShownNote? {
     }
   }
 
-  // An answer that has been released since they last replied never leaves them with no line.
+  // An answer that has been released since they last replied never leaves them told nothing.
   claim if result is some(shown) and db.notes.row(id) is some(it) and it.performer_id == user.id {
     shown.answering is not none or not it.has_released_answer
   }

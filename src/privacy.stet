@@ -1,6 +1,6 @@
 // Proves that what a note says makes no difference to anyone who may not read it: not to a reply, a
 // count, an order or a refusal. Nor does a performer's switch, to another member, or a held
-// answer, to its performer's line. Nothing calls this code.
+// answer, to what its performer is told. Nothing calls this code.
 import calls { Edit, Seen }
 import server/backend { Now, Staff, Tx, User }
 import server/private_rows { Private }
@@ -109,8 +109,9 @@ pub fn switch_tells_nothing(
   proof_only(identical(first, second))
 }
 
-// A held answer leaves the performer's line as it was, unless it reaches the limit on replies.
-pub fn held_answer_keeps_the_line(
+// A held answer doesn't change what the performer is told of their question, unless it reaches the
+// limit on replies.
+pub fn held_answer_is_not_announced(
   edit db: State,
   writer: User,
   performer: User,
@@ -124,10 +125,10 @@ pub fn held_answer_keeps_the_line(
     and db.read_first.get(performer.id) == true
     and writer.id != performer.id
     and writer.role < Role.facilitator.rank()
-  line = answering.shown_to(db, performer, id)
+  told = answering.shown_to(db, performer, id)
   replies.send(writer, edit db, now, id, words) catch _ { return proof_only(true) }
   if not is_held or db.replies.count_under(id) >= 50 { return proof_only(true) }
-  proof_only(answering.shown_to(db, performer, id) == line)
+  proof_only(answering.shown_to(db, performer, id) == told)
 }
 
 // This is about a facilitator who performs.

@@ -150,7 +150,7 @@ test "a writer who is asked for an answer sends three at once, and only one arri
   })
 }
 
-test "if an answer crosses with another question, the count and the line agree on whose turn it is" {
+test "if an answer crosses with another question, both people are told the same of who replies next" {
   play(() => {
     everyone = gather()
     Cast { ann, bo, .. } = everyone
@@ -163,11 +163,11 @@ test "if an answer crosses with another question, the count and the line agree o
     simulate(only: [], () => {
       expect tasks.map_index(2, i => moves[i].send().status()) == [200, 200]
       shown = ann.send(Server.notes.one(id))
-      is_his_turn = shown.replies[2].words == "And why?"
-      expect shown.answering == some(if is_his_turn { :waiting } else { :answered })
-      expect bo.send(Server.notes.to_answer_count()) == if is_his_turn { 1 } else { 0 }
+      is_he_asked = shown.replies[2].words == "And why?"
+      expect shown.answering == some(if is_he_asked { :waiting } else { :answered })
+      expect bo.send(Server.notes.to_answer_count()) == if is_he_asked { 1 } else { 0 }
       expect (bo.post_call(Server.replies.send(id, "It drags.", false)).status() == 200)
-        == is_his_turn
+        == is_he_asked
     })
   })
 }

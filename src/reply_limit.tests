@@ -5,7 +5,9 @@ import ./cast {
   Cast, allow, gather, give_note, mark, open_first, remove_note, replies_seen_by, send_reply,
   set_switch, subjects_at,
 }
-import ./conversing { answered, ask, count_beside_from_me, lines, offer, open_next, say, waiting }
+import ./conversing {
+  answered, answering_on, ask, count_beside_from_me, offer, open_next, say, waiting,
+}
 import ./main { play }
 import ./replies
 
@@ -48,10 +50,10 @@ test "nobody waits for an answer to a note that has 50 replies" {
     open_next(ann)
     for _ in 0..49 { ask(ann, id) }
     (anns, bos) = (ann.open_tab("/for-me"), bo.open_tab("/"))
-    expect lines(anns) == [waiting] and count_beside_from_me(bos) == ["1"]
+    expect answering_on(anns) == [waiting] and count_beside_from_me(bos) == ["1"]
 
     ask(ann, id)
-    expect lines(anns) == [] and count_beside_from_me(bos) == []
+    expect answering_on(anns) == [] and count_beside_from_me(bos) == []
   })
 }
 
@@ -65,11 +67,11 @@ test "an answer that's the 50th reply ends the wait, but isn't announced while i
     for _ in 0..49 { ask(ann, id) }
     say(bo, id, "The letter.")
     anns = ann.open_tab("/for-me")
-    expect if is_switch_on { lines(anns) == [] } else { lines(anns) == [answered] }
+    expect if is_switch_on { answering_on(anns) == [] } else { answering_on(anns) == [answered] }
 
     mark(fay, id)
     wait(1m)
-    expect lines(anns) == [answered]
+    expect answering_on(anns) == [answered]
   })
 }
 
@@ -94,7 +96,7 @@ test "at 50 replies, both people are told of the limit in place of Reply" {
     if last is :question { ask(ann, id) } else { say(bo, id, "The letter.") }
     expect [anns, bos].all(tab => not tab.is_visible("Reply") and tab.is_visible(at_limit))
     expect not bos.is_visible(asked) and not fays.is_visible(at_limit)
-    expect if last is :answer { lines(anns) == [answered] } else { lines(anns) == [] }
+    expect if last is :answer { answering_on(anns) == [answered] } else { answering_on(anns) == [] }
 
     // A removed note's replies are hidden from its writer, and so is their number.
     remove_note(fay, id)

@@ -280,7 +280,7 @@ pub fn only_performer_sets_aside(before: State, after: State, user_id: Str) -> B
 // ## Replies
 
 // A writer's reply uses up the performer's welcome, which only the performer can give again.
-pub fn replies_are_in_turn(before: State, after: State, user_id: Str) -> Bool {
+pub fn writer_replies_when_asked(before: State, after: State, user_id: Str) -> Bool {
   welcomes = after.notes.all_changes(before.notes, (_, old_note, new_note) => {
     note = new_note else return true
     not note.is_answer_welcome

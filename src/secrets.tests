@@ -304,7 +304,7 @@ test "a performer can't tell that an answer is held, short of reaching the limit
 }
 
 // Here she doesn't reply again, so the held answer stays the latest thing on any of her notes.
-test "a performer who is waiting can't tell from the line or the order that an answer is held" {
+test "a performer who is waiting can't tell from that or from the order that an answer is held" {
   set_time_limit(5m)
   anns_role = each(Role.member, :facilitator)
   two_worlds.run(

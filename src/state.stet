@@ -110,8 +110,8 @@ pub fn Note.is_opened(self) -> Bool { @opening is not none }
 pub fn Note.is_removed(self) -> Bool { @removal_reason is not none }
 pub fn Note.is_waiting(self) -> Bool { not (@is_opened() or @is_removed() or @is_set_aside) }
 
-// `is_read_first` is its performer's switch.
-pub fn Note.is_held(self, is_read_first: Bool) -> Bool {
+// Whether a sealed note is kept from being offered. `is_read_first` is its performer's switch.
+pub fn Note.is_offer_held(self, is_read_first: Bool) -> Bool {
   is_read_first and not (@is_opened() or @is_read_by_facilitator or @is_by_facilitator)
 }
 
@@ -186,9 +186,9 @@ pub fn State.is_read_first(self, performer_id: Str) -> Bool {
   @read_first.get(performer_id) else false
 }
 
-// Whether a note is held, or has a held answer.
+// Whether the note's offer is held, or any of its answers.
 pub fn State.has_held_words(self, note: Note) -> Bool {
-  note.is_held(@is_read_first(note.performer_id)) or not note.held_answers.is_empty()
+  note.is_offer_held(@is_read_first(note.performer_id)) or not note.held_answers.is_empty()
 }
 
 pub fn State.opened_count(self, performer_id: Str, week: Week) -> Int {
@@ -252,7 +252,7 @@ pub fn State.on_offer(self, performer_id: Str, week: Week) -> List<(Text, Note)>
   turns = waiting.map(((id, note)) => Waiting {
     writer_id: note.writer_id,
     turn: @turn_of(id, note),
-    is_held: note.is_held(is_read_first),
+    is_held: note.is_offer_held(is_read_first),
   })
 
   line.places_on_offer(turns, @allowance_left(performer_id, week)).map(place => waiting[place])
@@ -405,11 +405,11 @@ pub State is saved_state.Stored {
     )
     proved require kept_roles
 
-    kept_line = tx.keeps_rule(
+    kept_turns = tx.keeps_rule(
       "a writer's turn only moves when the performer opens one of their notes",
       rules.only_openings_move_turns(before, after, tx.user_id, before.week_at(tx.now)),
     )
-    proved require kept_line
+    proved require kept_turns
 
     // These two aren't proved, since they depend on the order of ids too.
     tx.guard_rule(
@@ -434,11 +434,11 @@ pub State is saved_state.Stored {
     )
     proved require kept_aside
 
-    kept_turns = tx.keeps_rule(
+    kept_welcomes = tx.keeps_rule(
       "a writer replies only when the performer has asked them to",
-      rules.replies_are_in_turn(before, after, tx.user_id),
+      rules.writer_replies_when_asked(before, after, tx.user_id),
     )
-    proved require kept_turns
+    proved require kept_welcomes
 
     kept_answers = tx.keeps_rule(
       "a member's answer is held if it's sent while the switch is on, and no other reply ever is",
