@@ -324,6 +324,11 @@ pub fn may_clear(user: User, note: Note) -> Bool {
   oversees(user, note.performer_id) and user.id != note.writer_id
 }
 
+// Whether it's for the user to mark this note as read, and nobody has yet.
+pub fn needs_reading(user: User, note: Note) -> Bool {
+  may_clear(user, note) and not note.is_read_by_facilitator
+}
+
 // Whether the user is told that a note is held, or has a held answer. That would give the switch
 // away to its writer, and the note or the answer to its performer.
 pub fn sees_as_held(db: State, user: User, note: Note) -> Bool {

@@ -62,7 +62,7 @@ fn set_up_users(name: Str) -> Customer {
     people: [user],
     staff: [copy fay],  // They may see every user's data.
     staff_only: [
-      "/_calls/moderation/*", "/_calls/desk/list", "/_calls/desk/mark_read", "/_calls/desk/release",
+      "/_calls/moderation/*", "/_calls/desk/list",
       "/_calls/overview/*", "/_calls/people/*", "/_calls/weeks/time_zone",
       "/_calls/weeks/set_time_zone", "/_calls/takedowns/*",
     ],

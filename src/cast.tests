@@ -3,7 +3,6 @@ import calls { Edit, Seen }
 import test_tabs { BrowserTab, css }
 import server/scenarios { TestClient, stored_rows }
 import ./account { facilitator, joined, signed_in }
-import ./desk
 import ./holding
 import ./moderation { Reading, Standing }
 import ./notes { Message, Subject }
@@ -77,9 +76,9 @@ pub fn open_first(performer: TestClient) {
 // Confirms if the note is held, as its page would have them do.
 pub fn mark(staff: TestClient, id: Str) {
   if staff.send(Server.notes.one(id)).is_held {
-    staff.send(Server.desk.release(as_it_stands(staff, id)))
+    staff.send(Server.moderation.release(as_it_stands(staff, id)))
   } else {
-    staff.send(Server.desk.mark_read(as_read(staff, id)))
+    staff.send(Server.moderation.mark_read(as_read(staff, id)))
   }
 }
 

@@ -6,8 +6,8 @@ import ./cast {
   Cast, allow, as_it_stands, gather, give_note, mark, open_first, put_back_note, remove_note,
   set_switch,
 }
-import ./desk
 import ./main { play }
+import ./moderation
 import ./notes { Answering }
 import ./replies
 
@@ -95,7 +95,7 @@ fn Model.act(edit self, people: Cast, step: Step) {
       @talks[pick].is_removed = not @talks[pick].is_removed
     }
     :mark => {
-      fay.send(Server.desk.release(as_it_stands(fay, id)))
+      fay.send(Server.moderation.release(as_it_stands(fay, id)))
       @talks[pick].release(@now)
     }
     :switch => {

@@ -1,9 +1,6 @@
 // The facilitator's desk, where every note is sorted into trays.
-import calls { Seen }
-import server/backend { Staff, Tx, User }
-import server/private_rows { Private }
+import server/backend { Staff, User }
 import ./access
-import ./moderation { Reading, Standing }
 import ./notes { ShownNote }
 import ./state { Note, State }
 
@@ -21,7 +18,7 @@ const page_size = 20
 fn Tray.holds(self, user: User, note: Note) -> Bool {
   if note.is_removed() { return self is :removed }
   match self {
-    :unread => access.may_clear(user, note) and not note.is_read_by_facilitator
+    :unread => access.needs_reading(user, note)
     :sealed => not note.is_opened()
     :opened => note.is_opened()
     :removed => false
@@ -80,64 +77,4 @@ export query list(staff: Staff, db: State, tray: Tray, page: Int) -> TrayPage {
     number,
     page_count,
   }
-}
-
-// Whether a note is marked as read, and has the very words that the facilitator had in front of
-// them.
-spec fn is_marked_as(db: State, reading: Reading) -> Bool {
-  db.notes.row(reading.id) is some(marked)
-    and marked.is_read_by_facilitator
-    and marked.subject == reading.message.subject
-    and db.note_words.row(reading.id) is some(saved)
-    and saved == Private(saved.owner, reading.message.words)
-    and db.replies.count_under(reading.id) == reading.reply_count
-}
-
-// Marks a note that isn't held, which takes one press.
-export mutation mark_read(staff: Staff, edit db: State, edit tx: Tx, seen: Seen<Reading>) {
-  spec id = seen.value.id
-  claim if succeeds {
-    is_marked_as(db, seen.value) and db.notes.differs_only_at(old db.notes, id)
-  }
-
-  // A single press may land on the wrong note, so it never releases one, or an answer.
-  claim if succeeds {
-    (old db).notes.row(id) is some(was)
-      and was.held_answers.is_empty()
-      and ((old db).read_first.row(was.performer_id) != true
-        or was.opening is not none
-        or was.is_read_by_facilitator
-        or was.is_by_facilitator)
-  }
-
-  (note, standing) = moderation.look_up(db, staff, tx, seen.value.id)
-  access.check_may_clear(tx, note)
-  seen.check_unchanged(standing.reading)
-  if db.has_held_words(note) {
-    fail calls.invalid("That note is held, so it wasn't marked. Look at it again.")
-  }
-
-  db.notes.put(seen.value.id, Note { ..note, is_read_by_facilitator: true })
-}
-
-// Marks a note that's held, once the facilitator has confirmed what that releases.
-export mutation release(staff: Staff, edit db: State, edit tx: Tx, seen: Seen<Standing>) {
-  spec reading = seen.value.reading
-  claim if succeeds {
-    is_marked_as(db, reading) and db.notes.differs_only_at(old db.notes, reading.id)
-  }
-
-  // Nor has it been removed since they were asked.
-  claim if succeeds and seen.value.status is not :removed(_) {
-    db.notes.row(reading.id)?.removal_reason is none
-  }
-
-  id = seen.value.reading.id
-  (note, standing) = moderation.look_up(db, staff, tx, id)
-  access.check_may_clear(tx, note)
-  seen.check_unchanged(
-    standing,
-    message: "That note has changed, so it wasn't marked. Close this, and read it again.",
-  )
-  db.notes.put(id, Note { ..note.with_answers_released(), is_read_by_facilitator: true })
 }

@@ -1,13 +1,10 @@
-import calls { Edit }
 import test_tabs { css }
 import server/scenarios { wait }
 import ./cast { Cast, allow, as_read, gather, give_note, open_first, remove_note }
 import ./main { play }
-import ./notes { Message }
+import ./moderation
 import ./people { invited }
-import ./replies
 import ./scenes { share_scene }
-import ./writing
 
 with scenarios
 
@@ -20,7 +17,7 @@ test "the desk sorts notes into trays, without those on the facilitator's own sc
     allow(ann, 1)
     open_first(ann)
     remove_note(fay, ids[1])
-    fay.send(Server.desk.mark_read(as_read(fay, ids[2])))
+    fay.send(Server.moderation.mark_read(as_read(fay, ids[2])))
 
     tab = fay.open_tab("/desk")
     expect tab.texts(css(".letter")) == ["Four", "One"] and tab.texts(css("nav .badge")) == ["2"]
@@ -32,27 +29,6 @@ test "the desk sorts notes into trays, without those on the facilitator's own sc
     expect tab.texts(css(".letter")) == ["One"]
     tab.click(css("[role=tab]", text: "Removed"))
     expect tab.texts(css(".letter")) == ["Two"]
-  })
-}
-
-test "an edit or a reply puts a note back to be read, and can't be marked as read unseen" {
-  play(() => {
-    Cast { ann, bo, fay, scene, .. } = gather()
-    id = give_note(bo, scene, :pacing)
-    first_reading = as_read(fay, id)
-    fay.send(Server.desk.mark_read(first_reading))
-    change = Edit.of(first_reading.value.message, Message { subject: :pacing, words: "Give up." })
-    _ = bo.send(Server.writing.revise(id, change))
-    expect fay.send(Server.desk.mark_read(first_reading)) fails e and e.code == "changed_elsewhere"
-    expect fay.send(Server.desk.unread_count()) == 1
-
-    second_reading = as_read(fay, id)
-    fay.send(Server.desk.mark_read(second_reading))
-    allow(ann, 1)
-    open_first(ann)
-    ann.send(Server.replies.send(id, "Ouch.", false))
-    expect fay.send(Server.desk.mark_read(second_reading)) fails e and e.code == "changed_elsewhere"
-    expect fay.send(Server.desk.unread_count()) == 1
   })
 }
 
@@ -77,7 +53,7 @@ test "a member has no desk" with test_tabs {
     id = give_note(bo, scene, :pacing)
     expect not bo.open_tab("/").is_visible("Desk") and ann.send(Server.desk.unread_count()) == 0
     expect ann.send(Server.desk.list(:sealed, 1)) fails e and e.kind is :forbidden
-    expect bo.send(Server.desk.mark_read(as_read(bo, id))) fails e and e.kind is :forbidden
+    expect bo.send(Server.moderation.mark_read(as_read(bo, id))) fails e and e.kind is :forbidden
   })
 }
 

@@ -10,6 +10,7 @@ import ./cast {
 import ./comments
 import ./desk
 import ./main { play }
+import ./moderation
 import ./notes
 import ./offers
 import ./overview
@@ -48,13 +49,13 @@ test "a note is held until those very words are marked as read" {
     expect ann.send(Server.offers.my_week()) == untouched
 
     old_words = as_it_stands(fay, id)
-    fay.send(Server.desk.release(old_words))
+    fay.send(Server.moderation.release(old_words))
     expect subjects_offered(ann) == [:pacing]
     shown = first_offer(ann)
     reword(bo, id, "Take a breath.")
     expect ann.send(Server.offers.open(shown)) fails e and e.kind is :not_found
     expect ann.send(Server.offers.set_aside(shown)) fails e and e.kind is :not_found
-    expect fay.send(Server.desk.release(old_words)) fails e and e.code == "changed_elsewhere"
+    expect fay.send(Server.moderation.release(old_words)) fails e and e.code == "changed_elsewhere"
     expect ann.send(Server.offers.my_week()) == untouched
 
     mark(fay, id)
@@ -154,9 +155,9 @@ test "an answer is held until its note is marked as read, and then appears in th
     }
 
     expect send_reply(bo, id, "And the door.") fails e and e.kind is :forbidden
-    expect fay.send(Server.desk.mark_read(Seen.of(before_his_answer.value.reading))) fails e
+    expect fay.send(Server.moderation.mark_read(Seen.of(before_his_answer.value.reading))) fails e
       and e.code == "changed_elsewhere"
-    expect fay.send(Server.desk.release(before_his_answer)) fails e
+    expect fay.send(Server.moderation.release(before_his_answer)) fails e
       and e.code == "changed_elsewhere"
     expect replies_seen_by(ann, id) == ["Which part?"]
 

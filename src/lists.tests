@@ -10,6 +10,7 @@ import ./cast {
 }
 import ./desk
 import ./main { play }
+import ./moderation
 import ./offers
 import ./people { id_of, invited }
 import ./replies
@@ -67,7 +68,7 @@ fn add_sample(people: Cast, gus: TestClient, sample: Sample) {
     :waiting => {}
   }
 
-  if sample.is_read { gus.send(Server.desk.mark_read(as_read(gus, id))) }
+  if sample.is_read { gus.send(Server.moderation.mark_read(as_read(gus, id))) }
   if sample.is_removed { remove_note(gus, id) }
 }
 

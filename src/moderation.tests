@@ -15,6 +15,29 @@ import ./writing
 
 with scenarios
 
+test "an edit or a reply puts a note back to be read, and can't be marked as read unseen" {
+  play(() => {
+    Cast { ann, bo, fay, scene, .. } = gather()
+    id = give_note(bo, scene, :pacing)
+    first_reading = as_read(fay, id)
+    fay.send(Server.moderation.mark_read(first_reading))
+    change = Edit.of(first_reading.value.message, Message { subject: :pacing, words: "Give up." })
+    _ = bo.send(Server.writing.revise(id, change))
+    expect fay.send(Server.moderation.mark_read(first_reading)) fails e
+      and e.code == "changed_elsewhere"
+    expect fay.send(Server.desk.unread_count()) == 1
+
+    second_reading = as_read(fay, id)
+    fay.send(Server.moderation.mark_read(second_reading))
+    allow(ann, 1)
+    open_first(ann)
+    ann.send(Server.replies.send(id, "Ouch.", false))
+    expect fay.send(Server.moderation.mark_read(second_reading)) fails e
+      and e.code == "changed_elsewhere"
+    expect fay.send(Server.desk.unread_count()) == 1
+  })
+}
+
 test "the facilitator removes an unkind offer, tells its writer why, and can undo it"
     with test_tabs {
   play(() => {
@@ -96,7 +119,7 @@ test "a facilitator's own note is for another facilitator to mark as read or put
     allow(ann, 1)
     expect fay.send(Server.desk.unread_count()) == 1 and gus.send(Server.desk.unread_count()) == 0
     expect gus.send(Server.desk.list(:unread, 1)).notes.is_empty()
-    expect gus.send(Server.desk.mark_read(as_read(gus, id))) fails e and e.kind is :forbidden
+    expect gus.send(Server.moderation.mark_read(as_read(gus, id))) fails e and e.kind is :forbidden
     expect not gus.open_tab("/from-me").is_visible("Mark as read")
 
     remove_note(fay, id)
@@ -121,7 +144,7 @@ test "the only facilitator can remove their own note, but not mark it as read or
   play(() => {
     Cast { fay, scene, .. } = gather()
     id = give_note(fay, scene, :pacing)
-    expect fay.send(Server.desk.mark_read(as_read(fay, id))) fails e and e.kind is :forbidden
+    expect fay.send(Server.moderation.mark_read(as_read(fay, id))) fails e and e.kind is :forbidden
     tab = fay.open_tab("/desk?tray=sealed")
     tab.click("Remove")
     expect tab.screen().contains("you won't be able to put it back")

@@ -133,7 +133,7 @@ pub fn readable(db: State, user: User, id: Str) -> ShownNote? {
     }),
     answering: answering.shown_to(db, user, id),
     is_for_me: note.performer_id == user.id,
-    needs_reading: access.may_clear(user, note) and not note.is_read_by_facilitator,
+    needs_reading: access.needs_reading(user, note),
     is_held,
     is_full: access.sees_as_full(db, user, id),
     may_see_scene: scene_title is not none,

@@ -10,6 +10,7 @@ import ./cast {
 import ./desk
 import ./holding
 import ./main { play }
+import ./moderation
 import ./notes { Message }
 import ./offers
 import ./people { id_of, invited }
@@ -68,7 +69,7 @@ test "if a held note is marked, reworded and opened at once, only the marked wor
     if each(false, true) { mark(fay, id) }
     change = Edit.of(as_written(bo, id).value, Message { subject: :pacing, words: "Give up." })
     moves = [
-      fay.new_call(Server.desk.release(as_it_stands(fay, id))),
+      fay.new_call(Server.moderation.release(as_it_stands(fay, id))),
       ann.new_call(opening),
       bo.new_call(Server.writing.revise(id, change)),
     ]
@@ -87,7 +88,7 @@ test "an answer that's sent as its note is being marked stays held, and on the d
     Cast { ann, bo, fay, .. } = everyone
     id = everyone.ask_which_part()
     moves = [
-      fay.new_call(Server.desk.mark_read(as_read(fay, id))),
+      fay.new_call(Server.moderation.mark_read(as_read(fay, id))),
       bo.new_call(Server.replies.send(id, "The letter.", false)),
     ]
 

@@ -5,8 +5,8 @@ import ./cast {
   Cast, allow, as_it_stands, gather, give_note, open_first, remove_note, replies_seen_by, reword,
   send_reply, set_switch, subjects_at, subjects_offered, subjects_on, take_back_note,
 }
-import ./desk
 import ./main { play }
+import ./moderation
 import ./notes
 import ./people { id_of, invited }
 
@@ -240,7 +240,7 @@ test "a facilitator who wrote a held answer as a member sees its label, until th
     fay.send(Server.people.set_role(id_of(fay, "Bo"), :facilitator))
     tabs = [bo, fay].map(reader => reader.open_tab("/notes/{id}"))
     expect tabs.all(tab => tab.texts(css(".reply .badge")) == ["Held"])
-    expect bo.send(Server.desk.release(as_it_stands(bo, id))) fails e and e.kind is :forbidden
+    expect bo.send(Server.moderation.release(as_it_stands(bo, id))) fails e and e.kind is :forbidden
 
     remove_note(fay, id)
     wait(3s)

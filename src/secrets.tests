@@ -19,7 +19,6 @@ import ./roles { Role }
 import ./scenes { SceneDetails }
 import ./takedowns
 import ./writing
-import ./desk
 
 with scenarios
 
@@ -47,8 +46,8 @@ fn try_as_performer(outsider: TestClient, scene_id: Str, code: Str) {
 
 // A decision's id and words have to agree, which `two_worlds` wouldn't manage either.
 fn try_as_facilitator(outsider: TestClient, seen: Seen<Standing>) {
-  _ = outsider.post_call(Server.desk.mark_read(Seen.of(seen.value.reading)))
-  _ = outsider.post_call(Server.desk.release(seen))
+  _ = outsider.post_call(Server.moderation.mark_read(Seen.of(seen.value.reading)))
+  _ = outsider.post_call(Server.moderation.release(seen))
   _ = outsider.post_call(Server.moderation.remove(seen, "No."))
   _ = outsider.post_call(Server.moderation.restore(seen))
 }

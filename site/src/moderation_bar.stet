@@ -2,16 +2,11 @@
 import calls
 import icons { Icon }
 import widgets/dialog
-import ../../src/desk
-import ../../src/moderation { Reading, Standing }
+import ../../src/moderation
 import ../../src/notes { ShownNote }
 import ./parts { TextArea }
 import ./releasing
-
-pub fn standing_of(note: ShownNote) -> Standing {
-  reading = Reading { id: note.id, message: note.message, reply_count: note.replies.size }
-  Standing { reading, status: note.status }
-}
+import ./standing { standing_of }
 
 pub view ModerationBar(note: ShownNote) {
   live marking = calls.deciding_on(standing_of(note).reading)
@@ -35,7 +30,7 @@ pub view ModerationBar(note: ShownNote) {
             if note.is_held {
               releasing.ask(note)
             } else {
-              await Server.desk.mark_read(@marking.seen)
+              await Server.moderation.mark_read(@marking.seen)
             }
           }
         >

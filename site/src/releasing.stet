@@ -4,9 +4,9 @@
 import calls
 import router
 import widgets/dialog
-import ../../src/desk
+import ../../src/moderation
 import ../../src/notes { ShownNote }
-import ./moderation_bar
+import ./standing { standing_of }
 
 var asked_about: ShownNote? = none
 
@@ -25,7 +25,7 @@ pub view ReleaseQuestion() {
 }
 
 view Question(note: ShownNote, on.close) {
-  live decision = calls.deciding_on(moderation_bar.standing_of(note))
+  live decision = calls.deciding_on(standing_of(note))
   live latest = Server.notes.one(note.id)
   live is_gone = @latest.failure?.kind is some(:not_found) or @latest?.status is some(:removed(_))
   live answers = note.replies.filter(reply => reply.is_held).map(reply => reply.words)
@@ -51,7 +51,7 @@ view Question(note: ShownNote, on.close) {
     } else {
       <form
         on.submit={
-          await Server.desk.release(@decision.seen)
+          await Server.moderation.release(@decision.seen)
           on.close()
         }
       >
