@@ -6,8 +6,10 @@ import server/members { Member }
 import server/private_rows { Private }
 import ./calendar { Week }
 import ./limits
+import ./line
 import ./roles { Role }
 import ./state { Comment, Note, Reply, Scene, State, Words }
+import ./weeks
 
 pub fn is_facilitator(user: User) -> Bool { user.role >= Role.facilitator.rank() }
 
@@ -159,11 +161,11 @@ pub fn note_to_edit(db: State, user: User, id: Str) -> Note {
 // Returns the note that's on offer under this code, with its id. The refusal is the same whether a
 // note is further back in the line, held, removed, or not there at all.
 pub fn note_on_offer(db: State, user: User, code: Str, week: Week) -> (Text, Note) {
-  if db.allowance_left(user.id, week) == 0 {
+  if weeks.allowance_left(db, user.id, week) == 0 {
     fail calls.invalid("You have no room for another note this week, unless you raise your number.")
   }
 
-  db.on_offer(user.id, week).first_where(((id, note)) => note.offer_code(id) == code)
+  line.on_offer(db, user.id, week).first_where(((id, note)) => note.offer_code(id) == code)
     else fail calls.not_found("That note is no longer on offer.")
 }
 

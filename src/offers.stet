@@ -3,8 +3,10 @@ import calls { Seen }
 import server/backend { Now, Tx, User }
 import ./access
 import ./calendar
+import ./line
 import ./offer_rule
 import ./state { Allowance, Note, Opening, State, Subject }
+import ./weeks
 
 // This is all that a performer is told about a sealed note.
 pub data Offer { key code: Text, subject: Subject, scene_id: Text, scene_title: Text }
@@ -42,7 +44,7 @@ spec fn is_envelope_of(db: State, offer: Offer, id: Str, note: Note) -> Bool {
 export query my_week(user: User, db: State, now: Now) -> MyWeek {
   // The performer is sent an envelope for each note that the brief says to offer, in that order.
   spec this_week = calendar.week_of(now, db.time_zone)
-  spec notes = db.on_offer(user.id, this_week)
+  spec notes = line.on_offer(db, user.id, this_week)
   claim succeeds
     and offer_rule.holds(db, user.id, this_week, notes)
     and result.offers.size == notes.size
@@ -62,9 +64,9 @@ export query my_week(user: User, db: State, now: Now) -> MyWeek {
   week = db.week_at(now)
   MyWeek {
     allowance: db.allowances.get((user.id, week)),
-    opened: db.opened_count(user.id, week),
-    left: db.allowance_left(user.id, week),
-    offers: db.on_offer(user.id, week).map(((id, note)) => envelope(db, id, note)),
+    opened: weeks.opened_count(db, user.id, week),
+    left: weeks.allowance_left(db, user.id, week),
+    offers: line.on_offer(db, user.id, week).map(((id, note)) => envelope(db, id, note)),
     has_set_aside: not access.notes_set_aside(db, user).is_empty(),
     is_read_first: db.is_read_first(user.id),
   }
@@ -74,7 +76,7 @@ export query my_week(user: User, db: State, now: Now) -> MyWeek {
 // another one stays sealed. Returns the note's id.
 export mutation open(user: User, edit db: State, edit tx: Tx, seen: Seen<Offer>) -> Text {
   spec this_week = calendar.week_of(old tx.now, old db.time_zone)
-  spec chosen = (old db).on_offer(user.id, this_week)
+  spec chosen = line.on_offer(old db, user.id, this_week)
     .first_where(((id, note)) => { note.offer_code(id) == seen.value.code })
 
   // Any envelope that's on offer can be opened.

@@ -4,7 +4,9 @@ import server/backend { Now, Staff, User }
 import ./access
 import ./account
 import ./calendar { Week }
+import ./line
 import ./state { State }
+import ./weeks
 
 // `waiting` counts the notes that are in line behind those on offer.
 pub data PerformerWeek {
@@ -22,13 +24,13 @@ pub PerformerWeek is fields.Fields
 
 fn summary(db: State, id: Str, week: Week) -> PerformerWeek {
   received = db.notes.all_with_key(it => it.performer, id).values()
-  on_offer = db.on_offer(id, week).size
+  on_offer = line.on_offer(db, id, week).size
   PerformerWeek {
     id,
     name: account.name_of(db, id),
     allowance: db.allowances.get((id, week)),
     is_read_first: db.is_read_first(id),
-    opened: db.opened_count(id, week),
+    opened: weeks.opened_count(db, id, week),
     on_offer,
     waiting: received.count(note => note.is_waiting()) - on_offer,
     set_aside: received.count(note => note.is_set_aside and not note.is_removed()),

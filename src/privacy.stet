@@ -7,6 +7,7 @@ import server/private_rows { Private }
 import ./access
 import ./answering
 import ./desk { Tray }
+import ./line
 import ./moderation
 import ./notes { Message, ShownNote }
 import ./offers { MyWeek }
@@ -94,7 +95,10 @@ pub fn switch_tells_nothing(
 
   if user.id == performer_id or user.role >= Role.facilitator.rank() { return proof_only(true) }
   other = with_switch(db, performer_id, is_on)
-  prove identical(db.on_offer(user.id, db.week_at(now)), other.on_offer(user.id, db.week_at(now)))
+  prove identical(
+    line.on_offer(db, user.id, db.week_at(now)),
+    line.on_offer(other, user.id, db.week_at(now)),
+  )
   prove every id: Text {
     identical(notes.readable(db, user, id), notes.readable(other, user, id))
   }

@@ -4,6 +4,7 @@ import time
 import unicode
 import ./calendar { Week }
 import ./limits
+import ./line
 import ./state { Scene, State }
 
 // A member can't change even their own, or they could pass for someone else.
@@ -189,7 +190,7 @@ pub fn only_offers_are_opened(before: State, after: State, user_id: Str, this_we
     was.performer_id == user_id
       and not was.is_removed()
       and opening.week == this_week
-      and before.on_offer(user_id, this_week).any(offer => offer.0 == id)
+      and line.on_offer(before, user_id, this_week).any(offer => offer.0 == id)
   })
 }
 
@@ -228,7 +229,7 @@ pub fn only_openings_move_turns(
   this_week: Week,
 ) -> Bool {
   after.last_openings.all_changes(before.last_openings, (key, _, _) => {
-    key.0 == user_id and before.on_offer(user_id, this_week).any(((id, note)) => {
+    key.0 == user_id and line.on_offer(before, user_id, this_week).any(((id, note)) => {
       note.writer_id == key.1 and after.notes.get(id)?.opening is not none
     })
   })
@@ -249,8 +250,8 @@ pub fn openings_keep_other_offers(before: State, after: State) -> Bool {
     note => (note.performer_id, note.opening),
     ((performer_id, new_opening)) => {
       opening = new_opening else return true
-      still_offered = after.on_offer(performer_id, opening.week)
-      before.on_offer(performer_id, opening.week).all(((id, _)) => {
+      still_offered = line.on_offer(after, performer_id, opening.week)
+      line.on_offer(before, performer_id, opening.week).all(((id, _)) => {
         after.notes.get(id)?.opening is not none or still_offered.any(offer => offer.0 == id)
       })
     },

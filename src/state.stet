@@ -7,8 +7,6 @@ import server/private_rows { Private }
 import server/saved_state
 import server/store
 import ./calendar { Week }
-import ./line { Waiting }
-import ./offer_rule
 import ./roles { Role }
 import ./rules
 
@@ -189,73 +187,6 @@ pub fn State.is_read_first(self, performer_id: Str) -> Bool {
 // Whether the note's offer is held, or any of its answers.
 pub fn State.has_held_words(self, note: Note) -> Bool {
   note.is_offer_held(@is_read_first(note.performer_id)) or not note.held_answers.is_empty()
-}
-
-pub fn State.opened_count(self, performer_id: Str, week: Week) -> Int {
-  // The store stops counting at 2^50.
-  claim result == min(offer_rule.opened_count(self, performer_id, week), 1 << 50)
-
-  @notes.count_by(it => it.opened_by, (performer_id, week))
-}
-
-// A performer may lower their allowance to less than they've already opened.
-pub fn State.allowance_left(self, performer_id: Str, week: Week) -> Size {
-  allowance = @allowances.get((performer_id, week)) else 0
-  max(0, allowance - @opened_count(performer_id, week))
-}
-
-// Returns the notes that are waiting for a performer, with their ids, in the order received.
-fn State.line_for(self, performer_id: Str) -> List<(Text, Note)> {
-  claim every (id, note) in result {
-    @notes.row(id) == note and offer_rule.waits_for(note, performer_id)
-  }
-
-  claim every id: Text {
-    if @notes.row(id) is some(note) and offer_rule.waits_for(note, performer_id) {
-      any entry in result { entry.0 == id }
-    }
-  }
-
-  claim every i in 0..result.size {
-    every j in 0..i { result[j].0 < result[i].0 }
-  }
-
-  @notes.all_with_key(it => it.waiting_for, performer_id).to_list()
-}
-
-// A note's turn dates from when it was received, or when its performer last opened one from its
-// writer, whichever came later.
-fn State.turn_of(self, id: Str, note: Note) -> Text {
-  last_opening = @last_openings.get((note.performer_id, note.writer_id)) else return id
-  if last_opening > id { last_opening } else { id }
-}
-
-// Returns the notes that a performer can choose from, with their ids.
-pub fn State.on_offer(self, performer_id: Str, week: Week) -> List<(Text, Note)> {
-  claim offer_rule.holds(self, performer_id, week, result)
-
-  // Whatever that rule says, nobody is offered a removed note, or someone else's, or two from one
-  // writer.
-  claim every offer in result {
-    @notes.row(offer.0) == offer.1
-      and offer.1.performer_id == performer_id
-      and offer.1.opening is none
-      and offer.1.removal_reason is none
-  }
-
-  claim every i in 0..result.size {
-    every j in 0..i { result[i].1.writer_id != result[j].1.writer_id }
-  }
-
-  waiting = @line_for(performer_id)
-  is_read_first = @is_read_first(performer_id)
-  turns = waiting.map(((id, note)) => Waiting {
-    writer_id: note.writer_id,
-    turn: @turn_of(id, note),
-    is_held: note.is_offer_held(is_read_first),
-  })
-
-  line.places_on_offer(turns, @allowance_left(performer_id, week)).map(place => waiting[place])
 }
 
 pub const database = saved_state.Database<State>.new()

@@ -1,10 +1,24 @@
 // How many notes each performer can take this week, and when a week begins.
 import calls
 import server/backend { Now, Staff, User }
-import ./calendar
+import ./calendar { Week }
+import ./offer_rule
 import ./state { State }
 
 pub type Allowance = state.Allowance
+
+pub fn opened_count(db: State, performer_id: Str, week: Week) -> Int {
+  // The store stops counting at 2^50.
+  claim result == min(offer_rule.opened_count(db, performer_id, week), 1 << 50)
+
+  db.notes.count_by(it => it.opened_by, (performer_id, week))
+}
+
+// A performer may lower their allowance to less than they've already opened.
+pub fn allowance_left(db: State, performer_id: Str, week: Week) -> Size {
+  allowance = db.allowances.get((performer_id, week)) else 0
+  max(0, allowance - opened_count(db, performer_id, week))
+}
 
 // This is none until the user has chosen.
 export query my_allowance(user: User, db: State, now: Now) -> Allowance? {
