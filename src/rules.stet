@@ -1,4 +1,4 @@
-// The rules that every change has to follow, which `State.rules` applies. Each compares the saved
+// The rules that every change has to follow, which rulebook.stet applies. Each compares the saved
 // data before a change with the data after it.
 import time
 import unicode
@@ -6,6 +6,8 @@ import ./calendar { Week }
 import ./limits
 import ./line
 import ./state { Scene, State }
+
+// ## People
 
 // A member can't change even their own, or they could pass for someone else.
 pub fn only_facilitator_names(before: State, after: State, is_facilitator: Bool) -> Bool {
@@ -19,6 +21,8 @@ pub fn new_names_are_free(before: State, after: State) -> Bool {
     key => after.names.count_by(it => it.name_key, key) <= 1,
   )
 }
+
+// ## Scenes
 
 // A scene is never deleted, since other people's words hang from it.
 pub fn only_own_scenes(before: State, after: State, user_id: Str) -> Bool {
@@ -66,6 +70,8 @@ fn is_open(db: State, scene_id: Str) -> Bool {
   db.scenes.get(scene_id) is some(scene) and not scene.is_closed and not scene.is_down()
 }
 
+// ## Limits
+
 // This tests only what's added, so that rows from before there were limits can still be changed.
 pub fn additions_are_within_limits(before: State, after: State) -> Bool {
   scenes = after.scenes.all_new_values(
@@ -93,12 +99,14 @@ pub fn additions_are_within_limits(before: State, after: State) -> Bool {
   scenes and comments and notes and replies
 }
 
+// ## Weeks
+
 pub fn only_own_allowance(before: State, after: State, user_id: Str) -> Bool {
   after.allowances.all_changes(before.allowances, (key, _, _) => key.0 == user_id)
 }
 
-pub fn only_own_switch(before: State, after: State, user_id: Str) -> Bool {
-  after.read_first.all_changes(before.read_first, (performer_id, _, _) => performer_id == user_id)
+pub fn only_facilitator_sets_zone(before: State, after: State, is_facilitator: Bool) -> Bool {
+  is_facilitator or after.time_zone == before.time_zone
 }
 
 // Moving to another week would swap everyone's allowance, and what they've used of it, without
@@ -121,19 +129,6 @@ pub fn notes_are_addressed(before: State, after: State, user_id: Str) -> Bool {
     note.writer_id == user_id
       and note.performer_id != user_id
       and after.scenes.get(note.scene_id)?.performer_id == note.performer_id
-  })
-}
-
-// Whether an id sorts after every one that a turn in this performer's line could date from.
-fn is_latest(db: State, performer_id: Str, id: Str) -> Bool {
-  db.notes.all().from(id).limit(1).count() == 0
-    and db.last_openings.all().under(performer_id).values().all(opening => opening < id)
-}
-
-pub fn new_notes_go_last(before: State, after: State) -> Bool {
-  after.notes.all_changes(before.notes, (id, old_note, new_note) => {
-    note = new_note else return true
-    old_note is not none or is_latest(before, note.performer_id, id)
   })
 }
 
@@ -181,6 +176,8 @@ pub fn opened_notes_stay(before: State, after: State) -> Bool {
   outside and inside
 }
 
+// ## Offers
+
 pub fn only_offers_are_opened(before: State, after: State, user_id: Str, this_week: Week) -> Bool {
   after.notes.all_changes(before.notes, (id, old_note, new_note) => {
     opening = new_note?.opening else return true
@@ -192,6 +189,108 @@ pub fn only_offers_are_opened(before: State, after: State, user_id: Str, this_we
       and opening.week == this_week
       and line.on_offer(before, user_id, this_week).any(offer => offer.0 == id)
   })
+}
+
+// This counts the opened notes afresh, and so doesn't depend on how offers are chosen.
+pub fn opened_within_allowance(before: State, after: State) -> Bool {
+  after.notes.all_new_values(
+    before.notes,
+    note => (note.performer_id, note.opening),
+    ((performer_id, new_opening)) => {
+      opening = new_opening else return true
+      key = (performer_id, opening.week)
+      after.notes.count_by(it => it.opened_by, key) <= (after.allowances.get(key) else 0)
+    },
+  )
+}
+
+pub fn only_performer_sets_aside(before: State, after: State, user_id: Str) -> Bool {
+  after.notes.all_changes(before.notes, (_, old_note, new_note) => {
+    note = new_note else return true
+    note.is_set_aside == (old_note?.is_set_aside else false) or note.performer_id == user_id
+  })
+}
+
+pub fn only_openings_move_turns(
+  before: State,
+  after: State,
+  user_id: Str,
+  this_week: Week,
+) -> Bool {
+  after.last_openings.all_changes(before.last_openings, (key, _, _) => {
+    key.0 == user_id and line.on_offer(before, user_id, this_week).any(((id, note)) => {
+      note.writer_id == key.1 and after.notes.get(id)?.opening is not none
+    })
+  })
+}
+
+// Whether an id sorts after every one that a turn in this performer's line could date from.
+fn is_latest(db: State, performer_id: Str, id: Str) -> Bool {
+  db.notes.all().from(id).limit(1).count() == 0
+    and db.last_openings.all().under(performer_id).values().all(opening => opening < id)
+}
+
+pub fn new_notes_go_last(before: State, after: State) -> Bool {
+  after.notes.all_changes(before.notes, (id, old_note, new_note) => {
+    note = new_note else return true
+    old_note is not none or is_latest(before, note.performer_id, id)
+  })
+}
+
+pub fn opened_writers_go_last(before: State, after: State) -> Bool {
+  after.notes.all_changes(before.notes, (_, old_note, new_note) => {
+    note = new_note else return true
+    if note.opening == old_note?.opening { return true }
+    after.last_openings.get((note.performer_id, note.writer_id)) is some(id)
+      and is_latest(before, note.performer_id, id)
+  })
+}
+
+pub fn openings_keep_other_offers(before: State, after: State) -> Bool {
+  after.notes.all_new_values(
+    before.notes,
+    note => (note.performer_id, note.opening),
+    ((performer_id, new_opening)) => {
+      opening = new_opening else return true
+      still_offered = line.on_offer(after, performer_id, opening.week)
+      line.on_offer(before, performer_id, opening.week).all(((id, _)) => {
+        after.notes.get(id)?.opening is not none or still_offered.any(offer => offer.0 == id)
+      })
+    },
+  )
+}
+
+// ## Replies
+
+// A writer's reply uses up the performer's welcome, which only the performer can give again.
+pub fn writer_replies_when_asked(before: State, after: State, user_id: Str) -> Bool {
+  welcomes = after.notes.all_changes(before.notes, (_, old_note, new_note) => {
+    note = new_note else return true
+    not note.is_answer_welcome
+      or old_note?.is_answer_welcome == true
+      or note.performer_id == user_id
+  })
+
+  replies = after.replies.all_changes(before.replies, (key, old_reply, new_reply) => {
+    (note_id, number) = key
+    note = before.notes.get(note_id) else return false
+    is_next = old_reply is none and number == before.replies.count_under(note_id)
+    uses_welcome = note.is_answer_welcome and after.notes.get(note_id)?.is_answer_welcome == false
+    has_turn = note.performer_id == user_id or (note.writer_id == user_id and uses_welcome)
+    is_next
+      and has_turn
+      and new_reply?.owner == user_id
+      and note.is_opened()
+      and not note.is_removed()
+  })
+
+  welcomes and replies
+}
+
+// ## The switch
+
+pub fn only_own_switch(before: State, after: State, user_id: Str) -> Bool {
+  after.read_first.all_changes(before.read_first, (performer_id, _, _) => performer_id == user_id)
 }
 
 // This doesn't depend on how offers are chosen. `new_words_are_unread` ties a mark to its words.
@@ -220,89 +319,6 @@ pub fn notes_go_by_role(before: State, after: State, user_id: Str, is_facilitato
   })
 
   outside and inside
-}
-
-pub fn only_openings_move_turns(
-  before: State,
-  after: State,
-  user_id: Str,
-  this_week: Week,
-) -> Bool {
-  after.last_openings.all_changes(before.last_openings, (key, _, _) => {
-    key.0 == user_id and line.on_offer(before, user_id, this_week).any(((id, note)) => {
-      note.writer_id == key.1 and after.notes.get(id)?.opening is not none
-    })
-  })
-}
-
-pub fn opened_writers_go_last(before: State, after: State) -> Bool {
-  after.notes.all_changes(before.notes, (_, old_note, new_note) => {
-    note = new_note else return true
-    if note.opening == old_note?.opening { return true }
-    after.last_openings.get((note.performer_id, note.writer_id)) is some(id)
-      and is_latest(before, note.performer_id, id)
-  })
-}
-
-pub fn openings_keep_other_offers(before: State, after: State) -> Bool {
-  after.notes.all_new_values(
-    before.notes,
-    note => (note.performer_id, note.opening),
-    ((performer_id, new_opening)) => {
-      opening = new_opening else return true
-      still_offered = line.on_offer(after, performer_id, opening.week)
-      line.on_offer(before, performer_id, opening.week).all(((id, _)) => {
-        after.notes.get(id)?.opening is not none or still_offered.any(offer => offer.0 == id)
-      })
-    },
-  )
-}
-
-// This counts the opened notes afresh, and so doesn't depend on how offers are chosen.
-pub fn opened_within_allowance(before: State, after: State) -> Bool {
-  after.notes.all_new_values(
-    before.notes,
-    note => (note.performer_id, note.opening),
-    ((performer_id, new_opening)) => {
-      opening = new_opening else return true
-      key = (performer_id, opening.week)
-      after.notes.count_by(it => it.opened_by, key) <= (after.allowances.get(key) else 0)
-    },
-  )
-}
-
-pub fn only_performer_sets_aside(before: State, after: State, user_id: Str) -> Bool {
-  after.notes.all_changes(before.notes, (_, old_note, new_note) => {
-    note = new_note else return true
-    note.is_set_aside == (old_note?.is_set_aside else false) or note.performer_id == user_id
-  })
-}
-
-// ## Replies
-
-// A writer's reply uses up the performer's welcome, which only the performer can give again.
-pub fn writer_replies_when_asked(before: State, after: State, user_id: Str) -> Bool {
-  welcomes = after.notes.all_changes(before.notes, (_, old_note, new_note) => {
-    note = new_note else return true
-    not note.is_answer_welcome
-      or old_note?.is_answer_welcome == true
-      or note.performer_id == user_id
-  })
-
-  replies = after.replies.all_changes(before.replies, (key, old_reply, new_reply) => {
-    (note_id, number) = key
-    note = before.notes.get(note_id) else return false
-    is_next = old_reply is none and number == before.replies.count_under(note_id)
-    uses_welcome = note.is_answer_welcome and after.notes.get(note_id)?.is_answer_welcome == false
-    has_turn = note.performer_id == user_id or (note.writer_id == user_id and uses_welcome)
-    is_next
-      and has_turn
-      and new_reply?.owner == user_id
-      and note.is_opened()
-      and not note.is_removed()
-  })
-
-  welcomes and replies
 }
 
 pub fn new_answers_are_held(before: State, after: State, is_facilitator: Bool) -> Bool {
