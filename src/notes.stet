@@ -61,28 +61,20 @@ pub spec fn is_listed(db: State, user: User, id: Str, notes: [ShownNote]) -> Boo
 
 // Returns none if the user may not read this note.
 pub fn readable(db: State, user: User, id: Str) -> ShownNote? {
+  // ## Reading
+
+  // Whoever may read a note is sent it.
   claim if access.words_are_for(db, user, id) and db.note_words.row(id) is not none {
     result?.id == id
   }
 
-  claim if result is some(shown) {
-    shown.id == id and shown.may_answer == access.could_answer(db, user, id)
-  }
-
-  // Reply is offered just when the server would accept one.
-  claim if result is some(shown) { shown.may_reply == access.could_reply(db, user, id) }
-
-  // Its two people are told of the limit at 50 replies, and no sooner, unless it's removed.
-  claim if result is some(shown) and db.notes.row(id) is some(it) {
-    is_theirs = user.id == it.performer_id or user.id == it.writer_id
-    shown.is_full == (is_theirs and it.removal_reason is none and db.replies.count_under(id) >= 50)
-  }
-
+  // Nobody else is, and its replies go only to those who may read them.
   claim if result is some(shown) {
     access.words_are_for(db, user, id)
       and (shown.replies.is_empty() or access.replies_are_for(db, user, id))
   }
 
+  // It gives its scene's title only to those who may see that scene.
   claim if result is some(shown) {
     if access.scene_is_for(db, user, shown.scene_id) {
       db.scenes.row(shown.scene_id)?.details.title == shown.scene_title
@@ -91,13 +83,35 @@ pub fn readable(db: State, user: User, id: Str) -> ShownNote? {
     }
   }
 
+  // ## Replying
+
+  // Reply is offered just when the server would accept one.
+  claim if result is some(shown) { shown.may_reply == access.could_reply(db, user, id) }
+
+  // It's flagged for its writer to answer just when the server would accept that.
+  claim if result is some(shown) {
+    shown.id == id and shown.may_answer == access.could_answer(db, user, id)
+  }
+
+  // Its two people are told of the limit at 50 replies, and no sooner, unless it's removed.
+  claim if result is some(shown) and db.notes.row(id) is some(it) {
+    is_theirs = user.id == it.performer_id or user.id == it.writer_id
+    shown.is_full == (is_theirs and it.removal_reason is none and db.replies.count_under(id) >= 50)
+  }
+
+  // ## Holding
+
+  // Only a facilitator who isn't its performer sees it labeled "Held".
   claim if result?.is_held == true {
     user.role >= Role.facilitator.rank() and db.notes.row(id)?.performer_id != user.id
   }
 
+  // An answer only has that label if its note does.
   claim if result is some(shown) and not shown.is_held {
     every reply in shown.replies { not reply.is_held }
   }
+
+  // ## Announcing answers
 
   // Only its performer is told what has become of a question. They aren't told of an answer that's
   // held, or left waiting for one that can't be sent.
