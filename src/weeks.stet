@@ -20,11 +20,6 @@ pub fn allowance_left(db: State, performer_id: Str, week: Week) -> Size {
   max(0, allowance - opened_count(db, performer_id, week))
 }
 
-// This is none until the user has chosen.
-export query my_allowance(user: User, db: State, now: Now) -> Allowance? {
-  db.allowances.get((user.id, db.week_at(now)))
-}
-
 export mutation set_allowance(user: User, edit db: State, now: Now, allowance: Allowance) {
   db.allowances.put((user.id, db.week_at(now)), allowance)
 }

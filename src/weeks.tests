@@ -20,7 +20,7 @@ test "a performer says how many notes they can take, and the workshop sees it" w
     expect ann.texts(css("[aria-pressed=true]")) == ["2"]
     ann.click("0")
     expect bo.open_tab("/").is_visible("Ann isn't taking notes this week.")
-    expect bo.send(Server.weeks.my_allowance()) is none
+    expect bo.send(Server.offers.my_week()).allowance is none
   })
 }
 
@@ -58,9 +58,9 @@ test "an allowance ends on Sunday night, in the time zone that the facilitator s
     // It's now Monday, just after 04:00 in New York.
     ann.send(Server.weeks.set_allowance(3))
     wait(163h)
-    expect ann.send(Server.weeks.my_allowance()) == 3
+    expect ann.send(Server.offers.my_week()).allowance == 3
     wait(1h)
-    expect ann.send(Server.weeks.my_allowance()) is none
+    expect ann.send(Server.offers.my_week()).allowance is none
   })
 }
 
@@ -107,6 +107,6 @@ test "the time zone can be set while the workshop is new, or once both zones are
     expect fay.send(moving) fails e and e.message.contains("a different week")
     wait(1h)
     fay.send(moving)
-    expect ann.send(Server.weeks.my_allowance()) == 2
+    expect ann.send(Server.offers.my_week()).allowance == 2
   })
 }

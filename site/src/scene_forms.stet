@@ -10,7 +10,6 @@ import ./parts { Field, TextArea }
 import ./read_first { ReadFirstSwitch }
 
 view NewSceneScreen() at "/share" in Shell {
-  live saved_allowance = await Server.weeks.my_allowance()
   live week = await Server.offers.my_week()
   var picked: Allowance? = none
   var draft = Draft<SceneDetails>.blank()
@@ -28,7 +27,7 @@ view NewSceneScreen() at "/share" in Shell {
     <hgroup><h1>"Share a scene"</h1><p>"Only people in the workshop will see it."</p></hgroup>
     <SceneFields details={edit @draft}/>
     <AllowancePicker
-      chosen={if @picked is none { @saved_allowance } else { @picked }}
+      chosen={if @picked is none { @week.allowance } else { @picked }}
       on.pick={@picked = value}
     />
     <ReadFirstSwitch is_on={@week.is_read_first}/>
