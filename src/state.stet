@@ -8,7 +8,9 @@ import server/saved_state
 import server/store
 import ./calendar { Week }
 import ./roles { Role }
-import ./rulebook
+import ./rules
+
+part rulebook
 
 // A form shows the message that follows each `where`.
 pub type UserName = Text
@@ -199,15 +201,4 @@ pub const store_options: saved_state.Options = saved_state.Options {
     // This lets one facilitator switch off the account of another who has left.
     top_role: Role.facilitator.rank(),
   },
-}
-
-pub State is saved_state.Stored {
-  keeps_members = true
-  keeps_jobs = true
-  staff_role = Role.facilitator.rank()  // The lowest rank for an export that takes `Staff`.
-
-  // This runs after every change, whichever mutation made it.
-  fn rules(before: State, after: State, edit tx: saved_state.Tx) {
-    rulebook.apply(before, after, edit tx)
-  }
 }
