@@ -52,10 +52,10 @@
 - A scene is never deleted, and nobody offers a note on their own. It has a link to its sealed notes just under its heading, on a screen of any size.
 - A facilitator gives a reason for taking a scene down, and it's put back as it was. Meanwhile, for anyone who can't see it, it isn't listed or found, and their notes on it give its title as "A scene that was taken down".
 - Notes that were offered before a scene was closed or taken down can still be opened and replied to.
-- A comment can be deleted by its writer or a facilitator, so long as they can see the scene, even while it's down. A performer can't delete someone else's.
+- A comment can be deleted by its writer or a facilitator, so long as they can see the scene, even while it's down. A member can't delete someone else's, even on their own scene.
 
 ### Limits
-- One person can share 20 scenes in a day (by UTC), and have 200 comments and 100 notes on one scene. Those three forms refuse only on sending.
+- One person can share 20 scenes in a day (by UTC), and have 200 comments and 100 notes on one scene. The forms for those refuse only on sending.
 - A note takes 50 replies in all, counting held answers. Its performer and its writer then see "This conversation has reached its limit." in place of Reply and "Ann would like an answer.", unless it's removed. A reply that's being written closes, and its words are quoted in a notice.
 
 ### Allowances
